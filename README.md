@@ -1,0 +1,3 @@
+# contacts
+
+Holds messages for links that exist only at scheduled times. SPEC.md describes it.
