@@ -1,0 +1,147 @@
+// The room on one contact. A contact sends one message at a time, so each booking is a slot of its
+// window. A mere total of bytes would let a message use room that's gone before it gets there.
+//
+// Slots are measured in ticks. A tick is the time that the contact takes to send a millionth of a
+// byte, so a byte and a microsecond are both whole numbers of ticks, and rounding wastes no room.
+import ./contact { Contact }
+
+const ticks_per_byte = 1_000_000
+
+type Tick = i128 where -(1 << 123) <= it <= 1 << 123
+
+// What a message asks of each contact on its way.
+pub data Request { message: Int, size: Int, deadline: Moment } where size > 0
+
+pub data Slot { message: Int, size: Int, start: Tick, end: Tick }
+  where size > 0 and end - start == size * ticks_per_byte
+
+// One contact's part in a message's journey. It arrives when its last byte does.
+pub data Hop { contact: Text, from: Text, to: Text, departs: Moment, arrives: Moment }
+
+pub type Timeline { pub readonly contact: Contact, pub readonly slots: List<Slot> }
+  where contact.rate > 0 and contact.start < contact.end and contact.delay >= 0s
+  claim every slot in @slots { is_in_window(@contact, slot.start, slot.end) }
+  claim is_in_sequence(@slots)
+
+pub fn Timeline.new(take contact: Contact) -> Timeline {
+  require contact.flaw() is none
+
+  Timeline { contact, slots: [] }
+}
+
+pub fn Timeline.booked_bytes(self) -> i128 {
+  claim result == @slots.sum(slot => slot.size)
+
+  // No contact is booked beyond its rate times its length.
+  claim result * 1_000_000 <= @contact.rate * (@contact.end.micros() - @contact.start.micros())
+
+  var total: i128 = 0
+  for at, slot in @slots {
+    invariant total == @slots[..at].sum(each => each.size)
+    invariant total * ticks_per_byte + tick_at(@contact, @contact.start)
+      <= if at == 0 { tick_at(@contact, @contact.start) } else { @slots[at - 1].end }
+
+    total += slot.size
+  }
+
+  total
+}
+
+// Returns when a message that's ready at this end would reach the other, if it can in time.
+pub fn Timeline.earliest_arrival(self, request: Request, ready: Moment) -> Moment? {
+  slot = try @earliest_slot(request, ready)
+  arrival(@contact, slot)
+}
+
+// Books the earliest slot that brings a message in by its deadline, if there is one.
+pub fn Timeline.book(edit self, request: Request, ready: Moment) -> Hop? {
+  claim @contact == old @contact
+  claim if result is some(hop) { ready <= hop.departs < hop.arrives <= request.deadline }
+  claim if result is some(hop) { hop.from == @contact.from and hop.to == @contact.to }
+
+  slot = try @earliest_slot(request, ready)
+  at = @slots.partition_point(other => other.end <= slot.start)
+  @slots.insert(at, slot)
+
+  Hop {
+    contact: @contact.id,
+    from: @contact.from,
+    to: @contact.to,
+    departs: departure(@contact, slot),
+    arrives: arrival(@contact, slot),
+  }
+}
+
+// Gives up a message's slot, if it has one here.
+pub fn Timeline.free(edit self, message: Int) {
+  claim @slots == (old @slots).filter(slot => slot.message != message)
+
+  @slots.retain(slot => slot.message != message)
+}
+
+fn Timeline.earliest_slot(self, request: Request, ready: Moment) -> Slot? {
+  claim if result is some(slot) {
+    slot.message == request.message
+      and slot.size == request.size
+      and @has_room(request, ready, slot.start)
+  }
+
+  claim every tick: Tick {
+    if @has_room(request, ready, tick) { result is some(slot) and slot.start <= tick }
+  }
+
+  length = i128(request.size) * ticks_per_byte
+  last_micros = min(@contact.end.micros(), request.deadline.micros() - @contact.delay.micros())
+  latest_start = i128(last_micros) * @contact.rate - length
+  var start = tick_at(@contact, max(ready, @contact.start))
+  if start > latest_start { return none }
+
+  for at in @slots.partition_point(slot => slot.end <= start)..@slots.size {
+    invariant tick_at(@contact, max(ready, @contact.start)) <= start <= latest_start
+    invariant every i in 0..at { @slots[i].end <= start }
+    invariant every tick: Tick {
+      if @has_room(request, ready, tick) { start <= tick }
+    }
+
+    slot = @slots[at]
+    if slot.start >= start + length { break }
+    start = max(start, slot.end)
+    if start > latest_start { return none }
+  }
+
+  Slot { message: request.message, size: request.size, start, end: start + length }
+}
+
+fn tick_at(contact: Contact, time: Moment) -> Tick { i128(time.micros()) * contact.rate }
+
+// Rounds down, as `arrival` rounds up, so that a hop's times cover all of its slot.
+fn departure(contact: Contact, slot: Slot) -> Moment { moment(slot.start.floor_div(contact.rate)) }
+
+fn arrival(contact: Contact, slot: Slot) -> Moment {
+  moment(contact.delay.micros() - (-slot.end).floor_div(contact.rate))
+}
+
+fn moment(micros: i128) -> Moment {
+  Moment.checked_from_micros(Int(micros)) else panic("a slot is in its window, and is on time")
+}
+
+// Whether a message could be sent from `start` on: after it's ready, inside the window, in time for
+// its deadline and in nobody's way.
+spec fn Timeline.has_room(self, request: Request, ready: Moment, start: Int) -> Bool {
+  end = start + request.size * ticks_per_byte
+
+  ready.micros() * @contact.rate <= start
+    and is_in_window(@contact, start, end)
+    and end <= (request.deadline.micros() - @contact.delay.micros()) * @contact.rate
+    and every slot in @slots { slot.end <= start or end <= slot.start }
+}
+
+spec fn is_in_window(contact: Contact, start: Int, end: Int) -> Bool {
+  contact.start.micros() * contact.rate <= start and end <= contact.end.micros() * contact.rate
+}
+
+spec fn is_in_sequence(slots: [Slot]) -> Bool {
+  every j in 0..slots.size {
+    every i in 0..j { slots[i].end <= slots[j].start }
+  }
+}

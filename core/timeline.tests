@@ -1,0 +1,57 @@
+fn at(seconds: Int) -> Moment { Moment.from_seconds(seconds) }
+
+// A contact that's open from 10 s to 20 s.
+fn window(rate: Int, delay: Duration = 0s) -> Timeline {
+  Timeline(Contact { id: "pass", from: "a", to: "b", start: at(10), end: at(20), rate, delay })
+}
+
+fn request(message: Int, size: Int) -> Request { Request { message, size, deadline: at(100) } }
+
+test "a message waits for the window, and arrives when its last byte does" {
+  var timeline = window(100, delay: 5s)
+  hop = try timeline.book(request(1, 300), at(0))
+  expect hop == Hop { contact: "pass", from: "a", to: "b", departs: at(10), arrives: at(18) }
+}
+
+test "a contact can be filled to the byte, though no message takes a whole number of microseconds" {
+  var timeline = window(1200)
+  for message in 0..12 {
+    expect timeline.book(request(message, 1000), at(0)) is not none
+  }
+
+  expect timeline.booked_bytes() == 12_000
+  expect timeline.book(request(12, 1), at(0)) is none
+}
+
+test "room that's gone before a message is ready is of no use to it" {
+  expect window(100).earliest_arrival(request(1, 200), at(18)) == at(20)
+  expect window(100).earliest_arrival(request(1, 201), at(18)) is none
+}
+
+test "a message takes the first gap that's large enough" {
+  var timeline = window(100)
+  _ = timeline.book(request(1, 200), at(13))
+  expect timeline.earliest_arrival(request(2, 300), at(0)) == at(13)
+  expect timeline.earliest_arrival(request(2, 400), at(0)) == at(19)
+  timeline.free(1)
+  expect timeline.earliest_arrival(request(2, 400), at(0)) == at(14)
+}
+
+test "a message may arrive at its deadline, and no later" {
+  expect window(100, delay: 89s).earliest_arrival(request(1, 100), at(0)) == at(100)
+  expect window(100, delay: 89s).earliest_arrival(request(1, 101), at(0)) is none
+}
+
+test "the largest sizes, rates and times don't overflow" {
+  first = try Moment.checked_from_micros(-(1 << 59))
+  last = try Moment.checked_from_micros(1 << 59)
+  most = Int.max_value()
+  var timeline =
+    Timeline(Contact { id: "c", from: "a", to: "b", start: first, end: last, rate: most })
+  for message in 1..=2 {
+    hop = try timeline.book(Request { message, size: most, deadline: last }, first)
+    expect hop.arrives == first + 1s * message
+  }
+
+  expect timeline.booked_bytes() == 2 * i128(most)
+}
