@@ -1,4 +1,4 @@
-fn at(seconds: Int) -> Moment { Moment.from_seconds(seconds) }
+import ./helpers { at }
 
 // A contact that's open from 10 s to 20 s.
 fn window(rate: Int, delay: Duration = 0s) -> Timeline {

@@ -1,0 +1,91 @@
+// Finds the chain of contacts that arrives earliest. Being ready sooner never makes a message later
+// on a contact, so Dijkstra's search over the stations is exact.
+import ./timeline { Request, Timeline }
+
+// An index of which contacts leave each station. It refers to timelines by their positions, so it
+// has to be built again whenever a contact is added, removed or revised.
+pub type Network { stations: Map<Text, Int>, links_from: List<List<Link>> }
+
+type Link { timeline: Int, to: Int, opens: Moment }
+
+// The ids of some contacts, in the order that a message would take them.
+pub data Chain { contacts: List<Text>, arrives: Moment }
+
+// One way of reaching a station.
+type Visit { station: Int, arrives: Moment, hops: Int, last_step: Step? }
+type Step { from: Int, timeline: Int }
+
+pub fn Network.new(timelines: Map<Text, Timeline>) -> Network {
+  var network = Network { stations: Map(), links_from: [] }
+  for position in 0..timelines.size {
+    contact = timelines.value_at(position).contact
+    from = network.number_station(contact.from)
+    to = network.number_station(contact.to)
+    network.links_from[from].push(Link { timeline: position, to, opens: contact.start })
+  }
+
+  for edit links in network.links_from { links.sort_by(link => link.opens) }
+  network
+}
+
+fn Network.number_station(edit self, name: Str) -> Int {
+  number = @stations.get_or_insert(name, @links_from.size)
+  if number == @links_from.size { @links_from.push([]) }
+  number
+}
+
+// Returns none if no chain has room to bring the message in by its deadline.
+pub fn Network.earliest_chain(
+  self,
+  timelines: Map<Text, Timeline>,
+  from: Str,
+  to: Str,
+  request: Request,
+  now: Moment,
+) -> Chain? {
+  origin = Visit { station: try @stations.get(from), arrives: now, hops: 0, last_step: none }
+  destination = try @stations.get(to)
+  var best = List<Visit?>.filled(@links_from.size, none), frontier = Heap<Visit>()
+  best[origin.station] = origin
+  frontier.push(origin, is_better)
+
+  while frontier.pop(is_better) is some(visit) {
+    if best[visit.station] != visit { continue }
+    if visit.station == destination { return chain_to(visit, best, timelines) }
+
+    for link in @links_from[visit.station] {
+      // The links are in order of opening, so none of the rest could be any use.
+      if link.opens >= (best[destination]?.arrives else request.deadline) { break }
+
+      // Only an arrival as early as the best so far is worth looking for.
+      deadline = best[link.to]?.arrives else request.deadline
+      if max(link.opens, visit.arrives) >= deadline { continue }
+      timeline = timelines.value_at(link.timeline)
+      arrives =
+        timeline.earliest_arrival(Request { ..request, deadline }, visit.arrives) else continue
+
+      last_step = Step { from: visit.station, timeline: link.timeline }
+      next = Visit { station: link.to, arrives, hops: visit.hops + 1, last_step }
+      if best[link.to] is some(rival) and not is_better(next, rival) { continue }
+      best[link.to] = next
+      frontier.push(next, is_better)
+    }
+  }
+
+  none
+}
+
+// In a tie, fewer hops use up less room.
+fn is_better(a: Visit, b: Visit) -> Bool { (a.arrives, a.hops) < (b.arrives, b.hops) }
+
+fn chain_to(goal: Visit, best: [Visit?], timelines: Map<Text, Timeline>) -> Chain {
+  var contacts = List<Text>(), visit = goal
+  for _ in 0..goal.hops {
+    step = visit.last_step else panic("only the origin has no step that leads to it")
+    contacts.push(timelines.key_at(step.timeline))
+    visit = best[step.from] else panic("a step starts from a station that was reached")
+  }
+
+  contacts.reverse()
+  Chain { contacts, arrives: goal.arrives }
+}

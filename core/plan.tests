@@ -1,0 +1,64 @@
+import ./helpers { at, link }
+
+fn plan_of(contacts: [Contact]) -> Plan {
+  var plan = Plan.new()
+  plan.add(contacts)
+  plan
+}
+
+// Books a message from "a" to "d".
+fn Plan.send(edit self, message: Int, size: Int, deadline: Int = 1000) -> Route? {
+  @book("a", "d", Request { message, size, deadline: at(deadline) }, at(0))
+}
+
+fn Route.path(self) -> Text { @hops.map(hop => hop.contact).join(" ") }
+
+test "a longer chain is taken if it arrives earlier" {
+  var plan = plan_of([link("ad", 50, 60), link("ab", 0, 10), link("bc", 5, 30), link("cd", 20, 30)])
+  route = try plan.send(1, 600)
+  expect route.path() == "ab bc cd"
+  expect route.hops.map(hop => hop.departs) == [at(0), at(6), at(20)]
+  expect route.arrives() == at(26)
+}
+
+test "a contact that opens later is taken if it arrives earlier" {
+  var plan = plan_of([link("ad1", 0, 10, delay: 60s), link("ad2", 30, 40)])
+  expect plan.send(1, 100)?.path() == "ad2"
+}
+
+test "of two chains that arrive together, the shorter is taken" {
+  var plan = plan_of([
+    link("ab", 0, 9),
+    link("bc", 0, 9),
+    link("cd", 20, 30),
+    link("ae", 5, 9),
+    link("ed", 20, 30),
+  ])
+  expect plan.send(1, 100)?.path() == "ae ed"
+}
+
+test "a contact that closes before the message gets there is no use" {
+  var plan = plan_of([link("ab", 0, 10, delay: 10s), link("bd", 0, 11)])
+  expect plan.send(1, 100) is none
+}
+
+test "a contact only works one way" {
+  var plan = plan_of([link("da", 0, 10)])
+  expect plan.send(1, 100) is none
+}
+
+test "a full contact sends the next message another way, until its room is freed" {
+  var plan = plan_of([link("ab", 0, 30), link("bd", 30, 40), link("ad", 50, 60)])
+  first = try plan.send(1, 1000)
+  expect plan.send(2, 1000)?.path() == "ad"
+  expect plan.send(3, 1000) is none
+  expect plan.timeline("ab")?.booked_bytes() == 1000
+  plan.free(1, first)
+  expect plan.send(3, 1000) == first
+}
+
+test "no chain is booked that would arrive late" {
+  var plan = plan_of([link("ab", 0, 10), link("bd", 30, 40)])
+  expect plan.send(1, 200, deadline: 31) is none
+  expect plan.send(1, 200, deadline: 32) is not none
+}
