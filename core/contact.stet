@@ -11,7 +11,7 @@ pub data Contact {
   delay: Duration = 0s,
 }
 
-pub type Flaw = empty_window | rate_not_positive | negative_delay | same_ends
+pub type Flaw = empty_window | rate_not_positive | negative_delay | same_ends | id_in_use
 
 // Says why a contact can't be part of a plan, or returns none if it can.
 pub fn Contact.flaw(self) -> Flaw? {

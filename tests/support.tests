@@ -1,0 +1,21 @@
+import contacts { Contact, Message, Outbox }
+import ../core/helpers { at }
+
+// An outbox at the station "a", at time 0.
+pub fn outbox_with(plan: [Contact]) -> Outbox<Text> {
+  var outbox = Outbox<Text>.new("a", at(0))
+  outbox.add_contacts(plan)
+  outbox
+}
+
+pub fn to(destination: Str, size: Int, priority: Int = 0, expires: Int = 1000) -> Message {
+  Message { destination, size, priority, expires: at(expires) }
+}
+
+// Each hop's contact and the second at which it departs, as in "ab@0 bc@20".
+pub fn booking(outbox: Outbox<Text>, id: Int) -> Text {
+  match outbox.status(id) else { return "gone" } {
+    :booked(route) => route.hops.map(hop => "{hop.contact}@{hop.departs.seconds()}").join(" ")
+    :flagged => "flagged"
+  }
+}
