@@ -17,6 +17,22 @@ pub type Message = schedule.Message
 pub type Status = schedule.Status
 pub type Route = plan.Route
 pub type Hop = timeline.Hop
+pub type Release = schedule.Release
+pub type Notice = schedule.Notice
+pub type Change = schedule.Change
+pub type Cause = schedule.Cause
+
+pub data Expired<Body: Owned> { id: Int, message: Message, body: Body }
+
+// What has happened since the last call of `advance`.
+pub data Report<Body: Owned> {
+  // The messages to send, in order. Confirm each when it has gone.
+  released: List<Release>,
+  // The messages that ran out of time, which the outbox no longer holds.
+  expired: List<Expired<Body>>,
+  // Each change to a booking, in order.
+  notices: List<Notice>,
+}
 
 pub data BadContact { id: Text, flaw: Flaw }
 
@@ -89,6 +105,34 @@ pub fn Outbox.queue(edit self, take message: Message, take body: Body) -> Int fa
   id
 }
 
+// Sets the time, at which every other call then acts. It drops the messages that have expired,
+// rebooks those that have missed their window, and releases those whose local contact is open.
+pub fn Outbox.advance(edit self, now: Moment) -> Report<Body> {
+  schedule.Progress { released, expired, notices } = @schedule.advance(now)
+  var handed_back = List<Expired<Body>>()
+  for (id, message) in take expired {
+    body = @bodies.swap_remove(id) else panic("each scheduled message has a body")
+    handed_back.push(Expired { id, message, body })
+  }
+
+  Report { released, expired: handed_back, notices }
+}
+
+// When to call `advance` next, or none if there's nothing to wait for. Any change can move it.
+pub fn Outbox.next_due(self) -> Moment? { @schedule.next_due() }
+
+// Says that a message has been sent. Until then it's kept, and if its contact closes first, it's
+// rebooked. Returns its body, or none if it isn't held.
+pub fn Outbox.confirm(edit self, id: Int) -> ignorable Body? {
+  body = try @bodies.swap_remove(id)
+  @schedule.confirm(id)
+  body
+}
+
+// Says that a released message wasn't sent, so that it's rebooked without waiting for its contact
+// to close. Returns false, and does nothing, if the message isn't released.
+pub fn Outbox.retry(edit self, id: Int) -> ignorable Bool { @schedule.retry(id) }
+
 // Withdraws a message, and frees its room. Returns its body, or none if it isn't held.
 pub fn Outbox.cancel(edit self, id: Int) -> ignorable Body? {
   body = try @bodies.swap_remove(id)
@@ -110,7 +154,7 @@ pub fn Outbox.body(self, id: Int) -> read Body? { @bodies.get(id) }
 
 pub fn Outbox.contact(self, id: Str) -> read Contact? { (try @schedule.plan.timeline(id)).contact }
 
-// The total size of the messages that are booked on a contact.
+// The total size of the messages that are booked on a contact, in slots that aren't over yet.
 pub fn Outbox.booked_bytes(self, contact_id: Str) -> i128? {
   @schedule.plan.timeline(contact_id)?.booked_bytes()
 }

@@ -9,6 +9,8 @@ pub type Route { pub readonly hops: List<Hop> } where hops.size > 0
 
 pub Route is Equal
 
+pub fn Route.first_hop(self) -> read Hop { @hops[0] }
+
 pub fn Route.departs(self) -> Moment { @hops[0].departs }
 
 pub fn Route.arrives(self) -> Moment { @hops[@hops.size - 1].arrives }
@@ -57,6 +59,13 @@ pub fn Plan.free(edit self, message: Int, route: Route) {
   for hop in route.hops {
     if edit @timelines.get(hop.contact) is some(timeline) { timeline.free(message) }
   }
+}
+
+pub fn Plan.forget_past(edit self, now: Moment) {
+  size_before = @timelines.size
+  @timelines.retain((_, timeline) => timeline.contact.end > now)
+  if @timelines.size < size_before { @network = Network(@timelines) }
+  for _, edit timeline in @timelines { timeline.forget_past(now) }
 }
 
 pub spec fn is_timely(route: Route, from: Str, to: Str, now: Moment, deadline: Moment) -> Bool {

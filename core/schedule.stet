@@ -1,7 +1,7 @@
 // Decides when each message goes, and decides again as things change. It never sees their bodies.
 import ./contact { Contact }
 import ./plan { Plan, Route }
-import ./timeline { Request }
+import ./timeline { Hop, Request }
 
 pub data Message {
   destination: Text,
@@ -13,18 +13,36 @@ pub data Message {
   expires: Moment,
 }
 
-pub type Status = booked(Route) | flagged
+pub type Status =
+  | booked(Route)
+  // It has been handed to the caller, who has yet to confirm that it was sent.
+  | released(Route)
+  // It has no timely route.
+  | flagged
+
+// A message to send now, or at least by `hop.departs`, to the station `hop.to`.
+pub data Release { id: Int, hop: Hop }
+
+pub type Cause = missed_window
+
+pub type Change = booked(Route) | unbooked(Cause) | flagged
+
+// A change to the booking of the message with this id.
+pub data Notice { id: Int, change: Change }
+
+pub data Progress { released: List<Release>, expired: List<(Int, Message)>, notices: List<Notice> }
 
 type Entry { message: Message, status: Status } where message.size > 0
 
-// A message's place in the line for room. Urgent ones go first, and then old ones.
-type Turn { priority: Int, id: Int }
+// A message's place in the line for room.
+type Turn { priority: Int, was_flagged: Bool, id: Int }
 
 pub type Schedule {
   pub readonly station: Text,
   pub readonly now: Moment,
   pub readonly plan: Plan = Plan.new(),
   entries: Map<Int, Entry> = Map(),
+  notices: List<Notice> = [],
 }
 
 pub fn Schedule.new(station: Str, now: Moment) -> Schedule { Schedule { station, now } }
@@ -35,20 +53,90 @@ pub fn Schedule.status(self, id: Int) -> read Status? { (try @entries.get(id)).s
 
 pub fn Schedule.add_contacts(edit self, contacts: [Contact]) {
   @plan.add(contacts)
-  @rebook()
+  @rebook([])
 }
 
 pub fn Schedule.add(edit self, id: Int, take message: Message) {
   @entries[id] = Entry { message, status: :flagged }
-  _ = @book(id)
+  if not @book(id) { @notify(id, :flagged) }
 }
 
 // Forgets a message, and offers its room to others.
 pub fn Schedule.cancel(edit self, id: Int) {
-  if @entries.swap_remove(id)?.status is some(:booked(route)) {
-    @plan.free(id, route)
-    @rebook()
+  if @remove(id).status is not :flagged { @rebook([]) }
+}
+
+// Forgets a message that has been sent. Its room stays booked, since it's about to use it.
+pub fn Schedule.confirm(edit self, id: Int) {
+  if @entries[id].status is :released(_) { @entries.swap_remove(id) } else { @cancel(id) }
+}
+
+// Books a released message again. Returns false if it isn't one.
+pub fn Schedule.retry(edit self, id: Int) -> Bool {
+  if @status(id) is not some(:released(_)) { return false }
+  @unbook(id, :missed_window)
+  @rebook([id])
+  true
+}
+
+pub fn Schedule.advance(edit self, now: Moment) -> Progress {
+  has_gone_back = now < @now
+  @now = now
+
+  // An expired message's slots are all over, so it frees no room that another could use.
+  expired = @ids_where(entry => entry.message.expires <= now).map(id => (id, @remove(id).message))
+
+  missed = @ids_where(entry => @has_missed_window(entry.status))
+  for id in missed { @unbook(id, :missed_window) }
+  if has_gone_back or not missed.is_empty() { @rebook(missed) }
+
+  released = @release_due()
+  @plan.forget_past(now)
+  Progress { released, expired, notices: @notices.take() }
+}
+
+// The next time at which `advance` will have something to report.
+pub fn Schedule.next_due(self) -> Moment? {
+  if not @notices.is_empty() { return @now }
+  max(@now, try @entries.map((_, entry) => @due_time(entry)).min())
+}
+
+fn Schedule.due_time(self, entry: Entry) -> Moment {
+  match entry.status {
+    :booked(route) => @release_time(route)
+    :released(route) => min(@closing_time(route), entry.message.expires)
+    :flagged => entry.message.expires
   }
+}
+
+fn Schedule.release_time(self, route: Route) -> Moment {
+  timeline = @plan.timeline(route.first_hop().contact) else panic("a booked contact is planned")
+  timeline.contact.start
+}
+
+fn Schedule.closing_time(self, route: Route) -> Moment {
+  timeline = @plan.timeline(route.first_hop().contact) else panic("an open contact is planned")
+  timeline.contact.end
+}
+
+fn Schedule.has_missed_window(self, status: Status) -> Bool {
+  match status {
+    :booked(route) => route.departs() < @now
+    :released(route) => @closing_time(route) <= @now
+    :flagged => false
+  }
+}
+
+// Returns them in the order that they should be sent.
+fn Schedule.release_due(edit self) -> List<Release> {
+  var released = List<Release>()
+  for id in @ids_where(entry => entry.status is :booked(route) and @release_time(route) <= @now) {
+    :booked(route) = @entries[id].status else panic("only booked messages were chosen")
+    released.push(Release { id, hop: route.first_hop() })
+    @entries[id].status = :released(route)
+  }
+
+  released.sorted_by(release => (release.hop.departs, release.hop.arrives))
 }
 
 // Returns false if the message has no timely route.
@@ -56,19 +144,53 @@ fn Schedule.book(edit self, id: Int) -> Bool {
   message = @entries[id].message
   request = Request { message: id, size: message.size, deadline: message.expires }
   route = @plan.book(@station, message.destination, request, @now) else return false
+  @notify(id, :booked(route))
   @entries[id].status = :booked(route)
   true
 }
 
-// Looks again for a route for each flagged message.
-fn Schedule.rebook(edit self) {
+// Frees all of a message's room. It's left flagged until it's passed to `rebook`.
+fn Schedule.unbook(edit self, id: Int, cause: Cause) {
+  @free_room(id)
+  @notify(id, :unbooked(cause))
+}
+
+fn Schedule.remove(edit self, id: Int) -> Entry {
+  entry = @entries.swap_remove(id) else panic("the message is held")
+  if entry.status is :booked(route) | :released(route) { @plan.free(id, route) }
+  entry
+}
+
+fn Schedule.free_room(edit self, id: Int) {
+  status = replace(edit @entries[id].status, :flagged)
+  if status is :booked(route) | :released(route) { @plan.free(id, route) }
+}
+
+// Looks for routes for the messages that have just been unbooked, and for all the other flagged
+// ones, since there may now be room for them too.
+fn Schedule.rebook(edit self, unbooked: [Int]) {
+  just_unbooked = Set.of(unbooked)
   var line = List<Turn>()
   for id, entry in @entries {
-    if entry.status is :flagged { line.push(Turn { priority: entry.message.priority, id }) }
+    if entry.status is :flagged {
+      was_flagged = not just_unbooked.has(id)
+      line.push(Turn { priority: entry.message.priority, was_flagged, id })
+    }
   }
 
   line.sort_with(goes_first)
-  for turn in line { _ = @book(turn.id) }
+  for turn in line {
+    if not @book(turn.id) and not turn.was_flagged { @notify(turn.id, :flagged) }
+  }
 }
 
-fn goes_first(a: Turn, b: Turn) -> Bool { (b.priority, a.id) < (a.priority, b.id) }
+// The most urgent goes first, then one that had a booking until now, and then the oldest.
+fn goes_first(a: Turn, b: Turn) -> Bool {
+  (b.priority, a.was_flagged, a.id) < (a.priority, b.was_flagged, b.id)
+}
+
+fn Schedule.ids_where(self, matches: fn(Entry) -> Bool) -> List<Int> {
+  @entries.filter_map((id, entry) => if matches(entry) { id } else { none }).sorted()
+}
+
+fn Schedule.notify(edit self, id: Int, take change: Change) { @notices.push(Notice { id, change }) }

@@ -79,6 +79,12 @@ pub fn Timeline.free(edit self, message: Int) {
   @slots.retain(slot => slot.message != message)
 }
 
+// Drops the slots that are over, so that a contact that never closes doesn't keep them all.
+pub fn Timeline.forget_past(edit self, now: Moment) {
+  tick = tick_at(@contact, now)
+  @slots.remove_range(0, @slots.partition_point(slot => slot.end <= tick))
+}
+
 fn Timeline.earliest_slot(self, request: Request, ready: Moment) -> Slot? {
   claim if result is some(slot) {
     slot.message == request.message

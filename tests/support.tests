@@ -1,4 +1,4 @@
-import contacts { Contact, Message, Outbox }
+import contacts { Contact, Message, Notice, Outbox }
 import ../core/helpers { at }
 
 // An outbox at the station "a", at time 0.
@@ -16,6 +16,18 @@ pub fn to(destination: Str, size: Int, priority: Int = 0, expires: Int = 1000) -
 pub fn booking(outbox: Outbox<Text>, id: Int) -> Text {
   match outbox.status(id) else { return "gone" } {
     :booked(route) => route.hops.map(hop => "{hop.contact}@{hop.departs.seconds()}").join(" ")
+    :released(route) => "released on {route.first_hop().contact}"
     :flagged => "flagged"
   }
+}
+
+// Each notice in a few words, as in "2 missed, 2 booked".
+pub fn summary(notices: [Notice]) -> Text {
+  words = notices.map(notice => match notice.change {
+    :booked(_) => "{notice.id} booked"
+    :unbooked(:missed_window) => "{notice.id} missed"
+    :flagged => "{notice.id} flagged"
+  })
+
+  words.join(", ")
 }

@@ -1,0 +1,107 @@
+import contacts { Expired, Hop, Release }
+import ../core/helpers { at, link }
+import ./support { booking, outbox_with, summary, to }
+
+test "messages are released once, in order, when their contact opens" {
+  var outbox = outbox_with([link("ab", 10, 20), link("bc", 30, 40)])
+  first = outbox.queue(to("c", 300), "first")
+  second = outbox.queue(to("b", 100), "second")
+  expect outbox.advance(at(10) - 1us).released.is_empty()
+  expect outbox.next_due() == at(10)
+
+  hop = Hop { contact: "ab", from: "a", to: "b", departs: at(10), arrives: at(13) }
+  expect outbox.advance(at(10)).released == [
+    Release { id: first, hop },
+    Release { id: second, hop: Hop { ..hop, departs: at(13), arrives: at(14) } },
+  ]
+
+  expect outbox.advance(at(11)).released.is_empty()
+  expect outbox.confirm(first) == "first" and outbox.confirm(second) == "second"
+  expect outbox.ids().is_empty() and outbox.next_due() is none
+}
+
+test "a message that's queued while a contact is open gets only what's left of it" {
+  var outbox = outbox_with([link("ab", 10, 20)])
+  _ = outbox.advance(at(15))
+  too_large = outbox.queue(to("b", 501), "")
+  fits = outbox.queue(to("b", 500), "")
+  expect outbox.next_due() == at(15)
+  expect outbox.advance(at(15)).released.map(release => release.id) == [fits]
+  expect outbox.flagged() == [too_large]
+}
+
+test "a sent message keeps its room further on" {
+  var outbox = outbox_with([link("ab", 0, 30), link("bc", 40, 50)])
+  sent = outbox.queue(to("c", 1000), "")
+  _ = outbox.advance(at(0))
+  outbox.confirm(sent)
+  next = outbox.queue(to("c", 1), "")
+  expect outbox.flagged() == [next]
+}
+
+test "a window that passes unseen is missed, and its messages take the next" {
+  var outbox = outbox_with([link("ab1", 10, 20), link("ab2", 50, 60)])
+  id = outbox.queue(to("b", 100), "")
+  report = outbox.advance(at(30))
+  expect report.released.is_empty() and summary(report.notices) == "1 booked, 1 missed, 1 booked"
+  expect booking(outbox, id) == "ab2@50" and outbox.contact("ab1") is none
+}
+
+test "a message that misses its turn doesn't take an equal's" {
+  var outbox = outbox_with([link("ab", 10, 20)])
+  first = outbox.queue(to("b", 500), "")
+  second = outbox.queue(to("b", 500), "")
+  expect outbox.advance(at(12)).released.map(release => release.id) == [second]
+  expect outbox.flagged() == [first]
+}
+
+test "a released message that's never confirmed is rebooked when its contact closes" {
+  var outbox = outbox_with([link("ab1", 10, 20), link("ab2", 50, 60)])
+  id = outbox.queue(to("b", 100), "body")
+  _ = outbox.advance(at(10))
+  expect outbox.next_due() == at(20)
+  expect summary(outbox.advance(at(20)).notices) == "1 missed, 1 booked"
+  expect booking(outbox, id) == "ab2@50"
+
+  // A late confirmation still keeps it from going twice.
+  expect outbox.confirm(id) == "body" and outbox.booked_bytes("ab2") == 0
+}
+
+test "a failed send can be retried in the same window" {
+  var outbox = outbox_with([link("ab", 10, 20)])
+  id = outbox.queue(to("b", 100), "")
+  expect not outbox.retry(id) and not outbox.retry(99)
+  _ = outbox.advance(at(10))
+  _ = outbox.advance(at(14))
+  expect outbox.retry(id)
+  expect outbox.advance(at(14)).released.map(release => release.hop.departs) == [at(14)]
+}
+
+test "a flagged message is kept until it expires, and is then handed back" {
+  var outbox = outbox_with([])
+  message = to("b", 100, expires: 50)
+  id = outbox.queue(message, "body")
+  expect outbox.advance(at(50) - 1us).expired.is_empty() and outbox.flagged() == [id]
+  expect outbox.next_due() == at(50)
+  expect outbox.advance(at(50)).expired == [Expired<Text> { id, message, body: "body" }]
+  expect outbox.ids().is_empty() and outbox.confirm(id) is none
+}
+
+test "if the clock is put back, there's room again" {
+  var outbox = outbox_with([link("ab", 10, 20)])
+  _ = outbox.advance(at(19))
+  id = outbox.queue(to("b", 500), "")
+  expect outbox.advance(at(5)).released.is_empty() and booking(outbox, id) == "ab@10"
+}
+
+test "a contact that never closes doesn't keep the slots that are over" {
+  var outbox = outbox_with([link("ab", 0, 1_000_000)])
+  for second in 0..100 {
+    id = outbox.queue(to("b", 100), "")
+    _ = outbox.advance(at(second))
+    outbox.confirm(id)
+    _ = outbox.advance(at(second + 1))
+  }
+
+  expect outbox.booked_bytes("ab") == 0
+}
