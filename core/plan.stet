@@ -32,12 +32,28 @@ pub fn Plan.add(edit self, contacts: [Contact]) {
   @network = Network(@timelines)
 }
 
-// Books the chain that arrives earliest, or returns none if none arrives by the deadline.
-pub fn Plan.book(edit self, from: Str, to: Str, request: Request, now: Moment) -> Route? {
+// Books the chain that arrives earliest, or returns none if none arrives by the deadline. The
+// messages that lose a slot to it are added to `displaced`, once for each slot.
+pub fn Plan.book(
+  edit self,
+  from: Str,
+  to: Str,
+  urgent: Request,
+  now: Moment,
+  edit displaced: List<Int>,
+) -> Route? {
   require from != to
-  claim if result is some(route) { is_timely(route, from, to, now, request.deadline) }
+  claim if result is some(route) { is_timely(route, from, to, now, urgent.deadline) }
 
-  chain = try @network.earliest_chain(@timelines, from, to, request, now)
+  earliest = try @network.earliest_chain(@timelines, from, to, urgent, now)
+
+  // Nobody is displaced if free room gets it there just as early.
+  polite = Request { ..urgent, deadline: earliest.arrives, may_displace: false }
+  (chain, request) = match @network.earliest_chain(@timelines, from, to, polite, now) {
+    some(free_chain) => (free_chain, polite)
+    none => (earliest, urgent)
+  }
+
   var hops = List<Hop>()
   for contact in chain.contacts {
     invariant is_a_journey(hops)
@@ -45,7 +61,8 @@ pub fn Plan.book(edit self, from: Str, to: Str, request: Request, now: Moment) -
     invariant hops.size == 0 or hops[hops.size - 1].arrives <= request.deadline
 
     ready = hops.last()?.arrives else now
-    hop = @timelines[contact].book(request, ready) else panic("the search found room here")
+    hop = @timelines[contact].book(request, ready, edit displaced)
+      else panic("the search found room here")
     if hop.from != (hops.last()?.to else from) { panic("a chain has no gaps") }
     hops.push(hop)
   }
@@ -59,6 +76,10 @@ pub fn Plan.free(edit self, message: Int, route: Route) {
   for hop in route.hops {
     if edit @timelines.get(hop.contact) is some(timeline) { timeline.free(message) }
   }
+}
+
+pub fn Plan.make_firm(edit self, message: Int, route: Route) {
+  for hop in route.hops { @timelines[hop.contact].make_firm(message) }
 }
 
 pub fn Plan.forget_past(edit self, now: Moment) {

@@ -8,7 +8,9 @@ fn plan_of(contacts: [Contact]) -> Plan {
 
 // Books a message from "a" to "d".
 fn Plan.send(edit self, message: Int, size: Int, deadline: Int = 1000) -> Route? {
-  @book("a", "d", Request { message, size, deadline: at(deadline) }, at(0))
+  request = Request { message, size, priority: 0, deadline: at(deadline) }
+  var displaced = List<Int>()
+  @book("a", "d", request, at(0), edit displaced)
 }
 
 fn Route.path(self) -> Text { @hops.map(hop => hop.contact).join(" ") }

@@ -23,7 +23,10 @@ pub type Status =
 // A message to send now, or at least by `hop.departs`, to the station `hop.to`.
 pub data Release { id: Int, hop: Hop }
 
-pub type Cause = missed_window
+pub type Cause =
+  // By the message with this id.
+  | displaced(Int)
+  | missed_window
 
 pub type Change = booked(Route) | unbooked(Cause) | flagged
 
@@ -58,7 +61,11 @@ pub fn Schedule.add_contacts(edit self, contacts: [Contact]) {
 
 pub fn Schedule.add(edit self, id: Int, take message: Message) {
   @entries[id] = Entry { message, status: :flagged }
-  if not @book(id) { @notify(id, :flagged) }
+  displaced = @book(id) else return @notify(id, :flagged)
+  if displaced.map(other => @entries[other].message.priority).max() is some(highest) {
+    // The room that they leave is no news to a higher priority, which could have taken it anyway.
+    @rebook(displaced, up_to: highest)
+  }
 }
 
 // Forgets a message, and offers its room to others.
@@ -133,20 +140,26 @@ fn Schedule.release_due(edit self) -> List<Release> {
   for id in @ids_where(entry => entry.status is :booked(route) and @release_time(route) <= @now) {
     :booked(route) = @entries[id].status else panic("only booked messages were chosen")
     released.push(Release { id, hop: route.first_hop() })
+    @plan.make_firm(id, route)
     @entries[id].status = :released(route)
   }
 
   released.sorted_by(release => (release.hop.departs, release.hop.arrives))
 }
 
-// Returns false if the message has no timely route.
-fn Schedule.book(edit self, id: Int) -> Bool {
-  message = @entries[id].message
-  request = Request { message: id, size: message.size, deadline: message.expires }
-  route = @plan.book(@station, message.destination, request, @now) else return false
+// Returns the messages that it displaced, or none if it has no timely route.
+fn Schedule.book(edit self, id: Int) -> List<Int>? {
+  Message { destination, size, priority, expires } = @entries[id].message
+  request = Request { message: id, size, priority, deadline: expires }
+  var displaced = List<Int>()
+  route = try @plan.book(@station, destination, request, @now, edit displaced)
   @notify(id, :booked(route))
   @entries[id].status = :booked(route)
-  true
+
+  displaced.sort()
+  displaced.dedup()
+  for other in displaced { @unbook(other, :displaced(id)) }
+  displaced
 }
 
 // Frees all of a message's room. It's left flagged until it's passed to `rebook`.
@@ -167,21 +180,28 @@ fn Schedule.free_room(edit self, id: Int) {
 }
 
 // Looks for routes for the messages that have just been unbooked, and for all the other flagged
-// ones, since there may now be room for them too.
-fn Schedule.rebook(edit self, unbooked: [Int]) {
+// ones up to some priority, since there may now be room for them too.
+fn Schedule.rebook(edit self, unbooked: [Int], up_to: Int = Int.max_value()) {
   just_unbooked = Set.of(unbooked)
-  var line = List<Turn>()
+  var line = Heap<Turn>()
   for id, entry in @entries {
-    if entry.status is :flagged {
-      was_flagged = not just_unbooked.has(id)
-      line.push(Turn { priority: entry.message.priority, was_flagged, id })
+    if entry.status is :flagged and entry.message.priority <= up_to {
+      line.push(@turn(id, was_flagged: not just_unbooked.has(id)), goes_first)
     }
   }
 
-  line.sort_with(goes_first)
-  for turn in line {
-    if not @book(turn.id) and not turn.was_flagged { @notify(turn.id, :flagged) }
+  // Those that a message displaces come after it in the line, so none has more than one turn.
+  while line.pop(goes_first) is some(turn) {
+    if @book(turn.id) is some(displaced) {
+      for id in displaced { line.push(@turn(id, was_flagged: false), goes_first) }
+    } else if not turn.was_flagged {
+      @notify(turn.id, :flagged)
+    }
   }
+}
+
+fn Schedule.turn(self, id: Int, was_flagged: Bool) -> Turn {
+  Turn { priority: @entries[id].message.priority, was_flagged, id }
 }
 
 // The most urgent goes first, then one that had a booking until now, and then the oldest.

@@ -10,10 +10,23 @@ const ticks_per_byte = 1_000_000
 type Tick = i128 where -(1 << 123) <= it <= 1 << 123
 
 // What a message asks of each contact on its way.
-pub data Request { message: Int, size: Int, deadline: Moment } where size > 0
+pub data Request {
+  message: Int,
+  size: Int,
+  priority: Int,
+  deadline: Moment,
+  may_displace: Bool = true,
+} where size > 0
 
-pub data Slot { message: Int, size: Int, start: Tick, end: Tick }
-  where size > 0 and end - start == size * ticks_per_byte
+pub data Slot {
+  message: Int,
+  size: Int,
+  priority: Int,
+  // Its message has been released, so it can't be called back to make room.
+  is_firm: Bool,
+  start: Tick,
+  end: Tick,
+} where size > 0 and end - start == size * ticks_per_byte
 
 // One contact's part in a message's journey. It arrives when its last byte does.
 pub data Hop { contact: Text, from: Text, to: Text, departs: Moment, arrives: Moment }
@@ -53,15 +66,23 @@ pub fn Timeline.earliest_arrival(self, request: Request, ready: Moment) -> Momen
   arrival(@contact, slot)
 }
 
-// Books the earliest slot that brings a message in by its deadline, if there is one.
-pub fn Timeline.book(edit self, request: Request, ready: Moment) -> Hop? {
+// Books the earliest slot that brings a message in by its deadline, if there is one. The messages
+// whose slots it takes are added to `displaced`.
+pub fn Timeline.book(
+  edit self,
+  request: Request,
+  ready: Moment,
+  edit displaced: List<Int>,
+) -> Hop? {
   claim @contact == old @contact
   claim if result is some(hop) { ready <= hop.departs < hop.arrives <= request.deadline }
   claim if result is some(hop) { hop.from == @contact.from and hop.to == @contact.to }
 
   slot = try @earliest_slot(request, ready)
-  at = @slots.partition_point(other => other.end <= slot.start)
-  @slots.insert(at, slot)
+  first = @slots.partition_point(other => other.end <= slot.start)
+  after = @slots.partition_point(other => other.start < slot.end)
+  for other in @slots[first..after] { displaced.push(other.message) }
+  @slots.replace_range(first, after, [slot])
 
   Hop {
     contact: @contact.id,
@@ -70,6 +91,11 @@ pub fn Timeline.book(edit self, request: Request, ready: Moment) -> Hop? {
     departs: departure(@contact, slot),
     arrives: arrival(@contact, slot),
   }
+}
+
+// Keeps a message's slot from being displaced.
+pub fn Timeline.make_firm(edit self, message: Int) {
+  if @slots.find_where(slot => slot.message == message) is some(at) { @slots[at].is_firm = true }
 }
 
 // Gives up a message's slot, if it has one here.
@@ -104,18 +130,20 @@ fn Timeline.earliest_slot(self, request: Request, ready: Moment) -> Slot? {
 
   for at in @slots.partition_point(slot => slot.end <= start)..@slots.size {
     invariant tick_at(@contact, max(ready, @contact.start)) <= start <= latest_start
-    invariant every i in 0..at { @slots[i].end <= start }
+    invariant every i in 0..at { @slots[i].end <= start or gives_way(@slots[i], request) }
     invariant every tick: Tick {
       if @has_room(request, ready, tick) { start <= tick }
     }
 
     slot = @slots[at]
     if slot.start >= start + length { break }
+    if request.may_displace and not slot.is_firm and slot.priority < request.priority { continue }
     start = max(start, slot.end)
     if start > latest_start { return none }
   }
 
-  Slot { message: request.message, size: request.size, start, end: start + length }
+  Request { message, size, priority, .. } = request
+  Slot { message, size, priority, is_firm: false, start, end: start + length }
 }
 
 fn tick_at(contact: Contact, time: Moment) -> Tick { i128(time.micros()) * contact.rate }
@@ -132,14 +160,20 @@ fn moment(micros: i128) -> Moment {
 }
 
 // Whether a message could be sent from `start` on: after it's ready, inside the window, in time for
-// its deadline and in nobody's way.
+// its deadline, and in the way of nobody that it may not displace.
 spec fn Timeline.has_room(self, request: Request, ready: Moment, start: Int) -> Bool {
   end = start + request.size * ticks_per_byte
 
   ready.micros() * @contact.rate <= start
     and is_in_window(@contact, start, end)
     and end <= (request.deadline.micros() - @contact.delay.micros()) * @contact.rate
-    and every slot in @slots { slot.end <= start or end <= slot.start }
+    and every slot in @slots {
+      slot.end <= start or end <= slot.start or gives_way(slot, request)
+    }
+}
+
+spec fn gives_way(slot: Slot, request: Request) -> Bool {
+  request.may_displace and slot.priority < request.priority and not slot.is_firm
 }
 
 spec fn is_in_window(contact: Contact, start: Int, end: Int) -> Bool {

@@ -5,22 +5,32 @@ fn window(rate: Int, delay: Duration = 0s) -> Timeline {
   Timeline(Contact { id: "pass", from: "a", to: "b", start: at(10), end: at(20), rate, delay })
 }
 
-fn request(message: Int, size: Int) -> Request { Request { message, size, deadline: at(100) } }
+fn request(message: Int, size: Int) -> Request {
+  Request { message, size, priority: 0, deadline: at(100) }
+}
+
+// Books a message that shouldn't displace another.
+fn Timeline.book_freely(edit self, wanted: Request, ready: Moment) -> Hop? {
+  var displaced = List<Int>()
+  hop = @book(wanted, ready, edit displaced)
+  expect displaced.is_empty()
+  hop
+}
 
 test "a message waits for the window, and arrives when its last byte does" {
   var timeline = window(100, delay: 5s)
-  hop = try timeline.book(request(1, 300), at(0))
+  hop = try timeline.book_freely(request(1, 300), at(0))
   expect hop == Hop { contact: "pass", from: "a", to: "b", departs: at(10), arrives: at(18) }
 }
 
 test "a contact can be filled to the byte, though no message takes a whole number of microseconds" {
   var timeline = window(1200)
   for message in 0..12 {
-    expect timeline.book(request(message, 1000), at(0)) is not none
+    expect timeline.book_freely(request(message, 1000), at(0)) is not none
   }
 
   expect timeline.booked_bytes() == 12_000
-  expect timeline.book(request(12, 1), at(0)) is none
+  expect timeline.book_freely(request(12, 1), at(0)) is none
 }
 
 test "room that's gone before a message is ready is of no use to it" {
@@ -30,7 +40,7 @@ test "room that's gone before a message is ready is of no use to it" {
 
 test "a message takes the first gap that's large enough" {
   var timeline = window(100)
-  _ = timeline.book(request(1, 200), at(13))
+  _ = timeline.book_freely(request(1, 200), at(13))
   expect timeline.earliest_arrival(request(2, 300), at(0)) == at(13)
   expect timeline.earliest_arrival(request(2, 400), at(0)) == at(19)
   timeline.free(1)
@@ -49,7 +59,10 @@ test "the largest sizes, rates and times don't overflow" {
   var timeline =
     Timeline(Contact { id: "c", from: "a", to: "b", start: first, end: last, rate: most })
   for message in 1..=2 {
-    hop = try timeline.book(Request { message, size: most, deadline: last }, first)
+    hop = try timeline.book_freely(
+      Request { message, size: most, priority: 0, deadline: last },
+      first,
+    )
     expect hop.arrives == first + 1s * message
   }
 

@@ -25,6 +25,7 @@ pub fn booking(outbox: Outbox<Text>, id: Int) -> Text {
 pub fn summary(notices: [Notice]) -> Text {
   words = notices.map(notice => match notice.change {
     :booked(_) => "{notice.id} booked"
+    :unbooked(:displaced(by)) => "{notice.id} displaced by {by}"
     :unbooked(:missed_window) => "{notice.id} missed"
     :flagged => "{notice.id} flagged"
   })
