@@ -71,7 +71,8 @@ pub fn Outbox.new(station: Str, now: Moment) -> Outbox<Body> {
   Outbox { schedule: Schedule(station, now), bodies: Map(), next_id: 1 }
 }
 
-// Adds to the plan. If one of the contacts is refused, none is added.
+// Adds to the plan, and moves messages to the new contacts wherever that brings them in earlier.
+// If one of the contacts is refused, none is added.
 pub fn Outbox.add_contacts(edit self, contacts: [Contact]) fails BadContact {
   var ids = Set<Str>()
   for each in contacts {
@@ -84,6 +85,26 @@ pub fn Outbox.add_contacts(edit self, contacts: [Contact]) fails BadContact {
   }
 
   @schedule.add_contacts(contacts)
+}
+
+// Replaces the contact that has the same id, as when it opens late or runs slowly, and rebooks the
+// messages that it can no longer carry as they were booked. Returns false if the plan has no such
+// contact, which is also so once it has closed.
+pub fn Outbox.revise_contact(edit self, revised: Contact) -> Bool fails BadContact {
+  if revised.flaw() is some(flaw) { fail BadContact { id: revised.id, flaw } }
+  @schedule.revise_contact(revised)
+}
+
+// Says that a contact ends, or ended, earlier than planned. Returns false if it isn't in the plan.
+pub fn Outbox.cut_short(edit self, contact_id: Str, end: Moment) -> Bool {
+  planned = @contact(contact_id) else return false
+  if end <= planned.start { return @cancel_contact(contact_id) }
+  @schedule.revise_contact(Contact { ..planned, end: min(end, planned.end) })
+}
+
+// Says that a contact won't happen. Returns false if it isn't in the plan.
+pub fn Outbox.cancel_contact(edit self, contact_id: Str) -> Bool {
+  @schedule.cancel_contact(contact_id)
 }
 
 // Books a message, or flags it if it has no timely route. Returns its id, which is never reused.

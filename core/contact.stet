@@ -21,3 +21,13 @@ pub fn Contact.flaw(self) -> Flaw? {
   if @from == @to { return :same_ends }
   none
 }
+
+// Whether it's the same link as another, open for the same time or a part of it.
+pub fn Contact.is_within(self, other: Contact) -> Bool {
+  @has_same_link(other) and other.start <= @start and @end <= other.end
+}
+
+// Whether the two differ at most in their ids and windows.
+pub fn Contact.has_same_link(self, other: Contact) -> Bool {
+  @from == other.from and @to == other.to and @rate == other.rate and @delay == other.delay
+}

@@ -32,6 +32,18 @@ pub fn Plan.add(edit self, contacts: [Contact]) {
   @network = Network(@timelines)
 }
 
+// Returns the messages that lose their slots on the contact.
+pub fn Plan.revise(edit self, contact: Contact) -> List<Int> {
+  lost = @timelines[contact.id].revise(contact)
+  @network = Network(@timelines)
+  lost
+}
+
+pub fn Plan.remove(edit self, contact: Str) {
+  @timelines.swap_remove(contact)
+  @network = Network(@timelines)
+}
+
 // Books the chain that arrives earliest, or returns none if none arrives by the deadline. The
 // messages that lose a slot to it are added to `displaced`, once for each slot.
 pub fn Plan.book(

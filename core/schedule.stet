@@ -27,6 +27,8 @@ pub type Cause =
   // By the message with this id.
   | displaced(Int)
   | missed_window
+  // A contact on its route was revised, cut short or canceled.
+  | plan_changed
 
 pub type Change = booked(Route) | unbooked(Cause) | flagged
 
@@ -57,6 +59,55 @@ pub fn Schedule.status(self, id: Int) -> read Status? { (try @entries.get(id)).s
 pub fn Schedule.add_contacts(edit self, contacts: [Contact]) {
   @plan.add(contacts)
   @rebook([])
+  @bring_forward()
+}
+
+// Returns false if the plan has no contact with that id.
+pub fn Schedule.revise_contact(edit self, contact: Contact) -> Bool {
+  planned = @plan.timeline(contact.id) else return false
+  only_shrinks = contact.is_within(planned.contact)
+  lost = Set.of(@plan.revise(contact))
+  @reroute(@dependents(contact.id).filter(id => lost.has(id)))
+  if not only_shrinks { @bring_forward() }
+  true
+}
+
+// Returns false if the plan has no contact with that id.
+pub fn Schedule.cancel_contact(edit self, contact: Str) -> Bool {
+  if @plan.timeline(contact) is none { return false }
+  @plan.remove(contact)
+  @reroute(@dependents(contact))
+  true
+}
+
+// The messages to rebook if a contact fails them. A released one may be leaving at this moment, so
+// it only comes back if its first hop fails. Trouble further on is for the next station to mend.
+fn Schedule.dependents(self, contact: Str) -> List<Int> {
+  @ids_where(entry => match entry.status {
+    :booked(route) => route.hops.any(hop => hop.contact == contact)
+    :released(route) => route.first_hop().contact == contact
+    :flagged => false
+  })
+}
+
+fn Schedule.reroute(edit self, ids: [Int]) {
+  for id in ids { @unbook(id, :plan_changed) }
+  @rebook(ids)
+}
+
+// Books each waiting message afresh, since the plan may now offer it an earlier arrival. None ends
+// up later by its own move, as the room that it gives up is still there for it to take.
+fn Schedule.bring_forward(edit self) {
+  var line =
+    @ids_where(entry => entry.status is :booked(_)).map(id => @turn(id, was_flagged: false))
+  line.sort_with(goes_first)
+  var displaced = List<Int>()
+  for turn in line {
+    if @entries[turn.id].status is not :booked(_) { continue }
+    displaced.append(@book(turn.id) else panic("a message can take its own room again"))
+  }
+
+  @rebook(displaced)
 }
 
 pub fn Schedule.add(edit self, id: Int, take message: Message) {
@@ -149,11 +200,12 @@ fn Schedule.release_due(edit self) -> List<Release> {
 
 // Returns the messages that it displaced, or none if it has no timely route.
 fn Schedule.book(edit self, id: Int) -> List<Int>? {
+  status_before = @free_room(id)
   Message { destination, size, priority, expires } = @entries[id].message
   request = Request { message: id, size, priority, deadline: expires }
   var displaced = List<Int>()
   route = try @plan.book(@station, destination, request, @now, edit displaced)
-  @notify(id, :booked(route))
+  if status_before != :booked(route) { @notify(id, :booked(route)) }
   @entries[id].status = :booked(route)
 
   displaced.sort()
@@ -164,7 +216,7 @@ fn Schedule.book(edit self, id: Int) -> List<Int>? {
 
 // Frees all of a message's room. It's left flagged until it's passed to `rebook`.
 fn Schedule.unbook(edit self, id: Int, cause: Cause) {
-  @free_room(id)
+  _ = @free_room(id)
   @notify(id, :unbooked(cause))
 }
 
@@ -174,9 +226,11 @@ fn Schedule.remove(edit self, id: Int) -> Entry {
   entry
 }
 
-fn Schedule.free_room(edit self, id: Int) {
+// Leaves a message flagged, with no room, and returns the status that it had.
+fn Schedule.free_room(edit self, id: Int) -> Status {
   status = replace(edit @entries[id].status, :flagged)
   if status is :booked(route) | :released(route) { @plan.free(id, route) }
+  status
 }
 
 // Looks for routes for the messages that have just been unbooked, and for all the other flagged

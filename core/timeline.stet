@@ -105,6 +105,33 @@ pub fn Timeline.free(edit self, message: Int) {
   @slots.retain(slot => slot.message != message)
 }
 
+// Takes on new terms. Returns the messages whose slots don't hold under them.
+pub fn Timeline.revise(edit self, take contact: Contact) -> List<Int> {
+  require contact.flaw() is none
+
+  was = replace(edit self, Timeline(contact))
+  is_same_link = @contact.has_same_link(was.contact)
+  @slots = was.slots.filter(slot => is_same_link and fits(@contact, slot))
+  lost = was.slots.filter(slot => not (is_same_link and fits(@contact, slot)))
+
+  // A message that has left will still come this way, so it keeps some room if any is free.
+  if @contact.from == was.contact.from and @contact.to == was.contact.to {
+    for slot in lost {
+      if slot.is_firm { @book_again(slot, departure(was.contact, slot)) }
+    }
+  }
+
+  lost.map(slot => slot.message)
+}
+
+fn Timeline.book_again(edit self, slot: Slot, ready: Moment) {
+  Slot { message, size, priority, .. } = slot
+  deadline = @contact.end + @contact.delay
+  request = Request { message, size, priority, deadline, may_displace: false }
+  var nobody = List<Int>()
+  if @book(request, ready, edit nobody) is not none { @make_firm(message) }
+}
+
 // Drops the slots that are over, so that a contact that never closes doesn't keep them all.
 pub fn Timeline.forget_past(edit self, now: Moment) {
   tick = tick_at(@contact, now)
@@ -144,6 +171,10 @@ fn Timeline.earliest_slot(self, request: Request, ready: Moment) -> Slot? {
 
   Request { message, size, priority, .. } = request
   Slot { message, size, priority, is_firm: false, start, end: start + length }
+}
+
+fn fits(contact: Contact, slot: Slot) -> Bool {
+  tick_at(contact, contact.start) <= slot.start and slot.end <= tick_at(contact, contact.end)
 }
 
 fn tick_at(contact: Contact, time: Moment) -> Tick { i128(time.micros()) * contact.rate }

@@ -26,6 +26,7 @@ pub fn summary(notices: [Notice]) -> Text {
   words = notices.map(notice => match notice.change {
     :booked(_) => "{notice.id} booked"
     :unbooked(:displaced(by)) => "{notice.id} displaced by {by}"
+    :unbooked(:plan_changed) => "{notice.id} cut"
     :unbooked(:missed_window) => "{notice.id} missed"
     :flagged => "{notice.id} flagged"
   })

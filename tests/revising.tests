@@ -1,0 +1,103 @@
+import contacts { BadContact, Contact }
+import ../core/helpers { at, link }
+import ./support { booking, outbox_with, summary, to }
+
+test "a contact that's cut short keeps the messages that still fit" {
+  var outbox = outbox_with([link("ab", 0, 30), link("bc1", 40, 50), link("bc2", 60, 70)])
+  ids = [500, 500].map(size => outbox.queue(to("c", size), ""))
+  expect outbox.cut_short("bc1", at(each(45, 49)))
+  expect ids.map(id => booking(outbox, id)) == ["ab@0 bc1@40", "ab@5 bc2@60"]
+  expect summary(outbox.advance(at(0)).notices[2..]) == "2 cut, 2 booked"
+}
+
+test "cutting a contact short never makes it longer, and cancels it if nothing is left" {
+  var outbox = outbox_with([link("ab", 10, 20)])
+  id = outbox.queue(to("b", 100), "")
+  expect outbox.cut_short("ab", at(99)) and outbox.contact("ab")?.end == at(20)
+  expect outbox.cut_short("ab", at(10)) and outbox.contact("ab") is none
+  expect outbox.flagged() == [id]
+}
+
+test "a link that drops while it's open gives back what it didn't send" {
+  var outbox = outbox_with([link("ab1", 10, 20), link("ab2", 50, 60)])
+  ids = [300, 300, 300].map(size => outbox.queue(to("b", size), ""))
+  _ = outbox.advance(at(10))
+  outbox.confirm(ids[0])
+  _ = outbox.advance(at(14))
+  expect if each(true, false) {
+    outbox.cut_short("ab1", at(14))
+  } else {
+    outbox.cancel_contact("ab1")
+  }
+
+  expect ids.map(id => booking(outbox, id)) == ["gone", "ab2@50", "ab2@53"]
+}
+
+test "a slower contact keeps the most urgent messages" {
+  var outbox = outbox_with([link("ab", 10, 20)])
+  ids = [0, 1].map(priority => outbox.queue(to("b", 400, priority), ""))
+  expect outbox.revise_contact(Contact { ..link("ab", 10, 20), rate: 50 })
+  expect ids.map(id => booking(outbox, id)) == ["flagged", "ab@10"]
+}
+
+test "a contact that opens late leaves the later slots as they were" {
+  var outbox = outbox_with([link("ab", 10, 30)])
+  ids = [500, 500].map(size => outbox.queue(to("b", size), ""))
+  expect outbox.revise_contact(link("ab", 12, 30))
+  expect ids.map(id => booking(outbox, id)) == ["ab@20", "ab@15"]
+  expect outbox.advance(at(11)).released.is_empty()
+}
+
+test "a longer delay doesn't leave a message booked on a connection that it would miss" {
+  var outbox = outbox_with([link("ab", 0, 10), link("bc", 0, 30)])
+  id = outbox.queue(to("c", 100), "")
+  expect outbox.revise_contact(link("ab", 0, 10, delay: 20s))
+  expect booking(outbox, id) == "ab@0 bc@21"
+}
+
+test "a released message stays released if a later hop fails" {
+  var outbox = outbox_with([link("ab", 0, 10), link("bc", 20, 30), link("ac", 50, 60)])
+  id = outbox.queue(to("c", 100), "")
+  _ = outbox.advance(at(0))
+  expect outbox.cancel_contact("bc") and booking(outbox, id) == "released on ab"
+  expect outbox.retry(id) and booking(outbox, id) == "ac@50"
+}
+
+test "a sent message still has room on a later contact that slows down" {
+  var outbox = outbox_with([link("ab", 0, 30), link("bc", 40, 50)])
+  sent = outbox.queue(to("c", 400), "")
+  _ = outbox.advance(at(0))
+  outbox.confirm(sent)
+  expect outbox.revise_contact(Contact { ..link("bc", 40, 50), rate: 50 })
+  ids = [101, 100].map(size => outbox.queue(to("c", size, priority: 1), ""))
+  expect ids.map(id => booking(outbox, id)) == ["flagged", "ab@4 bc@48"]
+}
+
+test "a new contact goes first to a flagged message, and then brings booked ones forward" {
+  var outbox = outbox_with([link("ab2", 50, 60)])
+  ids = [1000, 1000, 30].map(expires => outbox.queue(to("b", 500, expires: expires), ""))
+  _ = outbox.advance(at(0))
+  outbox.add_contacts([link("ab1", 10, 20)])
+  expect ids.map(id => booking(outbox, id)) == ["ab1@15", "ab2@50", "ab1@10"]
+  expect summary(outbox.advance(at(0)).notices) == "3 booked, 1 booked, 2 booked"
+}
+
+test "a contact that's no use moves nobody" {
+  var outbox = outbox_with([link("ab1", 10, 20)])
+  _ = outbox.queue(to("b", 500), "")
+  _ = outbox.advance(at(0))
+  outbox.add_contacts([link("ab2", 50, 60)])
+  expect outbox.advance(at(0)).notices.is_empty()
+}
+
+test "a change to an unknown contact, or a bad one, does nothing" {
+  var outbox = outbox_with([link("ab", 10, 20)])
+  expect not outbox.revise_contact(link("ac", 0, 9))
+  expect not outbox.cut_short("ac", at(5)) and not outbox.cancel_contact("ac")
+  expect outbox.revise_contact(link("ab", 20, 10)) fails BadContact {
+    id: "ab",
+    flaw: :empty_window,
+  }
+
+  expect outbox.contact("ab") == link("ab", 10, 20) and outbox.contact("ac") is none
+}
