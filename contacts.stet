@@ -14,6 +14,7 @@ import ./core/timeline
 pub type Contact = contact.Contact
 pub type Flaw = contact.Flaw
 pub type Message = schedule.Message
+pub type Options = schedule.Options
 pub type Status = schedule.Status
 pub type Route = plan.Route
 pub type Hop = timeline.Hop
@@ -67,8 +68,8 @@ BadMessage is Shown {
 pub type Outbox<Body: Owned> { schedule: Schedule, bodies: Map<Int, Body>, next_id: Int }
   claim every id, _ in @bodies { id < @next_id }
 
-pub fn Outbox.new(station: Str, now: Moment) -> Outbox<Body> {
-  Outbox { schedule: Schedule(station, now), bodies: Map(), next_id: 1 }
+pub fn Outbox.new(station: Str, now: Moment, options: Options = Options {}) -> Outbox<Body> {
+  Outbox { schedule: Schedule(station, now, options), bodies: Map(), next_id: 1 }
 }
 
 // Adds to the plan, and moves messages to the new contacts wherever that brings them in earlier.

@@ -13,6 +13,15 @@ pub data Message {
   expires: Moment,
 }
 
+pub data Options {
+  // If it's set, a message is released only this long before its turn on an open contact, so that
+  // urgent traffic can displace it until then. Otherwise all are released as the contact opens.
+  lead: Duration? = none,
+  // How long after a message's turn it can still be released, and not count as missed. A program on
+  // a real clock needs some, since it never wakes at the very moment that a contact opens.
+  grace: Duration = 0s,
+} where (lead else 0s) >= 0s and grace >= 0s
+
 pub type Status =
   | booked(Route)
   // It has been handed to the caller, who has yet to confirm that it was sent.
@@ -45,12 +54,15 @@ type Turn { priority: Int, was_flagged: Bool, id: Int }
 pub type Schedule {
   pub readonly station: Text,
   pub readonly now: Moment,
+  options: Options,
   pub readonly plan: Plan = Plan.new(),
   entries: Map<Int, Entry> = Map(),
   notices: List<Notice> = [],
 }
 
-pub fn Schedule.new(station: Str, now: Moment) -> Schedule { Schedule { station, now } }
+pub fn Schedule.new(station: Str, now: Moment, options: Options) -> Schedule {
+  Schedule { station, now, options }
+}
 
 pub fn Schedule.message(self, id: Int) -> read Message? { (try @entries.get(id)).message }
 
@@ -169,17 +181,18 @@ fn Schedule.due_time(self, entry: Entry) -> Moment {
 
 fn Schedule.release_time(self, route: Route) -> Moment {
   timeline = @plan.timeline(route.first_hop().contact) else panic("a booked contact is planned")
-  timeline.contact.start
+  lead = @options.lead else return timeline.contact.start
+  max(timeline.contact.start, route.departs() - lead)
 }
 
 fn Schedule.closing_time(self, route: Route) -> Moment {
-  timeline = @plan.timeline(route.first_hop().contact) else panic("an open contact is planned")
+  timeline = @plan.timeline(route.first_hop().contact) else panic("a booked contact is planned")
   timeline.contact.end
 }
 
 fn Schedule.has_missed_window(self, status: Status) -> Bool {
   match status {
-    :booked(route) => route.departs() < @now
+    :booked(route) => @now - route.departs() > @options.grace or @closing_time(route) <= @now
     :released(route) => @closing_time(route) <= @now
     :flagged => false
   }

@@ -1,4 +1,4 @@
-import contacts { Expired, Hop, Release }
+import contacts { Expired, Hop, Options, Release }
 import ../core/helpers { at, link }
 import ./support { booking, outbox_with, summary, to }
 
@@ -104,4 +104,29 @@ test "a contact that never closes doesn't keep the slots that are over" {
   }
 
   expect outbox.booked_bytes("ab") == 0
+}
+
+test "with a lead, an urgent message gets ahead on a contact that's already open" {
+  var outbox = outbox_with([link("ab", 10, 100)], Options { lead: 1s })
+  ids = [500, 500].map(size => outbox.queue(to("b", size), ""))
+  expect outbox.advance(at(9)).released.is_empty()
+  expect outbox.advance(at(10)).released.map(release => release.id) == [ids[0]]
+  expect outbox.next_due() == at(14)
+  urgent = outbox.queue(to("b", 100, priority: 1), "")
+  expect outbox.advance(at(14)).released.map(release => release.id) == [urgent]
+  expect booking(outbox, ids[1]) == "ab@16"
+}
+
+test "a call that's late by no more than the grace costs nobody their turn" {
+  var outbox = outbox_with([link("ab", 10, 20)], Options { grace: 1s })
+  ids = [500, 500].map(size => outbox.queue(to("b", size), ""))
+  lateness = each(1us, 1s, 1s + 1us)
+  released = outbox.advance(at(10) + lateness).released.map(release => release.id)
+  expect released == if lateness <= 1s { ids.list() } else { [ids[1]].list() }
+}
+
+test "no grace releases a message on a contact that has closed" {
+  var outbox = outbox_with([link("ab", 10, 20)], Options { grace: 1h })
+  id = outbox.queue(to("b", 100), "")
+  expect outbox.advance(at(20)).released.is_empty() and outbox.flagged() == [id]
 }
