@@ -1,0 +1,351 @@
+// Puts an outbox through random histories, and checks every rule after every step. The model shares
+// no code with the package. It keeps a flat list of reserved times, and tries every chain.
+import contacts { Contact, Message, Options, Outbox, Status }
+import random { Rng }
+import ../core/helpers { at }
+
+const stations: List<Text> = ["a", "b", "c", "d"]
+
+// Each divides a million, so that every time in the model is exact.
+const rates = [1, 2, 5]
+
+data Reservation {
+  id: Int,
+  size: Int,
+  priority: Int,
+  is_firm: Bool,
+  contact: Text,
+  start: Moment,
+  end: Moment,
+}
+
+type World {
+  rng: Rng,
+  options: Options,
+  outbox: Outbox<Int>,
+  now: Moment = at(0),
+  contacts_made: Int = 0,
+  plan: Map<Text, Contact> = Map(),
+  messages: Map<Int, Message> = Map(),
+  // The statuses as they were after the last step.
+  statuses: Map<Int, Status> = Map(),
+  // The room of the messages that were released, which stays booked once they've been sent.
+  firm: List<Reservation> = [],
+}
+
+fn sending_time(size: Int, contact: Contact) -> Duration { 1s * size / contact.rate }
+
+fn World.reservations_of(self, id: Int, route: contacts.Route, is_firm: Bool) -> List<Reservation> {
+  Message { size, priority, .. } = @messages[id]
+  route.hops.map(hop => {
+    end = hop.departs + sending_time(size, @plan[hop.contact])
+    Reservation { id, size, priority, is_firm, contact: hop.contact, start: hop.departs, end }
+  })
+}
+
+fn World.reservations(self) -> List<Reservation> {
+  var all = copy @firm
+  for id, status in @statuses {
+    if status is :booked(route) { all.append(@reservations_of(id, route, is_firm: false)) }
+  }
+
+  all
+}
+
+fn first_free_time(contact: Contact, size: Int, ready: Moment, taken: [Reservation]) -> Moment? {
+  others = taken.filter(other => other.contact == contact.id)
+  length = sending_time(size, contact)
+  candidates = others.map(other => other.end) + [ready, contact.start]
+  candidates.sorted().first_where(start => {
+    start >= ready
+      and start >= contact.start
+      and start + length <= contact.end
+      and others.all(other => other.end <= start or start + length <= other.start)
+  })
+}
+
+fn World.best_from(
+  self,
+  path: [Text],
+  ready: Moment,
+  message: Message,
+  taken: [Reservation],
+) -> Moment? {
+  here = path[path.size - 1]
+  if here == message.destination {
+    return if ready <= message.expires { ready } else { none }
+  }
+
+  var arrivals = List<Moment>()
+  for _, contact in @plan {
+    if contact.from != here or path.has(contact.to) { continue }
+    start = first_free_time(contact, message.size, ready, taken) else continue
+    next = start + sending_time(message.size, contact) + contact.delay
+    arrivals.push(@best_from(path + [contact.to], next, message, taken) else continue)
+  }
+
+  arrivals.min()
+}
+
+// The earliest that a message could arrive, with the room of every lower priority to use.
+fn World.best_arrival(self, id: Int) -> Moment? {
+  message = @messages[id]
+  taken = @reservations().filter(other => {
+    other.id != id and (other.is_firm or other.priority >= message.priority)
+  })
+
+  @best_from(["a"], @now, message, taken)
+}
+
+fn arrival(status: Status) -> Moment? {
+  if status is :booked(route) { route.arrives() } else { none }
+}
+
+fn World.check_route(self, id: Int, route: contacts.Route) {
+  message = @messages[id]
+  var place: Text = "a", ready = @now
+  for hop in route.hops {
+    contact = @plan[hop.contact]
+    expect hop.from == place and contact.from == place and hop.to == contact.to
+    expect hop.departs >= ready
+    expect hop.arrives == hop.departs + sending_time(message.size, contact) + contact.delay
+    place = hop.to
+    ready = hop.arrives
+  }
+
+  expect place == message.destination and ready <= message.expires
+}
+
+// Reads the statuses after a step, checks the rules that hold at all times, and returns the ids of
+// the messages whose statuses have changed.
+fn World.observe(edit self) -> List<Int> {
+  expect @outbox.ids() == @messages.keys().sorted()
+  before = replace(edit @statuses, Map())
+  for id, _ in @messages {
+    expect @outbox.body(id) == @messages[id].size
+    @statuses[id] = @outbox.status(id) else panic("a held message has a status")
+    if before.get(id) is some(:released(_)) and @statuses[id] is not :released(_) {
+      @firm.retain(other => other.id != id)
+    }
+  }
+
+  all = @reservations()
+  for i, one in all {
+    expect @plan[one.contact].start <= one.start and one.end <= @plan[one.contact].end
+    expect all[..i].all(other => {
+      other.contact != one.contact or other.end <= one.start or one.end <= other.start
+    })
+  }
+
+  for id, _ in @plan {
+    expect @outbox.booked_bytes(id) == all.filter(one => one.contact == id).sum(one => one.size)
+  }
+
+  for id, status in @statuses {
+    if status is :booked(route) { @check_route(id, route) }
+    if status is :flagged { expect @best_arrival(id) is none }
+  }
+
+  @statuses.keys().filter(id => before.get(id) != @statuses[id])
+}
+
+// Checks a step in which some messages may lose their bookings for reasons of their own. Any other
+// can only lose one to a higher priority, and whatever was booked has the earliest arrival.
+fn World.observe_rebooking(edit self, may_lose: [Int]) {
+  before = copy @statuses
+  changed = @observe()
+  for id in changed {
+    if @statuses[id] is :booked(route) { expect route.arrives() == @best_arrival(id) }
+    if may_lose.has(id) or before.get(id) is none | some(:flagged) { continue }
+    if @statuses[id] is :released(route) and before[id] == :booked(route) { continue }
+    expect before[id] is :booked(_)
+    expect changed.any(other => @messages[other].priority > @messages[id].priority)
+  }
+}
+
+// Checks a step that gives the plan more room.
+fn World.observe_gain(edit self) {
+  before = copy @statuses
+  for id in @observe() {
+    was = arrival(before[id]) else continue
+    if (arrival(@statuses[id]) else at(9999)) <= was { continue }
+    expect @messages.any((_, other) => other.priority > @messages[id].priority)
+  }
+}
+
+fn World.random_contact(edit self, id: Str, from: Str, to: Str) -> Contact {
+  start = @now + 1s * @rng.between(-3, 25)
+  end = start + 1s * @rng.between(1, 12)
+  rate = rates[@rng.below(3)]
+  Contact { id, from, to, start, end, rate, delay: 1s * max(0, @rng.between(-4, 4)) }
+}
+
+fn World.add_contact(edit self) {
+  from = max(0, @rng.between(-1, 3))
+  to = (from + @rng.between(1, 3)) % 4
+  @contacts_made += 1
+  contact = @random_contact("c{@contacts_made}", stations[from], stations[to])
+  @plan[contact.id] = contact
+  @outbox.add_contacts([contact]) catch _ { panic("the contact is sound") }
+  @observe_gain()
+}
+
+fn World.queue(edit self) {
+  destination = stations[@rng.between(1, 3)]
+  size = @rng.between(1, 12)
+  priority = @rng.below(3)
+  message = Message { destination, size, priority, expires: @now + 1s * @rng.between(1, 50) }
+  id = @outbox.queue(message, size) catch _ { panic("the message is sound") }
+  expect not @messages.has(id)
+  @messages[id] = message
+  best = @best_arrival(id)
+  @observe_rebooking([])
+  expect arrival(@statuses[id]) == best
+}
+
+fn World.advance(edit self, now: Moment) {
+  due = @outbox.next_due()
+  has_gone_back = now < @now
+  @now = now
+  report = @outbox.advance(now)
+  is_quiet = report.released.is_empty() and report.expired.is_empty() and report.notices.is_empty()
+  if not has_gone_back {
+    expect is_quiet == (due is none or (due is some(time) and time > now))
+  }
+
+  expired = @messages.keys().filter(id => @messages[id].expires <= now).sorted()
+  expect report.expired.map(one => one.id) == expired
+  @messages.retain((id, _) => not expired.has(id))
+
+  missed = @messages.keys().filter(id => match @statuses[id] {
+    :booked(route) =>
+      route.departs() + @options.grace < now or @plan[route.hops[0].contact].end <= now
+    :released(route) => @plan[route.hops[0].contact].end <= now
+    :flagged => false
+  })
+
+  for id in missed + expired {
+    @firm.retain(other => other.id != id)
+    @statuses[id] = :flagged
+  }
+
+  for release in report.released {
+    contact = @plan[release.hop.contact]
+    expect contact.from == "a" and contact.start <= now < contact.end
+    expect release.hop.departs >= now - @options.grace and @statuses[release.id] is not :released(_)
+    some(:released(route)) = @outbox.status(release.id) else panic("it was released")
+    expect route.hops[0] == release.hop
+    @firm.append(@reservations_of(release.id, route, is_firm: true))
+  }
+
+  @firm.retain(other => other.end > now)
+  @plan.retain((_, contact) => contact.end > now)
+  @observe_rebooking(missed)
+
+  // Nothing that's due is held back.
+  for _, status in @statuses {
+    :booked(route) = status else continue
+    is_early = @options.lead is some(lead) and route.departs() > now + lead
+    expect @plan[route.hops[0].contact].start > now or is_early
+  }
+}
+
+// Confirms, retries or cancels a message.
+fn World.settle_message(edit self) {
+  released = @statuses.keys().filter(id => @statuses[id] is :released(_))
+  id = @rng.choice(if @rng.chance(0.7) { released } else { @messages.keys() }) else return
+  is_released = released.has(id)
+  match @rng.below(4) {
+    0 => {
+      expect @outbox.retry(id) == is_released
+      return @observe_rebooking([id])
+    }
+    1 => {
+      expect @outbox.cancel(id) is not none
+      @firm.retain(other => other.id != id)
+    }
+    else => { expect @outbox.confirm(id) is not none }
+  }
+
+  @messages.swap_remove(id)
+  @observe_rebooking([])
+}
+
+// Cancels a contact, cuts it short or gives it new terms.
+fn World.change_contact(edit self) {
+  was = @rng.choice(@plan.values()) else return
+  end = was.start + 1s * @rng.between(-2, 8)
+  is_cut = @rng.chance(0.5)
+  other = @random_contact(was.id, was.from, was.to)
+  revised = if is_cut {
+    Contact { ..was, end: min(end, was.end) }
+  } else if @rng.chance(0.5) {
+    Contact { ..was, start: other.start, end: other.end }
+  } else {
+    Contact { ..was, rate: other.rate, delay: other.delay }
+  }
+
+  all = @reservations()
+  lost = all.filter(one => {
+    one.contact == was.id
+      and (one.start < revised.start
+        or one.end > revised.end
+        or revised.rate != was.rate
+        or revised.delay != was.delay)
+  })
+
+  var kept = all.filter(one => not lost.has(one))
+  for one in lost.filter(one => one.is_firm).sorted_by(one => one.start) {
+    start = first_free_time(revised, one.size, one.start, kept) else continue
+    kept.push(Reservation { ..one, start, end: start + sending_time(one.size, revised) })
+  }
+
+  is_canceled = revised.end <= revised.start
+  broken = @statuses.keys().filter(id => {
+    is_lost = lost.any(one => one.id == id)
+    :released(route) = @statuses[id] else return is_lost
+    route.hops[0].contact == was.id and (is_lost or is_canceled)
+  })
+
+  @firm = kept.filter(one => one.is_firm and not broken.has(one.id))
+  for id in broken { @statuses[id] = :flagged }
+  if is_canceled { @plan.swap_remove(was.id) } else { @plan[was.id] = revised }
+  if is_cut {
+    expect @outbox.cut_short(was.id, end)
+    @observe_rebooking(broken)
+  } else {
+    expect @outbox.revise_contact(revised) catch _ { false }
+    @observe_gain()
+  }
+}
+
+fn live_through(seed: Int) {
+  var rng = random.new(seed)
+  lead: Duration? = if rng.chance(0.5) { 1s * rng.below(3) } else { none }
+  options = Options { lead, grace: 1s * rng.below(2) }
+  var world = World { rng, options, outbox: Outbox<Int>.new("a", at(0), options) }
+  for _ in 0..12 { world.add_contact() }
+  for _ in 0..80 {
+    match world.rng.below(20) {
+      0..=7 => world.queue()
+      8..=10 => world.add_contact()
+      11..=12 => world.change_contact()
+      13..=15 => world.settle_message()
+      16..=17 => {
+        now = world.outbox.next_due() else world.now
+        world.advance(now)
+      }
+      else => {
+        now = world.now + 500ms * world.rng.between(-2, 10)
+        world.advance(now)
+      }
+    }
+  }
+}
+
+test "every rule holds after every step of a history" (seed: Int) { live_through(seed) }
+
+test "and of some fixed histories" {
+  set_time_limit(120s)
+  for seed in 0..300 { live_through(seed) }
+}
