@@ -4,7 +4,11 @@ import ./timeline { Request, Timeline }
 
 // An index of which contacts leave each station. It refers to timelines by their positions, so it
 // has to be built again whenever a contact is added, removed or revised.
-pub type Network { stations: Map<Text, Int>, links_from: List<List<Link>> }
+pub type Network {
+  stations: Map<Text, Int>,
+  links_from: List<List<Link>>,
+  dead_ends: Deque<DeadEnd> = Deque(),
+}
 
 type Link { timeline: Int, to: Int, opens: Moment }
 
@@ -14,6 +18,14 @@ pub data Chain { contacts: List<Text>, arrives: Moment }
 // One way of reaching a station.
 type Visit { station: Int, arrives: Moment, hops: Int, last_step: Step? }
 type Step { from: Int, timeline: Int }
+
+// A search that failed, and how early it got to each station. Until some room is freed, no message
+// that's as large and no more urgent can do better. In a backlog, that rules out most of the
+// flagged messages without a search of their own.
+type DeadEnd { origin: Visit, request: Request, best: List<Visit?> }
+
+// Forgetting one costs only a search.
+const dead_ends_kept = 64
 
 pub fn Network.new(timelines: Map<Text, Timeline>) -> Network {
   var network = Network { stations: Map(), links_from: [] }
@@ -36,7 +48,7 @@ fn Network.number_station(edit self, name: Str) -> Int {
 
 // Returns none if no chain has room to bring the message in by its deadline.
 pub fn Network.earliest_chain(
-  self,
+  edit self,
   timelines: Map<Text, Timeline>,
   from: Str,
   to: Str,
@@ -45,6 +57,10 @@ pub fn Network.earliest_chain(
 ) -> Chain? {
   origin = Visit { station: try @stations.get(from), arrives: now, hops: 0, last_step: none }
   destination = try @stations.get(to)
+  for dead_end in @dead_ends {
+    if dead_end.rules_out(origin, destination, request) { return none }
+  }
+
   var best = List<Visit?>.filled(@links_from.size, none), frontier = Heap<Visit>()
   best[origin.station] = origin
   frontier.push(origin, is_better)
@@ -72,7 +88,24 @@ pub fn Network.earliest_chain(
     }
   }
 
+  if request.may_displace {
+    @dead_ends.push_front(DeadEnd { origin, request, best })
+    if @dead_ends.size > dead_ends_kept { @dead_ends.pop_back() }
+  }
+
   none
+}
+
+// This has to be called whenever a slot is freed.
+pub fn Network.forget_dead_ends(edit self) { @dead_ends.clear() }
+
+fn DeadEnd.rules_out(self, origin: Visit, destination: Int, request: Request) -> Bool {
+  if request.size < @request.size or request.priority > @request.priority { return false }
+  if origin != @origin { return false }
+  match @best[destination] {
+    some(visit) => request.deadline < visit.arrives
+    none => request.deadline <= @request.deadline
+  }
 }
 
 // In a tie, fewer hops use up less room.

@@ -80,11 +80,13 @@ pub fn Plan.book(
   }
 
   if hops.last()?.to != to { panic("a chain ends at the destination") }
+  if request.may_displace { @network.forget_dead_ends() }
   Route { hops }
 }
 
 // Gives up whatever room a message still has on its route.
 pub fn Plan.free(edit self, message: Int, route: Route) {
+  @network.forget_dead_ends()
   for hop in route.hops {
     if edit @timelines.get(hop.contact) is some(timeline) { timeline.free(message) }
   }
@@ -95,6 +97,7 @@ pub fn Plan.make_firm(edit self, message: Int, route: Route) {
 }
 
 pub fn Plan.forget_past(edit self, now: Moment) {
+  @network.forget_dead_ends()
   size_before = @timelines.size
   @timelines.retain((_, timeline) => timeline.contact.end > now)
   if @timelines.size < size_before { @network = Network(@timelines) }
