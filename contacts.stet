@@ -67,6 +67,10 @@ BadMessage is Shown {
 // such as its bytes or the name of its file.
 pub type Outbox<Body: Owned> { schedule: Schedule, bodies: Map<Int, Body>, next_id: Int }
   claim every id, _ in @bodies { id < @next_id }
+  // A message stays until it's confirmed or canceled, or `advance` hands it back.
+  claim every pub method except [confirm, cancel, advance] {
+    every id, body in old @bodies { identical(@bodies.get(id), some(body)) }
+  }
 
 pub fn Outbox.new(station: Str, now: Moment, options: Options = Options {}) -> Outbox<Body> {
   Outbox { schedule: Schedule(station, now, options), bodies: Map(), next_id: 1 }
@@ -115,6 +119,10 @@ pub fn Outbox.queue(edit self, take message: Message, take body: Body) -> Int fa
   }
 
   claim if fails { identical(self, old self) }
+  claim succeeds
+    == (message.size > 0
+      and message.destination != old @schedule.station
+      and message.expires > old @schedule.now)
 
   if message.size <= 0 { fail :size_not_positive }
   if message.destination == @schedule.station { fail :addressed_here }
@@ -130,6 +138,13 @@ pub fn Outbox.queue(edit self, take message: Message, take body: Body) -> Int fa
 // Sets the time, at which every other call then acts. It drops the messages that have expired,
 // rebooks those that have missed their window, and releases those whose local contact is open.
 pub fn Outbox.advance(edit self, now: Moment) -> Report<Body> {
+  claim every id, body in old @bodies {
+    identical(@body(id), some(body))
+      or any gone in result.expired { gone.id == id and identical(gone.body, body) }
+  }
+
+  claim every gone in result.expired { gone.message.expires <= now }
+
   schedule.Progress { released, expired, notices } = @schedule.advance(now)
   var handed_back = List<Expired<Body>>()
   for (id, message) in take expired {
@@ -146,6 +161,11 @@ pub fn Outbox.next_due(self) -> Moment? { @schedule.next_due() }
 // Says that a message has been sent. Until then it's kept, and if its contact closes first, it's
 // rebooked. Returns its body, or none if it isn't held.
 pub fn Outbox.confirm(edit self, id: Int) -> ignorable Body? {
+  claim identical(result, (old self).body(id)) and @body(id) is none
+  claim every other: Int {
+    other == id or identical(@body(other), (old self).body(other))
+  }
+
   body = try @bodies.swap_remove(id)
   @schedule.confirm(id)
   body
@@ -157,6 +177,11 @@ pub fn Outbox.retry(edit self, id: Int) -> ignorable Bool { @schedule.retry(id) 
 
 // Withdraws a message, and frees its room. Returns its body, or none if it isn't held.
 pub fn Outbox.cancel(edit self, id: Int) -> ignorable Body? {
+  claim identical(result, (old self).body(id)) and @body(id) is none
+  claim every other: Int {
+    other == id or identical(@body(other), (old self).body(other))
+  }
+
   body = try @bodies.swap_remove(id)
   @schedule.cancel(id)
   body

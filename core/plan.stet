@@ -59,8 +59,14 @@ pub fn Plan.book(
 
   earliest = try @network.earliest_chain(@timelines, from, to, urgent, now)
 
-  // Nobody is displaced if free room gets it there just as early.
-  polite = Request { ..urgent, deadline: earliest.arrives, may_displace: false }
+  // Nobody is displaced if free room gets it there just as early. The `min` changes nothing, but
+  // keeps the proof of the deadline from resting on the search.
+  polite = Request {
+    ..urgent,
+    deadline: min(earliest.arrives, urgent.deadline),
+    may_displace: false,
+  }
+
   (chain, request) = match @network.earliest_chain(@timelines, from, to, polite, now) {
     some(free_chain) => (free_chain, polite)
     none => (earliest, urgent)

@@ -47,6 +47,10 @@ pub data Notice { id: Int, change: Change }
 pub data Progress { released: List<Release>, expired: List<(Int, Message)>, notices: List<Notice> }
 
 type Entry { message: Message, status: Status } where message.size > 0
+  claim if @status is :booked(route) | :released(route) {
+    route.hops[route.hops.size - 1].to == @message.destination
+      and route.arrives() <= @message.expires
+  }
 
 // A message's place in the line for room.
 type Turn { priority: Int, was_flagged: Bool, id: Int }
@@ -150,6 +154,8 @@ pub fn Schedule.retry(edit self, id: Int) -> Bool {
 }
 
 pub fn Schedule.advance(edit self, now: Moment) -> Progress {
+  claim every expired in result.expired { expired.1.expires <= now }
+
   has_gone_back = now < @now
   @now = now
 
@@ -223,7 +229,15 @@ fn Schedule.book(edit self, id: Int) -> List<Int>? {
 
   displaced.sort()
   displaced.dedup()
-  for other in displaced { @unbook(other, :displaced(id)) }
+  for other in displaced {
+    loser = @entries[other]
+    if loser.message.priority >= request.priority or loser.status is not :booked(_) {
+      panic("a slot has its message's priority, and is firm once that's released")
+    }
+
+    @unbook(other, :displaced(id))
+  }
+
   displaced
 }
 

@@ -78,6 +78,21 @@ pub fn Timeline.book(
   claim if result is some(hop) { ready <= hop.departs < hop.arrives <= request.deadline }
   claim if result is some(hop) { hop.from == @contact.from and hop.to == @contact.to }
 
+  // It leaves every slot alone, unless that has a lower priority and its message is still waiting.
+  claim every other in old @slots {
+    @slots.has(other) or (other.priority < request.priority and not other.is_firm)
+  }
+
+  // Nobody loses a slot without being told.
+  claim every other in old @slots { @slots.has(other) or displaced.has(other.message) }
+
+  // The hop's times cover a slot that's booked for the whole message.
+  claim if result is some(hop) {
+    any slot in @slots {
+      slot.message == request.message and slot.size == request.size and covers(@contact, hop, slot)
+    }
+  }
+
   slot = try @earliest_slot(request, ready)
   first = @slots.partition_point(other => other.end <= slot.start)
   after = @slots.partition_point(other => other.start < slot.end)
@@ -142,6 +157,7 @@ fn Timeline.earliest_slot(self, request: Request, ready: Moment) -> Slot? {
   claim if result is some(slot) {
     slot.message == request.message
       and slot.size == request.size
+      and slot.priority == request.priority
       and @has_room(request, ready, slot.start)
   }
 
@@ -201,6 +217,12 @@ spec fn Timeline.has_room(self, request: Request, ready: Moment, start: Int) -> 
     and every slot in @slots {
       slot.end <= start or end <= slot.start or gives_way(slot, request)
     }
+}
+
+spec fn covers(contact: Contact, hop: Hop, slot: Slot) -> Bool {
+  hop.contact == contact.id
+    and hop.departs.micros() * contact.rate <= slot.start
+    and slot.end <= (hop.arrives.micros() - contact.delay.micros()) * contact.rate
 }
 
 spec fn gives_way(slot: Slot, request: Request) -> Bool {
