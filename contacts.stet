@@ -118,11 +118,20 @@ pub fn Outbox.queue(edit self, take message: Message, take body: Body) -> Int fa
     (old self).body(result) is none and identical(@body(result), some(old body))
   }
 
-  claim if fails { identical(self, old self) }
+  claim if succeeds { result == old @next_id } else { identical(self, old self) }
   claim succeeds
     == (message.size > 0
       and message.destination != old @schedule.station
       and message.expires > old @schedule.now)
+
+  // It leaves every booking alone, apart from those of lower priority.
+  claim every other: Int {
+    if other != old @next_id
+        and (old self).message(other) is some(held)
+        and held.priority >= (old message).priority {
+      @status(other) == (old self).status(other)
+    }
+  }
 
   if message.size <= 0 { fail :size_not_positive }
   if message.destination == @schedule.station { fail :addressed_here }

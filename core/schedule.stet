@@ -127,6 +127,12 @@ fn Schedule.bring_forward(edit self) {
 }
 
 pub fn Schedule.add(edit self, id: Int, take message: Message) {
+  claim every other, entry in old @entries {
+    if other != id and entry.message.priority >= (old message).priority {
+      @entries.get(other) == entry
+    }
+  }
+
   @entries[id] = Entry { message, status: :flagged }
   displaced = @book(id) else return @notify(id, :flagged)
   if displaced.map(other => @entries[other].message.priority).max() is some(highest) {
@@ -219,6 +225,17 @@ fn Schedule.release_due(edit self) -> List<Release> {
 
 // Returns the messages that it displaced, or none if it has no timely route.
 fn Schedule.book(edit self, id: Int) -> List<Int>? {
+  claim (old @entries).has(id) and has_same_messages(old @entries, @entries)
+  claim every other, entry in old @entries {
+    if other != id and entry.message.priority >= old @entries[id].message.priority {
+      @entries.get(other) == entry
+    }
+  }
+
+  claim if result is some(losers) {
+    every other in losers { priority_of(@entries, other) < priority_of(@entries, id) }
+  }
+
   status_before = @free_room(id)
   Message { destination, size, priority, expires } = @entries[id].message
   request = Request { message: id, size, priority, deadline: expires }
@@ -229,7 +246,15 @@ fn Schedule.book(edit self, id: Int) -> List<Int>? {
 
   displaced.sort()
   displaced.dedup()
-  for other in displaced {
+  spec booked = @entries
+  for at, other in displaced {
+    invariant has_same_messages(booked, @entries)
+    invariant every each, entry in booked {
+      if entry.message.priority >= request.priority { @entries.get(each) == entry }
+    }
+
+    invariant every each in displaced[..at] { priority_of(@entries, each) < request.priority }
+
     loser = @entries[other]
     if loser.message.priority >= request.priority or loser.status is not :booked(_) {
       panic("a slot has its message's priority, and is firm once that's released")
@@ -263,9 +288,15 @@ fn Schedule.free_room(edit self, id: Int) -> Status {
 // Looks for routes for the messages that have just been unbooked, and for all the other flagged
 // ones up to some priority, since there may now be room for them too.
 fn Schedule.rebook(edit self, unbooked: [Int], up_to: Int = Int.max_value()) {
+  claim every id, entry in old @entries {
+    if entry.message.priority > up_to { @entries.get(id) == entry }
+  }
+
   just_unbooked = Set.of(unbooked)
   var line = Heap<Turn>()
   for id, entry in @entries {
+    invariant every turn in line.items() { priority_of(@entries, turn.id) <= up_to }
+
     if entry.status is :flagged and entry.message.priority <= up_to {
       line.push(@turn(id, was_flagged: not just_unbooked.has(id)), goes_first)
     }
@@ -273,8 +304,25 @@ fn Schedule.rebook(edit self, unbooked: [Int], up_to: Int = Int.max_value()) {
 
   // Those that a message displaces come after it in the line, so none has more than one turn.
   while line.pop(goes_first) is some(turn) {
-    if @book(turn.id) is some(displaced) {
-      for id in displaced { line.push(@turn(id, was_flagged: false), goes_first) }
+    invariant has_same_messages(old @entries, @entries)
+    invariant every each in line.items() { priority_of(@entries, each.id) <= up_to }
+    invariant every id, entry in old @entries {
+      if entry.message.priority > up_to { @entries.get(id) == entry }
+    }
+
+    spec before = @entries
+    prove priority_of(before, turn.id) <= up_to
+    outcome = @book(turn.id)
+    prove every id, entry in before {
+      if entry.message.priority > up_to { @entries.get(id) == entry }
+    }
+
+    if outcome is some(displaced) {
+      for id in displaced {
+        invariant every each in line.items() { priority_of(@entries, each.id) <= up_to }
+
+        line.push(@turn(id, was_flagged: false), goes_first)
+      }
     } else if not turn.was_flagged {
       @notify(turn.id, :flagged)
     }
@@ -295,3 +343,11 @@ fn Schedule.ids_where(self, matches: fn(Entry) -> Bool) -> List<Int> {
 }
 
 fn Schedule.notify(edit self, id: Int, take change: Change) { @notices.push(Notice { id, change }) }
+
+spec fn has_same_messages(before: Map<Int, Entry>, after: Map<Int, Entry>) -> Bool {
+  every id: Int { before.get(id)?.message == after.get(id)?.message }
+}
+
+spec fn priority_of(entries: Map<Int, Entry>, id: Int) -> Int {
+  entries.get(id)?.message.priority else 0
+}
