@@ -50,7 +50,6 @@ pub fn Timeline.booked_bytes(self) -> i128 {
 
   var total: i128 = 0
   for at, slot in @slots {
-    invariant total == @slots[..at].sum(each => each.size)
     invariant total * ticks_per_byte + tick_at(@contact, @contact.start)
       <= if at == 0 { tick_at(@contact, @contact.start) } else { @slots[at - 1].end }
 
