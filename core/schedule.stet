@@ -29,7 +29,7 @@ pub type Status =
   // It has no timely route.
   | flagged
 
-// A message to send now, or at least by `hop.departs`, to the station `hop.to`.
+// A message to send to the station `hop.to`. Its turn on the open contact is at `hop.departs`.
 pub data Release { id: Int, hop: Hop }
 
 pub type Cause =
@@ -162,15 +162,15 @@ pub fn Schedule.retry(edit self, id: Int) -> Bool {
 pub fn Schedule.advance(edit self, now: Moment) -> Progress {
   claim every expired in result.expired { expired.1.expires <= now }
 
-  has_gone_back = now < @now
+  // Only a released message can have room beyond its expiry, where a revised contact has put it.
+  may_gain_room = now < @now
+    or @entries.any((_, entry) => entry.status is :released(_) and entry.message.expires <= now)
   @now = now
-
-  // An expired message's slots are all over, so it frees no room that another could use.
   expired = @ids_where(entry => entry.message.expires <= now).map(id => (id, @remove(id).message))
 
   missed = @ids_where(entry => @has_missed_window(entry.status))
   for id in missed { @unbook(id, :missed_window) }
-  if has_gone_back or not missed.is_empty() { @rebook(missed) }
+  if may_gain_room or not missed.is_empty() { @rebook(missed) }
 
   released = @release_due()
   @plan.forget_past(now)

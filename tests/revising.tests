@@ -101,3 +101,13 @@ test "a change to an unknown contact, or a bad one, does nothing" {
 
   expect outbox.contact("ab") == link("ab", 10, 20) and outbox.contact("ac") is none
 }
+
+test "a released message that expires frees room that had been put off until later" {
+  var outbox = outbox_with([link("ab", 0, 100), link("bc", 10, 20)])
+  _ = outbox.queue(to("c", 100, expires: 12), "")
+  _ = outbox.advance(at(0))
+  expect outbox.revise_contact(link("bc", 30, 40))
+  large = outbox.queue(to("c", 1000), "")
+  expect outbox.flagged() == [large]
+  expect outbox.advance(at(12)).released.map(release => release.id) == [large]
+}
