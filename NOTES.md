@@ -16,3 +16,24 @@
 5. No message is lost: it's kept until I say that it has gone, or it expires and is handed back.
 6. A message is flagged only while it has no timely route.
 7. A message is released only while its local contact is open.
+
+## Other rules
+- A contact carries one message at a time, and a relay forwards one only when it has all of it.
+- Contacts that overlap are separate channels, even between the same stations.
+- A message may arrive at the moment that it expires. A contact is closed from the moment of its end.
+- Nobody is displaced if free room gets the urgent message there just as early.
+- Of two ways to reach a station at the same moment, the one with fewer hops is taken.
+- Room goes to the highest priority first, then to one that has just lost its booking, and then to
+  the oldest.
+- A message that misses its turn is rebooked like any other, and doesn't push back its equals.
+- When room is freed, flagged messages are tried again, but booked ones stay where they are. Those
+  move up only when a contact is added, or revised in some way other than shrinking its window.
+- A released message comes back only if its first hop fails, its contact closes before it's
+  confirmed, or it's retried. So one that was sent and never confirmed may be sent twice.
+- Confirming a message that isn't released, as when it has already come back, cancels it.
+- A sent message keeps its room on later hops. If one of those is revised, it gets the first free
+  room there from its old departure on, if there is any.
+- A message is refused if it's empty, has already expired or is addressed to this station. One for
+  an unknown station is flagged.
+- `advance` forgets the contacts that have closed, and their ids can then be used again.
+- If the clock is put back, the outbox follows it, but what has expired or closed stays gone.
