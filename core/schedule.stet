@@ -166,7 +166,7 @@ pub fn Schedule.advance(edit self, now: Moment) -> Progress {
   may_gain_room = now < @now
     or @entries.any((_, entry) => entry.status is :released(_) and entry.message.expires <= now)
   @now = now
-  expired = @ids_where(entry => entry.message.expires <= now).map(id => (id, @remove(id).message))
+  expired = @remove_expired()
 
   missed = @ids_where(entry => @has_missed_window(entry.status))
   for id in missed { @unbook(id, :missed_window) }
@@ -175,6 +175,19 @@ pub fn Schedule.advance(edit self, now: Moment) -> Progress {
   released = @release_due()
   @plan.forget_past(now)
   Progress { released, expired, notices: @notices.take() }
+}
+
+fn Schedule.remove_expired(edit self) -> List<(Int, Message)> {
+  claim every expired in result { expired.1.expires <= old @now }
+
+  var expired = List<(Int, Message)>()
+  for id, entry in @entries {
+    if entry.message.expires <= @now { expired.push((id, entry.message)) }
+  }
+
+  expired.sort_by(((id, _)) => id)
+  for (id, _) in expired { _ = @remove(id) }
+  expired
 }
 
 // The next time at which `advance` will have something to report.
