@@ -1,6 +1,6 @@
 // Puts an outbox through random histories, and checks every rule after every step. The model shares
 // no code with the package. It keeps a flat list of reserved times, and tries every chain.
-import contacts { Contact, Message, Options, Outbox, Status }
+import contacts { Contact, Message, Notice, Options, Outbox, Status }
 import random { Rng }
 import ../core/helpers { at }
 
@@ -88,9 +88,11 @@ fn World.best_from(
 }
 
 // The earliest that a message could arrive, with the room of every lower priority to use.
-fn World.best_arrival(self, id: Int) -> Moment? {
+fn World.best_arrival(self, id: Int) -> Moment? { @best_among(id, @reservations()) }
+
+fn World.best_among(self, id: Int, reservations: [Reservation]) -> Moment? {
   message = @messages[id]
-  taken = @reservations().filter(other => {
+  taken = reservations.filter(other => {
     other.id != id and (other.is_firm or other.priority >= message.priority)
   })
 
@@ -163,13 +165,33 @@ fn World.observe_rebooking(edit self, may_lose: [Int]) {
   }
 }
 
+// The notices that the next report will begin with.
+fn World.pending_notices(self) -> List<Notice> {
+  var outbox = copy @outbox
+  outbox.advance(@now).notices
+}
+
 // Checks a step that gives the plan more room.
 fn World.observe_gain(edit self) {
   before = copy @statuses
+  var ever_taken = @reservations()
   for id in @observe() {
     was = arrival(before[id]) else continue
     if (arrival(@statuses[id]) else at(9999)) <= was { continue }
     expect @messages.any((_, other) => other.priority > @messages[id].priority)
+  }
+
+  for notice in @pending_notices() {
+    :booked(route) = notice.change else continue
+    if @messages.has(notice.id) and route.hops.all(hop => @plan.has(hop.contact)) {
+      ever_taken.append(@reservations_of(notice.id, route, is_firm: false))
+    }
+  }
+
+  // They move up one at a time, so each does as well as the room that was there throughout allows.
+  for id, status in @statuses {
+    :booked(route) = status else continue
+    if @best_among(id, ever_taken) is some(best) { expect route.arrives() <= best }
   }
 }
 
@@ -315,7 +337,10 @@ fn World.change_contact(edit self) {
     @observe_rebooking(broken)
   } else {
     expect @outbox.revise_contact(revised) catch _ { false }
-    @observe_gain()
+    only_shrinks = revised.start >= was.start
+      and revised.end <= was.end
+      and revised == Contact { ..was, start: revised.start, end: revised.end }
+    if only_shrinks { @observe_rebooking(broken) } else { @observe_gain() }
   }
 }
 

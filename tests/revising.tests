@@ -111,3 +111,29 @@ test "a released message that expires frees room that had been put off until lat
   expect outbox.flagged() == [large]
   expect outbox.advance(at(12)).released.map(release => release.id) == [large]
 }
+
+test "a revised contact brings a booked message forward, whichever of its terms got better" {
+  better = link("ab1", 10, 20)
+  was = each(
+    Contact { ..better, start: at(19) },
+    Contact { ..better, end: at(11) },
+    Contact { ..better, rate: 1 },
+    Contact { ..better, delay: 100s },
+    Contact { ..better, from: "c" },
+    Contact { ..better, to: "c" },
+  )
+
+  var outbox = outbox_with([was, link("ab2", 50, 60)])
+  id = outbox.queue(to("b", 500), "")
+  expect booking(outbox, id) == "ab2@50"
+  expect outbox.revise_contact(better) and booking(outbox, id) == "ab1@10"
+  expect outbox.booked_bytes("ab1") == 500 and outbox.booked_bytes("ab2") == 0
+}
+
+test "a contact that only shrinks moves nobody, even into room that was freed" {
+  var outbox = outbox_with([link("ab", 10, 30)])
+  ids = [500, 500].map(size => outbox.queue(to("b", size), ""))
+  outbox.cancel(ids[0])
+  expect outbox.revise_contact(link("ab", each(10, 11), each(29, 30)))
+  expect booking(outbox, ids[1]) == "ab@15"
+}
