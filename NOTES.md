@@ -25,6 +25,7 @@
 - Of two ways to reach a station at the same moment, the one with fewer hops is taken.
 - Room goes to the highest priority first, then to one that has just lost its booking, and then to
   the oldest.
+- A report lists releases by departure, then by arrival, then most urgent first, and then oldest.
 - A message that misses its turn is rebooked like any other, and doesn't push back its equals.
 - When room is freed, flagged messages are tried again, but booked ones stay where they are. Those
   move up only when a contact is added, or revised in some way other than shrinking its window.

@@ -233,7 +233,10 @@ fn Schedule.release_due(edit self) -> List<Release> {
     @entries[id].status = :released(route)
   }
 
-  released.sorted_by(release => (release.hop.departs, release.hop.arrives))
+  // On a fast contact, several turns can fall in the same microsecond.
+  released.sorted_by(release => {
+    (release.hop.departs, release.hop.arrives, -i128(@entries[release.id].message.priority))
+  })
 }
 
 // Returns the messages that it displaced, or none if it has no timely route.

@@ -251,6 +251,11 @@ fn World.advance(edit self, now: Moment) {
     @statuses[id] = :flagged
   }
 
+  turns = report.released.map(one => {
+    (one.hop.departs, one.hop.arrives, -@messages[one.id].priority, one.id)
+  })
+
+  expect turns.is_sorted()
   for release in report.released {
     contact = @plan[release.hop.contact]
     expect contact.from == "a" and contact.start <= now < contact.end

@@ -1,4 +1,4 @@
-import contacts { Expired, Hop, Options, Release }
+import contacts { Contact, Expired, Hop, Options, Release }
 import ../core/helpers { at, link }
 import ./support { booking, outbox_with, summary, to }
 
@@ -129,4 +129,20 @@ test "no grace releases a message on a contact that has closed" {
   var outbox = outbox_with([link("ab", 10, 20)], Options { grace: 1h })
   id = outbox.queue(to("b", 100), "")
   expect outbox.advance(at(20)).released.is_empty() and outbox.flagged() == [id]
+}
+
+test "an urgent message is released ahead of the routine one that it displaced" {
+  // At the higher rate, both are sent within the same microsecond.
+  var outbox = outbox_with([Contact { ..link("ab", 10, 20), rate: each(100, 1_000_000_000) }])
+  routine = outbox.queue(to("b", 100), "")
+  urgent = outbox.queue(to("b", 100, priority: 1), "")
+  expect outbox.advance(at(10)).released.map(release => release.id) == [urgent, routine]
+}
+
+test "messages on several contacts are released by their turns, whatever their ages or priorities" {
+  var outbox = outbox_with([link("ab", 10, 20), link("ac", 10, 20, delay: 60s)])
+  near = [300, 100].map(size => outbox.queue(to("b", size, priority: 1), ""))
+  far = [100, 100].map(size => outbox.queue(to("c", size), ""))
+  expect outbox.advance(at(10)).released.map(release => release.id)
+    == [near[0], far[0], far[1], near[1]]
 }
