@@ -1,4 +1,4 @@
-// The model uses round numbers. These histories use awkward and enormous ones.
+// The model uses small numbers. These histories use awkward and enormous ones.
 import contacts { BadContact, Contact, Message, Options, Outbox }
 import random { Rng }
 

@@ -1,26 +1,31 @@
 // Puts an outbox through random histories, and checks every rule after every step. The model shares
 // no code with the package. It keeps a flat list of reserved times, and tries every chain.
-import contacts { Contact, Message, Notice, Options, Outbox, Status }
 import random { Rng }
-import ../core/helpers { at }
+import ./core/helpers { at }
 
 const stations: List<Text> = ["a", "b", "c", "d"]
 
-// Each divides a million, so that every time in the model is exact.
-const rates = [1, 2, 5]
+// In bytes a beat. At 3 or 7, a message seldom takes a whole number of microseconds.
+const rates = [1, 2, 3, 5, 7]
 
+// Each rate divides this, so that every time in the model is a whole number of grains.
+const grains_per_microsecond = 210
+
+// Its start and end are in grains.
 data Reservation {
   id: Int,
   size: Int,
   priority: Int,
   is_firm: Bool,
   contact: Text,
-  start: Moment,
-  end: Moment,
+  start: Int,
+  end: Int,
 }
 
 type World {
   rng: Rng,
+  // The unit of the history's times. With a short one, rounding often decides what fits.
+  beat: Duration,
   options: Options,
   outbox: Outbox<Int>,
   now: Moment = at(0),
@@ -29,37 +34,57 @@ type World {
   messages: Map<Int, Message> = Map(),
   // The statuses as they were after the last step.
   statuses: Map<Int, Status> = Map(),
+  // The room of the messages that were booked then.
+  booked: List<Reservation> = [],
   // The room of the messages that were released, which stays booked once they've been sent.
   firm: List<Reservation> = [],
 }
 
-fn sending_time(size: Int, contact: Contact) -> Duration { 1s * size / contact.rate }
+fn grains(time: Moment) -> Int { time.micros() * grains_per_microsecond }
 
-fn World.reservations_of(self, id: Int, route: contacts.Route, is_firm: Bool) -> List<Reservation> {
+fn sending_time(size: Int, link: Contact) -> Int {
+  size * 1_000_000 * grains_per_microsecond / link.rate
+}
+
+fn departure_time(start: Int) -> Moment { at(0) + 1us * start.floor_div(grains_per_microsecond) }
+
+fn arrival_time(end: Int, link: Contact) -> Moment {
+  at(0) + 1us * end.ceil_div(grains_per_microsecond) + link.delay
+}
+
+// All of the time that a hop spans, which is its room and whatever rounding adds.
+fn World.span_of(self, id: Int, hop: Hop) -> Reservation {
   Message { size, priority, .. } = @messages[id]
-  route.hops.map(hop => {
-    end = hop.departs + sending_time(size, @plan[hop.contact])
-    Reservation { id, size, priority, is_firm, contact: hop.contact, start: hop.departs, end }
+  (start, end) = (grains(hop.departs), grains(hop.arrives - @plan[hop.contact].delay))
+  Reservation { id, size, priority, is_firm: false, contact: hop.contact, start, end }
+}
+
+// A hop's times are rounded, so this looks in the outbox for where each slot starts. That's all
+// that the model reads of what a caller can't see.
+fn World.reservations_of(self, id: Int, route: Route, is_firm: Bool) -> List<Reservation> {
+  route.hops.filter_map(hop => {
+    span = @span_of(id, hop)
+    if is_firm and span.end <= grains(@now) { return none }
+    room = @outbox.schedule.plan.timeline(hop.contact) else panic("a booked contact is planned")
+    slot = room.slots.first_where(one => one.message == id) else panic("a hop has a slot")
+    link = @plan[hop.contact]
+    start = Int(slot.start * grains_per_microsecond / link.rate)
+    end = start + sending_time(span.size, link)
+    expect hop.departs == departure_time(start) and hop.arrives == arrival_time(end, link)
+    Reservation { ..span, is_firm, start, end }
   })
 }
 
-fn World.reservations(self) -> List<Reservation> {
-  var all = copy @firm
-  for id, status in @statuses {
-    if status is :booked(route) { all.append(@reservations_of(id, route, is_firm: false)) }
-  }
+fn World.reservations(self) -> List<Reservation> { @firm + @booked }
 
-  all
-}
-
-fn first_free_time(contact: Contact, size: Int, ready: Moment, taken: [Reservation]) -> Moment? {
-  others = taken.filter(other => other.contact == contact.id)
-  length = sending_time(size, contact)
-  candidates = others.map(other => other.end) + [ready, contact.start]
+fn first_free_time(link: Contact, size: Int, ready: Moment, taken: [Reservation]) -> Int? {
+  others = taken.filter(other => other.contact == link.id)
+  length = sending_time(size, link)
+  candidates = others.map(other => other.end) + [grains(ready), grains(link.start)]
   candidates.sorted().first_where(start => {
-    start >= ready
-      and start >= contact.start
-      and start + length <= contact.end
+    start >= grains(ready)
+      and start >= grains(link.start)
+      and start + length <= grains(link.end)
       and others.all(other => other.end <= start or start + length <= other.start)
   })
 }
@@ -80,7 +105,7 @@ fn World.best_from(
   for _, contact in @plan {
     if contact.from != here or path.has(contact.to) { continue }
     start = first_free_time(contact, message.size, ready, taken) else continue
-    next = start + sending_time(message.size, contact) + contact.delay
+    next = arrival_time(start + sending_time(message.size, contact), contact)
     arrivals.push(@best_from(path + [contact.to], next, message, taken) else continue)
   }
 
@@ -103,14 +128,13 @@ fn arrival(status: Status) -> Moment? {
   if status is :booked(route) { route.arrives() } else { none }
 }
 
-fn World.check_route(self, id: Int, route: contacts.Route) {
+fn World.check_route(self, id: Int, route: Route) {
   message = @messages[id]
   var place: Text = "a", ready = @now
   for hop in route.hops {
     contact = @plan[hop.contact]
     expect hop.from == place and contact.from == place and hop.to == contact.to
     expect hop.departs >= ready
-    expect hop.arrives == hop.departs + sending_time(message.size, contact) + contact.delay
     place = hop.to
     ready = hop.arrives
   }
@@ -123,9 +147,14 @@ fn World.check_route(self, id: Int, route: contacts.Route) {
 fn World.observe(edit self) -> List<Int> {
   expect @outbox.ids() == @messages.keys().sorted()
   before = replace(edit @statuses, Map())
+  @booked.clear()
   for id, _ in @messages {
     expect @outbox.body(id) == @messages[id].size
     @statuses[id] = @outbox.status(id) else panic("a held message has a status")
+    if @statuses[id] is :booked(route) {
+      @booked.append(@reservations_of(id, route, is_firm: false))
+    }
+
     if before.get(id) is some(:released(_)) and @statuses[id] is not :released(_) {
       @firm.retain(other => other.id != id)
     }
@@ -133,7 +162,8 @@ fn World.observe(edit self) -> List<Int> {
 
   all = @reservations()
   for i, one in all {
-    expect @plan[one.contact].start <= one.start and one.end <= @plan[one.contact].end
+    expect grains(@plan[one.contact].start) <= one.start
+    expect one.end <= grains(@plan[one.contact].end)
     expect all[..i].all(other => {
       other.contact != one.contact or other.end <= one.start or one.end <= other.start
     })
@@ -181,10 +211,12 @@ fn World.observe_gain(edit self) {
     expect @messages.any((_, other) => other.priority > @messages[id].priority)
   }
 
+  // A slot can move by so little that its hop is the same, and then there's no notice.
+  ever_taken.append(@reservations())
   for notice in @pending_notices() {
     :booked(route) = notice.change else continue
     if @messages.has(notice.id) and route.hops.all(hop => @plan.has(hop.contact)) {
-      ever_taken.append(@reservations_of(notice.id, route, is_firm: false))
+      ever_taken.append(route.hops.map(hop => @span_of(notice.id, hop)))
     }
   }
 
@@ -196,10 +228,10 @@ fn World.observe_gain(edit self) {
 }
 
 fn World.random_contact(edit self, id: Str, from: Str, to: Str) -> Contact {
-  start = @now + 1s * @rng.between(-3, 25)
-  end = start + 1s * @rng.between(1, 12)
-  rate = rates[@rng.below(3)]
-  Contact { id, from, to, start, end, rate, delay: 1s * max(0, @rng.between(-4, 4)) }
+  start = @now + @beat * @rng.between(-3, 25)
+  end = start + @beat * @rng.between(1, 12)
+  rate = rates[@rng.below(rates.size)] * 1_000_000 / @beat.micros()
+  Contact { id, from, to, start, end, rate, delay: @beat * max(0, @rng.between(-4, 4)) }
 }
 
 fn World.add_contact(edit self) {
@@ -216,7 +248,7 @@ fn World.queue(edit self) {
   destination = stations[@rng.between(1, 3)]
   size = @rng.between(1, 12)
   priority = @rng.below(3)
-  message = Message { destination, size, priority, expires: @now + 1s * @rng.between(1, 50) }
+  message = Message { destination, size, priority, expires: @now + @beat * @rng.between(1, 50) }
   id = @outbox.queue(message, size) catch _ { panic("the message is sound") }
   expect not @messages.has(id)
   @messages[id] = message
@@ -265,7 +297,7 @@ fn World.advance(edit self, now: Moment) {
     @firm.append(@reservations_of(release.id, route, is_firm: true))
   }
 
-  @firm.retain(other => other.end > now)
+  @firm.retain(other => other.end > grains(now))
   @plan.retain((_, contact) => contact.end > now)
   @observe_rebooking(missed)
 
@@ -301,7 +333,7 @@ fn World.settle_message(edit self) {
 // Cancels a contact, cuts it short or gives it new terms.
 fn World.change_contact(edit self) {
   was = @rng.choice(@plan.values()) else return
-  end = was.start + 1s * @rng.between(-2, 8)
+  end = was.start + @beat * @rng.between(-2, 8)
   is_cut = @rng.chance(0.5)
   other = @random_contact(was.id, was.from, was.to)
   revised = if is_cut {
@@ -315,15 +347,15 @@ fn World.change_contact(edit self) {
   all = @reservations()
   lost = all.filter(one => {
     one.contact == was.id
-      and (one.start < revised.start
-        or one.end > revised.end
+      and (one.start < grains(revised.start)
+        or one.end > grains(revised.end)
         or revised.rate != was.rate
         or revised.delay != was.delay)
   })
 
   var kept = all.filter(one => not lost.has(one))
   for one in lost.filter(one => one.is_firm).sorted_by(one => one.start) {
-    start = first_free_time(revised, one.size, one.start, kept) else continue
+    start = first_free_time(revised, one.size, departure_time(one.start), kept) else continue
     kept.push(Reservation { ..one, start, end: start + sending_time(one.size, revised) })
   }
 
@@ -351,9 +383,10 @@ fn World.change_contact(edit self) {
 
 fn live_through(seed: Int) {
   var rng = random.new(seed)
-  lead: Duration? = if rng.chance(0.5) { 1s * rng.below(3) } else { none }
-  options = Options { lead, grace: 1s * rng.below(2) }
-  var world = World { rng, options, outbox: Outbox<Int>.new("a", at(0), options) }
+  beat = if rng.chance(0.5) { 1s } else { 2us }
+  lead: Duration? = if rng.chance(0.5) { beat * rng.below(3) } else { none }
+  options = Options { lead, grace: beat * rng.below(2) }
+  var world = World { rng, beat, options, outbox: Outbox<Int>.new("a", at(0), options) }
   for _ in 0..12 { world.add_contact() }
   for _ in 0..80 {
     match world.rng.below(20) {
@@ -366,7 +399,7 @@ fn live_through(seed: Int) {
         world.advance(now)
       }
       else => {
-        now = world.now + 500ms * world.rng.between(-2, 10)
+        now = world.now + world.beat / 2 * world.rng.between(-2, 10)
         world.advance(now)
       }
     }
@@ -377,5 +410,5 @@ test "every rule holds after every step of a history" (seed: Int) { live_through
 
 test "and of some fixed histories" {
   set_time_limit(120s)
-  for seed in 0..300 { live_through(seed) }
+  for seed in 0..600 { live_through(seed) }
 }
