@@ -118,7 +118,12 @@ fn Schedule.bring_forward(edit self) {
     @ids_where(entry => entry.status is :booked(_)).map(id => @turn(id, was_flagged: false))
   line.sort_with(goes_first)
   var displaced = List<Int>()
-  for turn in line {
+  for at, turn in line {
+    // Those that were displaced get room before any of their equals can move up into it.
+    if not displaced.is_empty() and turn.priority < line[at - 1].priority {
+      @rebook(displaced.take())
+    }
+
     if @entries[turn.id].status is not :booked(_) { continue }
     displaced.append(@book(turn.id) else panic("a message can take its own room again"))
   }

@@ -137,3 +137,17 @@ test "a contact that only shrinks moves nobody, even into room that was freed" {
   expect outbox.revise_contact(link("ab", each(10, 11), each(29, 30)))
   expect booking(outbox, ids[1]) == "ab@15"
 }
+
+test "room that's left by a move goes to the message that it displaced, before others move up" {
+  var outbox =
+    outbox_with([link("ab1", 10, 20), link("ab2", 30, 40), link("ab3", 50, 60), link("ac", 70, 80)])
+
+  loser = outbox.queue(to("b", 1000, priority: 1, expires: 40), "")
+  withdrawn = outbox.queue(to("b", 1000, priority: 1), "")
+  other = outbox.queue(to("b", 1000, priority: each(0, 1)), "")
+  urgent = outbox.queue(to("c", 1000, priority: 2), "")
+  outbox.cancel(withdrawn)
+  outbox.add_contacts([link("bc", 20, 30)])
+  expect [urgent, loser, other].map(id => booking(outbox, id))
+    == ["ab1@10 bc@20", "ab2@30", "ab3@50"]
+}
