@@ -1,7 +1,11 @@
 // The contacts that a station knows of, and the room that's booked on them.
 import ./contact { Contact }
 import ./network { Network }
-import ./timeline { Hop, Request, Timeline }
+import ./room { Timelines, carries, has_same_terms, holds, terms }
+import ./timeline {
+  Hop, Request, Slot, Timeline, firmed, gives_way, is_in_window, is_made_for, is_over, links_match,
+  stands_for,
+}
 
 // A message's journey. Each hop starts from where the previous one ends, after it has arrived.
 pub type Route { pub readonly hops: List<Hop> } where hops.size > 0
@@ -15,31 +19,100 @@ pub fn Route.departs(self) -> Moment { @hops[0].departs }
 
 pub fn Route.arrives(self) -> Moment { @hops[@hops.size - 1].arrives }
 
+pub spec fn Route.takes(self, contact: Str) -> Bool {
+  any hop in @hops { hop.contact == contact }
+}
+
 spec fn is_a_journey(hops: [Hop]) -> Bool {
   (every hop in hops { hop.departs < hop.arrives }) and every i in 1..hops.size {
     hops[i].from == hops[i - 1].to and hops[i].departs >= hops[i - 1].arrives
   }
 }
 
-pub type Plan { timelines: Map<Text, Timeline>, network: Network }
+pub type Plan { pub readonly timelines: Timelines, network: Network }
+  claim every id, timeline in @timelines { timeline.contact.id == id }
 
 pub fn Plan.new() -> Plan { Plan { timelines: Map(), network: Network(Map()) } }
 
 pub fn Plan.timeline(self, contact: Str) -> read Timeline? { @timelines.get(contact) }
 
 pub fn Plan.add(edit self, contacts: [Contact]) {
-  for contact in contacts { @timelines[contact.id] = Timeline(contact) }
+  proved require every contact in contacts { terms(@timelines, contact.id) is none }
+  claim every id: Text {
+    terms(old @timelines, id) is none or terms(@timelines, id) == terms(old @timelines, id)
+  }
+
+  claim every id: Text {
+    every slot: Slot {
+      holds(@timelines, id, slot) == holds(old @timelines, id, slot)
+    }
+  }
+
+  for contact in contacts {
+    invariant every id, timeline in old @timelines { @timelines.get(id) == timeline }
+    invariant every id, timeline in @timelines {
+      (old @timelines).has(id) or timeline.slots.is_empty()
+    }
+
+    @timelines[contact.id] = Timeline(contact)
+  }
+
   @network = Network(@timelines)
 }
 
 // Returns the messages that lose their slots on the contact.
 pub fn Plan.revise(edit self, contact: Contact) -> List<Int> {
+  claim every id: Text {
+    terms(@timelines, id)
+      == if id == contact.id { some(contact) } else { terms(old @timelines, id) }
+  }
+
+  claim every id: Text {
+    every slot: Slot {
+      if holds(old @timelines, id, slot) {
+        if id == contact.id and not outlasts(old @timelines, slot, contact) {
+          result.has(slot.message)
+        } else {
+          holds(@timelines, id, slot)
+        }
+      }
+    }
+  }
+
+  claim every message in result {
+    any slot: Slot {
+      holds(old @timelines, contact.id, slot)
+        and slot.message == message
+        and not outlasts(old @timelines, slot, contact)
+    }
+  }
+
+  claim every id: Text {
+    every slot: Slot {
+      if holds(@timelines, id, slot) {
+        any earlier: Slot {
+          holds(old @timelines, id, earlier) and stands_for(slot, earlier)
+        }
+      }
+    }
+  }
+
   lost = @timelines[contact.id].revise(contact)
   @network = Network(@timelines)
   lost
 }
 
 pub fn Plan.remove(edit self, contact: Str) {
+  claim every id: Text {
+    terms(@timelines, id) == if id == contact { none } else { terms(old @timelines, id) }
+  }
+
+  claim every id: Text {
+    every slot: Slot {
+      holds(@timelines, id, slot) == (holds(old @timelines, id, slot) and id != contact)
+    }
+  }
+
   @timelines.swap_remove(contact)
   @network = Network(@timelines)
 }
@@ -55,7 +128,13 @@ pub fn Plan.book(
   edit displaced: List<Int>,
 ) -> Route? {
   require from != to
+  proved require displaced.is_empty()
   claim if result is some(route) { is_timely(route, from, to, now, urgent.deadline) }
+  claim if result is some(route) {
+    is_booking(old @timelines, @timelines, urgent, route.hops, displaced)
+  } else {
+    identical(@timelines, old @timelines)
+  }
 
   earliest = try @network.earliest_chain(@timelines, from, to, urgent, now)
 
@@ -75,13 +154,25 @@ pub fn Plan.book(
   var hops = List<Hop>()
   for contact in chain.contacts {
     invariant is_a_journey(hops)
+    invariant is_booking(old @timelines, @timelines, urgent, hops, displaced)
+    invariant every id, timeline in @timelines { timeline.contact.id == id }
     invariant hops.size == 0 or (hops[0].from == from and hops[0].departs >= now)
     invariant hops.size == 0 or hops[hops.size - 1].arrives <= request.deadline
 
+    spec before = @timelines
     ready = hops.last()?.arrives else now
     hop = @timelines[contact].book(request, ready, edit displaced)
       else panic("the search found room here")
     if hop.from != (hops.last()?.to else from) { panic("a chain has no gaps") }
+    prove has_same_terms(before, @timelines)
+    prove carries(@timelines, hop, urgent)
+    prove every id: Text {
+      every slot: Slot {
+        if holds(before, id, slot) and is_made_for(slot, urgent) { holds(@timelines, id, slot) }
+      }
+    }
+
+    prove every earlier in hops { carries(@timelines, earlier, urgent) }
     hops.push(hop)
   }
 
@@ -92,17 +183,60 @@ pub fn Plan.book(
 
 // Gives up whatever room a message still has on its route.
 pub fn Plan.free(edit self, message: Int, route: Route) {
+  claim has_same_terms(old @timelines, @timelines)
+  claim every id: Text {
+    every slot: Slot {
+      holds(@timelines, id, slot)
+        == (holds(old @timelines, id, slot) and not (slot.message == message and route.takes(id)))
+    }
+  }
+
   @network.forget_dead_ends()
-  for hop in route.hops {
+  for at, hop in route.hops {
+    invariant has_same_terms(old @timelines, @timelines)
+    invariant every id: Text {
+      every slot: Slot {
+        holds(@timelines, id, slot)
+          == (holds(old @timelines, id, slot)
+            and not (slot.message == message and any i in 0..at { route.hops[i].contact == id }))
+      }
+    }
+
     if edit @timelines.get(hop.contact) is some(timeline) { timeline.free(message) }
   }
 }
 
 pub fn Plan.make_firm(edit self, message: Int, route: Route) {
-  for hop in route.hops { @timelines[hop.contact].make_firm(message) }
+  claim has_same_terms(old @timelines, @timelines)
+  claim is_made_firm(old @timelines, @timelines, message, route.hops)
+
+  for at, hop in route.hops {
+    invariant has_same_terms(old @timelines, @timelines)
+    invariant is_made_firm(old @timelines, @timelines, message, route.hops[..at])
+
+    @timelines[hop.contact].make_firm(message)
+  }
 }
 
 pub fn Plan.forget_past(edit self, now: Moment) {
+  claim every id: Text {
+    terms(@timelines, id)
+      == if terms(old @timelines, id) is some(contact) and contact.end > now {
+        some(contact)
+      } else {
+        none
+      }
+  }
+
+  claim every id: Text {
+    every slot: Slot {
+      holds(@timelines, id, slot)
+        == (holds(old @timelines, id, slot)
+          and terms(@timelines, id) is some(contact)
+          and not is_over(contact, slot, now))
+    }
+  }
+
   @network.forget_dead_ends()
   size_before = @timelines.size
   @timelines.retain((_, timeline) => timeline.contact.end > now)
@@ -115,4 +249,59 @@ pub spec fn is_timely(route: Route, from: Str, to: Str, now: Moment, deadline: M
     and route.hops[route.hops.size - 1].to == to
     and now <= route.departs()
     and route.arrives() <= deadline
+}
+
+// Whether some hops have been booked, at the expense of nobody but `displaced`, who had to give
+// way.
+pub spec fn is_booking(
+  before: Timelines,
+  after: Timelines,
+  request: Request,
+  hops: [Hop],
+  displaced: [Int],
+) -> Bool {
+  has_same_terms(before, after)
+    and (every hop in hops { carries(after, hop, request) })
+    and (every id: Text {
+      every slot: Slot {
+        if holds(after, id, slot) and not holds(before, id, slot) {
+          is_made_for(slot, request) and any hop in hops { hop.contact == id }
+        }
+      }
+    })
+    and (every id: Text {
+      every slot: Slot {
+        if holds(before, id, slot) and not holds(after, id, slot) {
+          gives_way(slot, request) and displaced.has(slot.message)
+        }
+      }
+    })
+    and every message in displaced {
+      any id: Text {
+        any slot: Slot {
+          holds(before, id, slot) and slot.message == message and gives_way(slot, request)
+        }
+      }
+    }
+}
+
+// Whether a slot still holds under a contact's revised terms.
+pub spec fn outlasts(timelines: Timelines, slot: Slot, revised: Contact) -> Bool {
+  terms(timelines, revised.id) is some(was)
+    and links_match(revised, was)
+    and is_in_window(revised, slot.start, slot.end)
+}
+
+pub spec fn is_made_firm(before: Timelines, after: Timelines, message: Int, hops: [Hop]) -> Bool {
+  every id: Text {
+    every slot: Slot {
+      holds(after, id, slot)
+        == if slot.message == message and any hop in hops { hop.contact == id } {
+          slot.is_firm
+            and (holds(before, id, slot) or holds(before, id, Slot { ..slot, is_firm: false }))
+        } else {
+          holds(before, id, slot)
+        }
+    }
+  }
 }

@@ -1,6 +1,7 @@
 // Decides when each message goes, and decides again as things change. It never sees their bodies.
 import ./contact { Contact }
 import ./plan { Plan, Route }
+import ./room { terms }
 import ./timeline { Hop, Request }
 
 pub data Message {
@@ -73,6 +74,8 @@ pub fn Schedule.message(self, id: Int) -> read Message? { (try @entries.get(id))
 pub fn Schedule.status(self, id: Int) -> read Status? { (try @entries.get(id)).status }
 
 pub fn Schedule.add_contacts(edit self, contacts: [Contact]) {
+  proved require every contact in contacts { terms(@plan.timelines, contact.id) is none }
+
   @plan.add(contacts)
   @rebook([])
   @bring_forward()

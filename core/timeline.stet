@@ -74,28 +74,41 @@ pub fn Timeline.book(
   edit displaced: List<Int>,
 ) -> Hop? {
   claim @contact == old @contact
+  claim if result is none { @slots == old @slots and displaced == old displaced }
   claim if result is some(hop) { ready <= hop.departs < hop.arrives <= request.deadline }
+  claim if result is some(hop) { @contact.start <= hop.departs }
   claim if result is some(hop) { hop.from == @contact.from and hop.to == @contact.to }
 
   // It leaves every slot alone, unless that has a lower priority and its message is still waiting.
-  claim every other in old @slots {
-    @slots.has(other) or (other.priority < request.priority and not other.is_firm)
-  }
+  claim every other in old @slots { @slots.has(other) or gives_way(other, request) }
+  claim every slot in @slots { (old @slots).has(slot) or is_made_for(slot, request) }
 
-  // Nobody loses a slot without being told.
+  // Nobody loses a slot without being told, and only those that have to give way are told.
   claim every other in old @slots { @slots.has(other) or displaced.has(other.message) }
+  claim every id in old displaced { displaced.has(id) }
+  claim every id in displaced {
+    (old displaced).has(id)
+      or any other in old @slots { other.message == id and gives_way(other, request) }
+  }
 
   // The hop's times cover a slot that's booked for the whole message.
   claim if result is some(hop) {
-    any slot in @slots {
-      slot.message == request.message and slot.size == request.size and covers(@contact, hop, slot)
-    }
+    any slot in @slots { is_made_for(slot, request) and covers(@contact, hop, slot) }
   }
 
   slot = try @earliest_slot(request, ready)
   first = @slots.partition_point(other => other.end <= slot.start)
   after = @slots.partition_point(other => other.start < slot.end)
-  for other in @slots[first..after] { displaced.push(other.message) }
+  for at in first..after {
+    invariant every id in old displaced { displaced.has(id) }
+    invariant every i in first..at { displaced.has(@slots[i].message) }
+    invariant every id in displaced {
+      (old displaced).has(id) or any i in first..at { @slots[i].message == id }
+    }
+
+    displaced.push(@slots[at].message)
+  }
+
   @slots.replace_range(first, after, [slot])
 
   Hop {
@@ -109,7 +122,15 @@ pub fn Timeline.book(
 
 // Keeps a message's slot from being displaced.
 pub fn Timeline.make_firm(edit self, message: Int) {
-  if @slots.find_where(slot => slot.message == message) is some(at) { @slots[at].is_firm = true }
+  claim @contact == old @contact
+  claim every slot in old @slots { @slots.has(firmed(slot, message)) }
+  claim every slot in @slots {
+    any was in old @slots { slot == firmed(was, message) }
+  }
+
+  for edit slot in @slots {
+    if slot.message == message { slot.is_firm = true }
+  }
 }
 
 // Gives up a message's slot, if it has one here.
@@ -122,6 +143,27 @@ pub fn Timeline.free(edit self, message: Int) {
 // Takes on new terms. Returns the messages whose slots don't hold under them.
 pub fn Timeline.revise(edit self, take contact: Contact) -> List<Int> {
   require contact.flaw() is none
+  claim @contact == old contact
+
+  // A slot stays as it is if the link is the same and the new window has it.
+  spec is_kept_link = links_match(old contact, old @contact)
+  claim every slot in old @slots {
+    if is_kept_link and is_in_window(@contact, slot.start, slot.end) {
+      @slots.has(slot)
+    } else {
+      result.has(slot.message)
+    }
+  }
+
+  claim every id in result {
+    any slot in old @slots {
+      slot.message == id and not (is_kept_link and is_in_window(@contact, slot.start, slot.end))
+    }
+  }
+
+  claim every slot in @slots {
+    any earlier in old @slots { stands_for(slot, earlier) }
+  }
 
   was = replace(edit self, Timeline(contact))
   is_same_link = @contact.has_same_link(was.contact)
@@ -130,7 +172,14 @@ pub fn Timeline.revise(edit self, take contact: Contact) -> List<Int> {
 
   // A message that has left will still come this way, so it keeps some room if any is free.
   if @contact.from == was.contact.from and @contact.to == was.contact.to {
+    spec kept = @slots
     for slot in lost {
+      invariant @contact == old contact
+      invariant every each in kept { @slots.has(each) }
+      invariant every each in @slots {
+        any earlier in was.slots { stands_for(each, earlier) }
+      }
+
       if slot.is_firm { @book_again(slot, departure(was.contact, slot)) }
     }
   }
@@ -139,25 +188,33 @@ pub fn Timeline.revise(edit self, take contact: Contact) -> List<Int> {
 }
 
 fn Timeline.book_again(edit self, slot: Slot, ready: Moment) {
+  claim @contact == old @contact
+  claim every each in old @slots { @slots.has(each) }
+  claim every each in @slots { (old @slots).has(each) or is_firm_copy(each, slot) }
+
   Slot { message, size, priority, .. } = slot
   deadline = @contact.end + @contact.delay
   request = Request { message, size, priority, deadline, may_displace: false }
-  var nobody = List<Int>()
-  if @book(request, ready, edit nobody) is not none { @make_firm(message) }
+  free = @earliest_slot(request, ready) else return
+  @slots.insert(@slots.partition_point(other => other.end <= free.start), Slot {
+    ..free,
+    is_firm: true,
+  })
 }
 
 // Drops the slots that are over, so that a contact that never closes doesn't keep them all.
 pub fn Timeline.forget_past(edit self, now: Moment) {
+  claim @contact == old @contact
+  claim every slot in @slots { (old @slots).has(slot) and not is_over(@contact, slot, now) }
+  claim every slot in old @slots { @slots.has(slot) or is_over(@contact, slot, now) }
+
   tick = tick_at(@contact, now)
   @slots.remove_range(0, @slots.partition_point(slot => slot.end <= tick))
 }
 
 fn Timeline.earliest_slot(self, request: Request, ready: Moment) -> Slot? {
   claim if result is some(slot) {
-    slot.message == request.message
-      and slot.size == request.size
-      and slot.priority == request.priority
-      and @has_room(request, ready, slot.start)
+    is_made_for(slot, request) and @has_room(request, ready, slot.start)
   }
 
   claim every tick: Tick {
@@ -218,17 +275,48 @@ spec fn Timeline.has_room(self, request: Request, ready: Moment, start: Int) -> 
     }
 }
 
-spec fn covers(contact: Contact, hop: Hop, slot: Slot) -> Bool {
+pub spec fn covers(contact: Contact, hop: Hop, slot: Slot) -> Bool {
   hop.contact == contact.id
     and hop.departs.micros() * contact.rate <= slot.start
     and slot.end <= (hop.arrives.micros() - contact.delay.micros()) * contact.rate
 }
 
-spec fn gives_way(slot: Slot, request: Request) -> Bool {
+pub spec fn gives_way(slot: Slot, request: Request) -> Bool {
   request.may_displace and slot.priority < request.priority and not slot.is_firm
 }
 
-spec fn is_in_window(contact: Contact, start: Int, end: Int) -> Bool {
+pub spec fn is_made_for(slot: Slot, request: Request) -> Bool {
+  slot.message == request.message
+    and slot.size == request.size
+    and slot.priority == request.priority
+    and not slot.is_firm
+}
+
+pub spec fn firmed(slot: Slot, message: Int) -> Slot {
+  Slot { ..slot, is_firm: slot.is_firm or slot.message == message }
+}
+
+// Only a firm slot is ever moved.
+pub spec fn stands_for(slot: Slot, earlier: Slot) -> Bool {
+  slot == earlier or (earlier.is_firm and is_firm_copy(slot, earlier))
+}
+
+spec fn is_firm_copy(slot: Slot, earlier: Slot) -> Bool {
+  slot.is_firm
+    and slot.message == earlier.message
+    and slot.size == earlier.size
+    and slot.priority == earlier.priority
+}
+
+pub spec fn links_match(a: Contact, b: Contact) -> Bool {
+  a.from == b.from and a.to == b.to and a.rate == b.rate and a.delay == b.delay
+}
+
+pub spec fn is_over(contact: Contact, slot: Slot, now: Moment) -> Bool {
+  slot.end <= now.micros() * contact.rate
+}
+
+pub spec fn is_in_window(contact: Contact, start: Int, end: Int) -> Bool {
   contact.start.micros() * contact.rate <= start and end <= contact.end.micros() * contact.rate
 }
 
