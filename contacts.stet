@@ -65,15 +65,17 @@ BadMessage is Shown {
 
 // The messages that wait at one station. A Body is whatever the caller needs in order to send one,
 // such as its bytes or the name of its file.
-pub type Outbox<Body: Owned> { schedule: Schedule, bodies: Map<Int, Body>, next_id: Int }
-  claim every id, _ in @bodies { id < @next_id }
+pub type Outbox<Body: Owned> { schedule: Schedule, bodies: Map<Int, Body> }
+  claim every id, _ in @bodies { id < @schedule.next_id }
+  // Each booked route has its slots, on its contacts' current terms, and no slot is left over.
+  claim @schedule.is_sound()
   // A message stays until it's confirmed or canceled, or `advance` hands it back.
   claim every pub method except [confirm, cancel, advance] {
     every id, body in old @bodies { identical(@bodies.get(id), some(body)) }
   }
 
 pub fn Outbox.new(station: Str, now: Moment, options: Options = Options {}) -> Outbox<Body> {
-  Outbox { schedule: Schedule(station, now, options), bodies: Map(), next_id: 1 }
+  Outbox { schedule: Schedule(station, now, options), bodies: Map() }
 }
 
 // Adds to the plan, and moves messages to the new contacts wherever that brings them in earlier.
@@ -118,7 +120,7 @@ pub fn Outbox.queue(edit self, take message: Message, take body: Body) -> Int fa
     (old self).body(result) is none and identical(@body(result), some(old body))
   }
 
-  claim if succeeds { result == old @next_id } else { identical(self, old self) }
+  claim if succeeds { result == old @schedule.next_id } else { identical(self, old self) }
   claim succeeds
     == (message.size > 0
       and message.destination != old @schedule.station
@@ -126,7 +128,7 @@ pub fn Outbox.queue(edit self, take message: Message, take body: Body) -> Int fa
 
   // It leaves every booking alone, apart from those of lower priority.
   claim every other: Int {
-    if other != old @next_id
+    if other != old @schedule.next_id
         and (old self).message(other) is some(held)
         and held.priority >= (old message).priority {
       @status(other) == (old self).status(other)
@@ -137,10 +139,8 @@ pub fn Outbox.queue(edit self, take message: Message, take body: Body) -> Int fa
   if message.destination == @schedule.station { fail :addressed_here }
   if message.expires <= @schedule.now { fail :already_expired }
 
-  id = @next_id
-  @next_id += 1
+  id = @schedule.add(message)
   @bodies[id] = body
-  @schedule.add(id, message)
   id
 }
 

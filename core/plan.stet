@@ -1,7 +1,7 @@
 // The contacts that a station knows of, and the room that's booked on them.
 import ./contact { Contact }
 import ./network { Network }
-import ./room { Timelines, carries, has_same_terms, holds, terms }
+import ./room { Timelines, carries, has_forgotten, has_same_terms, holds, terms }
 import ./timeline {
   Hop, Request, Slot, Timeline, firmed, gives_way, is_in_window, is_made_for, is_over, links_match,
   stands_for,
@@ -27,6 +27,10 @@ spec fn is_a_journey(hops: [Hop]) -> Bool {
   (every hop in hops { hop.departs < hop.arrives }) and every i in 1..hops.size {
     hops[i].from == hops[i - 1].to and hops[i].departs >= hops[i - 1].arrives
   }
+}
+
+pub proof fn first_hop_departs_first(route: Route) {
+  claim every i in 0..route.hops.size { route.departs() <= route.hops[i].departs }
 }
 
 pub type Plan { pub readonly timelines: Timelines, network: Network }
@@ -219,23 +223,7 @@ pub fn Plan.make_firm(edit self, message: Int, route: Route) {
 }
 
 pub fn Plan.forget_past(edit self, now: Moment) {
-  claim every id: Text {
-    terms(@timelines, id)
-      == if terms(old @timelines, id) is some(contact) and contact.end > now {
-        some(contact)
-      } else {
-        none
-      }
-  }
-
-  claim every id: Text {
-    every slot: Slot {
-      holds(@timelines, id, slot)
-        == (holds(old @timelines, id, slot)
-          and terms(@timelines, id) is some(contact)
-          and not is_over(contact, slot, now))
-    }
-  }
+  claim has_forgotten(old @timelines, @timelines, now)
 
   @network.forget_dead_ends()
   size_before = @timelines.size

@@ -1,8 +1,10 @@
 // Decides when each message goes, and decides again as things change. It never sees their bodies.
 import ./contact { Contact }
 import ./plan { Plan, Route }
-import ./room { terms }
-import ./timeline { Hop, Request }
+import ./room { carries, has_same_terms, holds, is_freed, keeps_slots, terms }
+import ./timeline { Hop, Request, Slot }
+
+part rules, lemmas
 
 pub data Message {
   destination: Text,
@@ -62,6 +64,7 @@ pub type Schedule {
   options: Options,
   pub readonly plan: Plan = Plan.new(),
   entries: Map<Int, Entry> = Map(),
+  pub readonly next_id: Int = 1,
   notices: List<Notice> = [],
 }
 
@@ -75,6 +78,9 @@ pub fn Schedule.status(self, id: Int) -> read Status? { (try @entries.get(id)).s
 
 pub fn Schedule.add_contacts(edit self, contacts: [Contact]) {
   proved require every contact in contacts { terms(@plan.timelines, contact.id) is none }
+  proved require @is_sound()
+  claim @is_sound()
+  claim has_same_messages(old @entries, @entries)
 
   @plan.add(contacts)
   @rebook([])
@@ -83,16 +89,31 @@ pub fn Schedule.add_contacts(edit self, contacts: [Contact]) {
 
 // Returns false if the plan has no contact with that id.
 pub fn Schedule.revise_contact(edit self, contact: Contact) -> Bool {
+  proved require @is_sound()
+  claim @is_sound()
+  claim has_same_messages(old @entries, @entries)
+
   planned = @plan.timeline(contact.id) else return false
   only_shrinks = contact.is_within(planned.contact)
   lost = Set.of(@plan.revise(contact))
-  @reroute(@dependents(contact.id).filter(id => lost.has(id)))
+  broken = @dependents(contact.id).filter(id => lost.has(id))
+  prove every id: Int {
+    if not broken.has(id) { @has_its_room(id) }
+  } by {
+    keeps_its_room(old self, self, id)
+  }
+
+  @reroute(broken)
   if not only_shrinks { @bring_forward() }
   true
 }
 
 // Returns false if the plan has no contact with that id.
 pub fn Schedule.cancel_contact(edit self, contact: Str) -> Bool {
+  proved require @is_sound()
+  claim @is_sound()
+  claim has_same_messages(old @entries, @entries)
+
   if @plan.timeline(contact) is none { return false }
   @plan.remove(contact)
   @reroute(@dependents(contact))
@@ -102,6 +123,14 @@ pub fn Schedule.cancel_contact(edit self, contact: Str) -> Bool {
 // The messages to rebook if a contact fails them. A released one may be leaving at this moment, so
 // it only comes back if its first hop fails. Trouble further on is for the next station to mend.
 fn Schedule.dependents(self, contact: Str) -> List<Int> {
+  claim every id: Int {
+    result.has(id) == match @status(id) {
+      some(:booked(route)) => route.takes(contact)
+      some(:released(route)) => route.hops[0].contact == contact
+      else => false
+    }
+  }
+
   @ids_where(entry => match entry.status {
     :booked(route) => route.hops.any(hop => hop.contact == contact)
     :released(route) => route.first_hop().contact == contact
@@ -110,18 +139,29 @@ fn Schedule.dependents(self, contact: Str) -> List<Int> {
 }
 
 fn Schedule.reroute(edit self, ids: [Int]) {
-  for id in ids { @unbook(id, :plan_changed) }
+  proved require @accounts_for_slots()
+  proved require every id: Int { ids.has(id) or @has_its_room(id) }
+  claim @is_sound()
+  claim has_same_messages(old @entries, @entries)
+
+  @unbook(ids, :plan_changed)
   @rebook(ids)
 }
 
 // Books each waiting message afresh, since the plan may now offer it an earlier arrival. None ends
 // up later by its own move, as the room that it gives up is still there for it to take.
 fn Schedule.bring_forward(edit self) {
+  proved require @is_sound()
+  claim @is_sound()
+  claim has_same_messages(old @entries, @entries)
+
   var line =
     @ids_where(entry => entry.status is :booked(_)).map(id => @turn(id, was_flagged: false))
   line.sort_with(goes_first)
   var displaced = List<Int>()
   for at, turn in line {
+    invariant @is_sound() and has_same_messages(old @entries, @entries)
+
     // Those that were displaced get room before any of their equals can move up into it.
     if not displaced.is_empty() and turn.priority < line[at - 1].priority {
       @rebook(displaced.take())
@@ -134,40 +174,62 @@ fn Schedule.bring_forward(edit self) {
   @rebook(displaced)
 }
 
-pub fn Schedule.add(edit self, id: Int, take message: Message) {
+// Returns the message's id.
+pub fn Schedule.add(edit self, take message: Message) -> Int {
+  proved require @is_sound()
+  claim @is_sound()
+  claim result == old @next_id and @next_id == result + 1
   claim every other, entry in old @entries {
-    if other != id and entry.message.priority >= (old message).priority {
-      @entries.get(other) == entry
-    }
+    if entry.message.priority >= (old message).priority { @entries.get(other) == entry }
   }
 
+  id = @next_id
+  @next_id += 1
   @entries[id] = Entry { message, status: :flagged }
-  displaced = @book(id) else return @notify(id, :flagged)
+  displaced = @book(id) else {
+    @notify(id, :flagged)
+    return id
+  }
+
   if displaced.map(other => @entries[other].message.priority).max() is some(highest) {
     // The room that they leave is no news to a higher priority, which could have taken it anyway.
     @rebook(displaced, up_to: highest)
   }
+
+  id
 }
 
 // Forgets a message, and offers its room to others.
 pub fn Schedule.cancel(edit self, id: Int) {
+  proved require @is_sound()
+  claim @is_sound()
+
   if @remove(id).status is not :flagged { @rebook([]) }
 }
 
 // Forgets a message that has been sent. Its room stays booked, since it's about to use it.
 pub fn Schedule.confirm(edit self, id: Int) {
+  proved require @is_sound()
+  claim @is_sound()
+
   if @entries[id].status is :released(_) { @entries.swap_remove(id) } else { @cancel(id) }
 }
 
 // Books a released message again. Returns false if it isn't one.
 pub fn Schedule.retry(edit self, id: Int) -> Bool {
+  proved require @is_sound()
+  claim @is_sound()
+  claim has_same_messages(old @entries, @entries)
+
   if @status(id) is not some(:released(_)) { return false }
-  @unbook(id, :missed_window)
+  @unbook([id], :missed_window)
   @rebook([id])
   true
 }
 
 pub fn Schedule.advance(edit self, now: Moment) -> Progress {
+  proved require @is_sound()
+  claim @is_sound()
   claim every expired in result.expired { expired.1.expires <= now }
 
   // Only a released message can have room beyond its expiry, where a revised contact has put it.
@@ -177,15 +239,27 @@ pub fn Schedule.advance(edit self, now: Moment) -> Progress {
   expired = @remove_expired()
 
   missed = @ids_where(entry => @has_missed_window(entry.status))
-  for id in missed { @unbook(id, :missed_window) }
+  @unbook(missed, :missed_window)
   if may_gain_room or not missed.is_empty() { @rebook(missed) }
 
   released = @release_due()
-  @plan.forget_past(now)
+  @forget_past()
   Progress { released, expired, notices: @notices.take() }
 }
 
+fn Schedule.forget_past(edit self) {
+  proved require @is_sound() and @holds_nothing_back()
+  claim @is_sound()
+  claim room.has_forgotten(old @plan.timelines, @plan.timelines, @now)
+
+  prove every id: Int { @is_ahead(id) } by { hops_are_in_window(self, id) }
+  @plan.forget_past(@now)
+  prove every id: Int { @has_its_room(id) } by { keeps_its_future(old self, self, id) }
+}
+
 fn Schedule.remove_expired(edit self) -> List<(Int, Message)> {
+  proved require @is_sound()
+  claim @is_sound()
   claim every expired in result { expired.1.expires <= old @now }
 
   var expired = List<(Int, Message)>()
@@ -194,7 +268,12 @@ fn Schedule.remove_expired(edit self) -> List<(Int, Message)> {
   }
 
   expired.sort_by(((id, _)) => id)
-  for (id, _) in expired { _ = @remove(id) }
+  for (id, _) in expired {
+    invariant @is_sound()
+
+    _ = @remove(id)
+  }
+
   expired
 }
 
@@ -233,12 +312,25 @@ fn Schedule.has_missed_window(self, status: Status) -> Bool {
 
 // Returns them in the order that they should be sent.
 fn Schedule.release_due(edit self) -> List<Release> {
+  proved require @is_sound()
+  claim @is_sound()
+  claim has_same_messages(old @entries, @entries)
+  claim has_same_terms(old @plan.timelines, @plan.timelines)
+  claim @holds_nothing_back()
+
+  due = @ids_where(entry => entry.status is :booked(route) and @release_time(route) <= @now)
   var released = List<Release>()
-  for id in @ids_where(entry => entry.status is :booked(route) and @release_time(route) <= @now) {
-    :booked(route) = @entries[id].status else panic("only booked messages were chosen")
-    released.push(Release { id, hop: route.first_hop() })
-    @plan.make_firm(id, route)
-    @entries[id].status = :released(route)
+  for at, id in due {
+    invariant has_same_terms(old @plan.timelines, @plan.timelines)
+    invariant every each: Int {
+      if @status(each) is some(:booked(_)) {
+        @status(each) == (old self).status(each) and not due[..at].has(each)
+      }
+    }
+
+    invariant @is_sound() and has_same_messages(old @entries, @entries)
+
+    released.push(@release(id))
   }
 
   // On a fast contact, several turns can fall in the same microsecond.
@@ -247,56 +339,114 @@ fn Schedule.release_due(edit self) -> List<Release> {
   })
 }
 
-// Returns the messages that it displaced, or none if it has no timely route.
-fn Schedule.book(edit self, id: Int) -> List<Int>? {
-  claim (old @entries).has(id) and has_same_messages(old @entries, @entries)
-  claim every other, entry in old @entries {
-    if other != id and entry.message.priority >= old @entries[id].message.priority {
-      @entries.get(other) == entry
-    }
+fn Schedule.release(edit self, id: Int) -> Release {
+  proved require @is_sound()
+  claim @is_sound()
+  claim has_same_messages(old @entries, @entries)
+  claim has_same_terms(old @plan.timelines, @plan.timelines)
+  claim (old self).status(id) is some(:booked(route))
+    and @status(id) is some(:released(same))
+    and same == route
+    and result.id == id
+    and result.hop == route.hops[0]
+  claim every other: Int {
+    other == id or @entries.get(other) == (old @entries).get(other)
   }
 
-  claim if result is some(losers) {
-    every other in losers { priority_of(@entries, other) < priority_of(@entries, id) }
+  :booked(route) = @entries[id].status else panic("only booked messages were chosen")
+  hop = copy route.first_hop()
+  @plan.make_firm(id, route)
+  @entries[id].status = :released(route)
+  Release { id, hop }
+}
+
+// Returns the messages that it displaced, or none if it has no timely route.
+fn Schedule.book(edit self, id: Int) -> List<Int>? {
+  proved require @is_sound()
+  claim @is_sound()
+  claim (old @entries).has(id) and has_same_messages(old @entries, @entries)
+  claim has_same_terms(old @plan.timelines, @plan.timelines)
+  claim if result is none { @status(id) is some(:flagged) } else { @status(id) is some(:booked(_)) }
+
+  // It displaces only messages that have a lower priority and haven't been released.
+  claim every other: Int {
+    if result is some(losers) and losers.has(other) {
+      priority_of(@entries, other) < priority_of(@entries, id)
+        and (old self).status(other) is some(:booked(_))
+        and @status(other) is some(:flagged)
+    } else {
+      other == id or @entries.get(other) == (old @entries).get(other)
+    }
   }
 
   status_before = @free_room(id)
   Message { destination, size, priority, expires } = @entries[id].message
   request = Request { message: id, size, priority, deadline: expires }
   var displaced = List<Int>()
+  spec freed = self
   route = try @plan.book(@station, destination, request, @now, edit displaced)
+  prove every other in displaced {
+    freed.entries.get(other) is some(entry)
+      and entry.status is :booked(_)
+      and entry.message.priority < priority
+  }
+
   if status_before != :booked(route) { @notify(id, :booked(route)) }
   @entries[id].status = :booked(route)
 
-  displaced.sort()
-  displaced.dedup()
-  spec booked = @entries
-  for at, other in displaced {
-    invariant has_same_messages(booked, @entries)
-    invariant every each, entry in booked {
-      if entry.message.priority >= request.priority { @entries.get(each) == entry }
-    }
-
-    invariant every each in displaced[..at] { priority_of(@entries, each) < request.priority }
-
-    loser = @entries[other]
-    if loser.message.priority >= request.priority or loser.status is not :booked(_) {
-      panic("a slot has its message's priority, and is firm once that's released")
-    }
-
-    @unbook(other, :displaced(id))
+  prove @has_its_room(id)
+  prove every other: Int {
+    if other != id and not displaced.has(other) { @has_its_room(other) }
+  } by {
+    keeps_its_room(freed, self, other)
   }
 
+  spec losers = displaced
+  displaced.sort()
+  displaced.dedup()
+  prove every other: Int { displaced.has(other) == losers.has(other) }
+  @unbook(displaced, :displaced(id))
   displaced
 }
 
-// Frees all of a message's room. It's left flagged until it's passed to `rebook`.
-fn Schedule.unbook(edit self, id: Int, cause: Cause) {
-  _ = @free_room(id)
-  @notify(id, :unbooked(cause))
+// Frees all of some messages' room. They're left flagged until they're passed to `rebook`.
+fn Schedule.unbook(edit self, ids: [Int], cause: Cause) {
+  proved require @accounts_for_slots()
+  proved require every id: Int { ids.has(id) or @has_its_room(id) }
+  claim @is_sound()
+  claim has_same_messages(old @entries, @entries)
+  claim has_same_terms(old @plan.timelines, @plan.timelines)
+  claim every id: Int {
+    if ids.has(id) {
+      @status(id) is some(:flagged)
+    } else {
+      @entries.get(id) == (old @entries).get(id)
+    }
+  }
+
+  for at, id in ids {
+    invariant @accounts_for_slots() and has_same_messages(old @entries, @entries)
+    invariant has_same_terms(old @plan.timelines, @plan.timelines)
+    invariant every each: Int { ids.has(each) or @has_its_room(each) }
+    invariant every each in ids[..at] { @status(each) is some(:flagged) }
+    invariant every each: Int {
+      ids.has(each) or @entries.get(each) == (old @entries).get(each)
+    }
+
+    _ = @free_room(id)
+    @notify(id, :unbooked(cause))
+  }
 }
 
 fn Schedule.remove(edit self, id: Int) -> Entry {
+  proved require @is_sound()
+  claim @is_sound()
+  claim is_freed(old @plan.timelines, @plan.timelines, id)
+  claim (old @entries).get(id) == result and not @entries.has(id)
+  claim every other: Int {
+    other == id or @entries.get(other) == (old @entries).get(other)
+  }
+
   entry = @entries.swap_remove(id) else panic("the message is held")
   if entry.status is :booked(route) | :released(route) { @plan.free(id, route) }
   entry
@@ -304,6 +454,17 @@ fn Schedule.remove(edit self, id: Int) -> Entry {
 
 // Leaves a message flagged, with no room, and returns the status that it had.
 fn Schedule.free_room(edit self, id: Int) -> Status {
+  proved require @accounts_for_slots()
+  claim is_freed(old @plan.timelines, @plan.timelines, id)
+  claim has_same_messages(old @entries, @entries)
+  claim (old self).status(id) == result and @status(id) is some(:flagged)
+  claim every other: Int {
+    other == id or @entries.get(other) == (old @entries).get(other)
+  }
+
+  claim @accounts_for_slots()
+  claim every other: Int { @has_its_room(other) or not (old self).has_its_room(other) }
+
   status = replace(edit @entries[id].status, :flagged)
   if status is :booked(route) | :released(route) { @plan.free(id, route) }
   status
@@ -312,6 +473,10 @@ fn Schedule.free_room(edit self, id: Int) -> Status {
 // Looks for routes for the messages that have just been unbooked, and for all the other flagged
 // ones up to some priority, since there may now be room for them too.
 fn Schedule.rebook(edit self, unbooked: [Int], up_to: Int = Int.max_value()) {
+  proved require @is_sound()
+  claim @is_sound()
+  claim has_same_messages(old @entries, @entries)
+  claim has_same_terms(old @plan.timelines, @plan.timelines)
   claim every id, entry in old @entries {
     if entry.message.priority > up_to { @entries.get(id) == entry }
   }
@@ -328,6 +493,7 @@ fn Schedule.rebook(edit self, unbooked: [Int], up_to: Int = Int.max_value()) {
 
   // Those that a message displaces come after it in the line, so none has more than one turn.
   while line.pop(goes_first) is some(turn) {
+    invariant @is_sound() and has_same_terms(old @plan.timelines, @plan.timelines)
     invariant has_same_messages(old @entries, @entries)
     invariant every each in line.items() { priority_of(@entries, each.id) <= up_to }
     invariant every id, entry in old @entries {
@@ -367,11 +533,3 @@ fn Schedule.ids_where(self, matches: fn(Entry) -> Bool) -> List<Int> {
 }
 
 fn Schedule.notify(edit self, id: Int, take change: Change) { @notices.push(Notice { id, change }) }
-
-spec fn has_same_messages(before: Map<Int, Entry>, after: Map<Int, Entry>) -> Bool {
-  every id: Int { before.get(id)?.message == after.get(id)?.message }
-}
-
-spec fn priority_of(entries: Map<Int, Entry>, id: Int) -> Int {
-  entries.get(id)?.message.priority else 0
-}

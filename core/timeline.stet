@@ -76,8 +76,9 @@ pub fn Timeline.book(
   claim @contact == old @contact
   claim if result is none { @slots == old @slots and displaced == old displaced }
   claim if result is some(hop) { ready <= hop.departs < hop.arrives <= request.deadline }
-  claim if result is some(hop) { @contact.start <= hop.departs }
-  claim if result is some(hop) { hop.from == @contact.from and hop.to == @contact.to }
+  claim if result is some(hop) {
+    (hop.contact, hop.from, hop.to) == (@contact.id, @contact.from, @contact.to)
+  }
 
   // It leaves every slot alone, unless that has a lower priority and its message is still waiting.
   claim every other in old @slots { @slots.has(other) or gives_way(other, request) }
@@ -275,10 +276,11 @@ spec fn Timeline.has_room(self, request: Request, ready: Moment, start: Int) -> 
     }
 }
 
+// Whether a hop's times are its slot's, rounded outward to whole microseconds.
 pub spec fn covers(contact: Contact, hop: Hop, slot: Slot) -> Bool {
-  hop.contact == contact.id
-    and hop.departs.micros() * contact.rate <= slot.start
-    and slot.end <= (hop.arrives.micros() - contact.delay.micros()) * contact.rate
+  first = hop.departs.micros() * contact.rate
+  last = (hop.arrives.micros() - contact.delay.micros()) * contact.rate
+  first <= slot.start < first + contact.rate and last - contact.rate < slot.end <= last
 }
 
 pub spec fn gives_way(slot: Slot, request: Request) -> Bool {

@@ -1,0 +1,59 @@
+// Facts that the proofs about a schedule use.
+part of schedule
+
+proof fn keeps_its_room(before: Schedule, after: Schedule, id: Int) {
+  require before.has_its_room(id) and after.station == before.station
+  require after.entries.get(id) == before.entries.get(id)
+  require if after.status(id) is some(:booked(route)) {
+    every hop in route.hops {
+      keeps_slots(before.plan.timelines, after.plan.timelines, hop.contact, id)
+    }
+  }
+
+  claim after.has_its_room(id)
+
+  if after.entries.get(id) is some(entry) and entry.status is :booked(route) {
+    prove every hop in route.hops { carries(after.plan.timelines, hop, entry.request(id)) } by {
+      room.still_carries(before.plan.timelines, after.plan.timelines, hop, entry.request(id))
+    }
+  }
+}
+
+proof fn hops_are_in_window(schedule: Schedule, id: Int) {
+  require schedule.has_its_room(id)
+  claim if schedule.status(id) is some(:booked(route)) {
+    every hop in route.hops {
+      terms(schedule.plan.timelines, hop.contact) is some(contact)
+        and contact.start <= hop.departs < contact.end
+    }
+  }
+
+  if schedule.entries.get(id) is some(entry) and entry.status is :booked(route) {
+    prove every hop in route.hops {
+      terms(schedule.plan.timelines, hop.contact) is some(contact)
+        and contact.start <= hop.departs < contact.end
+    } by {
+      room.departs_in_window(schedule.plan.timelines, hop, entry.request(id))
+    }
+  }
+}
+
+proof fn keeps_its_future(before: Schedule, after: Schedule, id: Int) {
+  require before.has_its_room(id) and before.is_ahead(id) and after.station == before.station
+  require after.entries.get(id) == before.entries.get(id)
+  require room.has_forgotten(before.plan.timelines, after.plan.timelines, before.now)
+  claim after.has_its_room(id)
+
+  if after.entries.get(id) is some(entry) and entry.status is :booked(route) {
+    plan.first_hop_departs_first(route)
+    prove every hop in route.hops { carries(after.plan.timelines, hop, entry.request(id)) } by {
+      room.is_not_forgotten(
+        before.plan.timelines,
+        after.plan.timelines,
+        before.now,
+        hop,
+        entry.request(id),
+      )
+    }
+  }
+}
