@@ -154,6 +154,25 @@ pub fn Outbox.advance(edit self, now: Moment) -> Report<Body> {
 
   claim every gone in result.expired { gone.message.expires <= now }
 
+  // A message is released only while its local contact is open, and in the order of departure.
+  claim every release in result.released {
+    @contact(release.hop.contact) is some(open)
+      and open.from == @schedule.station
+      and open.start <= now < open.end
+      and @status(release.id) is some(:released(route))
+      and route.hops[0] == release.hop
+  }
+
+  claim schedule.is_in_turn(result.released)
+
+  // Each one that's due is released, and none is released without being reported.
+  claim @schedule.now == now and @schedule.holds_nothing_back()
+  claim every id: Int {
+    if @status(id) is some(:released(_)) and @status(id) != (old self).status(id) {
+      any release in result.released { release.id == id }
+    }
+  }
+
   schedule.Progress { released, expired, notices } = @schedule.advance(now)
   var handed_back = List<Expired<Body>>()
   for (id, message) in take expired {

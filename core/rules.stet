@@ -46,6 +46,28 @@ pub spec fn Schedule.holds_nothing_back(self) -> Bool {
   every id: Int { not (@status(id) is some(:booked(route)) and @is_due(route)) }
 }
 
+// Whether a release is its message's first hop, on a contact from here that's open now.
+pub spec fn Schedule.may_send(self, release: Release) -> Bool {
+  @status(release.id) is some(:released(route))
+    and route.hops[0] == release.hop
+    and terms(@plan.timelines, release.hop.contact) is some(contact)
+    and contact.from == @station
+    and contact.start <= @now < contact.end
+}
+
+// Whether a message is waiting for a first contact that has closed.
+spec fn Schedule.is_stranded(self, id: Int) -> Bool {
+  @status(id) is some(:booked(route))
+    and terms(@plan.timelines, route.hops[0].contact) is some(contact)
+    and contact.end <= @now
+}
+
+pub spec fn is_in_turn(released: [Release]) -> Bool {
+  every j in 0..released.size {
+    every i in 0..j { released[i].hop.departs <= released[j].hop.departs }
+  }
+}
+
 // Whether a route's first contact has opened, and its turn is within any lead.
 spec fn Schedule.is_due(self, route: Route) -> Bool {
   terms(@plan.timelines, route.hops[0].contact) is some(contact)
@@ -60,6 +82,18 @@ spec fn Entry.request(self, id: Int) -> Request {
     priority: @message.priority,
     deadline: @message.expires,
   }
+}
+
+spec fn Schedule.is_same_or_released(self, before: Schedule, id: Int, released: [Release]) -> Bool {
+  @status(id) == before.status(id)
+    or (before.status(id) is some(:booked(route))
+      and @status(id) is some(:released(same))
+      and same == route
+      and any release in released { release.id == id })
+}
+
+spec fn Schedule.is_same_or_rebooked(self, before: Schedule, id: Int) -> Bool {
+  @status(id) == before.status(id) or (@status(id) is not some(:released(_)) and @is_ahead(id))
 }
 
 spec fn has_same_messages(before: Map<Int, Entry>, after: Map<Int, Entry>) -> Bool {

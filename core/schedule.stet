@@ -231,6 +231,13 @@ pub fn Schedule.advance(edit self, now: Moment) -> Progress {
   proved require @is_sound()
   claim @is_sound()
   claim every expired in result.expired { expired.1.expires <= now }
+  claim @now == now and @holds_nothing_back() and is_in_turn(result.released)
+  claim every release in result.released { @may_send(release) }
+  claim every id: Int {
+    if @status(id) is some(:released(_)) and @status(id) != (old self).status(id) {
+      any release in result.released { release.id == id }
+    }
+  }
 
   // Only a released message can have room beyond its expiry, where a revised contact has put it.
   may_gain_room = now < @now
@@ -242,6 +249,7 @@ pub fn Schedule.advance(edit self, now: Moment) -> Progress {
   @unbook(missed, :missed_window)
   if may_gain_room or not missed.is_empty() { @rebook(missed) }
 
+  prove every id: Int { not @is_stranded(id) } by { hops_are_in_window(self, id) }
   released = @release_due()
   @forget_past()
   Progress { released, expired, notices: @notices.take() }
@@ -261,6 +269,7 @@ fn Schedule.remove_expired(edit self) -> List<(Int, Message)> {
   proved require @is_sound()
   claim @is_sound()
   claim every expired in result { expired.1.expires <= old @now }
+  claim every id, entry in @entries { (old @entries).get(id) == entry }
 
   var expired = List<(Int, Message)>()
   for id, entry in @entries {
@@ -270,6 +279,7 @@ fn Schedule.remove_expired(edit self) -> List<(Int, Message)> {
   expired.sort_by(((id, _)) => id)
   for (id, _) in expired {
     invariant @is_sound()
+    invariant every each, entry in @entries { (old @entries).get(each) == entry }
 
     _ = @remove(id)
   }
@@ -312,23 +322,26 @@ fn Schedule.has_missed_window(self, status: Status) -> Bool {
 
 // Returns them in the order that they should be sent.
 fn Schedule.release_due(edit self) -> List<Release> {
-  proved require @is_sound()
+  proved require @is_sound() and every id: Int { not @is_stranded(id) }
   claim @is_sound()
   claim has_same_messages(old @entries, @entries)
   claim has_same_terms(old @plan.timelines, @plan.timelines)
-  claim @holds_nothing_back()
+  claim @holds_nothing_back() and is_in_turn(result)
+  claim every release in result { @may_send(release) }
+  claim every id: Int { @is_same_or_released(old self, id, result) }
 
   due = @ids_where(entry => entry.status is :booked(route) and @release_time(route) <= @now)
+  prove every id: Int {
+    due.has(id) == (@status(id) is some(:booked(route)) and @is_due(route))
+  }
+
   var released = List<Release>()
   for at, id in due {
-    invariant has_same_terms(old @plan.timelines, @plan.timelines)
-    invariant every each: Int {
-      if @status(each) is some(:booked(_)) {
-        @status(each) == (old self).status(each) and not due[..at].has(each)
-      }
-    }
-
     invariant @is_sound() and has_same_messages(old @entries, @entries)
+    invariant has_same_terms(old @plan.timelines, @plan.timelines)
+    invariant every each in due[..at] { @status(each) is some(:released(_)) }
+    invariant every release in released { @may_send(release) }
+    invariant every each: Int { @is_same_or_released(old self, each, released) }
 
     released.push(@release(id))
   }
@@ -367,6 +380,7 @@ fn Schedule.book(edit self, id: Int) -> List<Int>? {
   claim (old @entries).has(id) and has_same_messages(old @entries, @entries)
   claim has_same_terms(old @plan.timelines, @plan.timelines)
   claim if result is none { @status(id) is some(:flagged) } else { @status(id) is some(:booked(_)) }
+  claim @is_ahead(id)
 
   // It displaces only messages that have a lower priority and haven't been released.
   claim every other: Int {
@@ -477,6 +491,7 @@ fn Schedule.rebook(edit self, unbooked: [Int], up_to: Int = Int.max_value()) {
   claim @is_sound()
   claim has_same_messages(old @entries, @entries)
   claim has_same_terms(old @plan.timelines, @plan.timelines)
+  claim every id: Int { @is_same_or_rebooked(old self, id) }
   claim every id, entry in old @entries {
     if entry.message.priority > up_to { @entries.get(id) == entry }
   }
@@ -493,6 +508,7 @@ fn Schedule.rebook(edit self, unbooked: [Int], up_to: Int = Int.max_value()) {
 
   // Those that a message displaces come after it in the line, so none has more than one turn.
   while line.pop(goes_first) is some(turn) {
+    invariant every id: Int { @is_same_or_rebooked(old self, id) }
     invariant @is_sound() and has_same_terms(old @plan.timelines, @plan.timelines)
     invariant has_same_messages(old @entries, @entries)
     invariant every each in line.items() { priority_of(@entries, each.id) <= up_to }
