@@ -7,7 +7,7 @@
 pub module
 
 import ./core/contact
-import ./core/plan
+import ./core/route
 import ./core/schedule { Schedule }
 import ./core/timeline
 
@@ -16,7 +16,7 @@ pub type Flaw = contact.Flaw
 pub type Message = schedule.Message
 pub type Options = schedule.Options
 pub type Status = schedule.Status
-pub type Route = plan.Route
+pub type Route = route.Route
 pub type Hop = timeline.Hop
 pub type Release = schedule.Release
 pub type Notice = schedule.Notice

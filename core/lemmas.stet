@@ -45,7 +45,7 @@ proof fn keeps_its_future(before: Schedule, after: Schedule, id: Int) {
   claim after.has_its_room(id)
 
   if after.entries.get(id) is some(entry) and entry.status is :booked(route) {
-    plan.first_hop_departs_first(route)
+    first_hop_departs_first(route)
     prove every hop in route.hops { carries(after.plan.timelines, hop, entry.request(id)) } by {
       room.is_not_forgotten(
         before.plan.timelines,

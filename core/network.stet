@@ -1,11 +1,15 @@
 // Finds the chain of contacts that arrives earliest. Being ready sooner never makes a message later
 // on a contact, so Dijkstra's search over the stations is exact.
-import ./timeline { Request, Timeline }
+import ./room { Timelines, could_carry, offers }
+import ./route { Route, last_hop_arrives_last }
+import ./timeline { Hop, Request }
+
+part network_proof
 
 // An index of which contacts leave each station. It refers to timelines by their positions, so it
 // has to be built again whenever a contact is added, removed or revised.
 pub type Network {
-  stations: Map<Text, Int>,
+  stations: Map<Text, Size>,
   links_from: List<List<Link>>,
   dead_ends: Deque<DeadEnd> = Deque(),
 }
@@ -27,17 +31,41 @@ type DeadEnd { origin: Visit, request: Request, best: List<Visit?> }
 // Forgetting one costs only a search.
 const dead_ends_kept = 64
 
-pub fn Network.new(timelines: Map<Text, Timeline>) -> Network {
+pub fn Network.new(timelines: Timelines) -> Network {
+  claim result.indexes(timelines) and result.has_true_dead_ends(timelines)
+
   var network = Network { stations: Map(), links_from: [] }
   for position in 0..timelines.size {
-    contact = timelines.value_at(position).contact
-    from = network.number_station(contact.from)
-    to = network.number_station(contact.to)
-    network.links_from[from].push(Link { timeline: position, to, opens: contact.start })
+    invariant network.dead_ends.size == 0
+    invariant every done in 0..position { network.has_link(timelines, done) }
+
+    network.add_link(timelines, position)
   }
 
-  for edit links in network.links_from { links.sort_by(link => link.opens) }
+  spec unsorted = network
+  for at, edit links in network.links_from {
+    invariant network.links_from.size == unsorted.links_from.size
+    invariant every i in 0..at { is_by_opening(network.links_from[i]) }
+    invariant every i in 0..unsorted.links_from.size {
+      every link in unsorted.links_from[i] { network.links_from[i].has(link) }
+    }
+
+    links.sort_by(link => link.opens)
+  }
+
   network
+}
+
+fn Network.add_link(edit self, timelines: Timelines, position: Int) {
+  claim @has_link(timelines, position)
+  claim every other in 0..timelines.size {
+    if (old self).has_link(timelines, other) { @has_link(timelines, other) }
+  }
+
+  contact = timelines.value_at(position).contact
+  from = @number_station(contact.from)
+  to = @number_station(contact.to)
+  @links_from[from].push(Link { timeline: position, to, opens: contact.start })
 }
 
 fn Network.number_station(edit self, name: Str) -> Int {
@@ -49,16 +77,42 @@ fn Network.number_station(edit self, name: Str) -> Int {
 // Returns none if no chain has room to bring the message in by its deadline.
 pub fn Network.earliest_chain(
   edit self,
-  timelines: Map<Text, Timeline>,
+  timelines: Timelines,
   from: Str,
   to: Str,
   request: Request,
   now: Moment,
 ) -> Chain? {
+  proved require @indexes(timelines) and @has_true_dead_ends(timelines)
+  claim @indexes(timelines) and @has_true_dead_ends(timelines)
+  claim every route: Route {
+    if offers(timelines, route, from, to, request, now) {
+      result is some(chain) and chain.arrives <= route.arrives()
+    }
+  }
+
+  prove every route: Route {
+    if offers(timelines, route, from, to, request, now) {
+      @stations.has(from) and @stations.has(to)
+    }
+  } by {
+    @links_hop(timelines, route.hops[0], request)
+    @links_hop(timelines, route.hops[route.hops.size - 1], request)
+  }
+
   origin = Visit { station: try @stations.get(from), arrives: now, hops: 0, last_step: none }
   destination = try @stations.get(to)
   for dead_end in @dead_ends {
-    if dead_end.rules_out(origin, destination, request) { return none }
+    if dead_end.rules_out(origin, destination, request) {
+      prove every route: Route { not offers(timelines, route, from, to, request, now) } by {
+        if offers(timelines, route, from, to, request, now) {
+          prove offers(timelines, route, from, to, dead_end.request, now)
+          @follow(timelines, dead_end.request, dead_end.best, nowhere, route, route.hops.size - 1)
+        }
+      }
+
+      return none
+    }
   }
 
   var best = List<Visit?>.filled(@links_from.size, none), frontier = Heap<Visit>()
@@ -66,25 +120,43 @@ pub fn Network.earliest_chain(
   frontier.push(origin, is_better)
 
   while frontier.pop(is_better) is some(visit) {
+    invariant is_heap(frontier.items(), is_better) and is_reached(best, origin.station, now)
+    invariant is_in_time(best, origin, request)
+    invariant every station in 0..best.size {
+      if best[station] is some(each) {
+        each.station == station
+          and (frontier.items().has(each)
+            or (station != destination
+              and @has_explored(timelines, request, best, destination, each)))
+      }
+    }
+
     if best[visit.station] != visit { continue }
-    if visit.station == destination { return chain_to(visit, best, timelines) }
+    if visit.station == destination {
+      prove every each in frontier.items() { is_reached(best, destination, each.arrives) }
+      prove every hop: Hop {
+        if could_carry(timelines, hop, request) { hop.departs < hop.arrives }
+      } by {
+        timelines[hop.contact].sending_takes_time(hop, request)
+      }
 
-    for link in @links_from[visit.station] {
-      // The links are in order of opening, so none of the rest could be any use.
-      if link.opens >= (best[destination]?.arrives else request.deadline) { break }
+      prove @is_complete(timelines, request, best, destination)
+      prove every route: Route {
+        if offers(timelines, route, from, to, request, now) { visit.arrives <= route.arrives() }
+      } by {
+        @follow(timelines, request, best, destination, route, route.hops.size - 1)
+      }
 
-      // Only an arrival as early as the best so far is worth looking for.
-      deadline = best[link.to]?.arrives else request.deadline
-      if max(link.opens, visit.arrives) >= deadline { continue }
-      timeline = timelines.value_at(link.timeline)
-      arrives =
-        timeline.earliest_arrival(Request { ..request, deadline }, visit.arrives) else continue
+      return chain_to(visit, best, timelines)
+    }
 
-      last_step = Step { from: visit.station, timeline: link.timeline }
-      next = Visit { station: link.to, arrives, hops: visit.hops + 1, last_step }
-      if best[link.to] is some(rival) and not is_better(next, rival) { continue }
-      best[link.to] = next
-      frontier.push(next, is_better)
+    @explore(timelines, request, destination, visit, edit best, edit frontier)
+  }
+
+  prove @is_complete(timelines, request, best, nowhere)
+  prove every route: Route { not offers(timelines, route, from, to, request, now) } by {
+    if offers(timelines, route, from, to, request, now) {
+      @follow(timelines, request, best, nowhere, route, route.hops.size - 1)
     }
   }
 
@@ -94,6 +166,64 @@ pub fn Network.earliest_chain(
   }
 
   none
+}
+
+// Tries each contact that leaves a visit's station.
+fn Network.explore(
+  self,
+  timelines: Timelines,
+  request: Request,
+  destination: Int,
+  visit: Visit,
+  edit best: List<Visit?>,
+  edit frontier: Heap<Visit>,
+) {
+  proved require @indexes(timelines) and is_heap(frontier.items(), is_better)
+  claim is_heap(frontier.items(), is_better)
+  claim is_progress(old best, (old frontier).items(), best, frontier.items(), request)
+  claim @has_explored(timelines, request, best, destination, visit)
+  claim every other: Visit {
+    if @has_explored(timelines, request, old best, destination, other) {
+      @has_explored(timelines, request, best, destination, other)
+    }
+  }
+
+  links = @links_from[visit.station]
+  for at, link in links {
+    invariant is_heap(frontier.items(), is_better)
+    invariant is_progress(old best, (old frontier).items(), best, frontier.items(), request)
+    invariant every i in 0..at {
+      has_tried(timelines, request, best, destination, visit, links[i])
+    }
+
+    // The links are in order of opening, so none of the rest could be any use.
+    if link.opens >= (best[destination]?.arrives else request.deadline) { break }
+
+    // Only an arrival as early as the best so far is worth looking for.
+    deadline = best[link.to]?.arrives else request.deadline
+    if max(link.opens, visit.arrives) >= deadline { continue }
+    timeline = timelines.value_at(link.timeline)
+    arrives =
+      timeline.earliest_arrival(Request { ..request, deadline }, visit.arrives) else continue
+
+    last_step = Step { from: visit.station, timeline: link.timeline }
+    next = Visit { station: link.to, arrives, hops: visit.hops + 1, last_step }
+    if best[link.to] is some(rival) and not is_better(next, rival) { continue }
+    best[link.to] = next
+    frontier.push(next, is_better)
+  }
+
+  prove every link in links {
+    has_tried(timelines, request, best, destination, visit, link)
+  }
+
+  prove every hop: Hop {
+    if @can_follow(timelines, request, visit, hop) {
+      is_matched(best, destination, @number(hop.to), hop.arrives)
+    }
+  } by {
+    @links_hop(timelines, hop, request)
+  }
 }
 
 // This has to be called whenever a slot is freed.
@@ -111,7 +241,7 @@ fn DeadEnd.rules_out(self, origin: Visit, destination: Int, request: Request) ->
 // In a tie, fewer hops use up less room.
 fn is_better(a: Visit, b: Visit) -> Bool { (a.arrives, a.hops) < (b.arrives, b.hops) }
 
-fn chain_to(goal: Visit, best: [Visit?], timelines: Map<Text, Timeline>) -> Chain {
+fn chain_to(goal: Visit, best: [Visit?], timelines: Timelines) -> Chain {
   var contacts = List<Text>(), visit = goal
   for _ in 0..goal.hops {
     step = visit.last_step else panic("only the origin has no step that leads to it")

@@ -1,40 +1,17 @@
 // The contacts that a station knows of, and the room that's booked on them.
 import ./contact { Contact }
 import ./network { Network }
-import ./room { Timelines, carries, has_forgotten, has_same_terms, holds, terms }
+import ./room { Timelines, carries, has_forgotten, has_same_terms, holds, offers, terms }
+import ./route { Route, is_a_journey, is_timely, route_of }
 import ./timeline {
   Hop, Request, Slot, Timeline, firmed, gives_way, is_in_window, is_made_for, is_over, links_match,
   stands_for,
 }
 
-// A message's journey. Each hop starts from where the previous one ends, after it has arrived.
-pub type Route { pub readonly hops: List<Hop> } where hops.size > 0
-  claim is_a_journey(@hops)
-
-pub Route is Equal
-
-pub fn Route.first_hop(self) -> read Hop { @hops[0] }
-
-pub fn Route.departs(self) -> Moment { @hops[0].departs }
-
-pub fn Route.arrives(self) -> Moment { @hops[@hops.size - 1].arrives }
-
-pub spec fn Route.takes(self, contact: Str) -> Bool {
-  any hop in @hops { hop.contact == contact }
-}
-
-spec fn is_a_journey(hops: [Hop]) -> Bool {
-  (every hop in hops { hop.departs < hop.arrives }) and every i in 1..hops.size {
-    hops[i].from == hops[i - 1].to and hops[i].departs >= hops[i - 1].arrives
-  }
-}
-
-pub proof fn first_hop_departs_first(route: Route) {
-  claim every i in 0..route.hops.size { route.departs() <= route.hops[i].departs }
-}
-
 pub type Plan { pub readonly timelines: Timelines, network: Network }
   claim every id, timeline in @timelines { timeline.contact.id == id }
+  claim @network.indexes(@timelines)
+  claim @network.has_true_dead_ends(@timelines)
 
 pub fn Plan.new() -> Plan { Plan { timelines: Map(), network: Network(Map()) } }
 
@@ -134,6 +111,14 @@ pub fn Plan.book(
   require from != to
   proved require displaced.is_empty()
   claim if result is some(route) { is_timely(route, from, to, now, urgent.deadline) }
+
+  // No route arrives earlier, and if there's any, one is booked.
+  claim every other: Route {
+    if offers(old @timelines, other, from, to, urgent, now) {
+      result is some(route) and route.arrives() <= other.arrives()
+    }
+  }
+
   claim if result is some(route) {
     is_booking(old @timelines, @timelines, urgent, route.hops, displaced)
   } else {
@@ -142,23 +127,22 @@ pub fn Plan.book(
 
   earliest = try @network.earliest_chain(@timelines, from, to, urgent, now)
 
-  // Nobody is displaced if free room gets it there just as early. The `min` changes nothing, but
-  // keeps the proof of the deadline from resting on the search.
-  polite = Request {
-    ..urgent,
-    deadline: min(earliest.arrives, urgent.deadline),
-    may_displace: false,
-  }
+  // The chain is held to the time that the search gave. The `min` changes nothing, but keeps the
+  // proof of the deadline from resting on the search.
+  prompt = Request { ..urgent, deadline: min(earliest.arrives, urgent.deadline) }
 
+  // Nobody is displaced if free room gets it there just as early.
+  polite = Request { ..prompt, may_displace: false }
   (chain, request) = match @network.earliest_chain(@timelines, from, to, polite, now) {
     some(free_chain) => (free_chain, polite)
-    none => (earliest, urgent)
+    none => (earliest, prompt)
   }
 
   var hops = List<Hop>()
   for contact in chain.contacts {
+    invariant @network.indexes(@timelines)
     invariant is_a_journey(hops)
-    invariant is_booking(old @timelines, @timelines, urgent, hops, displaced)
+    invariant is_booking(old @timelines, @timelines, request, hops, displaced)
     invariant every id, timeline in @timelines { timeline.contact.id == id }
     invariant hops.size == 0 or (hops[0].from == from and hops[0].departs >= now)
     invariant hops.size == 0 or hops[hops.size - 1].arrives <= request.deadline
@@ -182,7 +166,11 @@ pub fn Plan.book(
 
   if hops.last()?.to != to { panic("a chain ends at the destination") }
   if request.may_displace { @network.forget_dead_ends() }
-  Route { hops }
+  prove if not request.may_displace { @network.has_true_dead_ends(@timelines) } by {
+    @network.keeps_dead_ends(old @timelines, @timelines)
+  }
+
+  route_of(hops)
 }
 
 // Gives up whatever room a message still has on its route.
@@ -197,7 +185,7 @@ pub fn Plan.free(edit self, message: Int, route: Route) {
 
   @network.forget_dead_ends()
   for at, hop in route.hops {
-    invariant has_same_terms(old @timelines, @timelines)
+    invariant has_same_terms(old @timelines, @timelines) and @network.indexes(@timelines)
     invariant every id: Text {
       every slot: Slot {
         holds(@timelines, id, slot)
@@ -215,28 +203,23 @@ pub fn Plan.make_firm(edit self, message: Int, route: Route) {
   claim is_made_firm(old @timelines, @timelines, message, route.hops)
 
   for at, hop in route.hops {
-    invariant has_same_terms(old @timelines, @timelines)
+    invariant has_same_terms(old @timelines, @timelines) and @network.indexes(@timelines)
     invariant is_made_firm(old @timelines, @timelines, message, route.hops[..at])
 
     @timelines[hop.contact].make_firm(message)
   }
+
+  proof @network.keeps_dead_ends(old @timelines, @timelines)
 }
 
 pub fn Plan.forget_past(edit self, now: Moment) {
   claim has_forgotten(old @timelines, @timelines, now)
 
-  @network.forget_dead_ends()
   size_before = @timelines.size
   @timelines.retain((_, timeline) => timeline.contact.end > now)
   if @timelines.size < size_before { @network = Network(@timelines) }
   for _, edit timeline in @timelines { timeline.forget_past(now) }
-}
-
-pub spec fn is_timely(route: Route, from: Str, to: Str, now: Moment, deadline: Moment) -> Bool {
-  route.hops[0].from == from
-    and route.hops[route.hops.size - 1].to == to
-    and now <= route.departs()
-    and route.arrives() <= deadline
+  @network.forget_dead_ends()
 }
 
 // Whether some hops have been booked, at the expense of nobody but `displaced`, who had to give

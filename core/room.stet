@@ -1,5 +1,6 @@
 // The words in which claims describe the room on a whole plan. Nothing here runs.
 import ./contact { Contact }
+import ./route { Route, is_timely }
 import ./timeline { Hop, Request, Slot, Timeline, covers, is_made_for, is_over, links_match }
 
 // By their contacts' ids.
@@ -23,6 +24,37 @@ pub spec fn carries(timelines: Timelines, hop: Hop, request: Request) -> Bool {
         and is_made_for(slot, request)
         and covers(contact, hop, slot)
     }
+}
+
+pub spec fn could_carry(timelines: Timelines, hop: Hop, request: Request) -> Bool {
+  timelines.get(hop.contact) is some(timeline) and timeline.could_carry(hop, request)
+}
+
+// Whether a route is timely, and each of its hops has room that's free or that the message may
+// take.
+pub spec fn offers(
+  timelines: Timelines,
+  route: Route,
+  from: Str,
+  to: Str,
+  request: Request,
+  now: Moment,
+) -> Bool {
+  is_timely(route, from, to, now, request.deadline)
+    and every hop in route.hops { could_carry(timelines, hop, request) }
+}
+
+// Whether no message has gained room, if it may displace others and has at least some priority.
+pub spec fn has_no_new_room(before: Timelines, after: Timelines, priority: Int) -> Bool {
+  every request: Request {
+    every hop: Hop {
+      if request.may_displace
+          and request.priority >= priority
+          and could_carry(after, hop, request) {
+        could_carry(before, hop, request)
+      }
+    }
+  }
 }
 
 pub spec fn has_same_terms(before: Timelines, after: Timelines) -> Bool {
@@ -83,4 +115,21 @@ pub proof fn is_not_forgotten(
 ) {
   require has_forgotten(before, after, now) and carries(before, hop, request) and now <= hop.departs
   claim carries(after, hop, request)
+}
+
+// Whether no contact is new or revised, and every slot that's firm or has at least some priority is
+// still in its place.
+pub spec fn keeps_obstacles(before: Timelines, after: Timelines, priority: Int) -> Bool {
+  has_same_terms(before, after) and every id: Text {
+    every slot: Slot {
+      if holds(before, id, slot) and (slot.is_firm or slot.priority >= priority) {
+        holds(after, id, slot) or holds(after, id, Slot { ..slot, is_firm: true })
+      }
+    }
+  }
+}
+
+pub proof fn makes_no_room(before: Timelines, after: Timelines, priority: Int) {
+  require keeps_obstacles(before, after, priority)
+  claim has_no_new_room(before, after, priority)
 }

@@ -1,7 +1,8 @@
 // Decides when each message goes, and decides again as things change. It never sees their bodies.
 import ./contact { Contact }
-import ./plan { Plan, Route }
+import ./plan { Plan }
 import ./room { carries, has_same_terms, holds, is_freed, keeps_slots, terms }
+import ./route { Route, first_hop_departs_first }
 import ./timeline { Hop, Request, Slot }
 
 part rules, lemmas

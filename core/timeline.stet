@@ -61,6 +61,13 @@ pub fn Timeline.booked_bytes(self) -> i128 {
 
 // Returns when a message that's ready at this end would reach the other, if it can in time.
 pub fn Timeline.earliest_arrival(self, request: Request, ready: Moment) -> Moment? {
+  claim if result is some(arrives) { ready < arrives <= request.deadline }
+  claim every hop: Hop {
+    if @could_carry(hop, request) and ready <= hop.departs and hop.arrives <= request.deadline {
+      result is some(arrives) and arrives <= hop.arrives
+    }
+  }
+
   slot = try @earliest_slot(request, ready)
   arrival(@contact, slot)
 }
@@ -274,6 +281,18 @@ spec fn Timeline.has_room(self, request: Request, ready: Moment, start: Int) -> 
     and every slot in @slots {
       slot.end <= start or end <= slot.start or gives_way(slot, request)
     }
+}
+
+// Whether there's room to send a message between a hop's times, whatever the request's deadline.
+pub spec fn Timeline.could_carry(self, hop: Hop, request: Request) -> Bool {
+  hop.from == @contact.from and hop.to == @contact.to and any start: Tick {
+    @has_room(Request { ..request, deadline: hop.arrives }, hop.departs, start)
+  }
+}
+
+pub proof fn Timeline.sending_takes_time(self, hop: Hop, request: Request) {
+  require @could_carry(hop, request)
+  claim @contact.start < hop.arrives and hop.departs < hop.arrives
 }
 
 // Whether a hop's times are its slot's, rounded outward to whole microseconds.
