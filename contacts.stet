@@ -68,7 +68,20 @@ BadMessage is Shown {
 pub type Outbox<Body: Owned> { schedule: Schedule, bodies: Map<Int, Body> }
   claim every id, _ in @bodies { id < @schedule.next_id }
   // Each booked route has its slots, on its contacts' current terms, and no slot is left over.
-  claim @schedule.is_sound()
+  claim @schedule.is_sound() and @schedule.is_up_to_date()
+  // A message is displaced only by one of higher priority. The methods that are left out claim the
+  // same, of every message but those that they themselves take away or rebook.
+  claim every pub method except [
+    revise_contact,
+    cut_short,
+    cancel_contact,
+    advance,
+    confirm,
+    retry,
+    cancel,
+  ] {
+    every id: Int { @schedule.is_fair_to(id, old @schedule) }
+  }
   // A message stays until it's confirmed or canceled, or `advance` hands it back.
   claim every pub method except [confirm, cancel, advance] {
     every id, body in old @bodies { identical(@bodies.get(id), some(body)) }
@@ -98,12 +111,20 @@ pub fn Outbox.add_contacts(edit self, contacts: [Contact]) fails BadContact {
 // messages that it can no longer carry as they were booked. Returns false if the plan has no such
 // contact, which is also so once it has closed.
 pub fn Outbox.revise_contact(edit self, revised: Contact) -> Bool fails BadContact {
+  claim every id: Int {
+    (old @schedule).is_broken_by(id, revised) or @schedule.is_fair_to(id, old @schedule)
+  }
+
   if revised.flaw() is some(flaw) { fail BadContact { id: revised.id, flaw } }
   @schedule.revise_contact(revised)
 }
 
 // Says that a contact ends, or ended, earlier than planned. Returns false if it isn't in the plan.
 pub fn Outbox.cut_short(edit self, contact_id: Str, end: Moment) -> Bool {
+  claim every id: Int {
+    (old @schedule).depends_on(id, contact_id) or @schedule.is_fair_to(id, old @schedule)
+  }
+
   planned = @contact(contact_id) else return false
   if end <= planned.start { return @cancel_contact(contact_id) }
   @schedule.revise_contact(Contact { ..planned, end: min(end, planned.end) })
@@ -111,6 +132,10 @@ pub fn Outbox.cut_short(edit self, contact_id: Str, end: Moment) -> Bool {
 
 // Says that a contact won't happen. Returns false if it isn't in the plan.
 pub fn Outbox.cancel_contact(edit self, contact_id: Str) -> Bool {
+  claim every id: Int {
+    (old @schedule).depends_on(id, contact_id) or @schedule.is_fair_to(id, old @schedule)
+  }
+
   @schedule.cancel_contact(contact_id)
 }
 
@@ -153,6 +178,9 @@ pub fn Outbox.advance(edit self, now: Moment) -> Report<Body> {
   }
 
   claim every gone in result.expired { gone.message.expires <= now }
+  claim every id: Int {
+    (old @schedule).is_overdue(id, now) or @schedule.is_fair_by(result.notices, id, old @schedule)
+  }
 
   // A message is released only while its local contact is open, and in the order of departure.
   claim every release in result.released {
@@ -189,6 +217,7 @@ pub fn Outbox.next_due(self) -> Moment? { @schedule.next_due() }
 // Says that a message has been sent. Until then it's kept, and if its contact closes first, it's
 // rebooked. Returns its body, or none if it isn't held.
 pub fn Outbox.confirm(edit self, id: Int) -> ignorable Body? {
+  claim every other: Int { other == id or @schedule.is_fair_to(other, old @schedule) }
   claim identical(result, (old self).body(id)) and @body(id) is none
   claim every other: Int {
     other == id or identical(@body(other), (old self).body(other))
@@ -201,10 +230,15 @@ pub fn Outbox.confirm(edit self, id: Int) -> ignorable Body? {
 
 // Says that a released message wasn't sent, so that it's rebooked without waiting for its contact
 // to close. Returns false, and does nothing, if the message isn't released.
-pub fn Outbox.retry(edit self, id: Int) -> ignorable Bool { @schedule.retry(id) }
+pub fn Outbox.retry(edit self, id: Int) -> ignorable Bool {
+  claim every other: Int { other == id or @schedule.is_fair_to(other, old @schedule) }
+
+  @schedule.retry(id)
+}
 
 // Withdraws a message, and frees its room. Returns its body, or none if it isn't held.
 pub fn Outbox.cancel(edit self, id: Int) -> ignorable Body? {
+  claim every other: Int { other == id or @schedule.is_fair_to(other, old @schedule) }
   claim identical(result, (old self).body(id)) and @body(id) is none
   claim every other: Int {
     other == id or identical(@body(other), (old self).body(other))

@@ -57,3 +57,35 @@ proof fn keeps_its_future(before: Schedule, after: Schedule, id: Int) {
     }
   }
 }
+
+proof fn stays_fair(first: Schedule, second: Schedule, third: Schedule) {
+  require first.notices.is_prefix_of(second.notices) and third.follows_fairly(second)
+  claim first.notices.is_prefix_of(third.notices)
+  claim every id: Int {
+    if second.is_fair_to(id, first) { third.is_fair_to(id, first) }
+  }
+}
+
+proof fn can_keep_its_route(before: Schedule, after: Schedule, id: Int) {
+  require before.has_its_room(id) and is_freed(before.plan.timelines, after.plan.timelines, id)
+  claim if before.entries.get(id) is some(entry)
+      and entry.status is :booked(route)
+      and before.is_ahead(id) {
+    offers(
+      after.plan.timelines,
+      route,
+      before.station,
+      entry.message.destination,
+      entry.request(id),
+      before.now,
+    )
+  }
+
+  if before.entries.get(id) is some(entry) and entry.status is :booked(route) {
+    prove every hop in route.hops {
+      room.could_carry(after.plan.timelines, hop, entry.request(id))
+    } by {
+      room.can_take_again(before.plan.timelines, after.plan.timelines, hop, entry.request(id))
+    }
+  }
+}

@@ -133,3 +133,19 @@ pub proof fn makes_no_room(before: Timelines, after: Timelines, priority: Int) {
   require keeps_obstacles(before, after, priority)
   claim has_no_new_room(before, after, priority)
 }
+
+pub proof fn can_take_again(before: Timelines, after: Timelines, hop: Hop, request: Request) {
+  require carries(before, hop, request) and is_freed(before, after, request.message)
+  claim could_carry(after, hop, request)
+
+  prove every slot: Slot {
+    if holds(before, hop.contact, slot)
+        and is_made_for(slot, request)
+        and covers(before[hop.contact].contact, hop, slot) {
+      after[hop.contact].could_carry(hop, request)
+    }
+  } by {
+    prove every other in after[hop.contact].slots { holds(after, hop.contact, other) }
+    timeline.leaves_room(before[hop.contact], after[hop.contact], slot, hop, request)
+  }
+}

@@ -37,6 +37,10 @@ spec fn is_owned(slot: Slot, contact: Str, owner: Entry?) -> Bool {
   }
 }
 
+pub spec fn Schedule.is_up_to_date(self) -> Bool {
+  every id: Int { @is_ahead(id) }
+}
+
 // Whether a message, if it's booked, has yet to depart.
 spec fn Schedule.is_ahead(self, id: Int) -> Bool {
   if @status(id) is some(:booked(route)) { @now <= route.departs() } else { true }
@@ -75,6 +79,72 @@ spec fn Schedule.is_due(self, route: Route) -> Bool {
     and if @options.lead is some(lead) { route.departs() - lead <= @now } else { true }
 }
 
+// Whether a message is no worse off than it was, unless it was still waiting, and a new notice says
+// that one of higher priority displaced it.
+pub spec fn Schedule.is_fair_to(self, id: Int, before: Schedule) -> Bool {
+  @is_fair_by(@notices, id, before)
+}
+
+pub spec fn Schedule.is_fair_by(self, notices: [Notice], id: Int, before: Schedule) -> Bool {
+  match before.status(id) {
+    some(:released(_)) => @status(id) == before.status(id)
+    some(:booked(was)) =>
+      @arrives_by(id, was.arrives()) or @was_displaced(id, notices, before.notices.size)
+    else => true
+  }
+}
+
+pub spec fn Schedule.arrives_by(self, id: Int, time: Moment) -> Bool {
+  @status(id) is some(:booked(route) | :released(route)) and route.arrives() <= time
+}
+
+spec fn Schedule.was_displaced(self, id: Int, notices: [Notice], since: Int) -> Bool {
+  any at in 0..notices.size {
+    at >= since
+      and notices[at].id == id
+      and notices[at].change is :unbooked(:displaced(winner))
+      and @entries.has(winner)
+      and priority_of(@entries, winner) > priority_of(@entries, id)
+  }
+}
+
+// Whether it has the same messages, and has lost no notice.
+spec fn Schedule.follows(self, before: Schedule) -> Bool {
+  has_same_messages(before.entries, @entries) and before.notices.is_prefix_of(@notices)
+}
+
+spec fn Schedule.follows_fairly(self, before: Schedule) -> Bool {
+  @follows(before) and every id: Int { @is_fair_to(id, before) }
+}
+
+// Whether a message would come back if a contact were canceled.
+pub spec fn Schedule.depends_on(self, id: Int, contact: Str) -> Bool {
+  match @status(id) {
+    some(:booked(route)) => route.takes(contact)
+    some(:released(route)) => route.hops[0].contact == contact
+    else => false
+  }
+}
+
+// Whether a message depends on a slot that a contact's revised terms have no place for.
+pub spec fn Schedule.is_broken_by(self, id: Int, revised: Contact) -> Bool {
+  @depends_on(id, revised.id) and any slot: Slot {
+    holds(@plan.timelines, revised.id, slot)
+      and slot.message == id
+      and not plan.outlasts(@plan.timelines, slot, revised)
+  }
+}
+
+// Whether a message has expired by some time, or has missed its turn or its window.
+pub spec fn Schedule.is_overdue(self, id: Int, now: Moment) -> Bool {
+  entry = @entries.get(id) else return false
+  entry.message.expires <= now
+    or (entry.status is :booked(waiting) and now - waiting.departs() > @options.grace)
+    or (entry.status is :booked(route) | :released(route)
+      and terms(@plan.timelines, route.hops[0].contact) is some(contact)
+      and contact.end <= now)
+}
+
 spec fn Entry.request(self, id: Int) -> Request {
   Request {
     message: id,
@@ -94,6 +164,20 @@ spec fn Schedule.is_same_or_released(self, before: Schedule, id: Int, released: 
 
 spec fn Schedule.is_same_or_rebooked(self, before: Schedule, id: Int) -> Bool {
   @status(id) == before.status(id) or (@status(id) is not some(:released(_)) and @is_ahead(id))
+}
+
+// Whether a line has only flagged messages, up to some priority.
+spec fn Schedule.is_line(self, turns: [Turn], up_to: Int) -> Bool {
+  is_orderly(turns) and every turn in turns { @is_waiting(turn) and turn.priority <= up_to }
+}
+
+spec fn Schedule.is_waiting(self, turn: Turn) -> Bool {
+  @status(turn.id) is some(:flagged) and turn.priority == priority_of(@entries, turn.id)
+}
+
+spec fn is_orderly(turns: [Turn]) -> Bool {
+  opaque
+  is_heap(turns, goes_first) and every id: Int { turns.count(turn => turn.id == id) <= 1 }
 }
 
 spec fn has_same_messages(before: Map<Int, Entry>, after: Map<Int, Entry>) -> Bool {

@@ -1,7 +1,7 @@
 // Decides when each message goes, and decides again as things change. It never sees their bodies.
 import ./contact { Contact }
 import ./plan { Plan }
-import ./room { carries, has_same_terms, holds, is_freed, keeps_slots, terms }
+import ./room { carries, has_same_terms, holds, is_freed, keeps_slots, offers, terms }
 import ./route { Route, first_hop_departs_first }
 import ./timeline { Hop, Request, Slot }
 
@@ -80,19 +80,29 @@ pub fn Schedule.status(self, id: Int) -> read Status? { (try @entries.get(id)).s
 pub fn Schedule.add_contacts(edit self, contacts: [Contact]) {
   proved require every contact in contacts { terms(@plan.timelines, contact.id) is none }
   proved require @is_sound()
+  proved require @is_up_to_date()
   claim @is_sound()
   claim has_same_messages(old @entries, @entries)
+  claim @is_up_to_date()
+  claim @follows_fairly(old self)
 
   @plan.add(contacts)
   @rebook([])
+  spec rebooked = self
   @bring_forward()
+  proof stays_fair(old self, rebooked, self)
 }
 
 // Returns false if the plan has no contact with that id.
 pub fn Schedule.revise_contact(edit self, contact: Contact) -> Bool {
   proved require @is_sound()
+  proved require @is_up_to_date()
   claim @is_sound()
   claim has_same_messages(old @entries, @entries)
+  claim @is_up_to_date()
+  claim every id: Int {
+    (old self).is_broken_by(id, contact) or @is_fair_to(id, old self)
+  }
 
   planned = @plan.timeline(contact.id) else return false
   only_shrinks = contact.is_within(planned.contact)
@@ -105,15 +115,22 @@ pub fn Schedule.revise_contact(edit self, contact: Contact) -> Bool {
   }
 
   @reroute(broken)
+  spec rerouted = self
   if not only_shrinks { @bring_forward() }
+  proof stays_fair(old self, rerouted, self)
   true
 }
 
 // Returns false if the plan has no contact with that id.
 pub fn Schedule.cancel_contact(edit self, contact: Str) -> Bool {
   proved require @is_sound()
+  proved require @is_up_to_date()
   claim @is_sound()
   claim has_same_messages(old @entries, @entries)
+  claim @is_up_to_date()
+  claim every id: Int {
+    (old self).depends_on(id, contact) or @is_fair_to(id, old self)
+  }
 
   if @plan.timeline(contact) is none { return false }
   @plan.remove(contact)
@@ -124,13 +141,7 @@ pub fn Schedule.cancel_contact(edit self, contact: Str) -> Bool {
 // The messages to rebook if a contact fails them. A released one may be leaving at this moment, so
 // it only comes back if its first hop fails. Trouble further on is for the next station to mend.
 fn Schedule.dependents(self, contact: Str) -> List<Int> {
-  claim every id: Int {
-    result.has(id) == match @status(id) {
-      some(:booked(route)) => route.takes(contact)
-      some(:released(route)) => route.hops[0].contact == contact
-      else => false
-    }
-  }
+  claim every id: Int { result.has(id) == @depends_on(id, contact) }
 
   @ids_where(entry => match entry.status {
     :booked(route) => route.hops.any(hop => hop.contact == contact)
@@ -142,8 +153,11 @@ fn Schedule.dependents(self, contact: Str) -> List<Int> {
 fn Schedule.reroute(edit self, ids: [Int]) {
   proved require @accounts_for_slots()
   proved require every id: Int { ids.has(id) or @has_its_room(id) }
+  proved require @is_up_to_date()
   claim @is_sound()
   claim has_same_messages(old @entries, @entries)
+  claim @is_up_to_date()
+  claim @follows(old self) and every id: Int { ids.has(id) or @is_fair_to(id, old self) }
 
   @unbook(ids, :plan_changed)
   @rebook(ids)
@@ -153,36 +167,49 @@ fn Schedule.reroute(edit self, ids: [Int]) {
 // up later by its own move, as the room that it gives up is still there for it to take.
 fn Schedule.bring_forward(edit self) {
   proved require @is_sound()
+  proved require @is_up_to_date()
   claim @is_sound()
   claim has_same_messages(old @entries, @entries)
+  claim @is_up_to_date()
+  claim @follows_fairly(old self)
 
   var line =
     @ids_where(entry => entry.status is :booked(_)).map(id => @turn(id, was_flagged: false))
   line.sort_with(goes_first)
   var displaced = List<Int>()
   for at, turn in line {
-    invariant @is_sound() and has_same_messages(old @entries, @entries)
+    invariant @is_sound() and @is_up_to_date() and @follows_fairly(old self)
 
     // Those that were displaced get room before any of their equals can move up into it.
     if not displaced.is_empty() and turn.priority < line[at - 1].priority {
+      spec unbooked = self
       @rebook(displaced.take())
+      proof stays_fair(old self, unbooked, self)
     }
 
     if @entries[turn.id].status is not :booked(_) { continue }
+    spec unmoved = self
     displaced.append(@book(turn.id) else panic("a message can take its own room again"))
+    proof stays_fair(old self, unmoved, self)
   }
 
+  spec moved = self
   @rebook(displaced)
+  proof stays_fair(old self, moved, self)
 }
 
 // Returns the message's id.
 pub fn Schedule.add(edit self, take message: Message) -> Int {
   proved require @is_sound()
+  proved require @is_up_to_date()
   claim @is_sound()
   claim result == old @next_id and @next_id == result + 1
   claim every other, entry in old @entries {
     if entry.message.priority >= (old message).priority { @entries.get(other) == entry }
   }
+
+  claim @is_up_to_date()
+  claim every other: Int { @is_fair_to(other, old self) }
 
   id = @next_id
   @next_id += 1
@@ -203,7 +230,10 @@ pub fn Schedule.add(edit self, take message: Message) -> Int {
 // Forgets a message, and offers its room to others.
 pub fn Schedule.cancel(edit self, id: Int) {
   proved require @is_sound()
+  proved require @is_up_to_date()
   claim @is_sound()
+  claim @is_up_to_date()
+  claim every other: Int { other == id or @is_fair_to(other, old self) }
 
   if @remove(id).status is not :flagged { @rebook([]) }
 }
@@ -211,7 +241,10 @@ pub fn Schedule.cancel(edit self, id: Int) {
 // Forgets a message that has been sent. Its room stays booked, since it's about to use it.
 pub fn Schedule.confirm(edit self, id: Int) {
   proved require @is_sound()
+  proved require @is_up_to_date()
   claim @is_sound()
+  claim @is_up_to_date()
+  claim every other: Int { other == id or @is_fair_to(other, old self) }
 
   if @entries[id].status is :released(_) { @entries.swap_remove(id) } else { @cancel(id) }
 }
@@ -219,8 +252,11 @@ pub fn Schedule.confirm(edit self, id: Int) {
 // Books a released message again. Returns false if it isn't one.
 pub fn Schedule.retry(edit self, id: Int) -> Bool {
   proved require @is_sound()
+  proved require @is_up_to_date()
   claim @is_sound()
   claim has_same_messages(old @entries, @entries)
+  claim @is_up_to_date()
+  claim every other: Int { other == id or @is_fair_to(other, old self) }
 
   if @status(id) is not some(:released(_)) { return false }
   @unbook([id], :missed_window)
@@ -240,6 +276,11 @@ pub fn Schedule.advance(edit self, now: Moment) -> Progress {
     }
   }
 
+  claim @is_up_to_date()
+  claim every id: Int {
+    (old self).is_overdue(id, now) or @is_fair_by(result.notices, id, old self)
+  }
+
   // Only a released message can have room beyond its expiry, where a revised contact has put it.
   may_gain_room = now < @now
     or @entries.any((_, entry) => entry.status is :released(_) and entry.message.expires <= now)
@@ -248,10 +289,19 @@ pub fn Schedule.advance(edit self, now: Moment) -> Progress {
 
   missed = @ids_where(entry => @has_missed_window(entry.status))
   @unbook(missed, :missed_window)
+  spec unbooked = self
+  prove every id: Int { not @is_stranded(id) }
+  prove every id: Int {
+    (old self).is_overdue(id, now) or @status(id) == (old self).status(id)
+  }
+
   if may_gain_room or not missed.is_empty() { @rebook(missed) }
 
   prove every id: Int { not @is_stranded(id) } by { hops_are_in_window(self, id) }
+  spec rebooked = self
+  proof stays_fair(old self, unbooked, rebooked)
   released = @release_due()
+  proof stays_fair(old self, rebooked, self)
   @forget_past()
   Progress { released, expired, notices: @notices.take() }
 }
@@ -260,6 +310,7 @@ fn Schedule.forget_past(edit self) {
   proved require @is_sound() and @holds_nothing_back()
   claim @is_sound()
   claim room.has_forgotten(old @plan.timelines, @plan.timelines, @now)
+  claim @is_up_to_date()
 
   prove every id: Int { @is_ahead(id) } by { hops_are_in_window(self, id) }
   @plan.forget_past(@now)
@@ -271,15 +322,25 @@ fn Schedule.remove_expired(edit self) -> List<(Int, Message)> {
   claim @is_sound()
   claim every expired in result { expired.1.expires <= old @now }
   claim every id, entry in @entries { (old @entries).get(id) == entry }
+  claim has_same_terms(old @plan.timelines, @plan.timelines)
+  claim every id, entry in old @entries { @entries.has(id) or entry.message.expires <= @now }
 
   var expired = List<(Int, Message)>()
   for id, entry in @entries {
+    invariant every each in expired { @message(each.0) == each.1 and each.1.expires <= @now }
+
     if entry.message.expires <= @now { expired.push((id, entry.message)) }
   }
 
   expired.sort_by(((id, _)) => id)
+  prove every each in expired { @message(each.0) == each.1 and each.1.expires <= @now }
   for (id, _) in expired {
     invariant @is_sound()
+    invariant has_same_terms(old @plan.timelines, @plan.timelines)
+    invariant every each, entry in old @entries {
+      @entries.has(each) or entry.message.expires <= @now
+    }
+
     invariant every each, entry in @entries { (old @entries).get(each) == entry }
 
     _ = @remove(id)
@@ -330,6 +391,7 @@ fn Schedule.release_due(edit self) -> List<Release> {
   claim @holds_nothing_back() and is_in_turn(result)
   claim every release in result { @may_send(release) }
   claim every id: Int { @is_same_or_released(old self, id, result) }
+  claim @follows_fairly(old self)
 
   due = @ids_where(entry => entry.status is :booked(route) and @release_time(route) <= @now)
   prove every id: Int {
@@ -382,6 +444,16 @@ fn Schedule.book(edit self, id: Int) -> List<Int>? {
   claim has_same_terms(old @plan.timelines, @plan.timelines)
   claim if result is none { @status(id) is some(:flagged) } else { @status(id) is some(:booked(_)) }
   claim @is_ahead(id)
+  claim @follows(old self) and every other: Int { other == id or @is_fair_to(other, old self) }
+  claim if (old self).status(id) is some(:booked(was)) and (old self).is_ahead(id) {
+    @arrives_by(id, was.arrives())
+  }
+
+  claim if result is some(losers) {
+    every j in 0..losers.size {
+      every i in 0..j { losers[i] < losers[j] }
+    }
+  }
 
   // It displaces only messages that have a lower priority and haven't been released.
   claim every other: Int {
@@ -399,6 +471,7 @@ fn Schedule.book(edit self, id: Int) -> List<Int>? {
   request = Request { message: id, size, priority, deadline: expires }
   var displaced = List<Int>()
   spec freed = self
+  proof can_keep_its_route(old self, freed, id)
   route = try @plan.book(@station, destination, request, @now, edit displaced)
   prove every other in displaced {
     freed.entries.get(other) is some(entry)
@@ -420,7 +493,12 @@ fn Schedule.book(edit self, id: Int) -> List<Int>? {
   displaced.sort()
   displaced.dedup()
   prove every other: Int { displaced.has(other) == losers.has(other) }
+  spec told = @notices.size
   @unbook(displaced, :displaced(id))
+  prove every at, other in displaced { @was_displaced(other, @notices, old @notices.size) } by {
+    prove @notices[told + at] == Notice { id: other, change: :unbooked(:displaced(id)) }
+  }
+
   displaced
 }
 
@@ -439,7 +517,11 @@ fn Schedule.unbook(edit self, ids: [Int], cause: Cause) {
     }
   }
 
+  claim @notices == old @notices + ids.map(id => Notice { id, change: :unbooked(cause) })
+
   for at, id in ids {
+    invariant @notices
+      == old @notices + ids[..at].map(each => Notice { id: each, change: :unbooked(cause) })
     invariant @accounts_for_slots() and has_same_messages(old @entries, @entries)
     invariant has_same_terms(old @plan.timelines, @plan.timelines)
     invariant every each: Int { ids.has(each) or @has_its_room(each) }
@@ -497,43 +579,83 @@ fn Schedule.rebook(edit self, unbooked: [Int], up_to: Int = Int.max_value()) {
     if entry.message.priority > up_to { @entries.get(id) == entry }
   }
 
+  claim @follows_fairly(old self)
+
   just_unbooked = Set.of(unbooked)
   var line = Heap<Turn>()
   for id, entry in @entries {
-    invariant every turn in line.items() { priority_of(@entries, turn.id) <= up_to }
+    invariant @is_line(line.items(), up_to)
+    invariant every turn in line.items() { not _rest.has(turn.id) }
 
     if entry.status is :flagged and entry.message.priority <= up_to {
-      line.push(@turn(id, was_flagged: not just_unbooked.has(id)), goes_first)
+      join(edit line, @turn(id, was_flagged: not just_unbooked.has(id)))
     }
   }
 
   // Those that a message displaces come after it in the line, so none has more than one turn.
-  while line.pop(goes_first) is some(turn) {
-    invariant every id: Int { @is_same_or_rebooked(old self, id) }
+  while next_turn(edit line) is some(turn) {
     invariant @is_sound() and has_same_terms(old @plan.timelines, @plan.timelines)
-    invariant has_same_messages(old @entries, @entries)
-    invariant every each in line.items() { priority_of(@entries, each.id) <= up_to }
+    invariant @follows_fairly(old self) and @is_line(line.items(), up_to)
+    invariant every id: Int { @is_same_or_rebooked(old self, id) }
     invariant every id, entry in old @entries {
       if entry.message.priority > up_to { @entries.get(id) == entry }
     }
 
-    spec before = @entries
-    prove priority_of(before, turn.id) <= up_to
-    outcome = @book(turn.id)
-    prove every id, entry in before {
-      if entry.message.priority > up_to { @entries.get(id) == entry }
-    }
-
-    if outcome is some(displaced) {
-      for id in displaced {
-        invariant every each in line.items() { priority_of(@entries, each.id) <= up_to }
-
-        line.push(@turn(id, was_flagged: false), goes_first)
-      }
-    } else if not turn.was_flagged {
-      @notify(turn.id, :flagged)
-    }
+    spec before = self
+    @take_turn(turn, edit line)
+    proof stays_fair(old self, before, self)
   }
+}
+
+// Books a message from the line, and puts those that it displaces in the line.
+fn Schedule.take_turn(edit self, turn: Turn, edit line: Heap<Turn>) {
+  proved require @is_sound() and @is_waiting(turn) and @is_line(line.items(), turn.priority)
+  proved require every other in line.items() { other.id != turn.id }
+  claim @is_sound() and has_same_terms(old @plan.timelines, @plan.timelines)
+  claim @follows_fairly(old self) and @is_line(line.items(), turn.priority)
+  claim every id: Int { @is_same_or_rebooked(old self, id) }
+  claim every id, entry in old @entries {
+    if entry.message.priority > turn.priority { @entries.get(id) == entry }
+  }
+
+  displaced = @book(turn.id) else {
+    if not turn.was_flagged { @notify(turn.id, :flagged) }
+    return
+  }
+
+  for at, id in displaced {
+    invariant @is_line(line.items(), turn.priority)
+    invariant every each in line.items() { not displaced[at..].has(each.id) }
+
+    join(edit line, @turn(id, was_flagged: false))
+  }
+}
+
+fn join(edit line: Heap<Turn>, turn: Turn) {
+  proved require is_orderly(line.items()) and every other in line.items() { other.id != turn.id }
+  claim is_orderly(line.items())
+  claim every each: Turn {
+    line.items().has(each) == ((old line).items().has(each) or each == turn)
+  }
+
+  line.push(turn, goes_first)
+}
+
+fn next_turn(edit line: Heap<Turn>) -> Turn? {
+  proved require is_orderly(line.items())
+  claim is_orderly(line.items())
+  claim every each: Turn {
+    (old line).items().has(each) == (line.items().has(each) or result == each)
+  }
+
+  claim every each in line.items() {
+    result is some(first) and each.id != first.id and each.priority <= first.priority
+  }
+
+  first = try line.pop(goes_first)
+  prove (old line).items().count(turn => turn.id == first.id) <= 1
+  prove line.items().count(turn => turn.id == first.id) == 0
+  first
 }
 
 fn Schedule.turn(self, id: Int, was_flagged: Bool) -> Turn {

@@ -295,6 +295,25 @@ pub proof fn Timeline.sending_takes_time(self, hop: Hop, request: Request) {
   claim @contact.start < hop.arrives and hop.departs < hop.arrives
 }
 
+pub proof fn leaves_room(
+  before: Timeline,
+  after: Timeline,
+  freed: Slot,
+  hop: Hop,
+  request: Request,
+) {
+  require before.slots.has(freed)
+    and is_made_for(freed, request)
+    and covers(before.contact, hop, freed)
+  require after.contact == before.contact
+    and hop.from == after.contact.from
+    and hop.to == after.contact.to
+  require every slot in after.slots { before.slots.has(slot) and slot != freed }
+  claim after.could_carry(hop, request)
+
+  prove after.has_room(Request { ..request, deadline: hop.arrives }, hop.departs, freed.start)
+}
+
 // Whether a hop's times are its slot's, rounded outward to whole microseconds.
 pub spec fn covers(contact: Contact, hop: Hop, slot: Slot) -> Bool {
   first = hop.departs.micros() * contact.rate
