@@ -69,6 +69,8 @@ pub type Outbox<Body: Owned> { schedule: Schedule, bodies: Map<Int, Body> }
   claim every id, _ in @bodies { id < @schedule.next_id }
   // Each booked route has its slots, on its contacts' current terms, and no slot is left over.
   claim @schedule.is_sound() and @schedule.is_up_to_date()
+  // A message is flagged only while it has no timely route.
+  claim @schedule.flags_rightly()
   // A message is displaced only by one of higher priority. The methods that are left out claim the
   // same, of every message but those that they themselves take away or rebook.
   claim every pub method except [
@@ -150,6 +152,13 @@ pub fn Outbox.queue(edit self, take message: Message, take body: Body) -> Int fa
     == (message.size > 0
       and message.destination != old @schedule.station
       and message.expires > old @schedule.now)
+
+  // No route that has room for it, free or held by a lower priority, would bring it in earlier.
+  claim every other: Route {
+    if succeeds and (old @schedule).offers(other, result, old message) {
+      @schedule.arrives_by(result, other.arrives())
+    }
+  }
 
   // It leaves every booking alone, apart from those of lower priority.
   claim every other: Int {

@@ -89,3 +89,63 @@ proof fn can_keep_its_route(before: Schedule, after: Schedule, id: Int) {
     }
   }
 }
+
+proof fn gains_no_route(before: Schedule, after: Schedule, id: Int) {
+  require after.station == before.station and after.now >= before.now
+  require after.message(id) is none or after.message(id) == before.message(id)
+  require keeps_obstacles(
+    before.plan.timelines,
+    after.plan.timelines,
+    priority_of(after.entries, id),
+  )
+  claim if before.has_no_route(id) { after.has_no_route(id) }
+
+  room.makes_no_room(before.plan.timelines, after.plan.timelines, priority_of(after.entries, id))
+  if after.message(id) is some(message) {
+    prove every route: Route {
+      if after.offers(route, id, message) { before.offers(route, id, message) }
+    }
+  }
+}
+
+proof fn still_flags_rightly(before: Schedule, after: Schedule) {
+  require before.flags_rightly() and after.station == before.station and after.now >= before.now
+  require keeps_obstacles(before.plan.timelines, after.plan.timelines, Int.min_value())
+  require every id, entry in after.entries {
+    entry.status is not :flagged or before.entries.get(id) == entry
+  }
+
+  claim after.flags_rightly()
+
+  prove every id: Int {
+    if after.status(id) is some(:flagged) { after.has_no_route(id) }
+  } by {
+    gains_no_route(before, after, id)
+  }
+}
+
+proof fn forgetting_makes_no_route(before: Schedule, after: Schedule, id: Int) {
+  require after.station == before.station and after.now == before.now
+  require after.entries.get(id) == before.entries.get(id)
+  require room.has_forgotten(before.plan.timelines, after.plan.timelines, before.now)
+  claim if before.has_no_route(id) { after.has_no_route(id) }
+
+  if after.entries.get(id) is some(entry) {
+    prove every route: Route {
+      if after.offers(route, id, entry.message) { before.offers(route, id, entry.message) }
+    } by {
+      first_hop_departs_first(route)
+      prove every hop in route.hops {
+        room.could_carry(before.plan.timelines, hop, entry.request(id))
+      } by {
+        room.forgetting_makes_no_room(
+          before.plan.timelines,
+          after.plan.timelines,
+          before.now,
+          hop,
+          entry.request(id),
+        )
+      }
+    }
+  }
+}

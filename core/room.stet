@@ -70,6 +70,15 @@ pub spec fn is_freed(before: Timelines, after: Timelines, message: Int) -> Bool 
   }
 }
 
+// Whether every slot is still there, apart from those of some messages.
+pub spec fn keeps_others(before: Timelines, after: Timelines, messages: [Int]) -> Bool {
+  every id: Text {
+    every slot: Slot {
+      if holds(before, id, slot) { holds(after, id, slot) or messages.has(slot.message) }
+    }
+  }
+}
+
 // Whether a contact is still the same link, and still has all of a message's slots.
 pub spec fn keeps_slots(before: Timelines, after: Timelines, id: Str, message: Int) -> Bool {
   every slot: Slot {
@@ -148,4 +157,17 @@ pub proof fn can_take_again(before: Timelines, after: Timelines, hop: Hop, reque
     prove every other in after[hop.contact].slots { holds(after, hop.contact, other) }
     timeline.leaves_room(before[hop.contact], after[hop.contact], slot, hop, request)
   }
+}
+
+pub proof fn forgetting_makes_no_room(
+  before: Timelines,
+  after: Timelines,
+  now: Moment,
+  hop: Hop,
+  request: Request,
+) {
+  require has_forgotten(before, after, now)
+    and could_carry(after, hop, request)
+    and now <= hop.departs
+  claim could_carry(before, hop, request)
 }

@@ -1,6 +1,39 @@
 // What the claims about a schedule mean. Nothing here runs.
 part of schedule
 
+// What holds between calls.
+pub spec fn Schedule.is_settled(self) -> Bool {
+  @is_sound() and @is_up_to_date() and @flags_rightly()
+}
+
+// Whether a message is flagged only while it has no timely route.
+pub spec fn Schedule.flags_rightly(self) -> Bool {
+  every id: Int { @status(id) is not some(:flagged) or @has_no_route(id) }
+}
+
+spec fn Schedule.has_no_route(self, id: Int) -> Bool {
+  entry = @entries.get(id) else return true
+  every route: Route { not @offers(route, id, entry.message) }
+}
+
+// Whether a route would bring a message in on time, in room that's free or that it may take.
+pub spec fn Schedule.offers(self, route: Route, id: Int, message: Message) -> Bool {
+  Message { destination, size, priority, expires } = message
+  if size <= 0 { return false }
+  request = Request { message: id, size, priority, deadline: expires }
+  offers(@plan.timelines, route, @station, destination, request, @now)
+}
+
+// Whether each flagged message is still to have its turn, or has no route and outranks or equals
+// all who are. Those can only free room that it could have taken anyway.
+spec fn Schedule.overlooks_nobody(self, turns: [Turn]) -> Bool {
+  every id: Int {
+    if @status(id) is some(:flagged) and not any turn in turns { turn.id == id } {
+      @has_no_route(id) and every turn in turns { turn.priority <= priority_of(@entries, id) }
+    }
+  }
+}
+
 // Whether the statuses and the slots agree.
 pub spec fn Schedule.is_sound(self) -> Bool {
   @accounts_for_slots() and every id: Int { @has_its_room(id) }
@@ -186,4 +219,14 @@ spec fn has_same_messages(before: Map<Int, Entry>, after: Map<Int, Entry>) -> Bo
 
 spec fn priority_of(entries: Map<Int, Entry>, id: Int) -> Int {
   entries.get(id)?.message.priority else 0
+}
+
+spec fn outranks(entries: Map<Int, Entry>, id: Int, others: [Int]) -> Bool {
+  every other in others { priority_of(entries, other) < priority_of(entries, id) }
+}
+
+spec fn is_increasing(ids: [Int]) -> Bool {
+  every j in 0..ids.size {
+    every i in 0..j { ids[i] < ids[j] }
+  }
 }

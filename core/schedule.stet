@@ -1,7 +1,9 @@
 // Decides when each message goes, and decides again as things change. It never sees their bodies.
 import ./contact { Contact }
 import ./plan { Plan }
-import ./room { carries, has_same_terms, holds, is_freed, keeps_slots, offers, terms }
+import ./room {
+  carries, has_same_terms, holds, is_freed, keeps_obstacles, keeps_slots, offers, terms,
+}
 import ./route { Route, first_hop_departs_first }
 import ./timeline { Hop, Request, Slot }
 
@@ -79,11 +81,9 @@ pub fn Schedule.status(self, id: Int) -> read Status? { (try @entries.get(id)).s
 
 pub fn Schedule.add_contacts(edit self, contacts: [Contact]) {
   proved require every contact in contacts { terms(@plan.timelines, contact.id) is none }
-  proved require @is_sound()
-  proved require @is_up_to_date()
-  claim @is_sound()
+  proved require @is_settled()
+  claim @is_settled()
   claim has_same_messages(old @entries, @entries)
-  claim @is_up_to_date()
   claim @follows_fairly(old self)
 
   @plan.add(contacts)
@@ -95,11 +95,9 @@ pub fn Schedule.add_contacts(edit self, contacts: [Contact]) {
 
 // Returns false if the plan has no contact with that id.
 pub fn Schedule.revise_contact(edit self, contact: Contact) -> Bool {
-  proved require @is_sound()
-  proved require @is_up_to_date()
-  claim @is_sound()
+  proved require @is_settled()
+  claim @is_settled()
   claim has_same_messages(old @entries, @entries)
-  claim @is_up_to_date()
   claim every id: Int {
     (old self).is_broken_by(id, contact) or @is_fair_to(id, old self)
   }
@@ -123,11 +121,9 @@ pub fn Schedule.revise_contact(edit self, contact: Contact) -> Bool {
 
 // Returns false if the plan has no contact with that id.
 pub fn Schedule.cancel_contact(edit self, contact: Str) -> Bool {
-  proved require @is_sound()
-  proved require @is_up_to_date()
-  claim @is_sound()
+  proved require @is_settled()
+  claim @is_settled()
   claim has_same_messages(old @entries, @entries)
-  claim @is_up_to_date()
   claim every id: Int {
     (old self).depends_on(id, contact) or @is_fair_to(id, old self)
   }
@@ -154,9 +150,8 @@ fn Schedule.reroute(edit self, ids: [Int]) {
   proved require @accounts_for_slots()
   proved require every id: Int { ids.has(id) or @has_its_room(id) }
   proved require @is_up_to_date()
-  claim @is_sound()
+  claim @is_settled()
   claim has_same_messages(old @entries, @entries)
-  claim @is_up_to_date()
   claim @follows(old self) and every id: Int { ids.has(id) or @is_fair_to(id, old self) }
 
   @unbook(ids, :plan_changed)
@@ -166,11 +161,9 @@ fn Schedule.reroute(edit self, ids: [Int]) {
 // Books each waiting message afresh, since the plan may now offer it an earlier arrival. None ends
 // up later by its own move, as the room that it gives up is still there for it to take.
 fn Schedule.bring_forward(edit self) {
-  proved require @is_sound()
-  proved require @is_up_to_date()
-  claim @is_sound()
+  proved require @is_settled()
+  claim @is_settled()
   claim has_same_messages(old @entries, @entries)
-  claim @is_up_to_date()
   claim @follows_fairly(old self)
 
   var line =
@@ -189,7 +182,7 @@ fn Schedule.bring_forward(edit self) {
 
     if @entries[turn.id].status is not :booked(_) { continue }
     spec unmoved = self
-    displaced.append(@book(turn.id) else panic("a message can take its own room again"))
+    displaced.append(@move_up(turn.id))
     proof stays_fair(old self, unmoved, self)
   }
 
@@ -198,22 +191,44 @@ fn Schedule.bring_forward(edit self) {
   proof stays_fair(old self, moved, self)
 }
 
+// Returns the messages that it displaced.
+fn Schedule.move_up(edit self, id: Int) -> List<Int> {
+  proved require @is_sound() and @is_up_to_date() and @status(id) is some(:booked(_))
+  claim @is_sound() and @is_up_to_date() and @follows_fairly(old self)
+
+  status_before = @free_room(id)
+  spec freed = self
+  proof can_keep_its_route(old self, freed, id)
+  prove status_before is :booked(was) and @offers(was, id, @entries[id].message)
+  displaced = @book(id, status_before) else panic("a message can take its own room again")
+  proof stays_fair(old self, freed, self)
+  displaced
+}
+
 // Returns the message's id.
 pub fn Schedule.add(edit self, take message: Message) -> Int {
-  proved require @is_sound()
-  proved require @is_up_to_date()
-  claim @is_sound()
+  proved require @is_settled()
+  claim @is_settled()
   claim result == old @next_id and @next_id == result + 1
   claim every other, entry in old @entries {
     if entry.message.priority >= (old message).priority { @entries.get(other) == entry }
   }
 
-  claim @is_up_to_date()
+  claim every route: Route {
+    if (old self).offers(route, result, old message) { @arrives_by(result, route.arrives()) }
+  }
+
   claim every other: Int { @is_fair_to(other, old self) }
 
   id = @next_id
   @next_id += 1
   @entries[id] = Entry { message, status: :flagged }
+  prove every other: Int {
+    if other != id and (old self).has_no_route(other) { @has_no_route(other) }
+  } by {
+    gains_no_route(old self, self, other)
+  }
+
   displaced = @book(id) else {
     @notify(id, :flagged)
     return id
@@ -229,10 +244,8 @@ pub fn Schedule.add(edit self, take message: Message) -> Int {
 
 // Forgets a message, and offers its room to others.
 pub fn Schedule.cancel(edit self, id: Int) {
-  proved require @is_sound()
-  proved require @is_up_to_date()
-  claim @is_sound()
-  claim @is_up_to_date()
+  proved require @is_settled()
+  claim @is_settled()
   claim every other: Int { other == id or @is_fair_to(other, old self) }
 
   if @remove(id).status is not :flagged { @rebook([]) }
@@ -240,22 +253,20 @@ pub fn Schedule.cancel(edit self, id: Int) {
 
 // Forgets a message that has been sent. Its room stays booked, since it's about to use it.
 pub fn Schedule.confirm(edit self, id: Int) {
-  proved require @is_sound()
-  proved require @is_up_to_date()
-  claim @is_sound()
-  claim @is_up_to_date()
+  proved require @is_settled()
+  claim @is_settled()
   claim every other: Int { other == id or @is_fair_to(other, old self) }
 
-  if @entries[id].status is :released(_) { @entries.swap_remove(id) } else { @cancel(id) }
+  if @entries[id].status is not :released(_) { return @cancel(id) }
+  @entries.swap_remove(id)
+  proof still_flags_rightly(old self, self)
 }
 
 // Books a released message again. Returns false if it isn't one.
 pub fn Schedule.retry(edit self, id: Int) -> Bool {
-  proved require @is_sound()
-  proved require @is_up_to_date()
-  claim @is_sound()
+  proved require @is_settled()
+  claim @is_settled()
   claim has_same_messages(old @entries, @entries)
-  claim @is_up_to_date()
   claim every other: Int { other == id or @is_fair_to(other, old self) }
 
   if @status(id) is not some(:released(_)) { return false }
@@ -265,8 +276,8 @@ pub fn Schedule.retry(edit self, id: Int) -> Bool {
 }
 
 pub fn Schedule.advance(edit self, now: Moment) -> Progress {
-  proved require @is_sound()
-  claim @is_sound()
+  proved require @is_settled()
+  claim @is_settled()
   claim every expired in result.expired { expired.1.expires <= now }
   claim @now == now and @holds_nothing_back() and is_in_turn(result.released)
   claim every release in result.released { @may_send(release) }
@@ -276,14 +287,13 @@ pub fn Schedule.advance(edit self, now: Moment) -> Progress {
     }
   }
 
-  claim @is_up_to_date()
   claim every id: Int {
     (old self).is_overdue(id, now) or @is_fair_by(result.notices, id, old self)
   }
 
-  // Only a released message can have room beyond its expiry, where a revised contact has put it.
+  // A message can have room beyond its expiry, where a revised contact has put it.
   may_gain_room = now < @now
-    or @entries.any((_, entry) => entry.status is :released(_) and entry.message.expires <= now)
+    or @entries.any((_, entry) => entry.status is not :flagged and entry.message.expires <= now)
   @now = now
   expired = @remove_expired()
 
@@ -296,6 +306,9 @@ pub fn Schedule.advance(edit self, now: Moment) -> Progress {
   }
 
   if may_gain_room or not missed.is_empty() { @rebook(missed) }
+  prove if not may_gain_room and missed.is_empty() { @flags_rightly() } by {
+    still_flags_rightly(old self, self)
+  }
 
   prove every id: Int { not @is_stranded(id) } by { hops_are_in_window(self, id) }
   spec rebooked = self
@@ -307,14 +320,18 @@ pub fn Schedule.advance(edit self, now: Moment) -> Progress {
 }
 
 fn Schedule.forget_past(edit self) {
-  proved require @is_sound() and @holds_nothing_back()
-  claim @is_sound()
+  proved require @is_sound() and @flags_rightly() and @holds_nothing_back()
+  claim @is_settled()
   claim room.has_forgotten(old @plan.timelines, @plan.timelines, @now)
-  claim @is_up_to_date()
 
   prove every id: Int { @is_ahead(id) } by { hops_are_in_window(self, id) }
   @plan.forget_past(@now)
   prove every id: Int { @has_its_room(id) } by { keeps_its_future(old self, self, id) }
+  prove every id: Int {
+    if (old self).has_no_route(id) { @has_no_route(id) }
+  } by {
+    forgetting_makes_no_route(old self, self, id)
+  }
 }
 
 fn Schedule.remove_expired(edit self) -> List<(Int, Message)> {
@@ -324,6 +341,9 @@ fn Schedule.remove_expired(edit self) -> List<(Int, Message)> {
   claim every id, entry in @entries { (old @entries).get(id) == entry }
   claim has_same_terms(old @plan.timelines, @plan.timelines)
   claim every id, entry in old @entries { @entries.has(id) or entry.message.expires <= @now }
+  claim identical(@plan, old @plan) or any _, entry in old @entries {
+    entry.status is not :flagged and entry.message.expires <= @now
+  }
 
   var expired = List<(Int, Message)>()
   for id, entry in @entries {
@@ -335,6 +355,10 @@ fn Schedule.remove_expired(edit self) -> List<(Int, Message)> {
   expired.sort_by(((id, _)) => id)
   prove every each in expired { @message(each.0) == each.1 and each.1.expires <= @now }
   for (id, _) in expired {
+    invariant identical(@plan, old @plan) or any _, entry in old @entries {
+      entry.status is not :flagged and entry.message.expires <= @now
+    }
+
     invariant @is_sound()
     invariant has_same_terms(old @plan.timelines, @plan.timelines)
     invariant every each, entry in old @entries {
@@ -384,8 +408,8 @@ fn Schedule.has_missed_window(self, status: Status) -> Bool {
 
 // Returns them in the order that they should be sent.
 fn Schedule.release_due(edit self) -> List<Release> {
-  proved require @is_sound() and every id: Int { not @is_stranded(id) }
-  claim @is_sound()
+  proved require @is_sound() and @flags_rightly() and every id: Int { not @is_stranded(id) }
+  claim @is_sound() and @flags_rightly()
   claim has_same_messages(old @entries, @entries)
   claim has_same_terms(old @plan.timelines, @plan.timelines)
   claim @holds_nothing_back() and is_in_turn(result)
@@ -400,7 +424,7 @@ fn Schedule.release_due(edit self) -> List<Release> {
 
   var released = List<Release>()
   for at, id in due {
-    invariant @is_sound() and has_same_messages(old @entries, @entries)
+    invariant @is_sound() and @flags_rightly() and has_same_messages(old @entries, @entries)
     invariant has_same_terms(old @plan.timelines, @plan.timelines)
     invariant every each in due[..at] { @status(each) is some(:released(_)) }
     invariant every release in released { @may_send(release) }
@@ -416,8 +440,8 @@ fn Schedule.release_due(edit self) -> List<Release> {
 }
 
 fn Schedule.release(edit self, id: Int) -> Release {
-  proved require @is_sound()
-  claim @is_sound()
+  proved require @is_sound() and @flags_rightly()
+  claim @is_sound() and @flags_rightly()
   claim has_same_messages(old @entries, @entries)
   claim has_same_terms(old @plan.timelines, @plan.timelines)
   claim (old self).status(id) is some(:booked(route))
@@ -433,26 +457,25 @@ fn Schedule.release(edit self, id: Int) -> Release {
   hop = copy route.first_hop()
   @plan.make_firm(id, route)
   @entries[id].status = :released(route)
+  proof still_flags_rightly(old self, self)
   Release { id, hop }
 }
 
-// Returns the messages that it displaced, or none if it has no timely route.
-fn Schedule.book(edit self, id: Int) -> List<Int>? {
-  proved require @is_sound()
-  claim @is_sound()
-  claim (old @entries).has(id) and has_same_messages(old @entries, @entries)
+// Books a flagged message, and gives notice if that changes what the caller last knew. Returns the
+// messages that it displaced, or none if it has no timely route.
+fn Schedule.book(edit self, id: Int, last_known: Status = :flagged) -> List<Int>? {
+  proved require @is_sound() and @status(id) is some(:flagged)
+  claim @is_sound() and @is_ahead(id) and @follows_fairly(old self)
   claim has_same_terms(old @plan.timelines, @plan.timelines)
-  claim if result is none { @status(id) is some(:flagged) } else { @status(id) is some(:booked(_)) }
-  claim @is_ahead(id)
-  claim @follows(old self) and every other: Int { other == id or @is_fair_to(other, old self) }
-  claim if (old self).status(id) is some(:booked(was)) and (old self).is_ahead(id) {
-    @arrives_by(id, was.arrives())
+  claim if result is some(losers) {
+    @status(id) is some(:booked(_)) and is_increasing(losers)
+  } else {
+    @status(id) is some(:flagged) and @has_no_route(id)
   }
 
-  claim if result is some(losers) {
-    every j in 0..losers.size {
-      every i in 0..j { losers[i] < losers[j] }
-    }
+  // It takes the earliest route that there is.
+  claim every route: Route {
+    if (old self).offers(route, id, old @entries[id].message) { @arrives_by(id, route.arrives()) }
   }
 
   // It displaces only messages that have a lower priority and haven't been released.
@@ -466,27 +489,33 @@ fn Schedule.book(edit self, id: Int) -> List<Int>? {
     }
   }
 
-  status_before = @free_room(id)
+  // The room that it frees is no news to a message that outranks all of the losers.
+  claim every other: Int {
+    if (old self).has_no_route(other) and outranks(@entries, other, result else []) {
+      @has_no_route(other)
+    }
+  } by {
+    gains_no_route(old self, self, other)
+  }
+
   Message { destination, size, priority, expires } = @entries[id].message
   request = Request { message: id, size, priority, deadline: expires }
   var displaced = List<Int>()
-  spec freed = self
-  proof can_keep_its_route(old self, freed, id)
   route = try @plan.book(@station, destination, request, @now, edit displaced)
   prove every other in displaced {
-    freed.entries.get(other) is some(entry)
+    @entries.get(other) is some(entry)
       and entry.status is :booked(_)
       and entry.message.priority < priority
   }
 
-  if status_before != :booked(route) { @notify(id, :booked(route)) }
+  if last_known != :booked(route) { @notify(id, :booked(route)) }
   @entries[id].status = :booked(route)
 
   prove @has_its_room(id)
   prove every other: Int {
     if other != id and not displaced.has(other) { @has_its_room(other) }
   } by {
-    keeps_its_room(freed, self, other)
+    keeps_its_room(old self, self, other)
   }
 
   spec losers = displaced
@@ -517,9 +546,12 @@ fn Schedule.unbook(edit self, ids: [Int], cause: Cause) {
     }
   }
 
+  claim room.keeps_others(old @plan.timelines, @plan.timelines, ids)
+
   claim @notices == old @notices + ids.map(id => Notice { id, change: :unbooked(cause) })
 
   for at, id in ids {
+    invariant room.keeps_others(old @plan.timelines, @plan.timelines, ids)
     invariant @notices
       == old @notices + ids[..at].map(each => Notice { id: each, change: :unbooked(cause) })
     invariant @accounts_for_slots() and has_same_messages(old @entries, @entries)
@@ -543,6 +575,8 @@ fn Schedule.remove(edit self, id: Int) -> Entry {
   claim every other: Int {
     other == id or @entries.get(other) == (old @entries).get(other)
   }
+
+  claim if result.status is :flagged { identical(@plan, old @plan) }
 
   entry = @entries.swap_remove(id) else panic("the message is held")
   if entry.status is :booked(route) | :released(route) { @plan.free(id, route) }
@@ -571,6 +605,11 @@ fn Schedule.free_room(edit self, id: Int) -> Status {
 // ones up to some priority, since there may now be room for them too.
 fn Schedule.rebook(edit self, unbooked: [Int], up_to: Int = Int.max_value()) {
   proved require @is_sound()
+  proved require every id, entry in @entries {
+    if entry.status is :flagged and entry.message.priority > up_to { @has_no_route(id) }
+  }
+
+  claim @flags_rightly()
   claim @is_sound()
   claim has_same_messages(old @entries, @entries)
   claim has_same_terms(old @plan.timelines, @plan.timelines)
@@ -586,6 +625,11 @@ fn Schedule.rebook(edit self, unbooked: [Int], up_to: Int = Int.max_value()) {
   for id, entry in @entries {
     invariant @is_line(line.items(), up_to)
     invariant every turn in line.items() { not _rest.has(turn.id) }
+    invariant every each, held in @entries {
+      if not _rest.has(each) and held.status is :flagged and held.message.priority <= up_to {
+        any turn in line.items() { turn.id == each }
+      }
+    }
 
     if entry.status is :flagged and entry.message.priority <= up_to {
       join(edit line, @turn(id, was_flagged: not just_unbooked.has(id)))
@@ -594,6 +638,7 @@ fn Schedule.rebook(edit self, unbooked: [Int], up_to: Int = Int.max_value()) {
 
   // Those that a message displaces come after it in the line, so none has more than one turn.
   while next_turn(edit line) is some(turn) {
+    invariant @overlooks_nobody(line.items())
     invariant @is_sound() and has_same_terms(old @plan.timelines, @plan.timelines)
     invariant @follows_fairly(old self) and @is_line(line.items(), up_to)
     invariant every id: Int { @is_same_or_rebooked(old self, id) }
@@ -611,6 +656,8 @@ fn Schedule.rebook(edit self, unbooked: [Int], up_to: Int = Int.max_value()) {
 fn Schedule.take_turn(edit self, turn: Turn, edit line: Heap<Turn>) {
   proved require @is_sound() and @is_waiting(turn) and @is_line(line.items(), turn.priority)
   proved require every other in line.items() { other.id != turn.id }
+  proved require @overlooks_nobody(line.items() + [turn])
+  claim @overlooks_nobody(line.items())
   claim @is_sound() and has_same_terms(old @plan.timelines, @plan.timelines)
   claim @follows_fairly(old self) and @is_line(line.items(), turn.priority)
   claim every id: Int { @is_same_or_rebooked(old self, id) }
@@ -624,6 +671,11 @@ fn Schedule.take_turn(edit self, turn: Turn, edit line: Heap<Turn>) {
   }
 
   for at, id in displaced {
+    invariant every each in (old line).items() { line.items().has(each) }
+    invariant every loser in displaced[..at] {
+      any each in line.items() { each.id == loser }
+    }
+
     invariant @is_line(line.items(), turn.priority)
     invariant every each in line.items() { not displaced[at..].has(each.id) }
 
