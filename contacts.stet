@@ -67,6 +67,8 @@ BadMessage is Shown {
 // such as its bytes or the name of its file.
 pub type Outbox<Body: Owned> { schedule: Schedule, bodies: Map<Int, Body> }
   claim every id, _ in @bodies { id < @schedule.next_id }
+  // No body is kept without a status, where it would never be sent or handed back.
+  claim every id: Int { @bodies.has(id) == (@schedule.message(id) is not none) }
   // Each booked route has its slots, on its contacts' current terms, and no slot is left over.
   claim @schedule.is_sound() and @schedule.is_up_to_date()
   // A message is flagged only while it has no timely route.
@@ -96,8 +98,17 @@ pub fn Outbox.new(station: Str, now: Moment, options: Options = Options {}) -> O
 // Adds to the plan, and moves messages to the new contacts wherever that brings them in earlier.
 // If one of the contacts is refused, none is added.
 pub fn Outbox.add_contacts(edit self, contacts: [Contact]) fails BadContact {
+  claim if succeeds {
+    every each in contacts { @contact(each.id) == each }
+  }
+
   var ids = Set<Str>()
-  for each in contacts {
+  for at, each in contacts {
+    invariant every done in contacts[..at] { ids.has(done.id) and @contact(done.id) is none }
+    invariant every j in 0..at {
+      every i in 0..j { contacts[i].id != contacts[j].id }
+    }
+
     if each.flaw() is some(flaw) { fail BadContact { id: each.id, flaw } }
     if ids.has(each.id) or @contact(each.id) is not none {
       fail BadContact { id: each.id, flaw: :id_in_use }
@@ -113,6 +124,10 @@ pub fn Outbox.add_contacts(edit self, contacts: [Contact]) fails BadContact {
 // messages that it can no longer carry as they were booked. Returns false if the plan has no such
 // contact, which is also so once it has closed.
 pub fn Outbox.revise_contact(edit self, revised: Contact) -> Bool fails BadContact {
+  claim if succeeds and (old self).contact(revised.id) is not none {
+    @contact(revised.id) == revised
+  }
+
   claim every id: Int {
     (old @schedule).is_broken_by(id, revised) or @schedule.is_fair_to(id, old @schedule)
   }
@@ -123,6 +138,7 @@ pub fn Outbox.revise_contact(edit self, revised: Contact) -> Bool fails BadConta
 
 // Says that a contact ends, or ended, earlier than planned. Returns false if it isn't in the plan.
 pub fn Outbox.cut_short(edit self, contact_id: Str, end: Moment) -> Bool {
+  claim if @contact(contact_id) is some(left) { left.end <= end }
   claim every id: Int {
     (old @schedule).depends_on(id, contact_id) or @schedule.is_fair_to(id, old @schedule)
   }
@@ -134,6 +150,7 @@ pub fn Outbox.cut_short(edit self, contact_id: Str, end: Moment) -> Bool {
 
 // Says that a contact won't happen. Returns false if it isn't in the plan.
 pub fn Outbox.cancel_contact(edit self, contact_id: Str) -> Bool {
+  claim @contact(contact_id) is none
   claim every id: Int {
     (old @schedule).depends_on(id, contact_id) or @schedule.is_fair_to(id, old @schedule)
   }
@@ -148,6 +165,7 @@ pub fn Outbox.queue(edit self, take message: Message, take body: Body) -> Int fa
   }
 
   claim if succeeds { result == old @schedule.next_id } else { identical(self, old self) }
+  claim if succeeds { @message(result) == old message }
   claim succeeds
     == (message.size > 0
       and message.destination != old @schedule.station
@@ -186,7 +204,15 @@ pub fn Outbox.advance(edit self, now: Moment) -> Report<Body> {
       or any gone in result.expired { gone.id == id and identical(gone.body, body) }
   }
 
-  claim every gone in result.expired { gone.message.expires <= now }
+  // A message is handed back when it has expired, and no sooner or later.
+  claim every gone in result.expired {
+    (old self).message(gone.id) == gone.message and gone.message.expires <= now
+  }
+
+  claim every id: Int {
+    if @message(id) is some(held) { held.expires > now }
+  }
+
   claim every id: Int {
     (old @schedule).is_overdue(id, now) or @schedule.is_fair_by(result.notices, id, old @schedule)
   }
@@ -212,7 +238,19 @@ pub fn Outbox.advance(edit self, now: Moment) -> Report<Body> {
 
   schedule.Progress { released, expired, notices } = @schedule.advance(now)
   var handed_back = List<Expired<Body>>()
-  for (id, message) in take expired {
+  spec gone = expired
+  for at, (id, message) in take expired {
+    invariant handed_back.size == at
+    invariant every i in 0..at { (handed_back[i].id, handed_back[i].message) == gone[i] }
+    invariant every each in handed_back {
+      identical((old @bodies).get(each.id), some(each.body)) and not @bodies.has(each.id)
+    }
+
+    invariant every other: Int {
+      identical(@bodies.get(other), (old @bodies).get(other))
+        or any each in handed_back { each.id == other }
+    }
+
     body = @bodies.swap_remove(id) else panic("each scheduled message has a body")
     handed_back.push(Expired { id, message, body })
   }

@@ -1,7 +1,9 @@
 // The contacts that a station knows of, and the room that's booked on them.
 import ./contact { Contact }
 import ./network { Network }
-import ./room { Timelines, carries, has_forgotten, has_same_terms, holds, offers, terms }
+import ./room {
+  Timelines, carries, has_forgotten, has_same_terms, holds, is_added, is_replanned, offers, terms,
+}
 import ./route { Route, is_a_journey, is_timely, route_of }
 import ./timeline {
   Hop, Request, Slot, Timeline, firmed, gives_way, is_in_window, is_made_for, is_over, links_match,
@@ -19,17 +21,15 @@ pub fn Plan.timeline(self, contact: Str) -> read Timeline? { @timelines.get(cont
 
 pub fn Plan.add(edit self, contacts: [Contact]) {
   proved require every contact in contacts { terms(@timelines, contact.id) is none }
-  claim every id: Text {
-    terms(old @timelines, id) is none or terms(@timelines, id) == terms(old @timelines, id)
-  }
-
+  claim is_added(old @timelines, @timelines, contacts)
   claim every id: Text {
     every slot: Slot {
       holds(@timelines, id, slot) == holds(old @timelines, id, slot)
     }
   }
 
-  for contact in contacts {
+  for at, contact in contacts {
+    invariant is_added(old @timelines, @timelines, contacts[..at])
     invariant every id, timeline in old @timelines { @timelines.get(id) == timeline }
     invariant every id, timeline in @timelines {
       (old @timelines).has(id) or timeline.slots.is_empty()
@@ -43,11 +43,7 @@ pub fn Plan.add(edit self, contacts: [Contact]) {
 
 // Returns the messages that lose their slots on the contact.
 pub fn Plan.revise(edit self, contact: Contact) -> List<Int> {
-  claim every id: Text {
-    terms(@timelines, id)
-      == if id == contact.id { some(contact) } else { terms(old @timelines, id) }
-  }
-
+  claim is_replanned(old @timelines, @timelines, contact.id, contact)
   claim every id: Text {
     every slot: Slot {
       if holds(old @timelines, id, slot) {
@@ -84,10 +80,7 @@ pub fn Plan.revise(edit self, contact: Contact) -> List<Int> {
 }
 
 pub fn Plan.remove(edit self, contact: Str) {
-  claim every id: Text {
-    terms(@timelines, id) == if id == contact { none } else { terms(old @timelines, id) }
-  }
-
+  claim is_replanned(old @timelines, @timelines, contact, none)
   claim every id: Text {
     every slot: Slot {
       holds(@timelines, id, slot) == (holds(old @timelines, id, slot) and id != contact)

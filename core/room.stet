@@ -61,6 +61,24 @@ pub spec fn has_same_terms(before: Timelines, after: Timelines) -> Bool {
   every id: Text { terms(after, id) == terms(before, id) }
 }
 
+// Whether the plan has gained some contacts, and no others have changed.
+pub spec fn is_added(before: Timelines, after: Timelines, contacts: [Contact]) -> Bool {
+  every id: Text {
+    if any added in contacts { added.id == id } {
+      any added in contacts { added.id == id and terms(after, id) == added }
+    } else {
+      terms(after, id) == terms(before, id)
+    }
+  }
+}
+
+// Whether one contact has new terms, or is gone, and no others have changed.
+pub spec fn is_replanned(before: Timelines, after: Timelines, id: Str, contact: Contact?) -> Bool {
+  every each: Text {
+    terms(after, each) == if each == id { contact } else { terms(before, each) }
+  }
+}
+
 // Whether the only change is that a message's slots are gone.
 pub spec fn is_freed(before: Timelines, after: Timelines, message: Int) -> Bool {
   has_same_terms(before, after) and every id: Text {

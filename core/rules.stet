@@ -217,6 +217,25 @@ spec fn has_same_messages(before: Map<Int, Entry>, after: Map<Int, Entry>) -> Bo
   every id: Int { before.get(id)?.message == after.get(id)?.message }
 }
 
+// Whether the messages that have expired, and no others, have been moved to a list.
+spec fn is_expiry(
+  before: Map<Int, Entry>,
+  after: Map<Int, Entry>,
+  now: Moment,
+  expired: [(Int, Message)],
+) -> Bool {
+  (every each in expired {
+    before.get(each.0)?.message == each.1 and each.1.expires <= now
+  })
+    and every id: Int {
+      if before.get(id) is some(entry) and entry.message.expires <= now {
+        not after.has(id) and expired.has((id, entry.message))
+      } else {
+        after.get(id)?.message == before.get(id)?.message
+      }
+    }
+}
+
 spec fn priority_of(entries: Map<Int, Entry>, id: Int) -> Int {
   entries.get(id)?.message.priority else 0
 }

@@ -2,7 +2,8 @@
 import ./contact { Contact }
 import ./plan { Plan }
 import ./room {
-  carries, has_same_terms, holds, is_freed, keeps_obstacles, keeps_slots, offers, terms,
+  carries, has_same_terms, holds, is_added, is_freed, is_replanned, keeps_obstacles, keeps_slots,
+  offers, terms,
 }
 import ./route { Route, first_hop_departs_first }
 import ./timeline { Hop, Request, Slot }
@@ -85,6 +86,7 @@ pub fn Schedule.add_contacts(edit self, contacts: [Contact]) {
   claim @is_settled()
   claim has_same_messages(old @entries, @entries)
   claim @follows_fairly(old self)
+  claim is_added(old @plan.timelines, @plan.timelines, contacts)
 
   @plan.add(contacts)
   @rebook([])
@@ -101,6 +103,14 @@ pub fn Schedule.revise_contact(edit self, contact: Contact) -> Bool {
   claim every id: Int {
     (old self).is_broken_by(id, contact) or @is_fair_to(id, old self)
   }
+
+  claim result == (terms(old @plan.timelines, contact.id) is not none)
+  claim is_replanned(
+    old @plan.timelines,
+    @plan.timelines,
+    contact.id,
+    if result { some(contact) } else { none },
+  )
 
   planned = @plan.timeline(contact.id) else return false
   only_shrinks = contact.is_within(planned.contact)
@@ -128,6 +138,8 @@ pub fn Schedule.cancel_contact(edit self, contact: Str) -> Bool {
     (old self).depends_on(id, contact) or @is_fair_to(id, old self)
   }
 
+  claim is_replanned(old @plan.timelines, @plan.timelines, contact, none)
+
   if @plan.timeline(contact) is none { return false }
   @plan.remove(contact)
   @reroute(@dependents(contact))
@@ -153,6 +165,7 @@ fn Schedule.reroute(edit self, ids: [Int]) {
   claim @is_settled()
   claim has_same_messages(old @entries, @entries)
   claim @follows(old self) and every id: Int { ids.has(id) or @is_fair_to(id, old self) }
+  claim has_same_terms(old @plan.timelines, @plan.timelines)
 
   @unbook(ids, :plan_changed)
   @rebook(ids)
@@ -165,12 +178,14 @@ fn Schedule.bring_forward(edit self) {
   claim @is_settled()
   claim has_same_messages(old @entries, @entries)
   claim @follows_fairly(old self)
+  claim has_same_terms(old @plan.timelines, @plan.timelines)
 
   var line =
     @ids_where(entry => entry.status is :booked(_)).map(id => @turn(id, was_flagged: false))
   line.sort_with(goes_first)
   var displaced = List<Int>()
   for at, turn in line {
+    invariant has_same_terms(old @plan.timelines, @plan.timelines)
     invariant @is_sound() and @is_up_to_date() and @follows_fairly(old self)
 
     // Those that were displaced get room before any of their equals can move up into it.
@@ -195,6 +210,7 @@ fn Schedule.bring_forward(edit self) {
 fn Schedule.move_up(edit self, id: Int) -> List<Int> {
   proved require @is_sound() and @is_up_to_date() and @status(id) is some(:booked(_))
   claim @is_sound() and @is_up_to_date() and @follows_fairly(old self)
+  claim has_same_terms(old @plan.timelines, @plan.timelines)
 
   status_before = @free_room(id)
   spec freed = self
@@ -208,6 +224,11 @@ fn Schedule.move_up(edit self, id: Int) -> List<Int> {
 // Returns the message's id.
 pub fn Schedule.add(edit self, take message: Message) -> Int {
   proved require @is_settled()
+  claim has_same_terms(old @plan.timelines, @plan.timelines)
+  claim every id: Int {
+    @message(id) == if id == result { some(old message) } else { (old self).message(id) }
+  }
+
   claim @is_settled()
   claim result == old @next_id and @next_id == result + 1
   claim every other, entry in old @entries {
@@ -247,6 +268,10 @@ pub fn Schedule.cancel(edit self, id: Int) {
   proved require @is_settled()
   claim @is_settled()
   claim every other: Int { other == id or @is_fair_to(other, old self) }
+  claim has_same_terms(old @plan.timelines, @plan.timelines)
+  claim every other: Int {
+    @message(other) == if other == id { none } else { (old self).message(other) }
+  }
 
   if @remove(id).status is not :flagged { @rebook([]) }
 }
@@ -256,6 +281,10 @@ pub fn Schedule.confirm(edit self, id: Int) {
   proved require @is_settled()
   claim @is_settled()
   claim every other: Int { other == id or @is_fair_to(other, old self) }
+  claim has_same_terms(old @plan.timelines, @plan.timelines)
+  claim every other: Int {
+    @message(other) == if other == id { none } else { (old self).message(other) }
+  }
 
   if @entries[id].status is not :released(_) { return @cancel(id) }
   @entries.swap_remove(id)
@@ -268,6 +297,7 @@ pub fn Schedule.retry(edit self, id: Int) -> Bool {
   claim @is_settled()
   claim has_same_messages(old @entries, @entries)
   claim every other: Int { other == id or @is_fair_to(other, old self) }
+  claim has_same_terms(old @plan.timelines, @plan.timelines)
 
   if @status(id) is not some(:released(_)) { return false }
   @unbook([id], :missed_window)
@@ -278,7 +308,7 @@ pub fn Schedule.retry(edit self, id: Int) -> Bool {
 pub fn Schedule.advance(edit self, now: Moment) -> Progress {
   proved require @is_settled()
   claim @is_settled()
-  claim every expired in result.expired { expired.1.expires <= now }
+  claim is_expiry(old @entries, @entries, now, result.expired)
   claim @now == now and @holds_nothing_back() and is_in_turn(result.released)
   claim every release in result.released { @may_send(release) }
   claim every id: Int {
@@ -337,10 +367,9 @@ fn Schedule.forget_past(edit self) {
 fn Schedule.remove_expired(edit self) -> List<(Int, Message)> {
   proved require @is_sound()
   claim @is_sound()
-  claim every expired in result { expired.1.expires <= old @now }
+  claim is_expiry(old @entries, @entries, @now, result)
   claim every id, entry in @entries { (old @entries).get(id) == entry }
   claim has_same_terms(old @plan.timelines, @plan.timelines)
-  claim every id, entry in old @entries { @entries.has(id) or entry.message.expires <= @now }
   claim identical(@plan, old @plan) or any _, entry in old @entries {
     entry.status is not :flagged and entry.message.expires <= @now
   }
@@ -348,13 +377,17 @@ fn Schedule.remove_expired(edit self) -> List<(Int, Message)> {
   var expired = List<(Int, Message)>()
   for id, entry in @entries {
     invariant every each in expired { @message(each.0) == each.1 and each.1.expires <= @now }
+    invariant every each, held in @entries {
+      _rest.has(each) or held.message.expires > @now or expired.has((each, held.message))
+    }
 
     if entry.message.expires <= @now { expired.push((id, entry.message)) }
   }
 
   expired.sort_by(((id, _)) => id)
   prove every each in expired { @message(each.0) == each.1 and each.1.expires <= @now }
-  for (id, _) in expired {
+  for at, (id, _) in expired {
+    invariant every each in expired[..at] { not @entries.has(each.0) }
     invariant identical(@plan, old @plan) or any _, entry in old @entries {
       entry.status is not :flagged and entry.message.expires <= @now
     }
