@@ -38,6 +38,7 @@ type World {
   booked: List<Reservation> = [],
   // The room of the messages that were released, which stays booked once they've been sent.
   firm: List<Reservation> = [],
+  last_notices: Map<Int, Change> = Map(),
 }
 
 fn grains(time: Moment) -> Int { time.micros() * grains_per_microsecond }
@@ -301,6 +302,15 @@ fn World.advance(edit self, now: Moment) {
   @plan.retain((_, contact) => contact.end > now)
   @observe_rebooking(missed)
 
+  // A caller who reads only the notices knows how each message stands.
+  for notice in report.notices { @last_notices[notice.id] = notice.change }
+  for id, status in @statuses {
+    expect @last_notices[id] == match status {
+      :booked(route) | :released(route) => Change.booked(route)
+      :flagged => Change.flagged
+    }
+  }
+
   // Nothing that's due is held back.
   for _, status in @statuses {
     :booked(route) = status else continue
@@ -340,21 +350,26 @@ fn World.change_contact(edit self) {
     Contact { ..was, end: min(end, was.end) }
   } else if @rng.chance(0.5) {
     Contact { ..was, start: other.start, end: other.end }
+  } else if @rng.chance(0.3) {
+    third = stations.filter(name => name != was.from and name != was.to)[@rng.below(2)]
+    if @rng.chance(0.5) { Contact { ..was, from: third } } else { Contact { ..was, to: third } }
   } else {
     Contact { ..was, rate: other.rate, delay: other.delay }
   }
 
+  has_same_ends = revised.from == was.from and revised.to == was.to
   all = @reservations()
   lost = all.filter(one => {
     one.contact == was.id
       and (one.start < grains(revised.start)
         or one.end > grains(revised.end)
+        or not has_same_ends
         or revised.rate != was.rate
         or revised.delay != was.delay)
   })
 
   var kept = all.filter(one => not lost.has(one))
-  for one in lost.filter(one => one.is_firm).sorted_by(one => one.start) {
+  for one in lost.filter(one => one.is_firm and has_same_ends).sorted_by(one => one.start) {
     start = first_free_time(revised, one.size, departure_time(one.start), kept) else continue
     kept.push(Reservation { ..one, start, end: start + sending_time(one.size, revised) })
   }

@@ -1,3 +1,4 @@
+import contacts { Contact, Outbox }
 import ../core/helpers { at, link }
 import ./support { booking, outbox_with, summary, to }
 
@@ -56,4 +57,46 @@ test "a released message isn't displaced on any hop, before or after it's confir
   near = outbox.queue(to("b", 100, priority: 1), "")
   far = outbox.queue(to("c", 100, priority: 1), "")
   expect booking(outbox, near) == "ab@10" and booking(outbox, far) == "flagged"
+}
+
+type Setback = retried | missed | canceled | cut_short | revised
+
+// Takes "ab1", which is open from 10 s to 20 s, from a message that's been released on it.
+fn set_back(edit outbox: Outbox<Text>, id: Int, setback: Setback) {
+  _ = outbox.advance(at(11))
+  match setback {
+    :retried => { expect outbox.retry(id) }
+    :missed => {}
+    :canceled => { expect outbox.cancel_contact("ab1") }
+    :cut_short => { expect outbox.cut_short("ab1", at(11)) }
+    :revised => {
+      expect outbox.revise_contact(Contact { ..link("ab1", 10, 20), rate: 1 })
+    }
+  }
+}
+
+test "a rebooked message displaces a lower priority and no other, whatever set it back" {
+  var outbox = outbox_with([link("ab1", 10, 20), link("ab2", 50, 60)])
+  priority = each(0, 1, 2)
+  setback = each(Setback.all)
+  unlucky = outbox.queue(to("b", 1000, priority: 1), "")
+  _ = outbox.advance(at(10))
+  _ = outbox.queue(to("b", 1000, priority), "")
+  set_back(edit outbox, unlucky, setback)
+
+  cause = if setback is :retried | :missed { "missed" } else { "cut" }
+  outcome = if priority == 0 { "1 booked, 2 displaced by 1, 2 flagged" } else { "1 flagged" }
+  expect summary(outbox.advance(at(20)).notices) == "1 {cause}, {outcome}"
+}
+
+test "a message that has just lost its booking gets room before an older one that's flagged" {
+  var outbox = outbox_with([link("ab1", 10, 20), link("ab2", 30, 40), link("bc", 50, 60)])
+  blocker = outbox.queue(to("c", 1), "")
+  older = outbox.queue(to("c", 1000), "")
+  unlucky = outbox.queue(to("c", 999), "")
+  outbox.cancel(blocker)
+  _ = outbox.advance(at(10))
+  set_back(edit outbox, unlucky, each(Setback.all))
+  _ = outbox.advance(at(20))
+  expect booking(outbox, unlucky) == "ab2@30 bc@50" and booking(outbox, older) == "flagged"
 }
