@@ -13,9 +13,7 @@ proof fn keeps_its_room(before: Schedule, after: Schedule, id: Int) {
   claim after.has_its_room(id)
 
   if after.entries.get(id) is some(entry) and entry.status is :booked(route) {
-    prove every hop in route.hops { carries(after.plan.timelines, hop, entry.request(id)) } by {
-      room.still_carries(before.plan.timelines, after.plan.timelines, hop, entry.request(id))
-    }
+    prove every hop in route.hops { carries(after.plan.timelines, hop, entry.request(id)) }
   }
 }
 
@@ -45,7 +43,6 @@ proof fn keeps_its_future(before: Schedule, after: Schedule, id: Int) {
   claim after.has_its_room(id)
 
   if after.entries.get(id) is some(entry) and entry.status is :booked(route) {
-    first_hop_departs_first(route)
     prove every hop in route.hops { carries(after.plan.timelines, hop, entry.request(id)) } by {
       room.is_not_forgotten(
         before.plan.timelines,
@@ -101,11 +98,6 @@ proof fn gains_no_route(before: Schedule, after: Schedule, id: Int) {
   claim if before.has_no_route(id) { after.has_no_route(id) }
 
   room.makes_no_room(before.plan.timelines, after.plan.timelines, priority_of(after.entries, id))
-  if after.message(id) is some(message) {
-    prove every route: Route {
-      if after.offers(route, id, message) { before.offers(route, id, message) }
-    }
-  }
 }
 
 proof fn still_flags_rightly(before: Schedule, after: Schedule) {
@@ -134,7 +126,6 @@ proof fn forgetting_makes_no_route(before: Schedule, after: Schedule, id: Int) {
     prove every route: Route {
       if after.offers(route, id, entry.message) { before.offers(route, id, entry.message) }
     } by {
-      first_hop_departs_first(route)
       prove every hop in route.hops {
         room.could_carry(before.plan.timelines, hop, entry.request(id))
       } by {

@@ -36,22 +36,12 @@ pub fn Network.new(timelines: Timelines) -> Network {
 
   var network = Network { stations: Map(), links_from: [] }
   for position in 0..timelines.size {
-    invariant network.dead_ends.size == 0
     invariant every done in 0..position { network.has_link(timelines, done) }
 
     network.add_link(timelines, position)
   }
 
-  spec unsorted = network
-  for at, edit links in network.links_from {
-    invariant network.links_from.size == unsorted.links_from.size
-    invariant every i in 0..at { is_by_opening(network.links_from[i]) }
-    invariant every i in 0..unsorted.links_from.size {
-      every link in unsorted.links_from[i] { network.links_from[i].has(link) }
-    }
-
-    links.sort_by(link => link.opens)
-  }
+  for edit links in network.links_from { links.sort_by(link => link.opens) }
 
   network
 }
@@ -190,8 +180,6 @@ fn Network.explore(
 
   links = @links_from[visit.station]
   for at, link in links {
-    invariant is_heap(frontier.items(), is_better)
-    invariant is_progress(old best, (old frontier).items(), best, frontier.items(), request)
     invariant every i in 0..at {
       has_tried(timelines, request, best, destination, visit, links[i])
     }
@@ -211,10 +199,6 @@ fn Network.explore(
     if best[link.to] is some(rival) and not is_better(next, rival) { continue }
     best[link.to] = next
     frontier.push(next, is_better)
-  }
-
-  prove every link in links {
-    has_tried(timelines, request, best, destination, visit, link)
   }
 
   prove every hop: Hop {

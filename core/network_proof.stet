@@ -146,9 +146,6 @@ proof fn Network.links_hop(self, timelines: Timelines, hop: Hop, request: Reques
   claim @links_from.get(@number(hop.from)) is some(links) and any link in links {
     link.to == @number(hop.to) and is_on_link(timelines, request, hop, link)
   }
-
-  timelines[hop.contact].sending_takes_time(hop, request)
-  if timelines.position(hop.contact) is some(position) { prove @has_link(timelines, position) }
 }
 
 // A complete search keeps up with a route, as far as the hop at `last`.

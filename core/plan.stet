@@ -134,7 +134,6 @@ pub fn Plan.book(
   var hops = List<Hop>()
   for contact in chain.contacts {
     invariant @network.indexes(@timelines)
-    invariant is_a_journey(hops)
     invariant is_booking(old @timelines, @timelines, request, hops, displaced)
     invariant every id, timeline in @timelines { timeline.contact.id == id }
     invariant hops.size == 0 or (hops[0].from == from and hops[0].departs >= now)
@@ -147,11 +146,6 @@ pub fn Plan.book(
     if hop.from != (hops.last()?.to else from) { panic("a chain has no gaps") }
     prove has_same_terms(before, @timelines)
     prove carries(@timelines, hop, urgent)
-    prove every id: Text {
-      every slot: Slot {
-        if holds(before, id, slot) and is_made_for(slot, urgent) { holds(@timelines, id, slot) }
-      }
-    }
 
     prove every earlier in hops { carries(@timelines, earlier, urgent) }
     hops.push(hop)

@@ -109,11 +109,6 @@ pub spec fn keeps_slots(before: Timelines, after: Timelines, id: Str, message: I
   }
 }
 
-pub proof fn still_carries(before: Timelines, after: Timelines, hop: Hop, request: Request) {
-  require carries(before, hop, request) and keeps_slots(before, after, hop.contact, request.message)
-  claim carries(after, hop, request)
-}
-
 pub proof fn departs_in_window(timelines: Timelines, hop: Hop, request: Request) {
   require carries(timelines, hop, request)
   claim terms(timelines, hop.contact) is some(contact)
@@ -172,7 +167,6 @@ pub proof fn can_take_again(before: Timelines, after: Timelines, hop: Hop, reque
       after[hop.contact].could_carry(hop, request)
     }
   } by {
-    prove every other in after[hop.contact].slots { holds(after, hop.contact, other) }
     timeline.leaves_room(before[hop.contact], after[hop.contact], slot, hop, request)
   }
 }

@@ -5,7 +5,7 @@ import ./room {
   carries, has_same_terms, holds, is_added, is_freed, is_replanned, keeps_obstacles, keeps_slots,
   offers, terms,
 }
-import ./route { Route, first_hop_departs_first }
+import ./route { Route }
 import ./timeline { Hop, Request, Slot }
 
 part rules, lemmas
@@ -288,7 +288,6 @@ pub fn Schedule.confirm(edit self, id: Int) {
 
   if @entries[id].status is not :released(_) { return @cancel(id) }
   @entries.swap_remove(id)
-  proof still_flags_rightly(old self, self)
 }
 
 // Books a released message again. Returns false if it isn't one.
@@ -328,6 +327,9 @@ pub fn Schedule.advance(edit self, now: Moment) -> Progress {
   expired = @remove_expired()
 
   missed = @ids_where(entry => @has_missed_window(entry.status))
+
+  // Without this step, the proof that the others are untouched needs a long search.
+  prove every id in missed { (old self).is_overdue(id, now) }
   @unbook(missed, :missed_window)
   spec unbooked = self
   prove every id: Int { not @is_stranded(id) }
@@ -544,7 +546,6 @@ fn Schedule.book(edit self, id: Int, last_known: Status = :flagged) -> List<Int>
   if last_known != :booked(route) { @notify(id, :booked(route)) }
   @entries[id].status = :booked(route)
 
-  prove @has_its_room(id)
   prove every other: Int {
     if other != id and not displaced.has(other) { @has_its_room(other) }
   } by {
@@ -584,16 +585,9 @@ fn Schedule.unbook(edit self, ids: [Int], cause: Cause) {
   claim @notices == old @notices + ids.map(id => Notice { id, change: :unbooked(cause) })
 
   for at, id in ids {
-    invariant room.keeps_others(old @plan.timelines, @plan.timelines, ids)
-    invariant @notices
-      == old @notices + ids[..at].map(each => Notice { id: each, change: :unbooked(cause) })
     invariant @accounts_for_slots() and has_same_messages(old @entries, @entries)
-    invariant has_same_terms(old @plan.timelines, @plan.timelines)
     invariant every each: Int { ids.has(each) or @has_its_room(each) }
     invariant every each in ids[..at] { @status(each) is some(:flagged) }
-    invariant every each: Int {
-      ids.has(each) or @entries.get(each) == (old @entries).get(each)
-    }
 
     _ = @free_room(id)
     @notify(id, :unbooked(cause))
@@ -738,7 +732,6 @@ fn next_turn(edit line: Heap<Turn>) -> Turn? {
   }
 
   first = try line.pop(goes_first)
-  prove (old line).items().count(turn => turn.id == first.id) <= 1
   prove line.items().count(turn => turn.id == first.id) == 0
   first
 }

@@ -107,15 +107,7 @@ pub fn Timeline.book(
   slot = try @earliest_slot(request, ready)
   first = @slots.partition_point(other => other.end <= slot.start)
   after = @slots.partition_point(other => other.start < slot.end)
-  for at in first..after {
-    invariant every id in old displaced { displaced.has(id) }
-    invariant every i in first..at { displaced.has(@slots[i].message) }
-    invariant every id in displaced {
-      (old displaced).has(id) or any i in first..at { @slots[i].message == id }
-    }
-
-    displaced.push(@slots[at].message)
-  }
+  for at in first..after { displaced.push(@slots[at].message) }
 
   @slots.replace_range(first, after, [slot])
 
@@ -184,9 +176,6 @@ pub fn Timeline.revise(edit self, take contact: Contact) -> List<Int> {
     for slot in lost {
       invariant @contact == old contact
       invariant every each in kept { @slots.has(each) }
-      invariant every each in @slots {
-        any earlier in was.slots { stands_for(each, earlier) }
-      }
 
       if slot.is_firm { @book_again(slot, departure(was.contact, slot)) }
     }
@@ -311,6 +300,7 @@ pub proof fn leaves_room(
   require every slot in after.slots { before.slots.has(slot) and slot != freed }
   claim after.could_carry(hop, request)
 
+  // The room is where the slot was.
   prove after.has_room(Request { ..request, deadline: hop.arrives }, hop.departs, freed.start)
 }
 
