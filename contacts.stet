@@ -86,12 +86,17 @@ pub type Outbox<Body: Owned> { schedule: Schedule, bodies: Map<Int, Body> }
   ] {
     every id: Int { @schedule.is_fair_to(id, old @schedule) }
   }
+  // The station and the time that these rules go by are the caller's.
+  claim every pub method { @schedule.station == old @schedule.station }
+  claim every pub method except [advance] { @schedule.now == old @schedule.now }
   // A message stays until it's confirmed or canceled, or `advance` hands it back.
   claim every pub method except [confirm, cancel, advance] {
     every id, body in old @bodies { identical(@bodies.get(id), some(body)) }
   }
 
 pub fn Outbox.new(station: Str, now: Moment, options: Options = Options {}) -> Outbox<Body> {
+  claim result.schedule.station == station and result.schedule.now == now
+
   Outbox { schedule: Schedule(station, now, options), bodies: Map() }
 }
 

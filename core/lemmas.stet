@@ -1,5 +1,104 @@
-// Facts that the proofs about a schedule use.
+// The terms and facts that only the proofs inside schedule.stet need. Nothing here runs.
 part of schedule
+
+// What holds between calls.
+pub spec fn Schedule.is_settled(self) -> Bool {
+  @is_sound() and @is_up_to_date() and @flags_rightly()
+}
+
+// Whether each flagged message is still to have its turn, or has no route and outranks or equals
+// all who are. Those can only free room that it could have taken anyway.
+spec fn Schedule.overlooks_nobody(self, turns: [Turn]) -> Bool {
+  every id: Int {
+    if @status(id) is some(:flagged) and not any turn in turns { turn.id == id } {
+      @has_no_route(id) and every turn in turns { turn.priority <= priority_of(@entries, id) }
+    }
+  }
+}
+
+// Whether a release is its message's first hop, on a contact from here that's open now.
+pub spec fn Schedule.may_send(self, release: Release) -> Bool {
+  @status(release.id) is some(:released(route))
+    and route.hops[0] == release.hop
+    and terms(@plan.timelines, release.hop.contact) is some(contact)
+    and contact.from == @station
+    and contact.start <= @now < contact.end
+}
+
+// Whether a message is waiting for a first contact that has closed.
+spec fn Schedule.is_stranded(self, id: Int) -> Bool {
+  @status(id) is some(:booked(route))
+    and terms(@plan.timelines, route.hops[0].contact) is some(contact)
+    and contact.end <= @now
+}
+
+// Whether it has the same messages, and has lost no notice.
+spec fn Schedule.follows(self, before: Schedule) -> Bool {
+  has_same_messages(before.entries, @entries) and before.notices.is_prefix_of(@notices)
+}
+
+spec fn Schedule.follows_fairly(self, before: Schedule) -> Bool {
+  @follows(before) and every id: Int { @is_fair_to(id, before) }
+}
+
+spec fn Schedule.is_same_or_released(self, before: Schedule, id: Int, released: [Release]) -> Bool {
+  @status(id) == before.status(id)
+    or (before.status(id) is some(:booked(route))
+      and @status(id) is some(:released(same))
+      and same == route
+      and any release in released { release.id == id })
+}
+
+spec fn Schedule.is_same_or_rebooked(self, before: Schedule, id: Int) -> Bool {
+  @status(id) == before.status(id) or (@status(id) is not some(:released(_)) and @is_ahead(id))
+}
+
+// Whether a line has only flagged messages, up to some priority.
+spec fn Schedule.is_line(self, turns: [Turn], up_to: Int) -> Bool {
+  is_orderly(turns) and every turn in turns { @is_waiting(turn) and turn.priority <= up_to }
+}
+
+spec fn Schedule.is_waiting(self, turn: Turn) -> Bool {
+  @status(turn.id) is some(:flagged) and turn.priority == priority_of(@entries, turn.id)
+}
+
+spec fn is_orderly(turns: [Turn]) -> Bool {
+  opaque
+  is_heap(turns, goes_first) and every id: Int { turns.count(turn => turn.id == id) <= 1 }
+}
+
+spec fn has_same_messages(before: Map<Int, Entry>, after: Map<Int, Entry>) -> Bool {
+  every id: Int { before.get(id)?.message == after.get(id)?.message }
+}
+
+// Whether the messages that have expired, and no others, have been moved to a list.
+spec fn is_expiry(
+  before: Map<Int, Entry>,
+  after: Map<Int, Entry>,
+  now: Moment,
+  expired: [(Int, Message)],
+) -> Bool {
+  (every each in expired {
+    before.get(each.0)?.message == each.1 and each.1.expires <= now
+  })
+    and every id: Int {
+      if before.get(id) is some(entry) and entry.message.expires <= now {
+        not after.has(id) and expired.has((id, entry.message))
+      } else {
+        after.get(id)?.message == before.get(id)?.message
+      }
+    }
+}
+
+spec fn outranks(entries: Map<Int, Entry>, id: Int, others: [Int]) -> Bool {
+  every other in others { priority_of(entries, other) < priority_of(entries, id) }
+}
+
+spec fn is_increasing(ids: [Int]) -> Bool {
+  every j in 0..ids.size {
+    every i in 0..j { ids[i] < ids[j] }
+  }
+}
 
 proof fn keeps_its_room(before: Schedule, after: Schedule, id: Int) {
   require before.has_its_room(id) and after.station == before.station

@@ -1,38 +1,5 @@
-// What the claims about a schedule mean. Nothing here runs.
+// What an outbox's claims about its schedule mean. Nothing here runs.
 part of schedule
-
-// What holds between calls.
-pub spec fn Schedule.is_settled(self) -> Bool {
-  @is_sound() and @is_up_to_date() and @flags_rightly()
-}
-
-// Whether a message is flagged only while it has no timely route.
-pub spec fn Schedule.flags_rightly(self) -> Bool {
-  every id: Int { @status(id) is not some(:flagged) or @has_no_route(id) }
-}
-
-spec fn Schedule.has_no_route(self, id: Int) -> Bool {
-  entry = @entries.get(id) else return true
-  every route: Route { not @offers(route, id, entry.message) }
-}
-
-// Whether a route would bring a message in on time, in room that's free or that it may take.
-pub spec fn Schedule.offers(self, route: Route, id: Int, message: Message) -> Bool {
-  Message { destination, size, priority, expires } = message
-  if size <= 0 { return false }
-  request = Request { message: id, size, priority, deadline: expires }
-  offers(@plan.timelines, route, @station, destination, request, @now)
-}
-
-// Whether each flagged message is still to have its turn, or has no route and outranks or equals
-// all who are. Those can only free room that it could have taken anyway.
-spec fn Schedule.overlooks_nobody(self, turns: [Turn]) -> Bool {
-  every id: Int {
-    if @status(id) is some(:flagged) and not any turn in turns { turn.id == id } {
-      @has_no_route(id) and every turn in turns { turn.priority <= priority_of(@entries, id) }
-    }
-  }
-}
 
 // Whether the statuses and the slots agree.
 pub spec fn Schedule.is_sound(self) -> Bool {
@@ -46,6 +13,15 @@ pub spec fn Schedule.has_its_room(self, id: Int) -> Bool {
       and every hop in route.hops { carries(@plan.timelines, hop, entry.request(id)) }
   } else {
     true
+  }
+}
+
+spec fn Entry.request(self, id: Int) -> Request {
+  Request {
+    message: id,
+    size: @message.size,
+    priority: @message.priority,
+    deadline: @message.expires,
   }
 }
 
@@ -79,37 +55,22 @@ spec fn Schedule.is_ahead(self, id: Int) -> Bool {
   if @status(id) is some(:booked(route)) { @now <= route.departs() } else { true }
 }
 
-pub spec fn Schedule.holds_nothing_back(self) -> Bool {
-  every id: Int { not (@status(id) is some(:booked(route)) and @is_due(route)) }
+// Whether a message is flagged only while it has no timely route.
+pub spec fn Schedule.flags_rightly(self) -> Bool {
+  every id: Int { @status(id) is not some(:flagged) or @has_no_route(id) }
 }
 
-// Whether a release is its message's first hop, on a contact from here that's open now.
-pub spec fn Schedule.may_send(self, release: Release) -> Bool {
-  @status(release.id) is some(:released(route))
-    and route.hops[0] == release.hop
-    and terms(@plan.timelines, release.hop.contact) is some(contact)
-    and contact.from == @station
-    and contact.start <= @now < contact.end
+spec fn Schedule.has_no_route(self, id: Int) -> Bool {
+  entry = @entries.get(id) else return true
+  every route: Route { not @offers(route, id, entry.message) }
 }
 
-// Whether a message is waiting for a first contact that has closed.
-spec fn Schedule.is_stranded(self, id: Int) -> Bool {
-  @status(id) is some(:booked(route))
-    and terms(@plan.timelines, route.hops[0].contact) is some(contact)
-    and contact.end <= @now
-}
-
-pub spec fn is_in_turn(released: [Release]) -> Bool {
-  every j in 0..released.size {
-    every i in 0..j { released[i].hop.departs <= released[j].hop.departs }
-  }
-}
-
-// Whether a route's first contact has opened, and its turn is within any lead.
-spec fn Schedule.is_due(self, route: Route) -> Bool {
-  terms(@plan.timelines, route.hops[0].contact) is some(contact)
-    and contact.start <= @now
-    and if @options.lead is some(lead) { route.departs() - lead <= @now } else { true }
+// Whether a route would bring a message in on time, in room that's free or that it may take.
+pub spec fn Schedule.offers(self, route: Route, id: Int, message: Message) -> Bool {
+  Message { destination, size, priority, expires } = message
+  if size <= 0 { return false }
+  request = Request { message: id, size, priority, deadline: expires }
+  offers(@plan.timelines, route, @station, destination, request, @now)
 }
 
 // Whether a message is no worse off than it was, unless it was still waiting, and a new notice says
@@ -141,13 +102,8 @@ spec fn Schedule.was_displaced(self, id: Int, notices: [Notice], since: Int) -> 
   }
 }
 
-// Whether it has the same messages, and has lost no notice.
-spec fn Schedule.follows(self, before: Schedule) -> Bool {
-  has_same_messages(before.entries, @entries) and before.notices.is_prefix_of(@notices)
-}
-
-spec fn Schedule.follows_fairly(self, before: Schedule) -> Bool {
-  @follows(before) and every id: Int { @is_fair_to(id, before) }
+spec fn priority_of(entries: Map<Int, Entry>, id: Int) -> Int {
+  entries.get(id)?.message.priority else 0
 }
 
 // Whether a message would come back if a contact were canceled.
@@ -178,74 +134,19 @@ pub spec fn Schedule.is_overdue(self, id: Int, now: Moment) -> Bool {
       and contact.end <= now)
 }
 
-spec fn Entry.request(self, id: Int) -> Request {
-  Request {
-    message: id,
-    size: @message.size,
-    priority: @message.priority,
-    deadline: @message.expires,
-  }
+pub spec fn Schedule.holds_nothing_back(self) -> Bool {
+  every id: Int { not (@status(id) is some(:booked(route)) and @is_due(route)) }
 }
 
-spec fn Schedule.is_same_or_released(self, before: Schedule, id: Int, released: [Release]) -> Bool {
-  @status(id) == before.status(id)
-    or (before.status(id) is some(:booked(route))
-      and @status(id) is some(:released(same))
-      and same == route
-      and any release in released { release.id == id })
+// Whether a route's first contact has opened, and its turn is within any lead.
+spec fn Schedule.is_due(self, route: Route) -> Bool {
+  terms(@plan.timelines, route.hops[0].contact) is some(contact)
+    and contact.start <= @now
+    and if @options.lead is some(lead) { route.departs() - lead <= @now } else { true }
 }
 
-spec fn Schedule.is_same_or_rebooked(self, before: Schedule, id: Int) -> Bool {
-  @status(id) == before.status(id) or (@status(id) is not some(:released(_)) and @is_ahead(id))
-}
-
-// Whether a line has only flagged messages, up to some priority.
-spec fn Schedule.is_line(self, turns: [Turn], up_to: Int) -> Bool {
-  is_orderly(turns) and every turn in turns { @is_waiting(turn) and turn.priority <= up_to }
-}
-
-spec fn Schedule.is_waiting(self, turn: Turn) -> Bool {
-  @status(turn.id) is some(:flagged) and turn.priority == priority_of(@entries, turn.id)
-}
-
-spec fn is_orderly(turns: [Turn]) -> Bool {
-  opaque
-  is_heap(turns, goes_first) and every id: Int { turns.count(turn => turn.id == id) <= 1 }
-}
-
-spec fn has_same_messages(before: Map<Int, Entry>, after: Map<Int, Entry>) -> Bool {
-  every id: Int { before.get(id)?.message == after.get(id)?.message }
-}
-
-// Whether the messages that have expired, and no others, have been moved to a list.
-spec fn is_expiry(
-  before: Map<Int, Entry>,
-  after: Map<Int, Entry>,
-  now: Moment,
-  expired: [(Int, Message)],
-) -> Bool {
-  (every each in expired {
-    before.get(each.0)?.message == each.1 and each.1.expires <= now
-  })
-    and every id: Int {
-      if before.get(id) is some(entry) and entry.message.expires <= now {
-        not after.has(id) and expired.has((id, entry.message))
-      } else {
-        after.get(id)?.message == before.get(id)?.message
-      }
-    }
-}
-
-spec fn priority_of(entries: Map<Int, Entry>, id: Int) -> Int {
-  entries.get(id)?.message.priority else 0
-}
-
-spec fn outranks(entries: Map<Int, Entry>, id: Int, others: [Int]) -> Bool {
-  every other in others { priority_of(entries, other) < priority_of(entries, id) }
-}
-
-spec fn is_increasing(ids: [Int]) -> Bool {
-  every j in 0..ids.size {
-    every i in 0..j { ids[i] < ids[j] }
+pub spec fn is_in_turn(released: [Release]) -> Bool {
+  every j in 0..released.size {
+    every i in 0..j { released[i].hop.departs <= released[j].hop.departs }
   }
 }

@@ -84,7 +84,6 @@ pub fn Schedule.add_contacts(edit self, contacts: [Contact]) {
   proved require every contact in contacts { terms(@plan.timelines, contact.id) is none }
   proved require @is_settled()
   claim @is_settled()
-  claim has_same_messages(old @entries, @entries)
   claim @follows_fairly(old self)
   claim is_added(old @plan.timelines, @plan.timelines, contacts)
 
@@ -163,7 +162,6 @@ fn Schedule.reroute(edit self, ids: [Int]) {
   proved require every id: Int { ids.has(id) or @has_its_room(id) }
   proved require @is_up_to_date()
   claim @is_settled()
-  claim has_same_messages(old @entries, @entries)
   claim @follows(old self) and every id: Int { ids.has(id) or @is_fair_to(id, old self) }
   claim has_same_terms(old @plan.timelines, @plan.timelines)
 
@@ -176,7 +174,6 @@ fn Schedule.reroute(edit self, ids: [Int]) {
 fn Schedule.bring_forward(edit self) {
   proved require @is_settled()
   claim @is_settled()
-  claim has_same_messages(old @entries, @entries)
   claim @follows_fairly(old self)
   claim has_same_terms(old @plan.timelines, @plan.timelines)
 
@@ -445,7 +442,6 @@ fn Schedule.has_missed_window(self, status: Status) -> Bool {
 fn Schedule.release_due(edit self) -> List<Release> {
   proved require @is_sound() and @flags_rightly() and every id: Int { not @is_stranded(id) }
   claim @is_sound() and @flags_rightly()
-  claim has_same_messages(old @entries, @entries)
   claim has_same_terms(old @plan.timelines, @plan.timelines)
   claim @holds_nothing_back() and is_in_turn(result)
   claim every release in result { @may_send(release) }
@@ -636,9 +632,7 @@ fn Schedule.rebook(edit self, unbooked: [Int], up_to: Int = Int.max_value()) {
     if entry.status is :flagged and entry.message.priority > up_to { @has_no_route(id) }
   }
 
-  claim @flags_rightly()
-  claim @is_sound()
-  claim has_same_messages(old @entries, @entries)
+  claim @is_sound() and @flags_rightly()
   claim has_same_terms(old @plan.timelines, @plan.timelines)
   claim every id: Int { @is_same_or_rebooked(old self, id) }
   claim every id, entry in old @entries {
