@@ -118,7 +118,7 @@ proof fn keeps_its_room(before: Schedule, after: Schedule, id: Int) {
 
 proof fn hops_are_in_window(schedule: Schedule, id: Int) {
   require schedule.has_its_room(id)
-  claim if schedule.status(id) is some(:booked(route)) {
+  claim if schedule.entries.get(id) is some(entry) and entry.status is :booked(route) {
     every hop in route.hops {
       terms(schedule.plan.timelines, hop.contact) is some(contact)
         and contact.start <= hop.departs < contact.end
@@ -142,6 +142,8 @@ proof fn keeps_its_future(before: Schedule, after: Schedule, id: Int) {
   claim after.has_its_room(id)
 
   if after.entries.get(id) is some(entry) and entry.status is :booked(route) {
+    // No hop is in the past, since the first isn't.
+    first_hop_departs_first(route)
     prove every hop in route.hops { carries(after.plan.timelines, hop, entry.request(id)) } by {
       room.is_not_forgotten(
         before.plan.timelines,
@@ -225,6 +227,8 @@ proof fn forgetting_makes_no_route(before: Schedule, after: Schedule, id: Int) {
     prove every route: Route {
       if after.offers(route, id, entry.message) { before.offers(route, id, entry.message) }
     } by {
+      // No hop is in the past, since the first isn't.
+      first_hop_departs_first(route)
       prove every hop in route.hops {
         room.could_carry(before.plan.timelines, hop, entry.request(id))
       } by {

@@ -35,6 +35,10 @@ pub spec fn is_timely(route: Route, from: Str, to: Str, now: Moment, deadline: M
     and route.arrives() <= deadline
 }
 
+pub proof fn first_hop_departs_first(route: Route) {
+  claim every i in 0..route.hops.size { route.departs() <= route.hops[i].departs }
+}
+
 pub proof fn last_hop_arrives_last(route: Route, at: Int) {
   require 0 <= at < route.hops.size
   decreases route.hops.size - at

@@ -5,7 +5,7 @@ import ./room {
   carries, has_same_terms, holds, is_added, is_freed, is_replanned, keeps_obstacles, keeps_slots,
   offers, terms,
 }
-import ./route { Route }
+import ./route { Route, first_hop_departs_first }
 import ./timeline { Hop, Request, Slot }
 
 part rules, lemmas
