@@ -9,7 +9,7 @@
   other stations use a contact too, give each its share of the window or the rate.
 
 ## Rules that must always hold
-1. No contact is booked beyond what it can carry.
+1. No contact is booked beyond what it can carry, and each booked route has its room.
 2. Each hop starts after the previous one arrives, and the last arrives by the message's expiry.
 3. A message is booked on the chain of contacts that arrives earliest.
 4. A message displaces only messages of lower priority.
@@ -24,7 +24,7 @@
 - Nobody is displaced if free room gets the urgent message there just as early.
 - Of two ways to reach a station at the same moment, the one with fewer hops is taken.
 - Room goes to the highest priority first, then to one that has just lost its booking, and then to
-  the oldest.
+  the oldest. A new or revised contact is offered to flagged messages before their equals move up.
 - A report lists releases by departure, then by arrival, then most urgent first, and then oldest.
 - A message that misses its turn is rebooked like any other, and doesn't push back its equals.
 - When room is freed, flagged messages are tried again, but booked ones stay where they are. Those

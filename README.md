@@ -67,26 +67,47 @@ message, and adding contacts about 0.4 s a call (bench/main.stet). The larger th
 the slower it gets, since that's tried again whenever room is freed.
 
 ## What's proved
-- A contact's bookings lie inside its window and never overlap, and their bytes are at most its rate
-  times its length. When a hop is booked, its times cover a slot for the whole message.
-- Each hop of a route departs no sooner than the previous one arrives, and the last arrives by the
-  message's expiry.
-- On one contact, the search finds the earliest slot that a message may have, if there is one.
-- A booking takes only slots that have a lower priority and aren't marked as released.
-- A message's body stays in the outbox until you confirm or cancel it, or `advance` hands it back,
-  which it does only once the message has expired. This is proved with Int as the body's type.
+These hold after any series of calls that return. It isn't proved that a call never panics, or that
+it ends. The proofs use Int as the body's type. The claims are in contacts.stet and core/, and
+core/rules.stet and core/room.stet define most of their terms.
+- **Capacity.** A contact's slots lie inside its window and never overlap, and their bytes are at
+  most its rate times its length. Each hop of a booked message has a slot for the whole message, on
+  the contact's current terms, at the hop's times to the microsecond. That a message still has its
+  slots after it's released is only tested.
+- **Order.** Each hop of a route departs no sooner than the previous one arrives, and the last
+  arrives by the message's expiry.
+- **The earliest chain.** At the time that a message is booked or rebooked, no chain would arrive
+  sooner than the search says, in room that's free or that a waiting message of lower priority has.
+  That the booking meets the search's time is checked on every call.
+- **Displacing.** A booking displaces only messages that have a lower priority and haven't been
+  released. Every call leaves a released message as it was, and a booked one arriving no later,
+  unless a notice names one of higher priority that displaced it. That leaves out the message that
+  you confirm, retry or cancel, one that has expired or missed its turn, one whose slot a revision
+  has no place for, and one that depends on a contact that's canceled or cut short.
+- **Flagging.** A message is flagged only while no chain has such room to bring it in on time.
+- **Releasing.** A message is released only while its first contact, which leaves from this station,
+  is open. `advance` reports each release, in order of departure, and holds back none that's due.
+- **Keeping.** A message and its body stay until you confirm or cancel it, or `advance` hands it
+  back, which it does as soon as the message has expired, and no sooner.
+
+The first release of a program that uses the package proves much of this again, which takes about
+half a minute.
 
 ## What's checked as it runs
-A bug that broke one of these would panic.
-- A route's hops join up, from this station to the destination.
-- A message that's displaced has a lower priority and hasn't been released. With that check, it's
-  proved that `queue` changes no booking of the same or a higher priority.
+Each booking checks the chain that the search gave it. A bug that broke one of these would panic.
+- Its hops join up, from this station to the destination.
+- It has room on each contact, and arrives by the time that the search said.
 
 ## What's only tested
-A brute-force model checks these after each step of random histories:
-- The whole chain is the earliest at the time that it's booked. (Moves to a new or revised contact
-  are only checked by examples, and for being sound.)
-- A message is flagged only while it has no timely route.
-- Messages are released when they're due, and only while their contact is open.
-- Missed windows and changes to the plan rebook the right messages, and every booked message still
-  has its room afterward.
+A brute-force model (contacts.tests) checks the rules above after each step of random histories,
+with rates that need rounding. It also checks these:
+- A new or revised contact moves each booked message up, at least as far as the room that no equal
+  or better held during that call allows.
+- A contact that's cut short rebooks only the messages that no longer fit.
+- A released or sent message keeps its room, or gets it again on a revised contact.
+- Each message's last notice matches its status, releases that depart together are in the order
+  that NOTES.md gives, and `next_due` is when `advance` next has something to report.
+
+Examples check who gets room first, that nobody is displaced when free room does as well, that
+fewer hops win a tie, and which contacts are refused. slow/release_an_app.sh, which you run by hand
+after changing a proof, checks that a program which imports the package can still be released.
