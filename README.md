@@ -103,11 +103,12 @@ A brute-force model (contacts.tests) checks the rules above after each step of r
 with rates that need rounding. It also checks these:
 - A new or revised contact moves each booked message up, at least as far as the room that no equal
   or better held during that call allows.
+- A message that misses its turn is rebooked, as is a released one whose contact closes or fails it.
 - A contact that's cut short rebooks only the messages that no longer fit.
 - A released or sent message keeps its room, or gets it again on a revised contact.
 - Each message's last notice matches its status, releases that depart together are in the order
   that NOTES.md gives, and `next_due` is when `advance` next has something to report.
 
 Examples check who gets room first, that nobody is displaced when free room does as well, that
-fewer hops win a tie, and which contacts are refused. slow/release_an_app.sh, which you run by hand
-after changing a proof, checks that a program which imports the package can still be released.
+fewer hops win a tie, that `retry` rebooks, and which contacts are refused. After changing a proof,
+run slow/release_an_app.sh, which checks that a program that imports the package can be released.
