@@ -151,3 +151,32 @@ test "room that's left by a move goes to the message that it displaced, before o
   expect [urgent, loser, other].map(id => booking(outbox, id))
     == ["ab1@10 bc@20", "ab2@30", "ab3@50"]
 }
+
+test "a contact that only gets quicker takes nobody's booking away" {
+  planned = link("ab", 10, 20, delay: 2s)
+  var outbox = outbox_with([planned])
+  withdrawn = outbox.queue(to("b", 500), "")
+  older = outbox.queue(to("b", 500), "")
+  outbox.cancel(withdrawn)
+  pressed = outbox.queue(to("b", 500, expires: 17), "")
+  expect booking(outbox, pressed) == "ab@10" and booking(outbox, older) == "ab@15"
+
+  quicker = each(Contact { ..planned, delay: 1s }, Contact { ..planned, rate: 125 })
+  expect outbox.revise_contact(quicker) and booking(outbox, pressed) == "ab@10"
+  expect booking(outbox, older) == if quicker.rate == 125 { "ab@14" } else { "ab@15" }
+}
+
+test "a contact that only gets quicker doesn't release a message again" {
+  planned = link("ab", 10, 20, delay: 2s)
+  var outbox = outbox_with([planned])
+  _ = outbox.queue(to("b", 400), "")
+  _ = outbox.advance(at(10))
+  _ = outbox.advance(at(12))
+  expect outbox.revise_contact(
+    each(Contact { ..planned, delay: 1s }, Contact { ..planned, rate: 200 })
+  )
+
+  report = outbox.advance(at(12))
+  expect report.released.is_empty() and report.notices.is_empty()
+  expect outbox.booked_bytes("ab") == 400
+}
