@@ -137,6 +137,11 @@ pub fn Outbox.revise_contact(edit self, revised: Contact) -> Bool fails BadConta
     (old @schedule).is_broken_by(id, revised) or @schedule.is_fair_to(id, old @schedule)
   }
 
+  // Good news takes nobody's booking away, and calls nobody back.
+  claim if (old self).contact(revised.id) is some(was) and timeline.is_no_worse(revised, was) {
+    every id: Int { @schedule.is_fair_to(id, old @schedule) }
+  }
+
   if revised.flaw() is some(flaw) { fail BadContact { id: revised.id, flaw } }
   @schedule.revise_contact(revised)
 }

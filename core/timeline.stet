@@ -342,6 +342,14 @@ pub spec fn links_match(a: Contact, b: Contact) -> Bool {
   a.from == b.from and a.to == b.to and a.rate == b.rate and a.delay == b.delay
 }
 
+pub spec fn is_no_slower(a: Contact, b: Contact) -> Bool {
+  a.from == b.from and a.to == b.to and a.rate >= b.rate and a.delay <= b.delay
+}
+
+pub spec fn is_no_worse(a: Contact, b: Contact) -> Bool {
+  is_no_slower(a, b) and a.start <= b.start and a.end >= b.end
+}
+
 pub spec fn is_over(contact: Contact, slot: Slot, now: Moment) -> Bool {
   slot.end <= now.micros() * contact.rate
 }
