@@ -29,11 +29,15 @@
 - A message that misses its turn is rebooked like any other, and doesn't push back its equals.
 - When room is freed, flagged messages are tried again, but booked ones stay where they are. Those
   move up only when a contact is added, or revised in some way other than shrinking its window.
+- A revision holds for the contact's whole window, even the part that's past. If it lowers the rate,
+  lengthens the delay or changes a station, it fails every message on the contact. Otherwise each
+  keeps its turn, unless that's now outside the window.
 - A released message comes back only if its first hop fails, its contact closes before it's
-  confirmed, or it's retried. So one that was sent and never confirmed may be sent twice.
+  confirmed, or it's retried. So one that was sent and never confirmed may be sent twice. Until
+  then, its route stays as it was when it was released.
 - Confirming a message that isn't released, as when it has already come back, cancels it.
-- A sent message keeps its room on later hops. If one of those is revised, it gets the first free
-  room there from its old departure on, if there is any.
+- A sent message keeps its room on later hops. If a revision fails it on one of those, it gets the
+  first free room there from its old departure on, if there is any.
 - A message is refused if it's empty, has already expired or is addressed to this station. One for
   an unknown station is flagged.
 - `advance` forgets the contacts that have closed, and their ids can then be used again.

@@ -82,8 +82,9 @@ core/rules.stet and core/room.stet define most of their terms.
 - **Displacing.** A booking displaces only messages that have a lower priority and haven't been
   released. Every call leaves a released message as it was, and a booked one arriving no later,
   unless a notice names one of higher priority that displaced it. That leaves out the message that
-  you confirm, retry or cancel, one that has expired or missed its turn, one whose slot a revision
-  has no place for, and one that depends on a contact that's canceled or cut short.
+  you confirm, retry or cancel, one that has expired or missed its turn, and one that depends on a
+  contact that falls short: it's canceled or cut short, gets slower or other ends, or no longer
+  covers the message's turn. A revision that's no worse in any way leaves out nobody.
 - **Flagging.** A message is flagged only while no chain has such room to bring it in on time.
 - **Releasing.** A message is released only while its first contact, which leaves from this station,
   is open. `advance` reports each release, in order of departure, and holds back none that's due.
@@ -94,9 +95,10 @@ The first release of a program that uses the package proves much of this again, 
 half a minute.
 
 ## What's checked as it runs
-Each booking checks the chain that the search gave it. A bug that broke one of these would panic.
-- Its hops join up, from this station to the destination.
+The proofs rest on these checks, so a bug that broke one of them would panic.
+- The chain that the search gives joins up, from this station to the destination.
 - It has room on each contact, and arrives by the time that the search said.
+- A hop that a revision keeps departs when it did, and arrives no later.
 
 ## What's only tested
 A brute-force model (contacts.tests) checks the rules above after each step of random histories,

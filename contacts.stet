@@ -126,8 +126,8 @@ pub fn Outbox.add_contacts(edit self, contacts: [Contact]) fails BadContact {
 }
 
 // Replaces the contact that has the same id, as when it opens late or runs slowly, and rebooks the
-// messages that it can no longer carry as they were booked. Returns false if the plan has no such
-// contact, which is also so once it has closed.
+// messages that it can no longer send at their turns, and as quickly. Returns false if the plan has
+// no such contact, which is also so once it has closed.
 pub fn Outbox.revise_contact(edit self, revised: Contact) -> Bool fails BadContact {
   claim if succeeds and (old self).contact(revised.id) is not none {
     @contact(revised.id) == revised
@@ -143,6 +143,7 @@ pub fn Outbox.revise_contact(edit self, revised: Contact) -> Bool fails BadConta
   }
 
   if revised.flaw() is some(flaw) { fail BadContact { id: revised.id, flaw } }
+  proof @schedule.good_news_breaks_nobody(revised)
   @schedule.revise_contact(revised)
 }
 

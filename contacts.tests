@@ -340,6 +340,13 @@ fn World.settle_message(edit self) {
   @observe_rebooking([])
 }
 
+// It starts in the same microsecond, behind as much of other messages as it did.
+fn sped_up(one: Reservation, was: Contact, revised: Contact) -> Reservation {
+  departs = grains(departure_time(one.start))
+  start = departs + (one.start - departs) * was.rate / revised.rate
+  Reservation { ..one, start, end: start + sending_time(one.size, revised) }
+}
+
 // Cancels a contact, cuts it short or gives it new terms.
 fn World.change_contact(edit self) {
   was = @rng.choice(@plan.values()) else return
@@ -358,14 +365,14 @@ fn World.change_contact(edit self) {
   }
 
   has_same_ends = revised.from == was.from and revised.to == was.to
-  all = @reservations()
+  is_no_slower = has_same_ends and revised.rate >= was.rate and revised.delay <= was.delay
+  all = @reservations().map(one => {
+    if one.contact == was.id and is_no_slower { sped_up(one, was, revised) } else { one }
+  })
+
   lost = all.filter(one => {
     one.contact == was.id
-      and (one.start < grains(revised.start)
-        or one.end > grains(revised.end)
-        or not has_same_ends
-        or revised.rate != was.rate
-        or revised.delay != was.delay)
+      and (one.start < grains(revised.start) or one.end > grains(revised.end) or not is_no_slower)
   })
 
   var kept = all.filter(one => not lost.has(one))

@@ -27,7 +27,12 @@ pub fn Contact.is_within(self, other: Contact) -> Bool {
   @has_same_link(other) and other.start <= @start and @end <= other.end
 }
 
+// Whether it joins the same stations as another, and gets a message across at least as quickly.
+pub fn Contact.keeps_pace_with(self, other: Contact) -> Bool {
+  @from == other.from and @to == other.to and @rate >= other.rate and @delay <= other.delay
+}
+
 // Whether the two differ at most in their ids and windows.
-pub fn Contact.has_same_link(self, other: Contact) -> Bool {
+fn Contact.has_same_link(self, other: Contact) -> Bool {
   @from == other.from and @to == other.to and @rate == other.rate and @delay == other.delay
 }

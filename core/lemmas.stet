@@ -25,6 +25,17 @@ pub spec fn Schedule.may_send(self, release: Release) -> Bool {
     and contact.start <= @now < contact.end
 }
 
+// Whether a message has its room, leaving aside one contact.
+spec fn Schedule.has_its_other_room(self, id: Int, contact: Str) -> Bool {
+  if @entries.get(id) is some(entry) and entry.status is :booked(route) {
+    route.hops[0].from == @station and every hop in route.hops {
+      hop.contact == contact or carries(@plan.timelines, hop, entry.request(id))
+    }
+  } else {
+    true
+  }
+}
+
 // Whether a message is waiting for a first contact that has closed.
 spec fn Schedule.is_stranded(self, id: Int) -> Bool {
   @status(id) is some(:booked(route))
@@ -116,6 +127,34 @@ proof fn keeps_its_room(before: Schedule, after: Schedule, id: Int) {
   }
 }
 
+proof fn keeps_its_other_room(before: Schedule, after: Schedule, id: Int, contact: Str) {
+  require before.has_its_room(id) and after.station == before.station
+  require after.entries.get(id) == before.entries.get(id)
+  require every other: Text {
+    other == contact or keeps_slots(before.plan.timelines, after.plan.timelines, other, id)
+  }
+
+  claim after.has_its_other_room(id, contact)
+
+  if after.entries.get(id) is some(entry) and entry.status is :booked(route) {
+    prove every hop in route.hops {
+      hop.contact == contact or carries(after.plan.timelines, hop, entry.request(id))
+    }
+  }
+}
+
+pub proof fn Schedule.good_news_breaks_nobody(self, revised: Contact) {
+  claim if terms(@plan.timelines, revised.id) is some(was) and timeline.is_no_worse(revised, was) {
+    every id: Int { not @is_broken_by(id, revised) }
+  }
+
+  if @plan.timelines.get(revised.id) is some(was) and timeline.is_no_worse(revised, was.contact) {
+    prove every slot in was.slots { timeline.outlasts(slot, was.contact, revised) } by {
+      timeline.outlasts_good_news(slot, was.contact, revised)
+    }
+  }
+}
+
 proof fn hops_are_in_window(schedule: Schedule, id: Int) {
   require schedule.has_its_room(id)
   claim if schedule.entries.get(id) is some(entry) and entry.status is :booked(route) {
@@ -157,10 +196,10 @@ proof fn keeps_its_future(before: Schedule, after: Schedule, id: Int) {
 }
 
 proof fn stays_fair(first: Schedule, second: Schedule, third: Schedule) {
-  require first.notices.is_prefix_of(second.notices) and third.follows_fairly(second)
+  require first.notices.is_prefix_of(second.notices) and third.follows(second)
   claim first.notices.is_prefix_of(third.notices)
   claim every id: Int {
-    if second.is_fair_to(id, first) { third.is_fair_to(id, first) }
+    if second.is_fair_to(id, first) and third.is_fair_to(id, second) { third.is_fair_to(id, first) }
   }
 }
 

@@ -46,13 +46,7 @@ pub fn Plan.revise(edit self, contact: Contact) -> List<Int> {
   claim is_replanned(old @timelines, @timelines, contact.id, contact)
   claim every id: Text {
     every slot: Slot {
-      if holds(old @timelines, id, slot) {
-        if id == contact.id and not outlasts(old @timelines, slot, contact) {
-          result.has(slot.message)
-        } else {
-          holds(@timelines, id, slot)
-        }
-      }
+      if holds(old @timelines, id, slot) { id == contact.id or holds(@timelines, id, slot) }
     }
   }
 
@@ -77,6 +71,25 @@ pub fn Plan.revise(edit self, contact: Contact) -> List<Int> {
   lost = @timelines[contact.id].revise(contact)
   @network = Network(@timelines)
   lost
+}
+
+// Brings a route up to date, after a revision of a contact that has kept its message's slot.
+pub fn Plan.retime(self, message: Int, route: Route, contact: Str) -> Route {
+  claim result.hops.size == route.hops.size
+  claim every at in 0..route.hops.size {
+    if route.hops[at].contact == contact {
+      @timelines.get(contact) is some(timeline)
+        and timeline.is_retimed(result.hops[at], route.hops[at], message)
+    } else {
+      result.hops[at] == route.hops[at]
+    }
+  }
+
+  route_of(route.hops.map(hop => if hop.contact == contact {
+    @timelines[contact].retime(hop, message)
+  } else {
+    hop
+  }))
 }
 
 pub fn Plan.remove(edit self, contact: Str) {
@@ -245,9 +258,7 @@ pub spec fn is_booking(
 
 // Whether a slot still holds under a contact's revised terms.
 pub spec fn outlasts(timelines: Timelines, slot: Slot, revised: Contact) -> Bool {
-  terms(timelines, revised.id) is some(was)
-    and links_match(revised, was)
-    and is_in_window(revised, slot.start, slot.end)
+  terms(timelines, revised.id) is some(was) and timeline.outlasts(slot, was, revised)
 }
 
 pub spec fn is_made_firm(before: Timelines, after: Timelines, message: Int, hops: [Hop]) -> Bool {

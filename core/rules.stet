@@ -35,15 +35,16 @@ spec fn Schedule.accounts_for_slots(self) -> Bool {
   }
 }
 
-// A slot is on its message's route, has that message's priority, and is firm once that's released.
-// Only a message that has been sent leaves any behind.
+// A slot is on its message's route, has that message's size and priority, and is firm once that's
+// released. Only a message that has been sent leaves any behind.
 spec fn is_owned(slot: Slot, contact: Str, owner: Entry?) -> Bool {
   entry = owner else return slot.is_firm
-  slot.priority == entry.message.priority and match entry.status {
-    :booked(route) => route.takes(contact) and not slot.is_firm
-    :released(route) => route.takes(contact) and slot.is_firm
-    :flagged => false
-  }
+  (slot.size, slot.priority) == (entry.message.size, entry.message.priority)
+    and match entry.status {
+      :booked(route) => route.takes(contact) and not slot.is_firm
+      :released(route) => route.takes(contact) and slot.is_firm
+      :flagged => false
+    }
 }
 
 pub spec fn Schedule.is_up_to_date(self) -> Bool {

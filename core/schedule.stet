@@ -114,18 +114,64 @@ pub fn Schedule.revise_contact(edit self, contact: Contact) -> Bool {
   planned = @plan.timeline(contact.id) else return false
   only_shrinks = contact.is_within(planned.contact)
   lost = Set.of(@plan.revise(contact))
-  broken = @dependents(contact.id).filter(id => lost.has(id))
-  prove every id: Int {
-    if not broken.has(id) { @has_its_room(id) }
-  } by {
-    keeps_its_room(old self, self, id)
+  prove every id: Int { @has_its_other_room(id, contact.id) } by {
+    keeps_its_other_room(old self, self, id, contact.id)
   }
 
+  dependents = @dependents(contact.id)
+  broken = dependents.filter(id => lost.has(id))
+  kept = dependents.filter(id => not lost.has(id))
+  @retime_all(kept, contact.id)
+  spec retimed = self
   @reroute(broken)
   spec rerouted = self
+  proof stays_fair(old self, retimed, rerouted)
   if not only_shrinks { @bring_forward() }
   proof stays_fair(old self, rerouted, self)
   true
+}
+
+// Updates the routes of messages that have kept their slots on a revised contact, since it may now
+// bring them to its far end sooner.
+fn Schedule.retime_all(edit self, ids: [Int], contact: Str) {
+  proved require @accounts_for_slots() and @is_up_to_date()
+  proved require every id: Int { @has_its_other_room(id, contact) }
+  claim @accounts_for_slots() and @is_up_to_date() and @follows_fairly(old self)
+  claim every id: Int {
+    if ids.has(id) or (old self).has_its_room(id) { @has_its_room(id) }
+  }
+
+  for at, id in ids {
+    invariant @accounts_for_slots() and @is_up_to_date() and @follows_fairly(old self)
+    invariant every each: Int { @has_its_other_room(each, contact) }
+    invariant every each: Int {
+      if ids[..at].has(each) or (old self).has_its_room(each) { @has_its_room(each) }
+    }
+
+    spec before = self
+    @retime(id, contact)
+    proof stays_fair(old self, before, self)
+  }
+}
+
+fn Schedule.retime(edit self, id: Int, contact: Str) {
+  proved require @accounts_for_slots() and @is_up_to_date() and @has_its_other_room(id, contact)
+  claim @accounts_for_slots() and @is_up_to_date() and @follows_fairly(old self)
+  claim @has_its_room(id)
+  claim every other: Int {
+    other == id or @entries.get(other) == (old @entries).get(other)
+  }
+
+  :booked(was) = @entries[id].status else return
+  route = @plan.retime(id, was, contact)
+  prove every at in 0..route.hops.size {
+    carries(@plan.timelines, route.hops[at], @entries[id].request(id))
+  } by {
+    cases was.hops[at].contact == contact
+  }
+
+  if route != was { @notify(id, :booked(route)) }
+  @entries[id].status = :booked(route)
 }
 
 // Returns false if the plan has no contact with that id.

@@ -111,13 +111,7 @@ pub fn Timeline.book(
 
   @slots.replace_range(first, after, [slot])
 
-  Hop {
-    contact: @contact.id,
-    from: @contact.from,
-    to: @contact.to,
-    departs: departure(@contact, slot),
-    arrives: arrival(@contact, slot),
-  }
+  hop_in(@contact, slot)
 }
 
 // Keeps a message's slot from being displaced.
@@ -145,11 +139,10 @@ pub fn Timeline.revise(edit self, take contact: Contact) -> List<Int> {
   require contact.flaw() is none
   claim @contact == old contact
 
-  // A slot stays as it is if the link is the same and the new window has it.
-  spec is_kept_link = links_match(old contact, old @contact)
+  // A slot keeps its turn if the link is no slower and the new window has room for it there.
   claim every slot in old @slots {
-    if is_kept_link and is_in_window(@contact, slot.start, slot.end) {
-      @slots.has(slot)
+    if outlasts(slot, old @contact, @contact) {
+      any kept in @slots { is_carried_over(kept, slot, old @contact, @contact) }
     } else {
       result.has(slot.message)
     }
@@ -157,7 +150,7 @@ pub fn Timeline.revise(edit self, take contact: Contact) -> List<Int> {
 
   claim every id in result {
     any slot in old @slots {
-      slot.message == id and not (is_kept_link and is_in_window(@contact, slot.start, slot.end))
+      slot.message == id and not outlasts(slot, old @contact, @contact)
     }
   }
 
@@ -166,9 +159,41 @@ pub fn Timeline.revise(edit self, take contact: Contact) -> List<Int> {
   }
 
   was = replace(edit self, Timeline(contact))
-  is_same_link = @contact.has_same_link(was.contact)
-  @slots = was.slots.filter(slot => is_same_link and fits(@contact, slot))
-  lost = was.slots.filter(slot => not (is_same_link and fits(@contact, slot)))
+  var lost = List<Slot>()
+  for at, slot in was.slots {
+    invariant @contact == old contact
+    invariant every each in lost {
+      was.slots.has(each) and not outlasts(each, was.contact, @contact)
+    }
+
+    invariant every each in was.slots[..at] {
+      if outlasts(each, was.contact, @contact) {
+        any kept in @slots { is_carried_over(kept, each, was.contact, @contact) }
+      } else {
+        lost.has(each)
+      }
+    }
+
+    invariant every kept in @slots {
+      any i in 0..at {
+        outlasts(was.slots[i], was.contact, @contact)
+          and is_carried_over(kept, was.slots[i], was.contact, @contact)
+      }
+    }
+
+    if carry_over(slot, was.contact, @contact) is some(kept) {
+      prove every i in 0..at {
+        revised_start(was.slots[i], was.contact, @contact) + was.slots[i].size * ticks_per_byte
+          <= kept.start
+      } by {
+        stays_in_order(was.slots[i], slot, was.contact, @contact)
+      }
+
+      @slots.push(kept)
+    } else {
+      lost.push(slot)
+    }
+  }
 
   // A message that has left will still come this way, so it keeps some room if any is free.
   if @contact.from == was.contact.from and @contact.to == was.contact.to {
@@ -184,10 +209,42 @@ pub fn Timeline.revise(edit self, take contact: Contact) -> List<Int> {
   lost.map(slot => slot.message)
 }
 
+// The slot in the ticks of a revised contact, if that can still send it at its turn, and as
+// quickly.
+fn carry_over(slot: Slot, was: Contact, revised: Contact) -> Slot? {
+  require was.rate > 0
+  claim (result is not none) == outlasts(slot, was, revised)
+  claim if result is some(kept) { is_carried_over(kept, slot, was, revised) }
+
+  if not revised.keeps_pace_with(was) { return none }
+
+  // It starts in the same microsecond, and as many ticks into it, so it can't overlap a neighbor.
+  shift = slot.start.floor_div(was.rate) * (revised.rate - was.rate)
+  moved = Slot { ..slot, start: slot.start + shift, end: slot.end + shift }
+  if fits(revised, moved) { moved } else { none }
+}
+
+// Brings a hop up to date, after a revision that has kept its message's slot.
+pub fn Timeline.retime(self, hop: Hop, message: Int) -> Hop {
+  claim @is_retimed(result, hop, message)
+
+  first = @slots.partition_point(slot => slot.start < tick_at(@contact, hop.departs))
+  slot =
+    @slots[first..].first_where(slot => slot.message == message) else panic("its slot was kept")
+  retimed = hop_in(@contact, slot)
+  if retimed != Hop { ..hop, arrives: min(retimed.arrives, hop.arrives) } {
+    panic("a slot that's kept departs when it did, and arrives no later")
+  }
+
+  retimed
+}
+
 fn Timeline.book_again(edit self, slot: Slot, ready: Moment) {
   claim @contact == old @contact
   claim every each in old @slots { @slots.has(each) }
-  claim every each in @slots { (old @slots).has(each) or is_firm_copy(each, slot) }
+  claim every each in @slots {
+    (old @slots).has(each) or stands_for(each, firmed(slot, slot.message))
+  }
 
   Slot { message, size, priority, .. } = slot
   deadline = @contact.end + @contact.delay
@@ -247,6 +304,16 @@ fn fits(contact: Contact, slot: Slot) -> Bool {
 }
 
 fn tick_at(contact: Contact, time: Moment) -> Tick { i128(time.micros()) * contact.rate }
+
+fn hop_in(contact: Contact, slot: Slot) -> Hop {
+  Hop {
+    contact: contact.id,
+    from: contact.from,
+    to: contact.to,
+    departs: departure(contact, slot),
+    arrives: arrival(contact, slot),
+  }
+}
 
 // Rounds down, as `arrival` rounds up, so that a hop's times cover all of its slot.
 fn departure(contact: Contact, slot: Slot) -> Moment { moment(slot.start.floor_div(contact.rate)) }
@@ -326,16 +393,47 @@ pub spec fn firmed(slot: Slot, message: Int) -> Slot {
   Slot { ..slot, is_firm: slot.is_firm or slot.message == message }
 }
 
-// Only a firm slot is ever moved.
-pub spec fn stands_for(slot: Slot, earlier: Slot) -> Bool {
-  slot == earlier or (earlier.is_firm and is_firm_copy(slot, earlier))
+// Whether a hop is true to a message's slot here, and differs from what it was at most in arriving
+// sooner.
+pub spec fn Timeline.is_retimed(self, hop: Hop, was: Hop, message: Int) -> Bool {
+  hop == Hop { ..was, arrives: hop.arrives }
+    and hop.departs < hop.arrives <= was.arrives
+    and (hop.from, hop.to) == (@contact.from, @contact.to)
+    and any slot in @slots { slot.message == message and covers(@contact, hop, slot) }
 }
 
-spec fn is_firm_copy(slot: Slot, earlier: Slot) -> Bool {
-  slot.is_firm
-    and slot.message == earlier.message
+// Whether two slots differ at most in their times.
+pub spec fn stands_for(slot: Slot, earlier: Slot) -> Bool {
+  slot.message == earlier.message
     and slot.size == earlier.size
     and slot.priority == earlier.priority
+    and slot.is_firm == earlier.is_firm
+}
+
+// Whether a slot still holds under a contact's revised terms.
+pub spec fn outlasts(slot: Slot, was: Contact, revised: Contact) -> Bool {
+  start = revised_start(slot, was, revised)
+  is_no_slower(revised, was) and is_in_window(revised, start, start + slot.size * ticks_per_byte)
+}
+
+pub spec fn is_carried_over(kept: Slot, slot: Slot, was: Contact, revised: Contact) -> Bool {
+  stands_for(kept, slot) and kept.start == revised_start(slot, was, revised)
+}
+
+spec fn revised_start(slot: Slot, was: Contact, revised: Contact) -> Int {
+  if was.rate <= 0 { return slot.start }
+  slot.start.floor_div(was.rate) * revised.rate + slot.start.floor_mod(was.rate)
+}
+
+pub proof fn outlasts_good_news(slot: Slot, was: Contact, revised: Contact) {
+  require was.rate > 0 and is_in_window(was, slot.start, slot.end) and is_no_worse(revised, was)
+  claim outlasts(slot, was, revised)
+}
+
+proof fn stays_in_order(first: Slot, second: Slot, was: Contact, revised: Contact) {
+  require 0 < was.rate <= revised.rate and first.end <= second.start
+  claim revised_start(first, was, revised) + first.size * ticks_per_byte
+    <= revised_start(second, was, revised)
 }
 
 pub spec fn links_match(a: Contact, b: Contact) -> Bool {

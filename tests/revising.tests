@@ -171,12 +171,12 @@ test "a contact that only gets quicker doesn't release a message again" {
   var outbox = outbox_with([planned])
   _ = outbox.queue(to("b", 400), "")
   _ = outbox.advance(at(10))
-  _ = outbox.advance(at(12))
+  _ = outbox.advance(at(11))
   expect outbox.revise_contact(
     each(Contact { ..planned, delay: 1s }, Contact { ..planned, rate: 200 })
   )
 
-  report = outbox.advance(at(12))
+  report = outbox.advance(at(11))
   expect report.released.is_empty() and report.notices.is_empty()
   expect outbox.booked_bytes("ab") == 400
 }
