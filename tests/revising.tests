@@ -180,3 +180,13 @@ test "a contact that only gets quicker doesn't release a message again" {
   expect report.released.is_empty() and report.notices.is_empty()
   expect outbox.booked_bytes("ab") == 400
 }
+
+test "a released message comes back from a contact that never sent it, however late that's known" {
+  var outbox = outbox_with([link("ab", 10, 30)])
+  id = outbox.queue(to("b", 100), "")
+  _ = outbox.advance(at(10))
+
+  // Its turn is from 10 s to 11 s.
+  _ = outbox.advance(at(each(10, 11, 14)))
+  expect outbox.revise_contact(link("ab", 15, 30)) and booking(outbox, id) == "ab@15"
+}
