@@ -143,6 +143,13 @@ fn World.check_route(self, id: Int, route: Route) {
   expect place == message.destination and ready <= message.expires
 }
 
+// Whether a contact could send a whole message at a hop's turn, whether or not that's past.
+fn World.could_send(self, id: Int, hop: Hop, link: Contact) -> Bool {
+  (link.from, link.to) == (hop.from, hop.to)
+    and link.start <= hop.departs
+    and grains(hop.departs) + sending_time(@messages[id].size, link) <= grains(link.end)
+}
+
 // Reads the statuses after a step, checks the rules that hold at all times, and returns the ids of
 // the messages whose statuses have changed.
 fn World.observe(edit self) -> List<Int> {
@@ -176,6 +183,10 @@ fn World.observe(edit self) -> List<Int> {
 
   for id, status in @statuses {
     if status is :booked(route) { @check_route(id, route) }
+    if status is :released(route) {
+      expect @could_send(id, route.hops[0], @plan[route.hops[0].contact])
+    }
+
     if status is :flagged { expect @best_arrival(id) is none }
   }
 
@@ -385,7 +396,7 @@ fn World.change_contact(edit self) {
   broken = @statuses.keys().filter(id => {
     is_lost = lost.any(one => one.id == id)
     :released(route) = @statuses[id] else return is_lost
-    route.hops[0].contact == was.id and (is_lost or is_canceled)
+    route.hops[0].contact == was.id and (is_lost or not @could_send(id, route.hops[0], revised))
   })
 
   @firm = kept.filter(one => one.is_firm and not broken.has(one.id))
