@@ -88,6 +88,7 @@ core/rules.stet and core/room.stet define most of their terms.
 - **Flagging.** A message is flagged only while no chain has such room to bring it in on time.
 - **Releasing.** A message is released only while its first contact, which leaves from this station,
   is open. `advance` reports each release, in order of departure, and holds back none that's due.
+  A message stays released only while that contact, as it's now planned, has the time for its turn.
 - **Keeping.** A message and its body stay until you confirm or cancel it, or `advance` hands it
   back, which it does as soon as the message has expired, and no sooner.
 

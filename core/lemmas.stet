@@ -36,9 +36,9 @@ spec fn Schedule.has_its_other_room(self, id: Int, contact: Str) -> Bool {
   }
 }
 
-// Whether a message is waiting for a first contact that has closed.
+// Whether a message depends on a first contact that has closed.
 spec fn Schedule.is_stranded(self, id: Int) -> Bool {
-  @status(id) is some(:booked(route))
+  @status(id) is some(:booked(route) | :released(route))
     and terms(@plan.timelines, route.hops[0].contact) is some(contact)
     and contact.end <= @now
 }
@@ -120,6 +120,11 @@ proof fn keeps_its_room(before: Schedule, after: Schedule, id: Int) {
     }
   }
 
+  require if after.status(id) is some(:released(route)) {
+    terms(after.plan.timelines, route.hops[0].contact)
+      == terms(before.plan.timelines, route.hops[0].contact)
+  }
+
   claim after.has_its_room(id)
 
   if after.entries.get(id) is some(entry) and entry.status is :booked(route) {
@@ -144,6 +149,7 @@ proof fn keeps_its_other_room(before: Schedule, after: Schedule, id: Int, contac
 }
 
 pub proof fn Schedule.good_news_breaks_nobody(self, revised: Contact) {
+  require @is_sound()
   claim if terms(@plan.timelines, revised.id) is some(was) and timeline.is_no_worse(revised, was) {
     every id: Int { not @is_broken_by(id, revised) }
   }
@@ -151,6 +157,15 @@ pub proof fn Schedule.good_news_breaks_nobody(self, revised: Contact) {
   if @plan.timelines.get(revised.id) is some(was) and timeline.is_no_worse(revised, was.contact) {
     prove every slot in was.slots { timeline.outlasts(slot, was.contact, revised) } by {
       timeline.outlasts_good_news(slot, was.contact, revised)
+    }
+
+    prove every id: Int { not @is_broken_by(id, revised) } by {
+      if @entries.get(id) is some(entry)
+          and entry.status is :released(route)
+          and route.hops[0].contact == revised.id {
+        prove @has_its_room(id)
+        timeline.good_news_leaves_time(was.contact, revised, route.hops[0], entry.message.size)
+      }
     }
   }
 }
@@ -178,6 +193,7 @@ proof fn keeps_its_future(before: Schedule, after: Schedule, id: Int) {
   require before.has_its_room(id) and before.is_ahead(id) and after.station == before.station
   require after.entries.get(id) == before.entries.get(id)
   require room.has_forgotten(before.plan.timelines, after.plan.timelines, before.now)
+  require not before.is_stranded(id)
   claim after.has_its_room(id)
 
   if after.entries.get(id) is some(entry) and entry.status is :booked(route) {

@@ -115,6 +115,14 @@ pub proof fn departs_in_window(timelines: Timelines, hop: Hop, request: Request)
     and contact.start <= hop.departs < contact.end
 }
 
+pub proof fn has_time_to_carry(timelines: Timelines, hop: Hop, request: Request) {
+  require carries(timelines, hop, request)
+  claim terms(timelines, hop.contact) is some(contact)
+    and timeline.has_time_for(contact, hop, request.size)
+
+  departs_in_window(timelines, hop, request)
+}
+
 // Whether the only change is that the contacts and slots that are over are gone.
 pub spec fn has_forgotten(before: Timelines, after: Timelines, now: Moment) -> Bool {
   every id: Text {

@@ -6,13 +6,16 @@ pub spec fn Schedule.is_sound(self) -> Bool {
   @accounts_for_slots() and every id: Int { @has_its_room(id) }
 }
 
-// A booked message starts from here, and has a slot for each hop on that contact's current terms.
+// A booked message starts from here, and has a slot for each hop on that contact's current terms. A
+// released one has a first contact that can send it at its turn.
 pub spec fn Schedule.has_its_room(self, id: Int) -> Bool {
-  if @entries.get(id) is some(entry) and entry.status is :booked(route) {
-    route.hops[0].from == @station
+  entry = @entries.get(id) else return true
+  match entry.status {
+    :booked(route) => route.hops[0].from == @station
       and every hop in route.hops { carries(@plan.timelines, hop, entry.request(id)) }
-  } else {
-    true
+    :released(route) => terms(@plan.timelines, route.hops[0].contact) is some(contact)
+      and has_time_for(contact, route.hops[0], entry.message.size)
+    :flagged => true
   }
 }
 
@@ -116,13 +119,17 @@ pub spec fn Schedule.depends_on(self, id: Int, contact: Str) -> Bool {
   }
 }
 
-// Whether a message depends on a slot that a contact's revised terms have no place for.
+// Whether a message depends on a slot or a turn that a contact's revised terms have no place for.
 pub spec fn Schedule.is_broken_by(self, id: Int, revised: Contact) -> Bool {
-  @depends_on(id, revised.id) and any slot: Slot {
-    holds(@plan.timelines, revised.id, slot)
-      and slot.message == id
-      and not plan.outlasts(@plan.timelines, slot, revised)
-  }
+  entry = @entries.get(id) else return false
+  loses_its_turn = entry.status is :released(route)
+    and not has_time_for(revised, route.hops[0], entry.message.size)
+  @depends_on(id, revised.id)
+    and (loses_its_turn or any slot: Slot {
+      holds(@plan.timelines, revised.id, slot)
+        and slot.message == id
+        and not plan.outlasts(@plan.timelines, slot, revised)
+    })
 }
 
 // Whether a message has expired by some time, or has missed its turn or its window.

@@ -6,7 +6,7 @@ import ./room {
   offers, terms,
 }
 import ./route { Route, first_hop_departs_first }
-import ./timeline { Hop, Request, Slot }
+import ./timeline { Hop, Request, Slot, can_send, has_time_for }
 
 part rules, lemmas
 
@@ -119,8 +119,8 @@ pub fn Schedule.revise_contact(edit self, contact: Contact) -> Bool {
   }
 
   dependents = @dependents(contact.id)
-  broken = dependents.filter(id => lost.has(id))
-  kept = dependents.filter(id => not lost.has(id))
+  broken = dependents.filter(id => lost.has(id) or @entries[id].is_let_down_by(contact))
+  kept = dependents.filter(id => not lost.has(id) and @entries[id].status is :booked(_))
   @retime_all(kept, contact.id)
   spec retimed = self
   @reroute(broken)
@@ -131,11 +131,17 @@ pub fn Schedule.revise_contact(edit self, contact: Contact) -> Bool {
   true
 }
 
-// Updates the routes of messages that have kept their slots on a revised contact, since it may now
-// bring them to its far end sooner.
+// Whether a message has been released for a turn that its contact turns out not to have. This goes
+// by the hop, since the slot is forgotten once that turn is over.
+fn Entry.is_let_down_by(self, first_contact: Contact) -> Bool {
+  @status is :released(route) and not can_send(first_contact, route.first_hop(), @message.size)
+}
+
+// Updates the routes of waiting messages that have kept their slots on a revised contact, since it
+// may now bring them to its far end sooner.
 fn Schedule.retime_all(edit self, ids: [Int], contact: Str) {
   proved require @accounts_for_slots() and @is_up_to_date()
-  proved require every id: Int { @has_its_other_room(id, contact) }
+  proved require every id in ids { @has_its_other_room(id, contact) }
   claim @accounts_for_slots() and @is_up_to_date() and @follows_fairly(old self)
   claim every id: Int {
     if ids.has(id) or (old self).has_its_room(id) { @has_its_room(id) }
@@ -143,7 +149,7 @@ fn Schedule.retime_all(edit self, ids: [Int], contact: Str) {
 
   for at, id in ids {
     invariant @accounts_for_slots() and @is_up_to_date() and @follows_fairly(old self)
-    invariant every each: Int { @has_its_other_room(each, contact) }
+    invariant every each in ids { @has_its_other_room(each, contact) }
     invariant every each: Int {
       if ids[..at].has(each) or (old self).has_its_room(each) { @has_its_room(each) }
     }
@@ -157,12 +163,12 @@ fn Schedule.retime_all(edit self, ids: [Int], contact: Str) {
 fn Schedule.retime(edit self, id: Int, contact: Str) {
   proved require @accounts_for_slots() and @is_up_to_date() and @has_its_other_room(id, contact)
   claim @accounts_for_slots() and @is_up_to_date() and @follows_fairly(old self)
-  claim @has_its_room(id)
+  claim @status(id) is some(:booked(_)) and @has_its_room(id)
   claim every other: Int {
     other == id or @entries.get(other) == (old @entries).get(other)
   }
 
-  :booked(was) = @entries[id].status else return
+  :booked(was) = @entries[id].status else panic("only booked messages were chosen")
   route = @plan.retime(id, was, contact)
   prove every at in 0..route.hops.size {
     carries(@plan.timelines, route.hops[at], @entries[id].request(id))
@@ -396,6 +402,7 @@ pub fn Schedule.advance(edit self, now: Moment) -> Progress {
 
 fn Schedule.forget_past(edit self) {
   proved require @is_sound() and @flags_rightly() and @holds_nothing_back()
+  proved require every id: Int { not @is_stranded(id) }
   claim @is_settled()
   claim room.has_forgotten(old @plan.timelines, @plan.timelines, @now)
 
@@ -490,6 +497,7 @@ fn Schedule.release_due(edit self) -> List<Release> {
   claim @is_sound() and @flags_rightly()
   claim has_same_terms(old @plan.timelines, @plan.timelines)
   claim @holds_nothing_back() and is_in_turn(result)
+  claim every id: Int { not @is_stranded(id) }
   claim every release in result { @may_send(release) }
   claim every id: Int { @is_same_or_released(old self, id, result) }
   claim @follows_fairly(old self)
@@ -532,6 +540,7 @@ fn Schedule.release(edit self, id: Int) -> Release {
 
   :booked(route) = @entries[id].status else panic("only booked messages were chosen")
   hop = copy route.first_hop()
+  proof room.has_time_to_carry(@plan.timelines, hop, @entries[id].request(id))
   @plan.make_firm(id, route)
   @entries[id].status = :released(route)
   proof still_flags_rightly(old self, self)

@@ -299,6 +299,16 @@ fn Timeline.earliest_slot(self, request: Request, ready: Moment) -> Slot? {
   Slot { message, size, priority, is_firm: false, start, end: start + length }
 }
 
+// Whether a contact joins a hop's stations, and has the time to send a message from its departure.
+pub fn can_send(contact: Contact, hop: Hop, size: Int) -> Bool {
+  claim result == has_time_for(contact, hop, size)
+
+  contact.from == hop.from
+    and contact.to == hop.to
+    and contact.start <= hop.departs
+    and tick_at(contact, hop.departs) + i128(size) * ticks_per_byte <= tick_at(contact, contact.end)
+}
+
 fn fits(contact: Contact, slot: Slot) -> Bool {
   tick_at(contact, contact.start) <= slot.start and slot.end <= tick_at(contact, contact.end)
 }
@@ -378,6 +388,12 @@ pub spec fn covers(contact: Contact, hop: Hop, slot: Slot) -> Bool {
   first <= slot.start < first + contact.rate and last - contact.rate < slot.end <= last
 }
 
+pub spec fn has_time_for(contact: Contact, hop: Hop, size: Int) -> Bool {
+  (contact.from, contact.to) == (hop.from, hop.to)
+    and contact.start <= hop.departs
+    and size * 1_000_000 <= (contact.end.micros() - hop.departs.micros()) * contact.rate
+}
+
 pub spec fn gives_way(slot: Slot, request: Request) -> Bool {
   request.may_displace and slot.priority < request.priority and not slot.is_firm
 }
@@ -428,6 +444,11 @@ spec fn revised_start(slot: Slot, was: Contact, revised: Contact) -> Int {
 pub proof fn outlasts_good_news(slot: Slot, was: Contact, revised: Contact) {
   require was.rate > 0 and is_in_window(was, slot.start, slot.end) and is_no_worse(revised, was)
   claim outlasts(slot, was, revised)
+}
+
+pub proof fn good_news_leaves_time(was: Contact, revised: Contact, hop: Hop, size: Int) {
+  require was.rate > 0 and size > 0 and has_time_for(was, hop, size) and is_no_worse(revised, was)
+  claim has_time_for(revised, hop, size)
 }
 
 proof fn stays_in_order(first: Slot, second: Slot, was: Contact, revised: Contact) {
