@@ -23,13 +23,19 @@ pub data Chain { contacts: List<Text>, arrives: Moment }
 type Visit { station: Int, arrives: Moment, hops: Int, last_step: Step? }
 type Step { from: Int, timeline: Int }
 
-// A search that failed, and how early it got to each station. Until some room is freed, no message
-// that's as large and no more urgent can do better. In a backlog, that rules out most of the
-// flagged messages without a search of their own.
+// How early a message that found no route could get to each station. Until some room is freed, no
+// message that's as large and no more urgent can do better. In a backlog, that rules out most of
+// the flagged messages without a search of their own.
 type DeadEnd { origin: Visit, request: Request, best: List<Visit?> }
 
 // Forgetting one costs only a search.
 const dead_ends_kept = 64
+
+// The number of no station. A search for it reaches all that it can.
+const nowhere = -1
+
+// A sum of times stops at the last Moment.
+const end_of_time = Moment.epoch() + Duration.from_ms(Int.max_value())
 
 pub fn Network.new(timelines: Timelines) -> Network {
   claim result.indexes(timelines) and result.has_true_dead_ends(timelines)
@@ -105,13 +111,53 @@ pub fn Network.earliest_chain(
     }
   }
 
+  best = @search(timelines, request, origin, destination)
+  prove every route: Route {
+    if offers(timelines, route, from, to, request, now) {
+      is_reached(best, destination, route.arrives())
+    }
+  } by {
+    if offers(timelines, route, from, to, request, now) {
+      @follow(timelines, request, best, destination, route, route.hops.size - 1)
+    }
+  }
+
+  if best[destination] is some(goal) { return chain_to(goal, best, timelines) }
+  if request.may_displace { @remember_dead_end(timelines, request, origin) }
+  none
+}
+
+// Searches again with no deadline. In a backlog, each message tends to expire later than the one
+// before, so what was found within one's deadline wouldn't rule out the next.
+fn Network.remember_dead_end(edit self, timelines: Timelines, failed: Request, origin: Visit) {
+  proved require @indexes(timelines) and @has_true_dead_ends(timelines) and failed.may_displace
+  claim @indexes(timelines) and @has_true_dead_ends(timelines)
+
+  request = Request { ..failed, deadline: end_of_time }
+  best = @search(timelines, request, origin, nowhere)
+  @dead_ends.push_front(DeadEnd { origin, request, best })
+  if @dead_ends.size > dead_ends_kept { @dead_ends.pop_back() }
+}
+
+// Returns the best visit to each station that it had found by the time it got to the destination.
+fn Network.search(
+  self,
+  timelines: Timelines,
+  request: Request,
+  origin: Visit,
+  destination: Int,
+) -> List<Visit?> {
+  proved require @indexes(timelines)
+  claim is_reached(result, origin.station, origin.arrives)
+  claim @is_complete(timelines, request, result, destination)
+
   var best = List<Visit?>.filled(@links_from.size, none), frontier = Heap<Visit>()
   best[origin.station] = origin
   frontier.push(origin, is_better)
 
   while frontier.pop(is_better) is some(visit) {
-    invariant is_heap(frontier.items(), is_better) and is_reached(best, origin.station, now)
-    invariant is_in_time(best, origin, request)
+    invariant is_heap(frontier.items(), is_better)
+      and is_reached(best, origin.station, origin.arrives)
     invariant every station in 0..best.size {
       if best[station] is some(each) {
         each.station == station
@@ -130,32 +176,13 @@ pub fn Network.earliest_chain(
         timelines[hop.contact].sending_takes_time(hop, request)
       }
 
-      prove @is_complete(timelines, request, best, destination)
-      prove every route: Route {
-        if offers(timelines, route, from, to, request, now) { visit.arrives <= route.arrives() }
-      } by {
-        @follow(timelines, request, best, destination, route, route.hops.size - 1)
-      }
-
-      return chain_to(visit, best, timelines)
+      return best
     }
 
     @explore(timelines, request, destination, visit, edit best, edit frontier)
   }
 
-  prove @is_complete(timelines, request, best, nowhere)
-  prove every route: Route { not offers(timelines, route, from, to, request, now) } by {
-    if offers(timelines, route, from, to, request, now) {
-      @follow(timelines, request, best, nowhere, route, route.hops.size - 1)
-    }
-  }
-
-  if request.may_displace {
-    @dead_ends.push_front(DeadEnd { origin, request, best })
-    if @dead_ends.size > dead_ends_kept { @dead_ends.pop_back() }
-  }
-
-  none
+  best
 }
 
 // Tries each contact that leaves a visit's station.
@@ -185,7 +212,8 @@ fn Network.explore(
     }
 
     // The links are in order of opening, so none of the rest could be any use.
-    if link.opens >= (best[destination]?.arrives else request.deadline) { break }
+    goal = if destination == nowhere { none } else { best[destination] }
+    if link.opens >= (goal?.arrives else request.deadline) { break }
 
     // Only an arrival as early as the best so far is worth looking for.
     deadline = best[link.to]?.arrives else request.deadline
@@ -216,10 +244,8 @@ pub fn Network.forget_dead_ends(edit self) { @dead_ends.clear() }
 fn DeadEnd.rules_out(self, origin: Visit, destination: Int, request: Request) -> Bool {
   if request.size < @request.size or request.priority > @request.priority { return false }
   if origin != @origin { return false }
-  match @best[destination] {
-    some(visit) => request.deadline < visit.arrives
-    none => request.deadline <= @request.deadline
-  }
+  visit = @best[destination] else return true
+  request.deadline < visit.arrives
 }
 
 // In a tie, fewer hops use up less room.

@@ -2,9 +2,6 @@
 // anywhere sooner than it already has. So, hop by hop, no route would. Nothing here runs.
 part of network
 
-// The number of no station.
-const nowhere = -1
-
 spec fn Network.number(self, station: Str) -> Int {
   if @stations.get(station) is some(number) { number } else { nowhere }
 }
@@ -36,14 +33,8 @@ pub spec fn Network.has_true_dead_ends(self, timelines: Timelines) -> Bool {
   every dead_end in @dead_ends {
     dead_end.request.may_displace
       and is_reached(dead_end.best, dead_end.origin.station, dead_end.origin.arrives)
-      and is_in_time(dead_end.best, dead_end.origin, dead_end.request)
+      and dead_end.request.deadline == end_of_time
       and @is_complete(timelines, dead_end.request, dead_end.best, nowhere)
-  }
-}
-
-spec fn is_in_time(best: [Visit?], origin: Visit, request: Request) -> Bool {
-  every station in 0..best.size {
-    if best[station] is some(visit) { visit.arrives <= max(origin.arrives, request.deadline) }
   }
 }
 
