@@ -190,3 +190,25 @@ test "a released message comes back from a contact that never sent it, however l
   _ = outbox.advance(at(each(10, 11, 14)))
   expect outbox.revise_contact(link("ab", 15, 30)) and booking(outbox, id) == "ab@15"
 }
+
+test "a message that loses its booking to a new contact gets room before an equal moves up" {
+  // The mover leaves "ab1" for the new "ac". Only there can the loser still be on time.
+  var outbox =
+    outbox_with([link("ab0", 10, 20), link("ab1", 30, 40), link("ab2", 50, 60), link("bc", 40, 50)])
+  loser = outbox.queue(to("b", 1000, expires: 40), "")
+  mover = outbox.queue(to("c", 1000), "")
+  other = outbox.queue(to("b", 1000), "")
+  urgent = outbox.queue(to("d", 1000, priority: 1), "")
+  outbox.add_contacts([link("ac", 0, 10), link("bd", 20, 30)])
+  expect [urgent, mover, loser, other].map(id => booking(outbox, id))
+    == ["ab0@10 bd@20", "ac@0", "ab1@30", "ab2@50"]
+}
+
+test "room that a higher priority leaves goes to a flagged message before an equal moves up" {
+  var outbox = outbox_with([link("ab1", 30, 40), link("ab2", 50, 60), link("bc", 40, 50)])
+  urgent = outbox.queue(to("c", 1000, priority: 1), "")
+  flagged = outbox.queue(to("b", 1000, expires: 40), "")
+  other = outbox.queue(to("b", 1000), "")
+  outbox.add_contacts([link("ac", 10, 20)])
+  expect [urgent, flagged, other].map(id => booking(outbox, id)) == ["ac@10", "ab1@30", "ab2@50"]
+}
