@@ -39,6 +39,8 @@ type World {
   // The room of the messages that were released, which stays booked once they've been sent.
   firm: List<Reservation> = [],
   last_notices: Map<Int, Change> = Map(),
+  // How many of the notices that await the next report were given before this step.
+  notices_seen: Int = 0,
 }
 
 fn grains(time: Moment) -> Int { time.micros() * grains_per_microsecond }
@@ -60,8 +62,7 @@ fn World.span_of(self, id: Int, hop: Hop) -> Reservation {
   Reservation { id, size, priority, is_firm: false, contact: hop.contact, start, end }
 }
 
-// A hop's times are rounded, so this looks in the outbox for where each slot starts. That's all
-// that the model reads of what a caller can't see.
+// A hop's times are rounded, so this looks in the outbox for where each slot starts.
 fn World.reservations_of(self, id: Int, route: Route, is_firm: Bool) -> List<Reservation> {
   route.hops.filter_map(hop => {
     span = @span_of(id, hop)
@@ -155,6 +156,7 @@ fn World.could_send(self, id: Int, hop: Hop, link: Contact) -> Bool {
 fn World.observe(edit self) -> List<Int> {
   expect @outbox.ids() == @messages.keys().sorted()
   before = replace(edit @statuses, Map())
+  @notices_seen = @outbox.schedule.notices.size
   @booked.clear()
   for id, _ in @messages {
     expect @outbox.body(id) == @messages[id].size
@@ -216,12 +218,15 @@ fn World.pending_notices(self) -> List<Notice> {
 // Checks a step that gives the plan more room.
 fn World.observe_gain(edit self) {
   before = copy @statuses
+  notices = copy @outbox.schedule.notices[@notices_seen..]
   var ever_taken = @reservations()
   for id in @observe() {
     was = arrival(before[id]) else continue
     if (arrival(@statuses[id]) else at(9999)) <= was { continue }
     expect @messages.any((_, other) => other.priority > @messages[id].priority)
   }
+
+  @check_moves(before, notices)
 
   // A slot can move by so little that its hop is the same, and then there's no notice.
   ever_taken.append(@reservations())
@@ -237,6 +242,46 @@ fn World.observe_gain(edit self) {
     :booked(route) = status else continue
     if @best_among(id, ever_taken) is some(best) { expect route.arrives() <= best }
   }
+}
+
+// Replays a step's notices. No message moves up while there's a route for an equal that has just
+// lost its booking, and the first of each priority waits for all of its flagged equals.
+fn World.check_moves(self, before: Map<Int, Status>, notices: [Notice]) {
+  var routes = Map<Int, Route>(), losers = Set<Int>(), priorities_moved = Set<Int>()
+  for id, status in before {
+    if status is :booked(route) { routes[id] = route }
+  }
+
+  for notice in notices {
+    :booked(route) = notice.change else {
+      routes.swap_remove(notice.id)
+      losers.add(notice.id)
+      continue
+    }
+
+    if routes.get(notice.id) is some(was) and turns_of(was) != turns_of(route) {
+      priority = @messages[notice.id].priority
+      var taken = copy @firm
+      for id, held in routes { taken.append(held.hops.map(hop => @span_of(id, hop))) }
+      for id, message in @messages {
+        if message.priority != priority or routes.has(id) or @statuses[id] is :released(_) {
+          continue
+        }
+
+        if losers.has(id) or not priorities_moved.has(priority) {
+          expect @best_among(id, taken) is none
+        }
+      }
+
+      priorities_moved.add(priority)
+    }
+
+    routes[notice.id] = route
+  }
+}
+
+fn turns_of(route: Route) -> List<(Text, Moment)> {
+  route.hops.map(hop => (hop.contact, hop.departs))
 }
 
 fn World.random_contact(edit self, id: Str, from: Str, to: Str) -> Contact {

@@ -69,7 +69,7 @@ pub type Schedule {
   pub readonly plan: Plan = Plan.new(),
   entries: Map<Int, Entry> = Map(),
   pub readonly next_id: Int = 1,
-  notices: List<Notice> = [],
+  pub readonly notices: List<Notice> = [],
 }
 
 pub fn Schedule.new(station: Str, now: Moment, options: Options) -> Schedule {
