@@ -24,7 +24,10 @@
 - Nobody is displaced if free room gets the urgent message there just as early.
 - Of two ways to reach a station at the same moment, the one with fewer hops is taken.
 - Room goes to the highest priority first, then to one that has just lost its booking, and then to
-  the oldest. A new or revised contact is offered to flagged messages before their equals move up.
+  the oldest.
+- After a new or revised contact, flagged messages are booked before their equals move up. Room that
+  one of those then leaves goes to a message that has just lost its booking, then to the next to
+  move up, and last to one that was flagged before.
 - A report lists releases by departure, then by arrival, then most urgent first, and then oldest.
 - A message that misses its turn is rebooked like any other, and doesn't push back its equals.
 - When room is freed, flagged messages are tried again, but booked ones stay where they are. Those

@@ -105,7 +105,7 @@ The proofs rest on these checks, so a bug that broke one of them would panic.
 A brute-force model (contacts.tests) checks the rules above after each step of random histories,
 with rates that need rounding. It also checks these:
 - A new or revised contact moves each booked message up, at least as far as the room that no equal
-  or better held during that call allows.
+  or better held during that call allows. Flagged equals get room first, as NOTES.md says.
 - A message that misses its turn is rebooked, as is a released one whose contact closes or fails it.
 - A contact that's cut short rebooks only the messages that no longer fit.
 - A released or sent message keeps its room, or gets it again on a revised contact.

@@ -16,6 +16,21 @@ spec fn Schedule.overlooks_nobody(self, turns: [Turn]) -> Bool {
   }
 }
 
+// Whether no message of at least some priority has come to be flagged while it has a route.
+spec fn Schedule.flags_as_rightly(self, before: Schedule, priority: Int) -> Bool {
+  every id: Int {
+    if priority_of(@entries, id) >= priority and before.is_rightly_flagged(id) {
+      @is_rightly_flagged(id)
+    }
+  }
+}
+
+spec fn Schedule.all_have(self, turns: [Turn], priority: Int) -> Bool {
+  every turn in turns {
+    @entries.has(turn.id) and priority_of(@entries, turn.id) == priority
+  }
+}
+
 // Whether a release is its message's first hop, on a contact from here that's open now.
 pub spec fn Schedule.may_send(self, release: Release) -> Bool {
   @status(release.id) is some(:released(route))

@@ -61,7 +61,11 @@ spec fn Schedule.is_ahead(self, id: Int) -> Bool {
 
 // Whether a message is flagged only while it has no timely route.
 pub spec fn Schedule.flags_rightly(self) -> Bool {
-  every id: Int { @status(id) is not some(:flagged) or @has_no_route(id) }
+  every id: Int { @is_rightly_flagged(id) }
+}
+
+spec fn Schedule.is_rightly_flagged(self, id: Int) -> Bool {
+  @status(id) is not some(:flagged) or @has_no_route(id)
 }
 
 spec fn Schedule.has_no_route(self, id: Int) -> Bool {

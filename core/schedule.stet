@@ -88,10 +88,7 @@ pub fn Schedule.add_contacts(edit self, contacts: [Contact]) {
   claim is_added(old @plan.timelines, @plan.timelines, contacts)
 
   @plan.add(contacts)
-  @rebook([])
-  spec rebooked = self
-  @bring_forward()
-  proof stays_fair(old self, rebooked, self)
+  @share_room([])
 }
 
 // Returns false if the plan has no contact with that id.
@@ -123,11 +120,11 @@ pub fn Schedule.revise_contact(edit self, contact: Contact) -> Bool {
   kept = dependents.filter(id => not lost.has(id) and @entries[id].status is :booked(_))
   @retime_all(kept, contact.id)
   spec retimed = self
-  @reroute(broken)
-  spec rerouted = self
-  proof stays_fair(old self, retimed, rerouted)
-  if not only_shrinks { @bring_forward() }
-  proof stays_fair(old self, rerouted, self)
+  @unbook(broken, :plan_changed)
+  spec unbooked = self
+  if only_shrinks { @rebook(broken) } else { @share_room(broken) }
+  proof stays_fair(old self, retimed, unbooked)
+  proof stays_fair(old self, unbooked, self)
   true
 }
 
@@ -193,7 +190,9 @@ pub fn Schedule.cancel_contact(edit self, contact: Str) -> Bool {
 
   if @plan.timeline(contact) is none { return false }
   @plan.remove(contact)
-  @reroute(@dependents(contact))
+  broken = @dependents(contact)
+  @unbook(broken, :plan_changed)
+  @rebook(broken)
   true
 }
 
@@ -209,65 +208,126 @@ fn Schedule.dependents(self, contact: Str) -> List<Int> {
   })
 }
 
-fn Schedule.reroute(edit self, ids: [Int]) {
-  proved require @accounts_for_slots()
-  proved require every id: Int { ids.has(id) or @has_its_room(id) }
-  proved require @is_up_to_date()
-  claim @is_settled()
-  claim @follows(old self) and every id: Int { ids.has(id) or @is_fair_to(id, old self) }
+// Offers a plan that may have gained room to every waiting message, one priority at a time, from
+// the highest down.
+fn Schedule.share_room(edit self, unbooked: [Int]) {
+  proved require @is_sound() and @is_up_to_date()
+  claim @is_settled() and @follows_fairly(old self)
   claim has_same_terms(old @plan.timelines, @plan.timelines)
 
-  @unbook(ids, :plan_changed)
-  @rebook(ids)
-}
-
-// Books each waiting message afresh, since the plan may now offer it an earlier arrival. None ends
-// up later by its own move, as the room that it gives up is still there for it to take.
-fn Schedule.bring_forward(edit self) {
-  proved require @is_settled()
-  claim @is_settled()
-  claim @follows_fairly(old self)
-  claim has_same_terms(old @plan.timelines, @plan.timelines)
-
-  var line =
-    @ids_where(entry => entry.status is :booked(_)).map(id => @turn(id, was_flagged: false))
+  just_unbooked = Set.of(unbooked)
+  var line = @entries.map(
+    (id, entry) => @turn(id, was_flagged: entry.status is :flagged and not just_unbooked.has(id))
+  )
   line.sort_with(goes_first)
-  var displaced = List<Int>()
-  for at, turn in line {
+  by_priority = line.group_by(turn => turn.priority)
+  priorities = by_priority.keys().sorted()
+  prove every _, entry in @entries { priorities.has(entry.message.priority) }
+  prove every turn in line {
+    @entries.has(turn.id) and priority_of(@entries, turn.id) == turn.priority
+  }
+
+  for at, priority in reverse priorities {
     invariant has_same_terms(old @plan.timelines, @plan.timelines)
     invariant @is_sound() and @is_up_to_date() and @follows_fairly(old self)
-
-    // Those that were displaced get room before any of their equals can move up into it.
-    if not displaced.is_empty() and turn.priority < line[at - 1].priority {
-      spec unbooked = self
-      @rebook(displaced.take())
-      proof stays_fair(old self, unbooked, self)
+    invariant every id: Int {
+      priorities[..at].has(priority_of(@entries, id)) or @is_rightly_flagged(id)
     }
+
+    spec before = self
+    equals = by_priority[priority]
+    prove every turn in equals { line.has(turn) and turn.priority == priority }
+    @share_among(equals, priority)
+    proof stays_fair(old self, before, self)
+  }
+}
+
+// Gives their turns to all the messages of one priority. Being on time matters more than being
+// early, so the flagged ones are booked before the others move up.
+fn Schedule.share_among(edit self, equals: [Turn], priority: Int) {
+  proved require @is_sound() and @is_up_to_date() and @all_have(equals, priority)
+  claim @is_sound() and @is_up_to_date() and @follows_fairly(old self)
+  claim has_same_terms(old @plan.timelines, @plan.timelines)
+  claim @flags_as_rightly(old self, priority + 1)
+  claim every turn in equals { @is_rightly_flagged(turn.id) }
+
+  @book_flagged(equals, priority)
+  losers = equals.filter(turn => not turn.was_flagged and @entries[turn.id].status is :flagged)
+  for turn in equals.sorted_by(turn => turn.id) {
+    invariant has_same_terms(old @plan.timelines, @plan.timelines)
+    invariant @is_sound() and @is_up_to_date() and @follows_fairly(old self)
+    invariant @flags_as_rightly(old self, priority + 1)
 
     if @entries[turn.id].status is not :booked(_) { continue }
     spec unmoved = self
-    displaced.append(@move_up(turn.id))
-    proof stays_fair(old self, unmoved, self)
+    has_moved = @move_up(turn.id)
+    spec moved = self
+    proof stays_fair(old self, unmoved, moved)
+
+    // Trying every flagged message after every move would be too slow in a backlog.
+    if has_moved { @book_flagged(losers, priority) }
+    proof stays_fair(old self, moved, self)
   }
 
-  spec moved = self
-  @rebook(displaced)
-  proof stays_fair(old self, moved, self)
+  spec settled = self
+  @book_flagged(equals, priority)
+  proof stays_fair(old self, settled, self)
+  spec booked = self
+  for turn in losers {
+    invariant (booked.notices).is_prefix_of(@notices)
+
+    if @entries[turn.id].status is :flagged { @notify(turn.id, :flagged) }
+  }
+
+  proof stays_fair(old self, booked, self)
 }
 
-// Returns the messages that it displaced.
-fn Schedule.move_up(edit self, id: Int) -> List<Int> {
+// Books those of some equals that are flagged and have a route. Any that they displace are left
+// flagged until their own priority's turn.
+fn Schedule.book_flagged(edit self, equals: [Turn], priority: Int) {
+  proved require @is_sound() and @is_up_to_date() and @all_have(equals, priority)
+  claim @is_sound() and @is_up_to_date() and @follows_fairly(old self)
+  claim has_same_terms(old @plan.timelines, @plan.timelines)
+  claim @flags_as_rightly(old self, priority)
+  claim every turn in equals { @is_rightly_flagged(turn.id) }
+
+  for at, turn in equals {
+    invariant has_same_terms(old @plan.timelines, @plan.timelines)
+    invariant @is_sound() and @is_up_to_date() and @follows_fairly(old self)
+    invariant @flags_as_rightly(old self, priority)
+    invariant every done in equals[..at] { @is_rightly_flagged(done.id) }
+
+    if @entries[turn.id].status is not :flagged { continue }
+    spec before = self
+    _ = @book(turn.id)
+    prove @flags_as_rightly(before, priority)
+    proof stays_fair(old self, before, self)
+  }
+}
+
+// Books a message afresh, and returns whether its route has changed. It can't end up later, as the
+// room that it gives up is still there for it to take.
+fn Schedule.move_up(edit self, id: Int) -> Bool {
   proved require @is_sound() and @is_up_to_date() and @status(id) is some(:booked(_))
   claim @is_sound() and @is_up_to_date() and @follows_fairly(old self)
   claim has_same_terms(old @plan.timelines, @plan.timelines)
+  claim @flags_as_rightly(old self, priority_of(@entries, id) + 1)
 
   status_before = @free_room(id)
   spec freed = self
   proof can_keep_its_route(old self, freed, id)
+  prove every other: Int {
+    if priority_of(@entries, other) > priority_of(@entries, id) and (old self).has_no_route(other) {
+      @has_no_route(other)
+    }
+  } by {
+    gains_no_route(old self, self, other)
+  }
+
   prove status_before is :booked(was) and @offers(was, id, @entries[id].message)
-  displaced = @book(id, status_before) else panic("a message can take its own room again")
+  _ = @book(id, status_before) else panic("a message can take its own room again")
   proof stays_fair(old self, freed, self)
-  displaced
+  @entries[id].status != status_before
 }
 
 // Returns the message's id.
