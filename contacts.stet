@@ -89,6 +89,10 @@ pub type Outbox<Body: Owned> { schedule: Schedule, bodies: Map<Int, Body> }
   // The station and the time that these rules go by are the caller's.
   claim every pub method { @schedule.station == old @schedule.station }
   claim every pub method except [advance] { @schedule.now == old @schedule.now }
+  // No call makes a flag true, or a route the earliest, by dropping or changing a contact.
+  claim every pub method except [add_contacts, revise_contact, cut_short, cancel_contact, advance] {
+    every id: Text { @contact(id) == (old self).contact(id) }
+  }
   // A message stays until it's confirmed or canceled, or `advance` hands it back.
   claim every pub method except [confirm, cancel, advance] {
     every id, body in old @bodies { identical(@bodies.get(id), some(body)) }
@@ -105,11 +109,21 @@ pub fn Outbox.new(station: Str, now: Moment, options: Options = Options {}) -> O
 pub fn Outbox.add_contacts(edit self, contacts: [Contact]) fails BadContact {
   claim if succeeds {
     every each in contacts { @contact(each.id) == each }
+  } else {
+    identical(self, old self) and any at in 0..contacts.size {
+      contacts[at].flaw() is not none
+        or @contact(contacts[at].id) is not none
+        or any earlier in contacts[..at] { earlier.id == contacts[at].id }
+    }
   }
 
   var ids = Set<Str>()
   for at, each in contacts {
     invariant every done in contacts[..at] { ids.has(done.id) and @contact(done.id) is none }
+    invariant every id in ids {
+      any done in contacts[..at] { done.id == id }
+    }
+
     invariant every j in 0..at {
       every i in 0..j { contacts[i].id != contacts[j].id }
     }
@@ -129,6 +143,7 @@ pub fn Outbox.add_contacts(edit self, contacts: [Contact]) fails BadContact {
 // messages that it can no longer send at their turns, and as quickly. Returns false if the plan has
 // no such contact, which is also so once it has closed.
 pub fn Outbox.revise_contact(edit self, revised: Contact) -> Bool fails BadContact {
+  claim succeeds == (revised.flaw() is none)
   claim if succeeds and (old self).contact(revised.id) is not none {
     @contact(revised.id) == revised
   }
@@ -149,7 +164,15 @@ pub fn Outbox.revise_contact(edit self, revised: Contact) -> Bool fails BadConta
 
 // Says that a contact ends, or ended, earlier than planned. Returns false if it isn't in the plan.
 pub fn Outbox.cut_short(edit self, contact_id: Str, end: Moment) -> Bool {
-  claim if @contact(contact_id) is some(left) { left.end <= end }
+  claim if (old self).contact(contact_id) is some(was) and end > was.start {
+    left = Contact { ..was, end: min(end, was.end) }
+    @contact(contact_id) == left and every id: Int {
+      (old @schedule).is_broken_by(id, left) or @schedule.is_fair_to(id, old @schedule)
+    }
+  } else {
+    @contact(contact_id) is none
+  }
+
   claim every id: Int {
     (old @schedule).depends_on(id, contact_id) or @schedule.is_fair_to(id, old @schedule)
   }
@@ -238,6 +261,12 @@ pub fn Outbox.advance(edit self, now: Moment) -> Report<Body> {
   }
 
   claim schedule.is_in_turn(result.released)
+
+  // It forgets the contacts that have closed, and leaves the others as they were.
+  claim every id: Text {
+    @contact(id)
+      == if (old self).contact(id) is some(was) and was.end > now { some(was) } else { none }
+  }
 
   // Each one that's due is released, and none is released without being reported.
   claim @schedule.now == now and @schedule.holds_nothing_back()

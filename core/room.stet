@@ -136,6 +136,14 @@ pub spec fn has_forgotten(before: Timelines, after: Timelines, now: Moment) -> B
   }
 }
 
+// Whether the contacts that have closed are gone, and the others have the terms that they had.
+pub spec fn keeps_open_contacts(before: Timelines, after: Timelines, now: Moment) -> Bool {
+  every id: Text {
+    terms(after, id)
+      == if terms(before, id) is some(was) and was.end > now { some(was) } else { none }
+  }
+}
+
 pub proof fn is_not_forgotten(
   before: Timelines,
   after: Timelines,

@@ -429,6 +429,8 @@ pub fn Schedule.advance(edit self, now: Moment) -> Progress {
     (old self).is_overdue(id, now) or @is_fair_by(result.notices, id, old self)
   }
 
+  claim room.keeps_open_contacts(old @plan.timelines, @plan.timelines, now)
+
   // A message can have room beyond its expiry, where a revised contact has put it.
   may_gain_room = now < @now
     or @entries.any((_, entry) => entry.status is not :flagged and entry.message.expires <= now)
