@@ -7,6 +7,21 @@
   earliest chain, so it displaces to arrive sooner, even if the other message is then flagged.
 - **Whose traffic is counted?** An outbox runs at one station and knows only its own messages. If
   other stations use a contact too, give each its share of the window or the rate.
+- **Should a sent message always keep its room further on?** It has none if a later contact shrinks
+  and no free room is left, even where a waiting message of lower priority keeps its own. Nor does
+  it if the revision comes after its turn there, or after a restart. The relay may then be sent more
+  than that contact can carry. It could displace waiting messages instead.
+- **Should a slightly worse contact keep what still fits?** Today 1 ms more delay rebooks all that's
+  on it, so one that's being sent is released again.
+- **Should freed room move booked messages up?** It doesn't, so after a cancellation a flagged
+  routine message can go long before an urgent one. Moving up would cost a search for each message.
+- **Should a flagged message always come before an equal that's moving up?** It doesn't for room
+  that another equal has just left, so it may expire though both could have been delivered. Trying
+  it again would cost a pass over the backlog for each move.
+- **Should an urgent message displace as few as it can?** If it has to displace on one hop, it takes
+  the earliest slot on all of them, even where free room would make the same connection.
+- **Should `grace` be 0 unless it's set?** On a real clock, with `lead` at 0 too, every message then
+  misses each turn, and none is sent.
 
 ## Rules that must always hold
 1. No contact is booked beyond what it can carry, and each booked route has its room.
@@ -22,7 +37,8 @@
 - Contacts that overlap are separate channels, even between the same stations.
 - A message may arrive at the moment that it expires. A contact is closed from the moment of its end.
 - Nobody is displaced if free room gets the urgent message there just as early.
-- Of two ways to reach a station at the same moment, the one with fewer hops is taken.
+- A chain reaches each station on its way as early as it can, and in a tie, by the fewest hops. So
+  a longer chain to a relay may be taken, though a shorter one would make the same connection.
 - Room goes to the highest priority first, then to one that has just lost its booking, and then to
   the oldest.
 - After a new or revised contact, flagged messages are booked before their equals move up. Room that
@@ -39,8 +55,8 @@
   confirmed, or it's retried. So one that was sent and never confirmed may be sent twice. Until
   then, its route stays as it was when it was released.
 - Confirming a message that isn't released, as when it has already come back, cancels it.
-- A sent message keeps its room on later hops. If a revision fails it on one of those, it gets the
-  first free room there from its old departure on, if there is any.
+- A sent message keeps its room on later hops. If a revision fails it on one of those before its
+  turn there is over, it gets the first free room from its old departure on, if there is any.
 - A message is refused if it's empty, has already expired or is addressed to this station. One for
   an unknown station is flagged.
 - `advance` forgets the contacts that have closed, and their ids can then be used again.

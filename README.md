@@ -6,7 +6,8 @@ contact opens, and rebooks it if it's displaced or its window is missed. One wit
 kept and flagged until it expires.
 
 It sends nothing and reads no clock: you tell it the time, and send what it releases. It keeps
-everything in memory, so to outlive a restart, save the messages and queue them again.
+everything in memory, so to outlive a restart, save the messages and queue them again. The room
+that sent messages had on later hops is then forgotten.
 
 ## Using it
 Add it to your project with `stet add PATH_TO_THIS_FOLDER local/contacts`.
@@ -55,16 +56,20 @@ what it receives. demo/main.stet plays a day with an alarm and a canceled ferry.
 | `status(id)` | Returns `:booked(route)`, `:released(route)` or `:flagged`. |
 | `ids()`, `flagged()`, `message(id)`, `body(id)`, `contact(id)`, `booked_bytes(id)` | Look inside. |
 
-Every call acts at the time of the last `advance`, so call that first if time has passed. There are
-two options, and neither may be negative:
+Every call acts at the time of the last `advance`, so call that first if time has passed. But
+`confirm` what you've sent before that, or it may be released again. There are two options, and
+neither may be negative:
 - `grace` is how late `advance` may be before a message has missed its turn. It's 0 unless you set
-  it, and on a real clock you should. Leave that much slack in the plan's windows.
+  it, and on a real clock you should. A late message isn't rebooked, so end each contact that much
+  earlier, and add as much to its `delay`, or the message may miss a connection or its expiry.
 - `lead` releases each message only that long before its turn, and not all as the contact opens. A
   released message can't be displaced, so set it if urgent traffic comes up during long contacts.
 
 With 5,000 contacts and 10,000 messages, a quarter of them flagged, queueing takes about 1 ms a
 message, and adding contacts about 0.4 s a call (bench/main.stet). The larger the flagged backlog,
-the slower it gets, since that's tried again whenever room is freed.
+the slower it gets, since that's tried again whenever room is freed. Use only a few priorities, as
+one message can displace another at each: queueing is 4 times slower with 10 of them than with 3,
+and over 20 times slower if each message has its own.
 
 ## What's proved
 These hold after any series of calls that return. It isn't proved that a call never panics, or that
@@ -82,9 +87,9 @@ core/rules.stet and core/room.stet define most of their terms.
 - **Displacing.** A booking displaces only messages that have a lower priority and haven't been
   released. Every call leaves a released message as it was, and a booked one arriving no later,
   unless a notice names one of higher priority that displaced it. That leaves out the message that
-  you confirm, retry or cancel, one that has expired or missed its turn, and one that depends on a
-  contact that falls short: it's canceled or cut short, gets slower or other ends, or no longer
-  covers the message's turn. A revision that's no worse in any way leaves out nobody.
+  you confirm, retry or cancel, one that has expired or missed its turn, and one whose contact fails
+  it, by being canceled, getting slower or other ends, or no longer covering its turn. A revision
+  that's no worse in any way fails nobody.
 - **Flagging.** A message is flagged only while no chain has such room to bring it in on time.
 - **Releasing.** A message is released only while its first contact, which leaves from this station,
   is open. `advance` reports each release, in order of departure, and holds back none that's due.
@@ -107,11 +112,11 @@ with rates that need rounding. It also checks these:
 - A new or revised contact moves each booked message up, at least as far as the room that no equal
   or better held during that call allows. Flagged equals get room first, as NOTES.md says.
 - A message that misses its turn is rebooked, as is a released one whose contact closes or fails it.
-- A contact that's cut short rebooks only the messages that no longer fit.
 - A released or sent message keeps its room, or gets it again on a revised contact.
 - Each message's last notice matches its status, releases that depart together are in the order
   that NOTES.md gives, and `next_due` is when `advance` next has something to report.
 
-Examples check who gets room first, that nobody is displaced when free room does as well, that
-fewer hops win a tie, that `retry` rebooks, and which contacts are refused. After changing a proof,
-run slow/release_an_app.sh, which checks that a program that imports the package can be released.
+Examples check who gets room first, that nobody is displaced when free room does as well, that fewer
+hops win a tie at a station, and that `retry` rebooks. test/backlog.stet checks that a backlog is no
+slower for having different expiries. After changing a proof, run slow/release_an_app.sh, which
+checks that a program that imports the package can be released.
