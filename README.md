@@ -60,8 +60,8 @@ Every call acts at the time of the last `advance`, so call that first if time ha
 `confirm` what you've sent before that, or it may be released again. There are two options, and
 neither may be negative:
 - `grace` is how late `advance` may be before a message has missed its turn. It's 0 unless you set
-  it, and on a real clock you should. A late message isn't rebooked, so end each contact that much
-  earlier, and add as much to its `delay`, or the message may miss a connection or its expiry.
+  it, and on a real clock you should. One that's released late keeps its booking, so end each
+  contact that much earlier and add as much to its `delay`, or it may miss a connection or expire.
 - `lead` releases each message only that long before its turn, and not all as the contact opens. A
   released message can't be displaced, so set it if urgent traffic comes up during long contacts.
 
