@@ -178,7 +178,6 @@ pub proof fn Schedule.good_news_breaks_nobody(self, revised: Contact) {
       if @entries.get(id) is some(entry)
           and entry.status is :released(route)
           and route.hops[0].contact == revised.id {
-        prove @has_its_room(id)
         timeline.good_news_leaves_time(was.contact, revised, route.hops[0], entry.message.size)
       }
     }

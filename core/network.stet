@@ -156,8 +156,6 @@ fn Network.search(
   frontier.push(origin, is_better)
 
   while frontier.pop(is_better) is some(visit) {
-    invariant is_heap(frontier.items(), is_better)
-      and is_reached(best, origin.station, origin.arrives)
     invariant every station in 0..best.size {
       if best[station] is some(each) {
         each.station == station
@@ -169,6 +167,7 @@ fn Network.search(
 
     if best[visit.station] != visit { continue }
     if visit.station == destination {
+      // The visits that are left are no earlier than this one, and every hop takes time.
       prove every each in frontier.items() { is_reached(best, destination, each.arrives) }
       prove every hop: Hop {
         if could_carry(timelines, hop, request) { hop.departs < hop.arrives }

@@ -119,8 +119,6 @@ pub proof fn has_time_to_carry(timelines: Timelines, hop: Hop, request: Request)
   require carries(timelines, hop, request)
   claim terms(timelines, hop.contact) is some(contact)
     and timeline.has_time_for(contact, hop, request.size)
-
-  departs_in_window(timelines, hop, request)
 }
 
 // Whether the only change is that the contacts and slots that are over are gone.

@@ -161,7 +161,6 @@ pub fn Timeline.revise(edit self, take contact: Contact) -> List<Int> {
   was = replace(edit self, Timeline(contact))
   var lost = List<Slot>()
   for at, slot in was.slots {
-    invariant @contact == old contact
     invariant every each in lost {
       was.slots.has(each) and not outlasts(each, was.contact, @contact)
     }
@@ -199,7 +198,6 @@ pub fn Timeline.revise(edit self, take contact: Contact) -> List<Int> {
   if @contact.from == was.contact.from and @contact.to == was.contact.to {
     spec kept = @slots
     for slot in lost {
-      invariant @contact == old contact
       invariant every each in kept { @slots.has(each) }
 
       if slot.is_firm { @book_again(slot, departure(was.contact, slot)) }
