@@ -215,8 +215,9 @@ fn World.pending_notices(self) -> List<Notice> {
   outbox.advance(@now).notices
 }
 
-// Checks a step that gives the plan more room.
-fn World.observe_gain(edit self) {
+// Checks a step that gives the plan more room. Its first `retimed` notices are for messages that
+// stay where they are, on a contact that has got quicker.
+fn World.observe_gain(edit self, retimed: Int = 0) {
   before = copy @statuses
   notices = copy @outbox.schedule.notices[@notices_seen..]
   var ever_taken = @reservations()
@@ -226,7 +227,7 @@ fn World.observe_gain(edit self) {
     expect @messages.any((_, other) => other.priority > @messages[id].priority)
   }
 
-  @check_moves(before, notices)
+  @check_moves(before, notices, retimed)
 
   // A slot can move by so little that its hop is the same, and then there's no notice.
   ever_taken.append(@reservations())
@@ -246,20 +247,20 @@ fn World.observe_gain(edit self) {
 
 // Replays a step's notices. No message moves up while there's a route for an equal that has just
 // lost its booking, and the first of each priority waits for all of its flagged equals.
-fn World.check_moves(self, before: Map<Int, Status>, notices: [Notice]) {
+fn World.check_moves(self, before: Map<Int, Status>, notices: [Notice], retimed: Int) {
   var routes = Map<Int, Route>(), losers = Set<Int>(), priorities_moved = Set<Int>()
   for id, status in before {
     if status is :booked(route) { routes[id] = route }
   }
 
-  for notice in notices {
+  for position, notice in notices {
     :booked(route) = notice.change else {
       routes.swap_remove(notice.id)
       losers.add(notice.id)
       continue
     }
 
-    if routes.get(notice.id) is some(was) and turns_of(was) != turns_of(route) {
+    if position >= retimed and routes.has(notice.id) {
       priority = @messages[notice.id].priority
       var taken = copy @firm
       for id, held in routes { taken.append(held.hops.map(hop => @span_of(id, hop))) }
@@ -278,10 +279,6 @@ fn World.check_moves(self, before: Map<Int, Status>, notices: [Notice]) {
 
     routes[notice.id] = route
   }
-}
-
-fn turns_of(route: Route) -> List<(Text, Moment)> {
-  route.hops.map(hop => (hop.contact, hop.departs))
 }
 
 fn World.random_contact(edit self, id: Str, from: Str, to: Str) -> Contact {
@@ -431,6 +428,13 @@ fn World.change_contact(edit self) {
       and (one.start < grains(revised.start) or one.end > grains(revised.end) or not is_no_slower)
   })
 
+  retimed = @booked.count(one => {
+    one.contact == was.id
+      and is_no_slower
+      and not lost.any(gone => gone.id == one.id)
+      and arrival_time(sped_up(one, was, revised).end, revised) != arrival_time(one.end, was)
+  })
+
   var kept = all.filter(one => not lost.has(one))
   for one in lost.filter(one => one.is_firm and has_same_ends).sorted_by(one => one.start) {
     start = first_free_time(revised, one.size, departure_time(one.start), kept) else continue
@@ -455,7 +459,7 @@ fn World.change_contact(edit self) {
     only_shrinks = revised.start >= was.start
       and revised.end <= was.end
       and revised == Contact { ..was, start: revised.start, end: revised.end }
-    if only_shrinks { @observe_rebooking(broken) } else { @observe_gain() }
+    if only_shrinks { @observe_rebooking(broken) } else { @observe_gain(retimed) }
   }
 }
 
@@ -489,4 +493,7 @@ test "every rule holds after every step of a history" (seed: Int) { live_through
 test "and of some fixed histories" {
   set_time_limit(120s)
   for seed in 0..600 { live_through(seed) }
+
+  // Here a message moves up by less than a microsecond, which makes room for another.
+  live_through(-158_743)
 }
