@@ -671,6 +671,14 @@ fn Schedule.book(edit self, id: Int, last_known: Status = :flagged) -> List<Int>
   prove every other: Int { displaced.has(other) == losers.has(other) }
   spec told = @notices.size
   @unbook(displaced, :displaced(id))
+
+  // Without this step, a program that imports the package can't prove the last claim above.
+  prove every other: Int {
+    if outranks(@entries, other, displaced) {
+      keeps_obstacles(old @plan.timelines, @plan.timelines, priority_of(@entries, other))
+    }
+  }
+
   prove every at, other in displaced { @was_displaced(other, @notices, old @notices.size) } by {
     prove @notices[told + at] == Notice { id: other, change: :unbooked(:displaced(id)) }
   }
