@@ -1,0 +1,40 @@
+// A camp whose messages go to the city, directly or by way of an island, at 10 bytes a second.
+import contacts { Contact, Message, Options, Outbox, Route }
+import ../core/helpers { at }
+
+pub fn camp_with(plan: [Contact], options: Options = Options { grace: 0s }) -> Outbox<Text> {
+  var outbox = Outbox<Text>.new("camp", at(0), options)
+  outbox.add_contacts(plan)
+  outbox
+}
+
+pub fn direct(id: Str, start: Int, end: Int, delay: Duration = 0s) -> Contact {
+  Contact { id, from: "camp", to: "city", start: at(start), end: at(end), rate: 10, delay }
+}
+
+pub fn radio(id: Str, start: Int, end: Int, delay: Duration = 0s) -> Contact {
+  Contact { ..direct(id, start, end, delay), to: "island" }
+}
+
+pub fn ferry(id: Str, start: Int, end: Int, delay: Duration = 0s) -> Contact {
+  Contact { ..direct(id, start, end, delay), from: "island" }
+}
+
+pub fn mail(size: Int = 100, priority: Int = 0, expires: Int = 86_400) -> Message {
+  Message { destination: "city", size, priority, expires: at(expires) }
+}
+
+// Each hop's contact, departure and arrival in seconds, as in "R 10-22.001, G 200-210".
+pub fn times(route: Route) -> Text {
+  route.hops.map(hop => "{hop.contact} {seconds(hop.departs)}-{seconds(hop.arrives)}").join(", ")
+}
+
+pub fn standing(outbox: Outbox<Text>, id: Int) -> Text {
+  match outbox.status(id) else { return "gone" } {
+    :booked(route) => times(route)
+    :released(route) => "released on {times(route)}"
+    :flagged => "flagged"
+  }
+}
+
+fn seconds(time: Moment) -> F64 { (time - at(0)).float_seconds() }
