@@ -38,6 +38,8 @@ type World {
   booked: List<Reservation> = [],
   // The room of the messages that were released, which stays booked once they've been sent.
   firm: List<Reservation> = [],
+  // Each message's turn on its first hop when it was last released, even if that's now over.
+  first_turns: Map<Int, Reservation> = Map(),
   last_notices: Map<Int, Change> = Map(),
   // How many of the notices that await the next report were given before this step.
   notices_seen: Int = 0,
@@ -216,7 +218,7 @@ fn World.pending_notices(self) -> List<Notice> {
 }
 
 // Checks a step that gives the plan more room. Its first `retimed` notices are for messages that
-// stay where they are, on a contact that has got quicker.
+// stay where they are, on a contact with a new rate or delay.
 fn World.observe_gain(edit self, retimed: Int = 0) {
   before = copy @statuses
   notices = copy @outbox.schedule.notices[@notices_seen..]
@@ -348,7 +350,11 @@ fn World.advance(edit self, now: Moment) {
     expect release.hop.departs >= now - @options.grace and @statuses[release.id] is not :released(_)
     some(:released(route)) = @outbox.status(release.id) else panic("it was released")
     expect route.hops[0] == release.hop
-    @firm.append(@reservations_of(release.id, route, is_firm: true))
+    reserved = @reservations_of(release.id, route, is_firm: true)
+    @first_turns[release.id] = reserved.first_where(one => one.contact == contact.id)
+      else @booked.first_where(one => one.id == release.id)
+      else panic("a turn that's already over was booked before this step")
+    @firm.append(reserved)
   }
 
   @firm.retain(other => other.end > grains(now))
@@ -394,45 +400,88 @@ fn World.settle_message(edit self) {
 }
 
 // It starts in the same microsecond, behind as much of other messages as it did.
-fn sped_up(one: Reservation, was: Contact, revised: Contact) -> Reservation {
+fn carried_over(one: Reservation, was: Contact, revised: Contact) -> Reservation {
+  if one.contact != was.id { return one }
   departs = grains(departure_time(one.start))
   start = departs + (one.start - departs) * was.rate / revised.rate
   Reservation { ..one, start, end: start + sending_time(one.size, revised) }
+}
+
+fn World.random_revision(edit self, was: Contact) -> Contact {
+  other = @random_contact(was.id, was.from, was.to)
+  third = stations.filter(name => name != was.from and name != was.to)[@rng.below(2)]
+  shift = @beat * @rng.between(-1, 4)
+  longer = was.delay + if @rng.chance(0.3) { 1us } else { @beat * @rng.between(1, 6) }
+  match @rng.below(12) {
+    0..=3 => Contact { ..was, start: other.start, end: other.end }
+    4 => if @rng.chance(0.5) {
+      Contact { ..was, from: third }
+    } else {
+      Contact { ..was, to: third }
+    }
+    5..=7 => Contact { ..was, rate: other.rate, delay: other.delay }
+    8..=9 => Contact { ..was, delay: longer }
+    10 => Contact { ..was, rate: max(was.rate, other.rate), delay: longer }
+    else => Contact { ..was, start: was.start + shift, end: was.end + shift, delay: longer }
+  }
+}
+
+// Whether a message that takes a turn would miss its next hop, or if that's its last, its expiry.
+fn World.is_late(self, turn: Reservation, route: Route, link: Contact) -> Bool {
+  arrives = arrival_time(turn.end, link)
+  if arrives > @messages[turn.id].expires { return true }
+  next = route.hops.first_where(hop => hop.from == link.to) else return false
+  room = @firm.first_where(one => one.id == turn.id and one.contact == next.contact)
+  arrives > (room.map(one => departure_time(one.start)) else next.departs)
+}
+
+// Checks that a revision's first notices give the new arrivals of some turns that it has kept.
+fn World.observe_retiming(edit self, turns: [Reservation], revised: Contact) {
+  for position, turn in turns.sorted_by(one => one.id) {
+    :booked(was) = @statuses[turn.id] else panic("it was waiting")
+    hops = was.hops.map(hop => {
+      if hop.contact == revised.id {
+        Hop { ..hop, arrives: arrival_time(turn.end, revised) }
+      } else {
+        hop
+      }
+    })
+
+    notice = @outbox.schedule.notices[@notices_seen + position]
+    :booked(route) = notice.change else panic("it keeps its booking")
+    expect notice.id == turn.id and route.hops == hops
+    @statuses[turn.id] = :booked(route)
+  }
 }
 
 // Cancels a contact, cuts it short or gives it new terms.
 fn World.change_contact(edit self) {
   was = @rng.choice(@plan.values()) else return
   end = was.start + @beat * @rng.between(-2, 8)
-  is_cut = @rng.chance(0.5)
-  other = @random_contact(was.id, was.from, was.to)
-  revised = if is_cut {
-    Contact { ..was, end: min(end, was.end) }
-  } else if @rng.chance(0.5) {
-    Contact { ..was, start: other.start, end: other.end }
-  } else if @rng.chance(0.3) {
-    third = stations.filter(name => name != was.from and name != was.to)[@rng.below(2)]
-    if @rng.chance(0.5) { Contact { ..was, from: third } } else { Contact { ..was, to: third } }
-  } else {
-    Contact { ..was, rate: other.rate, delay: other.delay }
-  }
-
+  is_cut = @rng.chance(0.4)
+  revised = if is_cut { Contact { ..was, end: min(end, was.end) } } else { @random_revision(was) }
   has_same_ends = revised.from == was.from and revised.to == was.to
-  is_no_slower = has_same_ends and revised.rate >= was.rate and revised.delay <= was.delay
-  all = @reservations().map(one => {
-    if one.contact == was.id and is_no_slower { sped_up(one, was, revised) } else { one }
+  keeps_turns = has_same_ends and revised.rate >= was.rate
+  all = @reservations().map(one => if keeps_turns { carried_over(one, was, revised) } else { one })
+  for _, edit turn in @first_turns { turn = carried_over(turn, was, revised) }
+
+  late = @statuses.keys().filter(id => {
+    turn = if @statuses[id] is :released(_) {
+      some(@first_turns[id])
+    } else {
+      all.first_where(one => one.id == id and one.contact == was.id)
+    }
+
+    revised.delay > was.delay
+      and turn is some(one)
+      and one.contact == was.id
+      and @statuses[id] is :booked(route) | :released(route)
+      and @is_late(one, route, revised)
   })
 
   lost = all.filter(one => {
-    one.contact == was.id
-      and (one.start < grains(revised.start) or one.end > grains(revised.end) or not is_no_slower)
-  })
-
-  retimed = @booked.count(one => {
-    one.contact == was.id
-      and is_no_slower
-      and not lost.any(gone => gone.id == one.id)
-      and arrival_time(sped_up(one, was, revised).end, revised) != arrival_time(one.end, was)
+    is_outside = one.start < grains(revised.start) or one.end > grains(revised.end)
+    one.contact == was.id and (is_outside or not keeps_turns or late.has(one.id))
   })
 
   var kept = all.filter(one => not lost.has(one))
@@ -441,26 +490,37 @@ fn World.change_contact(edit self) {
     kept.push(Reservation { ..one, start, end: start + sending_time(one.size, revised) })
   }
 
-  is_canceled = revised.end <= revised.start
-  broken = @statuses.keys().filter(id => {
-    is_lost = lost.any(one => one.id == id)
+  retimed = kept.filter(one => {
+    one.contact == was.id and @booked.any(before => {
+      (before.id, before.contact) == (one.id, one.contact)
+        and arrival_time(before.end, was) != arrival_time(one.end, revised)
+    })
+  })
+
+  broken = @statuses.keys().sorted().filter(id => {
+    is_lost = lost.any(one => one.id == id) or late.has(id)
     :released(route) = @statuses[id] else return is_lost
     route.hops[0].contact == was.id and (is_lost or not @could_send(id, route.hops[0], revised))
   })
 
   @firm = kept.filter(one => one.is_firm and not broken.has(one.id))
   for id in broken { @statuses[id] = :flagged }
-  if is_canceled { @plan.swap_remove(was.id) } else { @plan[was.id] = revised }
+  if revised.end <= revised.start { @plan.swap_remove(was.id) } else { @plan[was.id] = revised }
   if is_cut {
     expect @outbox.cut_short(was.id, end)
-    @observe_rebooking(broken)
   } else {
     expect @outbox.revise_contact(revised) catch _ { false }
-    only_shrinks = revised.start >= was.start
-      and revised.end <= was.end
-      and revised == Contact { ..was, start: revised.start, end: revised.end }
-    if only_shrinks { @observe_rebooking(broken) } else { @observe_gain(retimed) }
   }
+
+  // It fails those messages and no others.
+  notices = @outbox.schedule.notices[@notices_seen..]
+  expect notices.filter(one => one.change is :unbooked(:plan_changed)).map(one => one.id) == broken
+  @observe_retiming(retimed, revised)
+
+  only_shrinks = revised.start >= was.start
+    and revised.end <= was.end
+    and revised == Contact { ..was, start: revised.start, end: revised.end }
+  if only_shrinks { @observe_rebooking(broken) } else { @observe_gain(retimed.size) }
 }
 
 fn live_through(seed: Int) {
