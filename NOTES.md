@@ -11,8 +11,6 @@
   and no free room is left, even where a waiting message of lower priority keeps its own. Nor does
   it if the revision comes after its turn there, or after a restart. The relay may then be sent more
   than that contact can carry. It could displace waiting messages instead.
-- **Should a slightly worse contact keep what still fits?** Today 1 ms more delay rebooks all that's
-  on it, so one that's being sent is released again.
 - **Should freed room move booked messages up?** It doesn't, so after a cancellation a flagged
   routine message can go long before an urgent one. Moving up would cost a search for each message.
 - **Should a flagged message always come before an equal that's moving up?** It doesn't for room
@@ -31,6 +29,8 @@
 5. No message is lost: it's kept until I say that it has gone, or it expires and is handed back.
 6. A message is flagged only while it has no timely route.
 7. A message is released only while its local contact is open.
+8. A longer delay alone never costs a message a booking that still makes its connection and its
+   expiry, nor keeps one that doesn't.
 
 ## Other rules
 - A contact carries one message at a time, and a relay forwards one only when it has all of it.
@@ -48,9 +48,14 @@
 - A message that misses its turn is rebooked like any other, and doesn't push back its equals.
 - When room is freed, flagged messages are tried again, but booked ones stay where they are. Those
   move up only when a contact is added, or revised in some way other than shrinking its window.
-- A revision holds for the contact's whole window, even the part that's past. If it lowers the rate,
-  lengthens the delay or changes a station, it fails every message on the contact. Otherwise each
-  keeps its turn, unless that's now outside the window.
+- A revision holds for the contact's whole window, even the part that's past. If it lowers the rate
+  or changes a station, it fails every message on the contact. Otherwise each keeps its turn, unless
+  that's now outside the window, or a longer delay has it arrive after its next hop's departure or
+  its expiry. A waiting one that keeps its turn gets a notice of its new arrival, and may move up.
+- A released message whose turn is over isn't failed by a lower rate alone, if the contact still had
+  the time to send it from that turn.
+- If a revision has put off a released message's room on its second hop, that's the departure that
+  it has to make, though its route still shows the old one.
 - A released message comes back only if its first hop fails, its contact closes before it's
   confirmed, or it's retried. So one that was sent and never confirmed may be sent twice. Until
   then, its route stays as it was when it was released.

@@ -140,8 +140,8 @@ pub fn Outbox.add_contacts(edit self, contacts: [Contact]) fails BadContact {
 }
 
 // Replaces the contact that has the same id, as when it opens late or runs slowly, and rebooks the
-// messages that it can no longer send at their turns, and as quickly. Returns false if the plan has
-// no such contact, which is also so once it has closed.
+// messages that it can no longer send at their turns, as quickly, and in time for their connections
+// and expiries. Returns false if the plan has no such contact, which is also so once it has closed.
 pub fn Outbox.revise_contact(edit self, revised: Contact) -> Bool fails BadContact {
   claim succeeds == (revised.flaw() is none)
   claim if succeeds and (old self).contact(revised.id) is not none {
@@ -149,7 +149,7 @@ pub fn Outbox.revise_contact(edit self, revised: Contact) -> Bool fails BadConta
   }
 
   claim every id: Int {
-    (old @schedule).is_broken_by(id, revised) or @schedule.is_fair_to(id, old @schedule)
+    (old @schedule).is_broken_by(id, revised) or @schedule.is_fair_after(revised, id, old @schedule)
   }
 
   // Good news takes nobody's booking away, and calls nobody back.

@@ -27,9 +27,9 @@ pub fn Contact.is_within(self, other: Contact) -> Bool {
   @has_same_link(other) and other.start <= @start and @end <= other.end
 }
 
-// Whether it joins the same stations as another, and gets a message across at least as quickly.
+// Whether it joins the same stations as another, and sends a message at least as quickly.
 pub fn Contact.keeps_pace_with(self, other: Contact) -> Bool {
-  @from == other.from and @to == other.to and @rate >= other.rate and @delay <= other.delay
+  @from == other.from and @to == other.to and @rate >= other.rate
 }
 
 // Whether the two differ at most in their ids and windows.

@@ -41,8 +41,8 @@ pub fn Plan.add(edit self, contacts: [Contact]) {
   @network = Network(@timelines)
 }
 
-// Returns the messages that lose their slots on the contact.
-pub fn Plan.revise(edit self, contact: Contact) -> List<Int> {
+// Returns the messages that lose their slots on the contact, as any that it makes `late` do.
+pub fn Plan.revise(edit self, contact: Contact, late: Set<Int>) -> List<Int> {
   claim is_replanned(old @timelines, @timelines, contact.id, contact)
   claim every id: Text {
     every slot: Slot {
@@ -54,7 +54,7 @@ pub fn Plan.revise(edit self, contact: Contact) -> List<Int> {
     any slot: Slot {
       holds(old @timelines, contact.id, slot)
         and slot.message == message
-        and not outlasts(old @timelines, slot, contact)
+        and (late.has(message) or not outlasts(old @timelines, slot, contact))
     }
   }
 
@@ -68,14 +68,16 @@ pub fn Plan.revise(edit self, contact: Contact) -> List<Int> {
     }
   }
 
-  lost = @timelines[contact.id].revise(contact)
+  lost = @timelines[contact.id].revise(contact, late)
   @network = Network(@timelines)
   lost
 }
 
-// Brings a route up to date, after a revision of a contact that has kept its message's slot.
-pub fn Plan.retime(self, message: Int, route: Route, contact: Str) -> Route {
-  claim result.hops.size == route.hops.size
+// Brings a route up to date, after a revision of a contact that has kept its message's slot, and
+// leaves it time to arrive by a deadline.
+pub fn Plan.retime(self, message: Int, route: Route, contact: Str, deadline: Moment) -> Route {
+  proved require route.arrives() <= deadline
+  claim result.hops.size == route.hops.size and result.arrives() <= deadline
   claim every at in 0..route.hops.size {
     if route.hops[at].contact == contact {
       @timelines.get(contact) is some(timeline)
@@ -85,10 +87,10 @@ pub fn Plan.retime(self, message: Int, route: Route, contact: Str) -> Route {
     }
   }
 
-  route_of(route.hops.map(hop => if hop.contact == contact {
-    @timelines[contact].retime(hop, message)
+  route_of(List.filled_by(route.hops.size, at => if route.hops[at].contact == contact {
+    @timelines[contact].retime(route.hops[at], message, route.deadline_of(at, deadline))
   } else {
-    hop
+    route.hops[at]
   }))
 }
 

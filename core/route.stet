@@ -18,6 +18,12 @@ pub fn Route.departs(self) -> Moment { @hops[0].departs }
 
 pub fn Route.arrives(self) -> Moment { @hops[@hops.size - 1].arrives }
 
+// When a message has to be at the far end of a hop: by the next one's departure, or if it's the
+// last, by its expiry.
+pub fn Route.deadline_of(self, at: Int, expires: Moment) -> Moment {
+  @hops.get(at + 1)?.departs else expires
+}
+
 pub spec fn Route.takes(self, contact: Str) -> Bool {
   any hop in @hops { hop.contact == contact }
 }

@@ -87,6 +87,20 @@ pub spec fn Schedule.is_fair_to(self, id: Int, before: Schedule) -> Bool {
   @is_fair_by(@notices, id, before)
 }
 
+// The same after a revision, which may put a waiting message's arrival off by the delay that it
+// adds.
+pub spec fn Schedule.is_fair_after(self, revised: Contact, id: Int, before: Schedule) -> Bool {
+  @is_fair_to(id, before)
+    or (before.status(id) is some(:booked(was))
+      and was.takes(revised.id)
+      and @arrives_by(id, was.arrives() + before.added_delay(revised)))
+}
+
+spec fn Schedule.added_delay(self, revised: Contact) -> Duration {
+  was = terms(@plan.timelines, revised.id) else return 0s
+  max(revised.delay - was.delay, 0s)
+}
+
 pub spec fn Schedule.is_fair_by(self, notices: [Notice], id: Int, before: Schedule) -> Bool {
   match before.status(id) {
     some(:released(_)) => @status(id) == before.status(id)
@@ -123,17 +137,39 @@ pub spec fn Schedule.depends_on(self, id: Int, contact: Str) -> Bool {
   }
 }
 
-// Whether a message depends on a slot or a turn that a contact's revised terms have no place for.
+// Whether a message depends on a slot or a turn that a contact's revised terms have no place for,
+// or on a connection or an expiry that their longer delay would have it miss.
 pub spec fn Schedule.is_broken_by(self, id: Int, revised: Contact) -> Bool {
   entry = @entries.get(id) else return false
   loses_its_turn = entry.status is :released(route)
     and not has_time_for(revised, route.hops[0], entry.message.size)
   @depends_on(id, revised.id)
-    and (loses_its_turn or any slot: Slot {
+    and (loses_its_turn or @is_made_late_by(id, revised) or any slot: Slot {
       holds(@plan.timelines, revised.id, slot)
         and slot.message == id
         and not plan.outlasts(@plan.timelines, slot, revised)
     })
+}
+
+spec fn Schedule.is_made_late_by(self, id: Int, revised: Contact) -> Bool {
+  entry = @entries.get(id) else return false
+  Message { size, expires, .. } = entry.message
+  @added_delay(revised) > 0s and match entry.status {
+    :booked(route) => any at in 0..route.hops.size {
+      route.hops[at].contact == revised.id
+        and time_to_spare(route, at, expires) < @added_delay(revised).micros()
+    }
+    :released(route) => not brings_in(revised, route.hops[0], entry.offset, size, expires)
+      or (route.hops.size > 1
+        and not brings_in(revised, route.hops[0], entry.offset, size, route.hops[1].departs))
+    :flagged => false
+  }
+}
+
+// The microseconds from a hop's arrival to the next one's departure, or from the last to an expiry.
+spec fn time_to_spare(route: Route, at: Int, expires: Moment) -> Int {
+  hop = route.hops.get(at) else return 0
+  (route.hops.get(at + 1)?.departs else expires).micros() - hop.arrives.micros()
 }
 
 // Whether a message has expired by some time, or has missed its turn or its window.

@@ -6,7 +6,7 @@ import ./room {
   offers, terms,
 }
 import ./route { Route, first_hop_departs_first }
-import ./timeline { Hop, Request, Slot, can_send, has_time_for }
+import ./timeline { Hop, Request, Slot, brings_in, can_send, has_time_for, is_in_time }
 
 part rules, lemmas
 
@@ -53,7 +53,12 @@ pub data Notice { id: Int, change: Change }
 
 pub data Progress { released: List<Release>, expired: List<(Int, Message)>, notices: List<Notice> }
 
-type Entry { message: Message, status: Status } where message.size > 0
+type Entry {
+  message: Message,
+  status: Status,
+  // Once it's released, the offset of its first slot, which the plan forgets when that's over.
+  offset: Int = 0,
+} where message.size > 0
   claim if @status is :booked(route) | :released(route) {
     route.hops[route.hops.size - 1].to == @message.destination
       and route.arrives() <= @message.expires
@@ -97,7 +102,7 @@ pub fn Schedule.revise_contact(edit self, contact: Contact) -> Bool {
   claim @is_settled()
   claim has_same_messages(old @entries, @entries)
   claim every id: Int {
-    (old self).is_broken_by(id, contact) or @is_fair_to(id, old self)
+    (old self).is_broken_by(id, contact) or @is_fair_after(contact, id, old self)
   }
 
   claim result == (terms(old @plan.timelines, contact.id) is not none)
@@ -110,22 +115,49 @@ pub fn Schedule.revise_contact(edit self, contact: Contact) -> Bool {
 
   planned = @plan.timeline(contact.id) else return false
   only_shrinks = contact.is_within(planned.contact)
-  lost = Set.of(@plan.revise(contact))
+  added_delay = max(contact.delay - planned.contact.delay, 0s)
+  dependents = @dependents(contact.id)
+  late = Set.of(dependents.filter(id => added_delay > 0s and @would_be_late(id, contact)))
+  lost = Set.of(@plan.revise(contact, late))
   prove every id: Int { @has_its_other_room(id, contact.id) } by {
     keeps_its_other_room(old self, self, id, contact.id)
   }
 
-  dependents = @dependents(contact.id)
-  broken = dependents.filter(id => lost.has(id) or @entries[id].is_let_down_by(contact))
+  broken =
+    dependents.filter(id => lost.has(id) or late.has(id) or @entries[id].is_let_down_by(contact))
   kept = dependents.filter(id => not lost.has(id) and @entries[id].status is :booked(_))
-  @retime_all(kept, contact.id)
+  @retime_all(kept, contact.id, added_delay)
   spec retimed = self
   @unbook(broken, :plan_changed)
   spec unbooked = self
   if only_shrinks { @rebook(broken) } else { @share_room(broken) }
-  proof stays_fair(old self, retimed, unbooked)
-  proof stays_fair(old self, unbooked, self)
+  proof stays_fair(retimed, unbooked, self)
   true
+}
+
+// Whether a message that kept its turn on a revised contact would miss its next hop or its expiry.
+fn Schedule.would_be_late(self, id: Int, revised: Contact) -> Bool {
+  entry = @entries[id]
+  Message { size, expires, .. } = entry.message
+  match entry.status {
+    :booked(route) => {
+      at = route.hops.find_where(hop => hop.contact == revised.id) else return false
+      offset = @plan.timelines[revised.id].offset(route.hops[at], id)
+      not is_in_time(revised, route.hops[at], offset, size, route.deadline_of(at, expires))
+    }
+    :released(route) => {
+      // Its route is as it was released, but its room on the next hop may have been put off since.
+      connection = @next_departure(id, route) else route.deadline_of(0, expires)
+      not is_in_time(revised, route.first_hop(), entry.offset, size, min(connection, expires))
+    }
+    :flagged => false
+  }
+}
+
+// When a released message is to leave the first relay, if it has room to.
+fn Schedule.next_departure(self, id: Int, route: Route) -> Moment? {
+  next = try route.hops.get(1)
+  (try @plan.timeline(next.contact)).departure_of(next, id)
 }
 
 // Whether a message has been released for a turn that its contact turns out not to have. This goes
@@ -135,8 +167,8 @@ fn Entry.is_let_down_by(self, first_contact: Contact) -> Bool {
 }
 
 // Updates the routes of waiting messages that have kept their slots on a revised contact, since it
-// may now bring them to its far end sooner.
-fn Schedule.retime_all(edit self, ids: [Int], contact: Str) {
+// may now bring them to its far end at another time.
+fn Schedule.retime_all(edit self, ids: [Int], contact: Str, added_delay: Duration) {
   proved require @accounts_for_slots() and @is_up_to_date()
   proved require every id in ids { @has_its_other_room(id, contact) }
   claim @accounts_for_slots() and @is_up_to_date() and @follows_fairly(old self)
@@ -152,12 +184,12 @@ fn Schedule.retime_all(edit self, ids: [Int], contact: Str) {
     }
 
     spec before = self
-    @retime(id, contact)
+    @retime(id, contact, added_delay)
     proof stays_fair(old self, before, self)
   }
 }
 
-fn Schedule.retime(edit self, id: Int, contact: Str) {
+fn Schedule.retime(edit self, id: Int, contact: Str, added_delay: Duration) {
   proved require @accounts_for_slots() and @is_up_to_date() and @has_its_other_room(id, contact)
   claim @accounts_for_slots() and @is_up_to_date() and @follows_fairly(old self)
   claim @status(id) is some(:booked(_)) and @has_its_room(id)
@@ -166,7 +198,8 @@ fn Schedule.retime(edit self, id: Int, contact: Str) {
   }
 
   :booked(was) = @entries[id].status else panic("only booked messages were chosen")
-  route = @plan.retime(id, was, contact)
+  deadline = min(was.arrives() + added_delay, @entries[id].message.expires)
+  route = @plan.retime(id, was, contact, deadline)
   prove every at in 0..route.hops.size {
     carries(@plan.timelines, route.hops[at], @entries[id].request(id))
   } by {
@@ -603,6 +636,7 @@ fn Schedule.release(edit self, id: Int) -> Release {
   :booked(route) = @entries[id].status else panic("only booked messages were chosen")
   hop = copy route.first_hop()
   proof room.has_time_to_carry(@plan.timelines, hop, @entries[id].request(id))
+  @entries[id].offset = @plan.timelines[hop.contact].offset(hop, id)
   @plan.make_firm(id, route)
   @entries[id].status = :released(route)
   proof still_flags_rightly(old self, self)

@@ -134,14 +134,15 @@ pub fn Timeline.free(edit self, message: Int) {
   @slots.retain(slot => slot.message != message)
 }
 
-// Takes on new terms. Returns the messages whose slots don't hold under them.
-pub fn Timeline.revise(edit self, take contact: Contact) -> List<Int> {
+// Takes on new terms, which are known to make some messages late. Returns the messages whose slots
+// don't hold under them.
+pub fn Timeline.revise(edit self, take contact: Contact, late: Set<Int>) -> List<Int> {
   require contact.flaw() is none
   claim @contact == old contact
 
-  // A slot keeps its turn if the link is no slower and the new window has room for it there.
+  // A slot keeps its turn if the rate is no lower and the new window has room for it there.
   claim every slot in old @slots {
-    if outlasts(slot, old @contact, @contact) {
+    if outlasts(slot, old @contact, @contact) and not late.has(slot.message) {
       any kept in @slots { is_carried_over(kept, slot, old @contact, @contact) }
     } else {
       result.has(slot.message)
@@ -150,7 +151,7 @@ pub fn Timeline.revise(edit self, take contact: Contact) -> List<Int> {
 
   claim every id in result {
     any slot in old @slots {
-      slot.message == id and not outlasts(slot, old @contact, @contact)
+      slot.message == id and (late.has(id) or not outlasts(slot, old @contact, @contact))
     }
   }
 
@@ -162,11 +163,11 @@ pub fn Timeline.revise(edit self, take contact: Contact) -> List<Int> {
   var lost = List<Slot>()
   for at, slot in was.slots {
     invariant every each in lost {
-      was.slots.has(each) and not outlasts(each, was.contact, @contact)
+      was.slots.has(each) and (late.has(each.message) or not outlasts(each, was.contact, @contact))
     }
 
     invariant every each in was.slots[..at] {
-      if outlasts(each, was.contact, @contact) {
+      if outlasts(each, was.contact, @contact) and not late.has(each.message) {
         any kept in @slots { is_carried_over(kept, each, was.contact, @contact) }
       } else {
         lost.has(each)
@@ -180,7 +181,7 @@ pub fn Timeline.revise(edit self, take contact: Contact) -> List<Int> {
       }
     }
 
-    if carry_over(slot, was.contact, @contact) is some(kept) {
+    if not late.has(slot.message) and carry_over(slot, was.contact, @contact) is some(kept) {
       prove every i in 0..at {
         revised_start(was.slots[i], was.contact, @contact) + was.slots[i].size * ticks_per_byte
           <= kept.start
@@ -223,18 +224,44 @@ fn carry_over(slot: Slot, was: Contact, revised: Contact) -> Slot? {
 }
 
 // Brings a hop up to date, after a revision that has kept its message's slot.
-pub fn Timeline.retime(self, hop: Hop, message: Int) -> Hop {
-  claim @is_retimed(result, hop, message)
+pub fn Timeline.retime(self, hop: Hop, message: Int, deadline: Moment) -> Hop {
+  claim @is_retimed(result, hop, message) and result.arrives <= deadline
 
-  first = @slots.partition_point(slot => slot.start < tick_at(@contact, hop.departs))
-  slot =
-    @slots[first..].first_where(slot => slot.message == message) else panic("its slot was kept")
-  retimed = hop_in(@contact, slot)
-  if retimed != Hop { ..hop, arrives: min(retimed.arrives, hop.arrives) } {
-    panic("a slot that's kept departs when it did, and arrives no later")
+  retimed = hop_in(@contact, @slot_for(hop, message) else panic("its slot was kept"))
+  if retimed != Hop { ..hop, arrives: min(retimed.arrives, deadline) } {
+    panic("a slot that's kept departs when it did, and arrives in time")
   }
 
   retimed
+}
+
+// How many ticks after a booked hop's departure, which is rounded down, its slot starts. A revision
+// that keeps the slot doesn't change this.
+pub fn Timeline.offset(self, hop: Hop, message: Int) -> Int {
+  claim 0 <= result < @contact.rate
+  claim any slot in @slots {
+    slot.message == message and brings_in(@contact, hop, result, slot.size, hop.arrives)
+  }
+
+  slot = @slot_for(hop, message) else panic("a booked hop has a slot")
+  if hop_in(@contact, slot) != hop { panic("a booked hop has its slot's times") }
+  Int(slot.start.floor_mod(@contact.rate))
+}
+
+// When a message is now to depart on a hop, if it still has room here. A revision may put that off.
+pub fn Timeline.departure_of(self, hop: Hop, message: Int) -> Moment? {
+  claim if result is some(departs) { departs >= hop.departs }
+
+  departure(@contact, try @slot_for(hop, message))
+}
+
+fn Timeline.slot_for(self, hop: Hop, message: Int) -> Slot? {
+  claim if result is some(slot) {
+    @slots.has(slot) and slot.message == message and slot.start >= tick_at(@contact, hop.departs)
+  }
+
+  first = @slots.partition_point(slot => slot.start < tick_at(@contact, hop.departs))
+  @slots[first..].first_where(slot => slot.message == message)
 }
 
 fn Timeline.book_again(edit self, slot: Slot, ready: Moment) {
@@ -305,6 +332,15 @@ pub fn can_send(contact: Contact, hop: Hop, size: Int) -> Bool {
     and contact.to == hop.to
     and contact.start <= hop.departs
     and tick_at(contact, hop.departs) + i128(size) * ticks_per_byte <= tick_at(contact, contact.end)
+}
+
+// Whether a contact brings a message in by a deadline, if it starts `offset` ticks after a hop's
+// departure.
+pub fn is_in_time(contact: Contact, hop: Hop, offset: Int, size: Int, deadline: Moment) -> Bool {
+  claim result == brings_in(contact, hop, offset, size, deadline)
+
+  last_micros = i128(deadline.micros()) - contact.delay.micros()
+  tick_at(contact, hop.departs) + offset + i128(size) * ticks_per_byte <= last_micros * contact.rate
 }
 
 fn fits(contact: Contact, slot: Slot) -> Bool {
@@ -392,6 +428,11 @@ pub spec fn has_time_for(contact: Contact, hop: Hop, size: Int) -> Bool {
     and size * 1_000_000 <= (contact.end.micros() - hop.departs.micros()) * contact.rate
 }
 
+pub spec fn brings_in(contact: Contact, hop: Hop, offset: Int, size: Int, by: Moment) -> Bool {
+  offset + size * 1_000_000
+    <= (by.micros() - contact.delay.micros() - hop.departs.micros()) * contact.rate
+}
+
 pub spec fn gives_way(slot: Slot, request: Request) -> Bool {
   request.may_displace and slot.priority < request.priority and not slot.is_firm
 }
@@ -407,11 +448,10 @@ pub spec fn firmed(slot: Slot, message: Int) -> Slot {
   Slot { ..slot, is_firm: slot.is_firm or slot.message == message }
 }
 
-// Whether a hop is true to a message's slot here, and differs from what it was at most in arriving
-// sooner.
+// Whether a hop is true to a message's slot here, and differs from what it was only in its arrival.
 pub spec fn Timeline.is_retimed(self, hop: Hop, was: Hop, message: Int) -> Bool {
   hop == Hop { ..was, arrives: hop.arrives }
-    and hop.departs < hop.arrives <= was.arrives
+    and hop.departs < hop.arrives
     and (hop.from, hop.to) == (@contact.from, @contact.to)
     and any slot in @slots { slot.message == message and covers(@contact, hop, slot) }
 }
@@ -427,7 +467,7 @@ pub spec fn stands_for(slot: Slot, earlier: Slot) -> Bool {
 // Whether a slot still holds under a contact's revised terms.
 pub spec fn outlasts(slot: Slot, was: Contact, revised: Contact) -> Bool {
   start = revised_start(slot, was, revised)
-  is_no_slower(revised, was) and is_in_window(revised, start, start + slot.size * ticks_per_byte)
+  sends_as_fast(revised, was) and is_in_window(revised, start, start + slot.size * ticks_per_byte)
 }
 
 pub spec fn is_carried_over(kept: Slot, slot: Slot, was: Contact, revised: Contact) -> Bool {
@@ -459,12 +499,12 @@ pub spec fn links_match(a: Contact, b: Contact) -> Bool {
   a.from == b.from and a.to == b.to and a.rate == b.rate and a.delay == b.delay
 }
 
-pub spec fn is_no_slower(a: Contact, b: Contact) -> Bool {
-  a.from == b.from and a.to == b.to and a.rate >= b.rate and a.delay <= b.delay
+pub spec fn sends_as_fast(a: Contact, b: Contact) -> Bool {
+  a.from == b.from and a.to == b.to and a.rate >= b.rate
 }
 
 pub spec fn is_no_worse(a: Contact, b: Contact) -> Bool {
-  is_no_slower(a, b) and a.start <= b.start and a.end >= b.end
+  sends_as_fast(a, b) and a.delay <= b.delay and a.start <= b.start and a.end >= b.end
 }
 
 pub spec fn is_over(contact: Contact, slot: Slot, now: Moment) -> Bool {
