@@ -412,7 +412,7 @@ fn World.random_revision(edit self, was: Contact) -> Contact {
   third = stations.filter(name => name != was.from and name != was.to)[@rng.below(2)]
   shift = @beat * @rng.between(-1, 4)
   longer = was.delay + if @rng.chance(0.3) { 1us } else { @beat * @rng.between(1, 6) }
-  match @rng.below(12) {
+  match @rng.below(15) {
     0..=3 => Contact { ..was, start: other.start, end: other.end }
     4 => if @rng.chance(0.5) {
       Contact { ..was, from: third }
@@ -422,7 +422,8 @@ fn World.random_revision(edit self, was: Contact) -> Contact {
     5..=7 => Contact { ..was, rate: other.rate, delay: other.delay }
     8..=9 => Contact { ..was, delay: longer }
     10 => Contact { ..was, rate: max(was.rate, other.rate), delay: longer }
-    else => Contact { ..was, start: was.start + shift, end: was.end + shift, delay: longer }
+    11 => Contact { ..was, start: was.start + shift, end: was.end + shift, delay: longer }
+    else => Contact { ..was, start: was.start + shift, end: was.end + shift }
   }
 }
 
@@ -452,6 +453,22 @@ fn World.observe_retiming(edit self, turns: [Reservation], revised: Contact) {
     expect notice.id == turn.id and route.hops == hops
     @statuses[turn.id] = :booked(route)
   }
+}
+
+// Gives a message that has left the earliest room from its old departure on. On a later hop, that
+// may be a waiting message's of lower priority. Returns the notices that those should get.
+fn find_room_again(
+  lost: Reservation,
+  link: Contact,
+  edit taken: List<Reservation>,
+) -> List<Notice> {
+  in_the_way = taken.filter(one => link.from == "a" or one.is_firm or one.priority >= lost.priority)
+  start = first_free_time(link, lost.size, departure_time(lost.start), in_the_way) else return []
+  end = start + sending_time(lost.size, link)
+  losers = taken.filter(one => one.contact == link.id and one.start < end and start < one.end)
+  taken.retain(one => not losers.has(one))
+  taken.push(Reservation { ..lost, start, end })
+  losers.map(one => Notice { id: one.id, change: :unbooked(:displaced(lost.id)) })
 }
 
 // Cancels a contact, cuts it short or gives it new terms.
@@ -484,10 +501,9 @@ fn World.change_contact(edit self) {
     one.contact == was.id and (is_outside or not keeps_turns or late.has(one.id))
   })
 
-  var kept = all.filter(one => not lost.has(one))
+  var kept = all.filter(one => not lost.has(one)), displaced = List<Notice>()
   for one in lost.filter(one => one.is_firm and has_same_ends).sorted_by(one => one.start) {
-    start = first_free_time(revised, one.size, departure_time(one.start), kept) else continue
-    kept.push(Reservation { ..one, start, end: start + sending_time(one.size, revised) })
+    displaced.append(find_room_again(one, revised, edit kept))
   }
 
   retimed = kept.filter(one => {
@@ -504,7 +520,8 @@ fn World.change_contact(edit self) {
   })
 
   @firm = kept.filter(one => one.is_firm and not broken.has(one.id))
-  for id in broken { @statuses[id] = :flagged }
+  unbooked = broken + displaced.map(notice => notice.id)
+  for id in unbooked { @statuses[id] = :flagged }
   if revised.end <= revised.start { @plan.swap_remove(was.id) } else { @plan[was.id] = revised }
   if is_cut {
     expect @outbox.cut_short(was.id, end)
@@ -513,14 +530,21 @@ fn World.change_contact(edit self) {
   }
 
   // It fails those messages and no others.
-  notices = @outbox.schedule.notices[@notices_seen..]
+  notices = copy @outbox.schedule.notices[@notices_seen..]
   expect notices.filter(one => one.change is :unbooked(:plan_changed)).map(one => one.id) == broken
   @observe_retiming(retimed, revised)
+
+  // Those that give way to a message that has left are told which, and no others are.
+  gave_way = notices.filter(one => {
+    one.change is :unbooked(:displaced(winner)) and @firm.any(left => left.id == winner)
+  })
+
+  expect gave_way.sorted_by(one => one.id) == displaced.sorted_by(one => one.id)
 
   only_shrinks = revised.start >= was.start
     and revised.end <= was.end
     and revised == Contact { ..was, start: revised.start, end: revised.end }
-  if only_shrinks { @observe_rebooking(broken) } else { @observe_gain(retimed.size) }
+  if only_shrinks { @observe_rebooking(unbooked) } else { @observe_gain(retimed.size) }
 }
 
 fn live_through(seed: Int) {
