@@ -7,10 +7,6 @@
   earliest chain, so it displaces to arrive sooner, even if the other message is then flagged.
 - **Whose traffic is counted?** An outbox runs at one station and knows only its own messages. If
   other stations use a contact too, give each its share of the window or the rate.
-- **Should a sent message always keep its room further on?** It has none if a later contact shrinks
-  and no free room is left, even where a waiting message of lower priority keeps its own. Nor does
-  it if the revision comes after its turn there, or after a restart. The relay may then be sent more
-  than that contact can carry. It could displace waiting messages instead.
 - **Should freed room move booked messages up?** It doesn't, so after a cancellation a flagged
   routine message can go long before an urgent one. Moving up would cost a search for each message.
 - **Should a flagged message always come before an equal that's moving up?** It doesn't for room
@@ -25,7 +21,7 @@
 1. No contact is booked beyond what it can carry, and each booked route has its room.
 2. Each hop starts after the previous one arrives, and the last arrives by the message's expiry.
 3. A message is booked on the chain of contacts that arrives earliest.
-4. A message displaces only messages of lower priority.
+4. A message displaces only waiting messages of lower priority, even after it has been sent.
 5. No message is lost: it's kept until I say that it has gone, or it expires and is handed back.
 6. A message is flagged only while it has no timely route.
 7. A message is released only while its local contact is open.
@@ -60,8 +56,11 @@
   confirmed, or it's retried. So one that was sent and never confirmed may be sent twice. Until
   then, its route stays as it was when it was released.
 - Confirming a message that isn't released, as when it has already come back, cancels it.
-- A sent message keeps its room on later hops. If a revision fails it on one of those before its
-  turn there is over, it gets the first free room from its old departure on, if there is any.
+- A released or sent message keeps its room on later hops. If a revision takes away its turn on one
+  before that's over, it gets the earliest room there, from its old departure on, that's free or
+  that waiting messages of lower priority have. Those are told that it displaced them, and are
+  rebooked. It displaces nobody unless it gets room. If several lose their turns, they look for room
+  in the order of those turns.
 - A message is refused if it's empty, has already expired or is addressed to this station. One for
   an unknown station is flagged.
 - `advance` forgets the contacts that have closed, and their ids can then be used again.

@@ -9,6 +9,12 @@ It sends nothing and reads no clock: you tell it the time, and send what it rele
 everything in memory, so to outlive a restart, save the messages and queue them again. The room
 that sent messages had on later hops is then forgotten.
 
+A message that has left can't be called back. If a revision takes away its turn on a later hop, it
+gets other room on that contact, and displaces waiting messages of lower priority to do so. But it
+gets none if there's no such room from its old departure on, if its turn was already over, or if the
+contact is canceled or has other ends. No notice says so, and a later revision doesn't give it any.
+The relay may then be sent more than that contact can carry, and has to cope by rebooking.
+
 ## Using it
 Add it to your project with `stet add PATH_TO_THIS_FOLDER local/contacts`.
 

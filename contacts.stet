@@ -167,7 +167,7 @@ pub fn Outbox.cut_short(edit self, contact_id: Str, end: Moment) -> Bool {
   claim if (old self).contact(contact_id) is some(was) and end > was.start {
     left = Contact { ..was, end: min(end, was.end) }
     @contact(contact_id) == left and every id: Int {
-      (old @schedule).is_broken_by(id, left) or @schedule.is_fair_to(id, old @schedule)
+      (old @schedule).is_broken_by(id, left) or @schedule.is_fair_after(left, id, old @schedule)
     }
   } else {
     @contact(contact_id) is none

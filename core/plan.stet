@@ -6,8 +6,8 @@ import ./room {
 }
 import ./route { Route, is_a_journey, is_timely, route_of }
 import ./timeline {
-  Hop, Request, Slot, Timeline, firmed, gives_way, is_in_window, is_made_for, is_over, links_match,
-  stands_for,
+  Displacement, Hop, Request, Slot, Timeline, firmed, gives_way, is_in_window, is_made_for, is_over,
+  links_match, stands_for,
 }
 
 pub type Plan { pub readonly timelines: Timelines, network: Network }
@@ -41,8 +41,22 @@ pub fn Plan.add(edit self, contacts: [Contact]) {
   @network = Network(@timelines)
 }
 
-// Returns the messages that lose their slots on the contact, as any that it makes `late` do.
-pub fn Plan.revise(edit self, contact: Contact, late: Set<Int>) -> List<Int> {
+// Returns the messages that lose their slots on the contact, as any that it makes `late` do. The
+// slots that those then take from others are added to `displaced`.
+pub fn Plan.revise(
+  edit self,
+  contact: Contact,
+  late: Set<Int>,
+  may_displace: Bool,
+  edit displaced: List<Displacement>,
+) -> List<Int> {
+  proved require displaced.is_empty()
+  claim every each in displaced {
+    result.has(each.winner)
+      and (old @timelines).get(contact.id) is some(was)
+      and timeline.is_allowed(each, was)
+  }
+
   claim is_replanned(old @timelines, @timelines, contact.id, contact)
   claim every id: Text {
     every slot: Slot {
@@ -68,7 +82,7 @@ pub fn Plan.revise(edit self, contact: Contact, late: Set<Int>) -> List<Int> {
     }
   }
 
-  lost = @timelines[contact.id].revise(contact, late)
+  lost = @timelines[contact.id].revise(contact, late, may_displace, edit displaced)
   @network = Network(@timelines)
   lost
 }

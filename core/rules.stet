@@ -93,7 +93,23 @@ pub spec fn Schedule.is_fair_after(self, revised: Contact, id: Int, before: Sche
   @is_fair_to(id, before)
     or (before.status(id) is some(:booked(was))
       and was.takes(revised.id)
-      and @arrives_by(id, was.arrives() + before.added_delay(revised)))
+      and (@arrives_by(id, was.arrives() + before.added_delay(revised))
+        or @gave_way(id, revised.id, before)))
+}
+
+// Whether a new notice says that a message was displaced by one of higher priority that had left,
+// and had a slot on a contact.
+spec fn Schedule.gave_way(self, id: Int, contact: Str, before: Schedule) -> Bool {
+  any at in before.notices.size..@notices.size {
+    @notices[at].id == id
+      and @notices[at].change is :unbooked(:displaced(winner))
+      and any slot: Slot {
+        holds(before.plan.timelines, contact, slot)
+          and slot.message == winner
+          and slot.is_firm
+          and slot.priority > priority_of(@entries, id)
+      }
+  }
 }
 
 spec fn Schedule.added_delay(self, revised: Contact) -> Duration {

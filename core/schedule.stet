@@ -6,7 +6,9 @@ import ./room {
   offers, terms,
 }
 import ./route { Route, first_hop_departs_first }
-import ./timeline { Hop, Request, Slot, brings_in, can_send, has_time_for, is_in_time }
+import ./timeline {
+  Displacement, Hop, Request, Slot, brings_in, can_send, has_time_for, is_in_time,
+}
 
 part rules, lemmas
 
@@ -118,20 +120,26 @@ pub fn Schedule.revise_contact(edit self, contact: Contact) -> Bool {
   added_delay = max(contact.delay - planned.contact.delay, 0s)
   dependents = @dependents(contact.id)
   late = Set.of(dependents.filter(id => added_delay > 0s and @would_be_late(id, contact)))
-  lost = Set.of(@plan.revise(contact, late))
+
+  // A message that has left may displace others on a later hop, which is never from this station.
+  var displaced = List<Displacement>()
+  lost = Set.of(@plan.revise(contact, late, contact.from != @station, edit displaced))
   prove every id: Int { @has_its_other_room(id, contact.id) } by {
     keeps_its_other_room(old self, self, id, contact.id)
   }
 
   broken =
     dependents.filter(id => lost.has(id) or late.has(id) or @entries[id].is_let_down_by(contact))
-  kept = dependents.filter(id => not lost.has(id) and @entries[id].status is :booked(_))
+  unbooked = broken + displaced.map(each => each.loser)
+  is_unbooked = Set.of(unbooked)
+  kept = dependents.filter(id => not is_unbooked.has(id) and @entries[id].status is :booked(_))
   @retime_all(kept, contact.id, added_delay)
   spec retimed = self
+  @unbook_displaced(displaced)
   @unbook(broken, :plan_changed)
-  spec unbooked = self
-  if only_shrinks { @rebook(broken) } else { @share_room(broken) }
-  proof stays_fair(retimed, unbooked, self)
+  spec freed = self
+  if only_shrinks { @rebook(unbooked) } else { @share_room(unbooked) }
+  proof stays_fair(retimed, freed, self)
   true
 }
 
@@ -746,6 +754,18 @@ fn Schedule.unbook(edit self, ids: [Int], cause: Cause) {
 
     _ = @free_room(id)
     @notify(id, :unbooked(cause))
+  }
+}
+
+// The same for messages that have each lost a slot to one that's on its way.
+fn Schedule.unbook_displaced(edit self, displaced: [Displacement]) {
+  proved require @accounts_for_slots()
+  claim @accounts_for_slots() and @follows(old self)
+  claim has_same_terms(old @plan.timelines, @plan.timelines)
+
+  for each in displaced {
+    _ = @free_room(each.loser)
+    @notify(each.loser, :unbooked(:displaced(each.winner)))
   }
 }
 

@@ -31,6 +31,9 @@ pub data Slot {
 // One contact's part in a message's journey. It arrives when its last byte does.
 pub data Hop { contact: Text, from: Text, to: Text, departs: Moment, arrives: Moment }
 
+// A waiting message's loss of its slot to one that has left, and had lost its own.
+pub data Displacement { loser: Int, winner: Int }
+
 pub type Timeline { pub readonly contact: Contact, pub readonly slots: List<Slot> }
   where contact.rate > 0 and contact.start < contact.end and contact.delay >= 0s
   claim every slot in @slots { is_in_window(@contact, slot.start, slot.end) }
@@ -105,13 +108,18 @@ pub fn Timeline.book(
   }
 
   slot = try @earliest_slot(request, ready)
-  first = @slots.partition_point(other => other.end <= slot.start)
-  after = @slots.partition_point(other => other.start < slot.end)
+  (first, after) = @overlapped_by(slot)
   for at in first..after { displaced.push(@slots[at].message) }
 
   @slots.replace_range(first, after, [slot])
 
   hop_in(@contact, slot)
+}
+
+// The range of the slots that are in the way of another.
+fn Timeline.overlapped_by(self, slot: Slot) -> (Int, Int) {
+  first = @slots.partition_point(other => other.end <= slot.start)
+  (first, @slots.partition_point(other => other.start < slot.end))
 }
 
 // Keeps a message's slot from being displaced.
@@ -135,15 +143,29 @@ pub fn Timeline.free(edit self, message: Int) {
 }
 
 // Takes on new terms, which are known to make some messages late. Returns the messages whose slots
-// don't hold under them.
-pub fn Timeline.revise(edit self, take contact: Contact, late: Set<Int>) -> List<Int> {
+// don't hold under them. Those that have left look for room again, and if they may displace others,
+// each slot that they take is added to `displaced`.
+pub fn Timeline.revise(
+  edit self,
+  take contact: Contact,
+  late: Set<Int>,
+  may_displace: Bool,
+  edit displaced: List<Displacement>,
+) -> List<Int> {
   require contact.flaw() is none
+  proved require displaced.is_empty()
   claim @contact == old contact
+
+  // A message displaces only waiting ones of lower priority, and only if it gets room.
+  claim every each in displaced {
+    result.has(each.winner) and is_allowed(each, old self) and @has_firm_slot(each.winner)
+  }
 
   // A slot keeps its turn if the rate is no lower and the new window has room for it there.
   claim every slot in old @slots {
     if outlasts(slot, old @contact, @contact) and not late.has(slot.message) {
-      any kept in @slots { is_carried_over(kept, slot, old @contact, @contact) }
+      (any kept in @slots { is_carried_over(kept, slot, old @contact, @contact) })
+        or any each in displaced { each.loser == slot.message }
     } else {
       result.has(slot.message)
     }
@@ -195,13 +217,27 @@ pub fn Timeline.revise(edit self, take contact: Contact, late: Set<Int>) -> List
     }
   }
 
-  // A message that has left will still come this way, so it keeps some room if any is free.
+  // A message that has left will still come this way, so it keeps some room if it can.
   if @contact.from == was.contact.from and @contact.to == was.contact.to {
     spec kept = @slots
     for slot in lost {
-      invariant every each in kept { @slots.has(each) }
+      invariant every each in kept {
+        @slots.has(each) or any one in displaced { one.loser == each.message }
+      }
 
-      if slot.is_firm { @book_again(slot, departure(was.contact, slot)) }
+      invariant every each in @slots {
+        any earlier in was.slots { stands_for(each, earlier) }
+      }
+
+      invariant every each in displaced {
+        is_allowed(each, was)
+          and @has_firm_slot(each.winner)
+          and any one in lost { one.message == each.winner }
+      }
+
+      if not slot.is_firm { continue }
+      losers = @book_again(slot, departure(was.contact, slot), may_displace)
+      displaced.append(losers.map(loser => Displacement { loser, winner: slot.message }))
     }
   }
 
@@ -264,21 +300,31 @@ fn Timeline.slot_for(self, hop: Hop, message: Int) -> Slot? {
   @slots[first..].first_where(slot => slot.message == message)
 }
 
-fn Timeline.book_again(edit self, slot: Slot, ready: Moment) {
+// Gives a message that has left the earliest room there is. Returns those whose slots it takes.
+fn Timeline.book_again(edit self, slot: Slot, ready: Moment, may_displace: Bool) -> List<Int> {
   claim @contact == old @contact
-  claim every each in old @slots { @slots.has(each) }
+  claim every each in old @slots {
+    @slots.has(each) or (not each.is_firm and result.has(each.message))
+  }
+
+  claim every id in result {
+    @has_firm_slot(slot.message) and any each in old @slots {
+      each.message == id and not each.is_firm and each.priority < slot.priority
+    }
+  }
+
   claim every each in @slots {
     (old @slots).has(each) or stands_for(each, firmed(slot, slot.message))
   }
 
   Slot { message, size, priority, .. } = slot
   deadline = @contact.end + @contact.delay
-  request = Request { message, size, priority, deadline, may_displace: false }
-  free = @earliest_slot(request, ready) else return
-  @slots.insert(@slots.partition_point(other => other.end <= free.start), Slot {
-    ..free,
-    is_firm: true,
-  })
+  request = Request { message, size, priority, deadline, may_displace }
+  found = @earliest_slot(request, ready) else return []
+  (first, after) = @overlapped_by(found)
+  losers = @slots[first..after].map(other => other.message)
+  @slots.replace_range(first, after, [Slot { ..found, is_firm: true }])
+  losers
 }
 
 // Drops the slots that are over, so that a contact that never closes doesn't keep them all.
@@ -435,6 +481,19 @@ pub spec fn brings_in(contact: Contact, hop: Hop, offset: Int, size: Int, by: Mo
 
 pub spec fn gives_way(slot: Slot, request: Request) -> Bool {
   request.may_displace and slot.priority < request.priority and not slot.is_firm
+}
+
+// Whether the loser was waiting, and the winner had left and has a higher priority.
+pub spec fn is_allowed(displacement: Displacement, before: Timeline) -> Bool {
+  any loser in before.slots {
+    loser.message == displacement.loser and not loser.is_firm and any winner in before.slots {
+      winner.message == displacement.winner and winner.is_firm and loser.priority < winner.priority
+    }
+  }
+}
+
+spec fn Timeline.has_firm_slot(self, message: Int) -> Bool {
+  any slot in @slots { slot.message == message and slot.is_firm }
 }
 
 pub spec fn is_made_for(slot: Slot, request: Request) -> Bool {
