@@ -43,6 +43,10 @@ type World {
   last_notices: Map<Int, Change> = Map(),
   // How many of the notices that await the next report were given before this step.
   notices_seen: Int = 0,
+  // Whether a cancellation has left room that the booked messages haven't been offered.
+  has_canceled_room: Bool = false,
+  // The latest end of a contact that closed in the last advance. No turn before it can be changed.
+  last_closing: Moment = at(-9999),
 }
 
 fn grains(time: Moment) -> Int { time.micros() * grains_per_microsecond }
@@ -64,6 +68,10 @@ fn World.span_of(self, id: Int, hop: Hop) -> Reservation {
   Reservation { id, size, priority, is_firm: false, contact: hop.contact, start, end }
 }
 
+fn World.spans_of(self, id: Int, route: Route) -> List<Reservation> {
+  route.hops.filter(hop => @plan.has(hop.contact)).map(hop => @span_of(id, hop))
+}
+
 // A hop's times are rounded, so this looks in the outbox for where each slot starts.
 fn World.reservations_of(self, id: Int, route: Route, is_firm: Bool) -> List<Reservation> {
   route.hops.filter_map(hop => {
@@ -77,6 +85,20 @@ fn World.reservations_of(self, id: Int, route: Route, is_firm: Bool) -> List<Res
     expect hop.departs == departure_time(start) and hop.arrives == arrival_time(end, link)
     Reservation { ..span, is_firm, start, end }
   })
+}
+
+// A turn can be over by the time that it's released, and then its slot is gone.
+fn World.turn_of(self, release: Release) -> Reservation {
+  Release { id, hop } = release
+  if @firm.first_where(one => one.id == id and one.contact == hop.contact) is some(turn) {
+    return turn
+  }
+
+  (span, link) = (@span_of(id, hop), @plan[hop.contact])
+  start = span.start + @outbox.schedule.entries[id].offset * grains_per_microsecond / link.rate
+  end = start + sending_time(span.size, link)
+  expect hop.departs == departure_time(start) and hop.arrives == arrival_time(end, link)
+  Reservation { ..span, start, end }
 }
 
 fn World.reservations(self) -> List<Reservation> { @firm + @booked }
@@ -211,38 +233,34 @@ fn World.observe_rebooking(edit self, may_lose: [Int]) {
   }
 }
 
-// The notices that the next report will begin with.
-fn World.pending_notices(self) -> List<Notice> {
-  var outbox = copy @outbox
-  outbox.advance(@now).notices
-}
+// The notices that this step has given, if it wasn't an advance.
+fn World.new_notices(self) -> List<Notice> { copy @outbox.schedule.notices[@notices_seen..] }
 
-// Checks a step that gives the plan more room. Its first `retimed` notices are for messages that
-// stay where they are, on a contact with a new rate or delay.
-fn World.observe_gain(edit self, retimed: Int = 0) {
+// Checks a step that offers room to every waiting message. Its first `retimed` notices are for
+// messages that stay where they are, on a contact with a new rate or delay.
+fn World.observe_gain(edit self, notices: [Notice], retimed: Int = 0) {
   before = copy @statuses
-  notices = copy @outbox.schedule.notices[@notices_seen..]
   var ever_taken = @reservations()
   for id in @observe() {
     was = arrival(before[id]) else continue
-    if (arrival(@statuses[id]) else at(9999)) <= was { continue }
+    if @statuses[id] is :booked(route) | :released(route) and route.arrives() <= was { continue }
     expect @messages.any((_, other) => other.priority > @messages[id].priority)
   }
 
+  expect before.all((id, status) => status is not :released(_) or @statuses[id] == status)
   @check_moves(before, notices, retimed)
+  @has_canceled_room = false
 
   // A slot can move by so little that its hop is the same, and then there's no notice.
   ever_taken.append(@reservations())
-  for notice in @pending_notices() {
-    :booked(route) = notice.change else continue
-    if @messages.has(notice.id) and route.hops.all(hop => @plan.has(hop.contact)) {
-      ever_taken.append(route.hops.map(hop => @span_of(notice.id, hop)))
-    }
+  for notice in notices {
+    if notice.change is :booked(route) { ever_taken.append(@spans_of(notice.id, route)) }
   }
 
   // They move up one at a time, so each does as well as the room that was there throughout allows.
   for id, status in @statuses {
-    :booked(route) = status else continue
+    (:booked(route) | :released(route)) = status else continue
+    if before[id] is :released(_) or route.departs() < @last_closing { continue }
     if @best_among(id, ever_taken) is some(best) { expect route.arrives() <= best }
   }
 }
@@ -265,7 +283,7 @@ fn World.check_moves(self, before: Map<Int, Status>, notices: [Notice], retimed:
     if position >= retimed and routes.has(notice.id) {
       priority = @messages[notice.id].priority
       var taken = copy @firm
-      for id, held in routes { taken.append(held.hops.map(hop => @span_of(id, hop))) }
+      for id, held in routes { taken.append(@spans_of(id, held)) }
       for id, message in @messages {
         if message.priority != priority or routes.has(id) or @statuses[id] is :released(_) {
           continue
@@ -297,7 +315,7 @@ fn World.add_contact(edit self) {
   contact = @random_contact("c{@contacts_made}", stations[from], stations[to])
   @plan[contact.id] = contact
   @outbox.add_contacts([contact]) catch _ { panic("the contact is sound") }
-  @observe_gain()
+  @observe_gain(@new_notices())
 }
 
 fn World.queue(edit self) {
@@ -315,11 +333,12 @@ fn World.queue(edit self) {
 
 fn World.advance(edit self, now: Moment) {
   due = @outbox.next_due()
+  if @has_canceled_room { expect due == @now }
   has_gone_back = now < @now
   @now = now
   report = @outbox.advance(now)
   is_quiet = report.released.is_empty() and report.expired.is_empty() and report.notices.is_empty()
-  if not has_gone_back {
+  if not has_gone_back and not @has_canceled_room {
     expect is_quiet == (due is none or (due is some(time) and time > now))
   }
 
@@ -350,16 +369,20 @@ fn World.advance(edit self, now: Moment) {
     expect release.hop.departs >= now - @options.grace and @statuses[release.id] is not :released(_)
     some(:released(route)) = @outbox.status(release.id) else panic("it was released")
     expect route.hops[0] == release.hop
-    reserved = @reservations_of(release.id, route, is_firm: true)
-    @first_turns[release.id] = reserved.first_where(one => one.contact == contact.id)
-      else @booked.first_where(one => one.id == release.id)
-      else panic("a turn that's already over was booked before this step")
-    @firm.append(reserved)
+    @firm.append(@reservations_of(release.id, route, is_firm: true))
+    @first_turns[release.id] = @turn_of(release)
   }
 
   @firm.retain(other => other.end > grains(now))
+  @last_closing =
+    @plan.values().map(contact => contact.end).filter(end => end <= now).max() else at(-9999)
   @plan.retain((_, contact) => contact.end > now)
-  @observe_rebooking(missed)
+  if @has_canceled_room {
+    @statuses.retain((id, _) => @messages.has(id))
+    @observe_gain(report.notices[@notices_seen..])
+  } else {
+    @observe_rebooking(missed)
+  }
 
   // A caller who reads only the notices knows how each message stands.
   for notice in report.notices { @last_notices[notice.id] = notice.change }
@@ -383,6 +406,7 @@ fn World.settle_message(edit self) {
   released = @statuses.keys().filter(id => @statuses[id] is :released(_))
   id = @rng.choice(if @rng.chance(0.7) { released } else { @messages.keys() }) else return
   is_released = released.has(id)
+  var frees_room = @statuses[id] is not :flagged
   match @rng.below(4) {
     0 => {
       expect @outbox.retry(id) == is_released
@@ -392,11 +416,17 @@ fn World.settle_message(edit self) {
       expect @outbox.cancel(id) is not none
       @firm.retain(other => other.id != id)
     }
-    else => { expect @outbox.confirm(id) is not none }
+    else => {
+      expect @outbox.confirm(id) is not none
+      if is_released { frees_room = false }
+    }
   }
 
   @messages.swap_remove(id)
   @observe_rebooking([])
+  if frees_room {
+    @has_canceled_room = @statuses.any((_, status) => status is :booked(_))
+  }
 }
 
 // It starts in the same microsecond, behind as much of other messages as it did.
@@ -530,7 +560,7 @@ fn World.change_contact(edit self) {
   }
 
   // It fails those messages and no others.
-  notices = copy @outbox.schedule.notices[@notices_seen..]
+  notices = @new_notices()
   expect notices.filter(one => one.change is :unbooked(:plan_changed)).map(one => one.id) == broken
   @observe_retiming(retimed, revised)
 
@@ -544,7 +574,7 @@ fn World.change_contact(edit self) {
   only_shrinks = revised.start >= was.start
     and revised.end <= was.end
     and revised == Contact { ..was, start: revised.start, end: revised.end }
-  if only_shrinks { @observe_rebooking(unbooked) } else { @observe_gain(retimed.size) }
+  if only_shrinks { @observe_rebooking(unbooked) } else { @observe_gain(notices, retimed.size) }
 }
 
 fn live_through(seed: Int) {

@@ -55,11 +55,11 @@ pub data Notice { id: Int, change: Change }
 
 pub data Progress { released: List<Release>, expired: List<(Int, Message)>, notices: List<Notice> }
 
-type Entry {
+pub type Entry {
   message: Message,
   status: Status,
   // Once it's released, the offset of its first slot, which the plan forgets when that's over.
-  offset: Int = 0,
+  pub readonly offset: Int = 0,
 } where message.size > 0
   claim if @status is :booked(route) | :released(route) {
     route.hops[route.hops.size - 1].to == @message.destination
@@ -74,7 +74,7 @@ pub type Schedule {
   pub readonly now: Moment,
   options: Options,
   pub readonly plan: Plan = Plan.new(),
-  entries: Map<Int, Entry> = Map(),
+  pub readonly entries: Map<Int, Entry> = Map(),
   pub readonly next_id: Int = 1,
   pub readonly notices: List<Notice> = [],
 }
