@@ -7,8 +7,6 @@
   earliest chain, so it displaces to arrive sooner, even if the other message is then flagged.
 - **Whose traffic is counted?** An outbox runs at one station and knows only its own messages. If
   other stations use a contact too, give each its share of the window or the rate.
-- **Should freed room move booked messages up?** It doesn't, so after a cancellation a flagged
-  routine message can go long before an urgent one. Moving up would cost a search for each message.
 - **Should a flagged message always come before an equal that's moving up?** It doesn't for room
   that another equal has just left, so it may expire though both could have been delivered. Trying
   it again would cost a pass over the backlog for each move.
@@ -42,8 +40,14 @@
   move up, and last to one that was flagged before.
 - A report lists releases by departure, then by arrival, then most urgent first, and then oldest.
 - A message that misses its turn is rebooked like any other, and doesn't push back its equals.
-- When room is freed, flagged messages are tried again, but booked ones stay where they are. Those
-  move up only when a contact is added, or revised in some way other than shrinking its window.
+- When room is freed, flagged messages are tried again at once. Booked ones move up only when a
+  contact is added, or revised in some way other than shrinking its window, or when a booked or
+  released message is canceled.
+- After a cancellation, they move up in the same order as after a new contact, but in the next
+  `advance`, which is due at once, and before it releases anything. Until then, a flagged or new
+  message may take the room. It keeps it from its equals, and a higher priority displaces it.
+- That `advance` may move a message to a turn that began up to `grace` ago, but not to one from
+  before the last `advance`, or before the end of any contact that has closed since.
 - A revision holds for the contact's whole window, even the part that's past. If it lowers the rate
   or changes a station, it fails every message on the contact. Otherwise each keeps its turn, unless
   that's now outside the window, or a longer delay has it arrive after its next hop's departure or

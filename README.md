@@ -57,7 +57,7 @@ what it receives. demo/main.stet plays a day with an alarm and a canceled ferry.
 | `next_due()` | Says when to call `advance` next. Ask again after any change. |
 | `confirm(id)` | Says that a message was sent. If its contact closes first, it's rebooked. |
 | `retry(id)` | Rebooks a released message that you couldn't send. |
-| `cancel(id)` | Withdraws a message. |
+| `cancel(id)` | Withdraws a message. Others move up in the next `advance`, which is due at once. |
 | `cut_short(id, end)`, `revise_contact(contact)`, `cancel_contact(id)` | Say that a contact falls short, and rebook what it can't carry. |
 | `status(id)` | Returns `:booked(route)`, `:released(route)` or `:flagged`. |
 | `ids()`, `flagged()`, `message(id)`, `body(id)`, `contact(id)`, `booked_bytes(id)` | Look inside. |

@@ -231,7 +231,8 @@ pub fn Outbox.queue(edit self, take message: Message, take body: Body) -> Int fa
 }
 
 // Sets the time, at which every other call then acts. It drops the messages that have expired,
-// rebooks those that have missed their window, and releases those whose local contact is open.
+// rebooks those that have missed their window, moves others up after a cancellation, and releases
+// those whose local contact is open.
 pub fn Outbox.advance(edit self, now: Moment) -> Report<Body> {
   claim every id, body in old @bodies {
     identical(@body(id), some(body))
@@ -323,7 +324,8 @@ pub fn Outbox.retry(edit self, id: Int) -> ignorable Bool {
   @schedule.retry(id)
 }
 
-// Withdraws a message, and frees its room. Returns its body, or none if it isn't held.
+// Withdraws a message, and frees its room. Others move up in the next `advance`, which is then due
+// at once. Returns its body, or none if it isn't held.
 pub fn Outbox.cancel(edit self, id: Int) -> ignorable Body? {
   claim every other: Int { other == id or @schedule.is_fair_to(other, old @schedule) }
   claim identical(result, (old self).body(id)) and @body(id) is none

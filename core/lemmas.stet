@@ -79,6 +79,10 @@ spec fn Schedule.is_same_or_rebooked(self, before: Schedule, id: Int) -> Bool {
   @status(id) == before.status(id) or (@status(id) is not some(:released(_)) and @is_ahead(id))
 }
 
+spec fn Schedule.only_rebooks(self, before: Schedule) -> Bool {
+  every id: Int { @is_same_or_rebooked(before, id) }
+}
+
 // Whether a line has only flagged messages, up to some priority.
 spec fn Schedule.is_line(self, turns: [Turn], up_to: Int) -> Bool {
   is_orderly(turns) and every turn in turns { @is_waiting(turn) and turn.priority <= up_to }

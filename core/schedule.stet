@@ -77,6 +77,8 @@ pub type Schedule {
   pub readonly entries: Map<Int, Entry> = Map(),
   pub readonly next_id: Int = 1,
   pub readonly notices: List<Notice> = [],
+  // Whether a cancellation has left room that the booked messages have yet to be offered.
+  has_canceled_room: Bool = false,
 }
 
 pub fn Schedule.new(station: Str, now: Moment, options: Options) -> Schedule {
@@ -252,10 +254,11 @@ fn Schedule.dependents(self, contact: Str) -> List<Int> {
 // Offers a plan that may have gained room to every waiting message, one priority at a time, from
 // the highest down.
 fn Schedule.share_room(edit self, unbooked: [Int]) {
-  proved require @is_sound() and @is_up_to_date()
-  claim @is_settled() and @follows_fairly(old self)
+  proved require @is_sound()
+  claim @is_sound() and @flags_rightly() and @only_rebooks(old self) and @follows_fairly(old self)
   claim has_same_terms(old @plan.timelines, @plan.timelines)
 
+  @has_canceled_room = false
   just_unbooked = Set.of(unbooked)
   var line = @entries.map(
     (id, entry) => @turn(id, was_flagged: entry.status is :flagged and not just_unbooked.has(id))
@@ -270,7 +273,7 @@ fn Schedule.share_room(edit self, unbooked: [Int]) {
 
   for at, priority in reverse priorities {
     invariant has_same_terms(old @plan.timelines, @plan.timelines)
-    invariant @is_sound() and @is_up_to_date() and @follows_fairly(old self)
+    invariant @is_sound() and @only_rebooks(old self) and @follows_fairly(old self)
     invariant every id: Int {
       priorities[..at].has(priority_of(@entries, id)) or @is_rightly_flagged(id)
     }
@@ -283,11 +286,34 @@ fn Schedule.share_room(edit self, unbooked: [Int]) {
   }
 }
 
+// Shares out the room that cancellations have left since the last advance. An advance that's late
+// by no more than the grace costs nobody a turn, so this acts that much earlier, but never at a
+// time when a contact that has since closed was open.
+fn Schedule.share_canceled_room(edit self, unbooked: [Int], last_advance: Moment) {
+  proved require @is_sound() and every id: Int { not @is_stranded(id) }
+  claim @is_sound() and @flags_rightly() and @follows_fairly(old self) and @now == old @now
+  claim has_same_terms(old @plan.timelines, @plan.timelines)
+  claim every id: Int { not @is_stranded(id) }
+  claim every id: Int {
+    @status(id) == (old self).status(id) or @status(id) is not some(:released(_))
+  }
+
+  now = @now
+  var earliest = max(min(last_advance, now), now - @options.grace)
+  for _, timeline in @plan.timelines {
+    if timeline.contact.end <= now { earliest = max(earliest, timeline.contact.end) }
+  }
+
+  @now = earliest
+  @share_room(unbooked)
+  @now = now
+}
+
 // Gives their turns to all the messages of one priority. Being on time matters more than being
 // early, so the flagged ones are booked before the others move up.
 fn Schedule.share_among(edit self, equals: [Turn], priority: Int) {
-  proved require @is_sound() and @is_up_to_date() and @all_have(equals, priority)
-  claim @is_sound() and @is_up_to_date() and @follows_fairly(old self)
+  proved require @is_sound() and @all_have(equals, priority)
+  claim @is_sound() and @only_rebooks(old self) and @follows_fairly(old self)
   claim has_same_terms(old @plan.timelines, @plan.timelines)
   claim @flags_as_rightly(old self, priority + 1)
   claim every turn in equals { @is_rightly_flagged(turn.id) }
@@ -296,10 +322,11 @@ fn Schedule.share_among(edit self, equals: [Turn], priority: Int) {
   losers = equals.filter(turn => not turn.was_flagged and @entries[turn.id].status is :flagged)
   for turn in equals.sorted_by(turn => turn.id) {
     invariant has_same_terms(old @plan.timelines, @plan.timelines)
-    invariant @is_sound() and @is_up_to_date() and @follows_fairly(old self)
+    invariant @is_sound() and @only_rebooks(old self) and @follows_fairly(old self)
     invariant @flags_as_rightly(old self, priority + 1)
 
-    if @entries[turn.id].status is not :booked(_) { continue }
+    // One whose turn has begun is about to be released, and couldn't take that turn again.
+    if not (@entries[turn.id].status is :booked(route) and route.departs() >= @now) { continue }
     spec unmoved = self
     has_moved = @move_up(turn.id)
     spec moved = self
@@ -326,15 +353,15 @@ fn Schedule.share_among(edit self, equals: [Turn], priority: Int) {
 // Books those of some equals that are flagged and have a route. Any that they displace are left
 // flagged until their own priority's turn.
 fn Schedule.book_flagged(edit self, equals: [Turn], priority: Int) {
-  proved require @is_sound() and @is_up_to_date() and @all_have(equals, priority)
-  claim @is_sound() and @is_up_to_date() and @follows_fairly(old self)
+  proved require @is_sound() and @all_have(equals, priority)
+  claim @is_sound() and @only_rebooks(old self) and @follows_fairly(old self)
   claim has_same_terms(old @plan.timelines, @plan.timelines)
   claim @flags_as_rightly(old self, priority)
   claim every turn in equals { @is_rightly_flagged(turn.id) }
 
   for at, turn in equals {
     invariant has_same_terms(old @plan.timelines, @plan.timelines)
-    invariant @is_sound() and @is_up_to_date() and @follows_fairly(old self)
+    invariant @is_sound() and @only_rebooks(old self) and @follows_fairly(old self)
     invariant @flags_as_rightly(old self, priority)
     invariant every done in equals[..at] { @is_rightly_flagged(done.id) }
 
@@ -349,8 +376,8 @@ fn Schedule.book_flagged(edit self, equals: [Turn], priority: Int) {
 // Books a message afresh, and returns whether its route has changed. It can't end up later, as the
 // room that it gives up is still there for it to take.
 fn Schedule.move_up(edit self, id: Int) -> Bool {
-  proved require @is_sound() and @is_up_to_date() and @status(id) is some(:booked(_))
-  claim @is_sound() and @is_up_to_date() and @follows_fairly(old self)
+  proved require @is_sound() and @status(id) is some(:booked(_)) and @is_ahead(id)
+  claim @is_sound() and @only_rebooks(old self) and @follows_fairly(old self)
   claim has_same_terms(old @plan.timelines, @plan.timelines)
   claim @flags_as_rightly(old self, priority_of(@entries, id) + 1)
 
@@ -413,7 +440,8 @@ pub fn Schedule.add(edit self, take message: Message) -> Int {
   id
 }
 
-// Forgets a message, and offers its room to others.
+// Forgets a message, and offers its room to the flagged ones. Moving the others up takes a search
+// for each, so that's done once, in the next advance.
 pub fn Schedule.cancel(edit self, id: Int) {
   proved require @is_settled()
   claim @is_settled()
@@ -423,7 +451,9 @@ pub fn Schedule.cancel(edit self, id: Int) {
     @message(other) == if other == id { none } else { (old self).message(other) }
   }
 
-  if @remove(id).status is not :flagged { @rebook([]) }
+  if @remove(id).status is :flagged { return }
+  @rebook([])
+  @has_canceled_room = @entries.any((_, entry) => entry.status is :booked(_))
 }
 
 // Forgets a message that has been sent. Its room stays booked, since it's about to use it.
@@ -475,7 +505,7 @@ pub fn Schedule.advance(edit self, now: Moment) -> Progress {
   // A message can have room beyond its expiry, where a revised contact has put it.
   may_gain_room = now < @now
     or @entries.any((_, entry) => entry.status is not :flagged and entry.message.expires <= now)
-  @now = now
+  last_advance = replace(edit @now, now)
   expired = @remove_expired()
 
   missed = @ids_where(entry => @has_missed_window(entry.status))
@@ -489,8 +519,15 @@ pub fn Schedule.advance(edit self, now: Moment) -> Progress {
     (old self).is_overdue(id, now) or @status(id) == (old self).status(id)
   }
 
-  if may_gain_room or not missed.is_empty() { @rebook(missed) }
-  prove if not may_gain_room and missed.is_empty() { @flags_rightly() } by {
+  if @has_canceled_room {
+    @share_canceled_room(missed, last_advance)
+  } else if may_gain_room or not missed.is_empty() {
+    @rebook(missed)
+  }
+
+  prove if not unbooked.has_canceled_room and not may_gain_room and missed.is_empty() {
+    @flags_rightly()
+  } by {
     still_flags_rightly(old self, self)
   }
 
@@ -561,9 +598,9 @@ fn Schedule.remove_expired(edit self) -> List<(Int, Message)> {
   expired
 }
 
-// The next time at which `advance` will have something to report.
+// The next time at which `advance` will have something to do.
 pub fn Schedule.next_due(self) -> Moment? {
-  if not @notices.is_empty() { return @now }
+  if @has_canceled_room or not @notices.is_empty() { return @now }
   max(@now, try @entries.map((_, entry) => @due_time(entry)).min())
 }
 
