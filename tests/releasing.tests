@@ -1,5 +1,6 @@
 import contacts { Contact, Expired, Hop, Options, Release }
 import ../core/helpers { at, link }
+import ./camp { camp_with, direct, mail }
 import ./support { booking, outbox_with, summary, to }
 
 test "messages are released once, in order, when their contact opens" {
@@ -123,6 +124,20 @@ test "a call that's late by no more than the grace costs nobody their turn" {
   lateness = each(1us, 1s, 1s + 1us)
   released = outbox.advance(at(10) + lateness).released.map(release => release.id)
   expect released == if lateness <= 1s { ids.list() } else { [ids[1]].list() }
+}
+
+test "with some grace, a full pass is all sent though every call is late" {
+  options = Options { lead: each<Duration?>(none, 0s), grace: 1s }
+  var outbox = camp_with([direct("P", 10, 110)], options), sent = List<Int>()
+  ids = List.filled_by(10, _ => outbox.queue(mail(), ""))
+  while outbox.next_due() is some(due) {
+    for release in outbox.advance(due + 1ms).released {
+      outbox.confirm(release.id)
+      sent.push(release.id)
+    }
+  }
+
+  expect sent == ids
 }
 
 test "no grace releases a message on a contact that has closed" {
