@@ -12,8 +12,6 @@
   it again would cost a pass over the backlog for each move.
 - **Should an urgent message displace as few as it can?** If it has to displace on one hop, it takes
   the earliest slot on all of them, even where free room would make the same connection.
-- **Should `grace` be 0 unless it's set?** On a real clock, with `lead` at 0 too, every message then
-  misses each turn, and none is sent.
 
 ## Rules that must always hold
 1. No contact is booked beyond what it can carry, and each booked route has its room.

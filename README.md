@@ -65,9 +65,10 @@ what it receives. demo/main.stet plays a day with an alarm and a canceled ferry.
 Every call acts at the time of the last `advance`, so call that first if time has passed. But
 `confirm` what you've sent before that, or it may be released again. There are two options, and
 neither may be negative:
-- `grace` is how late `advance` may be before a message has missed its turn. It's 0 unless you set
-  it, and on a real clock you should. One that's released late keeps its booking, so end each
-  contact that much earlier and add as much to its `delay`, or it may miss a connection or expire.
+- `grace` is how late `advance` may be before a message has missed its turn. You have to choose it.
+  0 suits only a simulated clock, since on a real one, messages would miss their turns. One that's
+  released late keeps its booking, so end each contact that much earlier and add as much to its
+  `delay`, or it may miss a connection or expire.
 - `lead` releases each message only that long before its turn, and not all as the contact opens. A
   released message can't be displaced, so set it if urgent traffic comes up during long contacts.
 

@@ -98,7 +98,7 @@ pub type Outbox<Body: Owned> { schedule: Schedule, bodies: Map<Int, Body> }
     every id, body in old @bodies { identical(@bodies.get(id), some(body)) }
   }
 
-pub fn Outbox.new(station: Str, now: Moment, options: Options = Options {}) -> Outbox<Body> {
+pub fn Outbox.new(station: Str, now: Moment, options: Options) -> Outbox<Body> {
   claim result.schedule.station == station and result.schedule.now == now
 
   Outbox { schedule: Schedule(station, now, options), bodies: Map() }

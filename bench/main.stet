@@ -1,6 +1,6 @@
 // Times a large plan: 50 stations and 5,000 contacts over a week. The argument is the number of
 // messages. A quarter of the default 10,000 find no room.
-import contacts { Contact, Message, Outbox }
+import contacts { Contact, Message, Options, Outbox }
 import random { Rng }
 
 const station_count = 50
@@ -26,7 +26,7 @@ fn random_message(edit rng: Rng) -> Message {
 
 fn main() -> u8 {
   count = Env.args().first()?.to_int() else 10_000
-  var rng = random.new(1), outbox = Outbox<Int>.new("s0", Moment.epoch())
+  var rng = random.new(1), outbox = Outbox<Int>.new("s0", Moment.epoch(), Options { grace: 0s })
   outbox.add_contacts(List.filled_by(contact_count, number => random_contact(edit rng, number)))
 
   var started = Clock.monotonic()

@@ -1,6 +1,6 @@
 // A morning at a field camp. Data goes to the mainland by radio to an island and then by ferry, or
 // later by satellite. An alarm takes some of the room, and then a ferry is canceled.
-import contacts { Contact, Message, Notice, Outbox }
+import contacts { Contact, Message, Notice, Options, Outbox }
 
 fn at(hour: Int, minute: Int) -> Moment { Moment.epoch() + 1h * hour + 1m * minute }
 
@@ -80,7 +80,8 @@ fn run_until(edit outbox: Outbox<Text>, end: Moment) {
 }
 
 fn main() {
-  var outbox = Outbox<Text>.new("camp", at(7, 0))
+  // This clock is never late. A real one needs some grace.
+  var outbox = Outbox<Text>.new("camp", at(7, 0), Options { grace: 0s })
   outbox.add_contacts(timetable())
   routine = Message { destination: "city", size: 600_000, expires: at(18, 0) }
   _ = outbox.queue(routine, "tide readings")

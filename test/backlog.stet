@@ -1,13 +1,13 @@
 // Overfills one contact with messages of three priorities. Most callers give each message the same
 // time to live, so each expires later than the last. That should cost no more than one expiry for
 // all.
-import contacts { Contact, Message, Outbox }
+import contacts { Contact, Message, Options, Outbox }
 
 const count = 8000
 
 fn time_to_queue(between_expiries: Duration) -> Duration {
   start = Moment.epoch()
-  var outbox = Outbox<Int>.new("a", start)
+  var outbox = Outbox<Int>.new("a", start, Options { grace: 0s })
   end = start + 1s * (count / 2)
   outbox.add_contacts([Contact { id: "ab", from: "a", to: "b", start, end, rate: 100 }])
 

@@ -108,7 +108,7 @@ test "a contact that never closes doesn't keep the slots that are over" {
 }
 
 test "with a lead, an urgent message gets ahead on a contact that's already open" {
-  var outbox = outbox_with([link("ab", 10, 100)], Options { lead: 1s })
+  var outbox = outbox_with([link("ab", 10, 100)], Options { lead: 1s, grace: 0s })
   ids = [500, 500].map(size => outbox.queue(to("b", size), ""))
   expect outbox.advance(at(9)).released.is_empty()
   expect outbox.advance(at(10)).released.map(release => release.id) == [ids[0]]

@@ -2,7 +2,7 @@ import contacts { Contact, Message, Notice, Options, Outbox }
 import ../core/helpers { at }
 
 // An outbox at the station "a", at time 0.
-pub fn outbox_with(plan: [Contact], options: Options = Options {}) -> Outbox<Text> {
+pub fn outbox_with(plan: [Contact], options: Options = Options { grace: 0s }) -> Outbox<Text> {
   var outbox = Outbox<Text>.new("a", at(0), options)
   outbox.add_contacts(plan)
   outbox
