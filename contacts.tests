@@ -266,13 +266,15 @@ fn World.observe_gain(edit self, notices: [Notice], retimed: Int = 0) {
 }
 
 // Replays a step's notices. No message moves up while there's a route for an equal that has just
-// lost its booking, and the first of each priority waits for all of its flagged equals.
+// lost its booking, and the first of each priority waits for all of its flagged equals. Of those
+// that have no booking, one that has just lost it goes first, and then the oldest.
 fn World.check_moves(self, before: Map<Int, Status>, notices: [Notice], retimed: Int) {
   var routes = Map<Int, Route>(), losers = Set<Int>(), priorities_moved = Set<Int>()
   for id, status in before {
     if status is :booked(route) { routes[id] = route }
   }
 
+  firm = @firm.filter(one => before.get(one.id) is none | some(:released(_)))
   for position, notice in notices {
     :booked(route) = notice.change else {
       routes.swap_remove(notice.id)
@@ -280,23 +282,27 @@ fn World.check_moves(self, before: Map<Int, Status>, notices: [Notice], retimed:
       continue
     }
 
-    if position >= retimed and routes.has(notice.id) {
-      priority = @messages[notice.id].priority
-      var taken = copy @firm
+    priority = @messages[notice.id].priority
+    is_move = position >= retimed and routes.has(notice.id)
+    goes_before = @messages.keys().filter(id => {
+      @messages[id].priority == priority
+        and not routes.has(id)
+        and before[id] is not :released(_)
+        and if is_move {
+          losers.has(id) or not priorities_moved.has(priority)
+        } else {
+          not routes.has(notice.id)
+            and (not losers.has(id), id) < (not losers.has(notice.id), notice.id)
+        }
+    })
+
+    if not goes_before.is_empty() {
+      var taken = copy firm
       for id, held in routes { taken.append(@spans_of(id, held)) }
-      for id, message in @messages {
-        if message.priority != priority or routes.has(id) or @statuses[id] is :released(_) {
-          continue
-        }
-
-        if losers.has(id) or not priorities_moved.has(priority) {
-          expect @best_among(id, taken) is none
-        }
-      }
-
-      priorities_moved.add(priority)
+      for id in goes_before { expect @best_among(id, taken) is none }
     }
 
+    if is_move { priorities_moved.add(priority) }
     routes[notice.id] = route
   }
 }
@@ -609,5 +615,8 @@ test "and of some fixed histories" {
   for seed in 0..600 { live_through(seed) }
 
   // Here a message moves up by less than a microsecond, which makes room for another.
-  live_through(-158_743)
+  live_through(2121)
+
+  // Here a move leaves room for either of two equals that have just lost their bookings.
+  live_through(1755)
 }

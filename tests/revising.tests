@@ -1,5 +1,6 @@
 import contacts { BadContact, Contact }
 import ../core/helpers { at, link }
+import ./camp { camp_with, direct, mail, standing }
 import ./support { booking, outbox_with, summary, to }
 
 test "a contact that's cut short keeps the messages that still fit" {
@@ -202,6 +203,14 @@ test "a message that loses its booking to a new contact gets room before an equa
   outbox.add_contacts([link("ac", 0, 10), link("bd", 20, 30)])
   expect [urgent, mover, loser, other].map(id => booking(outbox, id))
     == ["ab0@10 bd@20", "ac@0", "ab1@30", "ab2@50"]
+}
+
+test "of equals that have just lost their bookings, the oldest gets the room that a move leaves" {
+  var outbox = camp_with([direct("P", 100, 110), direct("Q", 200, 220)])
+  ids = [50, 100, 100].map(size => outbox.queue(mail(size), ""))
+  expect ids.map(id => standing(outbox, id)) == ["P 100-105", "Q 200-210", "Q 210-220"]
+  expect outbox.revise_contact(direct("Q", 50, 55))
+  expect ids.map(id => standing(outbox, id)) == ["Q 50-55", "P 100-110", "flagged"]
 }
 
 test "room that a higher priority leaves goes to a flagged message before an equal moves up" {
