@@ -1,17 +1,7 @@
 # Notes
 
 ## Open questions
-- **May a message be split across contacts?** SPEC.md books each on "the chain", so it isn't. One
-  that's larger than any gap is flagged, even if the gaps add up to enough.
-- **Does urgent traffic displace to arrive sooner, or only to arrive in time?** SPEC.md asks for the
-  earliest chain, so it displaces to arrive sooner, even if the other message is then flagged.
-- **Whose traffic is counted?** An outbox runs at one station and knows only its own messages. If
-  other stations use a contact too, give each its share of the window or the rate.
-- **Should a flagged message always come before an equal that's moving up?** It doesn't for room
-  that another equal has just left, so it may expire though both could have been delivered. Trying
-  it again would cost a pass over the backlog for each move.
-- **Should an urgent message displace as few as it can?** If it has to displace on one hop, it takes
-  the earliest slot on all of them, even where free room would make the same connection.
+None.
 
 ## Rules that must always hold
 1. No contact is booked beyond what it can carry, and each booked route has its room.
@@ -25,17 +15,22 @@
    expiry, nor keeps one that doesn't.
 
 ## Other rules
+- A message isn't split. One that's larger than any gap is flagged, even if the gaps add up to enough.
+- An outbox counts only its own station's traffic. If other stations use a contact too, give each
+  its share of the window or the rate.
 - A contact carries one message at a time, and a relay forwards one only when it has all of it.
 - Contacts that overlap are separate channels, even between the same stations.
 - A message may arrive at the moment that it expires. A contact is closed from the moment of its end.
-- Nobody is displaced if free room gets the urgent message there just as early.
+- Urgent traffic displaces to arrive sooner, and not only to arrive in time, even if the other
+  message is then flagged. Nobody is displaced if free room gets it there just as early. But if it
+  has to displace on one hop, it takes the earliest slot on every hop.
 - A chain reaches each station on its way as early as it can, and in a tie, by the fewest hops. So
   a longer chain to a relay may be taken, though a shorter one would make the same connection.
 - Room goes to the highest priority first, then to one that has just lost its booking, and then to
   the oldest.
 - After a new or revised contact, flagged messages are booked before their equals move up. Room that
   one of those then leaves goes to a message that has just lost its booking, then to the next to
-  move up, and last to one that was flagged before.
+  move up, and last to one that was flagged before, which may expire as a result.
 - A report lists releases by departure, then by arrival, then most urgent first, and then oldest.
 - A message that misses its turn is rebooked like any other, and doesn't push back its equals.
 - When room is freed, flagged messages are tried again at once. Booked ones move up only when a
