@@ -152,6 +152,13 @@ pub fn Outbox.revise_contact(edit self, revised: Contact) -> Bool fails BadConta
     (old @schedule).is_broken_by(id, revised) or @schedule.is_fair_after(revised, id, old @schedule)
   }
 
+  // A message doesn't stay released on a contact that's now too late for it.
+  claim every id: Int {
+    if succeeds and (old @schedule).is_called_back_by(id, revised) {
+      @status(id) is not some(:released(_))
+    }
+  }
+
   // Good news takes nobody's booking away, and calls nobody back.
   claim if (old self).contact(revised.id) is some(was) and timeline.is_no_worse(revised, was) {
     every id: Int { @schedule.is_fair_to(id, old @schedule) }

@@ -79,6 +79,13 @@ spec fn Schedule.is_same_or_rebooked(self, before: Schedule, id: Int) -> Bool {
   @status(id) == before.status(id) or (@status(id) is not some(:released(_)) and @is_ahead(id))
 }
 
+// Whether a message is still booked, and arrives at most some time later than it did.
+spec fn Schedule.is_put_off(self, id: Int, before: Schedule, by: Duration) -> Bool {
+  before.status(id) is some(:booked(was))
+    and @status(id) is some(:booked(route))
+    and route.arrives() <= was.arrives() + by
+}
+
 spec fn Schedule.only_rebooks(self, before: Schedule) -> Bool {
   every id: Int { @is_same_or_rebooked(before, id) }
 }
@@ -170,7 +177,10 @@ proof fn keeps_its_other_room(before: Schedule, after: Schedule, id: Int, contac
 pub proof fn Schedule.good_news_breaks_nobody(self, revised: Contact) {
   require @is_sound()
   claim if terms(@plan.timelines, revised.id) is some(was) and timeline.is_no_worse(revised, was) {
-    every id: Int { not @is_broken_by(id, revised) }
+    @added_delay(revised) == 0s and every id: Int {
+      not @is_broken_by(id, revised)
+        and every winner: Int { not @must_give_way(id, winner, revised) }
+    }
   }
 
   if @plan.timelines.get(revised.id) is some(was) and timeline.is_no_worse(revised, was.contact) {
@@ -235,6 +245,15 @@ proof fn stays_fair(first: Schedule, second: Schedule, third: Schedule) {
   claim every id: Int {
     if second.is_fair_to(id, first) and third.is_fair_to(id, second) { third.is_fair_to(id, first) }
   }
+}
+
+proof fn stays_fair_after(revised: Contact, first: Schedule, second: Schedule, third: Schedule) {
+  require second.follows(first) and third.follows_fairly(second)
+  claim every id: Int {
+    if second.is_fair_after(revised, id, first) { third.is_fair_after(revised, id, first) }
+  }
+
+  stays_fair(first, second, third)
 }
 
 proof fn can_keep_its_route(before: Schedule, after: Schedule, id: Int) {

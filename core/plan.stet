@@ -52,9 +52,7 @@ pub fn Plan.revise(
 ) -> List<Int> {
   proved require displaced.is_empty()
   claim every each in displaced {
-    result.has(each.winner)
-      and (old @timelines).get(contact.id) is some(was)
-      and timeline.is_allowed(each, was)
+    (old @timelines).get(contact.id) is some(was) and timeline.is_allowed(each, was, contact, late)
   }
 
   claim is_replanned(old @timelines, @timelines, contact.id, contact)

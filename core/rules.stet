@@ -94,21 +94,28 @@ pub spec fn Schedule.is_fair_after(self, revised: Contact, id: Int, before: Sche
     or (before.status(id) is some(:booked(was))
       and was.takes(revised.id)
       and (@arrives_by(id, was.arrives() + before.added_delay(revised))
-        or @gave_way(id, revised.id, before)))
+        or @gave_way(id, revised, before)))
 }
 
-// Whether a new notice says that a message was displaced by one of higher priority that had left,
-// and had a slot on a contact.
-spec fn Schedule.gave_way(self, id: Int, contact: Str, before: Schedule) -> Bool {
-  any at in before.notices.size..@notices.size {
-    @notices[at].id == id
+// Whether a new notice says that a message was displaced by one on its way, that it had to give way
+// to.
+spec fn Schedule.gave_way(self, id: Int, revised: Contact, before: Schedule) -> Bool {
+  any at in 0..@notices.size {
+    at >= before.notices.size
+      and @notices[at].id == id
       and @notices[at].change is :unbooked(:displaced(winner))
-      and any slot: Slot {
-        holds(before.plan.timelines, contact, slot)
-          and slot.message == winner
-          and slot.is_firm
-          and slot.priority > priority_of(@entries, id)
-      }
+      and before.must_give_way(id, winner, revised)
+  }
+}
+
+// Whether the winner has left, has a higher priority, and has a slot that a revision makes worse.
+spec fn Schedule.must_give_way(self, id: Int, winner: Int, revised: Contact) -> Bool {
+  any slot: Slot {
+    holds(@plan.timelines, revised.id, slot)
+      and slot.message == winner
+      and slot.is_firm
+      and slot.priority > priority_of(@entries, id)
+      and (@added_delay(revised) > 0s or not plan.outlasts(@plan.timelines, slot, revised))
   }
 }
 
@@ -180,6 +187,21 @@ spec fn Schedule.is_made_late_by(self, id: Int, revised: Contact) -> Bool {
         and not brings_in(revised, route.hops[0], entry.offset, size, route.hops[1].departs))
     :flagged => false
   }
+}
+
+// Whether a longer delay on a released message's first hop has it arrive after its expiry, or after
+// its next hop's departure, unless its room there has been put off.
+pub spec fn Schedule.is_called_back_by(self, id: Int, revised: Contact) -> Bool {
+  entry = @entries.get(id) else return false
+  :released(route) = entry.status else return false
+  Message { size, expires, .. } = entry.message
+  route.hops[0].contact == revised.id
+    and @added_delay(revised) > 0s
+    and (not brings_in(revised, route.hops[0], entry.offset, size, expires)
+      or (route.hops.size > 1
+        and not brings_in(revised, route.hops[0], entry.offset, size, route.hops[1].departs)
+        and not (@plan.timelines.get(route.hops[1].contact) is some(next)
+          and next.has_put_off(route.hops[1], id))))
 }
 
 // The microseconds from a hop's arrival to the next one's departure, or from the last to an expiry.

@@ -111,6 +111,10 @@ pub fn Schedule.revise_contact(edit self, contact: Contact) -> Bool {
     (old self).is_broken_by(id, contact) or @is_fair_after(contact, id, old self)
   }
 
+  claim every id: Int {
+    if (old self).is_called_back_by(id, contact) { @status(id) is not some(:released(_)) }
+  }
+
   claim result == (terms(old @plan.timelines, contact.id) is not none)
   claim is_replanned(
     old @plan.timelines,
@@ -121,40 +125,117 @@ pub fn Schedule.revise_contact(edit self, contact: Contact) -> Bool {
 
   planned = @plan.timeline(contact.id) else return false
   only_shrinks = contact.is_within(planned.contact)
-  added_delay = max(contact.delay - planned.contact.delay, 0s)
+  unbooked = @take_new_terms(contact, max(contact.delay - planned.contact.delay, 0s))
+  spec revised = self
+  if only_shrinks { @rebook(unbooked) } else { @share_room(unbooked) }
+  proof stays_fair_after(contact, old self, revised, self)
+  true
+}
+
+// Revises a contact in the plan, and returns the messages that lose their bookings by it.
+fn Schedule.take_new_terms(edit self, contact: Contact, added_delay: Duration) -> List<Int> {
+  proved require @is_sound() and @is_up_to_date() and added_delay == @added_delay(contact)
+  claim @is_sound() and @is_up_to_date() and @follows(old self)
+  claim is_replanned(old @plan.timelines, @plan.timelines, contact.id, contact)
+  claim every id: Int {
+    (old self).is_broken_by(id, contact) or @is_fair_after(contact, id, old self)
+  }
+
+  claim every id: Int {
+    if (old self).is_called_back_by(id, contact) { @status(id) is some(:flagged) }
+  }
+
   dependents = @dependents(contact.id)
-  late = Set.of(dependents.filter(id => added_delay > 0s and @would_be_late(id, contact)))
+  late = if added_delay > 0s { @made_late(dependents, contact) } else { Set<Int>() }
+  prove every id in late { @is_broken_by(id, contact) and added_delay > 0s }
+  prove every id: Int {
+    if @is_called_back_by(id, contact) { late.has(id) }
+  }
 
   // A message that has left may displace others on a later hop, which is never from this station.
   var displaced = List<Displacement>()
   lost = Set.of(@plan.revise(contact, late, contact.from != @station, edit displaced))
+  prove @accounts_for_slots()
   prove every id: Int { @has_its_other_room(id, contact.id) } by {
     keeps_its_other_room(old self, self, id, contact.id)
   }
 
+  prove every each in displaced {
+    any slot: Slot {
+      holds(old @plan.timelines, contact.id, slot)
+        and slot.message == each.loser
+        and not slot.is_firm
+    }
+  }
+
+  prove every each in displaced {
+    @status(each.loser) is some(:booked(route))
+      and route.takes(contact.id)
+      and (old self).must_give_way(each.loser, each.winner, contact)
+  }
+
   broken =
     dependents.filter(id => lost.has(id) or late.has(id) or @entries[id].is_let_down_by(contact))
-  unbooked = broken + displaced.map(each => each.loser)
-  is_unbooked = Set.of(unbooked)
-  kept = dependents.filter(id => not is_unbooked.has(id) and @entries[id].status is :booked(_))
+  prove every id in broken { (old self).is_broken_by(id, contact) }
+  losers = displaced.map(each => each.loser)
+  unbooked = Set.of(broken + losers)
+  kept = Set.of(dependents.filter(id => not unbooked.has(id) and @entries[id].status is :booked(_)))
+  prove every id: Int { unbooked.has(id) or kept.has(id) or @has_its_room(id) } by {
+    cases @status(id) is some(:booked(_))
+  }
+
   @retime_all(kept, contact.id, added_delay)
   spec retimed = self
   @unbook_displaced(displaced)
   @unbook(broken, :plan_changed)
-  spec freed = self
-  if only_shrinks { @rebook(unbooked) } else { @share_room(unbooked) }
-  proof stays_fair(retimed, freed, self)
-  true
+  prove every at, each in displaced { @gave_way(each.loser, contact, old self) } by {
+    prove @notices[retimed.notices.size + at]
+      == Notice { id: each.loser, change: :unbooked(:displaced(each.winner)) }
+  }
+
+  prove every id: Int { unbooked.has(id) or @status(id) == retimed.status(id) }
+  broken + losers
+}
+
+// Those of a contact's dependents that its longer delay would make late.
+fn Schedule.made_late(self, ids: [Int], revised: Contact) -> Set<Int> {
+  require revised.flaw() is none
+  proved require @is_sound() and @added_delay(revised) > 0s
+  proved require every id in ids { @depends_on(id, revised.id) }
+  claim every id in result { @is_broken_by(id, revised) }
+  claim every id in ids { result.has(id) or not @is_called_back_by(id, revised) }
+
+  var late = Set<Int>()
+  for at, id in ids {
+    invariant every each in late { @is_broken_by(each, revised) }
+    invariant every each in ids[..at] { late.has(each) or not @is_called_back_by(each, revised) }
+
+    if @would_be_late(id, revised) { late.add(id) }
+  }
+
+  late
 }
 
 // Whether a message that kept its turn on a revised contact would miss its next hop or its expiry.
 fn Schedule.would_be_late(self, id: Int, revised: Contact) -> Bool {
+  proved require @is_sound() and @depends_on(id, revised.id)
+  proved require revised.rate > 0 and @added_delay(revised) > 0s
+  claim if result { @is_broken_by(id, revised) } else { not @is_called_back_by(id, revised) }
+
   entry = @entries[id]
   Message { size, expires, .. } = entry.message
   match entry.status {
     :booked(route) => {
       at = route.hops.find_where(hop => hop.contact == revised.id) else return false
       offset = @plan.timelines[revised.id].offset(route.hops[at], id)
+      proof timeline.has_time_to_spare(
+        @plan.timelines[revised.id].contact,
+        revised,
+        route.hops[at],
+        offset,
+        size,
+        route.deadline_of(at, expires),
+      )
       not is_in_time(revised, route.hops[at], offset, size, route.deadline_of(at, expires))
     }
     :released(route) => {
@@ -180,31 +261,38 @@ fn Entry.is_let_down_by(self, first_contact: Contact) -> Bool {
 
 // Updates the routes of waiting messages that have kept their slots on a revised contact, since it
 // may now bring them to its far end at another time.
-fn Schedule.retime_all(edit self, ids: [Int], contact: Str, added_delay: Duration) {
-  proved require @accounts_for_slots() and @is_up_to_date()
+fn Schedule.retime_all(edit self, ids: Set<Int>, contact: Str, added_delay: Duration) {
+  proved require @accounts_for_slots() and @is_up_to_date() and added_delay >= 0s
   proved require every id in ids { @has_its_other_room(id, contact) }
-  claim @accounts_for_slots() and @is_up_to_date() and @follows_fairly(old self)
+  claim @accounts_for_slots() and @is_up_to_date() and @follows(old self)
   claim every id: Int {
-    if ids.has(id) or (old self).has_its_room(id) { @has_its_room(id) }
+    if ids.has(id) {
+      @has_its_room(id) and @is_put_off(id, old self, added_delay)
+    } else {
+      @entries.get(id) == (old @entries).get(id)
+    }
   }
 
-  for at, id in ids {
-    invariant @accounts_for_slots() and @is_up_to_date() and @follows_fairly(old self)
-    invariant every each in ids { @has_its_other_room(each, contact) }
+  for id in ids {
+    invariant @accounts_for_slots() and @is_up_to_date() and @follows(old self)
     invariant every each: Int {
-      if ids[..at].has(each) or (old self).has_its_room(each) { @has_its_room(each) }
+      if ids.has(each) and not _rest.has(each) {
+        @has_its_room(each) and @is_put_off(each, old self, added_delay)
+      } else {
+        @entries.get(each) == (old @entries).get(each)
+      }
     }
 
-    spec before = self
     @retime(id, contact, added_delay)
-    proof stays_fair(old self, before, self)
   }
 }
 
 fn Schedule.retime(edit self, id: Int, contact: Str, added_delay: Duration) {
   proved require @accounts_for_slots() and @is_up_to_date() and @has_its_other_room(id, contact)
-  claim @accounts_for_slots() and @is_up_to_date() and @follows_fairly(old self)
-  claim @status(id) is some(:booked(_)) and @has_its_room(id)
+  proved require added_delay >= 0s
+  claim @accounts_for_slots() and @is_up_to_date() and @follows(old self)
+  claim @is_put_off(id, old self, added_delay)
+  claim @has_its_room(id)
   claim every other: Int {
     other == id or @entries.get(other) == (old @entries).get(other)
   }
@@ -260,7 +348,6 @@ fn Schedule.share_room(edit self, unbooked: [Int]) {
   claim @is_sound() and @flags_rightly() and @only_rebooks(old self) and @follows_fairly(old self)
   claim has_same_terms(old @plan.timelines, @plan.timelines)
 
-  @has_canceled_room = false
   just_unbooked = Set.of(unbooked)
   var line = @entries.map(
     (id, entry) => @turn(id, was_flagged: entry.status is :flagged and not just_unbooked.has(id))
@@ -283,9 +370,25 @@ fn Schedule.share_room(edit self, unbooked: [Int]) {
     spec before = self
     equals = by_priority[priority]
     prove every turn in equals { line.has(turn) and turn.priority == priority }
+    prove every id, entry in @entries {
+      entry.message.priority != priority or any turn in equals { turn.id == id }
+    }
+
     @share_among(equals, priority)
+    prove every id: Int {
+      if priority_of(@entries, id) == priority { @is_rightly_flagged(id) }
+    }
+
+    prove every id: Int {
+      if priority_of(@entries, id) < priority and @entries.has(id) {
+        priorities[..at].has(priority_of(@entries, id))
+      }
+    }
+
     proof stays_fair(old self, before, self)
   }
+
+  @has_canceled_room = false
 }
 
 // Shares out the room that cancellations have left since the last advance. An advance that's late
@@ -303,12 +406,19 @@ fn Schedule.share_canceled_room(edit self, unbooked: [Int], last_advance: Moment
   now = @now
   var earliest = max(min(last_advance, now), now - @options.grace)
   for _, timeline in @plan.timelines {
+    invariant earliest <= now
+    invariant every id, each in @plan.timelines {
+      _rest.has(id) or each.contact.end <= earliest or each.contact.end > now
+    }
+
     if timeline.contact.end <= now { earliest = max(earliest, timeline.contact.end) }
   }
 
   @now = earliest
   @share_room(unbooked)
+  spec shared = self
   @now = now
+  prove every id: Int { not @is_stranded(id) } by { hops_are_in_window(shared, id) }
 }
 
 // Gives their turns to all the messages of one priority. Being on time matters more than being
@@ -799,10 +909,26 @@ fn Schedule.unbook(edit self, ids: [Int], cause: Cause) {
 // The same for messages that have each lost a slot to one that's on its way.
 fn Schedule.unbook_displaced(edit self, displaced: [Displacement]) {
   proved require @accounts_for_slots()
-  claim @accounts_for_slots() and @follows(old self)
+  claim @accounts_for_slots() and has_same_messages(old @entries, @entries)
   claim has_same_terms(old @plan.timelines, @plan.timelines)
+  claim every id: Int {
+    if any each in displaced { each.loser == id } {
+      @status(id) is some(:flagged)
+    } else {
+      @entries.get(id) == (old @entries).get(id)
+        and (@has_its_room(id) or not (old self).has_its_room(id))
+    }
+  }
 
-  for each in displaced {
+  claim @notices
+    == old @notices
+      + displaced.map(each => Notice { id: each.loser, change: :unbooked(:displaced(each.winner)) })
+
+  for at, each in displaced {
+    invariant @accounts_for_slots() and has_same_messages(old @entries, @entries)
+    invariant every id: Int { @has_its_room(id) or not (old self).has_its_room(id) }
+    invariant every done in displaced[..at] { @status(done.loser) is some(:flagged) }
+
     _ = @free_room(each.loser)
     @notify(each.loser, :unbooked(:displaced(each.winner)))
   }

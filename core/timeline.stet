@@ -158,7 +158,7 @@ pub fn Timeline.revise(
 
   // A message displaces only waiting ones of lower priority, and only if it gets room.
   claim every each in displaced {
-    result.has(each.winner) and is_allowed(each, old self) and @has_firm_slot(each.winner)
+    is_allowed(each, old self, @contact, late) and @has_firm_slot(each.winner)
   }
 
   // A slot keeps its turn if the rate is no lower and the new window has room for it there.
@@ -230,14 +230,15 @@ pub fn Timeline.revise(
       }
 
       invariant every each in displaced {
-        is_allowed(each, was)
-          and @has_firm_slot(each.winner)
-          and any one in lost { one.message == each.winner }
+        is_allowed(each, was, @contact, late) and @has_firm_slot(each.winner)
       }
 
       if not slot.is_firm { continue }
       losers = @book_again(slot, departure(was.contact, slot), may_displace)
+      spec told = displaced
       displaced.append(losers.map(loser => Displacement { loser, winner: slot.message }))
+      prove every each in told { displaced.has(each) }
+      prove every at, loser in losers { displaced[told.size + at].loser == loser }
     }
   }
 
@@ -286,7 +287,9 @@ pub fn Timeline.offset(self, hop: Hop, message: Int) -> Int {
 
 // When a message is now to depart on a hop, if it still has room here. A revision may put that off.
 pub fn Timeline.departure_of(self, hop: Hop, message: Int) -> Moment? {
-  claim if result is some(departs) { departs >= hop.departs }
+  claim if result is some(departs) {
+    departs == hop.departs or (departs > hop.departs and @has_put_off(hop, message))
+  }
 
   departure(@contact, try @slot_for(hop, message))
 }
@@ -483,12 +486,27 @@ pub spec fn gives_way(slot: Slot, request: Request) -> Bool {
   request.may_displace and slot.priority < request.priority and not slot.is_firm
 }
 
-// Whether the loser was waiting, and the winner had left and has a higher priority.
-pub spec fn is_allowed(displacement: Displacement, before: Timeline) -> Bool {
+// Whether the loser was waiting, and the winner had left, has a higher priority and lost its slot.
+pub spec fn is_allowed(
+  displacement: Displacement,
+  before: Timeline,
+  revised: Contact,
+  late: Set<Int>,
+) -> Bool {
   any loser in before.slots {
     loser.message == displacement.loser and not loser.is_firm and any winner in before.slots {
-      winner.message == displacement.winner and winner.is_firm and loser.priority < winner.priority
+      winner.message == displacement.winner
+        and winner.is_firm
+        and loser.priority < winner.priority
+        and (late.has(winner.message) or not outlasts(winner, before.contact, revised))
     }
+  }
+}
+
+// Whether a message has a slot that starts in a later microsecond than its hop says.
+pub spec fn Timeline.has_put_off(self, hop: Hop, message: Int) -> Bool {
+  any slot in @slots {
+    slot.message == message and slot.start >= (hop.departs.micros() + 1) * @contact.rate
   }
 }
 
@@ -546,6 +564,23 @@ pub proof fn outlasts_good_news(slot: Slot, was: Contact, revised: Contact) {
 pub proof fn good_news_leaves_time(was: Contact, revised: Contact, hop: Hop, size: Int) {
   require was.rate > 0 and size > 0 and has_time_for(was, hop, size) and is_no_worse(revised, was)
   claim has_time_for(revised, hop, size)
+}
+
+pub proof fn has_time_to_spare(
+  was: Contact,
+  revised: Contact,
+  hop: Hop,
+  offset: Int,
+  size: Int,
+  by: Moment,
+) {
+  claim if 0 < was.rate <= revised.rate
+      and offset >= 0
+      and size > 0
+      and brings_in(was, hop, offset, size, hop.arrives)
+      and revised.delay.micros() - was.delay.micros() <= by.micros() - hop.arrives.micros() {
+    brings_in(revised, hop, offset, size, by)
+  }
 }
 
 proof fn stays_in_order(first: Slot, second: Slot, was: Contact, revised: Contact) {
