@@ -73,10 +73,12 @@ neither may be negative:
   released message can't be displaced, so set it if urgent traffic comes up during long contacts.
 
 With 5,000 contacts and 10,000 messages, a quarter of them flagged, queueing takes about 1 ms a
-message, and adding contacts about 0.4 s a call (bench/main.stet). The larger the flagged backlog,
-the slower it gets, since that's tried again whenever room is freed. Use only a few priorities, as
-one message can displace another at each: queueing is 4 times slower with 10 of them than with 3,
-and over 20 times slower if each message has its own.
+message, and adding contacts about 0.4 s a call (bench/main.stet). The `advance` after any number of
+cancellations costs as much as adding contacts that move as many messages, so cancel in batches: 100
+and their `advance` take about 1.3 s. The larger the flagged backlog, the slower it gets, since
+that's tried again whenever room is freed. Use only a few priorities, as one message can displace
+another at each: queueing is 4 times slower with 10 of them than with 3, and over 20 times slower if
+each message has its own.
 
 ## What's proved
 These hold after any series of calls that return. It isn't proved that a call never panics, or that

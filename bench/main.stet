@@ -37,6 +37,13 @@ fn main() -> u8 {
   outbox.add_contacts([random_contact(edit rng, contact_count)])
   Console.print("added a contact in {Clock.monotonic() - started}")
 
+  started = Clock.monotonic()
+  canceled =
+    outbox.ids().filter(id => outbox.status(id) is some(:booked(_))).first_items(100).list()
+  for id in canceled { outbox.cancel(id) }
+  _ = outbox.advance(Moment.epoch())
+  Console.print("canceled {canceled.size} and advanced in {Clock.monotonic() - started}")
+
   // One local contact in ten fails to carry what's released on it.
   started = Clock.monotonic()
   var sent = 0, expired = 0
@@ -51,5 +58,5 @@ fn main() -> u8 {
   }
 
   Console.print("sent {sent} and saw {expired} expire in {Clock.monotonic() - started}")
-  if sent + expired == count { 0 } else { 1 }
+  if canceled.size + sent + expired == count { 0 } else { 1 }
 }
