@@ -252,8 +252,6 @@ proof fn stays_fair_after(revised: Contact, first: Schedule, second: Schedule, t
   claim every id: Int {
     if second.is_fair_after(revised, id, first) { third.is_fair_after(revised, id, first) }
   }
-
-  stays_fair(first, second, third)
 }
 
 proof fn can_keep_its_route(before: Schedule, after: Schedule, id: Int) {

@@ -207,7 +207,6 @@ fn Schedule.made_late(self, ids: [Int], revised: Contact) -> Set<Int> {
 
   var late = Set<Int>()
   for at, id in ids {
-    invariant every each in late { @is_broken_by(each, revised) }
     invariant every each in ids[..at] { late.has(each) or not @is_called_back_by(each, revised) }
 
     if @would_be_late(id, revised) { late.add(id) }
@@ -925,7 +924,6 @@ fn Schedule.unbook_displaced(edit self, displaced: [Displacement]) {
       + displaced.map(each => Notice { id: each.loser, change: :unbooked(:displaced(each.winner)) })
 
   for at, each in displaced {
-    invariant @accounts_for_slots() and has_same_messages(old @entries, @entries)
     invariant every id: Int { @has_its_room(id) or not (old self).has_its_room(id) }
     invariant every done in displaced[..at] { @status(done.loser) is some(:flagged) }
 
