@@ -15,12 +15,14 @@ None.
    expiry, nor keeps one that doesn't.
 
 ## Other rules
-- A message isn't split. One that's larger than any gap is flagged, even if the gaps add up to enough.
+- A message isn't split. One that's larger than any gap is flagged, even if the gaps add up to
+  enough.
 - An outbox counts only its own station's traffic. If other stations use a contact too, give each
   its share of the window or the rate.
 - A contact carries one message at a time, and a relay forwards one only when it has all of it.
 - Contacts that overlap are separate channels, even between the same stations.
-- A message may arrive at the moment that it expires. A contact is closed from the moment of its end.
+- A message may arrive at the moment that it expires. A contact is closed from the moment of its
+  end.
 - Urgent traffic displaces to arrive sooner, and not only to arrive in time, even if the other
   message is then flagged. Nobody is displaced if free room gets it there just as early. But if it
   has to displace on one hop, it takes the earliest slot on every hop.
@@ -51,7 +53,8 @@ None.
   it has to make, though its route still shows the old one.
 - A released message comes back only if its first hop fails, its contact closes before it's
   confirmed, or it's retried. So one that was sent and never confirmed may be sent twice. Until
-  then, its route stays as it was when it was released.
+  then, its route stays as it was when it was released. A longer delay on a later hop doesn't call
+  it back, even if that makes it late, and it keeps its turn there.
 - Confirming a message that isn't released, as when it has already come back, cancels it.
 - A released or sent message keeps its room on later hops. If a revision takes away its turn on one
   before that's over, it gets the earliest room there, from its old departure on, that's free or

@@ -93,12 +93,18 @@ core/rules.stet and core/room.stet define most of their terms.
 - **The earliest chain.** At the time that a message is booked or rebooked, no chain would arrive
   sooner than the search says, in room that's free or that a waiting message of lower priority has.
   That the booking meets the search's time is checked on every call.
-- **Displacing.** A booking displaces only messages that have a lower priority and haven't been
-  released. Every call leaves a released message as it was, and a booked one arriving no later,
+- **Displacing.** A message displaces only waiting messages of lower priority, even after it has
+  been sent. Every call leaves a released message as it was, and a booked one arriving no later,
   unless a notice names one of higher priority that displaced it. That leaves out the message that
   you confirm, retry or cancel, one that has expired or missed its turn, and one whose contact fails
-  it, by being canceled, getting slower or other ends, or no longer covering its turn. A revision
-  that's no worse in any way fails nobody.
+  it, by being canceled, getting a lower rate or other ends, or no longer covering its turn. A
+  longer delay is covered next. A revision that's no worse in any way fails nobody.
+- **Longer delays.** If a message still makes its connection and its expiry, a longer delay alone
+  leaves it released, or if it was waiting, arriving later by no more than was added, unless it's
+  displaced. A released one that no longer makes them from its first hop doesn't stay released.
+  These go by the times in its route. The fraction of a microsecond at which a released message's
+  turn starts, a connection that has been put off since, and a higher rate that saves a waiting one
+  are only tested.
 - **Flagging.** A message is flagged only while no chain has such room to bring it in on time.
 - **Releasing.** A message is released only while its first contact, which leaves from this station,
   is open. `advance` reports each release, in order of departure, and holds back none that's due.
@@ -113,19 +119,28 @@ half a minute.
 The proofs rest on these checks, so a bug that broke one of them would panic.
 - The chain that the search gives joins up, from this station to the destination.
 - It has room on each contact, and arrives by the time that the search said.
-- A hop that a revision keeps departs when it did, and arrives no later.
+- A hop that's released, or whose delay gets longer, has the times of its slot.
+- A waiting message's hop that a revision keeps departs when it did, and arrives in time for the
+  next hop or the expiry. The message arrives later by no more than the delay that was added.
 
 ## What's only tested
 A brute-force model (contacts.tests) checks the rules above after each step of random histories,
 with rates that need rounding. It also checks these:
-- A new or revised contact moves each booked message up, at least as far as the room that no equal
-  or better held during that call allows. Flagged equals get room first, as NOTES.md says.
+- A new or revised contact, or the `advance` after a cancellation, moves each booked message up, at
+  least as far as the room that no equal or better held during that call allows. Equals get room in
+  the order that NOTES.md gives.
+- A revision fails just the messages that NOTES.md says. Each other keeps its turn, and if it's
+  waiting, gets a notice of any new arrival.
 - A message that misses its turn is rebooked, as is a released one whose contact closes or fails it.
-- A released or sent message keeps its room, or gets it again on a revised contact.
+- A released or sent message keeps its room, or gets the earliest that it may on a revised contact,
+  and displaces just those in its way.
 - Each message's last notice matches its status, releases that depart together are in the order
-  that NOTES.md gives, and `next_due` is when `advance` next has something to report.
+  that NOTES.md gives, and `next_due` is when `advance` next has something to report, or is at once
+  after a cancellation.
 
 Examples check who gets room first, that nobody is displaced when free room does as well, that fewer
-hops win a tie at a station, and that `retry` rebooks. test/backlog.stet checks that a backlog is no
-slower for having different expiries. After changing a proof, run slow/release_an_app.sh, which
-checks that a program that imports the package can be released.
+hops win a tie at a station, that `retry` rebooks, and which turns a late `advance` can move a
+message up to. The scripts in test/ check that a backlog is no slower for having different expiries,
+that a hundred cancellations don't cost a hundred rounds of moving up, and that a program has to
+choose its `grace`. After changing a proof, run slow/release_an_app.sh, which checks that a program
+that imports the package can be released.
