@@ -24,7 +24,7 @@ fn random_contact(edit rng: Rng, now: Moment) -> Contact {
   }
 }
 
-test "every message is sent or handed back exactly once" (seed: Int) {
+test "every message is sent, canceled or handed back exactly once" (seed: Int) {
   var rng = random.new(seed)
   var now = Moment.epoch() + span(edit rng) * rng.between(-1, 0)
   options = Options { lead: span(edit rng), grace: span(edit rng) * rng.below(2) }
@@ -48,6 +48,8 @@ test "every message is sent or handed back exactly once" (seed: Int) {
     }
 
     queued.push(outbox.queue(message, step))
+    withdrawn = queued[rng.below(queued.size)]
+    if rng.chance(0.2) and outbox.cancel(withdrawn) is not none { gone.push(withdrawn) }
     if rng.chance(0.7) { continue }
     now += 1us * spans[rng.below(5)]
     report = outbox.advance(now)
