@@ -4,19 +4,25 @@
 None.
 
 ## Rules that must always hold
+Rules 1 to 4, 7 and 8 hold for each piece of a split message, though rule 9 may cost one its room.
 1. No contact is booked beyond what it can carry, and each booked route has its room.
 2. Each hop starts after the previous one arrives, and the last arrives by the message's expiry.
 3. A message is booked on the chain of contacts that arrives earliest.
 4. A message displaces only waiting messages of lower priority, even after it has been sent.
-5. No message is lost: it's kept until I say that it has gone, or it expires and is handed back.
-6. A message is flagged only while it has no timely route.
+5. No message is lost: it's kept until I say that all of it has gone, or cancel it, or it expires
+   and is handed back.
+6. A message is flagged only while it has no timely route. A split one is flagged only if a piece
+   found none when they were last tried, in order, and it's tried whenever flagged messages are.
 7. A message is released only while its local contact is open.
 8. A longer delay alone never costs a message a booking that still makes its connection and its
    expiry, nor keeps one that doesn't.
+9. A split message's waiting pieces all have room, or none has, and nobody is displaced by a try
+   that fails.
+10. Every byte is in exactly one piece, and a confirmed piece is never released again.
 
 ## Other rules
-- A message isn't split. One that's larger than any gap is flagged, even if the gaps add up to
-  enough.
+- A message without a piece size isn't split. If it's larger than any gap, it's flagged, even if the
+  gaps add up to enough.
 - An outbox counts only its own station's traffic. If other stations use a contact too, give each
   its share of the window or the rate.
 - A contact carries one message at a time, and a relay forwards one only when it has all of it.
@@ -65,3 +71,14 @@ None.
   an unknown station is flagged.
 - `advance` forgets the contacts that have closed, and their ids can then be used again.
 - If the clock is put back, the outbox follows it, but what has expired or closed stays gone.
+- What's said above of a message's turns and room holds for each piece. A message's pieces take its
+  place in any order, by their numbers.
+- Room that a split message gives up is offered at once to the flagged messages of its priority and
+  lower, since a higher one could already have taken it. That includes the message itself, as one
+  that has just lost its booking. So if its waiting pieces fit when they're booked afresh, it's
+  flagged and booked in the same call.
+- If a released piece comes back while its message is flagged, there's no second notice of flagging.
+  The message counts as having just lost its booking.
+- Confirming a piece that has no room has the rest of its message tried again at once. If it was the
+  last without room, the message stops being flagged, with no notice.
+- A message without a piece size has no pieces, so naming one of them changes nothing.
