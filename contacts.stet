@@ -7,13 +7,15 @@
 pub module
 
 import ./core/contact
+import ./core/message { parcel_of }
 import ./core/route
-import ./core/schedule { Schedule }
+import ./core/schedule { Schedule, tag_of }
+import ./core/tag { Tag, whole }
 import ./core/timeline
 
 pub type Contact = contact.Contact
 pub type Flaw = contact.Flaw
-pub type Message = schedule.Message
+pub type Message = message.Message
 pub type Options = schedule.Options
 pub type Status = schedule.Status
 pub type Route = route.Route
@@ -84,7 +86,7 @@ pub type Outbox<Body: Owned> { schedule: Schedule, bodies: Map<Int, Body> }
     retry,
     cancel,
   ] {
-    every id: Int { @schedule.is_fair_to(id, old @schedule) }
+    every tag: Tag { @schedule.is_fair_to(tag, old @schedule) }
   }
   // The station and the time that these rules go by are the caller's.
   claim every pub method { @schedule.station == old @schedule.station }
@@ -148,20 +150,21 @@ pub fn Outbox.revise_contact(edit self, revised: Contact) -> Bool fails BadConta
     @contact(revised.id) == revised
   }
 
-  claim every id: Int {
-    (old @schedule).is_broken_by(id, revised) or @schedule.is_fair_after(revised, id, old @schedule)
+  claim every tag: Tag {
+    (old @schedule).is_broken_by(tag, revised)
+      or @schedule.is_fair_after(revised, tag, old @schedule)
   }
 
   // A message doesn't stay released on a contact that's now too late for it.
-  claim every id: Int {
-    if succeeds and (old @schedule).is_called_back_by(id, revised) {
-      @status(id) is not some(:released(_))
+  claim every tag: Tag {
+    if succeeds and (old @schedule).is_called_back_by(tag, revised) {
+      @schedule.status(tag) is not some(:released(_))
     }
   }
 
   // Good news takes nobody's booking away, and calls nobody back.
   claim if (old self).contact(revised.id) is some(was) and timeline.is_no_worse(revised, was) {
-    every id: Int { @schedule.is_fair_to(id, old @schedule) }
+    every tag: Tag { @schedule.is_fair_to(tag, old @schedule) }
   }
 
   if revised.flaw() is some(flaw) { fail BadContact { id: revised.id, flaw } }
@@ -173,15 +176,15 @@ pub fn Outbox.revise_contact(edit self, revised: Contact) -> Bool fails BadConta
 pub fn Outbox.cut_short(edit self, contact_id: Str, end: Moment) -> Bool {
   claim if (old self).contact(contact_id) is some(was) and end > was.start {
     left = Contact { ..was, end: min(end, was.end) }
-    @contact(contact_id) == left and every id: Int {
-      (old @schedule).is_broken_by(id, left) or @schedule.is_fair_after(left, id, old @schedule)
+    @contact(contact_id) == left and every tag: Tag {
+      (old @schedule).is_broken_by(tag, left) or @schedule.is_fair_after(left, tag, old @schedule)
     }
   } else {
     @contact(contact_id) is none
   }
 
-  claim every id: Int {
-    (old @schedule).depends_on(id, contact_id) or @schedule.is_fair_to(id, old @schedule)
+  claim every tag: Tag {
+    (old @schedule).depends_on(tag, contact_id) or @schedule.is_fair_to(tag, old @schedule)
   }
 
   planned = @contact(contact_id) else return false
@@ -192,8 +195,8 @@ pub fn Outbox.cut_short(edit self, contact_id: Str, end: Moment) -> Bool {
 // Says that a contact won't happen. Returns false if it isn't in the plan.
 pub fn Outbox.cancel_contact(edit self, contact_id: Str) -> Bool {
   claim @contact(contact_id) is none
-  claim every id: Int {
-    (old @schedule).depends_on(id, contact_id) or @schedule.is_fair_to(id, old @schedule)
+  claim every tag: Tag {
+    (old @schedule).depends_on(tag, contact_id) or @schedule.is_fair_to(tag, old @schedule)
   }
 
   @schedule.cancel_contact(contact_id)
@@ -214,8 +217,8 @@ pub fn Outbox.queue(edit self, take message: Message, take body: Body) -> Int fa
 
   // No route that has room for it, free or held by a lower priority, would bring it in earlier.
   claim every other: Route {
-    if succeeds and (old @schedule).offers(other, result, old message) {
-      @schedule.arrives_by(result, other.arrives())
+    if succeeds and (old @schedule).offers(other, whole(result), parcel_of(old message)) {
+      @schedule.arrives_by(whole(result), other.arrives())
     }
   }
 
@@ -255,8 +258,8 @@ pub fn Outbox.advance(edit self, now: Moment) -> Report<Body> {
     if @message(id) is some(held) { held.expires > now }
   }
 
-  claim every id: Int {
-    (old @schedule).is_overdue(id, now) or @schedule.is_fair_by(result.notices, id, old @schedule)
+  claim every tag: Tag {
+    (old @schedule).is_overdue(tag, now) or @schedule.is_fair_by(result.notices, tag, old @schedule)
   }
 
   // A message is released only while its local contact is open, and in the order of departure.
@@ -264,7 +267,7 @@ pub fn Outbox.advance(edit self, now: Moment) -> Report<Body> {
     @contact(release.hop.contact) is some(open)
       and open.from == @schedule.station
       and open.start <= now < open.end
-      and @status(release.id) is some(:released(route))
+      and @schedule.status(tag_of(release)) is some(:released(route))
       and route.hops[0] == release.hop
   }
 
@@ -312,7 +315,7 @@ pub fn Outbox.next_due(self) -> Moment? { @schedule.next_due() }
 // Says that a message has been sent. Until then it's kept, and if its contact closes first, it's
 // rebooked. Returns its body, or none if it isn't held.
 pub fn Outbox.confirm(edit self, id: Int) -> ignorable Body? {
-  claim every other: Int { other == id or @schedule.is_fair_to(other, old @schedule) }
+  claim every other: Tag { other.id == id or @schedule.is_fair_to(other, old @schedule) }
   claim identical(result, (old self).body(id)) and @body(id) is none
   claim every other: Int {
     other == id or identical(@body(other), (old self).body(other))
@@ -326,15 +329,15 @@ pub fn Outbox.confirm(edit self, id: Int) -> ignorable Body? {
 // Says that a released message wasn't sent, so that it's rebooked without waiting for its contact
 // to close. Returns false, and does nothing, if the message isn't released.
 pub fn Outbox.retry(edit self, id: Int) -> ignorable Bool {
-  claim every other: Int { other == id or @schedule.is_fair_to(other, old @schedule) }
+  claim every other: Tag { other.id == id or @schedule.is_fair_to(other, old @schedule) }
 
-  @schedule.retry(id)
+  @schedule.retry(whole(id))
 }
 
 // Withdraws a message, and frees its room. Others move up in the next `advance`, which is then due
 // at once. Returns its body, or none if it isn't held.
 pub fn Outbox.cancel(edit self, id: Int) -> ignorable Body? {
-  claim every other: Int { other == id or @schedule.is_fair_to(other, old @schedule) }
+  claim every other: Tag { other.id == id or @schedule.is_fair_to(other, old @schedule) }
   claim identical(result, (old self).body(id)) and @body(id) is none
   claim every other: Int {
     other == id or identical(@body(other), (old self).body(other))
@@ -351,7 +354,7 @@ pub fn Outbox.ids(self) -> List<Int> { @bodies.keys().sorted() }
 // The ids of those that have no timely route, oldest first.
 pub fn Outbox.flagged(self) -> List<Int> { @ids().filter(id => @status(id) is some(:flagged)) }
 
-pub fn Outbox.status(self, id: Int) -> read Status? { @schedule.status(id) }
+pub fn Outbox.status(self, id: Int) -> read Status? { @schedule.status(whole(id)) }
 
 pub fn Outbox.message(self, id: Int) -> read Message? { @schedule.message(id) }
 

@@ -78,7 +78,7 @@ fn World.reservations_of(self, id: Int, route: Route, is_firm: Bool) -> List<Res
     span = @span_of(id, hop)
     if is_firm and span.end <= grains(@now) { return none }
     room = @outbox.schedule.plan.timeline(hop.contact) else panic("a booked contact is planned")
-    slot = room.slots.first_where(one => one.message == id) else panic("a hop has a slot")
+    slot = room.slots.first_where(one => one.message == whole(id)) else panic("a hop has a slot")
     link = @plan[hop.contact]
     start = Int(slot.start * grains_per_microsecond / link.rate)
     end = start + sending_time(span.size, link)
@@ -95,7 +95,8 @@ fn World.turn_of(self, release: Release) -> Reservation {
   }
 
   (span, link) = (@span_of(id, hop), @plan[hop.contact])
-  start = span.start + @outbox.schedule.entries[id].offset * grains_per_microsecond / link.rate
+  start =
+    span.start + @outbox.schedule.entries[whole(id)].offset * grains_per_microsecond / link.rate
   end = start + sending_time(span.size, link)
   expect hop.departs == departure_time(start) and hop.arrives == arrival_time(end, link)
   Reservation { ..span, start, end }

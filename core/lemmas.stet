@@ -9,31 +9,29 @@ pub spec fn Schedule.is_settled(self) -> Bool {
 // Whether each flagged message is still to have its turn, or has no route and outranks or equals
 // all who are. Those can only free room that it could have taken anyway.
 spec fn Schedule.overlooks_nobody(self, turns: [Turn]) -> Bool {
-  every id: Int {
-    if @status(id) is some(:flagged) and not any turn in turns { turn.id == id } {
-      @has_no_route(id) and every turn in turns { turn.priority <= priority_of(@entries, id) }
+  every tag: Tag {
+    if @status(tag) is some(:flagged) and not any turn in turns { turn.id == tag.id } {
+      @has_no_route(tag) and every turn in turns { turn.priority <= priority_of(@entries, tag) }
     }
   }
 }
 
 // Whether no message of at least some priority has come to be flagged while it has a route.
 spec fn Schedule.flags_as_rightly(self, before: Schedule, priority: Int) -> Bool {
-  every id: Int {
-    if priority_of(@entries, id) >= priority and before.is_rightly_flagged(id) {
-      @is_rightly_flagged(id)
+  every tag: Tag {
+    if priority_of(@entries, tag) >= priority and before.is_rightly_flagged(tag) {
+      @is_rightly_flagged(tag)
     }
   }
 }
 
 spec fn Schedule.all_have(self, turns: [Turn], priority: Int) -> Bool {
-  every turn in turns {
-    @entries.has(turn.id) and priority_of(@entries, turn.id) == priority
-  }
+  every turn in turns { @message(turn.id)?.priority == priority }
 }
 
 // Whether a release is its message's first hop, on a contact from here that's open now.
 pub spec fn Schedule.may_send(self, release: Release) -> Bool {
-  @status(release.id) is some(:released(route))
+  @status(tag_of(release)) is some(:released(route))
     and route.hops[0] == release.hop
     and terms(@plan.timelines, release.hop.contact) is some(contact)
     and contact.from == @station
@@ -41,10 +39,10 @@ pub spec fn Schedule.may_send(self, release: Release) -> Bool {
 }
 
 // Whether a message has its room, leaving aside one contact.
-spec fn Schedule.has_its_other_room(self, id: Int, contact: Str) -> Bool {
-  if @entries.get(id) is some(entry) and entry.status is :booked(route) {
+spec fn Schedule.has_its_other_room(self, tag: Tag, contact: Str) -> Bool {
+  if @entries.get(tag) is some(entry) and entry.status is :booked(route) {
     route.hops[0].from == @station and every hop in route.hops {
-      hop.contact == contact or carries(@plan.timelines, hop, entry.request(id))
+      hop.contact == contact or carries(@plan.timelines, hop, entry.request(tag))
     }
   } else {
     true
@@ -52,42 +50,47 @@ spec fn Schedule.has_its_other_room(self, id: Int, contact: Str) -> Bool {
 }
 
 // Whether a message depends on a first contact that has closed.
-spec fn Schedule.is_stranded(self, id: Int) -> Bool {
-  @status(id) is some(:booked(route) | :released(route))
+spec fn Schedule.is_stranded(self, tag: Tag) -> Bool {
+  @status(tag) is some(:booked(route) | :released(route))
     and terms(@plan.timelines, route.hops[0].contact) is some(contact)
     and contact.end <= @now
 }
 
 // Whether it has the same messages, and has lost no notice.
 spec fn Schedule.follows(self, before: Schedule) -> Bool {
-  has_same_messages(before.entries, @entries) and before.notices.is_prefix_of(@notices)
+  has_same_parcels(before.entries, @entries) and before.notices.is_prefix_of(@notices)
 }
 
 spec fn Schedule.follows_fairly(self, before: Schedule) -> Bool {
-  @follows(before) and every id: Int { @is_fair_to(id, before) }
+  @follows(before) and every tag: Tag { @is_fair_to(tag, before) }
 }
 
-spec fn Schedule.is_same_or_released(self, before: Schedule, id: Int, released: [Release]) -> Bool {
-  @status(id) == before.status(id)
-    or (before.status(id) is some(:booked(route))
-      and @status(id) is some(:released(same))
+spec fn Schedule.is_same_or_released(
+  self,
+  before: Schedule,
+  tag: Tag,
+  released: [Release],
+) -> Bool {
+  @status(tag) == before.status(tag)
+    or (before.status(tag) is some(:booked(route))
+      and @status(tag) is some(:released(same))
       and same == route
-      and any release in released { release.id == id })
+      and any release in released { tag_of(release) == tag })
 }
 
-spec fn Schedule.is_same_or_rebooked(self, before: Schedule, id: Int) -> Bool {
-  @status(id) == before.status(id) or (@status(id) is not some(:released(_)) and @is_ahead(id))
+spec fn Schedule.is_same_or_rebooked(self, before: Schedule, tag: Tag) -> Bool {
+  @status(tag) == before.status(tag) or (@status(tag) is not some(:released(_)) and @is_ahead(tag))
 }
 
 // Whether a message is still booked, and arrives at most some time later than it did.
-spec fn Schedule.is_put_off(self, id: Int, before: Schedule, by: Duration) -> Bool {
-  before.status(id) is some(:booked(was))
-    and @status(id) is some(:booked(route))
+spec fn Schedule.is_put_off(self, tag: Tag, before: Schedule, by: Duration) -> Bool {
+  before.status(tag) is some(:booked(was))
+    and @status(tag) is some(:booked(route))
     and route.arrives() <= was.arrives() + by
 }
 
 spec fn Schedule.only_rebooks(self, before: Schedule) -> Bool {
-  every id: Int { @is_same_or_rebooked(before, id) }
+  every tag: Tag { @is_same_or_rebooked(before, tag) }
 }
 
 // Whether a line has only flagged messages, up to some priority.
@@ -96,7 +99,7 @@ spec fn Schedule.is_line(self, turns: [Turn], up_to: Int) -> Bool {
 }
 
 spec fn Schedule.is_waiting(self, turn: Turn) -> Bool {
-  @status(turn.id) is some(:flagged) and turn.priority == priority_of(@entries, turn.id)
+  @status(whole(turn.id)) is some(:flagged) and @message(turn.id)?.priority == turn.priority
 }
 
 spec fn is_orderly(turns: [Turn]) -> Bool {
@@ -104,72 +107,70 @@ spec fn is_orderly(turns: [Turn]) -> Bool {
   is_heap(turns, goes_first) and every id: Int { turns.count(turn => turn.id == id) <= 1 }
 }
 
-spec fn has_same_messages(before: Map<Int, Entry>, after: Map<Int, Entry>) -> Bool {
-  every id: Int { before.get(id)?.message == after.get(id)?.message }
+spec fn has_same_parcels(before: Map<Tag, Entry>, after: Map<Tag, Entry>) -> Bool {
+  every tag: Tag { before.get(tag)?.parcel == after.get(tag)?.parcel }
 }
 
 // Whether the messages that have expired, and no others, have been moved to a list.
 spec fn is_expiry(
-  before: Map<Int, Entry>,
-  after: Map<Int, Entry>,
+  before: Map<Int, Message>,
+  after: Map<Int, Message>,
   now: Moment,
   expired: [(Int, Message)],
 ) -> Bool {
-  (every each in expired {
-    before.get(each.0)?.message == each.1 and each.1.expires <= now
-  })
+  (every each in expired { before.get(each.0) == each.1 and each.1.expires <= now })
     and every id: Int {
-      if before.get(id) is some(entry) and entry.message.expires <= now {
-        not after.has(id) and expired.has((id, entry.message))
+      if before.get(id) is some(message) and message.expires <= now {
+        not after.has(id) and expired.has((id, message))
       } else {
-        after.get(id)?.message == before.get(id)?.message
+        after.get(id) == before.get(id)
       }
     }
 }
 
-spec fn outranks(entries: Map<Int, Entry>, id: Int, others: [Int]) -> Bool {
-  every other in others { priority_of(entries, other) < priority_of(entries, id) }
+spec fn outranks(entries: Map<Tag, Entry>, tag: Tag, others: [Tag]) -> Bool {
+  every other in others { priority_of(entries, other) < priority_of(entries, tag) }
 }
 
-spec fn is_increasing(ids: [Int]) -> Bool {
-  every j in 0..ids.size {
-    every i in 0..j { ids[i] < ids[j] }
+spec fn is_increasing(tags: [Tag]) -> Bool {
+  every j in 0..tags.size {
+    every i in 0..j { tags[i] < tags[j] }
   }
 }
 
-proof fn keeps_its_room(before: Schedule, after: Schedule, id: Int) {
-  require before.has_its_room(id) and after.station == before.station
-  require after.entries.get(id) == before.entries.get(id)
-  require if after.status(id) is some(:booked(route)) {
+proof fn keeps_its_room(before: Schedule, after: Schedule, tag: Tag) {
+  require before.has_its_room(tag) and after.station == before.station
+  require after.entries.get(tag) == before.entries.get(tag)
+  require if after.status(tag) is some(:booked(route)) {
     every hop in route.hops {
-      keeps_slots(before.plan.timelines, after.plan.timelines, hop.contact, id)
+      keeps_slots(before.plan.timelines, after.plan.timelines, hop.contact, tag)
     }
   }
 
-  require if after.status(id) is some(:released(route)) {
+  require if after.status(tag) is some(:released(route)) {
     terms(after.plan.timelines, route.hops[0].contact)
       == terms(before.plan.timelines, route.hops[0].contact)
   }
 
-  claim after.has_its_room(id)
+  claim after.has_its_room(tag)
 
-  if after.entries.get(id) is some(entry) and entry.status is :booked(route) {
-    prove every hop in route.hops { carries(after.plan.timelines, hop, entry.request(id)) }
+  if after.entries.get(tag) is some(entry) and entry.status is :booked(route) {
+    prove every hop in route.hops { carries(after.plan.timelines, hop, entry.request(tag)) }
   }
 }
 
-proof fn keeps_its_other_room(before: Schedule, after: Schedule, id: Int, contact: Str) {
-  require before.has_its_room(id) and after.station == before.station
-  require after.entries.get(id) == before.entries.get(id)
+proof fn keeps_its_other_room(before: Schedule, after: Schedule, tag: Tag, contact: Str) {
+  require before.has_its_room(tag) and after.station == before.station
+  require after.entries.get(tag) == before.entries.get(tag)
   require every other: Text {
-    other == contact or keeps_slots(before.plan.timelines, after.plan.timelines, other, id)
+    other == contact or keeps_slots(before.plan.timelines, after.plan.timelines, other, tag)
   }
 
-  claim after.has_its_other_room(id, contact)
+  claim after.has_its_other_room(tag, contact)
 
-  if after.entries.get(id) is some(entry) and entry.status is :booked(route) {
+  if after.entries.get(tag) is some(entry) and entry.status is :booked(route) {
     prove every hop in route.hops {
-      hop.contact == contact or carries(after.plan.timelines, hop, entry.request(id))
+      hop.contact == contact or carries(after.plan.timelines, hop, entry.request(tag))
     }
   }
 }
@@ -177,9 +178,9 @@ proof fn keeps_its_other_room(before: Schedule, after: Schedule, id: Int, contac
 pub proof fn Schedule.good_news_breaks_nobody(self, revised: Contact) {
   require @is_sound()
   claim if terms(@plan.timelines, revised.id) is some(was) and timeline.is_no_worse(revised, was) {
-    @added_delay(revised) == 0s and every id: Int {
-      not @is_broken_by(id, revised)
-        and every winner: Int { not @must_give_way(id, winner, revised) }
+    @added_delay(revised) == 0s and every tag: Tag {
+      not @is_broken_by(tag, revised)
+        and every winner: Int { not @must_give_way(tag, winner, revised) }
     }
   }
 
@@ -188,52 +189,52 @@ pub proof fn Schedule.good_news_breaks_nobody(self, revised: Contact) {
       timeline.outlasts_good_news(slot, was.contact, revised)
     }
 
-    prove every id: Int { not @is_broken_by(id, revised) } by {
-      if @entries.get(id) is some(entry)
+    prove every tag: Tag { not @is_broken_by(tag, revised) } by {
+      if @entries.get(tag) is some(entry)
           and entry.status is :released(route)
           and route.hops[0].contact == revised.id {
-        timeline.good_news_leaves_time(was.contact, revised, route.hops[0], entry.message.size)
+        timeline.good_news_leaves_time(was.contact, revised, route.hops[0], entry.parcel.size)
       }
     }
   }
 }
 
-proof fn hops_are_in_window(schedule: Schedule, id: Int) {
-  require schedule.has_its_room(id)
-  claim if schedule.entries.get(id) is some(entry) and entry.status is :booked(route) {
+proof fn hops_are_in_window(schedule: Schedule, tag: Tag) {
+  require schedule.has_its_room(tag)
+  claim if schedule.entries.get(tag) is some(entry) and entry.status is :booked(route) {
     every hop in route.hops {
       terms(schedule.plan.timelines, hop.contact) is some(contact)
         and contact.start <= hop.departs < contact.end
     }
   }
 
-  if schedule.entries.get(id) is some(entry) and entry.status is :booked(route) {
+  if schedule.entries.get(tag) is some(entry) and entry.status is :booked(route) {
     prove every hop in route.hops {
       terms(schedule.plan.timelines, hop.contact) is some(contact)
         and contact.start <= hop.departs < contact.end
     } by {
-      room.departs_in_window(schedule.plan.timelines, hop, entry.request(id))
+      room.departs_in_window(schedule.plan.timelines, hop, entry.request(tag))
     }
   }
 }
 
-proof fn keeps_its_future(before: Schedule, after: Schedule, id: Int) {
-  require before.has_its_room(id) and before.is_ahead(id) and after.station == before.station
-  require after.entries.get(id) == before.entries.get(id)
+proof fn keeps_its_future(before: Schedule, after: Schedule, tag: Tag) {
+  require before.has_its_room(tag) and before.is_ahead(tag) and after.station == before.station
+  require after.entries.get(tag) == before.entries.get(tag)
   require room.has_forgotten(before.plan.timelines, after.plan.timelines, before.now)
-  require not before.is_stranded(id)
-  claim after.has_its_room(id)
+  require not before.is_stranded(tag)
+  claim after.has_its_room(tag)
 
-  if after.entries.get(id) is some(entry) and entry.status is :booked(route) {
+  if after.entries.get(tag) is some(entry) and entry.status is :booked(route) {
     // No hop is in the past, since the first isn't.
     first_hop_departs_first(route)
-    prove every hop in route.hops { carries(after.plan.timelines, hop, entry.request(id)) } by {
+    prove every hop in route.hops { carries(after.plan.timelines, hop, entry.request(tag)) } by {
       room.is_not_forgotten(
         before.plan.timelines,
         after.plan.timelines,
         before.now,
         hop,
-        entry.request(id),
+        entry.request(tag),
       )
     }
   }
@@ -242,92 +243,94 @@ proof fn keeps_its_future(before: Schedule, after: Schedule, id: Int) {
 proof fn stays_fair(first: Schedule, second: Schedule, third: Schedule) {
   require first.notices.is_prefix_of(second.notices) and third.follows(second)
   claim first.notices.is_prefix_of(third.notices)
-  claim every id: Int {
-    if second.is_fair_to(id, first) and third.is_fair_to(id, second) { third.is_fair_to(id, first) }
+  claim every tag: Tag {
+    if second.is_fair_to(tag, first) and third.is_fair_to(tag, second) {
+      third.is_fair_to(tag, first)
+    }
   }
 }
 
 proof fn stays_fair_after(revised: Contact, first: Schedule, second: Schedule, third: Schedule) {
   require second.follows(first) and third.follows_fairly(second)
-  claim every id: Int {
-    if second.is_fair_after(revised, id, first) { third.is_fair_after(revised, id, first) }
+  claim every tag: Tag {
+    if second.is_fair_after(revised, tag, first) { third.is_fair_after(revised, tag, first) }
   }
 }
 
-proof fn can_keep_its_route(before: Schedule, after: Schedule, id: Int) {
-  require before.has_its_room(id) and is_freed(before.plan.timelines, after.plan.timelines, id)
-  claim if before.entries.get(id) is some(entry)
+proof fn can_keep_its_route(before: Schedule, after: Schedule, tag: Tag) {
+  require before.has_its_room(tag) and is_freed(before.plan.timelines, after.plan.timelines, tag)
+  claim if before.entries.get(tag) is some(entry)
       and entry.status is :booked(route)
-      and before.is_ahead(id) {
+      and before.is_ahead(tag) {
     offers(
       after.plan.timelines,
       route,
       before.station,
-      entry.message.destination,
-      entry.request(id),
+      entry.parcel.destination,
+      entry.request(tag),
       before.now,
     )
   }
 
-  if before.entries.get(id) is some(entry) and entry.status is :booked(route) {
+  if before.entries.get(tag) is some(entry) and entry.status is :booked(route) {
     prove every hop in route.hops {
-      room.could_carry(after.plan.timelines, hop, entry.request(id))
+      room.could_carry(after.plan.timelines, hop, entry.request(tag))
     } by {
-      room.can_take_again(before.plan.timelines, after.plan.timelines, hop, entry.request(id))
+      room.can_take_again(before.plan.timelines, after.plan.timelines, hop, entry.request(tag))
     }
   }
 }
 
-proof fn gains_no_route(before: Schedule, after: Schedule, id: Int) {
+proof fn gains_no_route(before: Schedule, after: Schedule, tag: Tag) {
   require after.station == before.station and after.now >= before.now
-  require after.message(id) is none or after.message(id) == before.message(id)
+  require after.parcel(tag) is none or after.parcel(tag) == before.parcel(tag)
   require keeps_obstacles(
     before.plan.timelines,
     after.plan.timelines,
-    priority_of(after.entries, id),
+    priority_of(after.entries, tag),
   )
-  claim if before.has_no_route(id) { after.has_no_route(id) }
+  claim if before.has_no_route(tag) { after.has_no_route(tag) }
 
-  room.makes_no_room(before.plan.timelines, after.plan.timelines, priority_of(after.entries, id))
+  room.makes_no_room(before.plan.timelines, after.plan.timelines, priority_of(after.entries, tag))
 }
 
 proof fn still_flags_rightly(before: Schedule, after: Schedule) {
   require before.flags_rightly() and after.station == before.station and after.now >= before.now
   require keeps_obstacles(before.plan.timelines, after.plan.timelines, Int.min_value())
-  require every id, entry in after.entries {
-    entry.status is not :flagged or before.entries.get(id) == entry
+  require every tag, entry in after.entries {
+    entry.status is not :flagged or before.entries.get(tag) == entry
   }
 
   claim after.flags_rightly()
 
-  prove every id: Int {
-    if after.status(id) is some(:flagged) { after.has_no_route(id) }
+  prove every tag: Tag {
+    if after.status(tag) is some(:flagged) { after.has_no_route(tag) }
   } by {
-    gains_no_route(before, after, id)
+    gains_no_route(before, after, tag)
   }
 }
 
-proof fn forgetting_makes_no_route(before: Schedule, after: Schedule, id: Int) {
+proof fn forgetting_makes_no_route(before: Schedule, after: Schedule, tag: Tag) {
   require after.station == before.station and after.now == before.now
-  require after.entries.get(id) == before.entries.get(id)
+  require after.entries.get(tag) == before.entries.get(tag)
   require room.has_forgotten(before.plan.timelines, after.plan.timelines, before.now)
-  claim if before.has_no_route(id) { after.has_no_route(id) }
+  claim if before.has_no_route(tag) { after.has_no_route(tag) }
 
-  if after.entries.get(id) is some(entry) {
+  if after.entries.get(tag) is some(entry) {
     prove every route: Route {
-      if after.offers(route, id, entry.message) { before.offers(route, id, entry.message) }
+      if after.offers(route, tag, entry.parcel) { before.offers(route, tag, entry.parcel) }
     } by {
       // No hop is in the past, since the first isn't.
       first_hop_departs_first(route)
       prove every hop in route.hops {
-        room.could_carry(before.plan.timelines, hop, entry.request(id))
+        room.could_carry(before.plan.timelines, hop, entry.request(tag))
       } by {
         room.forgetting_makes_no_room(
           before.plan.timelines,
           after.plan.timelines,
           before.now,
           hop,
-          entry.request(id),
+          entry.request(tag),
         )
       }
     }

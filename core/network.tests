@@ -1,5 +1,6 @@
 import random { Rng }
 import ./helpers { at, link }
+import ./tag { whole }
 import ./timeline { Timeline }
 
 const stations = "abcde"
@@ -27,7 +28,13 @@ test "one failed search answers for all of a size, whatever their expiries and d
   var network = Network(timelines)
   size = rng.between(1, 600)
   for message in 0..30 {
-    request = Request { message, size, priority: -message, deadline: at(rng.below(70)) }
+    request = Request {
+      message: whole(message),
+      size,
+      priority: -message,
+      deadline: at(rng.below(70)),
+    }
+
     to = station(rng.between(1, stations.size - 1))
     var fresh = Network(timelines)
     expect network.earliest_chain(timelines, "a", to, request, at(0))

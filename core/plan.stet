@@ -5,6 +5,7 @@ import ./room {
   Timelines, carries, has_forgotten, has_same_terms, holds, is_added, is_replanned, offers, terms,
 }
 import ./route { Route, is_a_journey, is_timely, route_of }
+import ./tag { Tag }
 import ./timeline {
   Displacement, Hop, Request, Slot, Timeline, firmed, gives_way, is_in_window, is_made_for, is_over,
   links_match, stands_for,
@@ -46,10 +47,10 @@ pub fn Plan.add(edit self, contacts: [Contact]) {
 pub fn Plan.revise(
   edit self,
   contact: Contact,
-  late: Set<Int>,
+  late: Set<Tag>,
   may_displace: Bool,
   edit displaced: List<Displacement>,
-) -> List<Int> {
+) -> List<Tag> {
   proved require displaced.is_empty()
   claim every each in displaced {
     (old @timelines).get(contact.id) is some(was) and timeline.is_allowed(each, was, contact, late)
@@ -87,7 +88,7 @@ pub fn Plan.revise(
 
 // Brings a route up to date, after a revision of a contact that has kept its message's slot, and
 // leaves it time to arrive by a deadline.
-pub fn Plan.retime(self, message: Int, route: Route, contact: Str, deadline: Moment) -> Route {
+pub fn Plan.retime(self, message: Tag, route: Route, contact: Str, deadline: Moment) -> Route {
   proved require route.arrives() <= deadline
   claim result.hops.size == route.hops.size and result.arrives() <= deadline
   claim every at in 0..route.hops.size {
@@ -126,7 +127,7 @@ pub fn Plan.book(
   to: Str,
   urgent: Request,
   now: Moment,
-  edit displaced: List<Int>,
+  edit displaced: List<Tag>,
 ) -> Route? {
   require from != to
   proved require displaced.is_empty()
@@ -188,7 +189,7 @@ pub fn Plan.book(
 }
 
 // Gives up whatever room a message still has on its route.
-pub fn Plan.free(edit self, message: Int, route: Route) {
+pub fn Plan.free(edit self, message: Tag, route: Route) {
   claim has_same_terms(old @timelines, @timelines)
   claim every id: Text {
     every slot: Slot {
@@ -212,7 +213,7 @@ pub fn Plan.free(edit self, message: Int, route: Route) {
   }
 }
 
-pub fn Plan.make_firm(edit self, message: Int, route: Route) {
+pub fn Plan.make_firm(edit self, message: Tag, route: Route) {
   claim has_same_terms(old @timelines, @timelines)
   claim is_made_firm(old @timelines, @timelines, message, route.hops)
 
@@ -243,7 +244,7 @@ pub spec fn is_booking(
   after: Timelines,
   request: Request,
   hops: [Hop],
-  displaced: [Int],
+  displaced: [Tag],
 ) -> Bool {
   has_same_terms(before, after)
     and (every hop in hops { carries(after, hop, request) })
@@ -275,7 +276,7 @@ pub spec fn outlasts(timelines: Timelines, slot: Slot, revised: Contact) -> Bool
   terms(timelines, revised.id) is some(was) and timeline.outlasts(slot, was, revised)
 }
 
-pub spec fn is_made_firm(before: Timelines, after: Timelines, message: Int, hops: [Hop]) -> Bool {
+pub spec fn is_made_firm(before: Timelines, after: Timelines, message: Tag, hops: [Hop]) -> Bool {
   every id: Text {
     every slot: Slot {
       holds(after, id, slot)

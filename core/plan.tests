@@ -1,4 +1,5 @@
 import ./helpers { at, link }
+import ./tag { whole }
 
 fn plan_of(contacts: [Contact]) -> Plan {
   var plan = Plan.new()
@@ -8,8 +9,8 @@ fn plan_of(contacts: [Contact]) -> Plan {
 
 // Books a message from "a" to "d".
 fn Plan.send(edit self, message: Int, size: Int, deadline: Int = 1000) -> Route? {
-  request = Request { message, size, priority: 0, deadline: at(deadline) }
-  var displaced = List<Int>()
+  request = Request { message: whole(message), size, priority: 0, deadline: at(deadline) }
+  var displaced = List<Tag>()
   @book("a", "d", request, at(0), edit displaced)
 }
 
@@ -55,7 +56,7 @@ test "a full contact sends the next message another way, until its room is freed
   expect plan.send(2, 1000)?.path() == "ad"
   expect plan.send(3, 1000) is none
   expect plan.timeline("ab")?.booked_bytes() == 1000
-  plan.free(1, first)
+  plan.free(whole(1), first)
   expect plan.send(3, 1000) == first
 }
 

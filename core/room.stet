@@ -1,6 +1,7 @@
 // The words in which claims describe the room on a whole plan. Nothing here runs.
 import ./contact { Contact }
 import ./route { Route, is_timely }
+import ./tag { Tag }
 import ./timeline { Hop, Request, Slot, Timeline, covers, is_made_for, is_over, links_match }
 
 // By their contacts' ids.
@@ -80,7 +81,7 @@ pub spec fn is_replanned(before: Timelines, after: Timelines, id: Str, contact: 
 }
 
 // Whether the only change is that a message's slots are gone.
-pub spec fn is_freed(before: Timelines, after: Timelines, message: Int) -> Bool {
+pub spec fn is_freed(before: Timelines, after: Timelines, message: Tag) -> Bool {
   has_same_terms(before, after) and every id: Text {
     every slot: Slot {
       holds(after, id, slot) == (holds(before, id, slot) and slot.message != message)
@@ -89,7 +90,7 @@ pub spec fn is_freed(before: Timelines, after: Timelines, message: Int) -> Bool 
 }
 
 // Whether every slot is still there, apart from those of some messages.
-pub spec fn keeps_others(before: Timelines, after: Timelines, messages: [Int]) -> Bool {
+pub spec fn keeps_others(before: Timelines, after: Timelines, messages: [Tag]) -> Bool {
   every id: Text {
     every slot: Slot {
       if holds(before, id, slot) { holds(after, id, slot) or messages.has(slot.message) }
@@ -98,7 +99,7 @@ pub spec fn keeps_others(before: Timelines, after: Timelines, messages: [Int]) -
 }
 
 // Whether a contact is still the same link, and still has all of a message's slots.
-pub spec fn keeps_slots(before: Timelines, after: Timelines, id: Str, message: Int) -> Bool {
+pub spec fn keeps_slots(before: Timelines, after: Timelines, id: Str, message: Tag) -> Bool {
   every slot: Slot {
     if holds(before, id, slot) and slot.message == message {
       holds(after, id, slot)

@@ -1,26 +1,18 @@
 // Decides when each message goes, and decides again as things change. It never sees their bodies.
 import ./contact { Contact }
+import ./message { Message, Parcel, parcel_of }
 import ./plan { Plan }
 import ./room {
   carries, has_same_terms, holds, is_added, is_freed, is_replanned, keeps_obstacles, keeps_slots,
   offers, terms,
 }
 import ./route { Route, first_hop_departs_first }
+import ./tag { Tag, whole }
 import ./timeline {
   Displacement, Hop, Request, Slot, brings_in, can_send, has_time_for, is_in_time,
 }
 
 part rules, lemmas
-
-pub data Message {
-  destination: Text,
-  // The bytes that it takes up on a link, with any framing.
-  size: Int,
-  // Higher is more urgent.
-  priority: Int = 0,
-  // The latest that it may arrive.
-  expires: Moment,
-}
 
 pub data Options {
   // If it's set, a message is released only this long before its turn on an open contact, so that
@@ -58,14 +50,13 @@ pub data Notice { id: Int, change: Change }
 pub data Progress { released: List<Release>, expired: List<(Int, Message)>, notices: List<Notice> }
 
 pub type Entry {
-  message: Message,
+  parcel: Parcel,
   status: Status,
   // Once it's released, the offset of its first slot, which the plan forgets when that's over.
   pub readonly offset: Int = 0,
-} where message.size > 0
+} where parcel.size > 0
   claim if @status is :booked(route) | :released(route) {
-    route.hops[route.hops.size - 1].to == @message.destination
-      and route.arrives() <= @message.expires
+    route.hops[route.hops.size - 1].to == @parcel.destination and route.arrives() <= @parcel.expires
   }
 
 // A message's place in the line for room.
@@ -76,7 +67,9 @@ pub type Schedule {
   pub readonly now: Moment,
   options: Options,
   pub readonly plan: Plan = Plan.new(),
-  pub readonly entries: Map<Int, Entry> = Map(),
+  pub readonly messages: Map<Int, Message> = Map(),
+  // The parcels of those messages that have yet to be confirmed.
+  pub readonly entries: Map<Tag, Entry> = Map(),
   pub readonly next_id: Int = 1,
   pub readonly notices: List<Notice> = [],
   // Whether a cancellation has left room that the booked messages have yet to be offered.
@@ -87,9 +80,9 @@ pub fn Schedule.new(station: Str, now: Moment, options: Options) -> Schedule {
   Schedule { station, now, options }
 }
 
-pub fn Schedule.message(self, id: Int) -> read Message? { (try @entries.get(id)).message }
+pub fn Schedule.message(self, id: Int) -> read Message? { @messages.get(id) }
 
-pub fn Schedule.status(self, id: Int) -> read Status? { (try @entries.get(id)).status }
+pub fn Schedule.status(self, tag: Tag) -> read Status? { (try @entries.get(tag)).status }
 
 pub fn Schedule.add_contacts(edit self, contacts: [Contact]) {
   proved require every contact in contacts { terms(@plan.timelines, contact.id) is none }
@@ -106,13 +99,13 @@ pub fn Schedule.add_contacts(edit self, contacts: [Contact]) {
 pub fn Schedule.revise_contact(edit self, contact: Contact) -> Bool {
   proved require @is_settled()
   claim @is_settled()
-  claim has_same_messages(old @entries, @entries)
-  claim every id: Int {
-    (old self).is_broken_by(id, contact) or @is_fair_after(contact, id, old self)
+  claim has_same_parcels(old @entries, @entries)
+  claim every tag: Tag {
+    (old self).is_broken_by(tag, contact) or @is_fair_after(contact, tag, old self)
   }
 
-  claim every id: Int {
-    if (old self).is_called_back_by(id, contact) { @status(id) is not some(:released(_)) }
+  claim every tag: Tag {
+    if (old self).is_called_back_by(tag, contact) { @status(tag) is not some(:released(_)) }
   }
 
   claim result == (terms(old @plan.timelines, contact.id) is not none)
@@ -133,31 +126,31 @@ pub fn Schedule.revise_contact(edit self, contact: Contact) -> Bool {
 }
 
 // Revises a contact in the plan, and returns the messages that lose their bookings by it.
-fn Schedule.take_new_terms(edit self, contact: Contact, added_delay: Duration) -> List<Int> {
+fn Schedule.take_new_terms(edit self, contact: Contact, added_delay: Duration) -> List<Tag> {
   proved require @is_sound() and @is_up_to_date() and added_delay == @added_delay(contact)
   claim @is_sound() and @is_up_to_date() and @follows(old self)
   claim is_replanned(old @plan.timelines, @plan.timelines, contact.id, contact)
-  claim every id: Int {
-    (old self).is_broken_by(id, contact) or @is_fair_after(contact, id, old self)
+  claim every tag: Tag {
+    (old self).is_broken_by(tag, contact) or @is_fair_after(contact, tag, old self)
   }
 
-  claim every id: Int {
-    if (old self).is_called_back_by(id, contact) { @status(id) is some(:flagged) }
+  claim every tag: Tag {
+    if (old self).is_called_back_by(tag, contact) { @status(tag) is some(:flagged) }
   }
 
   dependents = @dependents(contact.id)
-  late = if added_delay > 0s { @made_late(dependents, contact) } else { Set<Int>() }
-  prove every id in late { @is_broken_by(id, contact) and added_delay > 0s }
-  prove every id: Int {
-    if @is_called_back_by(id, contact) { late.has(id) }
+  late = if added_delay > 0s { @made_late(dependents, contact) } else { Set<Tag>() }
+  prove every tag in late { @is_broken_by(tag, contact) and added_delay > 0s }
+  prove every tag: Tag {
+    if @is_called_back_by(tag, contact) { late.has(tag) }
   }
 
   // A message that has left may displace others on a later hop, which is never from this station.
   var displaced = List<Displacement>()
   lost = Set.of(@plan.revise(contact, late, contact.from != @station, edit displaced))
   prove @accounts_for_slots()
-  prove every id: Int { @has_its_other_room(id, contact.id) } by {
-    keeps_its_other_room(old self, self, id, contact.id)
+  prove every tag: Tag { @has_its_other_room(tag, contact.id) } by {
+    keeps_its_other_room(old self, self, tag, contact.id)
   }
 
   prove every each in displaced {
@@ -171,17 +164,19 @@ fn Schedule.take_new_terms(edit self, contact: Contact, added_delay: Duration) -
   prove every each in displaced {
     @status(each.loser) is some(:booked(route))
       and route.takes(contact.id)
-      and (old self).must_give_way(each.loser, each.winner, contact)
+      and (old self).must_give_way(each.loser, each.winner.id, contact)
   }
 
-  broken =
-    dependents.filter(id => lost.has(id) or late.has(id) or @entries[id].is_let_down_by(contact))
-  prove every id in broken { (old self).is_broken_by(id, contact) }
+  broken = dependents.filter(
+    tag => lost.has(tag) or late.has(tag) or @entries[tag].is_let_down_by(contact)
+  )
+  prove every tag in broken { (old self).is_broken_by(tag, contact) }
   losers = displaced.map(each => each.loser)
   unbooked = Set.of(broken + losers)
-  kept = Set.of(dependents.filter(id => not unbooked.has(id) and @entries[id].status is :booked(_)))
-  prove every id: Int { unbooked.has(id) or kept.has(id) or @has_its_room(id) } by {
-    cases @status(id) is some(:booked(_))
+  kept =
+    Set.of(dependents.filter(tag => not unbooked.has(tag) and @entries[tag].status is :booked(_)))
+  prove every tag: Tag { unbooked.has(tag) or kept.has(tag) or @has_its_room(tag) } by {
+    cases @status(tag) is some(:booked(_))
   }
 
   @retime_all(kept, contact.id, added_delay)
@@ -190,43 +185,43 @@ fn Schedule.take_new_terms(edit self, contact: Contact, added_delay: Duration) -
   @unbook(broken, :plan_changed)
   prove every at, each in displaced { @gave_way(each.loser, contact, old self) } by {
     prove @notices[retimed.notices.size + at]
-      == Notice { id: each.loser, change: :unbooked(:displaced(each.winner)) }
+      == notice_of(each.loser, :unbooked(:displaced(each.winner.id)))
   }
 
-  prove every id: Int { unbooked.has(id) or @status(id) == retimed.status(id) }
+  prove every tag: Tag { unbooked.has(tag) or @status(tag) == retimed.status(tag) }
   broken + losers
 }
 
 // Those of a contact's dependents that its longer delay would make late.
-fn Schedule.made_late(self, ids: [Int], revised: Contact) -> Set<Int> {
+fn Schedule.made_late(self, tags: [Tag], revised: Contact) -> Set<Tag> {
   require revised.flaw() is none
   proved require @is_sound() and @added_delay(revised) > 0s
-  proved require every id in ids { @depends_on(id, revised.id) }
-  claim every id in result { @is_broken_by(id, revised) }
-  claim every id in ids { result.has(id) or not @is_called_back_by(id, revised) }
+  proved require every tag in tags { @depends_on(tag, revised.id) }
+  claim every tag in result { @is_broken_by(tag, revised) }
+  claim every tag in tags { result.has(tag) or not @is_called_back_by(tag, revised) }
 
-  var late = Set<Int>()
-  for at, id in ids {
-    invariant every each in ids[..at] { late.has(each) or not @is_called_back_by(each, revised) }
+  var late = Set<Tag>()
+  for at, tag in tags {
+    invariant every each in tags[..at] { late.has(each) or not @is_called_back_by(each, revised) }
 
-    if @would_be_late(id, revised) { late.add(id) }
+    if @would_be_late(tag, revised) { late.add(tag) }
   }
 
   late
 }
 
 // Whether a message that kept its turn on a revised contact would miss its next hop or its expiry.
-fn Schedule.would_be_late(self, id: Int, revised: Contact) -> Bool {
-  proved require @is_sound() and @depends_on(id, revised.id)
+fn Schedule.would_be_late(self, tag: Tag, revised: Contact) -> Bool {
+  proved require @is_sound() and @depends_on(tag, revised.id)
   proved require revised.rate > 0 and @added_delay(revised) > 0s
-  claim if result { @is_broken_by(id, revised) } else { not @is_called_back_by(id, revised) }
+  claim if result { @is_broken_by(tag, revised) } else { not @is_called_back_by(tag, revised) }
 
-  entry = @entries[id]
-  Message { size, expires, .. } = entry.message
+  entry = @entries[tag]
+  Parcel { size, expires, .. } = entry.parcel
   match entry.status {
     :booked(route) => {
       at = route.hops.find_where(hop => hop.contact == revised.id) else return false
-      offset = @plan.timelines[revised.id].offset(route.hops[at], id)
+      offset = @plan.timelines[revised.id].offset(route.hops[at], tag)
       proof timeline.has_time_to_spare(
         @plan.timelines[revised.id].contact,
         revised,
@@ -239,7 +234,7 @@ fn Schedule.would_be_late(self, id: Int, revised: Contact) -> Bool {
     }
     :released(route) => {
       // Its route is as it was released, but its room on the next hop may have been put off since.
-      connection = @next_departure(id, route) else route.deadline_of(0, expires)
+      connection = @next_departure(tag, route) else route.deadline_of(0, expires)
       not is_in_time(revised, route.first_hop(), entry.offset, size, min(connection, expires))
     }
     :flagged => false
@@ -247,75 +242,75 @@ fn Schedule.would_be_late(self, id: Int, revised: Contact) -> Bool {
 }
 
 // When a released message is to leave the first relay, if it has room to.
-fn Schedule.next_departure(self, id: Int, route: Route) -> Moment? {
+fn Schedule.next_departure(self, tag: Tag, route: Route) -> Moment? {
   next = try route.hops.get(1)
-  (try @plan.timeline(next.contact)).departure_of(next, id)
+  (try @plan.timeline(next.contact)).departure_of(next, tag)
 }
 
 // Whether a message has been released for a turn that its contact turns out not to have. This goes
 // by the hop, since the slot is forgotten once that turn is over.
 fn Entry.is_let_down_by(self, first_contact: Contact) -> Bool {
-  @status is :released(route) and not can_send(first_contact, route.first_hop(), @message.size)
+  @status is :released(route) and not can_send(first_contact, route.first_hop(), @parcel.size)
 }
 
 // Updates the routes of waiting messages that have kept their slots on a revised contact, since it
 // may now bring them to its far end at another time.
-fn Schedule.retime_all(edit self, ids: Set<Int>, contact: Str, added_delay: Duration) {
+fn Schedule.retime_all(edit self, tags: Set<Tag>, contact: Str, added_delay: Duration) {
   proved require @accounts_for_slots() and @is_up_to_date() and added_delay >= 0s
-  proved require every id in ids { @has_its_other_room(id, contact) }
+  proved require every tag in tags { @has_its_other_room(tag, contact) }
   claim @accounts_for_slots() and @is_up_to_date() and @follows(old self)
-  claim every id: Int {
-    if ids.has(id) {
-      @has_its_room(id) and @is_put_off(id, old self, added_delay)
+  claim every tag: Tag {
+    if tags.has(tag) {
+      @has_its_room(tag) and @is_put_off(tag, old self, added_delay)
     } else {
-      @entries.get(id) == (old @entries).get(id)
+      @entries.get(tag) == (old @entries).get(tag)
     }
   }
 
-  for id in ids {
+  for tag in tags {
     invariant @accounts_for_slots() and @is_up_to_date() and @follows(old self)
-    invariant every each: Int {
-      if ids.has(each) and not _rest.has(each) {
+    invariant every each: Tag {
+      if tags.has(each) and not _rest.has(each) {
         @has_its_room(each) and @is_put_off(each, old self, added_delay)
       } else {
         @entries.get(each) == (old @entries).get(each)
       }
     }
 
-    @retime(id, contact, added_delay)
+    @retime(tag, contact, added_delay)
   }
 }
 
-fn Schedule.retime(edit self, id: Int, contact: Str, added_delay: Duration) {
-  proved require @accounts_for_slots() and @is_up_to_date() and @has_its_other_room(id, contact)
+fn Schedule.retime(edit self, tag: Tag, contact: Str, added_delay: Duration) {
+  proved require @accounts_for_slots() and @is_up_to_date() and @has_its_other_room(tag, contact)
   proved require added_delay >= 0s
   claim @accounts_for_slots() and @is_up_to_date() and @follows(old self)
-  claim @is_put_off(id, old self, added_delay)
-  claim @has_its_room(id)
-  claim every other: Int {
-    other == id or @entries.get(other) == (old @entries).get(other)
+  claim @is_put_off(tag, old self, added_delay)
+  claim @has_its_room(tag)
+  claim every other: Tag {
+    other == tag or @entries.get(other) == (old @entries).get(other)
   }
 
-  :booked(was) = @entries[id].status else panic("only booked messages were chosen")
-  deadline = min(was.arrives() + added_delay, @entries[id].message.expires)
-  route = @plan.retime(id, was, contact, deadline)
+  :booked(was) = @entries[tag].status else panic("only booked messages were chosen")
+  deadline = min(was.arrives() + added_delay, @entries[tag].parcel.expires)
+  route = @plan.retime(tag, was, contact, deadline)
   prove every at in 0..route.hops.size {
-    carries(@plan.timelines, route.hops[at], @entries[id].request(id))
+    carries(@plan.timelines, route.hops[at], @entries[tag].request(tag))
   } by {
     cases was.hops[at].contact == contact
   }
 
-  if route != was { @notify(id, :booked(route)) }
-  @entries[id].status = :booked(route)
+  if route != was { @notify(tag, :booked(route)) }
+  @entries[tag].status = :booked(route)
 }
 
 // Returns false if the plan has no contact with that id.
 pub fn Schedule.cancel_contact(edit self, contact: Str) -> Bool {
   proved require @is_settled()
   claim @is_settled()
-  claim has_same_messages(old @entries, @entries)
-  claim every id: Int {
-    (old self).depends_on(id, contact) or @is_fair_to(id, old self)
+  claim has_same_parcels(old @entries, @entries)
+  claim every tag: Tag {
+    (old self).depends_on(tag, contact) or @is_fair_to(tag, old self)
   }
 
   claim is_replanned(old @plan.timelines, @plan.timelines, contact, none)
@@ -330,10 +325,10 @@ pub fn Schedule.cancel_contact(edit self, contact: Str) -> Bool {
 
 // The messages to rebook if a contact fails them. A released one may be leaving at this moment, so
 // it only comes back if its first hop fails. Trouble further on is for the next station to mend.
-fn Schedule.dependents(self, contact: Str) -> List<Int> {
-  claim every id: Int { result.has(id) == @depends_on(id, contact) }
+fn Schedule.dependents(self, contact: Str) -> List<Tag> {
+  claim every tag: Tag { result.has(tag) == @depends_on(tag, contact) }
 
-  @ids_where(entry => match entry.status {
+  @tags_where(entry => match entry.status {
     :booked(route) => route.hops.any(hop => hop.contact == contact)
     :released(route) => route.first_hop().contact == contact
     :flagged => false
@@ -342,45 +337,46 @@ fn Schedule.dependents(self, contact: Str) -> List<Int> {
 
 // Offers a plan that may have gained room to every waiting message, one priority at a time, from
 // the highest down.
-fn Schedule.share_room(edit self, unbooked: [Int]) {
+fn Schedule.share_room(edit self, unbooked: [Tag]) {
   proved require @is_sound()
   claim @is_sound() and @flags_rightly() and @only_rebooks(old self) and @follows_fairly(old self)
   claim has_same_terms(old @plan.timelines, @plan.timelines)
 
   just_unbooked = Set.of(unbooked)
   var line = @entries.map(
-    (id, entry) => @turn(id, was_flagged: entry.status is :flagged and not just_unbooked.has(id))
+    (tag, entry) => @turn(
+      tag.id,
+      was_flagged: entry.status is :flagged and not just_unbooked.has(tag),
+    )
   )
   line.sort_with(goes_first)
   by_priority = line.group_by(turn => turn.priority)
   priorities = by_priority.keys().sorted()
-  prove every _, entry in @entries { priorities.has(entry.message.priority) }
-  prove every turn in line {
-    @entries.has(turn.id) and priority_of(@entries, turn.id) == turn.priority
-  }
+  prove every _, entry in @entries { priorities.has(entry.parcel.priority) }
+  prove every turn in line { @message(turn.id)?.priority == turn.priority }
 
   for at, priority in reverse priorities {
     invariant has_same_terms(old @plan.timelines, @plan.timelines)
     invariant @is_sound() and @only_rebooks(old self) and @follows_fairly(old self)
-    invariant every id: Int {
-      priorities[..at].has(priority_of(@entries, id)) or @is_rightly_flagged(id)
+    invariant every tag: Tag {
+      priorities[..at].has(priority_of(@entries, tag)) or @is_rightly_flagged(tag)
     }
 
     spec before = self
     equals = by_priority[priority]
     prove every turn in equals { line.has(turn) and turn.priority == priority }
-    prove every id, entry in @entries {
-      entry.message.priority != priority or any turn in equals { turn.id == id }
+    prove every tag, entry in @entries {
+      entry.parcel.priority != priority or any turn in equals { turn.id == tag.id }
     }
 
     @share_among(equals, priority)
-    prove every id: Int {
-      if priority_of(@entries, id) == priority { @is_rightly_flagged(id) }
+    prove every tag: Tag {
+      if priority_of(@entries, tag) == priority { @is_rightly_flagged(tag) }
     }
 
-    prove every id: Int {
-      if priority_of(@entries, id) < priority and @entries.has(id) {
-        priorities[..at].has(priority_of(@entries, id))
+    prove every tag: Tag {
+      if priority_of(@entries, tag) < priority and @entries.has(tag) {
+        priorities[..at].has(priority_of(@entries, tag))
       }
     }
 
@@ -393,21 +389,21 @@ fn Schedule.share_room(edit self, unbooked: [Int]) {
 // Shares out the room that cancellations have left since the last advance. An advance that's late
 // by no more than the grace costs nobody a turn, so this acts that much earlier, but never at a
 // time when a contact that has since closed was open.
-fn Schedule.share_canceled_room(edit self, unbooked: [Int], last_advance: Moment) {
-  proved require @is_sound() and every id: Int { not @is_stranded(id) }
+fn Schedule.share_canceled_room(edit self, unbooked: [Tag], last_advance: Moment) {
+  proved require @is_sound() and every tag: Tag { not @is_stranded(tag) }
   claim @is_sound() and @flags_rightly() and @follows_fairly(old self) and @now == old @now
   claim has_same_terms(old @plan.timelines, @plan.timelines)
-  claim every id: Int { not @is_stranded(id) }
-  claim every id: Int {
-    @status(id) == (old self).status(id) or @status(id) is not some(:released(_))
+  claim every tag: Tag { not @is_stranded(tag) }
+  claim every tag: Tag {
+    @status(tag) == (old self).status(tag) or @status(tag) is not some(:released(_))
   }
 
   now = @now
   var earliest = max(min(last_advance, now), now - @options.grace)
   for _, timeline in @plan.timelines {
     invariant earliest <= now
-    invariant every id, each in @plan.timelines {
-      _rest.has(id) or each.contact.end <= earliest or each.contact.end > now
+    invariant every tag, each in @plan.timelines {
+      _rest.has(tag) or each.contact.end <= earliest or each.contact.end > now
     }
 
     if timeline.contact.end <= now { earliest = max(earliest, timeline.contact.end) }
@@ -417,7 +413,7 @@ fn Schedule.share_canceled_room(edit self, unbooked: [Int], last_advance: Moment
   @share_room(unbooked)
   spec shared = self
   @now = now
-  prove every id: Int { not @is_stranded(id) } by { hops_are_in_window(shared, id) }
+  prove every tag: Tag { not @is_stranded(tag) } by { hops_are_in_window(shared, tag) }
 }
 
 // Gives their turns to all the messages of one priority. Being on time matters more than being
@@ -427,19 +423,23 @@ fn Schedule.share_among(edit self, equals: [Turn], priority: Int) {
   claim @is_sound() and @only_rebooks(old self) and @follows_fairly(old self)
   claim has_same_terms(old @plan.timelines, @plan.timelines)
   claim @flags_as_rightly(old self, priority + 1)
-  claim every turn in equals { @is_rightly_flagged(turn.id) }
+  claim every turn in equals { @is_rightly_flagged(whole(turn.id)) }
 
   @book_flagged(equals, priority)
-  losers = equals.filter(turn => not turn.was_flagged and @entries[turn.id].status is :flagged)
+  losers =
+    equals.filter(turn => not turn.was_flagged and @entries[whole(turn.id)].status is :flagged)
   for turn in equals.sorted_by(turn => turn.id) {
     invariant has_same_terms(old @plan.timelines, @plan.timelines)
     invariant @is_sound() and @only_rebooks(old self) and @follows_fairly(old self)
     invariant @flags_as_rightly(old self, priority + 1)
 
     // One whose turn has begun is about to be released, and couldn't take that turn again.
-    if not (@entries[turn.id].status is :booked(route) and route.departs() >= @now) { continue }
+    if not (@entries[whole(turn.id)].status is :booked(route) and route.departs() >= @now) {
+      continue
+    }
+
     spec unmoved = self
-    has_moved = @move_up(turn.id)
+    has_moved = @move_up(whole(turn.id))
     spec moved = self
     proof stays_fair(old self, unmoved, moved)
 
@@ -455,7 +455,7 @@ fn Schedule.share_among(edit self, equals: [Turn], priority: Int) {
   for turn in losers {
     invariant (booked.notices).is_prefix_of(@notices)
 
-    if @entries[turn.id].status is :flagged { @notify(turn.id, :flagged) }
+    if @entries[whole(turn.id)].status is :flagged { @notify(whole(turn.id), :flagged) }
   }
 
   proof stays_fair(old self, booked, self)
@@ -468,17 +468,17 @@ fn Schedule.book_flagged(edit self, equals: [Turn], priority: Int) {
   claim @is_sound() and @only_rebooks(old self) and @follows_fairly(old self)
   claim has_same_terms(old @plan.timelines, @plan.timelines)
   claim @flags_as_rightly(old self, priority)
-  claim every turn in equals { @is_rightly_flagged(turn.id) }
+  claim every turn in equals { @is_rightly_flagged(whole(turn.id)) }
 
   for at, turn in equals {
     invariant has_same_terms(old @plan.timelines, @plan.timelines)
     invariant @is_sound() and @only_rebooks(old self) and @follows_fairly(old self)
     invariant @flags_as_rightly(old self, priority)
-    invariant every done in equals[..at] { @is_rightly_flagged(done.id) }
+    invariant every done in equals[..at] { @is_rightly_flagged(whole(done.id)) }
 
-    if @entries[turn.id].status is not :flagged { continue }
+    if @entries[whole(turn.id)].status is not :flagged { continue }
     spec before = self
-    _ = @book(turn.id)
+    _ = @book(whole(turn.id))
     prove @flags_as_rightly(before, priority)
     proof stays_fair(old self, before, self)
   }
@@ -486,27 +486,28 @@ fn Schedule.book_flagged(edit self, equals: [Turn], priority: Int) {
 
 // Books a message afresh, and returns whether its route has changed. It can't end up later, as the
 // room that it gives up is still there for it to take.
-fn Schedule.move_up(edit self, id: Int) -> Bool {
-  proved require @is_sound() and @status(id) is some(:booked(_)) and @is_ahead(id)
+fn Schedule.move_up(edit self, tag: Tag) -> Bool {
+  proved require @is_sound() and @status(tag) is some(:booked(_)) and @is_ahead(tag)
   claim @is_sound() and @only_rebooks(old self) and @follows_fairly(old self)
   claim has_same_terms(old @plan.timelines, @plan.timelines)
-  claim @flags_as_rightly(old self, priority_of(@entries, id) + 1)
+  claim @flags_as_rightly(old self, priority_of(@entries, tag) + 1)
 
-  status_before = @free_room(id)
+  status_before = @free_room(tag)
   spec freed = self
-  proof can_keep_its_route(old self, freed, id)
-  prove every other: Int {
-    if priority_of(@entries, other) > priority_of(@entries, id) and (old self).has_no_route(other) {
+  proof can_keep_its_route(old self, freed, tag)
+  prove every other: Tag {
+    if priority_of(@entries, other) > priority_of(@entries, tag)
+        and (old self).has_no_route(other) {
       @has_no_route(other)
     }
   } by {
     gains_no_route(old self, self, other)
   }
 
-  prove status_before is :booked(was) and @offers(was, id, @entries[id].message)
-  _ = @book(id, status_before) else panic("a message can take its own room again")
+  prove status_before is :booked(was) and @offers(was, tag, @entries[tag].parcel)
+  _ = @book(tag, status_before) else panic("a message can take its own room again")
   proof stays_fair(old self, freed, self)
-  @entries[id].status != status_before
+  @entries[tag].status != status_before
 }
 
 // Returns the message's id.
@@ -520,30 +521,34 @@ pub fn Schedule.add(edit self, take message: Message) -> Int {
   claim @is_settled()
   claim result == old @next_id and @next_id == result + 1
   claim every other, entry in old @entries {
-    if entry.message.priority >= (old message).priority { @entries.get(other) == entry }
+    if entry.parcel.priority >= (old message).priority { @entries.get(other) == entry }
   }
 
   claim every route: Route {
-    if (old self).offers(route, result, old message) { @arrives_by(result, route.arrives()) }
+    if (old self).offers(route, whole(result), parcel_of(old message)) {
+      @arrives_by(whole(result), route.arrives())
+    }
   }
 
-  claim every other: Int { @is_fair_to(other, old self) }
+  claim every other: Tag { @is_fair_to(other, old self) }
 
   id = @next_id
   @next_id += 1
-  @entries[id] = Entry { message, status: :flagged }
-  prove every other: Int {
-    if other != id and (old self).has_no_route(other) { @has_no_route(other) }
+  tag = whole(id)
+  @entries[tag] = Entry { parcel: parcel_of(message), status: :flagged }
+  @messages[id] = message
+  prove every other: Tag {
+    if other != tag and (old self).has_no_route(other) { @has_no_route(other) }
   } by {
     gains_no_route(old self, self, other)
   }
 
-  displaced = @book(id) else {
-    @notify(id, :flagged)
+  displaced = @book(tag) else {
+    @notify(tag, :flagged)
     return id
   }
 
-  if displaced.map(other => @entries[other].message.priority).max() is some(highest) {
+  if displaced.map(other => @entries[other].parcel.priority).max() is some(highest) {
     // The room that they leave is no news to a higher priority, which could have taken it anyway.
     @rebook(displaced, up_to: highest)
   }
@@ -556,13 +561,14 @@ pub fn Schedule.add(edit self, take message: Message) -> Int {
 pub fn Schedule.cancel(edit self, id: Int) {
   proved require @is_settled()
   claim @is_settled()
-  claim every other: Int { other == id or @is_fair_to(other, old self) }
+  claim every other: Tag { other.id == id or @is_fair_to(other, old self) }
   claim has_same_terms(old @plan.timelines, @plan.timelines)
   claim every other: Int {
     @message(other) == if other == id { none } else { (old self).message(other) }
   }
 
-  if @remove(id).status is :flagged { return }
+  @messages.swap_remove(id)
+  if @remove(whole(id)).status is :flagged { return }
   @rebook([])
   @has_canceled_room = @entries.any((_, entry) => entry.status is :booked(_))
 }
@@ -571,63 +577,64 @@ pub fn Schedule.cancel(edit self, id: Int) {
 pub fn Schedule.confirm(edit self, id: Int) {
   proved require @is_settled()
   claim @is_settled()
-  claim every other: Int { other == id or @is_fair_to(other, old self) }
+  claim every other: Tag { other.id == id or @is_fair_to(other, old self) }
   claim has_same_terms(old @plan.timelines, @plan.timelines)
   claim every other: Int {
     @message(other) == if other == id { none } else { (old self).message(other) }
   }
 
-  if @entries[id].status is not :released(_) { return @cancel(id) }
-  @entries.swap_remove(id)
+  if @entries[whole(id)].status is not :released(_) { return @cancel(id) }
+  @entries.swap_remove(whole(id))
+  @messages.swap_remove(id)
 }
 
 // Books a released message again. Returns false if it isn't one.
-pub fn Schedule.retry(edit self, id: Int) -> Bool {
+pub fn Schedule.retry(edit self, tag: Tag) -> Bool {
   proved require @is_settled()
   claim @is_settled()
-  claim has_same_messages(old @entries, @entries)
-  claim every other: Int { other == id or @is_fair_to(other, old self) }
+  claim has_same_parcels(old @entries, @entries)
+  claim every other: Tag { other == tag or @is_fair_to(other, old self) }
   claim has_same_terms(old @plan.timelines, @plan.timelines)
 
-  if @status(id) is not some(:released(_)) { return false }
-  @unbook([id], :missed_window)
-  @rebook([id])
+  if @status(tag) is not some(:released(_)) { return false }
+  @unbook([tag], :missed_window)
+  @rebook([tag])
   true
 }
 
 pub fn Schedule.advance(edit self, now: Moment) -> Progress {
   proved require @is_settled()
   claim @is_settled()
-  claim is_expiry(old @entries, @entries, now, result.expired)
+  claim is_expiry(old @messages, @messages, now, result.expired)
   claim @now == now and @holds_nothing_back() and is_in_turn(result.released)
   claim every release in result.released { @may_send(release) }
-  claim every id: Int {
-    if @status(id) is some(:released(_)) and @status(id) != (old self).status(id) {
-      any release in result.released { release.id == id }
+  claim every tag: Tag {
+    if @status(tag) is some(:released(_)) and @status(tag) != (old self).status(tag) {
+      any release in result.released { tag_of(release) == tag }
     }
   }
 
-  claim every id: Int {
-    (old self).is_overdue(id, now) or @is_fair_by(result.notices, id, old self)
+  claim every tag: Tag {
+    (old self).is_overdue(tag, now) or @is_fair_by(result.notices, tag, old self)
   }
 
   claim room.keeps_open_contacts(old @plan.timelines, @plan.timelines, now)
 
   // A message can have room beyond its expiry, where a revised contact has put it.
   may_gain_room = now < @now
-    or @entries.any((_, entry) => entry.status is not :flagged and entry.message.expires <= now)
+    or @entries.any((_, entry) => entry.status is not :flagged and entry.parcel.expires <= now)
   last_advance = replace(edit @now, now)
   expired = @remove_expired()
 
-  missed = @ids_where(entry => @has_missed_window(entry.status))
+  missed = @tags_where(entry => @has_missed_window(entry.status))
 
   // Without this step, the proof that the others are untouched needs a long search.
-  prove every id in missed { (old self).is_overdue(id, now) }
+  prove every tag in missed { (old self).is_overdue(tag, now) }
   @unbook(missed, :missed_window)
   spec unbooked = self
-  prove every id: Int { not @is_stranded(id) }
-  prove every id: Int {
-    (old self).is_overdue(id, now) or @status(id) == (old self).status(id)
+  prove every tag: Tag { not @is_stranded(tag) }
+  prove every tag: Tag {
+    (old self).is_overdue(tag, now) or @status(tag) == (old self).status(tag)
   }
 
   if @has_canceled_room {
@@ -642,7 +649,7 @@ pub fn Schedule.advance(edit self, now: Moment) -> Progress {
     still_flags_rightly(old self, self)
   }
 
-  prove every id: Int { not @is_stranded(id) } by { hops_are_in_window(self, id) }
+  prove every tag: Tag { not @is_stranded(tag) } by { hops_are_in_window(self, tag) }
   spec rebooked = self
   proof stays_fair(old self, unbooked, rebooked)
   released = @release_due()
@@ -653,57 +660,58 @@ pub fn Schedule.advance(edit self, now: Moment) -> Progress {
 
 fn Schedule.forget_past(edit self) {
   proved require @is_sound() and @flags_rightly() and @holds_nothing_back()
-  proved require every id: Int { not @is_stranded(id) }
+  proved require every tag: Tag { not @is_stranded(tag) }
   claim @is_settled()
   claim room.has_forgotten(old @plan.timelines, @plan.timelines, @now)
 
-  prove every id: Int { @is_ahead(id) } by { hops_are_in_window(self, id) }
+  prove every tag: Tag { @is_ahead(tag) } by { hops_are_in_window(self, tag) }
   @plan.forget_past(@now)
-  prove every id: Int { @has_its_room(id) } by { keeps_its_future(old self, self, id) }
-  prove every id: Int {
-    if (old self).has_no_route(id) { @has_no_route(id) }
+  prove every tag: Tag { @has_its_room(tag) } by { keeps_its_future(old self, self, tag) }
+  prove every tag: Tag {
+    if (old self).has_no_route(tag) { @has_no_route(tag) }
   } by {
-    forgetting_makes_no_route(old self, self, id)
+    forgetting_makes_no_route(old self, self, tag)
   }
 }
 
 fn Schedule.remove_expired(edit self) -> List<(Int, Message)> {
   proved require @is_sound()
   claim @is_sound()
-  claim is_expiry(old @entries, @entries, @now, result)
-  claim every id, entry in @entries { (old @entries).get(id) == entry }
+  claim is_expiry(old @messages, @messages, @now, result)
+  claim every tag, entry in @entries { (old @entries).get(tag) == entry }
   claim has_same_terms(old @plan.timelines, @plan.timelines)
   claim identical(@plan, old @plan) or any _, entry in old @entries {
-    entry.status is not :flagged and entry.message.expires <= @now
+    entry.status is not :flagged and entry.parcel.expires <= @now
   }
 
   var expired = List<(Int, Message)>()
-  for id, entry in @entries {
+  for id, message in @messages {
     invariant every each in expired { @message(each.0) == each.1 and each.1.expires <= @now }
-    invariant every each, held in @entries {
-      _rest.has(each) or held.message.expires > @now or expired.has((each, held.message))
+    invariant every each, held in @messages {
+      _rest.has(each) or held.expires > @now or expired.has((each, held))
     }
 
-    if entry.message.expires <= @now { expired.push((id, entry.message)) }
+    if message.expires <= @now { expired.push((id, message)) }
   }
 
   expired.sort_by(((id, _)) => id)
   prove every each in expired { @message(each.0) == each.1 and each.1.expires <= @now }
   for at, (id, _) in expired {
-    invariant every each in expired[..at] { not @entries.has(each.0) }
+    invariant every each in expired[..at] { not @messages.has(each.0) }
     invariant identical(@plan, old @plan) or any _, entry in old @entries {
-      entry.status is not :flagged and entry.message.expires <= @now
+      entry.status is not :flagged and entry.parcel.expires <= @now
     }
 
     invariant @is_sound()
     invariant has_same_terms(old @plan.timelines, @plan.timelines)
     invariant every each, entry in old @entries {
-      @entries.has(each) or entry.message.expires <= @now
+      @entries.has(each) or entry.parcel.expires <= @now
     }
 
     invariant every each, entry in @entries { (old @entries).get(each) == entry }
 
-    _ = @remove(id)
+    _ = @remove(whole(id))
+    @messages.swap_remove(id)
   }
 
   expired
@@ -718,8 +726,8 @@ pub fn Schedule.next_due(self) -> Moment? {
 fn Schedule.due_time(self, entry: Entry) -> Moment {
   match entry.status {
     :booked(route) => @release_time(route)
-    :released(route) => min(@closing_time(route), entry.message.expires)
-    :flagged => entry.message.expires
+    :released(route) => min(@closing_time(route), entry.parcel.expires)
+    :flagged => entry.parcel.expires
   }
 }
 
@@ -744,91 +752,91 @@ fn Schedule.has_missed_window(self, status: Status) -> Bool {
 
 // Returns them in the order that they should be sent.
 fn Schedule.release_due(edit self) -> List<Release> {
-  proved require @is_sound() and @flags_rightly() and every id: Int { not @is_stranded(id) }
+  proved require @is_sound() and @flags_rightly() and every tag: Tag { not @is_stranded(tag) }
   claim @is_sound() and @flags_rightly()
   claim has_same_terms(old @plan.timelines, @plan.timelines)
   claim @holds_nothing_back() and is_in_turn(result)
-  claim every id: Int { not @is_stranded(id) }
+  claim every tag: Tag { not @is_stranded(tag) }
   claim every release in result { @may_send(release) }
-  claim every id: Int { @is_same_or_released(old self, id, result) }
+  claim every tag: Tag { @is_same_or_released(old self, tag, result) }
   claim @follows_fairly(old self)
 
-  due = @ids_where(entry => entry.status is :booked(route) and @release_time(route) <= @now)
-  prove every id: Int {
-    due.has(id) == (@status(id) is some(:booked(route)) and @is_due(route))
+  due = @tags_where(entry => entry.status is :booked(route) and @release_time(route) <= @now)
+  prove every tag: Tag {
+    due.has(tag) == (@status(tag) is some(:booked(route)) and @is_due(route))
   }
 
   var released = List<Release>()
-  for at, id in due {
-    invariant @is_sound() and @flags_rightly() and has_same_messages(old @entries, @entries)
+  for at, tag in due {
+    invariant @is_sound() and @flags_rightly() and has_same_parcels(old @entries, @entries)
     invariant has_same_terms(old @plan.timelines, @plan.timelines)
     invariant every each in due[..at] { @status(each) is some(:released(_)) }
     invariant every release in released { @may_send(release) }
-    invariant every each: Int { @is_same_or_released(old self, each, released) }
+    invariant every each: Tag { @is_same_or_released(old self, each, released) }
 
-    released.push(@release(id))
+    released.push(@release(tag))
   }
 
   // On a fast contact, several turns can fall in the same microsecond.
   released.sorted_by(release => {
-    (release.hop.departs, release.hop.arrives, -i128(@entries[release.id].message.priority))
+    (release.hop.departs, release.hop.arrives, -i128(@entries[tag_of(release)].parcel.priority))
   })
 }
 
-fn Schedule.release(edit self, id: Int) -> Release {
+fn Schedule.release(edit self, tag: Tag) -> Release {
   proved require @is_sound() and @flags_rightly()
   claim @is_sound() and @flags_rightly()
-  claim has_same_messages(old @entries, @entries)
+  claim has_same_parcels(old @entries, @entries)
   claim has_same_terms(old @plan.timelines, @plan.timelines)
-  claim (old self).status(id) is some(:booked(route))
-    and @status(id) is some(:released(same))
+  claim (old self).status(tag) is some(:booked(route))
+    and @status(tag) is some(:released(same))
     and same == route
-    and result.id == id
+    and tag_of(result) == tag
     and result.hop == route.hops[0]
-  claim every other: Int {
-    other == id or @entries.get(other) == (old @entries).get(other)
+  claim every other: Tag {
+    other == tag or @entries.get(other) == (old @entries).get(other)
   }
 
-  :booked(route) = @entries[id].status else panic("only booked messages were chosen")
+  :booked(route) = @entries[tag].status else panic("only booked messages were chosen")
   hop = copy route.first_hop()
-  proof room.has_time_to_carry(@plan.timelines, hop, @entries[id].request(id))
-  @entries[id].offset = @plan.timelines[hop.contact].offset(hop, id)
-  @plan.make_firm(id, route)
-  @entries[id].status = :released(route)
+  proof room.has_time_to_carry(@plan.timelines, hop, @entries[tag].request(tag))
+  @entries[tag].offset = @plan.timelines[hop.contact].offset(hop, tag)
+  @plan.make_firm(tag, route)
+  @entries[tag].status = :released(route)
   proof still_flags_rightly(old self, self)
-  Release { id, hop }
+  Release { id: tag.id, hop }
 }
 
 // Books a flagged message, and gives notice if that changes what the caller last knew. Returns the
 // messages that it displaced, or none if it has no timely route.
-fn Schedule.book(edit self, id: Int, last_known: Status = :flagged) -> List<Int>? {
-  proved require @is_sound() and @status(id) is some(:flagged)
-  claim @is_sound() and @is_ahead(id) and @follows_fairly(old self)
+fn Schedule.book(edit self, tag: Tag, last_known: Status = :flagged) -> List<Tag>? {
+  proved require @is_sound() and @status(tag) is some(:flagged)
+  claim @is_sound() and @is_ahead(tag) and @follows_fairly(old self)
   claim has_same_terms(old @plan.timelines, @plan.timelines)
   claim if result is some(losers) {
-    @status(id) is some(:booked(_)) and is_increasing(losers)
+    @status(tag) is some(:booked(_)) and is_increasing(losers)
   } else {
-    @status(id) is some(:flagged) and @has_no_route(id)
+    @status(tag) is some(:flagged) and @has_no_route(tag)
   }
 
   // It takes the earliest route that there is.
   claim every route: Route {
-    if (old self).offers(route, id, old @entries[id].message) { @arrives_by(id, route.arrives()) }
+    if (old self).offers(route, tag, old @entries[tag].parcel) { @arrives_by(tag, route.arrives()) }
   }
 
   // It displaces only messages that have a lower priority and haven't been released.
-  claim every other: Int {
+  claim every other: Tag {
     if result is some(losers) and losers.has(other) {
-      priority_of(@entries, other) < priority_of(@entries, id)
+      priority_of(@entries, other) < priority_of(@entries, tag)
         and (old self).status(other) is some(:booked(_))
         and @status(other) is some(:flagged)
     } else {
-      other == id or @entries.get(other) == (old @entries).get(other)
+      other == tag or @entries.get(other) == (old @entries).get(other)
     }
   }
 
   // The room that it frees is no news to a message that outranks all of the losers.
-  claim every other: Int {
+  claim every other: Tag {
     if (old self).has_no_route(other) and outranks(@entries, other, result else []) {
       @has_no_route(other)
     }
@@ -836,21 +844,21 @@ fn Schedule.book(edit self, id: Int, last_known: Status = :flagged) -> List<Int>
     gains_no_route(old self, self, other)
   }
 
-  Message { destination, size, priority, expires } = @entries[id].message
-  request = Request { message: id, size, priority, deadline: expires }
-  var displaced = List<Int>()
+  Parcel { destination, size, priority, expires } = @entries[tag].parcel
+  request = Request { message: tag, size, priority, deadline: expires }
+  var displaced = List<Tag>()
   route = try @plan.book(@station, destination, request, @now, edit displaced)
   prove every other in displaced {
     @entries.get(other) is some(entry)
       and entry.status is :booked(_)
-      and entry.message.priority < priority
+      and entry.parcel.priority < priority
   }
 
-  if last_known != :booked(route) { @notify(id, :booked(route)) }
-  @entries[id].status = :booked(route)
+  if last_known != :booked(route) { @notify(tag, :booked(route)) }
+  @entries[tag].status = :booked(route)
 
-  prove every other: Int {
-    if other != id and not displaced.has(other) { @has_its_room(other) }
+  prove every other: Tag {
+    if other != tag and not displaced.has(other) { @has_its_room(other) }
   } by {
     keeps_its_room(old self, self, other)
   }
@@ -858,144 +866,144 @@ fn Schedule.book(edit self, id: Int, last_known: Status = :flagged) -> List<Int>
   spec losers = displaced
   displaced.sort()
   displaced.dedup()
-  prove every other: Int { displaced.has(other) == losers.has(other) }
+  prove every other: Tag { displaced.has(other) == losers.has(other) }
   spec told = @notices.size
-  @unbook(displaced, :displaced(id))
+  @unbook(displaced, :displaced(tag.id))
 
   // Without this step, a program that imports the package can't prove the last claim above.
-  prove every other: Int {
+  prove every other: Tag {
     if outranks(@entries, other, displaced) {
       keeps_obstacles(old @plan.timelines, @plan.timelines, priority_of(@entries, other))
     }
   }
 
   prove every at, other in displaced { @was_displaced(other, @notices, old @notices.size) } by {
-    prove @notices[told + at] == Notice { id: other, change: :unbooked(:displaced(id)) }
+    prove @notices[told + at] == notice_of(other, :unbooked(:displaced(tag.id)))
   }
 
   displaced
 }
 
 // Frees all of some messages' room. They're left flagged until they're passed to `rebook`.
-fn Schedule.unbook(edit self, ids: [Int], cause: Cause) {
+fn Schedule.unbook(edit self, tags: [Tag], cause: Cause) {
   proved require @accounts_for_slots()
-  proved require every id: Int { ids.has(id) or @has_its_room(id) }
+  proved require every tag: Tag { tags.has(tag) or @has_its_room(tag) }
   claim @is_sound()
-  claim has_same_messages(old @entries, @entries)
+  claim has_same_parcels(old @entries, @entries)
   claim has_same_terms(old @plan.timelines, @plan.timelines)
-  claim every id: Int {
-    if ids.has(id) {
-      @status(id) is some(:flagged)
+  claim every tag: Tag {
+    if tags.has(tag) {
+      @status(tag) is some(:flagged)
     } else {
-      @entries.get(id) == (old @entries).get(id)
+      @entries.get(tag) == (old @entries).get(tag)
     }
   }
 
-  claim room.keeps_others(old @plan.timelines, @plan.timelines, ids)
+  claim room.keeps_others(old @plan.timelines, @plan.timelines, tags)
 
-  claim @notices == old @notices + ids.map(id => Notice { id, change: :unbooked(cause) })
+  claim @notices == old @notices + tags.map(tag => notice_of(tag, :unbooked(cause)))
 
-  for at, id in ids {
-    invariant @accounts_for_slots() and has_same_messages(old @entries, @entries)
-    invariant every each: Int { ids.has(each) or @has_its_room(each) }
-    invariant every each in ids[..at] { @status(each) is some(:flagged) }
+  for at, tag in tags {
+    invariant @accounts_for_slots() and has_same_parcels(old @entries, @entries)
+    invariant every each: Tag { tags.has(each) or @has_its_room(each) }
+    invariant every each in tags[..at] { @status(each) is some(:flagged) }
 
-    _ = @free_room(id)
-    @notify(id, :unbooked(cause))
+    _ = @free_room(tag)
+    @notify(tag, :unbooked(cause))
   }
 }
 
 // The same for messages that have each lost a slot to one that's on its way.
 fn Schedule.unbook_displaced(edit self, displaced: [Displacement]) {
   proved require @accounts_for_slots()
-  claim @accounts_for_slots() and has_same_messages(old @entries, @entries)
+  claim @accounts_for_slots() and has_same_parcels(old @entries, @entries)
   claim has_same_terms(old @plan.timelines, @plan.timelines)
-  claim every id: Int {
-    if any each in displaced { each.loser == id } {
-      @status(id) is some(:flagged)
+  claim every tag: Tag {
+    if any each in displaced { each.loser == tag } {
+      @status(tag) is some(:flagged)
     } else {
-      @entries.get(id) == (old @entries).get(id)
-        and (@has_its_room(id) or not (old self).has_its_room(id))
+      @entries.get(tag) == (old @entries).get(tag)
+        and (@has_its_room(tag) or not (old self).has_its_room(tag))
     }
   }
 
   claim @notices
     == old @notices
-      + displaced.map(each => Notice { id: each.loser, change: :unbooked(:displaced(each.winner)) })
+      + displaced.map(each => notice_of(each.loser, :unbooked(:displaced(each.winner.id))))
 
   for at, each in displaced {
-    invariant every id: Int { @has_its_room(id) or not (old self).has_its_room(id) }
+    invariant every tag: Tag { @has_its_room(tag) or not (old self).has_its_room(tag) }
     invariant every done in displaced[..at] { @status(done.loser) is some(:flagged) }
 
     _ = @free_room(each.loser)
-    @notify(each.loser, :unbooked(:displaced(each.winner)))
+    @notify(each.loser, :unbooked(:displaced(each.winner.id)))
   }
 }
 
-fn Schedule.remove(edit self, id: Int) -> Entry {
+fn Schedule.remove(edit self, tag: Tag) -> Entry {
   proved require @is_sound()
   claim @is_sound()
-  claim is_freed(old @plan.timelines, @plan.timelines, id)
-  claim (old @entries).get(id) == result and not @entries.has(id)
-  claim every other: Int {
-    other == id or @entries.get(other) == (old @entries).get(other)
+  claim is_freed(old @plan.timelines, @plan.timelines, tag)
+  claim (old @entries).get(tag) == result and not @entries.has(tag)
+  claim every other: Tag {
+    other == tag or @entries.get(other) == (old @entries).get(other)
   }
 
   claim if result.status is :flagged { identical(@plan, old @plan) }
 
-  entry = @entries.swap_remove(id) else panic("the message is held")
-  if entry.status is :booked(route) | :released(route) { @plan.free(id, route) }
+  entry = @entries.swap_remove(tag) else panic("the message is held")
+  if entry.status is :booked(route) | :released(route) { @plan.free(tag, route) }
   entry
 }
 
 // Leaves a message flagged, with no room, and returns the status that it had.
-fn Schedule.free_room(edit self, id: Int) -> Status {
+fn Schedule.free_room(edit self, tag: Tag) -> Status {
   proved require @accounts_for_slots()
-  claim is_freed(old @plan.timelines, @plan.timelines, id)
-  claim has_same_messages(old @entries, @entries)
-  claim (old self).status(id) == result and @status(id) is some(:flagged)
-  claim every other: Int {
-    other == id or @entries.get(other) == (old @entries).get(other)
+  claim is_freed(old @plan.timelines, @plan.timelines, tag)
+  claim has_same_parcels(old @entries, @entries)
+  claim (old self).status(tag) == result and @status(tag) is some(:flagged)
+  claim every other: Tag {
+    other == tag or @entries.get(other) == (old @entries).get(other)
   }
 
   claim @accounts_for_slots()
-  claim every other: Int { @has_its_room(other) or not (old self).has_its_room(other) }
+  claim every other: Tag { @has_its_room(other) or not (old self).has_its_room(other) }
 
-  status = replace(edit @entries[id].status, :flagged)
-  if status is :booked(route) | :released(route) { @plan.free(id, route) }
+  status = replace(edit @entries[tag].status, :flagged)
+  if status is :booked(route) | :released(route) { @plan.free(tag, route) }
   status
 }
 
 // Looks for routes for the messages that have just been unbooked, and for all the other flagged
 // ones up to some priority, since there may now be room for them too.
-fn Schedule.rebook(edit self, unbooked: [Int], up_to: Int = Int.max_value()) {
+fn Schedule.rebook(edit self, unbooked: [Tag], up_to: Int = Int.max_value()) {
   proved require @is_sound()
-  proved require every id, entry in @entries {
-    if entry.status is :flagged and entry.message.priority > up_to { @has_no_route(id) }
+  proved require every tag, entry in @entries {
+    if entry.status is :flagged and entry.parcel.priority > up_to { @has_no_route(tag) }
   }
 
   claim @is_sound() and @flags_rightly()
   claim has_same_terms(old @plan.timelines, @plan.timelines)
-  claim every id: Int { @is_same_or_rebooked(old self, id) }
-  claim every id, entry in old @entries {
-    if entry.message.priority > up_to { @entries.get(id) == entry }
+  claim every tag: Tag { @is_same_or_rebooked(old self, tag) }
+  claim every tag, entry in old @entries {
+    if entry.parcel.priority > up_to { @entries.get(tag) == entry }
   }
 
   claim @follows_fairly(old self)
 
   just_unbooked = Set.of(unbooked)
   var line = Heap<Turn>()
-  for id, entry in @entries {
+  for tag, entry in @entries {
     invariant @is_line(line.items(), up_to)
-    invariant every turn in line.items() { not _rest.has(turn.id) }
+    invariant every turn in line.items() { not _rest.has(whole(turn.id)) }
     invariant every each, held in @entries {
-      if not _rest.has(each) and held.status is :flagged and held.message.priority <= up_to {
-        any turn in line.items() { turn.id == each }
+      if not _rest.has(each) and held.status is :flagged and held.parcel.priority <= up_to {
+        any turn in line.items() { turn.id == each.id }
       }
     }
 
-    if entry.status is :flagged and entry.message.priority <= up_to {
-      join(edit line, @turn(id, was_flagged: not just_unbooked.has(id)))
+    if entry.status is :flagged and entry.parcel.priority <= up_to {
+      join(edit line, @turn(tag.id, was_flagged: not just_unbooked.has(tag)))
     }
   }
 
@@ -1004,9 +1012,9 @@ fn Schedule.rebook(edit self, unbooked: [Int], up_to: Int = Int.max_value()) {
     invariant @overlooks_nobody(line.items())
     invariant @is_sound() and has_same_terms(old @plan.timelines, @plan.timelines)
     invariant @follows_fairly(old self) and @is_line(line.items(), up_to)
-    invariant every id: Int { @is_same_or_rebooked(old self, id) }
-    invariant every id, entry in old @entries {
-      if entry.message.priority > up_to { @entries.get(id) == entry }
+    invariant every tag: Tag { @is_same_or_rebooked(old self, tag) }
+    invariant every tag, entry in old @entries {
+      if entry.parcel.priority > up_to { @entries.get(tag) == entry }
     }
 
     spec before = self
@@ -1023,26 +1031,26 @@ fn Schedule.take_turn(edit self, turn: Turn, edit line: Heap<Turn>) {
   claim @overlooks_nobody(line.items())
   claim @is_sound() and has_same_terms(old @plan.timelines, @plan.timelines)
   claim @follows_fairly(old self) and @is_line(line.items(), turn.priority)
-  claim every id: Int { @is_same_or_rebooked(old self, id) }
-  claim every id, entry in old @entries {
-    if entry.message.priority > turn.priority { @entries.get(id) == entry }
+  claim every tag: Tag { @is_same_or_rebooked(old self, tag) }
+  claim every tag, entry in old @entries {
+    if entry.parcel.priority > turn.priority { @entries.get(tag) == entry }
   }
 
-  displaced = @book(turn.id) else {
-    if not turn.was_flagged { @notify(turn.id, :flagged) }
+  displaced = @book(whole(turn.id)) else {
+    if not turn.was_flagged { @notify(whole(turn.id), :flagged) }
     return
   }
 
-  for at, id in displaced {
+  for at, tag in displaced {
     invariant every each in (old line).items() { line.items().has(each) }
     invariant every loser in displaced[..at] {
-      any each in line.items() { each.id == loser }
+      any each in line.items() { each.id == loser.id }
     }
 
     invariant @is_line(line.items(), turn.priority)
-    invariant every each in line.items() { not displaced[at..].has(each.id) }
+    invariant every each in line.items() { not displaced[at..].has(whole(each.id)) }
 
-    join(edit line, @turn(id, was_flagged: false))
+    join(edit line, @turn(tag.id, was_flagged: false))
   }
 }
 
@@ -1073,7 +1081,7 @@ fn next_turn(edit line: Heap<Turn>) -> Turn? {
 }
 
 fn Schedule.turn(self, id: Int, was_flagged: Bool) -> Turn {
-  Turn { priority: @entries[id].message.priority, was_flagged, id }
+  Turn { priority: @messages[id].priority, was_flagged, id }
 }
 
 // The most urgent goes first, then one that had a booking until now, and then the oldest.
@@ -1081,8 +1089,14 @@ fn goes_first(a: Turn, b: Turn) -> Bool {
   (b.priority, a.was_flagged, a.id) < (a.priority, b.was_flagged, b.id)
 }
 
-fn Schedule.ids_where(self, matches: fn(Entry) -> Bool) -> List<Int> {
-  @entries.filter_map((id, entry) => if matches(entry) { id } else { none }).sorted()
+fn Schedule.tags_where(self, matches: fn(Entry) -> Bool) -> List<Tag> {
+  @entries.filter_map((tag, entry) => if matches(entry) { tag } else { none }).sorted()
 }
 
-fn Schedule.notify(edit self, id: Int, take change: Change) { @notices.push(Notice { id, change }) }
+fn Schedule.notify(edit self, tag: Tag, take change: Change) {
+  @notices.push(notice_of(tag, change))
+}
+
+fn notice_of(tag: Tag, take change: Change) -> Notice { Notice { id: tag.id, change } }
+
+pub fn tag_of(release: Release) -> Tag { whole(release.id) }

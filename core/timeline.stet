@@ -3,7 +3,10 @@
 //
 // Slots are measured in ticks. A tick is the time that the contact takes to send a millionth of a
 // byte, so a byte and a microsecond are both whole numbers of ticks, and rounding wastes no room.
+//
+// Here, and in the plan and the search, a piece of a message is a message like any other.
 import ./contact { Contact }
+import ./tag { Tag }
 
 const ticks_per_byte = 1_000_000
 
@@ -11,7 +14,7 @@ type Tick = i128 where -(1 << 123) <= it <= 1 << 123
 
 // What a message asks of each contact on its way.
 pub data Request {
-  message: Int,
+  message: Tag,
   size: Int,
   priority: Int,
   deadline: Moment,
@@ -19,7 +22,7 @@ pub data Request {
 } where size > 0
 
 pub data Slot {
-  message: Int,
+  message: Tag,
   size: Int,
   priority: Int,
   // Its message has been released, so it can't be called back to make room.
@@ -32,7 +35,7 @@ pub data Slot {
 pub data Hop { contact: Text, from: Text, to: Text, departs: Moment, arrives: Moment }
 
 // A waiting message's loss of its slot to one that has left, and had lost its own.
-pub data Displacement { loser: Int, winner: Int }
+pub data Displacement { loser: Tag, winner: Tag }
 
 pub type Timeline { pub readonly contact: Contact, pub readonly slots: List<Slot> }
   where contact.rate > 0 and contact.start < contact.end and contact.delay >= 0s
@@ -81,7 +84,7 @@ pub fn Timeline.book(
   edit self,
   request: Request,
   ready: Moment,
-  edit displaced: List<Int>,
+  edit displaced: List<Tag>,
 ) -> Hop? {
   claim @contact == old @contact
   claim if result is none { @slots == old @slots and displaced == old displaced }
@@ -123,7 +126,7 @@ fn Timeline.overlapped_by(self, slot: Slot) -> (Int, Int) {
 }
 
 // Keeps a message's slot from being displaced.
-pub fn Timeline.make_firm(edit self, message: Int) {
+pub fn Timeline.make_firm(edit self, message: Tag) {
   claim @contact == old @contact
   claim every slot in old @slots { @slots.has(firmed(slot, message)) }
   claim every slot in @slots {
@@ -136,7 +139,7 @@ pub fn Timeline.make_firm(edit self, message: Int) {
 }
 
 // Gives up a message's slot, if it has one here.
-pub fn Timeline.free(edit self, message: Int) {
+pub fn Timeline.free(edit self, message: Tag) {
   claim @slots == (old @slots).filter(slot => slot.message != message)
 
   @slots.retain(slot => slot.message != message)
@@ -148,10 +151,10 @@ pub fn Timeline.free(edit self, message: Int) {
 pub fn Timeline.revise(
   edit self,
   take contact: Contact,
-  late: Set<Int>,
+  late: Set<Tag>,
   may_displace: Bool,
   edit displaced: List<Displacement>,
-) -> List<Int> {
+) -> List<Tag> {
   require contact.flaw() is none
   proved require displaced.is_empty()
   claim @contact == old contact
@@ -261,7 +264,7 @@ fn carry_over(slot: Slot, was: Contact, revised: Contact) -> Slot? {
 }
 
 // Brings a hop up to date, after a revision that has kept its message's slot.
-pub fn Timeline.retime(self, hop: Hop, message: Int, deadline: Moment) -> Hop {
+pub fn Timeline.retime(self, hop: Hop, message: Tag, deadline: Moment) -> Hop {
   claim @is_retimed(result, hop, message) and result.arrives <= deadline
 
   retimed = hop_in(@contact, @slot_for(hop, message) else panic("its slot was kept"))
@@ -274,7 +277,7 @@ pub fn Timeline.retime(self, hop: Hop, message: Int, deadline: Moment) -> Hop {
 
 // How many ticks after a booked hop's departure, which is rounded down, its slot starts. A revision
 // that keeps the slot doesn't change this.
-pub fn Timeline.offset(self, hop: Hop, message: Int) -> Int {
+pub fn Timeline.offset(self, hop: Hop, message: Tag) -> Int {
   claim 0 <= result < @contact.rate
   claim any slot in @slots {
     slot.message == message and brings_in(@contact, hop, result, slot.size, hop.arrives)
@@ -286,7 +289,7 @@ pub fn Timeline.offset(self, hop: Hop, message: Int) -> Int {
 }
 
 // When a message is now to depart on a hop, if it still has room here. A revision may put that off.
-pub fn Timeline.departure_of(self, hop: Hop, message: Int) -> Moment? {
+pub fn Timeline.departure_of(self, hop: Hop, message: Tag) -> Moment? {
   claim if result is some(departs) {
     departs == hop.departs or (departs > hop.departs and @has_put_off(hop, message))
   }
@@ -294,7 +297,7 @@ pub fn Timeline.departure_of(self, hop: Hop, message: Int) -> Moment? {
   departure(@contact, try @slot_for(hop, message))
 }
 
-fn Timeline.slot_for(self, hop: Hop, message: Int) -> Slot? {
+fn Timeline.slot_for(self, hop: Hop, message: Tag) -> Slot? {
   claim if result is some(slot) {
     @slots.has(slot) and slot.message == message and slot.start >= tick_at(@contact, hop.departs)
   }
@@ -304,7 +307,7 @@ fn Timeline.slot_for(self, hop: Hop, message: Int) -> Slot? {
 }
 
 // Gives a message that has left the earliest room there is. Returns those whose slots it takes.
-fn Timeline.book_again(edit self, slot: Slot, ready: Moment, may_displace: Bool) -> List<Int> {
+fn Timeline.book_again(edit self, slot: Slot, ready: Moment, may_displace: Bool) -> List<Tag> {
   claim @contact == old @contact
   claim every each in old @slots {
     @slots.has(each) or (not each.is_firm and result.has(each.message))
@@ -491,7 +494,7 @@ pub spec fn is_allowed(
   displacement: Displacement,
   before: Timeline,
   revised: Contact,
-  late: Set<Int>,
+  late: Set<Tag>,
 ) -> Bool {
   any loser in before.slots {
     loser.message == displacement.loser and not loser.is_firm and any winner in before.slots {
@@ -504,13 +507,13 @@ pub spec fn is_allowed(
 }
 
 // Whether a message has a slot that starts in a later microsecond than its hop says.
-pub spec fn Timeline.has_put_off(self, hop: Hop, message: Int) -> Bool {
+pub spec fn Timeline.has_put_off(self, hop: Hop, message: Tag) -> Bool {
   any slot in @slots {
     slot.message == message and slot.start >= (hop.departs.micros() + 1) * @contact.rate
   }
 }
 
-spec fn Timeline.has_firm_slot(self, message: Int) -> Bool {
+spec fn Timeline.has_firm_slot(self, message: Tag) -> Bool {
   any slot in @slots { slot.message == message and slot.is_firm }
 }
 
@@ -521,12 +524,12 @@ pub spec fn is_made_for(slot: Slot, request: Request) -> Bool {
     and not slot.is_firm
 }
 
-pub spec fn firmed(slot: Slot, message: Int) -> Slot {
+pub spec fn firmed(slot: Slot, message: Tag) -> Slot {
   Slot { ..slot, is_firm: slot.is_firm or slot.message == message }
 }
 
 // Whether a hop is true to a message's slot here, and differs from what it was only in its arrival.
-pub spec fn Timeline.is_retimed(self, hop: Hop, was: Hop, message: Int) -> Bool {
+pub spec fn Timeline.is_retimed(self, hop: Hop, was: Hop, message: Tag) -> Bool {
   hop == Hop { ..was, arrives: hop.arrives }
     and hop.departs < hop.arrives
     and (hop.from, hop.to) == (@contact.from, @contact.to)

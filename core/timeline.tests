@@ -1,4 +1,5 @@
 import ./helpers { at }
+import ./tag { whole }
 
 // A contact that's open from 10 s to 20 s.
 fn window(rate: Int, delay: Duration = 0s) -> Timeline {
@@ -6,12 +7,12 @@ fn window(rate: Int, delay: Duration = 0s) -> Timeline {
 }
 
 fn request(message: Int, size: Int) -> Request {
-  Request { message, size, priority: 0, deadline: at(100) }
+  Request { message: whole(message), size, priority: 0, deadline: at(100) }
 }
 
 // Books a message that shouldn't displace another.
 fn Timeline.book_freely(edit self, wanted: Request, ready: Moment) -> Hop? {
-  var displaced = List<Int>()
+  var displaced = List<Tag>()
   hop = @book(wanted, ready, edit displaced)
   expect displaced.is_empty()
   hop
@@ -43,7 +44,7 @@ test "a message takes the first gap that's large enough" {
   _ = timeline.book_freely(request(1, 200), at(13))
   expect timeline.earliest_arrival(request(2, 300), at(0)) == at(13)
   expect timeline.earliest_arrival(request(2, 400), at(0)) == at(19)
-  timeline.free(1)
+  timeline.free(whole(1))
   expect timeline.earliest_arrival(request(2, 400), at(0)) == at(14)
 }
 
@@ -60,7 +61,7 @@ test "the largest sizes, rates and times don't overflow" {
     Timeline(Contact { id: "c", from: "a", to: "b", start: first, end: last, rate: most })
   for message in 1..=2 {
     hop = try timeline.book_freely(
-      Request { message, size: most, priority: 0, deadline: last },
+      Request { message: whole(message), size: most, priority: 0, deadline: last },
       first,
     )
     expect hop.arrives == first + 1s * message
