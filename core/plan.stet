@@ -1,6 +1,6 @@
 // The contacts that a station knows of, and the room that's booked on them.
 import ./contact { Contact }
-import ./network { Network }
+import ./network { Chain, Network }
 import ./room {
   Timelines, carries, has_forgotten, has_same_terms, holds, is_added, is_replanned, offers, terms,
 }
@@ -146,6 +146,18 @@ pub fn Plan.book(
     identical(@timelines, old @timelines)
   }
 
+  (chain, request) = try @choose_chain(from, to, urgent, now)
+  @book_chain(from, to, chain, request, now, edit displaced)
+}
+
+// Returns the chain that arrives earliest, and what to ask of its contacts.
+fn Plan.choose_chain(
+  edit self,
+  from: Str,
+  to: Str,
+  urgent: Request,
+  now: Moment,
+) -> (Chain, Request)? {
   earliest = try @network.earliest_chain(@timelines, from, to, urgent, now)
 
   // The chain is held to the time that the search gave. The `min` changes nothing, but keeps the
@@ -154,10 +166,24 @@ pub fn Plan.book(
 
   // Nobody is displaced if free room gets it there just as early.
   polite = Request { ..prompt, may_displace: false }
-  (chain, request) = match @network.earliest_chain(@timelines, from, to, polite, now) {
+  match @network.earliest_chain(@timelines, from, to, polite, now) {
     some(free_chain) => (free_chain, polite)
     none => (earliest, prompt)
   }
+}
+
+fn Plan.book_chain(
+  edit self,
+  from: Str,
+  to: Str,
+  chain: Chain,
+  request: Request,
+  now: Moment,
+  edit displaced: List<Tag>,
+) -> Route {
+  proved require displaced.is_empty()
+  claim is_timely(result, from, to, now, request.deadline)
+  claim is_booking(old @timelines, @timelines, request, result.hops, displaced)
 
   var hops = List<Hop>()
   for contact in chain.contacts {
@@ -173,9 +199,9 @@ pub fn Plan.book(
       else panic("the search found room here")
     if hop.from != (hops.last()?.to else from) { panic("a chain has no gaps") }
     prove has_same_terms(before, @timelines)
-    prove carries(@timelines, hop, urgent)
+    prove carries(@timelines, hop, request)
 
-    prove every earlier in hops { carries(@timelines, earlier, urgent) }
+    prove every earlier in hops { carries(@timelines, earlier, request) }
     hops.push(hop)
   }
 
@@ -186,6 +212,53 @@ pub fn Plan.book(
   }
 
   route_of(hops)
+}
+
+// Whether `book` would find a route for each of some requests in turn, if each message that one
+// displaced gave up the rest of its route. It finds out by doing so, and then puts everything back.
+pub fn Plan.could_book_all(
+  edit self,
+  from: Str,
+  to: Str,
+  requests: [Request],
+  now: Moment,
+  booked_route: pure fn(Tag) -> Route,
+) -> Bool {
+  require from != to
+  claim identical(@timelines, old @timelines)
+
+  // A dead end that's found before anything has changed is worth keeping.
+  first = requests.first() else return true
+  if @network.earliest_chain(@timelines, from, to, first, now) is none { return false }
+
+  network = copy @network
+  var saved = Timelines(), has_room = true
+  for urgent in requests {
+    (chain, request) = @choose_chain(from, to, urgent, now) else {
+      has_room = false
+      break
+    }
+
+    var displaced = List<Tag>()
+    @save(chain.contacts, edit saved)
+    _ = @book_chain(from, to, chain, request, now, edit displaced)
+    for loser in displaced {
+      route = booked_route(loser)
+      @save(route.hops.map(hop => hop.contact), edit saved)
+      @free(loser, route)
+    }
+  }
+
+  for contact, timeline in saved { @timelines[contact] = timeline }
+  @network = network
+  has_room
+}
+
+// Keeps a copy of some contacts' timelines, unless there's one already.
+fn Plan.save(self, contacts: [Text], edit saved: Timelines) {
+  for contact in contacts {
+    if not saved.has(contact) { saved[contact] = @timelines[contact] }
+  }
 }
 
 // Gives up whatever room a message still has on its route.

@@ -65,3 +65,32 @@ test "no chain is booked that would arrive late" {
   expect plan.send(1, 200, deadline: 31) is none
   expect plan.send(1, 200, deadline: 32) is not none
 }
+
+fn pieces(sizes: [Int], priority: Int = 0) -> List<Request> {
+  List.filled_by(sizes.size, index => {
+    Request {
+      message: Tag { id: 9, piece: index + 1 },
+      size: sizes[index],
+      priority,
+      deadline: at(1000),
+    }
+  })
+}
+
+test "a trial says whether requests fit one after another, and leaves the plan as it was" {
+  var plan = plan_of([link("ab", 0, 30), link("bd", 30, 40), link("ad", 50, 60)])
+  route = try plan.send(1, 500)
+  before = copy plan.timelines
+  (requests, fits) = each(
+    (pieces([500, 500, 500]), true),
+    (pieces([500, 500, 500, 1]), false),
+    (pieces([500, 500, 500, 500], priority: 1), true),
+    (pieces([500, 500, 500, 500, 1], priority: 1), false),
+  )
+
+  expect plan.could_book_all("a", "d", requests, at(0), _ => route) == fits
+  expect plan.timelines == before
+
+  // The dead end that a trial meets is no dead end afterward.
+  expect plan.send(2, 500)?.path() == "ab bd"
+}
