@@ -10,14 +10,19 @@ import ./core/contact
 import ./core/message { parcel_of }
 import ./core/route
 import ./core/schedule { Schedule, tag_of }
+import ./core/split
 import ./core/tag { Tag, whole }
 import ./core/timeline
 
 pub type Contact = contact.Contact
 pub type Flaw = contact.Flaw
 pub type Message = message.Message
+pub type Split = split.Split
+pub type Piece = split.Piece
+pub type BadSplit = split.BadSplit
 pub type Options = schedule.Options
 pub type Status = schedule.Status
+pub type PieceStatus = schedule.PieceStatus
 pub type Route = route.Route
 pub type Hop = timeline.Hop
 pub type Release = schedule.Release
@@ -53,7 +58,7 @@ BadContact is Shown {
   }
 }
 
-pub type BadMessage = size_not_positive | addressed_here | already_expired
+pub type BadMessage = size_not_positive | addressed_here | already_expired | bad_split(BadSplit)
 
 BadMessage is Shown {
   fn text(self) -> Text {
@@ -61,6 +66,7 @@ BadMessage is Shown {
       :size_not_positive => "the message's size is less than 1 byte"
       :addressed_here => "the message is already at its destination"
       :already_expired => "the message has already expired"
+      :bad_split(reason) => reason.text()
     }
   }
 }
@@ -213,11 +219,12 @@ pub fn Outbox.queue(edit self, take message: Message, take body: Body) -> Int fa
   claim succeeds
     == (message.size > 0
       and message.destination != old @schedule.station
-      and message.expires > old @schedule.now)
+      and message.expires > old @schedule.now
+      and if (old message).split is some(cut) { split.can_cut(cut, message.size) } else { true })
 
   // No route that has room for it, free or held by a lower priority, would bring it in earlier.
   claim every other: Route {
-    if succeeds and (old @schedule).offers(other, whole(result), parcel_of(old message)) {
+    if succeeds and (old @schedule).offers(other, whole(result), parcel_of(old message, 0)) {
       @schedule.arrives_by(whole(result), other.arrives())
     }
   }
@@ -234,6 +241,9 @@ pub fn Outbox.queue(edit self, take message: Message, take body: Body) -> Int fa
   if message.size <= 0 { fail :size_not_positive }
   if message.destination == @schedule.station { fail :addressed_here }
   if message.expires <= @schedule.now { fail :already_expired }
+  if message.split is some(cut) and split.flaw(cut, message.size) is some(reason) {
+    fail :bad_split(reason)
+  }
 
   id = @schedule.add(message)
   @bodies[id] = body
@@ -354,7 +364,21 @@ pub fn Outbox.ids(self) -> List<Int> { @bodies.keys().sorted() }
 // The ids of those that have no timely route, oldest first.
 pub fn Outbox.flagged(self) -> List<Int> { @ids().filter(id => @status(id) is some(:flagged)) }
 
-pub fn Outbox.status(self, id: Int) -> read Status? { @schedule.status(whole(id)) }
+// A split message that isn't flagged has the status of its booked or released piece that arrives
+// last.
+pub fn Outbox.status(self, id: Int) -> read Status? { @schedule.message_status(id) }
+
+// When a message arrives, or the last of its booked and released pieces does. Returns none if it's
+// flagged, or isn't held.
+pub fn Outbox.arrival(self, id: Int) -> Moment? {
+  match try @status(id) {
+    :booked(route) | :released(route) => route.arrives()
+    :flagged => none
+  }
+}
+
+// How each of a message's pieces stands, from the first to the last. One that isn't split has none.
+pub fn Outbox.pieces(self, id: Int) -> List<PieceStatus>? { @schedule.pieces(id) }
 
 pub fn Outbox.message(self, id: Int) -> read Message? { @schedule.message(id) }
 

@@ -89,7 +89,7 @@ fn World.reservations_of(self, id: Int, route: Route, is_firm: Bool) -> List<Res
 
 // A turn can be over by the time that it's released, and then its slot is gone.
 fn World.turn_of(self, release: Release) -> Reservation {
-  Release { id, hop } = release
+  Release { id, hop, .. } = release
   if @firm.first_where(one => one.id == id and one.contact == hop.contact) is some(turn) {
     return turn
   }

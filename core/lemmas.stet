@@ -104,7 +104,7 @@ spec fn Schedule.is_waiting(self, turn: Turn) -> Bool {
 
 spec fn is_orderly(turns: [Turn]) -> Bool {
   opaque
-  is_heap(turns, goes_first) and every id: Int { turns.count(turn => turn.id == id) <= 1 }
+  is_heap(turns, goes_first)
 }
 
 spec fn has_same_parcels(before: Map<Tag, Entry>, after: Map<Tag, Entry>) -> Bool {

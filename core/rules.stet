@@ -3,7 +3,9 @@ part of schedule
 
 pub spec fn Schedule.parcel(self, tag: Tag) -> Parcel? { @entries.get(tag)?.parcel }
 
-spec fn is_about(notice: Notice, tag: Tag) -> Bool { whole(notice.id) == tag }
+spec fn is_about(notice: Notice, tag: Tag) -> Bool {
+  notice.id == tag.id and (notice.piece else 0) == tag.piece
+}
 
 // Whether the statuses and the slots agree.
 pub spec fn Schedule.is_sound(self) -> Bool {
@@ -20,15 +22,6 @@ pub spec fn Schedule.has_its_room(self, tag: Tag) -> Bool {
     :released(route) => terms(@plan.timelines, route.hops[0].contact) is some(contact)
       and has_time_for(contact, route.hops[0], entry.parcel.size)
     :flagged => true
-  }
-}
-
-spec fn Entry.request(self, tag: Tag) -> Request {
-  Request {
-    message: tag,
-    size: @parcel.size,
-    priority: @parcel.priority,
-    deadline: @parcel.expires,
   }
 }
 

@@ -1,18 +1,19 @@
 // Decides when each message goes, and decides again as things change. It never sees their bodies.
 import ./contact { Contact }
-import ./message { Message, Parcel, parcel_of }
+import ./message { Message, Parcel, parcel_of, piece_count, piece_of }
 import ./plan { Plan }
 import ./room {
   carries, has_same_terms, holds, is_added, is_freed, is_replanned, keeps_obstacles, keeps_slots,
   offers, terms,
 }
 import ./route { Route, first_hop_departs_first }
+import ./split { Piece }
 import ./tag { Tag, whole }
 import ./timeline {
   Displacement, Hop, Request, Slot, brings_in, can_send, has_time_for, is_in_time,
 }
 
-part rules, lemmas
+part pieces, rules, lemmas
 
 pub data Options {
   // If it's set, a message is released only this long before its turn on an open contact, so that
@@ -33,7 +34,8 @@ pub type Status =
   | flagged
 
 // A message to send to the station `hop.to`. Its turn on the open contact is at `hop.departs`.
-pub data Release { id: Int, hop: Hop }
+// If the message is split, just one piece of it is to be sent.
+pub data Release { id: Int, hop: Hop, piece: Piece? = none }
 
 pub type Cause =
   // By the message with this id.
@@ -44,8 +46,9 @@ pub type Cause =
 
 pub type Change = booked(Route) | unbooked(Cause) | flagged
 
-// A change to the booking of the message with this id.
-pub data Notice { id: Int, change: Change }
+// A change to the booking of the message with this id, or of the piece with this number. A message
+// is flagged as a whole, so that notice names no piece.
+pub data Notice { id: Int, change: Change, piece: Int? = none }
 
 pub data Progress { released: List<Release>, expired: List<(Int, Message)>, notices: List<Notice> }
 
@@ -58,6 +61,15 @@ pub type Entry {
   claim if @status is :booked(route) | :released(route) {
     route.hops[route.hops.size - 1].to == @parcel.destination and route.arrives() <= @parcel.expires
   }
+
+fn Entry.request(self, tag: Tag) -> Request {
+  Request {
+    message: tag,
+    size: @parcel.size,
+    priority: @parcel.priority,
+    deadline: @parcel.expires,
+  }
+}
 
 // A message's place in the line for room.
 type Turn { priority: Int, was_flagged: Bool, id: Int }
@@ -342,14 +354,14 @@ fn Schedule.share_room(edit self, unbooked: [Tag]) {
   claim @is_sound() and @flags_rightly() and @only_rebooks(old self) and @follows_fairly(old self)
   claim has_same_terms(old @plan.timelines, @plan.timelines)
 
-  just_unbooked = Set.of(unbooked)
-  var line = @entries.map(
-    (tag, entry) => @turn(
-      tag.id,
-      was_flagged: entry.status is :flagged and not just_unbooked.has(tag),
-    )
-  )
+  just_unbooked = Set.of(unbooked.map(tag => tag.id))
+  var line = @entries.filter_map((tag, entry) => {
+    if entry.status is :released(_) { return none }
+    entry.turn(tag, was_flagged: entry.status is :flagged and not just_unbooked.has(tag.id))
+  })
+
   line.sort_with(goes_first)
+  line.dedup()
   by_priority = line.group_by(turn => turn.priority)
   priorities = by_priority.keys().sorted()
   prove every _, entry in @entries { priorities.has(entry.parcel.priority) }
@@ -402,8 +414,8 @@ fn Schedule.share_canceled_room(edit self, unbooked: [Tag], last_advance: Moment
   var earliest = max(min(last_advance, now), now - @options.grace)
   for _, timeline in @plan.timelines {
     invariant earliest <= now
-    invariant every tag, each in @plan.timelines {
-      _rest.has(tag) or each.contact.end <= earliest or each.contact.end > now
+    invariant every id, each in @plan.timelines {
+      _rest.has(id) or each.contact.end <= earliest or each.contact.end > now
     }
 
     if timeline.contact.end <= now { earliest = max(earliest, timeline.contact.end) }
@@ -426,20 +438,17 @@ fn Schedule.share_among(edit self, equals: [Turn], priority: Int) {
   claim every turn in equals { @is_rightly_flagged(whole(turn.id)) }
 
   @book_flagged(equals, priority)
-  losers =
-    equals.filter(turn => not turn.was_flagged and @entries[whole(turn.id)].status is :flagged)
-  for turn in equals.sorted_by(turn => turn.id) {
+  losers = equals.filter(turn => not turn.was_flagged and @is_flagged(turn.id))
+  for tag in equals.sorted_by(turn => turn.id).flat_map(turn => @tags_of(turn.id)) {
     invariant has_same_terms(old @plan.timelines, @plan.timelines)
     invariant @is_sound() and @only_rebooks(old self) and @follows_fairly(old self)
     invariant @flags_as_rightly(old self, priority + 1)
 
     // One whose turn has begun is about to be released, and couldn't take that turn again.
-    if not (@entries[whole(turn.id)].status is :booked(route) and route.departs() >= @now) {
-      continue
-    }
+    if not (@entries[tag].status is :booked(route) and route.departs() >= @now) { continue }
 
     spec unmoved = self
-    has_moved = @move_up(whole(turn.id))
+    has_moved = @move_up(tag)
     spec moved = self
     proof stays_fair(old self, unmoved, moved)
 
@@ -455,7 +464,7 @@ fn Schedule.share_among(edit self, equals: [Turn], priority: Int) {
   for turn in losers {
     invariant (booked.notices).is_prefix_of(@notices)
 
-    if @entries[whole(turn.id)].status is :flagged { @notify(whole(turn.id), :flagged) }
+    if @is_flagged(turn.id) { @notify(whole(turn.id), :flagged) }
   }
 
   proof stays_fair(old self, booked, self)
@@ -476,9 +485,8 @@ fn Schedule.book_flagged(edit self, equals: [Turn], priority: Int) {
     invariant @flags_as_rightly(old self, priority)
     invariant every done in equals[..at] { @is_rightly_flagged(whole(done.id)) }
 
-    if @entries[whole(turn.id)].status is not :flagged { continue }
     spec before = self
-    _ = @book(whole(turn.id))
+    _ = @book_message(turn.id)
     prove @flags_as_rightly(before, priority)
     proof stays_fair(old self, before, self)
   }
@@ -525,7 +533,7 @@ pub fn Schedule.add(edit self, take message: Message) -> Int {
   }
 
   claim every route: Route {
-    if (old self).offers(route, whole(result), parcel_of(old message)) {
+    if (old self).offers(route, whole(result), parcel_of(old message, 0)) {
       @arrives_by(whole(result), route.arrives())
     }
   }
@@ -534,17 +542,20 @@ pub fn Schedule.add(edit self, take message: Message) -> Int {
 
   id = @next_id
   @next_id += 1
-  tag = whole(id)
-  @entries[tag] = Entry { parcel: parcel_of(message), status: :flagged }
+  count = piece_count(message)
+  for piece in min(1, count)..count + 1 {
+    @entries[Tag { id, piece }] = Entry { parcel: parcel_of(message, piece), status: :flagged }
+  }
+
   @messages[id] = message
   prove every other: Tag {
-    if other != tag and (old self).has_no_route(other) { @has_no_route(other) }
+    if other.id != id and (old self).has_no_route(other) { @has_no_route(other) }
   } by {
     gains_no_route(old self, self, other)
   }
 
-  displaced = @book(tag) else {
-    @notify(tag, :flagged)
+  displaced = @book_message(id) else {
+    @notify(whole(id), :flagged)
     return id
   }
 
@@ -567,8 +578,7 @@ pub fn Schedule.cancel(edit self, id: Int) {
     @message(other) == if other == id { none } else { (old self).message(other) }
   }
 
-  @messages.swap_remove(id)
-  if @remove(whole(id)).status is :flagged { return }
+  if not @remove_message(id) { return }
   @rebook([])
   @has_canceled_room = @entries.any((_, entry) => entry.status is :booked(_))
 }
@@ -710,8 +720,7 @@ fn Schedule.remove_expired(edit self) -> List<(Int, Message)> {
 
     invariant every each, entry in @entries { (old @entries).get(each) == entry }
 
-    _ = @remove(whole(id))
-    @messages.swap_remove(id)
+    _ = @remove_message(id)
   }
 
   expired
@@ -804,7 +813,7 @@ fn Schedule.release(edit self, tag: Tag) -> Release {
   @plan.make_firm(tag, route)
   @entries[tag].status = :released(route)
   proof still_flags_rightly(old self, self)
-  Release { id: tag.id, hop }
+  Release { id: tag.id, hop, piece: piece_of(@messages[tag.id], tag.piece) }
 }
 
 // Books a flagged message, and gives notice if that changes what the caller last knew. Returns the
@@ -844,14 +853,14 @@ fn Schedule.book(edit self, tag: Tag, last_known: Status = :flagged) -> List<Tag
     gains_no_route(old self, self, other)
   }
 
-  Parcel { destination, size, priority, expires } = @entries[tag].parcel
-  request = Request { message: tag, size, priority, deadline: expires }
+  wanted = @entries[tag]
+  request = wanted.request(tag)
   var displaced = List<Tag>()
-  route = try @plan.book(@station, destination, request, @now, edit displaced)
+  route = try @plan.book(@station, wanted.parcel.destination, request, @now, edit displaced)
   prove every other in displaced {
     @entries.get(other) is some(entry)
       and entry.status is :booked(_)
-      and entry.parcel.priority < priority
+      and entry.parcel.priority < request.priority
   }
 
   if last_known != :booked(route) { @notify(tag, :booked(route)) }
@@ -940,6 +949,17 @@ fn Schedule.unbook_displaced(edit self, displaced: [Displacement]) {
   }
 }
 
+// Returns whether that freed any room.
+fn Schedule.remove_message(edit self, id: Int) -> Bool {
+  var had_room = false
+  for tag in @tags_of(id) {
+    if @remove(tag).status is not :flagged { had_room = true }
+  }
+
+  @messages.swap_remove(id)
+  had_room
+}
+
 fn Schedule.remove(edit self, tag: Tag) -> Entry {
   proved require @is_sound()
   claim @is_sound()
@@ -991,11 +1011,10 @@ fn Schedule.rebook(edit self, unbooked: [Tag], up_to: Int = Int.max_value()) {
 
   claim @follows_fairly(old self)
 
-  just_unbooked = Set.of(unbooked)
+  just_unbooked = Set.of(unbooked.map(tag => tag.id))
   var line = Heap<Turn>()
   for tag, entry in @entries {
     invariant @is_line(line.items(), up_to)
-    invariant every turn in line.items() { not _rest.has(whole(turn.id)) }
     invariant every each, held in @entries {
       if not _rest.has(each) and held.status is :flagged and held.parcel.priority <= up_to {
         any turn in line.items() { turn.id == each.id }
@@ -1003,7 +1022,7 @@ fn Schedule.rebook(edit self, unbooked: [Tag], up_to: Int = Int.max_value()) {
     }
 
     if entry.status is :flagged and entry.parcel.priority <= up_to {
-      join(edit line, @turn(tag.id, was_flagged: not just_unbooked.has(tag)))
+      join(edit line, entry.turn(tag, was_flagged: not just_unbooked.has(tag.id)))
     }
   }
 
@@ -1026,7 +1045,6 @@ fn Schedule.rebook(edit self, unbooked: [Tag], up_to: Int = Int.max_value()) {
 // Books a message from the line, and puts those that it displaces in the line.
 fn Schedule.take_turn(edit self, turn: Turn, edit line: Heap<Turn>) {
   proved require @is_sound() and @is_waiting(turn) and @is_line(line.items(), turn.priority)
-  proved require every other in line.items() { other.id != turn.id }
   proved require @overlooks_nobody(line.items() + [turn])
   claim @overlooks_nobody(line.items())
   claim @is_sound() and has_same_terms(old @plan.timelines, @plan.timelines)
@@ -1036,7 +1054,7 @@ fn Schedule.take_turn(edit self, turn: Turn, edit line: Heap<Turn>) {
     if entry.parcel.priority > turn.priority { @entries.get(tag) == entry }
   }
 
-  displaced = @book(whole(turn.id)) else {
+  displaced = @book_message(turn.id) else {
     if not turn.was_flagged { @notify(whole(turn.id), :flagged) }
     return
   }
@@ -1048,14 +1066,13 @@ fn Schedule.take_turn(edit self, turn: Turn, edit line: Heap<Turn>) {
     }
 
     invariant @is_line(line.items(), turn.priority)
-    invariant every each in line.items() { not displaced[at..].has(whole(each.id)) }
 
-    join(edit line, @turn(tag.id, was_flagged: false))
+    join(edit line, @entries[tag].turn(tag, was_flagged: false))
   }
 }
 
 fn join(edit line: Heap<Turn>, turn: Turn) {
-  proved require is_orderly(line.items()) and every other in line.items() { other.id != turn.id }
+  proved require is_orderly(line.items())
   claim is_orderly(line.items())
   claim every each: Turn {
     line.items().has(each) == ((old line).items().has(each) or each == turn)
@@ -1071,17 +1088,17 @@ fn next_turn(edit line: Heap<Turn>) -> Turn? {
     (old line).items().has(each) == (line.items().has(each) or result == each)
   }
 
-  claim every each in line.items() {
-    result is some(first) and each.id != first.id and each.priority <= first.priority
-  }
+  claim every each in line.items() { result is some(first) and each.priority <= first.priority }
 
   first = try line.pop(goes_first)
-  prove line.items().count(turn => turn.id == first.id) == 0
+
+  // A message joins the line once for each of its pieces, but has one turn for them all.
+  while line.peek() == first { _ = line.pop(goes_first) }
   first
 }
 
-fn Schedule.turn(self, id: Int, was_flagged: Bool) -> Turn {
-  Turn { priority: @messages[id].priority, was_flagged, id }
+fn Entry.turn(self, tag: Tag, was_flagged: Bool) -> Turn {
+  Turn { priority: @parcel.priority, was_flagged, id: tag.id }
 }
 
 // The most urgent goes first, then one that had a booking until now, and then the oldest.
@@ -1097,6 +1114,10 @@ fn Schedule.notify(edit self, tag: Tag, take change: Change) {
   @notices.push(notice_of(tag, change))
 }
 
-fn notice_of(tag: Tag, take change: Change) -> Notice { Notice { id: tag.id, change } }
+fn notice_of(tag: Tag, take change: Change) -> Notice {
+  Notice { id: tag.id, change, piece: if tag.is_whole() { none } else { tag.piece } }
+}
 
-pub fn tag_of(release: Release) -> Tag { whole(release.id) }
+pub fn tag_of(release: Release) -> Tag {
+  Tag { id: release.id, piece: release.piece?.number else 0 }
+}

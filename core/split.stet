@@ -14,7 +14,7 @@ pub data Piece { number: Int, offset: Int, length: Int }
 
 pub type BadSplit = piece_size_not_positive | negative_header | too_many_pieces | piece_too_large
 
-BadSplit is Shown {
+pub BadSplit is Shown {
   fn text(self) -> Text {
     match self {
       :piece_size_not_positive => "the message's piece size is less than 1 byte"

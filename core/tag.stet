@@ -5,3 +5,5 @@ pub data Tag { id: Int, piece: Int }
 pub Tag is Ordered
 
 pub fn whole(id: Int) -> Tag { Tag { id, piece: 0 } }
+
+pub fn Tag.is_whole(self) -> Bool { @piece == 0 }

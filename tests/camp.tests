@@ -1,5 +1,5 @@
 // A camp whose messages go to the city, directly or by way of an island, at 10 bytes a second.
-import contacts { Contact, Message, Options, Outbox, Route }
+import contacts { Contact, Message, Options, Outbox, Route, Split }
 import ../core/helpers { at }
 
 pub fn camp_with(plan: [Contact], options: Options = Options { grace: 0s }) -> Outbox<Text> {
@@ -24,6 +24,10 @@ pub fn mail(size: Int = 100, priority: Int = 0, expires: Int = 86_400) -> Messag
   Message { destination: "city", size, priority, expires: at(expires) }
 }
 
+pub fn file(size: Int, priority: Int = 0, piece_size: Int = 100, header: Int = 0) -> Message {
+  Message { ..mail(size, priority), split: Split { piece_size, header } }
+}
+
 // Each hop's contact, departure and arrival in seconds, as in "R 10-22.001, G 200-210".
 pub fn times(route: Route) -> Text {
   route.hops.map(hop => "{hop.contact} {seconds(hop.departs)}-{seconds(hop.arrives)}").join(", ")
@@ -35,6 +39,19 @@ pub fn standing(outbox: Outbox<Text>, id: Int) -> Text {
     :released(route) => "released on {times(route)}"
     :flagged => "flagged"
   }
+}
+
+// How each piece stands, as in "sent | released on P 110-120 | no room".
+pub fn pieces(outbox: Outbox<Text>, id: Int) -> Text {
+  statuses = outbox.pieces(id) else return "gone"
+  words = statuses.map(status => match status {
+    :booked(route) => times(route)
+    :released(route) => "released on {times(route)}"
+    :sent => "sent"
+    :without_room => "no room"
+  })
+
+  words.join(" | ")
 }
 
 fn seconds(time: Moment) -> F64 { (time - at(0)).float_seconds() }

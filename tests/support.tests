@@ -21,15 +21,19 @@ pub fn booking(outbox: Outbox<Text>, id: Int) -> Text {
   }
 }
 
-// Each notice in a few words, as in "2 missed, 2 booked".
+// Each notice in a few words, as in "2 missed, 2 booked", where "3.1" is message 3's first piece.
 pub fn summary(notices: [Notice]) -> Text {
   words = notices.map(notice => match notice.change {
-    :booked(_) => "{notice.id} booked"
-    :unbooked(:displaced(by)) => "{notice.id} displaced by {by}"
-    :unbooked(:plan_changed) => "{notice.id} cut"
-    :unbooked(:missed_window) => "{notice.id} missed"
-    :flagged => "{notice.id} flagged"
+    :booked(_) => "{subject(notice)} booked"
+    :unbooked(:displaced(by)) => "{subject(notice)} displaced by {by}"
+    :unbooked(:plan_changed) => "{subject(notice)} cut"
+    :unbooked(:missed_window) => "{subject(notice)} missed"
+    :flagged => "{subject(notice)} flagged"
   })
 
   words.join(", ")
+}
+
+fn subject(notice: Notice) -> Text {
+  if notice.piece is some(number) { "{notice.id}.{number}" } else { "{notice.id}" }
 }
