@@ -30,11 +30,26 @@ pub type Notice = schedule.Notice
 pub type Change = schedule.Change
 pub type Cause = schedule.Cause
 
-pub data Expired<Body: Owned> { id: Int, message: Message, body: Body }
+pub data Expired<Body: Owned> {
+  id: Int,
+  message: Message,
+  body: Body,
+  // If it was split, the numbers of the pieces that were confirmed, in order.
+  confirmed: List<Int> = [],
+}
+
+// What came of confirming a piece.
+pub type Confirmation<Body: Owned> =
+  // There's no such piece, or it has been confirmed already.
+  | unchanged
+  // The message is kept for its other pieces.
+  | more_to_send
+  // That was the last, and the outbox no longer holds the message.
+  | complete(Body)
 
 // What has happened since the last call of `advance`.
 pub data Report<Body: Owned> {
-  // The messages to send, in order. Confirm each when it has gone.
+  // The messages and pieces to send, in order. Confirm each when it has gone.
   released: List<Release>,
   // The messages that ran out of time, which the outbox no longer holds.
   expired: List<Expired<Body>>,
@@ -89,7 +104,9 @@ pub type Outbox<Body: Owned> { schedule: Schedule, bodies: Map<Int, Body> }
     cancel_contact,
     advance,
     confirm,
+    confirm_piece,
     retry,
+    retry_piece,
     cancel,
   ] {
     every tag: Tag { @schedule.is_fair_to(tag, old @schedule) }
@@ -102,7 +119,7 @@ pub type Outbox<Body: Owned> { schedule: Schedule, bodies: Map<Int, Body> }
     every id: Text { @contact(id) == (old self).contact(id) }
   }
   // A message stays until it's confirmed or canceled, or `advance` hands it back.
-  claim every pub method except [confirm, cancel, advance] {
+  claim every pub method except [confirm, confirm_piece, cancel, advance] {
     every id, body in old @bodies { identical(@bodies.get(id), some(body)) }
   }
 
@@ -300,9 +317,13 @@ pub fn Outbox.advance(edit self, now: Moment) -> Report<Body> {
   schedule.Progress { released, expired, notices } = @schedule.advance(now)
   var handed_back = List<Expired<Body>>()
   spec gone = expired
-  for at, (id, message) in take expired {
+  for at, expiry in take expired {
     invariant handed_back.size == at
-    invariant every i in 0..at { (handed_back[i].id, handed_back[i].message) == gone[i] }
+    invariant every i in 0..at {
+      (handed_back[i].id, handed_back[i].message, handed_back[i].confirmed)
+        == (gone[i].id, gone[i].message, gone[i].confirmed)
+    }
+
     invariant every each in handed_back {
       identical((old @bodies).get(each.id), some(each.body)) and not @bodies.has(each.id)
     }
@@ -312,8 +333,9 @@ pub fn Outbox.advance(edit self, now: Moment) -> Report<Body> {
         or any each in handed_back { each.id == other }
     }
 
+    schedule.Expiry { id, message, confirmed } = take expiry
     body = @bodies.swap_remove(id) else panic("each scheduled message has a body")
-    handed_back.push(Expired { id, message, body })
+    handed_back.push(Expired { id, message, body, confirmed })
   }
 
   Report { released, expired: handed_back, notices }
@@ -323,7 +345,7 @@ pub fn Outbox.advance(edit self, now: Moment) -> Report<Body> {
 pub fn Outbox.next_due(self) -> Moment? { @schedule.next_due() }
 
 // Says that a message has been sent. Until then it's kept, and if its contact closes first, it's
-// rebooked. Returns its body, or none if it isn't held.
+// rebooked. Returns its body. Returns none, and does nothing, if it isn't held or is split.
 pub fn Outbox.confirm(edit self, id: Int) -> ignorable Body? {
   claim every other: Tag { other.id == id or @schedule.is_fair_to(other, old @schedule) }
   claim identical(result, (old self).body(id)) and @body(id) is none
@@ -331,21 +353,37 @@ pub fn Outbox.confirm(edit self, id: Int) -> ignorable Body? {
     other == id or identical(@body(other), (old self).body(other))
   }
 
-  body = try @bodies.swap_remove(id)
-  @schedule.confirm(id)
-  body
+  if not @schedule.confirm(whole(id)) { return none }
+  @bodies.swap_remove(id)
+}
+
+// Says that a piece of a split message has been sent.
+pub fn Outbox.confirm_piece(edit self, id: Int, piece: Int) -> ignorable Confirmation<Body> {
+  if piece < 1 or not @schedule.confirm(Tag { id, piece }) { return :unchanged }
+  if @message(id) is not none { return :more_to_send }
+  :complete(@bodies.swap_remove(id) else panic("each scheduled message has a body"))
 }
 
 // Says that a released message wasn't sent, so that it's rebooked without waiting for its contact
-// to close. Returns false, and does nothing, if the message isn't released.
+// to close. Returns false, and does nothing, if the message isn't released or is split.
 pub fn Outbox.retry(edit self, id: Int) -> ignorable Bool {
   claim every other: Tag { other.id == id or @schedule.is_fair_to(other, old @schedule) }
 
   @schedule.retry(whole(id))
 }
 
-// Withdraws a message, and frees its room. Others move up in the next `advance`, which is then due
-// at once. Returns its body, or none if it isn't held.
+// The same for a released piece of a split message.
+pub fn Outbox.retry_piece(edit self, id: Int, piece: Int) -> ignorable Bool {
+  claim every other: Tag {
+    other == Tag { id, piece } or @schedule.is_fair_to(other, old @schedule)
+  }
+
+  piece >= 1 and @schedule.retry(Tag { id, piece })
+}
+
+// Withdraws a message, and frees its room, apart from that of pieces that have been sent. Others
+// move up in the next `advance`, which is then due at once.
+// Returns its body, or none if it isn't held.
 pub fn Outbox.cancel(edit self, id: Int) -> ignorable Body? {
   claim every other: Tag { other.id == id or @schedule.is_fair_to(other, old @schedule) }
   claim identical(result, (old self).body(id)) and @body(id) is none

@@ -116,12 +116,14 @@ spec fn is_expiry(
   before: Map<Int, Message>,
   after: Map<Int, Message>,
   now: Moment,
-  expired: [(Int, Message)],
+  expired: [Expiry],
 ) -> Bool {
-  (every each in expired { before.get(each.0) == each.1 and each.1.expires <= now })
+  (every each in expired {
+    before.get(each.id) == each.message and each.message.expires <= now
+  })
     and every id: Int {
       if before.get(id) is some(message) and message.expires <= now {
-        not after.has(id) and expired.has((id, message))
+        not after.has(id) and any gone in expired { gone.id == id }
       } else {
         after.get(id) == before.get(id)
       }

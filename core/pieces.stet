@@ -34,6 +34,12 @@ fn Schedule.tags_of(self, id: Int) -> List<Tag> {
   tags.filter(tag => @entries.has(tag))
 }
 
+// The numbers of a message's pieces that have been confirmed.
+fn Schedule.confirmed(self, id: Int) -> List<Int> {
+  numbers = List.filled_by(piece_count(@messages[id]), at => at + 1)
+  numbers.filter(piece => not @entries.has(Tag { id, piece }))
+}
+
 // Books all of a message's parcels that are without room, or none of them. Returns those that they
 // displaced, or none if one has no timely route.
 fn Schedule.book_message(edit self, id: Int) -> List<Tag>? {

@@ -50,7 +50,10 @@ pub type Change = booked(Route) | unbooked(Cause) | flagged
 // is flagged as a whole, so that notice names no piece.
 pub data Notice { id: Int, change: Change, piece: Int? = none }
 
-pub data Progress { released: List<Release>, expired: List<(Int, Message)>, notices: List<Notice> }
+// A message that has run out of time, with the numbers of its pieces that were confirmed.
+pub data Expiry { id: Int, message: Message, confirmed: List<Int> }
+
+pub data Progress { released: List<Release>, expired: List<Expiry>, notices: List<Notice> }
 
 pub type Entry {
   parcel: Parcel,
@@ -554,21 +557,23 @@ pub fn Schedule.add(edit self, take message: Message) -> Int {
     gains_no_route(old self, self, other)
   }
 
-  displaced = @book_message(id) else {
-    @notify(whole(id), :flagged)
-    return id
-  }
+  if not @place(id) { @notify(whole(id), :flagged) }
+  id
+}
 
+// Books a flagged message, and rebooks those that it displaces. Returns false, and changes nothing,
+// if it has no timely route.
+fn Schedule.place(edit self, id: Int) -> Bool {
+  displaced = @book_message(id) else return false
   if displaced.map(other => @entries[other].parcel.priority).max() is some(highest) {
     // The room that they leave is no news to a higher priority, which could have taken it anyway.
     @rebook(displaced, up_to: highest)
   }
 
-  id
+  true
 }
 
-// Forgets a message, and offers its room to the flagged ones. Moving the others up takes a search
-// for each, so that's done once, in the next advance.
+// Forgets a message, and frees the room of all of it that hasn't been sent.
 pub fn Schedule.cancel(edit self, id: Int) {
   proved require @is_settled()
   claim @is_settled()
@@ -578,27 +583,47 @@ pub fn Schedule.cancel(edit self, id: Int) {
     @message(other) == if other == id { none } else { (old self).message(other) }
   }
 
-  if not @remove_message(id) { return }
+  if @remove_message(id) { @offer_canceled_room() }
+}
+
+// The flagged messages are offered it at once. Moving the others up takes a search for each, so
+// that's done once, in the next advance.
+fn Schedule.offer_canceled_room(edit self) {
   @rebook([])
   @has_canceled_room = @entries.any((_, entry) => entry.status is :booked(_))
 }
 
-// Forgets a message that has been sent. Its room stays booked, since it's about to use it.
-pub fn Schedule.confirm(edit self, id: Int) {
+// Forgets a parcel that has been sent, and its message too if that was the last. Returns false if
+// there's no such parcel.
+pub fn Schedule.confirm(edit self, tag: Tag) -> Bool {
   proved require @is_settled()
   claim @is_settled()
-  claim every other: Tag { other.id == id or @is_fair_to(other, old self) }
+  claim every other: Tag { other == tag or @is_fair_to(other, old self) }
   claim has_same_terms(old @plan.timelines, @plan.timelines)
-  claim every other: Int {
-    @message(other) == if other == id { none } else { (old self).message(other) }
+  claim result == (old @entries).has(tag)
+  claim every other: Tag {
+    @parcel(other) == if other == tag { none } else { (old self).parcel(other) }
   }
 
-  if @entries[whole(id)].status is not :released(_) { return @cancel(id) }
-  @entries.swap_remove(whole(id))
-  @messages.swap_remove(id)
+  claim every id: Int {
+    @message(id) == (old self).message(id) or (id == tag.id and @message(id) is none)
+  }
+
+  // A released one's room stays booked, since it's about to use it.
+  entry = @entries.swap_remove(tag) else return false
+  if entry.status is :booked(route) { @plan.free(tag, route) }
+  if tag.is_whole() or @tags_of(tag.id).is_empty() { @messages.swap_remove(tag.id) }
+  match entry.status {
+    :booked(_) => @offer_canceled_room()
+    :released(_) => {}
+    // What's left of its message may fit without it.
+    :flagged => if @is_flagged(tag.id) { _ = @place(tag.id) }
+  }
+
+  true
 }
 
-// Books a released message again. Returns false if it isn't one.
+// Books a released parcel again. Returns false if it isn't one.
 pub fn Schedule.retry(edit self, tag: Tag) -> Bool {
   proved require @is_settled()
   claim @is_settled()
@@ -684,7 +709,7 @@ fn Schedule.forget_past(edit self) {
   }
 }
 
-fn Schedule.remove_expired(edit self) -> List<(Int, Message)> {
+fn Schedule.remove_expired(edit self) -> List<Expiry> {
   proved require @is_sound()
   claim @is_sound()
   claim is_expiry(old @messages, @messages, @now, result)
@@ -694,20 +719,28 @@ fn Schedule.remove_expired(edit self) -> List<(Int, Message)> {
     entry.status is not :flagged and entry.parcel.expires <= @now
   }
 
-  var expired = List<(Int, Message)>()
+  var expired = List<Expiry>()
   for id, message in @messages {
-    invariant every each in expired { @message(each.0) == each.1 and each.1.expires <= @now }
-    invariant every each, held in @messages {
-      _rest.has(each) or held.expires > @now or expired.has((each, held))
+    invariant every each in expired {
+      @message(each.id) == each.message and each.message.expires <= @now
     }
 
-    if message.expires <= @now { expired.push((id, message)) }
+    invariant every each, held in @messages {
+      _rest.has(each) or held.expires > @now or any gone in expired { gone.id == each }
+    }
+
+    if message.expires <= @now {
+      expired.push(Expiry { id, message, confirmed: @confirmed(id) })
+    }
   }
 
-  expired.sort_by(((id, _)) => id)
-  prove every each in expired { @message(each.0) == each.1 and each.1.expires <= @now }
-  for at, (id, _) in expired {
-    invariant every each in expired[..at] { not @messages.has(each.0) }
+  expired.sort_by(gone => gone.id)
+  prove every each in expired {
+    @message(each.id) == each.message and each.message.expires <= @now
+  }
+
+  for at, gone in expired {
+    invariant every each in expired[..at] { not @messages.has(each.id) }
     invariant identical(@plan, old @plan) or any _, entry in old @entries {
       entry.status is not :flagged and entry.parcel.expires <= @now
     }
@@ -720,7 +753,7 @@ fn Schedule.remove_expired(edit self) -> List<(Int, Message)> {
 
     invariant every each, entry in @entries { (old @entries).get(each) == entry }
 
-    _ = @remove_message(id)
+    _ = @remove_message(gone.id)
   }
 
   expired
