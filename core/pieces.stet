@@ -43,11 +43,14 @@ fn Schedule.confirmed(self, id: Int) -> List<Int> {
 // Books all of a message's parcels that are without room, or none of them. Returns those that they
 // displaced, or none if one has no timely route.
 fn Schedule.book_message(edit self, id: Int) -> List<Tag>? {
-  match @status(whole(id)) {
-    some(:flagged) => @book(whole(id))
-    some(_) => []
-    none => @book_pieces(id)
+  displaced = match @status(whole(id)) {
+    some(:flagged) => try @book(whole(id))
+    some(_) => return []
+    none => try @book_pieces(id)
   }
+
+  @known_flagged.swap_remove(id)
+  displaced
 }
 
 fn Schedule.book_pieces(edit self, id: Int) -> List<Tag>? {
@@ -64,6 +67,18 @@ fn Schedule.book_pieces(edit self, id: Int) -> List<Tag>? {
   }
 
   displaced
+}
+
+// Frees the room of a message's booked pieces, since another has found none, and flags it. Returns
+// false, and does nothing, if it has no booked piece.
+fn Schedule.give_up(edit self, id: Int) -> Bool {
+  if @entries.has(whole(id)) { return false }
+  booked = @tags_of(id).filter(tag => @entries[tag].status is :booked(_))
+  if booked.is_empty() { return false }
+  for tag in booked { _ = @free_room(tag) }
+  @known_flagged.add(id)
+  @notify(whole(id), :flagged)
+  true
 }
 
 fn Entry.route(self) -> Route {

@@ -87,6 +87,8 @@ pub type Schedule {
   pub readonly entries: Map<Tag, Entry> = Map(),
   pub readonly next_id: Int = 1,
   pub readonly notices: List<Notice> = [],
+  // The flagged messages that have had their notice, since one can be tried many times.
+  known_flagged: Set<Int> = Set(),
   // Whether a cancellation has left room that the booked messages have yet to be offered.
   has_canceled_room: Bool = false,
 }
@@ -467,7 +469,7 @@ fn Schedule.share_among(edit self, equals: [Turn], priority: Int) {
   for turn in losers {
     invariant (booked.notices).is_prefix_of(@notices)
 
-    if @is_flagged(turn.id) { @notify(whole(turn.id), :flagged) }
+    if @is_flagged(turn.id) { @flag(turn.id) }
   }
 
   proof stays_fair(old self, booked, self)
@@ -479,18 +481,21 @@ fn Schedule.book_flagged(edit self, equals: [Turn], priority: Int) {
   proved require @is_sound() and @all_have(equals, priority)
   claim @is_sound() and @only_rebooks(old self) and @follows_fairly(old self)
   claim has_same_terms(old @plan.timelines, @plan.timelines)
-  claim @flags_as_rightly(old self, priority)
+  claim @flags_as_rightly(old self, priority + 1)
   claim every turn in equals { @is_rightly_flagged(whole(turn.id)) }
 
-  for at, turn in equals {
+  var at = 0
+  while at < equals.size {
     invariant has_same_terms(old @plan.timelines, @plan.timelines)
     invariant @is_sound() and @only_rebooks(old self) and @follows_fairly(old self)
-    invariant @flags_as_rightly(old self, priority)
+    invariant @flags_as_rightly(old self, priority + 1)
     invariant every done in equals[..at] { @is_rightly_flagged(whole(done.id)) }
 
     spec before = self
-    _ = @book_message(turn.id)
-    prove @flags_as_rightly(before, priority)
+    id = equals[at].id
+
+    // Room that one gives up is news to those that came before it.
+    at = if @book_message(id) is none and @give_up(id) { 0 } else { at + 1 }
     proof stays_fair(old self, before, self)
   }
 }
@@ -557,7 +562,7 @@ pub fn Schedule.add(edit self, take message: Message) -> Int {
     gains_no_route(old self, self, other)
   }
 
-  if not @place(id) { @notify(whole(id), :flagged) }
+  if not @place(id) { @flag(id) }
   id
 }
 
@@ -617,7 +622,11 @@ pub fn Schedule.confirm(edit self, tag: Tag) -> Bool {
     :booked(_) => @offer_canceled_room()
     :released(_) => {}
     // What's left of its message may fit without it.
-    :flagged => if @is_flagged(tag.id) { _ = @place(tag.id) }
+    :flagged => if @is_flagged(tag.id) {
+      _ = @place(tag.id)
+    } else {
+      @known_flagged.swap_remove(tag.id)
+    }
   }
 
   true
@@ -990,6 +999,7 @@ fn Schedule.remove_message(edit self, id: Int) -> Bool {
   }
 
   @messages.swap_remove(id)
+  @known_flagged.swap_remove(id)
   had_room
 }
 
@@ -1044,7 +1054,28 @@ fn Schedule.rebook(edit self, unbooked: [Tag], up_to: Int = Int.max_value()) {
 
   claim @follows_fairly(old self)
 
-  just_unbooked = Set.of(unbooked.map(tag => tag.id))
+  var just_unbooked = Set.of(unbooked.map(tag => tag.id))
+  var line = @line_up(just_unbooked, up_to)
+
+  // Those that a message displaces come after it in the line, so none has a second turn unless
+  // an equal gives up its room.
+  while next_turn(edit line) is some(turn) {
+    invariant @overlooks_nobody(line.items())
+    invariant @is_sound() and has_same_terms(old @plan.timelines, @plan.timelines)
+    invariant @follows_fairly(old self) and @is_line(line.items(), up_to)
+    invariant every tag: Tag { @is_same_or_rebooked(old self, tag) }
+    invariant every tag, entry in old @entries {
+      if entry.parcel.priority > up_to { @entries.get(tag) == entry }
+    }
+
+    spec before = self
+    @take_turn(turn, edit line, edit just_unbooked)
+    proof stays_fair(old self, before, self)
+  }
+}
+
+// A line of the flagged messages, up to some priority.
+fn Schedule.line_up(self, just_unbooked: Set<Int>, up_to: Int) -> Heap<Turn> {
   var line = Heap<Turn>()
   for tag, entry in @entries {
     invariant @is_line(line.items(), up_to)
@@ -1059,24 +1090,11 @@ fn Schedule.rebook(edit self, unbooked: [Tag], up_to: Int = Int.max_value()) {
     }
   }
 
-  // Those that a message displaces come after it in the line, so none has more than one turn.
-  while next_turn(edit line) is some(turn) {
-    invariant @overlooks_nobody(line.items())
-    invariant @is_sound() and has_same_terms(old @plan.timelines, @plan.timelines)
-    invariant @follows_fairly(old self) and @is_line(line.items(), up_to)
-    invariant every tag: Tag { @is_same_or_rebooked(old self, tag) }
-    invariant every tag, entry in old @entries {
-      if entry.parcel.priority > up_to { @entries.get(tag) == entry }
-    }
-
-    spec before = self
-    @take_turn(turn, edit line)
-    proof stays_fair(old self, before, self)
-  }
+  line
 }
 
 // Books a message from the line, and puts those that it displaces in the line.
-fn Schedule.take_turn(edit self, turn: Turn, edit line: Heap<Turn>) {
+fn Schedule.take_turn(edit self, turn: Turn, edit line: Heap<Turn>, edit just_unbooked: Set<Int>) {
   proved require @is_sound() and @is_waiting(turn) and @is_line(line.items(), turn.priority)
   proved require @overlooks_nobody(line.items() + [turn])
   claim @overlooks_nobody(line.items())
@@ -1088,7 +1106,13 @@ fn Schedule.take_turn(edit self, turn: Turn, edit line: Heap<Turn>) {
   }
 
   displaced = @book_message(turn.id) else {
-    if not turn.was_flagged { @notify(whole(turn.id), :flagged) }
+    if @give_up(turn.id) {
+      // Its room is news to the equals that have had their turns, and to the message itself.
+      line = @line_up(just_unbooked, turn.priority)
+    } else if not turn.was_flagged {
+      @flag(turn.id)
+    }
+
     return
   }
 
@@ -1100,6 +1124,7 @@ fn Schedule.take_turn(edit self, turn: Turn, edit line: Heap<Turn>) {
 
     invariant @is_line(line.items(), turn.priority)
 
+    just_unbooked.add(tag.id)
     join(edit line, @entries[tag].turn(tag, was_flagged: false))
   }
 }
@@ -1141,6 +1166,11 @@ fn goes_first(a: Turn, b: Turn) -> Bool {
 
 fn Schedule.tags_where(self, matches: fn(Entry) -> Bool) -> List<Tag> {
   @entries.filter_map((tag, entry) => if matches(entry) { tag } else { none }).sorted()
+}
+
+// Gives notice that a message is flagged, unless the caller knows.
+fn Schedule.flag(edit self, id: Int) {
+  if @known_flagged.add(id) { @notify(whole(id), :flagged) }
 }
 
 fn Schedule.notify(edit self, tag: Tag, take change: Change) {
