@@ -13,7 +13,7 @@ const grains_per_microsecond = 210
 
 // Its start and end are in grains.
 data Reservation {
-  id: Int,
+  tag: Tag,
   size: Int,
   priority: Int,
   is_firm: Bool,
@@ -31,16 +31,18 @@ type World {
   now: Moment = at(0),
   contacts_made: Int = 0,
   plan: Map<Text, Contact> = Map(),
-  messages: Map<Int, Message> = Map(),
+  queued: Map<Int, Message> = Map(),
+  // What's still to be sent. Each piece is a message of its own.
+  messages: Map<Tag, Message> = Map(),
   // The statuses as they were after the last step.
-  statuses: Map<Int, Status> = Map(),
+  statuses: Map<Tag, Status> = Map(),
   // The room of the messages that were booked then.
   booked: List<Reservation> = [],
   // The room of the messages that were released, which stays booked once they've been sent.
   firm: List<Reservation> = [],
   // Each message's turn on its first hop when it was last released, even if that's now over.
-  first_turns: Map<Int, Reservation> = Map(),
-  last_notices: Map<Int, Change> = Map(),
+  first_turns: Map<Tag, Reservation> = Map(),
+  last_notices: Map<Tag, Change> = Map(),
   // How many of the notices that await the next report were given before this step.
   notices_seen: Int = 0,
   // Whether a cancellation has left room that the booked messages haven't been offered.
@@ -62,23 +64,23 @@ fn arrival_time(end: Int, link: Contact) -> Moment {
 }
 
 // All of the time that a hop spans, which is its room and whatever rounding adds.
-fn World.span_of(self, id: Int, hop: Hop) -> Reservation {
-  Message { size, priority, .. } = @messages[id]
+fn World.span_of(self, tag: Tag, hop: Hop) -> Reservation {
+  Message { size, priority, .. } = @messages[tag]
   (start, end) = (grains(hop.departs), grains(hop.arrives - @plan[hop.contact].delay))
-  Reservation { id, size, priority, is_firm: false, contact: hop.contact, start, end }
+  Reservation { tag, size, priority, is_firm: false, contact: hop.contact, start, end }
 }
 
-fn World.spans_of(self, id: Int, route: Route) -> List<Reservation> {
-  route.hops.filter(hop => @plan.has(hop.contact)).map(hop => @span_of(id, hop))
+fn World.spans_of(self, tag: Tag, route: Route) -> List<Reservation> {
+  route.hops.filter(hop => @plan.has(hop.contact)).map(hop => @span_of(tag, hop))
 }
 
 // A hop's times are rounded, so this looks in the outbox for where each slot starts.
-fn World.reservations_of(self, id: Int, route: Route, is_firm: Bool) -> List<Reservation> {
+fn World.reservations_of(self, tag: Tag, route: Route, is_firm: Bool) -> List<Reservation> {
   route.hops.filter_map(hop => {
-    span = @span_of(id, hop)
+    span = @span_of(tag, hop)
     if is_firm and span.end <= grains(@now) { return none }
     room = @outbox.schedule.plan.timeline(hop.contact) else panic("a booked contact is planned")
-    slot = room.slots.first_where(one => one.message == whole(id)) else panic("a hop has a slot")
+    slot = room.slots.first_where(one => one.message == tag) else panic("a hop has a slot")
     link = @plan[hop.contact]
     start = Int(slot.start * grains_per_microsecond / link.rate)
     end = start + sending_time(span.size, link)
@@ -88,15 +90,13 @@ fn World.reservations_of(self, id: Int, route: Route, is_firm: Bool) -> List<Res
 }
 
 // A turn can be over by the time that it's released, and then its slot is gone.
-fn World.turn_of(self, release: Release) -> Reservation {
-  Release { id, hop, .. } = release
-  if @firm.first_where(one => one.id == id and one.contact == hop.contact) is some(turn) {
+fn World.turn_of(self, tag: Tag, hop: Hop) -> Reservation {
+  if @firm.first_where(one => one.tag == tag and one.contact == hop.contact) is some(turn) {
     return turn
   }
 
-  (span, link) = (@span_of(id, hop), @plan[hop.contact])
-  start =
-    span.start + @outbox.schedule.entries[whole(id)].offset * grains_per_microsecond / link.rate
+  (span, link) = (@span_of(tag, hop), @plan[hop.contact])
+  start = span.start + @outbox.schedule.entries[tag].offset * grains_per_microsecond / link.rate
   end = start + sending_time(span.size, link)
   expect hop.departs == departure_time(start) and hop.arrives == arrival_time(end, link)
   Reservation { ..span, start, end }
@@ -140,12 +140,12 @@ fn World.best_from(
 }
 
 // The earliest that a message could arrive, with the room of every lower priority to use.
-fn World.best_arrival(self, id: Int) -> Moment? { @best_among(id, @reservations()) }
+fn World.best_arrival(self, tag: Tag) -> Moment? { @best_among(tag, @reservations()) }
 
-fn World.best_among(self, id: Int, reservations: [Reservation]) -> Moment? {
-  message = @messages[id]
+fn World.best_among(self, tag: Tag, reservations: [Reservation]) -> Moment? {
+  message = @messages[tag]
   taken = reservations.filter(other => {
-    other.id != id and (other.is_firm or other.priority >= message.priority)
+    other.tag != tag and (other.is_firm or other.priority >= message.priority)
   })
 
   @best_from(["a"], @now, message, taken)
@@ -155,8 +155,8 @@ fn arrival(status: Status) -> Moment? {
   if status is :booked(route) { route.arrives() } else { none }
 }
 
-fn World.check_route(self, id: Int, route: Route) {
-  message = @messages[id]
+fn World.check_route(self, tag: Tag, route: Route) {
+  message = @messages[tag]
   var place: Text = "a", ready = @now
   for hop in route.hops {
     contact = @plan[hop.contact]
@@ -170,28 +170,38 @@ fn World.check_route(self, id: Int, route: Route) {
 }
 
 // Whether a contact could send a whole message at a hop's turn, whether or not that's past.
-fn World.could_send(self, id: Int, hop: Hop, link: Contact) -> Bool {
+fn World.could_send(self, tag: Tag, hop: Hop, link: Contact) -> Bool {
   (link.from, link.to) == (hop.from, hop.to)
     and link.start <= hop.departs
-    and grains(hop.departs) + sending_time(@messages[id].size, link) <= grains(link.end)
+    and grains(hop.departs) + sending_time(@messages[tag].size, link) <= grains(link.end)
 }
 
-// Reads the statuses after a step, checks the rules that hold at all times, and returns the ids of
+fn World.status_of(self, tag: Tag) -> Status {
+  @outbox.status(tag.id) else panic("a held message has a status")
+}
+
+fn subject(notice: Notice) -> Tag { Tag { id: notice.id, piece: notice.piece else 0 } }
+
+fn notice_to(tag: Tag, change: Change) -> Notice {
+  Notice { id: tag.id, change, piece: if tag.piece > 0 { tag.piece } else { none } }
+}
+
+// Reads the statuses after a step, checks the rules that hold at all times, and returns the tags of
 // the messages whose statuses have changed.
-fn World.observe(edit self) -> List<Int> {
-  expect @outbox.ids() == @messages.keys().sorted()
+fn World.observe(edit self) -> List<Tag> {
+  expect @outbox.ids() == @queued.keys().sorted()
   before = replace(edit @statuses, Map())
   @notices_seen = @outbox.schedule.notices.size
   @booked.clear()
-  for id, _ in @messages {
-    expect @outbox.body(id) == @messages[id].size
-    @statuses[id] = @outbox.status(id) else panic("a held message has a status")
-    if @statuses[id] is :booked(route) {
-      @booked.append(@reservations_of(id, route, is_firm: false))
+  for tag, _ in @messages {
+    expect @outbox.body(tag.id) == @queued[tag.id].size
+    @statuses[tag] = @status_of(tag)
+    if @statuses[tag] is :booked(route) {
+      @booked.append(@reservations_of(tag, route, is_firm: false))
     }
 
-    if before.get(id) is some(:released(_)) and @statuses[id] is not :released(_) {
-      @firm.retain(other => other.id != id)
+    if before.get(tag) is some(:released(_)) and @statuses[tag] is not :released(_) {
+      @firm.retain(other => other.tag != tag)
     }
   }
 
@@ -208,29 +218,29 @@ fn World.observe(edit self) -> List<Int> {
     expect @outbox.booked_bytes(id) == all.filter(one => one.contact == id).sum(one => one.size)
   }
 
-  for id, status in @statuses {
-    if status is :booked(route) { @check_route(id, route) }
+  for tag, status in @statuses {
+    if status is :booked(route) { @check_route(tag, route) }
     if status is :released(route) {
-      expect @could_send(id, route.hops[0], @plan[route.hops[0].contact])
+      expect @could_send(tag, route.hops[0], @plan[route.hops[0].contact])
     }
 
-    if status is :flagged { expect @best_arrival(id) is none }
+    if status is :flagged { expect @best_arrival(tag) is none }
   }
 
-  @statuses.keys().filter(id => before.get(id) != @statuses[id])
+  @statuses.keys().filter(tag => before.get(tag) != @statuses[tag])
 }
 
 // Checks a step in which some messages may lose their bookings for reasons of their own. Any other
 // can only lose one to a higher priority, and whatever was booked has the earliest arrival.
-fn World.observe_rebooking(edit self, may_lose: [Int]) {
+fn World.observe_rebooking(edit self, may_lose: [Tag]) {
   before = copy @statuses
   changed = @observe()
-  for id in changed {
-    if @statuses[id] is :booked(route) { expect route.arrives() == @best_arrival(id) }
-    if may_lose.has(id) or before.get(id) is none | some(:flagged) { continue }
-    if @statuses[id] is :released(route) and before[id] == :booked(route) { continue }
-    expect before[id] is :booked(_)
-    expect changed.any(other => @messages[other].priority > @messages[id].priority)
+  for tag in changed {
+    if @statuses[tag] is :booked(route) { expect route.arrives() == @best_arrival(tag) }
+    if may_lose.has(tag) or before.get(tag) is none | some(:flagged) { continue }
+    if @statuses[tag] is :released(route) and before[tag] == :booked(route) { continue }
+    expect before[tag] is :booked(_)
+    expect changed.any(other => @messages[other].priority > @messages[tag].priority)
   }
 }
 
@@ -242,69 +252,69 @@ fn World.new_notices(self) -> List<Notice> { copy @outbox.schedule.notices[@noti
 fn World.observe_gain(edit self, notices: [Notice], retimed: Int = 0) {
   before = copy @statuses
   var ever_taken = @reservations()
-  for id in @observe() {
-    was = arrival(before[id]) else continue
-    if @statuses[id] is :booked(route) | :released(route) and route.arrives() <= was { continue }
-    expect @messages.any((_, other) => other.priority > @messages[id].priority)
+  for tag in @observe() {
+    was = arrival(before[tag]) else continue
+    if @statuses[tag] is :booked(route) | :released(route) and route.arrives() <= was { continue }
+    expect @messages.any((_, other) => other.priority > @messages[tag].priority)
   }
 
-  expect before.all((id, status) => status is not :released(_) or @statuses[id] == status)
+  expect before.all((tag, status) => status is not :released(_) or @statuses[tag] == status)
   @check_moves(before, notices, retimed)
   @has_canceled_room = false
 
   // A slot can move by so little that its hop is the same, and then there's no notice.
   ever_taken.append(@reservations())
   for notice in notices {
-    if notice.change is :booked(route) { ever_taken.append(@spans_of(notice.id, route)) }
+    if notice.change is :booked(route) { ever_taken.append(@spans_of(subject(notice), route)) }
   }
 
   // They move up one at a time, so each does as well as the room that was there throughout allows.
-  for id, status in @statuses {
+  for tag, status in @statuses {
     (:booked(route) | :released(route)) = status else continue
-    if before[id] is :released(_) or route.departs() < @last_closing { continue }
-    if @best_among(id, ever_taken) is some(best) { expect route.arrives() <= best }
+    if before[tag] is :released(_) or route.departs() < @last_closing { continue }
+    if @best_among(tag, ever_taken) is some(best) { expect route.arrives() <= best }
   }
 }
 
 // Replays a step's notices. No message moves up while there's a route for an equal that has just
 // lost its booking, and the first of each priority waits for all of its flagged equals. Of those
 // that have no booking, one that has just lost it goes first, and then the oldest.
-fn World.check_moves(self, before: Map<Int, Status>, notices: [Notice], retimed: Int) {
-  var routes = Map<Int, Route>(), losers = Set<Int>(), priorities_moved = Set<Int>()
-  for id, status in before {
-    if status is :booked(route) { routes[id] = route }
+fn World.check_moves(self, before: Map<Tag, Status>, notices: [Notice], retimed: Int) {
+  var routes = Map<Tag, Route>(), losers = Set<Tag>(), priorities_moved = Set<Int>()
+  for tag, status in before {
+    if status is :booked(route) { routes[tag] = route }
   }
 
-  firm = @firm.filter(one => before.get(one.id) is none | some(:released(_)))
+  firm = @firm.filter(one => before.get(one.tag) is none | some(:released(_)))
   for position, notice in notices {
     :booked(route) = notice.change else {
-      routes.swap_remove(notice.id)
-      losers.add(notice.id)
+      routes.swap_remove(subject(notice))
+      losers.add(subject(notice))
       continue
     }
 
-    priority = @messages[notice.id].priority
-    is_move = position >= retimed and routes.has(notice.id)
-    goes_before = @messages.keys().filter(id => {
-      @messages[id].priority == priority
-        and not routes.has(id)
-        and before[id] is not :released(_)
+    priority = @messages[subject(notice)].priority
+    is_move = position >= retimed and routes.has(subject(notice))
+    goes_before = @messages.keys().filter(tag => {
+      @messages[tag].priority == priority
+        and not routes.has(tag)
+        and before[tag] is not :released(_)
         and if is_move {
-          losers.has(id) or not priorities_moved.has(priority)
+          losers.has(tag) or not priorities_moved.has(priority)
         } else {
-          not routes.has(notice.id)
-            and (not losers.has(id), id) < (not losers.has(notice.id), notice.id)
+          not routes.has(subject(notice))
+            and (not losers.has(tag), tag) < (not losers.has(subject(notice)), subject(notice))
         }
     })
 
     if not goes_before.is_empty() {
       var taken = copy firm
-      for id, held in routes { taken.append(@spans_of(id, held)) }
-      for id in goes_before { expect @best_among(id, taken) is none }
+      for tag, held in routes { taken.append(@spans_of(tag, held)) }
+      for tag in goes_before { expect @best_among(tag, taken) is none }
     }
 
     if is_move { priorities_moved.add(priority) }
-    routes[notice.id] = route
+    routes[subject(notice)] = route
   }
 }
 
@@ -331,11 +341,13 @@ fn World.queue(edit self) {
   priority = @rng.below(3)
   message = Message { destination, size, priority, expires: @now + @beat * @rng.between(1, 50) }
   id = @outbox.queue(message, size) catch _ { panic("the message is sound") }
-  expect not @messages.has(id)
-  @messages[id] = message
-  best = @best_arrival(id)
+  expect not @queued.has(id)
+  @queued[id] = message
+  tag = whole(id)
+  @messages[tag] = message
+  best = @best_arrival(tag)
   @observe_rebooking([])
-  expect arrival(@statuses[id]) == best
+  expect arrival(@statuses[tag]) == best
 }
 
 fn World.advance(edit self, now: Moment) {
@@ -349,35 +361,43 @@ fn World.advance(edit self, now: Moment) {
     expect is_quiet == (due is none or (due is some(time) and time > now))
   }
 
-  expired = @messages.keys().filter(id => @messages[id].expires <= now).sorted()
-  expect report.expired.map(one => one.id) == expired
-  @messages.retain((id, _) => not expired.has(id))
+  expired_ids = @queued.keys().filter(id => @queued[id].expires <= now).sorted()
+  expect report.expired.map(one => one.id) == expired_ids
+  expired = @messages.keys().filter(tag => expired_ids.has(tag.id))
+  @queued.retain((id, _) => not expired_ids.has(id))
+  @messages.retain((tag, _) => not expired.has(tag))
 
-  missed = @messages.keys().filter(id => match @statuses[id] {
+  missed = @messages.keys().filter(tag => match @statuses[tag] {
     :booked(route) =>
       route.departs() + @options.grace < now or @plan[route.hops[0].contact].end <= now
     :released(route) => @plan[route.hops[0].contact].end <= now
     :flagged => false
   })
 
-  for id in missed + expired {
-    @firm.retain(other => other.id != id)
-    @statuses[id] = :flagged
+  for tag in missed + expired {
+    @firm.retain(other => other.tag != tag)
+    @statuses[tag] = :flagged
   }
 
   turns = report.released.map(one => {
-    (one.hop.departs, one.hop.arrives, -@messages[one.id].priority, one.id)
+    (
+      one.hop.departs,
+      one.hop.arrives,
+      -@queued[one.id].priority,
+      (one.id, one.piece?.number else 0),
+    )
   })
 
   expect turns.is_sorted()
   for release in report.released {
+    tag = Tag { id: release.id, piece: release.piece?.number else 0 }
     contact = @plan[release.hop.contact]
     expect contact.from == "a" and contact.start <= now < contact.end
-    expect release.hop.departs >= now - @options.grace and @statuses[release.id] is not :released(_)
-    some(:released(route)) = @outbox.status(release.id) else panic("it was released")
+    expect release.hop.departs >= now - @options.grace and @statuses[tag] is not :released(_)
+    :released(route) = @status_of(tag) else panic("it was released")
     expect route.hops[0] == release.hop
-    @firm.append(@reservations_of(release.id, route, is_firm: true))
-    @first_turns[release.id] = @turn_of(release)
+    @firm.append(@reservations_of(tag, route, is_firm: true))
+    @first_turns[tag] = @turn_of(tag, release.hop)
   }
 
   @firm.retain(other => other.end > grains(now))
@@ -385,16 +405,16 @@ fn World.advance(edit self, now: Moment) {
     @plan.values().map(contact => contact.end).filter(end => end <= now).max() else at(-9999)
   @plan.retain((_, contact) => contact.end > now)
   if @has_canceled_room {
-    @statuses.retain((id, _) => @messages.has(id))
+    @statuses.retain((tag, _) => @messages.has(tag))
     @observe_gain(report.notices[@notices_seen..])
   } else {
     @observe_rebooking(missed)
   }
 
   // A caller who reads only the notices knows how each message stands.
-  for notice in report.notices { @last_notices[notice.id] = notice.change }
-  for id, status in @statuses {
-    expect @last_notices[id] == match status {
+  for notice in report.notices { @last_notices[subject(notice)] = notice.change }
+  for tag, status in @statuses {
+    expect @last_notices[tag] == match status {
       :booked(route) | :released(route) => Change.booked(route)
       :flagged => Change.flagged
     }
@@ -410,26 +430,27 @@ fn World.advance(edit self, now: Moment) {
 
 // Confirms, retries or cancels a message.
 fn World.settle_message(edit self) {
-  released = @statuses.keys().filter(id => @statuses[id] is :released(_))
-  id = @rng.choice(if @rng.chance(0.7) { released } else { @messages.keys() }) else return
-  is_released = released.has(id)
-  var frees_room = @statuses[id] is not :flagged
+  released = @statuses.keys().filter(tag => @statuses[tag] is :released(_))
+  tag = @rng.choice(if @rng.chance(0.7) { released } else { @messages.keys() }) else return
+  is_released = released.has(tag)
+  var frees_room = @statuses[tag] is not :flagged
   match @rng.below(4) {
     0 => {
-      expect @outbox.retry(id) == is_released
-      return @observe_rebooking([id])
+      expect @outbox.retry(tag.id) == is_released
+      return @observe_rebooking([tag])
     }
     1 => {
-      expect @outbox.cancel(id) is not none
-      @firm.retain(other => other.id != id)
+      expect @outbox.cancel(tag.id) is not none
+      @firm.retain(other => other.tag != tag)
     }
     else => {
-      expect @outbox.confirm(id) is not none
+      expect @outbox.confirm(tag.id) is not none
       if is_released { frees_room = false }
     }
   }
 
-  @messages.swap_remove(id)
+  @messages.swap_remove(tag)
+  @queued.swap_remove(tag.id)
   @observe_rebooking([])
   if frees_room {
     @has_canceled_room = @statuses.any((_, status) => status is :booked(_))
@@ -467,16 +488,16 @@ fn World.random_revision(edit self, was: Contact) -> Contact {
 // Whether a message that takes a turn would miss its next hop, or if that's its last, its expiry.
 fn World.is_late(self, turn: Reservation, route: Route, link: Contact) -> Bool {
   arrives = arrival_time(turn.end, link)
-  if arrives > @messages[turn.id].expires { return true }
+  if arrives > @messages[turn.tag].expires { return true }
   next = route.hops.first_where(hop => hop.from == link.to) else return false
-  room = @firm.first_where(one => one.id == turn.id and one.contact == next.contact)
+  room = @firm.first_where(one => one.tag == turn.tag and one.contact == next.contact)
   arrives > (room.map(one => departure_time(one.start)) else next.departs)
 }
 
 // Checks that a revision's first notices give the new arrivals of some turns that it has kept.
 fn World.observe_retiming(edit self, turns: [Reservation], revised: Contact) {
-  for position, turn in turns.sorted_by(one => one.id) {
-    :booked(was) = @statuses[turn.id] else panic("it was waiting")
+  for position, turn in turns.sorted_by(one => one.tag) {
+    :booked(was) = @statuses[turn.tag] else panic("it was waiting")
     hops = was.hops.map(hop => {
       if hop.contact == revised.id {
         Hop { ..hop, arrives: arrival_time(turn.end, revised) }
@@ -487,8 +508,8 @@ fn World.observe_retiming(edit self, turns: [Reservation], revised: Contact) {
 
     notice = @outbox.schedule.notices[@notices_seen + position]
     :booked(route) = notice.change else panic("it keeps its booking")
-    expect notice.id == turn.id and route.hops == hops
-    @statuses[turn.id] = :booked(route)
+    expect subject(notice) == turn.tag and route.hops == hops
+    @statuses[turn.tag] = :booked(route)
   }
 }
 
@@ -505,7 +526,7 @@ fn find_room_again(
   losers = taken.filter(one => one.contact == link.id and one.start < end and start < one.end)
   taken.retain(one => not losers.has(one))
   taken.push(Reservation { ..lost, start, end })
-  losers.map(one => Notice { id: one.id, change: :unbooked(:displaced(lost.id)) })
+  losers.map(one => notice_to(one.tag, :unbooked(:displaced(lost.tag.id))))
 }
 
 // Cancels a contact, cuts it short or gives it new terms.
@@ -519,23 +540,23 @@ fn World.change_contact(edit self) {
   all = @reservations().map(one => if keeps_turns { carried_over(one, was, revised) } else { one })
   for _, edit turn in @first_turns { turn = carried_over(turn, was, revised) }
 
-  late = @statuses.keys().filter(id => {
-    turn = if @statuses[id] is :released(_) {
-      some(@first_turns[id])
+  late = @statuses.keys().filter(tag => {
+    turn = if @statuses[tag] is :released(_) {
+      some(@first_turns[tag])
     } else {
-      all.first_where(one => one.id == id and one.contact == was.id)
+      all.first_where(one => one.tag == tag and one.contact == was.id)
     }
 
     revised.delay > was.delay
       and turn is some(one)
       and one.contact == was.id
-      and @statuses[id] is :booked(route) | :released(route)
+      and @statuses[tag] is :booked(route) | :released(route)
       and @is_late(one, route, revised)
   })
 
   lost = all.filter(one => {
     is_outside = one.start < grains(revised.start) or one.end > grains(revised.end)
-    one.contact == was.id and (is_outside or not keeps_turns or late.has(one.id))
+    one.contact == was.id and (is_outside or not keeps_turns or late.has(one.tag))
   })
 
   var kept = all.filter(one => not lost.has(one)), displaced = List<Notice>()
@@ -545,20 +566,20 @@ fn World.change_contact(edit self) {
 
   retimed = kept.filter(one => {
     one.contact == was.id and @booked.any(before => {
-      (before.id, before.contact) == (one.id, one.contact)
+      (before.tag, before.contact) == (one.tag, one.contact)
         and arrival_time(before.end, was) != arrival_time(one.end, revised)
     })
   })
 
-  broken = @statuses.keys().sorted().filter(id => {
-    is_lost = lost.any(one => one.id == id) or late.has(id)
-    :released(route) = @statuses[id] else return is_lost
-    route.hops[0].contact == was.id and (is_lost or not @could_send(id, route.hops[0], revised))
+  broken = @statuses.keys().sorted().filter(tag => {
+    is_lost = lost.any(one => one.tag == tag) or late.has(tag)
+    :released(route) = @statuses[tag] else return is_lost
+    route.hops[0].contact == was.id and (is_lost or not @could_send(tag, route.hops[0], revised))
   })
 
-  @firm = kept.filter(one => one.is_firm and not broken.has(one.id))
-  unbooked = broken + displaced.map(notice => notice.id)
-  for id in unbooked { @statuses[id] = :flagged }
+  @firm = kept.filter(one => one.is_firm and not broken.has(one.tag))
+  unbooked = broken + displaced.map(subject)
+  for tag in unbooked { @statuses[tag] = :flagged }
   if revised.end <= revised.start { @plan.swap_remove(was.id) } else { @plan[was.id] = revised }
   if is_cut {
     expect @outbox.cut_short(was.id, end)
@@ -568,15 +589,15 @@ fn World.change_contact(edit self) {
 
   // It fails those messages and no others.
   notices = @new_notices()
-  expect notices.filter(one => one.change is :unbooked(:plan_changed)).map(one => one.id) == broken
+  expect notices.filter(one => one.change is :unbooked(:plan_changed)).map(subject) == broken
   @observe_retiming(retimed, revised)
 
   // Those that give way to a message that has left are told which, and no others are.
   gave_way = notices.filter(one => {
-    one.change is :unbooked(:displaced(winner)) and @firm.any(left => left.id == winner)
+    one.change is :unbooked(:displaced(winner)) and @firm.any(left => left.tag.id == winner)
   })
 
-  expect gave_way.sorted_by(one => one.id) == displaced.sorted_by(one => one.id)
+  expect gave_way.sorted_by(subject) == displaced.sorted_by(subject)
 
   only_shrinks = revised.start >= was.start
     and revised.end <= was.end
