@@ -27,6 +27,7 @@ type World {
   // The unit of the history's times. With a short one, rounding often decides what fits.
   beat: Duration,
   options: Options,
+  has_pieces: Bool,
   outbox: Outbox<Int>,
   now: Moment = at(0),
   contacts_made: Int = 0,
@@ -43,6 +44,8 @@ type World {
   // Each message's turn on its first hop when it was last released, even if that's now over.
   first_turns: Map<Tag, Reservation> = Map(),
   last_notices: Map<Tag, Change> = Map(),
+  // The split messages that the notices say are flagged.
+  known_flagged: Set<Int> = Set(),
   // How many of the notices that await the next report were given before this step.
   notices_seen: Int = 0,
   // Whether a cancellation has left room that the booked messages haven't been offered.
@@ -177,7 +180,175 @@ fn World.could_send(self, tag: Tag, hop: Hop, link: Contact) -> Bool {
 }
 
 fn World.status_of(self, tag: Tag) -> Status {
-  @outbox.status(tag.id) else panic("a held message has a status")
+  if tag.piece == 0 {
+    return @outbox.status(tag.id) else panic("a held message has a status")
+  }
+
+  pieces = @outbox.pieces(tag.id) else panic("a held message has its pieces")
+  match pieces[tag.piece - 1] {
+    :booked(route) => :booked(route)
+    :released(route) => :released(route)
+    :without_room => :flagged
+    :sent => panic("it hasn't been confirmed")
+  }
+}
+
+// Deals out a body's bytes one at a time.
+fn cut_up(message: Message) -> List<Piece> {
+  cut = message.split else return []
+  var pieces = List<Piece>()
+  for offset in 0..message.size {
+    if offset == 0 or pieces[pieces.size - 1].length == cut.piece_size {
+      pieces.push(Piece { number: pieces.size + 1, offset, length: 0 })
+    }
+
+    pieces[pieces.size - 1].length += 1
+  }
+
+  pieces
+}
+
+fn World.unsent(self, id: Int) -> List<Tag> {
+  @messages.keys().filter(tag => tag.id == id).sorted()
+}
+
+fn World.sent(self, id: Int) -> List<Int> {
+  cut_up(@queued[id]).map(one => one.number).filter(piece => not @messages.has(Tag { id, piece }))
+}
+
+fn World.without_room(self, id: Int) -> List<Tag> {
+  @unsent(id).filter(tag => @statuses[tag] is :flagged)
+}
+
+// Whether some of a message would fit, in this room or in any more. For several pieces, that's
+// known only if direct contacts could take them all, since a piece's chain can get in a later one's
+// way.
+fn World.surely_fits(self, tags: [Tag], reservations: [Reservation]) -> Bool {
+  if tags.size == 1 { return @best_among(tags[0], reservations) is not none }
+  message = @messages[tags[0]]
+  var taken = reservations.filter(one => {
+    not tags.has(one.tag) and (one.is_firm or one.priority >= message.priority)
+  })
+
+  // To spare a lower priority, a piece may start later, if it still arrives in the same
+  // microsecond.
+  slack = if message.priority > 0 { grains_per_microsecond } else { 0 }
+  var places = 0
+  for id, link in @plan {
+    if (link.from, link.to) != ("a", message.destination) { continue }
+    while first_free_time(link, message.size, @now, taken) is some(start) {
+      end = start + sending_time(message.size, link)
+      if arrival_time(end, link) > message.expires { break }
+      places += 1
+      if places == tags.size { return true }
+      Message { size, priority, .. } = message
+      taken.push(Reservation {
+        tag: tags[0],
+        size,
+        priority,
+        is_firm: false,
+        contact: id,
+        start,
+        end: end + slack,
+      })
+    }
+  }
+
+  false
+}
+
+// Queues a split message's pieces in a copy of an outbox, as messages of their own. Returns none if
+// that displaces anybody, who would then be rebooked too soon for it to be the same.
+fn World.cut_by_hand(self, tags: [Tag]) -> List<Status>? {
+  var twin = copy @outbox
+  ids = tags.map(tag => twin.queue(@messages[tag], 0) catch _ { panic("the piece is sound") })
+  if twin.schedule.notices.size > @outbox.schedule.notices.size + tags.size { return none }
+  ids.map(id => copy twin.status(id) else panic("it was queued"))
+}
+
+// Checks a step that has tried every flagged message, where nothing has changed since one's try.
+fn World.check_tries(self, notices: [Notice]) {
+  for id in @known_flagged {
+    if notices.any(one => one.id != id and @queued[one.id].priority <= @queued[id].priority) {
+      continue
+    }
+
+    statuses = @cut_by_hand(@without_room(id)) else continue
+    expect statuses.has(:flagged)
+  }
+}
+
+fn World.check_split(self, id: Int) {
+  pieces = @outbox.pieces(id) else panic("a held message has its pieces")
+  expect pieces.size == cut_up(@queued[id]).size
+  expect @sent(id).all(number => pieces[number - 1] is :sent)
+  statuses = @unsent(id).map(tag => @statuses[tag])
+  is_flagged = statuses.has(:flagged)
+  expect @known_flagged.has(id) == is_flagged
+  expect (@outbox.status(id) is some(:flagged)) == is_flagged
+  if is_flagged {
+    expect statuses.all(status => status is not :booked(_)) and @outbox.arrival(id) is none
+    expect not @surely_fits(@without_room(id), @reservations())
+  } else {
+    arrivals = statuses.filter_map(status => {
+      if status is :booked(route) | :released(route) { route.arrives() } else { none }
+    })
+
+    expect @outbox.arrival(id) == arrivals.max()
+  }
+}
+
+// A caller who reads only the notices knows how each message and each piece stands.
+fn World.read_notices(edit self, notices: [Notice]) {
+  for notice in notices {
+    tag = subject(notice)
+    if @queued[tag.id].split is none {
+      @last_notices[tag] = notice.change
+    } else if notice.change is :flagged {
+      expect notice.piece is none and @known_flagged.add(tag.id)
+      for each in @unsent(tag.id) {
+        if @statuses[each] is not :released(_) { @last_notices[each] = :flagged }
+      }
+    } else {
+      expect @messages.has(tag)
+      if notice.change is :booked(_) { @known_flagged.swap_remove(tag.id) }
+      @last_notices[tag] = if @known_flagged.has(tag.id) { :flagged } else { notice.change }
+    }
+  }
+
+  for tag, status in @statuses {
+    expect @last_notices[tag] == match status {
+      :booked(route) | :released(route) => Change.booked(route)
+      :flagged => Change.flagged
+    }
+  }
+}
+
+// Returns the split messages that a step has flagged, and checks that each had first lost room
+// that it couldn't make up for.
+fn World.check_giving_up(self, notices: [Notice], ever_taken: [Reservation]) -> List<Int> {
+  var ids = List<Int>()
+  for position, notice in notices {
+    if notice.change is not :flagged or @queued[notice.id].split is none { continue }
+    earlier = notices[..position].filter(one => one.id == notice.id)
+    if earlier.is_empty() { continue }
+    expect earlier.all(one => one.change is :unbooked(_))
+    expect not @surely_fits(Set.of(earlier.map(subject)).keys().sorted(), ever_taken)
+    ids.push(notice.id)
+  }
+
+  ids
+}
+
+// All the room that has been booked at any time during a step.
+fn World.ever_taken(self, before: [Reservation], notices: [Notice]) -> List<Reservation> {
+  // A slot can move by so little that its hop is the same, and then there's no notice.
+  var taken = before + @reservations()
+  for notice in notices {
+    if notice.change is :booked(route) { taken.append(@spans_of(subject(notice), route)) }
+  }
+
+  taken
 }
 
 fn subject(notice: Notice) -> Tag { Tag { id: notice.id, piece: notice.piece else 0 } }
@@ -188,7 +359,7 @@ fn notice_to(tag: Tag, change: Change) -> Notice {
 
 // Reads the statuses after a step, checks the rules that hold at all times, and returns the tags of
 // the messages whose statuses have changed.
-fn World.observe(edit self) -> List<Tag> {
+fn World.observe(edit self, notices: [Notice]) -> List<Tag> {
   expect @outbox.ids() == @queued.keys().sorted()
   before = replace(edit @statuses, Map())
   @notices_seen = @outbox.schedule.notices.size
@@ -224,22 +395,40 @@ fn World.observe(edit self) -> List<Tag> {
       expect @could_send(tag, route.hops[0], @plan[route.hops[0].contact])
     }
 
-    if status is :flagged { expect @best_arrival(tag) is none }
+    if status is :flagged and tag.piece == 0 { expect @best_arrival(tag) is none }
+  }
+
+  @read_notices(notices)
+  for id, message in @queued {
+    if message.split is not none { @check_split(id) }
   }
 
   @statuses.keys().filter(tag => before.get(tag) != @statuses[tag])
 }
 
 // Checks a step in which some messages may lose their bookings for reasons of their own. Any other
-// can only lose one to a higher priority, and whatever was booked has the earliest arrival.
-fn World.observe_rebooking(edit self, may_lose: [Tag]) {
+// can only lose one to a higher priority, and whatever was booked has the earliest arrival. But a
+// split message may have to give up its room, and those that are already booked don't move to it.
+fn World.observe_rebooking(edit self, notices: [Notice], may_lose: [Tag]) {
   before = copy @statuses
-  changed = @observe()
+  taken_before = @reservations()
+  changed = @observe(notices)
+  ever_taken = @ever_taken(taken_before, notices)
+  gave_up = @check_giving_up(notices, ever_taken)
+  settled = notices.find_last_where(one => one.change is :flagged and gave_up.has(one.id)) else 0
   for tag in changed {
-    if @statuses[tag] is :booked(route) { expect route.arrives() == @best_arrival(tag) }
+    if @statuses[tag] is :booked(route) {
+      if notices[settled..].any(one => subject(one) == tag) {
+        expect route.arrives() == @best_arrival(tag)
+      } else if @best_among(tag, ever_taken) is some(best) {
+        expect route.arrives() <= best
+      }
+    }
+
     if may_lose.has(tag) or before.get(tag) is none | some(:flagged) { continue }
     if @statuses[tag] is :released(route) and before[tag] == :booked(route) { continue }
     expect before[tag] is :booked(_)
+    if gave_up.has(tag.id) { continue }
     expect changed.any(other => @messages[other].priority > @messages[tag].priority)
   }
 }
@@ -251,8 +440,11 @@ fn World.new_notices(self) -> List<Notice> { copy @outbox.schedule.notices[@noti
 // messages that stay where they are, on a contact with a new rate or delay.
 fn World.observe_gain(edit self, notices: [Notice], retimed: Int = 0) {
   before = copy @statuses
-  var ever_taken = @reservations()
-  for tag in @observe() {
+  taken_before = @reservations()
+  changed = @observe(notices)
+  ever_taken = @ever_taken(taken_before, notices)
+  gave_up = @check_giving_up(notices[retimed..], ever_taken)
+  for tag in changed.filter(one => not gave_up.has(one.id)) {
     was = arrival(before[tag]) else continue
     if @statuses[tag] is :booked(route) | :released(route) and route.arrives() <= was { continue }
     expect @messages.any((_, other) => other.priority > @messages[tag].priority)
@@ -261,12 +453,6 @@ fn World.observe_gain(edit self, notices: [Notice], retimed: Int = 0) {
   expect before.all((tag, status) => status is not :released(_) or @statuses[tag] == status)
   @check_moves(before, notices, retimed)
   @has_canceled_room = false
-
-  // A slot can move by so little that its hop is the same, and then there's no notice.
-  ever_taken.append(@reservations())
-  for notice in notices {
-    if notice.change is :booked(route) { ever_taken.append(@spans_of(subject(notice), route)) }
-  }
 
   // They move up one at a time, so each does as well as the room that was there throughout allows.
   for tag, status in @statuses {
@@ -280,7 +466,7 @@ fn World.observe_gain(edit self, notices: [Notice], retimed: Int = 0) {
 // lost its booking, and the first of each priority waits for all of its flagged equals. Of those
 // that have no booking, one that has just lost it goes first, and then the oldest.
 fn World.check_moves(self, before: Map<Tag, Status>, notices: [Notice], retimed: Int) {
-  var routes = Map<Tag, Route>(), losers = Set<Tag>(), priorities_moved = Set<Int>()
+  var routes = Map<Tag, Route>(), losers = Set<Int>(), priorities_moved = Set<Int>()
   for tag, status in before {
     if status is :booked(route) { routes[tag] = route }
   }
@@ -288,8 +474,8 @@ fn World.check_moves(self, before: Map<Tag, Status>, notices: [Notice], retimed:
   firm = @firm.filter(one => before.get(one.tag) is none | some(:released(_)))
   for position, notice in notices {
     :booked(route) = notice.change else {
-      routes.swap_remove(subject(notice))
-      losers.add(subject(notice))
+      routes.retain((tag, _) => tag.id != notice.id or (notice.piece else tag.piece) != tag.piece)
+      losers.add(notice.id)
       continue
     }
 
@@ -297,20 +483,23 @@ fn World.check_moves(self, before: Map<Tag, Status>, notices: [Notice], retimed:
     is_move = position >= retimed and routes.has(subject(notice))
     goes_before = @messages.keys().filter(tag => {
       @messages[tag].priority == priority
+        and tag.id != notice.id
         and not routes.has(tag)
         and before[tag] is not :released(_)
         and if is_move {
-          losers.has(tag) or not priorities_moved.has(priority)
+          losers.has(tag.id) or not priorities_moved.has(priority)
         } else {
           not routes.has(subject(notice))
-            and (not losers.has(tag), tag) < (not losers.has(subject(notice)), subject(notice))
+            and (not losers.has(tag.id), tag.id) < (not losers.has(notice.id), notice.id)
         }
     })
 
     if not goes_before.is_empty() {
       var taken = copy firm
       for tag, held in routes { taken.append(@spans_of(tag, held)) }
-      for tag in goes_before { expect @best_among(tag, taken) is none }
+      for _, tags in goes_before.sorted().group_by(tag => tag.id) {
+        expect not @surely_fits(tags, taken)
+      }
     }
 
     if is_move { priorities_moved.add(priority) }
@@ -340,14 +529,33 @@ fn World.queue(edit self) {
   size = @rng.between(1, 12)
   priority = @rng.below(3)
   message = Message { destination, size, priority, expires: @now + @beat * @rng.between(1, 50) }
+  if @has_pieces and @rng.chance(0.6) { return @queue_in_pieces(message) }
   id = @outbox.queue(message, size) catch _ { panic("the message is sound") }
   expect not @queued.has(id)
   @queued[id] = message
   tag = whole(id)
   @messages[tag] = message
   best = @best_arrival(tag)
-  @observe_rebooking([])
+  @observe_rebooking(@new_notices(), [])
   expect arrival(@statuses[tag]) == best
+}
+
+fn World.queue_in_pieces(edit self, uncut: Message) {
+  cut = Split { piece_size: @rng.between(1, 6), header: max(0, @rng.between(-2, 2)) }
+  id = @outbox.schedule.next_id
+  @queued[id] = Message { ..uncut, split: cut }
+  for one in cut_up(@queued[id]) {
+    @messages[Tag { id, piece: one.number }] = Message { ..uncut, size: one.length + cut.header }
+  }
+
+  by_hand = @cut_by_hand(@unsent(id))
+  expect (@outbox.queue(@queued[id], uncut.size) catch _ { panic("the message is sound") }) == id
+  notices = @new_notices()
+  @observe_rebooking(notices, [])
+  statuses = @unsent(id).map(tag => @statuses[tag])
+  if statuses.has(:flagged) { expect notices == [Notice { id, change: :flagged }] }
+  expected = by_hand else return
+  if expected.has(:flagged) { expect statuses.has(:flagged) } else { expect statuses == expected }
 }
 
 fn World.advance(edit self, now: Moment) {
@@ -355,7 +563,9 @@ fn World.advance(edit self, now: Moment) {
   if @has_canceled_room { expect due == @now }
   has_gone_back = now < @now
   @now = now
+  pending = copy @outbox.schedule.notices
   report = @outbox.advance(now)
+  expect report.notices[..@notices_seen] == pending
   is_quiet = report.released.is_empty() and report.expired.is_empty() and report.notices.is_empty()
   if not has_gone_back and not @has_canceled_room {
     expect is_quiet == (due is none or (due is some(time) and time > now))
@@ -363,6 +573,8 @@ fn World.advance(edit self, now: Moment) {
 
   expired_ids = @queued.keys().filter(id => @queued[id].expires <= now).sorted()
   expect report.expired.map(one => one.id) == expired_ids
+  expect report.expired.all(one => one.confirmed == @sent(one.id))
+  @known_flagged.retain(id => not expired_ids.has(id))
   expired = @messages.keys().filter(tag => expired_ids.has(tag.id))
   @queued.retain((id, _) => not expired_ids.has(id))
   @messages.retain((tag, _) => not expired.has(tag))
@@ -391,6 +603,7 @@ fn World.advance(edit self, now: Moment) {
   expect turns.is_sorted()
   for release in report.released {
     tag = Tag { id: release.id, piece: release.piece?.number else 0 }
+    expect release.piece == cut_up(@queued[tag.id]).get(tag.piece - 1)
     contact = @plan[release.hop.contact]
     expect contact.from == "a" and contact.start <= now < contact.end
     expect release.hop.departs >= now - @options.grace and @statuses[tag] is not :released(_)
@@ -408,16 +621,7 @@ fn World.advance(edit self, now: Moment) {
     @statuses.retain((tag, _) => @messages.has(tag))
     @observe_gain(report.notices[@notices_seen..])
   } else {
-    @observe_rebooking(missed)
-  }
-
-  // A caller who reads only the notices knows how each message stands.
-  for notice in report.notices { @last_notices[subject(notice)] = notice.change }
-  for tag, status in @statuses {
-    expect @last_notices[tag] == match status {
-      :booked(route) | :released(route) => Change.booked(route)
-      :flagged => Change.flagged
-    }
+    @observe_rebooking(report.notices[@notices_seen..], missed)
   }
 
   // Nothing that's due is held back.
@@ -428,33 +632,48 @@ fn World.advance(edit self, now: Moment) {
   }
 }
 
-// Confirms, retries or cancels a message.
+// Confirms or retries a message or a piece, or cancels a message.
 fn World.settle_message(edit self) {
   released = @statuses.keys().filter(tag => @statuses[tag] is :released(_))
   tag = @rng.choice(if @rng.chance(0.7) { released } else { @messages.keys() }) else return
-  is_released = released.has(tag)
-  var frees_room = @statuses[tag] is not :flagged
+  Tag { id, piece } = tag
+  var gone: List<Tag> = [tag], frees_room = @statuses[tag] is :booked(_)
   match @rng.below(4) {
     0 => {
-      expect @outbox.retry(tag.id) == is_released
-      return @observe_rebooking([tag])
+      expect @outbox.retry(id) == (released.has(tag) and piece == 0)
+      expect @outbox.retry_piece(id, piece) == (released.has(tag) and piece > 0)
+      return @observe_rebooking(@new_notices(), [tag])
     }
     1 => {
-      expect @outbox.cancel(tag.id) is not none
-      @firm.retain(other => other.tag != tag)
+      expect @outbox.cancel(id) is not none
+      gone = @unsent(id)
+      frees_room = gone.any(each => @statuses[each] is not :flagged)
+      @firm.retain(other => not gone.has(other.tag))
     }
-    else => {
-      expect @outbox.confirm(tag.id) is not none
-      if is_released { frees_room = false }
-    }
+    else => @confirm(tag)
   }
 
-  @messages.swap_remove(tag)
-  @queued.swap_remove(tag.id)
-  @observe_rebooking([])
+  for each in gone { @messages.swap_remove(each) }
+  if @unsent(id).is_empty() { @queued.swap_remove(id) }
+  if @without_room(id).is_empty() { @known_flagged.swap_remove(id) }
+  notices = @new_notices()
+  @observe_rebooking(notices, [])
   if frees_room {
+    @check_tries(notices)
     @has_canceled_room = @statuses.any((_, status) => status is :booked(_))
   }
+}
+
+fn World.confirm(edit self, tag: Tag) {
+  Tag { id, piece } = tag
+  expect (@outbox.confirm(id) is not none) == (piece == 0)
+  if piece > 0 {
+    is_last = @unsent(id).size == 1
+    expect @outbox.confirm_piece(id, piece)
+      == if is_last { :complete(@queued[id].size) } else { :more_to_send }
+  }
+
+  expect @outbox.confirm_piece(id, piece) == :unchanged and not @outbox.retry_piece(id, piece)
 }
 
 // It starts in the same microsecond, behind as much of other messages as it did.
@@ -592,25 +811,37 @@ fn World.change_contact(edit self) {
   expect notices.filter(one => one.change is :unbooked(:plan_changed)).map(subject) == broken
   @observe_retiming(retimed, revised)
 
-  // Those that give way to a message that has left are told which, and no others are.
-  gave_way = notices.filter(one => {
-    one.change is :unbooked(:displaced(winner)) and @firm.any(left => left.tag.id == winner)
-  })
+  // Those that give way to a message that has left are told which, and no others are. A split one
+  // may also displace by booking another of its pieces.
+  var gave_way = List<Notice>(), booked_ids = Set<Int>()
+  for one in notices[retimed.size..] {
+    if one.change is :booked(_) and one.piece is not none { booked_ids.add(one.id) }
+    :unbooked(:displaced(winner)) = one.change else continue
+    if @firm.any(left => left.tag.id == winner) and not booked_ids.has(winner) {
+      gave_way.push(one)
+    }
+  }
 
   expect gave_way.sorted_by(subject) == displaced.sorted_by(subject)
 
   only_shrinks = revised.start >= was.start
     and revised.end <= was.end
     and revised == Contact { ..was, start: revised.start, end: revised.end }
-  if only_shrinks { @observe_rebooking(unbooked) } else { @observe_gain(notices, retimed.size) }
+  if only_shrinks {
+    @observe_rebooking(notices, unbooked)
+  } else {
+    @observe_gain(notices, retimed.size)
+  }
+
+  @check_tries(notices)
 }
 
-fn live_through(seed: Int) {
+fn live_through(seed: Int, has_pieces: Bool = false) {
   var rng = random.new(seed)
   beat = if rng.chance(0.5) { 1s } else { 2us }
   lead: Duration? = if rng.chance(0.5) { beat * rng.below(3) } else { none }
   options = Options { lead, grace: beat * rng.below(2) }
-  var world = World { rng, beat, options, outbox: Outbox<Int>.new("a", at(0), options) }
+  var world = World { rng, beat, options, has_pieces, outbox: Outbox<Int>.new("a", at(0), options) }
   for _ in 0..12 { world.add_contact() }
   for _ in 0..80 {
     match world.rng.below(20) {
@@ -641,4 +872,11 @@ test "and of some fixed histories" {
 
   // Here a move leaves room for either of two equals that have just lost their bookings.
   live_through(1755)
+}
+
+test "they hold with split messages too" (seed: Int) { live_through(seed, has_pieces: true) }
+
+test "and in some fixed histories with split messages" {
+  set_time_limit(120s)
+  for seed in 0..600 { live_through(seed, has_pieces: true) }
 }
