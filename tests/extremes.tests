@@ -1,5 +1,5 @@
 // The model uses small numbers. These histories use awkward and enormous ones.
-import contacts { BadContact, Contact, Message, Options, Outbox }
+import contacts { BadContact, Contact, Message, Options, Outbox, Split }
 import random { Rng }
 
 const stations: List<Text> = ["a", "b", "c"]
@@ -24,7 +24,14 @@ fn random_contact(edit rng: Rng, now: Moment) -> Contact {
   }
 }
 
+// It makes from one to a few pieces, and the first may be as large as can be counted.
+fn random_split(edit rng: Rng, size: Int) -> Split {
+  piece_size = max(amount(edit rng), size / 7)
+  Split { piece_size, header: min(amount(edit rng) - 1, Int.max_value() - min(piece_size, size)) }
+}
+
 test "every message is sent, canceled or handed back exactly once" (seed: Int) {
+  has_pieces = each(false, true)
   var rng = random.new(seed)
   var now = Moment.epoch() + span(edit rng) * rng.between(-1, 0)
   options = Options { lead: span(edit rng), grace: span(edit rng) * rng.below(2) }
@@ -40,13 +47,14 @@ test "every message is sent, canceled or handed back exactly once" (seed: Int) {
       expect outbox.revise_contact(contact)
     }
 
-    message = Message {
+    var message = Message {
       destination: stations[rng.between(1, 2)],
       size: amount(edit rng),
       priority: amount(edit rng) * rng.between(-1, 1),
       expires: now + span(edit rng),
     }
 
+    if has_pieces and rng.chance(0.7) { message.split = random_split(edit rng, message.size) }
     queued.push(outbox.queue(message, step))
     withdrawn = queued[rng.below(queued.size)]
     if rng.chance(0.2) and outbox.cancel(withdrawn) is not none { gone.push(withdrawn) }
@@ -56,7 +64,13 @@ test "every message is sent, canceled or handed back exactly once" (seed: Int) {
     gone.append(report.expired.map(expired => expired.id))
     for release in report.released {
       expect outbox.contact(release.hop.contact) is some(open) and open.start <= now < open.end
-      if rng.chance(0.5) and outbox.confirm(release.id) is not none { gone.push(release.id) }
+      if not rng.chance(0.5) { continue }
+      is_complete = match release.piece {
+        some(piece) => outbox.confirm_piece(release.id, piece.number) is :complete(_)
+        none => outbox.confirm(release.id) is not none
+      }
+
+      if is_complete { gone.push(release.id) }
     }
   }
 
