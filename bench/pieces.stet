@@ -31,8 +31,16 @@ fn main() -> u8 {
   outbox.add_contacts([Contact { ..pass(-1), rate: 100 }])
   Console.print("added a contact in {Clock.monotonic() - started}")
 
+  // A file gives up its room, and all of its equals move up.
   started = Clock.monotonic()
-  outbox.cancel(priorities)
+  for number in 0..4 {
+    _ = outbox.revise_contact(Contact { ..pass(number), rate: 1 })
+  }
+
+  Console.print("slowed four passes in {Clock.monotonic() - started}")
+
+  started = Clock.monotonic()
+  outbox.cancel(2 * priorities)
   _ = outbox.advance(Moment.epoch())
   Console.print("canceled one and advanced in {Clock.monotonic() - started}")
 

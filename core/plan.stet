@@ -231,6 +231,12 @@ pub fn Plan.could_book_all(
   first = requests.first() else return true
   if @network.earliest_chain(@timelines, from, to, first, now) is none { return false }
 
+  // In a backlog, the contacts at one end or the other are usually too full, and counting what they
+  // could take is much quicker than a search for each request.
+  needed = requests.count(each => Request { ..each, message: first.message } == first)
+  if not @has_places(needed, first, now, contact => contact.from == from) { return false }
+  if not @has_places(needed, first, now, contact => contact.to == to) { return false }
+
   network = copy @network
   var saved = Timelines(), has_room = true
   for urgent in requests {
@@ -252,6 +258,23 @@ pub fn Plan.could_book_all(
   for contact, timeline in saved { @timelines[contact] = timeline }
   @network = network
   has_room
+}
+
+// Whether some of the contacts, between them, have room for a number of messages like one.
+fn Plan.has_places(
+  self,
+  needed: Int,
+  request: Request,
+  now: Moment,
+  counts: fn(Contact) -> Bool,
+) -> Bool {
+  var places: i128 = 0
+  for _, timeline in @timelines {
+    if counts(timeline.contact) { places += timeline.places_for(request, now) }
+    if places >= needed { return true }
+  }
+
+  false
 }
 
 // Keeps a copy of some contacts' timelines, unless there's one already.

@@ -78,6 +78,22 @@ pub fn Timeline.earliest_arrival(self, request: Request, ready: Moment) -> Momen
   arrival(@contact, slot)
 }
 
+// How many messages like one could be sent in time, in the room that it may take.
+pub fn Timeline.places_for(self, request: Request, ready: Moment) -> i128 {
+  length = i128(request.size) * ticks_per_byte
+  last_micros = min(@contact.end.micros(), request.deadline.micros() - @contact.delay.micros())
+  end = i128(last_micros) * @contact.rate
+  var start = tick_at(@contact, max(ready, @contact.start)), places: i128 = 0
+  for slot in @slots {
+    if slot.start >= end { break }
+    if not slot.is_firm and slot.priority < request.priority { continue }
+    if slot.start - start >= length { places += (slot.start - start) / length }
+    start = max(start, slot.end)
+  }
+
+  places + max(end - start, 0) / length
+}
+
 // Books the earliest slot that brings a message in by its deadline, if there is one. The messages
 // whose slots it takes are added to `displaced`.
 pub fn Timeline.book(

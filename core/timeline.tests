@@ -48,6 +48,22 @@ test "a message takes the first gap that's large enough" {
   expect timeline.earliest_arrival(request(2, 400), at(0)) == at(14)
 }
 
+test "a contact has as many places as could be booked on it" {
+  var timeline = window(100, delay: 1s)
+  _ = timeline.book_freely(request(1, 200), at(13))
+  wanted = Request {
+    ..request(2, each(100, 150, 400)),
+    priority: each(0, 1),
+    deadline: at(each(9..23)),
+  }
+
+  ready = at(each(0, 12, 14, 16))
+  places = timeline.places_for(wanted, ready)
+  var booked = 0, displaced = List<Tag>()
+  while timeline.book(wanted, ready, edit displaced) is not none { booked += 1 }
+  expect places == booked
+}
+
 test "a message may arrive at its deadline, and no later" {
   expect window(100, delay: 89s).earliest_arrival(request(1, 100), at(0)) == at(100)
   expect window(100, delay: 89s).earliest_arrival(request(1, 101), at(0)) is none
