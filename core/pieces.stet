@@ -3,6 +3,14 @@ part of schedule
 
 pub type PieceStatus = booked(Route) | released(Route) | sent | without_room
 
+// What came of trying to book a message.
+type Outcome =
+  // These parcels were displaced.
+  | booked(List<Tag>)
+  | no_route
+  // One piece had no route, so the others have freed their room.
+  | gave_up
+
 // How each of a message's pieces stands, in order. One that isn't split has none.
 pub fn Schedule.pieces(self, id: Int) -> List<PieceStatus>? {
   List.filled_by(piece_count(try @message(id)), at => match @status(Tag { id, piece: at + 1 }) {
@@ -40,17 +48,16 @@ fn Schedule.confirmed(self, id: Int) -> List<Int> {
   numbers.filter(piece => not @entries.has(Tag { id, piece }))
 }
 
-// Books all of a message's parcels that are without room, or none of them. Returns those that they
-// displaced, or none if one has no timely route.
-fn Schedule.book_message(edit self, id: Int) -> List<Tag>? {
+// Books all of a message's parcels that are without room, or none of them.
+fn Schedule.book_message(edit self, id: Int) -> Outcome {
   displaced = match @status(whole(id)) {
-    some(:flagged) => try @book(whole(id))
-    some(_) => return []
-    none => try @book_pieces(id)
+    some(:flagged) => @book(whole(id)) else return :no_route
+    some(_) => return :booked([])
+    none => @book_pieces(id) else return @give_up(id)
   }
 
   @known_flagged.swap_remove(id)
-  displaced
+  :booked(displaced)
 }
 
 fn Schedule.book_pieces(edit self, id: Int) -> List<Tag>? {
@@ -69,16 +76,14 @@ fn Schedule.book_pieces(edit self, id: Int) -> List<Tag>? {
   displaced
 }
 
-// Frees the room of a message's booked pieces, since another has found none, and flags it. Returns
-// false, and does nothing, if it has no booked piece.
-fn Schedule.give_up(edit self, id: Int) -> Bool {
-  if @entries.has(whole(id)) { return false }
+// Frees the room of any pieces that a message has booked, since another has found none.
+fn Schedule.give_up(edit self, id: Int) -> Outcome {
   booked = @tags_of(id).filter(tag => @entries[tag].status is :booked(_))
-  if booked.is_empty() { return false }
+  if booked.is_empty() { return :no_route }
   for tag in booked { _ = @free_room(tag) }
   @known_flagged.add(id)
   @notify(whole(id), :flagged)
-  true
+  :gave_up
 }
 
 fn Entry.route(self) -> Route {

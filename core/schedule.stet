@@ -492,10 +492,9 @@ fn Schedule.book_flagged(edit self, equals: [Turn], priority: Int) {
     invariant every done in equals[..at] { @is_rightly_flagged(whole(done.id)) }
 
     spec before = self
-    id = equals[at].id
 
     // Room that one gives up is news to those that came before it.
-    at = if @book_message(id) is none and @give_up(id) { 0 } else { at + 1 }
+    at = if @book_message(equals[at].id) is :gave_up { 0 } else { at + 1 }
     proof stays_fair(old self, before, self)
   }
 }
@@ -569,7 +568,7 @@ pub fn Schedule.add(edit self, take message: Message) -> Int {
 // Books a flagged message, and rebooks those that it displaces. Returns false, and changes nothing,
 // if it has no timely route.
 fn Schedule.place(edit self, id: Int) -> Bool {
-  displaced = @book_message(id) else return false
+  :booked(displaced) = @book_message(id) else return false
   if displaced.map(other => @entries[other].parcel.priority).max() is some(highest) {
     // The room that they leave is no news to a higher priority, which could have taken it anyway.
     @rebook(displaced, up_to: highest)
@@ -1105,15 +1104,17 @@ fn Schedule.take_turn(edit self, turn: Turn, edit line: Heap<Turn>, edit just_un
     if entry.parcel.priority > turn.priority { @entries.get(tag) == entry }
   }
 
-  displaced = @book_message(turn.id) else {
-    if @give_up(turn.id) {
+  displaced = match @book_message(turn.id) {
+    :booked(losers) => losers
+    :no_route => {
+      if not turn.was_flagged { @flag(turn.id) }
+      return
+    }
+    :gave_up => {
       // Its room is news to the equals that have had their turns, and to the message itself.
       line = @line_up(just_unbooked, turn.priority)
-    } else if not turn.was_flagged {
-      @flag(turn.id)
+      return
     }
-
-    return
   }
 
   for at, tag in displaced {
