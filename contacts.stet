@@ -7,7 +7,7 @@
 pub module
 
 import ./core/contact
-import ./core/message { parcel_of }
+import ./core/message { uncut }
 import ./core/route
 import ./core/schedule { Schedule, tag_of }
 import ./core/split
@@ -94,7 +94,10 @@ pub type Outbox<Body: Owned> { schedule: Schedule, bodies: Map<Int, Body> }
   claim every id: Int { @bodies.has(id) == (@schedule.message(id) is not none) }
   // Each booked route has its slots, on its contacts' current terms, and no slot is left over.
   claim @schedule.is_sound() and @schedule.is_up_to_date()
-  // A message is flagged only while it has no timely route.
+  // Each parcel has its message's bytes, or a piece's and its header.
+  claim @schedule.is_cut_rightly()
+  // A whole message is flagged only while it has no timely route. A split one's waiting pieces all
+  // have room, or none has.
   claim @schedule.flags_rightly()
   // A message is displaced only by one of higher priority. The methods that are left out claim the
   // same, of every message but those that they themselves take away or rebook.
@@ -121,6 +124,14 @@ pub type Outbox<Body: Owned> { schedule: Schedule, bodies: Map<Int, Body> }
   // A message stays until it's confirmed or canceled, or `advance` hands it back.
   claim every pub method except [confirm, confirm_piece, cancel, advance] {
     every id, body in old @bodies { identical(@bodies.get(id), some(body)) }
+  }
+  // So does each of its pieces, and one that has been confirmed never comes back.
+  claim every pub method except [confirm_piece] {
+    every tag: Tag {
+      if (old @bodies).has(tag.id) and @bodies.has(tag.id) {
+        @schedule.parcel(tag) == (old @schedule).parcel(tag)
+      }
+    }
   }
 
 pub fn Outbox.new(station: Str, now: Moment, options: Options) -> Outbox<Body> {
@@ -241,17 +252,24 @@ pub fn Outbox.queue(edit self, take message: Message, take body: Body) -> Int fa
 
   // No route that has room for it, free or held by a lower priority, would bring it in earlier.
   claim every other: Route {
-    if succeeds and (old @schedule).offers(other, whole(result), parcel_of(old message, 0)) {
+    if succeeds
+        and (old message).split is none
+        and (old @schedule).offers(other, whole(result), uncut(old message)) {
       @schedule.arrives_by(whole(result), other.arrives())
     }
   }
 
   // It leaves every booking alone, apart from those of lower priority.
-  claim every other: Int {
-    if other != old @schedule.next_id
-        and (old self).message(other) is some(held)
-        and held.priority >= (old message).priority {
-      @status(other) == (old self).status(other)
+  claim every other: Tag {
+    if (old self).message(other.id) is some(held) and held.priority >= (old message).priority {
+      @schedule.status(other) == (old @schedule).status(other)
+    }
+  }
+
+  // If it's flagged, it has displaced nobody.
+  claim if succeeds and @schedule.lacks_room(result) {
+    every other: Tag {
+      other.id == result or @schedule.status(other) == (old @schedule).status(other)
     }
   }
 
@@ -308,9 +326,10 @@ pub fn Outbox.advance(edit self, now: Moment) -> Report<Body> {
 
   // Each one that's due is released, and none is released without being reported.
   claim @schedule.now == now and @schedule.holds_nothing_back()
-  claim every id: Int {
-    if @status(id) is some(:released(_)) and @status(id) != (old self).status(id) {
-      any release in result.released { release.id == id }
+  claim every tag: Tag {
+    if @schedule.status(tag) is some(:released(_))
+        and @schedule.status(tag) != (old @schedule).status(tag) {
+      any release in result.released { tag_of(release) == tag }
     }
   }
 
@@ -348,7 +367,12 @@ pub fn Outbox.next_due(self) -> Moment? { @schedule.next_due() }
 // rebooked. Returns its body. Returns none, and does nothing, if it isn't held or is split.
 pub fn Outbox.confirm(edit self, id: Int) -> ignorable Body? {
   claim every other: Tag { other.id == id or @schedule.is_fair_to(other, old @schedule) }
-  claim identical(result, (old self).body(id)) and @body(id) is none
+  claim if (old self).message(id) is some(held) and held.split is none {
+    identical(result, (old self).body(id)) and @body(id) is none
+  } else {
+    result is none and identical(self, old self)
+  }
+
   claim every other: Int {
     other == id or identical(@body(other), (old self).body(other))
   }
@@ -359,8 +383,35 @@ pub fn Outbox.confirm(edit self, id: Int) -> ignorable Body? {
 
 // Says that a piece of a split message has been sent.
 pub fn Outbox.confirm_piece(edit self, id: Int, piece: Int) -> ignorable Confirmation<Body> {
+  spec sent = Tag { id, piece }
+
+  claim every other: Tag { other == sent or @schedule.is_fair_to(other, old @schedule) }
+  claim every other: Tag {
+    other == sent or @schedule.parcel(other) == (old @schedule).parcel(other)
+  }
+
+  claim (result is :unchanged) == (piece < 1 or (old @schedule).parcel(sent) is none)
+  claim if result is :unchanged {
+    identical(self, old self)
+  } else {
+    @schedule.parcel(sent) is none
+  }
+
+  // The body is handed back when no piece is left, and no sooner.
+  claim if result is :complete(body) {
+    identical(some(body), (old self).body(id))
+      and @body(id) is none
+      and not @schedule.has_unsent(id)
+  } else {
+    identical(@body(id), (old self).body(id))
+  }
+
+  claim every other: Int {
+    other == id or identical(@body(other), (old self).body(other))
+  }
+
   if piece < 1 or not @schedule.confirm(Tag { id, piece }) { return :unchanged }
-  if @message(id) is not none { return :more_to_send }
+  if @schedule.message(id) is not none { return :more_to_send }
   :complete(@bodies.swap_remove(id) else panic("each scheduled message has a body"))
 }
 
@@ -382,8 +433,8 @@ pub fn Outbox.retry_piece(edit self, id: Int, piece: Int) -> ignorable Bool {
 }
 
 // Withdraws a message, and frees its room, apart from that of pieces that have been sent. Others
-// move up in the next `advance`, which is then due at once.
-// Returns its body, or none if it isn't held.
+// move up in the next `advance`, which is then due at once. Returns its body, or none if it isn't
+// held.
 pub fn Outbox.cancel(edit self, id: Int) -> ignorable Body? {
   claim every other: Tag { other.id == id or @schedule.is_fair_to(other, old @schedule) }
   claim identical(result, (old self).body(id)) and @body(id) is none
@@ -393,6 +444,7 @@ pub fn Outbox.cancel(edit self, id: Int) -> ignorable Body? {
 
   body = try @bodies.swap_remove(id)
   @schedule.cancel(id)
+  proof schedule.stays_cut_rightly(old @schedule, @schedule)
   body
 }
 
@@ -404,7 +456,16 @@ pub fn Outbox.flagged(self) -> List<Int> { @ids().filter(id => @status(id) is so
 
 // A split message that isn't flagged has the status of its booked or released piece that arrives
 // last.
-pub fn Outbox.status(self, id: Int) -> read Status? { @schedule.message_status(id) }
+pub fn Outbox.status(self, id: Int) -> read Status? {
+  claim if @message(id) is some(held) and held.split is none {
+    result == @schedule.status(whole(id))
+  }
+
+  claim (result is some(:flagged)) == @schedule.lacks_room(id)
+  claim if result is some(:flagged) { @schedule.has_none_booked(id) }
+
+  @schedule.message_status(id)
+}
 
 // When a message arrives, or the last of its booked and released pieces does. Returns none if it's
 // flagged, or isn't held.

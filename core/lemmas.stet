@@ -6,12 +6,13 @@ pub spec fn Schedule.is_settled(self) -> Bool {
   @is_sound() and @is_up_to_date() and @flags_rightly()
 }
 
-// Whether each flagged message is still to have its turn, or has no route and outranks or equals
-// all who are. Those can only free room that it could have taken anyway.
+// Whether each flagged message is still to have its turn, or is rightly flagged and outranks or
+// equals all who are. Those can only free room that it could have taken anyway.
 spec fn Schedule.overlooks_nobody(self, turns: [Turn]) -> Bool {
   every tag: Tag {
     if @status(tag) is some(:flagged) and not any turn in turns { turn.id == tag.id } {
-      @has_no_route(tag) and every turn in turns { turn.priority <= priority_of(@entries, tag) }
+      @is_rightly_flagged(tag)
+        and every turn in turns { turn.priority <= priority_of(@entries, tag) }
     }
   }
 }
@@ -58,7 +59,9 @@ spec fn Schedule.is_stranded(self, tag: Tag) -> Bool {
 
 // Whether it has the same messages, and has lost no notice.
 spec fn Schedule.follows(self, before: Schedule) -> Bool {
-  has_same_parcels(before.entries, @entries) and before.notices.is_prefix_of(@notices)
+  identical(@messages, before.messages)
+    and has_same_parcels(before.entries, @entries)
+    and before.notices.is_prefix_of(@notices)
 }
 
 spec fn Schedule.follows_fairly(self, before: Schedule) -> Bool {
@@ -93,13 +96,37 @@ spec fn Schedule.only_rebooks(self, before: Schedule) -> Bool {
   every tag: Tag { @is_same_or_rebooked(before, tag) }
 }
 
-// Whether a line has only flagged messages, up to some priority.
+// Whether a line has only messages that are held, up to some priority.
 spec fn Schedule.is_line(self, turns: [Turn], up_to: Int) -> Bool {
   is_orderly(turns) and every turn in turns { @is_waiting(turn) and turn.priority <= up_to }
 }
 
 spec fn Schedule.is_waiting(self, turn: Turn) -> Bool {
-  @status(whole(turn.id)) is some(:flagged) and @message(turn.id)?.priority == turn.priority
+  @message(turn.id)?.priority == turn.priority
+}
+
+spec fn Schedule.has_had_its_turn(self, id: Int) -> Bool {
+  every tag: Tag { tag.id != id or @is_rightly_flagged(tag) }
+}
+
+// Whether a message's booking has changed nobody else, but for waiting parcels of lower priority.
+spec fn Schedule.displaces_only(self, before: Schedule, id: Int, losers: [Tag]) -> Bool {
+  every other: Tag {
+    if losers.has(other) {
+      @message(id) is some(winner)
+        and priority_of(@entries, other) < winner.priority
+        and before.status(other) is some(:booked(_))
+        and @status(other) is some(:flagged)
+    } else {
+      other.id == id or @entries.get(other) == before.entries.get(other)
+    }
+  }
+}
+
+spec fn Schedule.is_unchanged(self, before: Schedule) -> Bool {
+  identical(@entries, before.entries)
+    and plan.differ_only_in(before.plan.timelines, @plan.timelines, [])
+    and @notices == before.notices
 }
 
 spec fn is_orderly(turns: [Turn]) -> Bool {
@@ -201,6 +228,17 @@ pub proof fn Schedule.good_news_breaks_nobody(self, revised: Contact) {
   }
 }
 
+proof fn has_to_give_way(before: Schedule, loss: Displacement, revised: Contact, late: Set<Tag>) {
+  require before.accounts_for_slots() and every _ in late { before.added_delay(revised) > 0s }
+  require before.plan.timelines.get(revised.id) is some(was)
+    and timeline.is_allowed(loss, was, revised, late)
+  claim before.must_give_way(loss.loser, loss.winner.id, revised)
+
+  prove every slot in before.plan.timelines[revised.id].slots {
+    holds(before.plan.timelines, revised.id, slot)
+  }
+}
+
 proof fn hops_are_in_window(schedule: Schedule, tag: Tag) {
   require schedule.has_its_room(tag)
   claim if schedule.entries.get(tag) is some(entry) and entry.status is :booked(route) {
@@ -240,6 +278,19 @@ proof fn keeps_its_future(before: Schedule, after: Schedule, tag: Tag) {
       )
     }
   }
+}
+
+pub proof fn stays_cut_rightly(before: Schedule, after: Schedule) {
+  require before.is_cut_rightly()
+  require every id: Int {
+    after.message(id) is none or after.message(id) == before.message(id)
+  }
+
+  require every tag: Tag {
+    after.parcel(tag) == if after.messages.has(tag.id) { before.parcel(tag) } else { none }
+  }
+
+  claim after.is_cut_rightly()
 }
 
 proof fn stays_fair(first: Schedule, second: Schedule, third: Schedule) {
@@ -300,13 +351,13 @@ proof fn still_flags_rightly(before: Schedule, after: Schedule) {
   require before.flags_rightly() and after.station == before.station and after.now >= before.now
   require keeps_obstacles(before.plan.timelines, after.plan.timelines, Int.min_value())
   require every tag, entry in after.entries {
-    entry.status is not :flagged or before.entries.get(tag) == entry
+    entry.status is :released(_) or before.entries.get(tag) == entry
   }
 
   claim after.flags_rightly()
 
   prove every tag: Tag {
-    if after.status(tag) is some(:flagged) { after.has_no_route(tag) }
+    if tag.is_whole() and after.status(tag) is some(:flagged) { after.has_no_route(tag) }
   } by {
     gains_no_route(before, after, tag)
   }

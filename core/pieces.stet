@@ -23,6 +23,9 @@ pub fn Schedule.pieces(self, id: Int) -> List<PieceStatus>? {
 
 // A message stands as its last parcel to arrive does, unless one is without room.
 pub fn Schedule.message_status(self, id: Int) -> read Status? {
+  claim if @entries.has(whole(id)) { result == @status(whole(id)) }
+  claim if @accounts_for_parcels() { (result is some(:flagged)) == @lacks_room(id) }
+
   if @entries.has(whole(id)) { return @status(whole(id)) }
   tags = @tags_of(id)
   last = try tags.max_by(tag => match @entries[tag].status {
@@ -37,8 +40,17 @@ fn Schedule.is_flagged(self, id: Int) -> Bool { @message_status(id) is some(:fla
 
 // The parcels of a message that have yet to be confirmed, in order.
 fn Schedule.tags_of(self, id: Int) -> List<Tag> {
+  claim is_increasing(result) and every tag in result { tag.id == id and @entries.has(tag) }
+  claim every tag: Tag {
+    if tag.id == id and @entries.has(tag) and @accounts_for_parcels() { result.has(tag) }
+  }
+
   message = @message(id) else return []
   tags = List.filled_by(piece_count(message) + 1, piece => Tag { id, piece })
+  prove every tag: Tag {
+    if tag.id == id and has_part(message, tag.piece) { tags[tag.piece] == tag }
+  }
+
   tags.filter(tag => @entries.has(tag))
 }
 
@@ -50,6 +62,36 @@ fn Schedule.confirmed(self, id: Int) -> List<Int> {
 
 // Books all of a message's parcels that are without room, or none of them.
 fn Schedule.book_message(edit self, id: Int) -> Outcome {
+  proved require @is_sound() and @messages.has(id)
+  claim @is_sound() and @only_rebooks(old self) and @follows_fairly(old self)
+  claim has_same_terms(old @plan.timelines, @plan.timelines)
+  claim @has_had_its_turn(id)
+  claim every route: Route {
+    if (old @entries).get(whole(id)) is some(entry)
+        and entry.status is :flagged
+        and (old self).offers(route, whole(id), entry.parcel) {
+      @arrives_by(whole(id), route.arrives())
+    }
+  }
+
+  // Nobody is displaced by a try that fails.
+  claim match result {
+    :booked(losers) => @displaces_only(old self, id, losers) and not @lacks_room(id)
+    :no_route => @is_unchanged(old self)
+    :gave_up => @displaces_only(old self, id, []) and not (old self).has_none_booked(id)
+  }
+
+  // The room that it frees is no news to a message that outranks all who had it.
+  claim every other: Tag {
+    if (old self).is_rightly_flagged(other) {
+      @is_rightly_flagged(other) or match result {
+        :booked(losers) => not outranks(@entries, other, losers)
+        :no_route => false
+        :gave_up => priority_of(@entries, other) <= @messages[id].priority
+      }
+    }
+  }
+
   displaced = match @status(whole(id)) {
     some(:flagged) => @book(whole(id)) else return :no_route
     some(_) => return :booked([])
@@ -61,6 +103,23 @@ fn Schedule.book_message(edit self, id: Int) -> Outcome {
 }
 
 fn Schedule.book_pieces(edit self, id: Int) -> List<Tag>? {
+  proved require @is_sound()
+  claim @is_sound() and @only_rebooks(old self) and @follows_fairly(old self)
+  claim has_same_terms(old @plan.timelines, @plan.timelines)
+  claim if result is some(losers) {
+    @displaces_only(old self, id, losers) and not @lacks_room(id)
+  } else {
+    @is_unchanged(old self) and @lacks_room(id)
+  }
+
+  claim every other: Tag {
+    if (old self).has_no_route(other) and outranks(@entries, other, result else []) {
+      @has_no_route(other)
+    }
+  } by {
+    if result is none { gains_no_route(old self, self, other) }
+  }
+
   tags = @tags_of(id).filter(tag => @entries[tag].status is :flagged)
   requests = tags.map(tag => @entries[tag].request(tag))
   destination = @messages[id].destination
@@ -69,8 +128,24 @@ fn Schedule.book_pieces(edit self, id: Int) -> List<Tag>? {
   }
 
   var displaced = List<Tag>()
-  for tag in tags {
+  for at, tag in tags {
+    invariant @is_sound() and @only_rebooks(old self) and @follows_fairly(old self)
+    invariant has_same_terms(old @plan.timelines, @plan.timelines)
+    invariant @displaces_only(old self, id, displaced)
+    invariant every each in tags[at..] { @status(each) is some(:flagged) }
+    invariant every each: Tag {
+      if each.id == id and @status(each) is some(:flagged) { tags[at..].has(each) }
+    }
+
+    invariant every other: Tag {
+      if (old self).has_no_route(other) and outranks(old @entries, other, displaced) {
+        @has_no_route(other)
+      }
+    }
+
+    spec before = self
     displaced.append(@book(tag) else panic("the trial found room for each piece"))
+    proof stays_fair(old self, before, self)
   }
 
   displaced
@@ -78,11 +153,54 @@ fn Schedule.book_pieces(edit self, id: Int) -> List<Tag>? {
 
 // Frees the room of any pieces that a message has booked, since another has found none.
 fn Schedule.give_up(edit self, id: Int) -> Outcome {
+  proved require @is_sound() and @lacks_room(id) and not @entries.has(whole(id))
+  claim @is_sound() and @only_rebooks(old self) and @follows_fairly(old self)
+  claim has_same_terms(old @plan.timelines, @plan.timelines)
+  claim @has_none_booked(id) and @displaces_only(old self, id, [])
+  claim if (old self).has_none_booked(id) {
+    result is :no_route and @is_unchanged(old self)
+  } else {
+    result is :gave_up
+  }
+
+  claim every other: Tag {
+    if (old self).has_no_route(other) and priority_of(@entries, other) > @messages[id].priority {
+      @has_no_route(other)
+    }
+  } by {
+    gains_no_route(old self, self, other)
+  }
+
   booked = @tags_of(id).filter(tag => @entries[tag].status is :booked(_))
   if booked.is_empty() { return :no_route }
-  for tag in booked { _ = @free_room(tag) }
+  for at, tag in booked {
+    invariant @is_sound() and has_same_parcels(old @entries, @entries)
+    invariant has_same_terms(old @plan.timelines, @plan.timelines)
+    invariant room.keeps_others(old @plan.timelines, @plan.timelines, booked)
+    invariant every each: Tag {
+      if booked[..at].has(each) {
+        @status(each) is some(:flagged)
+      } else {
+        @entries.get(each) == (old @entries).get(each)
+      }
+    }
+
+    _ = @free_room(tag)
+  }
+
+  prove every tag in booked { priority_of(old @entries, tag) == @messages[id].priority }
+  prove every priority: Int {
+    if priority > @messages[id].priority {
+      keeps_obstacles(old @plan.timelines, @plan.timelines, priority)
+    }
+  }
+
   @known_flagged.add(id)
   @notify(whole(id), :flagged)
+  prove every tag in booked { has_given_up(tag, @notices, old @notices.size) } by {
+    prove @notices[old @notices.size] == notice_of(whole(id), :flagged)
+  }
+
   :gave_up
 }
 

@@ -184,9 +184,11 @@ fn Plan.book_chain(
   proved require displaced.is_empty()
   claim is_timely(result, from, to, now, request.deadline)
   claim is_booking(old @timelines, @timelines, request, result.hops, displaced)
+  claim differ_only_in(old @timelines, @timelines, chain.contacts)
 
   var hops = List<Hop>()
   for contact in chain.contacts {
+    invariant differ_only_in(old @timelines, @timelines, chain.contacts)
     invariant @network.indexes(@timelines)
     invariant is_booking(old @timelines, @timelines, request, hops, displaced)
     invariant every id, timeline in @timelines { timeline.contact.id == id }
@@ -225,7 +227,8 @@ pub fn Plan.could_book_all(
   booked_route: pure fn(Tag) -> Route,
 ) -> Bool {
   require from != to
-  claim identical(@timelines, old @timelines)
+  claim differ_only_in(old @timelines, @timelines, [])
+  claim result or not requests.is_empty()
 
   // A dead end that's found before anything has changed is worth keeping.
   first = requests.first() else return true
@@ -240,6 +243,8 @@ pub fn Plan.could_book_all(
   network = copy @network
   var saved = Timelines(), has_room = true
   for urgent in requests {
+    invariant is_saved(old @timelines, @timelines, saved)
+
     (chain, request) = @choose_chain(from, to, urgent, now) else {
       has_room = false
       break
@@ -249,14 +254,24 @@ pub fn Plan.could_book_all(
     @save(chain.contacts, edit saved)
     _ = @book_chain(from, to, chain, request, now, edit displaced)
     for loser in displaced {
+      invariant is_saved(old @timelines, @timelines, saved)
+
       route = booked_route(loser)
       @save(route.hops.map(hop => hop.contact), edit saved)
       @free(loser, route)
     }
   }
 
-  for contact, timeline in saved { @timelines[contact] = timeline }
+  for contact, timeline in saved {
+    invariant is_saved(old @timelines, @timelines, saved)
+    invariant every id, was in saved { _rest.has(id) or @timelines.get(id) == was }
+
+    @timelines[contact] = timeline
+  }
+
+  proof have_same_entries(old @timelines, @timelines)
   @network = network
+  proof @network.keeps_dead_ends(old @timelines, @timelines)
   has_room
 }
 
@@ -279,7 +294,25 @@ fn Plan.has_places(
 
 // Keeps a copy of some contacts' timelines, unless there's one already.
 fn Plan.save(self, contacts: [Text], edit saved: Timelines) {
-  for contact in contacts {
+  claim every id: Text {
+    saved.get(id)
+      == if contacts.has(id) {
+        (old saved).get(id) else @timelines.get(id)
+      } else {
+        (old saved).get(id)
+      }
+  }
+
+  for at, contact in contacts {
+    invariant every id: Text {
+      saved.get(id)
+        == if contacts[..at].has(id) {
+          (old saved).get(id) else @timelines.get(id)
+        } else {
+          (old saved).get(id)
+        }
+    }
+
     if not saved.has(contact) { saved[contact] = @timelines[contact] }
   }
 }
@@ -287,6 +320,7 @@ fn Plan.save(self, contacts: [Text], edit saved: Timelines) {
 // Gives up whatever room a message still has on its route.
 pub fn Plan.free(edit self, message: Tag, route: Route) {
   claim has_same_terms(old @timelines, @timelines)
+  claim differ_only_in(old @timelines, @timelines, route.hops.map(hop => hop.contact))
   claim every id: Text {
     every slot: Slot {
       holds(@timelines, id, slot)
@@ -296,6 +330,7 @@ pub fn Plan.free(edit self, message: Tag, route: Route) {
 
   @network.forget_dead_ends()
   for at, hop in route.hops {
+    invariant differ_only_in(old @timelines, @timelines, route.hops.map(each => each.contact))
     invariant has_same_terms(old @timelines, @timelines) and @network.indexes(@timelines)
     invariant every id: Text {
       every slot: Slot {
@@ -383,5 +418,31 @@ pub spec fn is_made_firm(before: Timelines, after: Timelines, message: Tag, hops
           holds(before, id, slot)
         }
     }
+  }
+}
+
+spec fn has_same_order(before: Timelines, after: Timelines) -> Bool {
+  after.size == before.size
+    and every at in 0..before.size { after.entry_list()[at].key == before.entry_list()[at].key }
+}
+
+pub spec fn differ_only_in(before: Timelines, after: Timelines, contacts: [Text]) -> Bool {
+  has_same_order(before, after)
+    and every id: Text { contacts.has(id) or after.get(id) == before.get(id) }
+}
+
+// Whether putting back the saved timelines would undo every change.
+spec fn is_saved(before: Timelines, after: Timelines, saved: Timelines) -> Bool {
+  has_same_order(before, after)
+    and every id: Text { (saved.get(id) else after.get(id)) == before.get(id) }
+}
+
+proof fn have_same_entries(before: Timelines, after: Timelines) {
+  require has_same_order(before, after) and every id: Text { after.get(id) == before.get(id) }
+  claim after.entry_list() == before.entry_list()
+
+  prove every at in 0..before.size { after.entry_list()[at] == before.entry_list()[at] } by {
+    prove before.get(before.entry_list()[at].key) == before.entry_list()[at].value
+    prove after.get(after.entry_list()[at].key) == after.entry_list()[at].value
   }
 }

@@ -1,4 +1,5 @@
-// What an outbox's claims about its schedule mean. Nothing here runs.
+// What an outbox's claims about its schedule mean. Nothing here runs. Where a term takes a tag,
+// what it says of a message goes for one piece too.
 part of schedule
 
 pub spec fn Schedule.parcel(self, tag: Tag) -> Parcel? { @entries.get(tag)?.parcel }
@@ -25,8 +26,32 @@ pub spec fn Schedule.has_its_room(self, tag: Tag) -> Bool {
   }
 }
 
+// Each parcel is a part of a message that's held, and has its priority and expiry.
+spec fn Schedule.accounts_for_parcels(self) -> Bool {
+  (every id, _ in @messages { id < @next_id }) and every tag: Tag {
+    if @parcel(tag) is some(parcel) {
+      @messages.get(tag.id) is some(message)
+        and has_part(message, tag.piece)
+        and (parcel.priority, parcel.expires) == (message.priority, message.expires)
+    }
+  }
+}
+
+// Each parcel has its share of a message's bytes, and each message has a parcel left to send.
+pub spec fn Schedule.is_cut_rightly(self) -> Bool {
+  (every tag: Tag {
+    if @parcel(tag) is some(parcel) {
+      @messages.get(tag.id) is some(message) and is_part_of(parcel, message, tag.piece)
+    }
+  }) and every id, _ in @messages { @has_unsent(id) }
+}
+
+pub spec fn Schedule.has_unsent(self, id: Int) -> Bool {
+  any tag: Tag { tag.id == id and @parcel(tag) is not none }
+}
+
 spec fn Schedule.accounts_for_slots(self) -> Bool {
-  (every tag, _ in @entries { tag.id < @next_id }) and every contact: Text {
+  @accounts_for_parcels() and every contact: Text {
     every slot: Slot {
       if holds(@plan.timelines, contact, slot) {
         slot.message.id < @next_id and is_owned(slot, contact, @entries.get(slot.message))
@@ -55,13 +80,23 @@ spec fn Schedule.is_ahead(self, tag: Tag) -> Bool {
   if @status(tag) is some(:booked(route)) { @now <= route.departs() } else { true }
 }
 
-// Whether a message is flagged only while it has no timely route.
+// Whether a whole message is flagged only while it has no timely route, and a split one's waiting
+// pieces all have room, or none has.
 pub spec fn Schedule.flags_rightly(self) -> Bool {
   every tag: Tag { @is_rightly_flagged(tag) }
 }
 
 spec fn Schedule.is_rightly_flagged(self, tag: Tag) -> Bool {
-  @status(tag) is not some(:flagged) or @has_no_route(tag)
+  @status(tag) is not some(:flagged)
+    or if tag.is_whole() { @has_no_route(tag) } else { @has_none_booked(tag.id) }
+}
+
+pub spec fn Schedule.lacks_room(self, id: Int) -> Bool {
+  any tag: Tag { tag.id == id and @status(tag) is some(:flagged) }
+}
+
+pub spec fn Schedule.has_none_booked(self, id: Int) -> Bool {
+  every tag: Tag { tag.id != id or @status(tag) is not some(:booked(_)) }
 }
 
 spec fn Schedule.has_no_route(self, tag: Tag) -> Bool {
@@ -78,7 +113,7 @@ pub spec fn Schedule.offers(self, route: Route, tag: Tag, parcel: Parcel) -> Boo
 }
 
 // Whether a message is no worse off than it was, unless it was still waiting, and a new notice says
-// that one of higher priority displaced it.
+// that one of higher priority displaced it, or that it's a piece of a message that's been flagged.
 pub spec fn Schedule.is_fair_to(self, tag: Tag, before: Schedule) -> Bool {
   @is_fair_by(@notices, tag, before)
 }
@@ -123,8 +158,9 @@ spec fn Schedule.added_delay(self, revised: Contact) -> Duration {
 pub spec fn Schedule.is_fair_by(self, notices: [Notice], tag: Tag, before: Schedule) -> Bool {
   match before.status(tag) {
     some(:released(_)) => @status(tag) == before.status(tag)
-    some(:booked(was)) =>
-      @arrives_by(tag, was.arrives()) or @was_displaced(tag, notices, before.notices.size)
+    some(:booked(was)) => @arrives_by(tag, was.arrives())
+      or @was_displaced(tag, notices, before.notices.size)
+      or has_given_up(tag, notices, before.notices.size)
     else => true
   }
 }
@@ -140,6 +176,12 @@ spec fn Schedule.was_displaced(self, tag: Tag, notices: [Notice], since: Int) ->
       and notices[at].change is :unbooked(:displaced(winner))
       and @message(winner) is some(urgent)
       and urgent.priority > priority_of(@entries, tag)
+  }
+}
+
+spec fn has_given_up(tag: Tag, notices: [Notice], since: Int) -> Bool {
+  not tag.is_whole() and any at in 0..notices.size {
+    at >= since and notices[at].id == tag.id and notices[at].change is :flagged
   }
 }
 

@@ -1,6 +1,6 @@
 // Decides when each message goes, and decides again as things change. It never sees their bodies.
 import ./contact { Contact }
-import ./message { Message, Parcel, parcel_of, piece_count, piece_of }
+import ./message { Message, Parcel, has_part, is_part_of, parcel_of, piece_count, piece_of, uncut }
 import ./plan { Plan }
 import ./room {
   carries, has_same_terms, holds, is_added, is_freed, is_replanned, keeps_obstacles, keeps_slots,
@@ -55,6 +55,7 @@ pub data Expiry { id: Int, message: Message, confirmed: List<Int> }
 
 pub data Progress { released: List<Release>, expired: List<Expiry>, notices: List<Notice> }
 
+// How a parcel stands. A piece that's flagged is one without room.
 pub type Entry {
   parcel: Parcel,
   status: Status,
@@ -142,7 +143,7 @@ pub fn Schedule.revise_contact(edit self, contact: Contact) -> Bool {
   true
 }
 
-// Revises a contact in the plan, and returns the messages that lose their bookings by it.
+// Revises a contact in the plan, and returns the parcels that lose their bookings by it.
 fn Schedule.take_new_terms(edit self, contact: Contact, added_delay: Duration) -> List<Tag> {
   proved require @is_sound() and @is_up_to_date() and added_delay == @added_delay(contact)
   claim @is_sound() and @is_up_to_date() and @follows(old self)
@@ -182,6 +183,8 @@ fn Schedule.take_new_terms(edit self, contact: Contact, added_delay: Duration) -
     @status(each.loser) is some(:booked(route))
       and route.takes(contact.id)
       and (old self).must_give_way(each.loser, each.winner.id, contact)
+  } by {
+    has_to_give_way(old self, each, contact, late)
   }
 
   broken = dependents.filter(
@@ -340,7 +343,7 @@ pub fn Schedule.cancel_contact(edit self, contact: Str) -> Bool {
   true
 }
 
-// The messages to rebook if a contact fails them. A released one may be leaving at this moment, so
+// The parcels to rebook if a contact fails them. A released one may be leaving at this moment, so
 // it only comes back if its first hop fails. Trouble further on is for the next station to mend.
 fn Schedule.dependents(self, contact: Str) -> List<Tag> {
   claim every tag: Tag { result.has(tag) == @depends_on(tag, contact) }
@@ -359,17 +362,13 @@ fn Schedule.share_room(edit self, unbooked: [Tag]) {
   claim @is_sound() and @flags_rightly() and @only_rebooks(old self) and @follows_fairly(old self)
   claim has_same_terms(old @plan.timelines, @plan.timelines)
 
-  just_unbooked = Set.of(unbooked.map(tag => tag.id))
-  var line = @entries.filter_map((tag, entry) => {
-    if entry.status is :released(_) { return none }
-    entry.turn(tag, was_flagged: entry.status is :flagged and not just_unbooked.has(tag.id))
-  })
-
-  line.sort_with(goes_first)
-  line.dedup()
+  line = @all_turns(Set.of(unbooked.map(tag => tag.id)))
   by_priority = line.group_by(turn => turn.priority)
   priorities = by_priority.keys().sorted()
-  prove every _, entry in @entries { priorities.has(entry.parcel.priority) }
+  prove every _, entry in @entries {
+    entry.status is :released(_) or priorities.has(entry.parcel.priority)
+  }
+
   prove every turn in line { @message(turn.id)?.priority == turn.priority }
 
   for at, priority in reverse priorities {
@@ -383,7 +382,9 @@ fn Schedule.share_room(edit self, unbooked: [Tag]) {
     equals = by_priority[priority]
     prove every turn in equals { line.has(turn) and turn.priority == priority }
     prove every tag, entry in @entries {
-      entry.parcel.priority != priority or any turn in equals { turn.id == tag.id }
+      entry.status is :released(_)
+        or entry.parcel.priority != priority
+        or any turn in equals { turn.id == tag.id }
     }
 
     @share_among(equals, priority)
@@ -392,7 +393,7 @@ fn Schedule.share_room(edit self, unbooked: [Tag]) {
     }
 
     prove every tag: Tag {
-      if priority_of(@entries, tag) < priority and @entries.has(tag) {
+      if priority_of(@entries, tag) < priority and @status(tag) is some(:flagged) {
         priorities[..at].has(priority_of(@entries, tag))
       }
     }
@@ -401,6 +402,36 @@ fn Schedule.share_room(edit self, unbooked: [Tag]) {
   }
 
   @has_canceled_room = false
+}
+
+// A turn for each message that's waiting, or has a piece that is, in order.
+fn Schedule.all_turns(self, just_unbooked: Set<Int>) -> List<Turn> {
+  proved require @accounts_for_parcels()
+  claim every turn in result { @is_waiting(turn) }
+  claim every tag, entry in @entries {
+    entry.status is :released(_)
+      or any turn in result { turn.id == tag.id and turn.priority == entry.parcel.priority }
+  }
+
+  var line = List<Turn>()
+  for tag, entry in @entries {
+    invariant every turn in line { @is_waiting(turn) }
+    invariant every each, held in @entries {
+      _rest.has(each) or held.status is :released(_) or any turn in line { turn.id == each.id }
+    }
+
+    if entry.status is :released(_) { continue }
+    was_flagged = entry.status is :flagged and not just_unbooked.has(tag.id)
+    line.push(entry.turn(tag, was_flagged))
+  }
+
+  spec unsorted = line
+  line.sort_with(goes_first)
+  spec sorted = line
+  prove every turn: Turn { sorted.has(turn) == unsorted.has(turn) }
+  line.dedup()
+  prove every turn: Turn { line.has(turn) == sorted.has(turn) }
+  line
 }
 
 // Shares out the room that cancellations have left since the last advance. An advance that's late
@@ -440,7 +471,7 @@ fn Schedule.share_among(edit self, equals: [Turn], priority: Int) {
   claim @is_sound() and @only_rebooks(old self) and @follows_fairly(old self)
   claim has_same_terms(old @plan.timelines, @plan.timelines)
   claim @flags_as_rightly(old self, priority + 1)
-  claim every turn in equals { @is_rightly_flagged(whole(turn.id)) }
+  claim every turn in equals { @has_had_its_turn(turn.id) }
 
   @book_flagged(equals, priority)
   losers = equals.filter(turn => not turn.was_flagged and @is_flagged(turn.id))
@@ -482,14 +513,14 @@ fn Schedule.book_flagged(edit self, equals: [Turn], priority: Int) {
   claim @is_sound() and @only_rebooks(old self) and @follows_fairly(old self)
   claim has_same_terms(old @plan.timelines, @plan.timelines)
   claim @flags_as_rightly(old self, priority + 1)
-  claim every turn in equals { @is_rightly_flagged(whole(turn.id)) }
+  claim every turn in equals { @has_had_its_turn(turn.id) }
 
   var at = 0
   while at < equals.size {
     invariant has_same_terms(old @plan.timelines, @plan.timelines)
     invariant @is_sound() and @only_rebooks(old self) and @follows_fairly(old self)
     invariant @flags_as_rightly(old self, priority + 1)
-    invariant every done in equals[..at] { @is_rightly_flagged(whole(done.id)) }
+    invariant every done in equals[..at] { @has_had_its_turn(done.id) }
 
     spec before = self
 
@@ -499,7 +530,7 @@ fn Schedule.book_flagged(edit self, equals: [Turn], priority: Int) {
   }
 }
 
-// Books a message afresh, and returns whether its route has changed. It can't end up later, as the
+// Books a parcel afresh, and returns whether its route has changed. It can't end up later, as the
 // room that it gives up is still there for it to take.
 fn Schedule.move_up(edit self, tag: Tag) -> Bool {
   proved require @is_sound() and @status(tag) is some(:booked(_)) and @is_ahead(tag)
@@ -540,17 +571,40 @@ pub fn Schedule.add(edit self, take message: Message) -> Int {
   }
 
   claim every route: Route {
-    if (old self).offers(route, whole(result), parcel_of(old message, 0)) {
+    if (old message).split is none and (old self).offers(route, whole(result), uncut(old message)) {
       @arrives_by(whole(result), route.arrives())
     }
   }
 
   claim every other: Tag { @is_fair_to(other, old self) }
+  claim every tag: Tag {
+    if tag.id == result and has_part(old message, tag.piece) {
+      @parcel(tag) is some(parcel) and is_part_of(parcel, old message, tag.piece)
+    } else {
+      @parcel(tag) == (old self).parcel(tag)
+    }
+  }
+
+  claim if (old self).is_cut_rightly() { @is_cut_rightly() }
+  claim if @lacks_room(result) {
+    every tag, entry in old @entries { @entries.get(tag) == entry }
+  }
 
   id = @next_id
   @next_id += 1
   count = piece_count(message)
   for piece in min(1, count)..count + 1 {
+    invariant every tag: Tag {
+      if tag.id == id and min(1, count) <= tag.piece < piece {
+        @entries.get(tag) is some(entry)
+          and entry.status is :flagged
+          and is_part_of(entry.parcel, message, tag.piece)
+          and (entry.parcel.priority, entry.parcel.expires) == (message.priority, message.expires)
+      } else {
+        @entries.get(tag) == (old @entries).get(tag)
+      }
+    }
+
     @entries[Tag { id, piece }] = Entry { parcel: parcel_of(message, piece), status: :flagged }
   }
 
@@ -561,13 +615,38 @@ pub fn Schedule.add(edit self, take message: Message) -> Int {
     gains_no_route(old self, self, other)
   }
 
+  prove if count == 0 { @parcel(whole(id)) == uncut(old message) }
   if not @place(id) { @flag(id) }
+  prove @parcel(Tag { id, piece: count }) is not none
+  prove every other: Int {
+    if other == id or (old self).has_unsent(other) { @has_unsent(other) }
+  }
+
   id
 }
 
 // Books a flagged message, and rebooks those that it displaces. Returns false, and changes nothing,
 // if it has no timely route.
 fn Schedule.place(edit self, id: Int) -> Bool {
+  proved require @is_sound() and @is_up_to_date() and @messages.has(id) and @has_none_booked(id)
+  proved require every tag: Tag { tag.id == id or @is_rightly_flagged(tag) }
+  claim @is_settled() and @follows_fairly(old self)
+  claim has_same_terms(old @plan.timelines, @plan.timelines)
+  claim if result { not @lacks_room(id) } else { @is_unchanged(old self) }
+  claim every tag, entry in old @entries {
+    if tag.id != id and entry.parcel.priority >= @messages[id].priority {
+      @entries.get(tag) == entry
+    }
+  }
+
+  claim every route: Route {
+    if (old @entries).get(whole(id)) is some(entry)
+        and entry.status is :flagged
+        and (old self).offers(route, whole(id), entry.parcel) {
+      @arrives_by(whole(id), route.arrives())
+    }
+  }
+
   :booked(displaced) = @book_message(id) else return false
   if displaced.map(other => @entries[other].parcel.priority).max() is some(highest) {
     // The room that they leave is no news to a higher priority, which could have taken it anyway.
@@ -587,12 +666,20 @@ pub fn Schedule.cancel(edit self, id: Int) {
     @message(other) == if other == id { none } else { (old self).message(other) }
   }
 
+  claim every tag: Tag {
+    @parcel(tag) == if tag.id == id { none } else { (old self).parcel(tag) }
+  }
+
   if @remove_message(id) { @offer_canceled_room() }
 }
 
 // The flagged messages are offered it at once. Moving the others up takes a search for each, so
 // that's done once, in the next advance.
 fn Schedule.offer_canceled_room(edit self) {
+  proved require @is_sound() and @is_up_to_date()
+  claim @is_settled() and @follows_fairly(old self)
+  claim has_same_terms(old @plan.timelines, @plan.timelines)
+
   @rebook([])
   @has_canceled_room = @entries.any((_, entry) => entry.status is :booked(_))
 }
@@ -605,18 +692,26 @@ pub fn Schedule.confirm(edit self, tag: Tag) -> Bool {
   claim every other: Tag { other == tag or @is_fair_to(other, old self) }
   claim has_same_terms(old @plan.timelines, @plan.timelines)
   claim result == (old @entries).has(tag)
+  claim result or identical(self, old self)
   claim every other: Tag {
     @parcel(other) == if other == tag { none } else { (old self).parcel(other) }
   }
 
   claim every id: Int {
-    @message(id) == (old self).message(id) or (id == tag.id and @message(id) is none)
+    @message(id)
+      == if result and id == tag.id and not @has_unsent(id) { none } else { (old self).message(id) }
   }
 
   // A released one's room stays booked, since it's about to use it.
   entry = @entries.swap_remove(tag) else return false
   if entry.status is :booked(route) { @plan.free(tag, route) }
   if tag.is_whole() or @tags_of(tag.id).is_empty() { @messages.swap_remove(tag.id) }
+  prove @is_sound()
+  prove @messages.has(tag.id) == @has_unsent(tag.id)
+  prove if entry.status is not :booked(_) { @flags_rightly() } by {
+    still_flags_rightly(old self, self)
+  }
+
   match entry.status {
     :booked(_) => @offer_canceled_room()
     :released(_) => {}
@@ -649,6 +744,10 @@ pub fn Schedule.advance(edit self, now: Moment) -> Progress {
   proved require @is_settled()
   claim @is_settled()
   claim is_expiry(old @messages, @messages, now, result.expired)
+  claim every tag: Tag {
+    @parcel(tag) == if @messages.has(tag.id) { (old self).parcel(tag) } else { none }
+  }
+
   claim @now == now and @holds_nothing_back() and is_in_turn(result.released)
   claim every release in result.released { @may_send(release) }
   claim every tag: Tag {
@@ -721,7 +820,10 @@ fn Schedule.remove_expired(edit self) -> List<Expiry> {
   proved require @is_sound()
   claim @is_sound()
   claim is_expiry(old @messages, @messages, @now, result)
-  claim every tag, entry in @entries { (old @entries).get(tag) == entry }
+  claim every tag: Tag {
+    @entries.get(tag) == if @messages.has(tag.id) { (old @entries).get(tag) } else { none }
+  }
+
   claim has_same_terms(old @plan.timelines, @plan.timelines)
   claim identical(@plan, old @plan) or any _, entry in old @entries {
     entry.status is not :flagged and entry.parcel.expires <= @now
@@ -755,11 +857,11 @@ fn Schedule.remove_expired(edit self) -> List<Expiry> {
 
     invariant @is_sound()
     invariant has_same_terms(old @plan.timelines, @plan.timelines)
-    invariant every each, entry in old @entries {
-      @entries.has(each) or entry.parcel.expires <= @now
+    invariant every id, message in old @messages { @messages.has(id) or message.expires <= @now }
+    invariant every id, message in @messages { (old @messages).get(id) == message }
+    invariant every tag: Tag {
+      @entries.get(tag) == if @messages.has(tag.id) { (old @entries).get(tag) } else { none }
     }
-
-    invariant every each, entry in @entries { (old @entries).get(each) == entry }
 
     _ = @remove_message(gone.id)
   }
@@ -857,8 +959,8 @@ fn Schedule.release(edit self, tag: Tag) -> Release {
   Release { id: tag.id, hop, piece: piece_of(@messages[tag.id], tag.piece) }
 }
 
-// Books a flagged message, and gives notice if that changes what the caller last knew. Returns the
-// messages that it displaced, or none if it has no timely route.
+// Books a flagged parcel, and gives notice if that changes what the caller last knew. Returns the
+// parcels that it displaced, or none if it has no timely route.
 fn Schedule.book(edit self, tag: Tag, last_known: Status = :flagged) -> List<Tag>? {
   proved require @is_sound() and @status(tag) is some(:flagged)
   claim @is_sound() and @is_ahead(tag) and @follows_fairly(old self)
@@ -934,7 +1036,7 @@ fn Schedule.book(edit self, tag: Tag, last_known: Status = :flagged) -> List<Tag
   displaced
 }
 
-// Frees all of some messages' room. They're left flagged until they're passed to `rebook`.
+// Frees all of some parcels' room. They're left flagged until they're passed to `rebook`.
 fn Schedule.unbook(edit self, tags: [Tag], cause: Cause) {
   proved require @accounts_for_slots()
   proved require every tag: Tag { tags.has(tag) or @has_its_room(tag) }
@@ -963,7 +1065,7 @@ fn Schedule.unbook(edit self, tags: [Tag], cause: Cause) {
   }
 }
 
-// The same for messages that have each lost a slot to one that's on its way.
+// The same for parcels that have each lost a slot to one that's on its way.
 fn Schedule.unbook_displaced(edit self, displaced: [Displacement]) {
   proved require @accounts_for_slots()
   claim @accounts_for_slots() and has_same_parcels(old @entries, @entries)
@@ -992,8 +1094,36 @@ fn Schedule.unbook_displaced(edit self, displaced: [Displacement]) {
 
 // Returns whether that freed any room.
 fn Schedule.remove_message(edit self, id: Int) -> Bool {
+  proved require @is_sound()
+  claim @is_sound() and has_same_terms(old @plan.timelines, @plan.timelines)
+  claim every other: Int {
+    @message(other) == if other == id { none } else { (old self).message(other) }
+  }
+
+  claim every tag: Tag {
+    @entries.get(tag) == if tag.id == id { none } else { (old @entries).get(tag) }
+  }
+
+  claim if result {
+    any tag, entry in old @entries { tag.id == id and entry.status is not :flagged }
+  } else {
+    identical(@plan, old @plan)
+  }
+
+  tags = @tags_of(id)
   var had_room = false
-  for tag in @tags_of(id) {
+  for at, tag in tags {
+    invariant @is_sound() and has_same_terms(old @plan.timelines, @plan.timelines)
+    invariant every each: Tag {
+      @entries.get(each) == if tags[..at].has(each) { none } else { (old @entries).get(each) }
+    }
+
+    invariant if had_room {
+      any each, entry in old @entries { each.id == id and entry.status is not :flagged }
+    } else {
+      identical(@plan, old @plan)
+    }
+
     if @remove(tag).status is not :flagged { had_room = true }
   }
 
@@ -1018,7 +1148,7 @@ fn Schedule.remove(edit self, tag: Tag) -> Entry {
   entry
 }
 
-// Leaves a message flagged, with no room, and returns the status that it had.
+// Leaves a parcel flagged, with no room, and returns the status that it had.
 fn Schedule.free_room(edit self, tag: Tag) -> Status {
   proved require @accounts_for_slots()
   claim is_freed(old @plan.timelines, @plan.timelines, tag)
@@ -1041,7 +1171,7 @@ fn Schedule.free_room(edit self, tag: Tag) -> Status {
 fn Schedule.rebook(edit self, unbooked: [Tag], up_to: Int = Int.max_value()) {
   proved require @is_sound()
   proved require every tag, entry in @entries {
-    if entry.status is :flagged and entry.parcel.priority > up_to { @has_no_route(tag) }
+    if entry.parcel.priority > up_to { @is_rightly_flagged(tag) }
   }
 
   claim @is_sound() and @flags_rightly()
@@ -1075,6 +1205,14 @@ fn Schedule.rebook(edit self, unbooked: [Tag], up_to: Int = Int.max_value()) {
 
 // A line of the flagged messages, up to some priority.
 fn Schedule.line_up(self, just_unbooked: Set<Int>, up_to: Int) -> Heap<Turn> {
+  proved require @accounts_for_parcels()
+  claim @is_line(result.items(), up_to)
+  claim every tag, entry in @entries {
+    if entry.status is :flagged and entry.parcel.priority <= up_to {
+      any turn in result.items() { turn.id == tag.id }
+    }
+  }
+
   var line = Heap<Turn>()
   for tag, entry in @entries {
     invariant @is_line(line.items(), up_to)
@@ -1152,7 +1290,16 @@ fn next_turn(edit line: Heap<Turn>) -> Turn? {
   first = try line.pop(goes_first)
 
   // A message joins the line once for each of its pieces, but has one turn for them all.
-  while line.peek() == first { _ = line.pop(goes_first) }
+  while line.peek() == first {
+    invariant is_orderly(line.items())
+    invariant every each in line.items() { each.priority <= first.priority }
+    invariant every each: Turn {
+      (old line).items().has(each) == (line.items().has(each) or each == first)
+    }
+
+    _ = line.pop(goes_first)
+  }
+
   first
 }
 
