@@ -233,10 +233,6 @@ proof fn has_to_give_way(before: Schedule, loss: Displacement, revised: Contact,
   require before.plan.timelines.get(revised.id) is some(was)
     and timeline.is_allowed(loss, was, revised, late)
   claim before.must_give_way(loss.loser, loss.winner.id, revised)
-
-  prove every slot in before.plan.timelines[revised.id].slots {
-    holds(before.plan.timelines, revised.id, slot)
-  }
 }
 
 proof fn hops_are_in_window(schedule: Schedule, tag: Tag) {

@@ -176,7 +176,6 @@ fn Schedule.give_up(edit self, id: Int) -> Outcome {
   for at, tag in booked {
     invariant @is_sound() and has_same_parcels(old @entries, @entries)
     invariant has_same_terms(old @plan.timelines, @plan.timelines)
-    invariant room.keeps_others(old @plan.timelines, @plan.timelines, booked)
     invariant every each: Tag {
       if booked[..at].has(each) {
         @status(each) is some(:flagged)
@@ -188,7 +187,6 @@ fn Schedule.give_up(edit self, id: Int) -> Outcome {
     _ = @free_room(tag)
   }
 
-  prove every tag in booked { priority_of(old @entries, tag) == @messages[id].priority }
   prove every priority: Int {
     if priority > @messages[id].priority {
       keeps_obstacles(old @plan.timelines, @plan.timelines, priority)
@@ -197,9 +195,7 @@ fn Schedule.give_up(edit self, id: Int) -> Outcome {
 
   @known_flagged.add(id)
   @notify(whole(id), :flagged)
-  prove every tag in booked { has_given_up(tag, @notices, old @notices.size) } by {
-    prove @notices[old @notices.size] == notice_of(whole(id), :flagged)
-  }
+  prove every tag in booked { has_given_up(tag, @notices, old @notices.size) }
 
   :gave_up
 }

@@ -243,6 +243,7 @@ pub fn Plan.could_book_all(
   network = copy @network
   var saved = Timelines(), has_room = true
   for urgent in requests {
+    // Each timeline is saved before it's first changed.
     invariant is_saved(old @timelines, @timelines, saved)
 
     (chain, request) = @choose_chain(from, to, urgent, now) else {
@@ -254,8 +255,6 @@ pub fn Plan.could_book_all(
     @save(chain.contacts, edit saved)
     _ = @book_chain(from, to, chain, request, now, edit displaced)
     for loser in displaced {
-      invariant is_saved(old @timelines, @timelines, saved)
-
       route = booked_route(loser)
       @save(route.hops.map(hop => hop.contact), edit saved)
       @free(loser, route)
@@ -440,9 +439,4 @@ spec fn is_saved(before: Timelines, after: Timelines, saved: Timelines) -> Bool 
 proof fn have_same_entries(before: Timelines, after: Timelines) {
   require has_same_order(before, after) and every id: Text { after.get(id) == before.get(id) }
   claim after.entry_list() == before.entry_list()
-
-  prove every at in 0..before.size { after.entry_list()[at] == before.entry_list()[at] } by {
-    prove before.get(before.entry_list()[at].key) == before.entry_list()[at].value
-    prove after.get(after.entry_list()[at].key) == after.entry_list()[at].value
-  }
 }

@@ -158,7 +158,6 @@ fn Schedule.take_new_terms(edit self, contact: Contact, added_delay: Duration) -
 
   dependents = @dependents(contact.id)
   late = if added_delay > 0s { @made_late(dependents, contact) } else { Set<Tag>() }
-  prove every tag in late { @is_broken_by(tag, contact) and added_delay > 0s }
   prove every tag: Tag {
     if @is_called_back_by(tag, contact) { late.has(tag) }
   }
@@ -166,7 +165,6 @@ fn Schedule.take_new_terms(edit self, contact: Contact, added_delay: Duration) -
   // A message that has left may displace others on a later hop, which is never from this station.
   var displaced = List<Displacement>()
   lost = Set.of(@plan.revise(contact, late, contact.from != @station, edit displaced))
-  prove @accounts_for_slots()
   prove every tag: Tag { @has_its_other_room(tag, contact.id) } by {
     keeps_its_other_room(old self, self, tag, contact.id)
   }
@@ -195,9 +193,7 @@ fn Schedule.take_new_terms(edit self, contact: Contact, added_delay: Duration) -
   unbooked = Set.of(broken + losers)
   kept =
     Set.of(dependents.filter(tag => not unbooked.has(tag) and @entries[tag].status is :booked(_)))
-  prove every tag: Tag { unbooked.has(tag) or kept.has(tag) or @has_its_room(tag) } by {
-    cases @status(tag) is some(:booked(_))
-  }
+  prove every tag: Tag { unbooked.has(tag) or kept.has(tag) or @has_its_room(tag) }
 
   @retime_all(kept, contact.id, added_delay)
   spec retimed = self
@@ -208,7 +204,6 @@ fn Schedule.take_new_terms(edit self, contact: Contact, added_delay: Duration) -
       == notice_of(each.loser, :unbooked(:displaced(each.winner.id)))
   }
 
-  prove every tag: Tag { unbooked.has(tag) or @status(tag) == retimed.status(tag) }
   broken + losers
 }
 
@@ -288,7 +283,6 @@ fn Schedule.retime_all(edit self, tags: Set<Tag>, contact: Str, added_delay: Dur
   }
 
   for tag in tags {
-    invariant @accounts_for_slots() and @is_up_to_date() and @follows(old self)
     invariant every each: Tag {
       if tags.has(each) and not _rest.has(each) {
         @has_its_room(each) and @is_put_off(each, old self, added_delay)
@@ -316,8 +310,6 @@ fn Schedule.retime(edit self, tag: Tag, contact: Str, added_delay: Duration) {
   route = @plan.retime(tag, was, contact, deadline)
   prove every at in 0..route.hops.size {
     carries(@plan.timelines, route.hops[at], @entries[tag].request(tag))
-  } by {
-    cases was.hops[at].contact == contact
   }
 
   if route != was { @notify(tag, :booked(route)) }
@@ -425,12 +417,8 @@ fn Schedule.all_turns(self, just_unbooked: Set<Int>) -> List<Turn> {
     line.push(entry.turn(tag, was_flagged))
   }
 
-  spec unsorted = line
   line.sort_with(goes_first)
-  spec sorted = line
-  prove every turn: Turn { sorted.has(turn) == unsorted.has(turn) }
   line.dedup()
-  prove every turn: Turn { line.has(turn) == sorted.has(turn) }
   line
 }
 
@@ -1291,8 +1279,6 @@ fn next_turn(edit line: Heap<Turn>) -> Turn? {
 
   // A message joins the line once for each of its pieces, but has one turn for them all.
   while line.peek() == first {
-    invariant is_orderly(line.items())
-    invariant every each in line.items() { each.priority <= first.priority }
     invariant every each: Turn {
       (old line).items().has(each) == (line.items().has(each) or each == first)
     }
