@@ -94,3 +94,15 @@ test "a trial says whether requests fit one after another, and leaves the plan a
   // The dead end that a trial meets is no dead end afterward.
   expect plan.send(2, 500)?.path() == "ab bd"
 }
+
+test "in a trial, a displaced message gives up the rest of its route" {
+  var plan = plan_of([link("ab2", 10, 20), link("bd1", 40, 50)])
+  route = try plan.send(1, 1000)
+  plan.add([link("ab1", 0, 10), link("bd2", 50, 60)])
+  plan.add([link("ac", 10, 20), link("cb", 20, 30), link("cd", 70, 80)])
+  before = copy plan.timelines
+
+  // If ab2 seemed to be taken, the second would go around it by ac, which the third needs.
+  expect plan.could_book_all("a", "d", pieces([1000; 3], priority: 1), at(0), _ => route)
+  expect plan.timelines == before
+}

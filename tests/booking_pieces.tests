@@ -87,3 +87,11 @@ test "a large file goes over three satellite passes" {
 
   expect statuses.size == 94 and counts == [37, 37, 20] and outbox.arrival(id) == at(11_064)
 }
+
+test "booking in order may miss a cleverer fit" {
+  // The short piece could catch F if it went first, and leave G to the long one.
+  var outbox = camp_with([radio("R", 10, 25), ferry("F", 15, 20), ferry("G", 50, 60)])
+  expect outbox.queue(file(150), "") == 1 and outbox.flagged() == [1]
+  ids = [50, 100].map(size => outbox.queue(mail(size), ""))
+  expect ids.map(id => standing(outbox, id)) == ["R 10-15, F 15-20", "R 15-25, G 50-60"]
+}

@@ -54,8 +54,7 @@ test "released pieces come back from a contact that's cut short, and a confirmed
 
 test "room that's given up goes to an older equal that has already had its turn" {
   var outbox = camp_with([direct("P", 100, 130), direct("Q", 200, 210)])
-  _ = outbox.queue(mail(), "")
-  _ = outbox.queue(file(300), "")
+  for message in [mail(), file(300), mail()] { _ = outbox.queue(message, "") }
   _ = outbox.advance(at(0))
   if each(true, false) {
     expect outbox.cancel_contact("P")
@@ -63,7 +62,7 @@ test "room that's given up goes to an older equal that has already had its turn"
     expect outbox.revise_contact(Contact { ..direct("P", 100, 130), rate: 1 })
   }
 
-  expect standing(outbox, 1) == "Q 200-210" and outbox.flagged() == [2]
+  expect standing(outbox, 1) == "Q 200-210" and outbox.flagged() == [2, 3]
   expect summary(outbox.advance(at(0)).notices.filter(one => one.id == 2))
     == "2.1 cut, 2.2 cut, 2 flagged"
 }
