@@ -71,12 +71,14 @@ Rules 1 to 4, 7 and 8 hold for each piece of a split message, though rule 9 may 
   an unknown station is flagged.
 - `advance` forgets the contacts that have closed, and their ids can then be used again.
 - If the clock is put back, the outbox follows it, but what has expired or closed stays gone.
-- What's said above of a message's turns and room holds for each piece. A message's pieces take its
-  place in any order, by their numbers.
+- What's said above of a message's turns and room holds for each piece. Pieces take their message's
+  place in each of those orders, lowest number first.
 - Room that a split message gives up is offered at once to the flagged messages of its priority and
-  lower, since a higher one could already have taken it. That includes the message itself, as one
-  that has just lost its booking. So if its waiting pieces fit when they're booked afresh, it's
-  flagged and booked in the same call.
+  lower. That includes the message itself, as one that has just lost its booking. So if its waiting
+  pieces fit when they're booked afresh, it's flagged and booked in the same call. Booked messages
+  don't move up just for that room.
+- A flagged message isn't tried again just because a lower priority is displaced or gives up its
+  room, which it could already have taken.
 - If a released piece comes back while its message is flagged, there's no second notice of flagging.
   The message counts as having just lost its booking.
 - Confirming a piece that has no room has the rest of its message tried again at once. If it was the

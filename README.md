@@ -3,11 +3,11 @@ A Stet package that holds messages for links that exist only at scheduled times,
 satellite's passes or a ferry's crossings. Give an `Outbox` a plan of contacts, and queue messages
 in it. It books each on the chain of contacts that arrives earliest, releases it when its local
 contact opens, and rebooks it if it's displaced or its window is missed. One with no timely route is
-kept and flagged until it expires.
+kept and flagged until it expires. A large one can go in pieces.
 
 It sends nothing and reads no clock: you tell it the time, and send what it releases. It keeps
 everything in memory, so to outlive a restart, save the messages and queue them again. The room
-that sent messages had on later hops is then forgotten.
+that sent messages had on later hops is then forgotten, and so is which pieces were sent.
 
 A message that has left can't be called back. If a revision takes away its turn on a later hop, it
 gets other room on that contact, and displaces waiting messages of lower priority to do so. But it
@@ -57,9 +57,12 @@ what it receives. demo/main.stet plays a day with an alarm and a canceled ferry.
 | `next_due()` | Says when to call `advance` next. Ask again after any change. |
 | `confirm(id)` | Says that a message was sent. If its contact closes first, it's rebooked. |
 | `retry(id)` | Rebooks a released message that you couldn't send. |
+| `confirm_piece(id, number)`, `retry_piece(id, number)` | Do the same for a piece of a split message. |
 | `cancel(id)` | Withdraws a message. Others move up in the next `advance`, which is due at once. |
 | `cut_short(id, end)`, `revise_contact(contact)`, `cancel_contact(id)` | Say that a contact falls short, and rebook what it can't carry. |
 | `status(id)` | Returns `:booked(route)`, `:released(route)` or `:flagged`. |
+| `arrival(id)` | Says when a message arrives, unless it's flagged. |
+| `pieces(id)` | Returns `:booked(route)`, `:released(route)`, `:sent` or `:without_room` for each piece. |
 | `ids()`, `flagged()`, `message(id)`, `body(id)`, `contact(id)`, `booked_bytes(id)` | Look inside. |
 
 Every call acts at the time of the last `advance`, so call that first if time has passed. But
@@ -80,10 +83,69 @@ that's tried again whenever room is freed. Use only a few priorities, as one mes
 another at each: queueing is 4 times slower with 10 of them than with 3, and over 20 times slower if
 each message has its own.
 
+## Sending a large message in pieces
+Give a message a `split`, with a piece size and any header. It keeps one id and one body, but each
+piece is booked and released on its own, and takes its bytes plus the header on every contact.
+
+```stet
+import local/contacts { Contact, Message, Options, Outbox, Split }
+
+fn main() {
+  start = Moment.epoch()  // This clock is simulated.
+  var outbox = Outbox<Text>.new("camp", start, Options { grace: 0s })
+  pass = Contact { id: "first", from: "camp", to: "city", start, end: start + 2s, rate: 10 }
+  later = Contact { ..pass, id: "second", start: pass.start + 1h, end: pass.end + 1h }
+  outbox.add_contacts([pass, later])
+
+  text = "tides:1.2,1.9,2.4,1.7"
+  split = Split { piece_size: 14, header: 4 }
+  message = Message { destination: "city", size: text.size, expires: start + 24h, split }
+  _ = outbox.queue(message, text)
+
+  while outbox.next_due() is some(now) {
+    for release in outbox.advance(now).released {
+      piece = release.piece else panic("the only message is split")
+      body = outbox.body(release.id) else panic("a released message is held")
+      Console.print("{release.hop.contact}: {body[piece.offset..piece.offset + piece.length]}")
+      if outbox.confirm_piece(release.id, piece.number) is :complete(_) { Console.print("done") }
+    }
+  }
+}
+```
+
+- Pieces are numbered from 1, and the last holds what's left. `queue` fails with `:bad_split(why)`
+  for a piece size under 1, a negative header, more than 1,000 pieces, or a piece that with its
+  header is too large for an Int.
+- Pieces may take different chains, and arrive out of order. You write the headers, a relay queues
+  each piece as an ordinary message, and the receiver joins them.
+- The waiting pieces all have room, or none has. If one loses its room and can't be rebooked, the
+  others give up theirs, and the message is flagged. Released and sent pieces stay as they are.
+- A notice of booking or unbooking names its `piece`. A notice of flagging names none, and stands for
+  all the waiting pieces.
+- `confirm_piece` returns `:complete(body)` for the last unconfirmed piece, `:more_to_send` for any
+  other, and `:unchanged` for one that's unknown or already confirmed. A piece that isn't released
+  counts as sent, and frees its room as a cancellation does. `confirm` and `retry` do nothing to a
+  split message, and return none and false.
+- `status` is `:flagged` if any piece is without room. Otherwise it and `arrival` go by the booked or
+  released piece that arrives last.
+- Canceling or expiry withdraws the whole message, though sent pieces keep their room. An expired
+  one's `confirmed` lists the pieces that were.
+
+**Booking in order may miss a cleverer fit.** Each piece takes its earliest chain with no thought for
+those after it. So a message can be flagged though its pieces would fit in another order, or on
+other chains.
+
+Queueing 200 messages of 100 pieces, half of them flagged, takes about 0.6 s over 348 satellite
+passes, or 1.7 s with three priorities (bench/pieces.stet). It takes about 3.5 s among 5,000 contacts
+and 50 stations. Each time that a message gives up its room, the equals that have just failed are
+tried again, so a call in which very many do is slow: canceling a contact takes 3 s if it flags 1,000
+split messages that had other pieces booked, and 40 s if it flags 2,500.
+
 ## What's proved
 These hold after any series of calls that return. It isn't proved that a call never panics, or that
 it ends. The proofs use Int as the body's type. The claims are in contacts.stet and core/, and
-core/rules.stet and core/room.stet define most of their terms.
+core/rules.stet and core/room.stet define most of their terms. Unless one says otherwise, what's said
+of a message's room, route and release goes for each piece too.
 - **Capacity.** A contact's slots lie inside its window and never overlap, and their bytes are at
   most its rate times its length. Each hop of a booked message has a slot for the whole message, on
   the contact's current terms, at the hop's times to the microsecond. That a message still has its
@@ -98,27 +160,36 @@ core/rules.stet and core/room.stet define most of their terms.
   unless a notice names one of higher priority that displaced it. That leaves out the message that
   you confirm, retry or cancel, one that has expired or missed its turn, and one whose contact fails
   it, by being canceled, getting a lower rate or other ends, or no longer covering its turn. A
-  longer delay is covered next. A revision that's no worse in any way fails nobody.
+  longer delay is covered next. A revision that's no worse in any way fails nobody. In both rules,
+  a booked piece may also lose its room with a notice that its message is flagged.
 - **Longer delays.** If a message still makes its connection and its expiry, a longer delay alone
   leaves it released, or if it was waiting, arriving later by no more than was added, unless it's
   displaced. A released one that no longer makes them from its first hop doesn't stay released.
   These go by the times in its route. The fraction of a microsecond at which a released message's
   turn starts, a connection that has been put off since, and a higher rate that saves a waiting one
   are only tested.
-- **Flagging.** A message is flagged only while no chain has such room to bring it in on time.
+- **Flagging.** A message that isn't split is flagged only while no chain has such room to bring it
+  in on time. That a split one is booked when its pieces fit in order is only tested.
+- **All or none.** A split message's waiting pieces all have room, or none has. It gives up its room
+  only while one of them has none. A try that fails changes no other message's booking.
+- **Cutting.** Cutting a body puts every byte in exactly one piece, and each is booked for its bytes
+  plus the header. A confirmed piece is never booked or released again. That a release carries its
+  piece's offset and length is only tested.
 - **Releasing.** A message is released only while its first contact, which leaves from this station,
   is open. `advance` reports each release, in order of departure, and holds back none that's due.
   A message stays released only while that contact, as it's now planned, has the time for its turn.
 - **Keeping.** A message and its body stay until you confirm or cancel it, or `advance` hands it
-  back, which it does as soon as the message has expired, and no sooner.
+  back, which it does as soon as the message has expired, and no sooner. Confirming a piece hands
+  back the body when no other is left, and no sooner.
 
 The first release of a program that uses the package proves much of this again, which takes about
-half a minute.
+40 s.
 
 ## What's checked as it runs
 The proofs rest on these checks, so a bug that broke one of them would panic.
 - The chain that the search gives joins up, from this station to the destination.
 - It has room on each contact, and arrives by the time that the search said.
+- Pieces that all found room in a trial find it again when they're booked.
 - A hop that's released, or whose delay gets longer, has the times of its slot.
 - A waiting message's hop that a revision keeps departs when it did, and arrives in time for the
   next hop or the expiry. The message arrives later by no more than the delay that was added.
@@ -137,6 +208,11 @@ with rates that need rounding. It also checks these:
 - Each message's last notice matches its status, releases that depart together are in the order
   that NOTES.md gives, and `next_due` is when `advance` next has something to report, or is at once
   after a cancellation.
+- `pieces`, `arrival` and an expired message's `confirmed` are right, and a split message has one
+  notice each time that it comes to be flagged.
+- Where nobody is displaced, pieces get the routes that they would if they were queued by hand. A
+  split message isn't flagged while its only piece without room has a route, or direct contacts have
+  room for all such pieces.
 
 Examples check who gets room first, that nobody is displaced when free room does as well, that fewer
 hops win a tie at a station, that `retry` rebooks, and which turns a late `advance` can move a
