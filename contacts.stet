@@ -1,6 +1,6 @@
 // Holds messages for links that exist only at scheduled times. An Outbox books each message on the
 // chain of contacts that arrives earliest, releases it when its local contact opens, and rebooks it
-// if it's displaced or its window is missed.
+// if it's displaced or its window is missed. A large message can go in pieces.
 //
 // It sends nothing and reads no clock. The caller tells it the time, and sends what it releases.
 
@@ -418,7 +418,9 @@ pub fn Outbox.confirm_piece(edit self, id: Int, piece: Int) -> ignorable Confirm
 // Says that a released message wasn't sent, so that it's rebooked without waiting for its contact
 // to close. Returns false, and does nothing, if the message isn't released or is split.
 pub fn Outbox.retry(edit self, id: Int) -> ignorable Bool {
-  claim every other: Tag { other.id == id or @schedule.is_fair_to(other, old @schedule) }
+  claim every other: Tag {
+    other == whole(id) or @schedule.is_fair_to(other, old @schedule)
+  }
 
   @schedule.retry(whole(id))
 }
@@ -444,7 +446,7 @@ pub fn Outbox.cancel(edit self, id: Int) -> ignorable Body? {
 
   body = try @bodies.swap_remove(id)
   @schedule.cancel(id)
-  proof schedule.stays_cut_rightly(old @schedule, @schedule)
+  proof schedule.stays_cut_rightly(old @schedule, @schedule, id)
   body
 }
 

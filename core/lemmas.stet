@@ -276,17 +276,32 @@ proof fn keeps_its_future(before: Schedule, after: Schedule, tag: Tag) {
   }
 }
 
-pub proof fn stays_cut_rightly(before: Schedule, after: Schedule) {
+pub proof fn stays_cut_rightly(before: Schedule, after: Schedule, id: Int) {
   require before.is_cut_rightly()
-  require every id: Int {
-    after.message(id) is none or after.message(id) == before.message(id)
+  require every other: Int {
+    after.message(other) == before.message(other) or (other == id and after.message(id) is none)
   }
 
   require every tag: Tag {
-    after.parcel(tag) == if after.messages.has(tag.id) { before.parcel(tag) } else { none }
+    after.parcel(tag) == before.parcel(tag) or (tag.id == id and after.parcel(tag) is none)
   }
 
+  require after.messages.has(id) == after.has_unsent(id)
   claim after.is_cut_rightly()
+
+  // Without these steps, a program that imports the package can't prove this.
+  prove every tag: Tag {
+    if after.parcel(tag) is not none {
+      after.has_unsent(tag.id) and after.message(tag.id) == before.message(tag.id)
+    }
+  }
+
+  // The other messages keep the parcels that they had.
+  prove every other: Int {
+    if other != id and after.message(other) is not none {
+      before.has_unsent(other) and after.has_unsent(other)
+    }
+  }
 }
 
 proof fn stays_fair(first: Schedule, second: Schedule, third: Schedule) {

@@ -43,7 +43,7 @@ pub spec fn Schedule.is_cut_rightly(self) -> Bool {
     if @parcel(tag) is some(parcel) {
       @messages.get(tag.id) is some(message) and is_part_of(parcel, message, tag.piece)
     }
-  }) and every id, _ in @messages { @has_unsent(id) }
+  }) and every id: Int { @message(id) is none or @has_unsent(id) }
 }
 
 pub spec fn Schedule.has_unsent(self, id: Int) -> Bool {

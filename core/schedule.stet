@@ -690,6 +690,11 @@ pub fn Schedule.confirm(edit self, tag: Tag) -> Bool {
       == if result and id == tag.id and not @has_unsent(id) { none } else { (old self).message(id) }
   }
 
+  // Without this, a program that imports the package can't prove the Outbox's claim.
+  claim if result and (old self).is_cut_rightly() { @is_cut_rightly() } by {
+    stays_cut_rightly(old self, self, tag.id)
+  }
+
   // A released one's room stays booked, since it's about to use it.
   entry = @entries.swap_remove(tag) else return false
   if entry.status is :booked(route) { @plan.free(tag, route) }

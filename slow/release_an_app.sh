@@ -24,3 +24,19 @@ done"
 
 sed 's|^import contacts|import local/contacts|' "$package/demo/main.stet" > src/main.stet
 stet release
+
+# A release proves only what it calls, so this makes the calls that those leave out.
+cat > src/main.stet <<END
+import local/contacts { Options, Outbox }
+
+fn main() {
+  var outbox = Outbox<Text>.new("camp", Moment.epoch(), Options { grace: 0s })
+  outbox.retry(1)
+  outbox.retry_piece(1, 1)
+  outbox.cancel(1)
+  _ = outbox.cut_short("pass", Moment.epoch())
+  if outbox.contact("pass") is some(pass) { _ = outbox.revise_contact(pass) }
+  _ = (outbox.flagged(), outbox.arrival(1), outbox.pieces(1), outbox.booked_bytes("pass"))
+}
+END
+stet release
