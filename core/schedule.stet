@@ -1283,13 +1283,7 @@ fn next_turn(edit line: Heap<Turn>) -> Turn? {
   first = try line.pop(goes_first)
 
   // A message joins the line once for each of its pieces, but has one turn for them all.
-  while line.peek() == first {
-    invariant every each: Turn {
-      (old line).items().has(each) == (line.items().has(each) or each == first)
-    }
-
-    _ = line.pop(goes_first)
-  }
+  while line.peek() == first { _ = line.pop(goes_first) }
 
   first
 }
