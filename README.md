@@ -182,8 +182,8 @@ of a message's room, route and release goes for each piece too.
   back, which it does as soon as the message has expired, and no sooner. Confirming a piece hands
   back the body when no other is left, and no sooner.
 
-The first release of a program that uses the package proves much of this again, which takes about
-40 s.
+The first release of a program that uses the package proves much of this again, which takes
+a minute at most.
 
 ## What's checked as it runs
 The proofs rest on these checks, so a bug that broke one of them would panic.
