@@ -120,32 +120,32 @@ fn main() {
   each piece as an ordinary message, and the receiver joins them.
 - The waiting pieces all have room, or none has. If one loses its room and can't be rebooked, the
   others give up theirs, and the message is flagged. Released and sent pieces stay as they are.
-- A notice of booking or unbooking names its `piece`. A notice of flagging names none, and stands for
-  all the waiting pieces.
+- A notice of booking or unbooking names its `piece`. A notice of flagging names none, and stands
+  for all the waiting pieces.
 - `confirm_piece` returns `:complete(body)` for the last unconfirmed piece, `:more_to_send` for any
   other, and `:unchanged` for one that's unknown or already confirmed. A piece that isn't released
   counts as sent, and frees its room as a cancellation does. `confirm` and `retry` do nothing to a
   split message, and return none and false.
-- `status` is `:flagged` if any piece is without room. Otherwise it and `arrival` go by the booked or
-  released piece that arrives last.
+- `status` is `:flagged` if any piece is without room. Otherwise it and `arrival` go by the booked
+  or released piece that arrives last.
 - Canceling or expiry withdraws the whole message, though sent pieces keep their room. An expired
   one's `confirmed` lists the pieces that were.
 
-**Booking in order may miss a cleverer fit.** Each piece takes its earliest chain with no thought for
-those after it. So a message can be flagged though its pieces would fit in another order, or on
+**Booking in order may miss a cleverer fit.** Each piece takes its earliest chain with no thought
+for those after it. So a message can be flagged though its pieces would fit in another order, or on
 other chains.
 
 Queueing 200 messages of 100 pieces, half of them flagged, takes about 0.6 s over 348 satellite
-passes, or 1.7 s with three priorities (bench/pieces.stet). It takes about 3.5 s among 5,000 contacts
-and 50 stations. Each time that a message gives up its room, the equals that have just failed are
-tried again, so a call in which very many do is slow: canceling a contact takes 3 s if it flags 1,000
-split messages that had other pieces booked, and 40 s if it flags 2,500.
+passes, or 1.7 s with three priorities (bench/pieces.stet). It takes about 3.5 s among 5,000
+contacts and 50 stations. Each time that a message gives up its room, the equals that have just
+failed are tried again, so a call in which very many do is slow: canceling a contact takes 3 s if it
+flags 1,000 split messages that had other pieces booked, and 40 s if it flags 2,500.
 
 ## What's proved
 These hold after any series of calls that return. It isn't proved that a call never panics, or that
 it ends. The proofs use Int as the body's type. The claims are in contacts.stet and core/, and
-core/rules.stet and core/room.stet define most of their terms. Unless one says otherwise, what's said
-of a message's room, route and release goes for each piece too.
+core/rules.stet and core/room.stet define most of their terms. Unless one says otherwise, what's
+said of a message's room, route and release goes for each piece too.
 - **Capacity.** A contact's slots lie inside its window and never overlap, and their bytes are at
   most its rate times its length. Each hop of a booked message has a slot for the whole message, on
   the contact's current terms, at the hop's times to the microsecond. That a message still has its
@@ -182,8 +182,8 @@ of a message's room, route and release goes for each piece too.
   back, which it does as soon as the message has expired, and no sooner. Confirming a piece hands
   back the body when no other is left, and no sooner.
 
-The first release of a program that uses the package proves much of this again, which takes
-a minute at most.
+The first release of a program that uses the package proves much of this again, which takes under
+a minute.
 
 ## What's checked as it runs
 The proofs rest on these checks, so a bug that broke one of them would panic.
