@@ -1,7 +1,9 @@
 # Notes
 
 ## Open questions
-None.
+- Should a flagged message take the room of one that's lowered beneath it? Lowering "doesn't by
+  itself cost a message its booking", but the flagged one now has a route, and rule 6 says that it
+  can't stay flagged. So it's booked in that call, and displaces the lowered one.
 
 ## Rules that must always hold
 Rules 1 to 4, 7 and 8 hold for each piece of a split message, though rule 9 may cost one its room.
@@ -19,6 +21,9 @@ Rules 1 to 4, 7 and 8 hold for each piece of a split message, though rule 9 may 
 9. A split message's waiting pieces all have room, or none has, and nobody is displaced by a try
    that fails.
 10. Every byte is in exactly one piece, and a confirmed piece is never released again.
+11. A message keeps its id, body, age, expiry and confirmed pieces through any change of priority.
+    What's released stays released, with its route.
+12. Raising a message's priority never costs it a booking, or makes it arrive later.
 
 ## Other rules
 - A message without a piece size isn't split. If it's larger than any gap, it's flagged, even if the
@@ -43,10 +48,10 @@ Rules 1 to 4, 7 and 8 hold for each piece of a split message, though rule 9 may 
 - A message that misses its turn is rebooked like any other, and doesn't push back its equals.
 - When room is freed, flagged messages are tried again at once. Booked ones move up only when a
   contact is added, or revised in some way other than shrinking its window, or when a booked or
-  released message is canceled.
+  released message is canceled. One that's raised moves up too, but alone.
 - After a cancellation, they move up in the same order as after a new contact, but in the next
-  `advance`, which is due at once, and before it releases anything. Until then, a flagged or new
-  message may take the room. It keeps it from its equals, and a higher priority displaces it.
+  `advance`, which is due at once, and before it releases anything. Until then, a flagged, new or
+  raised message may take the room. It keeps it from its equals, and a higher priority displaces it.
 - That `advance` may move a message to a turn that began up to `grace` ago, but not to one from
   before the last `advance`, or before the end of any contact that has closed since.
 - A revision holds for the contact's whole window, even the part that's past. If it lowers the rate
@@ -84,3 +89,10 @@ Rules 1 to 4, 7 and 8 hold for each piece of a split message, though rule 9 may 
 - Confirming a piece that has no room has the rest of its message tried again at once. If it was the
   last without room, the message stops being flagged, with no notice.
 - A message without a piece size has no pieces, so naming one of them changes nothing.
+- A change of priority holds for released and sent pieces too. If one loses its turn on a later hop,
+  it looks for room at the new priority.
+- Once a raised message has moved up, those that it displaced and the flagged messages take their
+  turns in the usual order. A flagged one isn't tried if it outranks both the old priority and all
+  who were displaced, since it could already have taken their room.
+- Lowering a booked message has the flagged messages of its old priority and lower tried at once.
+  Booked messages that now outrank it don't move up just for that.
