@@ -237,7 +237,7 @@ fn Network.explore(
   }
 }
 
-// This has to be called whenever a slot is freed.
+// This has to be called whenever a slot is freed, or its priority is lowered.
 pub fn Network.forget_dead_ends(edit self) { @dead_ends.clear() }
 
 fn DeadEnd.rules_out(self, origin: Visit, destination: Int, request: Request) -> Bool {

@@ -357,6 +357,13 @@ pub fn Plan.make_firm(edit self, message: Tag, route: Route) {
   proof @network.keeps_dead_ends(old @timelines, @timelines)
 }
 
+// Sets the priority of all the room that a message has. This looks on every contact, since the
+// route of a piece that has been sent is forgotten.
+pub fn Plan.set_priority(edit self, id: Int, priority: Int) {
+  @network.forget_dead_ends()
+  for _, edit timeline in @timelines { timeline.set_priority(id, priority) }
+}
+
 pub fn Plan.forget_past(edit self, now: Moment) {
   claim has_forgotten(old @timelines, @timelines, now)
 

@@ -66,6 +66,15 @@ test "no chain is booked that would arrive late" {
   expect plan.send(1, 200, deadline: 32) is not none
 }
 
+test "a slot whose priority is lowered can be taken by one that it had turned away" {
+  var plan = plan_of([link("ab", 0, 10), link("bd", 30, 40)])
+  route = try plan.send(1, 1000)
+  plan.set_priority(3, -1)
+  expect plan.send(2, 1000) is none
+  plan.set_priority(1, -1)
+  expect plan.send(2, 1000) == route
+}
+
 fn pieces(sizes: [Int], priority: Int = 0) -> List<Request> {
   List.filled_by(sizes.size, index => {
     Request {

@@ -154,6 +154,13 @@ pub fn Timeline.make_firm(edit self, message: Tag) {
   }
 }
 
+// Sets the priority of the slots of all of a message's pieces.
+pub fn Timeline.set_priority(edit self, id: Int, priority: Int) {
+  for edit slot in @slots {
+    if slot.message.id == id { slot.priority = priority }
+  }
+}
+
 // Gives up a message's slot, if it has one here.
 pub fn Timeline.free(edit self, message: Tag) {
   claim @slots == (old @slots).filter(slot => slot.message != message)
