@@ -13,7 +13,7 @@ import ./timeline {
   Displacement, Hop, Request, Slot, brings_in, can_send, has_time_for, is_in_time,
 }
 
-part pieces, rules, lemmas
+part pieces, priority, rules, lemmas
 
 pub data Options {
   // If it's set, a message is released only this long before its turn on an open contact, so that
