@@ -285,9 +285,9 @@ pub fn Outbox.queue(edit self, take message: Message, take body: Body) -> Int fa
   id
 }
 
-// Gives all of a message a new priority. If that's higher, a flagged one is tried at once. If it's
-// lower, a booked one keeps its room, unless a flagged message that now outranks it displaces it.
-// Returns false, and does nothing, if the message isn't held.
+// Gives all of a message a new priority. If that's higher, a flagged one is tried at once, and a
+// booked one moves up. If it's lower, a booked one keeps its room, unless a flagged message that
+// now outranks it displaces it. Returns false, and does nothing, if the message isn't held.
 pub fn Outbox.set_priority(edit self, id: Int, priority: Int) -> ignorable Bool {
   @schedule.set_priority(id, priority)
 }

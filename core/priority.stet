@@ -12,6 +12,12 @@ pub fn Schedule.set_priority(edit self, id: Int, priority: Int) -> Bool {
     if not booked.is_empty() { @rebook([], up_to: was) }
   } else if @is_flagged(id) {
     _ = @place(id)
+  } else if not booked.is_empty() {
+    displaced = @move_all_up(booked)
+
+    // The room that's been left is no news to a message that outranks all who had it.
+    highest = displaced.map(tag => @entries[tag].parcel.priority).max() else was
+    @rebook(displaced, up_to: max(was, highest))
   }
 
   true
@@ -22,4 +28,11 @@ fn Schedule.record_priority(edit self, id: Int, priority: Int) {
   for tag in @tags_of(id) { @entries[tag].parcel.priority = priority }
   @messages[id].priority = priority
   @plan.set_priority(id, priority)
+}
+
+// Moves some parcels up, one by one. Returns those that they displace, which are left flagged.
+fn Schedule.move_all_up(edit self, tags: [Tag]) -> List<Tag> {
+  var displaced = List<Tag>()
+  for tag in tags { displaced.append(@move_up(tag).displaced) }
+  displaced
 }

@@ -78,6 +78,9 @@ fn Entry.request(self, tag: Tag) -> Request {
 // A message's place in the line for room.
 type Turn { priority: Int, was_flagged: Bool, id: Int }
 
+// What came of booking a parcel afresh.
+type Move { has_new_route: Bool, displaced: List<Tag> }
+
 pub type Schedule {
   pub readonly station: Text,
   pub readonly now: Moment,
@@ -472,7 +475,7 @@ fn Schedule.share_among(edit self, equals: [Turn], priority: Int) {
     if not (@entries[tag].status is :booked(route) and route.departs() >= @now) { continue }
 
     spec unmoved = self
-    has_moved = @move_up(tag)
+    has_moved = @move_up(tag).has_new_route
     spec moved = self
     proof stays_fair(old self, unmoved, moved)
 
@@ -518,9 +521,9 @@ fn Schedule.book_flagged(edit self, equals: [Turn], priority: Int) {
   }
 }
 
-// Books a parcel afresh, and returns whether its route has changed. It can't end up later, as the
-// room that it gives up is still there for it to take.
-fn Schedule.move_up(edit self, tag: Tag) -> Bool {
+// Books a parcel afresh. It can't end up later, as the room that it gives up is still there for it
+// to take.
+fn Schedule.move_up(edit self, tag: Tag) -> Move {
   proved require @is_sound() and @status(tag) is some(:booked(_)) and @is_ahead(tag)
   claim @is_sound() and @only_rebooks(old self) and @follows_fairly(old self)
   claim has_same_terms(old @plan.timelines, @plan.timelines)
@@ -539,9 +542,9 @@ fn Schedule.move_up(edit self, tag: Tag) -> Bool {
   }
 
   prove status_before is :booked(was) and @offers(was, tag, @entries[tag].parcel)
-  _ = @book(tag, status_before) else panic("a message can take its own room again")
+  displaced = @book(tag, status_before) else panic("a message can take its own room again")
   proof stays_fair(old self, freed, self)
-  @entries[tag].status != status_before
+  Move { has_new_route: @entries[tag].status != status_before, displaced }
 }
 
 // Returns the message's id.

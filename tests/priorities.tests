@@ -1,4 +1,4 @@
-import contacts { Expired, Message, Options, Outbox }
+import contacts { Contact, Expired, Message, Options, Outbox }
 import ../core/helpers { at }
 import ./camp { camp_with, direct, ferry, file, mail, pieces, radio, standing }
 import ./support { summary }
@@ -101,4 +101,69 @@ test "a piece that has left looks for room on a later hop at its message's new p
   outbox.set_priority(1, to)
   expect outbox.revise_contact(ferry("F", 210, 220))
   expect news(edit outbox, 10) == expected
+}
+
+test "a booked message that's raised moves up, and displaces a lower priority" {
+  var outbox = camp_with([p, q])
+  queue_all(edit outbox, [mail(), mail()])
+  expect outbox.set_priority(2, 5)
+  expect [1, 2].map(id => standing(outbox, id)) == ["Q 200-210", "P 100-110"]
+  expect news(edit outbox) == "2 booked, 1 displaced by 2, 1 booked"
+  expect outbox.message(2) == mail(priority: 5) and outbox.body(2) == "body 2"
+}
+
+test "whoever its pieces displace is rebooked after the last has moved" {
+  var outbox = camp_with([direct("P", 100, 120), direct("Q", 200, 220)])
+  queue_all(edit outbox, [mail(200), file(200)])
+  expect pieces(outbox, 2) == "Q 200-210 | Q 210-220"
+  outbox.set_priority(2, 1)
+  expect pieces(outbox, 2) == "P 100-110 | P 110-120" and standing(outbox, 1) == "Q 200-220"
+  expect news(edit outbox) == "2.1 booked, 1 displaced by 2, 2.2 booked, 1 booked"
+}
+
+test "the waiting pieces move up, and a released one stays as it is" {
+  var outbox = camp_with([p, q, direct("R", 300, 310)])
+  queue_all(edit outbox, [file(200)])
+  _ = outbox.advance(at(100))
+  _ = outbox.queue(mail(priority: 5), "")
+  expect pieces(outbox, 1) == "released on P 100-110 | R 300-310"
+  outbox.set_priority(1, 6)
+  expect pieces(outbox, 1) == "released on P 100-110 | Q 200-210"
+  expect standing(outbox, 2) == "R 300-310"
+}
+
+test "the room that it leaves goes to a flagged message, and booked ones don't move up to it" {
+  var outbox = camp_with([p, q, direct("R", 300, 310)])
+  queue_all(edit outbox, [mail(expires: 150), mail(), mail()])
+  has_backlog = each(false, true)
+  if has_backlog { queue_all(edit outbox, [mail(priority: -1)]) }
+  outbox.set_priority(2, 1)
+  expect [1, 2, 3].map(id => standing(outbox, id)) == ["flagged", "P 100-110", "R 300-310"]
+  expect standing(outbox, 4) == if has_backlog { "Q 200-210" } else { "gone" }
+}
+
+test "a raised message takes canceled room at once, and the others move up in the next advance" {
+  var outbox = camp_with([p, q, direct("R", 300, 310)])
+  queue_all(edit outbox, [mail(), mail(), mail()])
+  outbox.cancel(1)
+  expect outbox.set_priority(2, 0) and standing(outbox, 2) == "Q 200-210"
+  outbox.set_priority(2, 1)
+  expect [2, 3].map(id => standing(outbox, id)) == ["P 100-110", "R 300-310"]
+  expect news(edit outbox) == "2 booked, 3 booked" and standing(outbox, 3) == "Q 200-210"
+}
+
+test "raising doesn't give another try to a flagged file that could already take the room" {
+  plan = [radio("R", 10, 20), radio("S", 30, 40), ferry("F", 20, 25), ferry("G", 50, 60)]
+  var outbox = camp_with(plan + [Contact { ..direct("T", 500, 510), to: "farm" }])
+
+  // Message 2 keeps the long piece off R, so the file would now fit, at the cost of 3 and 4.
+  to_island = Message { ..mail(50, priority: 9), destination: "island" }
+  to_farm = Message { ..mail(), destination: "farm" }
+  queue_all(edit outbox, [file(150, priority: 9), to_island, mail(), mail(50), to_farm])
+  expect outbox.flagged() == [1] and standing(outbox, 5) == "T 500-510"
+  outbox.set_priority(3, 1)
+  outbox.set_priority(5, 10)
+  expect news(edit outbox) == ""
+  outbox.cancel(5)
+  expect outbox.flagged() == [3, 4]
 }
