@@ -676,6 +676,77 @@ fn World.confirm(edit self, tag: Tag) {
   expect @outbox.confirm_piece(id, piece) == :unchanged and not @outbox.retry_piece(id, piece)
 }
 
+// Raises or lowers a message, or gives it the priority that it has.
+fn World.set_priority(edit self) {
+  id = @rng.choice(@queued.keys()) else return
+  (was, priority) = (@queued[id].priority, @rng.below(4))
+  @queued[id].priority = priority
+  tags = @unsent(id)
+  for tag in tags { @messages[tag].priority = priority }
+  for edit one in @firm {
+    if one.tag.id == id { one.priority = priority }
+  }
+
+  for edit one in @booked {
+    if one.tag.id == id { one.priority = priority }
+  }
+
+  before = copy @statuses
+  expect @outbox.set_priority(id, priority) and @outbox.message(id) == @queued[id]
+  notices = @new_notices()
+  if priority > was and @without_room(id).is_empty() { return @observe_raising(id, notices) }
+  @observe_rebooking(notices, [])
+  check_staying(before, notices)
+
+  // Only a flagged message's booking can set anything off, and if it's raised, only its own.
+  first = notices.first() else return
+  expect priority != was and first.change is :booked(_) and before[subject(first)] is :flagged
+  expect priority < was or first.id == id
+}
+
+// Checks a step that raises a message that isn't flagged. Its pieces move up in order, before
+// anybody is rebooked.
+fn World.observe_raising(edit self, id: Int, notices: [Notice]) {
+  before = copy @statuses
+  var taken = @reservations()
+  taken_before = copy taken
+  _ = @observe(notices)
+  var expected = List<Notice>()
+  for tag in @unsent(id).filter(one => before[one] is :booked(_)) {
+    :booked(route) = @statuses[tag] else panic("raising costs no booking")
+    expect arrival(before[tag]) is some(earlier) and route.arrives() <= earlier
+    expect route.arrives() == @best_among(tag, taken)
+    room = @booked.filter(one => one.tag == tag)
+    taken.retain(one => one.tag != tag)
+    in_the_way = taken.filter(other => {
+      room.any(
+        one => one.contact == other.contact and one.start < other.end and other.start < one.end
+      )
+    })
+
+    losers = Set.of(in_the_way.map(one => one.tag)).keys().sorted()
+    taken = taken.filter(one => not losers.has(one.tag)) + room
+    if @statuses[tag] != before[tag] { expected.push(notice_to(tag, :booked(route))) }
+    expected.append(losers.map(loser => notice_to(loser, :unbooked(:displaced(id)))))
+  }
+
+  expect notices.first_items(expected.size) == expected
+  expect notices[expected.size..].all(one => one.id != id)
+  expect before.all((tag, status) => status is not :released(_) or @statuses[tag] == status)
+  check_staying(before, notices.filter(one => one.id != id))
+  _ = @check_giving_up(notices, @ever_taken(taken_before, notices))
+}
+
+// No booked message moves unless it has first lost its room.
+fn check_staying(before: Map<Tag, Status>, notices: [Notice]) {
+  for position, notice in notices {
+    if notice.change is not :booked(_) or before[subject(notice)] is :flagged { continue }
+    expect notices[..position].any(one => {
+      one.id == notice.id and (one.change is :flagged or one.piece == notice.piece)
+    })
+  }
+}
+
 // It starts in the same microsecond, behind as much of other messages as it did.
 fn carried_over(one: Reservation, was: Contact, revised: Contact) -> Reservation {
   if one.contact != was.id { return one }
@@ -836,7 +907,7 @@ fn World.change_contact(edit self) {
   @check_tries(notices)
 }
 
-fn live_through(seed: Int, has_pieces: Bool = false) {
+fn live_through(seed: Int, has_pieces: Bool = false, sets_priorities: Bool = false) {
   var rng = random.new(seed)
   beat = if rng.chance(0.5) { 1s } else { 2us }
   lead: Duration? = if rng.chance(0.5) { beat * rng.below(3) } else { none }
@@ -844,6 +915,7 @@ fn live_through(seed: Int, has_pieces: Bool = false) {
   var world = World { rng, beat, options, has_pieces, outbox: Outbox<Int>.new("a", at(0), options) }
   for _ in 0..12 { world.add_contact() }
   for _ in 0..80 {
+    if sets_priorities and world.rng.chance(0.4) { world.set_priority() }
     match world.rng.below(20) {
       0..=7 => world.queue()
       8..=10 => world.add_contact()
@@ -879,4 +951,15 @@ test "they hold with split messages too" (seed: Int) { live_through(seed, has_pi
 test "and in some fixed histories with split messages" {
   set_time_limit(120s)
   for seed in 0..600 { live_through(seed, has_pieces: true) }
+}
+
+test "they hold as priorities change" (seed: Int, has_pieces: Bool) {
+  live_through(seed, has_pieces, sets_priorities: true)
+}
+
+test "and in some fixed histories in which they do" {
+  set_time_limit(120s)
+  for seed in 0..500 {
+    live_through(seed, has_pieces: seed % 4 > 0, sets_priorities: true)
+  }
 }

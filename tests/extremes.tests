@@ -31,7 +31,7 @@ fn random_split(edit rng: Rng, size: Int) -> Split {
 }
 
 test "every message is sent, canceled or handed back exactly once" (seed: Int) {
-  has_pieces = each(false, true)
+  (has_pieces, sets_priorities) = each((false, false), (true, false), (true, true))
   var rng = random.new(seed)
   var now = Moment.epoch() + span(edit rng) * rng.between(-1, 0)
   options = Options { lead: span(edit rng), grace: span(edit rng) * rng.below(2) }
@@ -56,6 +56,12 @@ test "every message is sent, canceled or handed back exactly once" (seed: Int) {
 
     if has_pieces and rng.chance(0.7) { message.split = random_split(edit rng, message.size) }
     queued.push(outbox.queue(message, step))
+    if sets_priorities {
+      id = queued[rng.below(queued.size)]
+      priority = if rng.chance(0.5) { amount(edit rng) } else { -amount(edit rng) - 1 }
+      expect outbox.set_priority(id, priority) == not gone.has(id)
+    }
+
     withdrawn = queued[rng.below(queued.size)]
     if rng.chance(0.2) and outbox.cancel(withdrawn) is not none { gone.push(withdrawn) }
     if rng.chance(0.7) { continue }
