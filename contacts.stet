@@ -125,8 +125,9 @@ pub type Outbox<Body: Owned> { schedule: Schedule, bodies: Map<Int, Body> }
   claim every pub method except [confirm, confirm_piece, cancel, advance] {
     every id, body in old @bodies { identical(@bodies.get(id), some(body)) }
   }
-  // So does each of its pieces, and one that has been confirmed never comes back.
-  claim every pub method except [confirm_piece] {
+  // So does each of its pieces, and one that has been confirmed never comes back. `set_priority`
+  // claims the same, of all but their priority.
+  claim every pub method except [confirm_piece, set_priority] {
     every tag: Tag {
       if (old @bodies).has(tag.id) and @bodies.has(tag.id) {
         @schedule.parcel(tag) == (old @schedule).parcel(tag)
@@ -289,6 +290,22 @@ pub fn Outbox.queue(edit self, take message: Message, take body: Body) -> Int fa
 // booked one moves up. If it's lower, a booked one keeps its room, unless a flagged message that
 // now outranks it displaces it. Returns false, and does nothing, if the message isn't held.
 pub fn Outbox.set_priority(edit self, id: Int, priority: Int) -> ignorable Bool {
+  claim result == ((old self).message(id) is not none)
+  claim if not result or (old self).message(id)?.priority == priority { identical(self, old self) }
+
+  // Only its priority changes, so it keeps its id, its age, its expiry and its confirmed pieces.
+  claim @schedule.is_reranked(old @schedule, id, priority) and identical(@bodies, old @bodies)
+
+  // Raising it costs no piece its booking, and makes none later.
+  claim every tag: Tag {
+    if tag.id == id
+        and (old self).message(id) is some(held)
+        and held.priority < priority
+        and (old @schedule).status(tag) is some(:booked(was) | :released(was)) {
+      @schedule.arrives_by(tag, was.arrives())
+    }
+  }
+
   @schedule.set_priority(id, priority)
 }
 

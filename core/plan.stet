@@ -360,8 +360,14 @@ pub fn Plan.make_firm(edit self, message: Tag, route: Route) {
 // Sets the priority of all the room that a message has. This looks on every contact, since the
 // route of a piece that has been sent is forgotten.
 pub fn Plan.set_priority(edit self, id: Int, priority: Int) {
+  claim room.is_reranked(old @timelines, @timelines, id, priority)
+
   @network.forget_dead_ends()
   for _, edit timeline in @timelines { timeline.set_priority(id, priority) }
+  prove every contact, was in old @timelines {
+    @timelines.get(contact) is some(each)
+      and every slot in was.slots { each.slots.has(timeline.reranked(slot, id, priority)) }
+  }
 }
 
 pub fn Plan.forget_past(edit self, now: Moment) {

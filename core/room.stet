@@ -2,7 +2,9 @@
 import ./contact { Contact }
 import ./route { Route, is_timely }
 import ./tag { Tag }
-import ./timeline { Hop, Request, Slot, Timeline, covers, is_made_for, is_over, links_match }
+import ./timeline {
+  Hop, Request, Slot, Timeline, covers, is_made_for, is_over, links_match, reranked,
+}
 
 // By their contacts' ids.
 pub type Timelines = Map<Text, Timeline>
@@ -89,6 +91,25 @@ pub spec fn is_freed(before: Timelines, after: Timelines, message: Tag) -> Bool 
   }
 }
 
+// Whether the only change is that a message's slots have a new priority.
+pub spec fn is_reranked(before: Timelines, after: Timelines, message: Int, priority: Int) -> Bool {
+  has_same_terms(before, after)
+    and (every id: Text {
+      every slot: Slot {
+        if holds(before, id, slot) { holds(after, id, reranked(slot, message, priority)) }
+      }
+    })
+    and every id: Text {
+      every slot: Slot {
+        if holds(after, id, slot) {
+          any was: Slot {
+            holds(before, id, was) and slot == reranked(was, message, priority)
+          }
+        }
+      }
+    }
+}
+
 // Whether every slot is still there, apart from those of some messages.
 pub spec fn keeps_others(before: Timelines, after: Timelines, messages: [Tag]) -> Bool {
   every id: Text {
@@ -169,6 +190,50 @@ pub spec fn keeps_obstacles(before: Timelines, after: Timelines, priority: Int) 
 pub proof fn makes_no_room(before: Timelines, after: Timelines, priority: Int) {
   require keeps_obstacles(before, after, priority)
   claim has_no_new_room(before, after, priority)
+}
+
+// The same as `keeps_obstacles`, where a slot may have changed its priority.
+pub spec fn blocks_as_much(before: Timelines, after: Timelines, priority: Int) -> Bool {
+  every id, each in after {
+    before.get(id) is some(was) and timeline.blocks_as_much(was, each, priority)
+  }
+}
+
+pub proof fn stays_blocked(
+  before: Timelines,
+  after: Timelines,
+  message: Int,
+  given: Int,
+  priority: Int,
+) {
+  require has_same_terms(before, after)
+  require every id: Text {
+    every slot: Slot {
+      if holds(before, id, slot) and (slot.is_firm or slot.priority >= priority) {
+        holds(after, id, reranked(slot, message, given))
+          and (slot.is_firm or slot.message.id != message)
+      }
+    }
+  }
+
+  claim blocks_as_much(before, after, priority)
+
+  prove every id, each in after {
+    terms(before, id) == each.contact and every was in before[id].slots {
+      if was.is_firm or was.priority >= priority { each.slots.has(reranked(was, message, given)) }
+    }
+  }
+}
+
+pub proof fn had_the_room(before: Timelines, after: Timelines, request: Request) {
+  require request.may_displace and blocks_as_much(before, after, request.priority)
+  claim every hop: Hop {
+    if could_carry(after, hop, request) { could_carry(before, hop, request) }
+  } by {
+    if could_carry(after, hop, request) {
+      timeline.had_the_room(before[hop.contact], after[hop.contact], hop, request)
+    }
+  }
 }
 
 pub proof fn can_take_again(before: Timelines, after: Timelines, hop: Hop, request: Request) {

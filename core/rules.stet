@@ -50,6 +50,24 @@ pub spec fn Schedule.has_unsent(self, id: Int) -> Bool {
   any tag: Tag { tag.id == id and @parcel(tag) is not none }
 }
 
+// Whether it has the same messages and parcels as before, but for one message's priority.
+pub spec fn Schedule.is_reranked(self, before: Schedule, id: Int, priority: Int) -> Bool {
+  (every each: Int {
+    if each == id and before.message(id) is some(was) {
+      @message(each) == Message { ..was, priority }
+    } else {
+      @message(each) == before.message(each)
+    }
+  })
+    and every tag: Tag {
+      if tag.id == id and before.parcel(tag) is some(was) {
+        @parcel(tag) == Parcel { ..was, priority }
+      } else {
+        @parcel(tag) == before.parcel(tag)
+      }
+    }
+}
+
 spec fn Schedule.accounts_for_slots(self) -> Bool {
   @accounts_for_parcels() and every contact: Text {
     every slot: Slot {

@@ -528,6 +528,7 @@ fn Schedule.move_up(edit self, tag: Tag) -> Move {
   claim @is_sound() and @only_rebooks(old self) and @follows_fairly(old self)
   claim has_same_terms(old @plan.timelines, @plan.timelines)
   claim @flags_as_rightly(old self, priority_of(@entries, tag) + 1)
+  claim @has_moved_up(old self, [tag], result.displaced, priority_of(@entries, tag))
 
   status_before = @free_room(tag)
   spec freed = self
@@ -982,6 +983,8 @@ fn Schedule.book(edit self, tag: Tag, last_known: Status = :flagged) -> List<Tag
       other == tag or @entries.get(other) == (old @entries).get(other)
     }
   }
+
+  claim room.keeps_others(old @plan.timelines, @plan.timelines, result else [])
 
   // The room that it frees is no news to a message that outranks all of the losers.
   claim every other: Tag {

@@ -156,6 +156,12 @@ pub fn Timeline.make_firm(edit self, message: Tag) {
 
 // Sets the priority of the slots of all of a message's pieces.
 pub fn Timeline.set_priority(edit self, id: Int, priority: Int) {
+  claim @contact == old @contact
+  claim every slot in old @slots { @slots.has(reranked(slot, id, priority)) }
+  claim every slot in @slots {
+    any was in old @slots { slot == reranked(was, id, priority) }
+  }
+
   for edit slot in @slots {
     if slot.message.id == id { slot.priority = priority }
   }
@@ -490,6 +496,29 @@ pub proof fn leaves_room(
   prove after.has_room(Request { ..request, deadline: hop.arrives }, hop.departs, freed.start)
 }
 
+// Whether all the room that's firm, or is held with at least some priority, still is.
+pub spec fn blocks_as_much(before: Timeline, after: Timeline, priority: Int) -> Bool {
+  after.contact == before.contact and every was in before.slots {
+    if was.is_firm or was.priority >= priority {
+      any slot in after.slots {
+        (slot.start, slot.end) == (was.start, was.end)
+          and (slot.is_firm or slot.priority >= priority)
+      }
+    }
+  }
+}
+
+pub proof fn had_the_room(before: Timeline, after: Timeline, hop: Hop, request: Request) {
+  require blocks_as_much(before, after, request.priority)
+  require request.may_displace and after.could_carry(hop, request)
+  claim before.could_carry(hop, request)
+
+  timely = Request { ..request, deadline: hop.arrives }
+  prove every start: Tick {
+    if after.has_room(timely, hop.departs, start) { before.has_room(timely, hop.departs, start) }
+  }
+}
+
 // Whether a hop's times are its slot's, rounded outward to whole microseconds.
 pub spec fn covers(contact: Contact, hop: Hop, slot: Slot) -> Bool {
   first = hop.departs.micros() * contact.rate
@@ -549,6 +578,11 @@ pub spec fn is_made_for(slot: Slot, request: Request) -> Bool {
 
 pub spec fn firmed(slot: Slot, message: Tag) -> Slot {
   Slot { ..slot, is_firm: slot.is_firm or slot.message == message }
+}
+
+// A slot as it is once the message with some id has a new priority.
+pub spec fn reranked(slot: Slot, id: Int, priority: Int) -> Slot {
+  if slot.message.id == id { Slot { ..slot, priority } } else { slot }
 }
 
 // Whether a hop is true to a message's slot here, and differs from what it was only in its arrival.
