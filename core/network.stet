@@ -167,8 +167,10 @@ fn Network.search(
 
     if best[visit.station] != visit { continue }
     if visit.station == destination {
-      // The visits that are left are no earlier than this one, and every hop takes time.
+      // The visits that are left are no earlier than this one.
       prove every each in frontier.items() { is_reached(best, destination, each.arrives) }
+
+      // And every hop takes time.
       prove every hop: Hop {
         if could_carry(timelines, hop, request) { hop.departs < hop.arrives }
       } by {

@@ -217,12 +217,6 @@ pub proof fn stays_blocked(
   }
 
   claim blocks_as_much(before, after, priority)
-
-  prove every id, each in after {
-    terms(before, id) == each.contact and every was in before[id].slots {
-      if was.is_firm or was.priority >= priority { each.slots.has(reranked(was, message, given)) }
-    }
-  }
 }
 
 pub proof fn had_the_room(before: Timelines, after: Timelines, request: Request) {

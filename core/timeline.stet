@@ -512,11 +512,6 @@ pub proof fn had_the_room(before: Timeline, after: Timeline, hop: Hop, request: 
   require blocks_as_much(before, after, request.priority)
   require request.may_displace and after.could_carry(hop, request)
   claim before.could_carry(hop, request)
-
-  timely = Request { ..request, deadline: hop.arrives }
-  prove every start: Tick {
-    if after.has_room(timely, hop.departs, start) { before.has_room(timely, hop.departs, start) }
-  }
 }
 
 // Whether a hop's times are its slot's, rounded outward to whole microseconds.
