@@ -466,7 +466,11 @@ fn Schedule.share_among(edit self, equals: [Turn], priority: Int) {
 
   @book_flagged(equals, priority)
   losers = equals.filter(turn => not turn.was_flagged and @is_flagged(turn.id))
-  for tag in equals.sorted_by(turn => turn.id).flat_map(turn => @tags_of(turn.id)) {
+  tags = equals.sorted_by(turn => turn.id).flat_map(turn => @tags_of(turn.id))
+
+  // Without this step, a program that imports the package can't prove the last invariant.
+  prove every tag in tags { @message(tag.id)?.priority == priority }
+  for tag in tags {
     invariant has_same_terms(old @plan.timelines, @plan.timelines)
     invariant @is_sound() and @only_rebooks(old self) and @follows_fairly(old self)
     invariant @flags_as_rightly(old self, priority + 1)

@@ -34,6 +34,7 @@ fn main() {
   outbox.retry(1)
   outbox.retry_piece(1, 1)
   outbox.cancel(1)
+  outbox.set_priority(1, 5)
   _ = outbox.cut_short("pass", Moment.epoch())
   if outbox.contact("pass") is some(pass) { _ = outbox.revise_contact(pass) }
   _ = (outbox.flagged(), outbox.arrival(1), outbox.pieces(1), outbox.booked_bytes("pass"))
