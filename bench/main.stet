@@ -24,6 +24,15 @@ fn random_message(edit rng: Rng) -> Message {
   }
 }
 
+// Times a copy, so that what follows has the same work to do.
+fn time_priority(outbox: Outbox<Int>, priority: Int) {
+  var trial = copy outbox
+  ids = trial.ids().filter(id => id % 100 == 0)
+  started = Clock.monotonic()
+  for id in ids { trial.set_priority(id, priority) }
+  Console.print("gave {ids.size} the priority {priority} in {Clock.monotonic() - started}")
+}
+
 fn main() -> u8 {
   count = Env.args().first()?.to_int() else 10_000
   var rng = random.new(1), outbox = Outbox<Int>.new("s0", Moment.epoch(), Options { grace: 0s })
@@ -32,6 +41,7 @@ fn main() -> u8 {
   var started = Clock.monotonic()
   for number in 0..count { _ = outbox.queue(random_message(edit rng), number) }
   Console.print("queued {count} in {Clock.monotonic() - started}, {outbox.flagged().size} flagged")
+  for priority in [3, -1] { time_priority(outbox, priority) }
 
   started = Clock.monotonic()
   outbox.add_contacts([random_contact(edit rng, contact_count)])
