@@ -58,6 +58,7 @@ what it receives. demo/main.stet plays a day with an alarm and a canceled ferry.
 | `confirm(id)` | Says that a message was sent. If its contact closes first, it's rebooked. |
 | `retry(id)` | Rebooks a released message that you couldn't send. |
 | `confirm_piece(id, number)`, `retry_piece(id, number)` | Do the same for a piece of a split message. |
+| `set_priority(id, priority)` | Raises or lowers a message, and says whether it's held. |
 | `cancel(id)` | Withdraws a message. Others move up in the next `advance`, which is due at once. |
 | `cut_short(id, end)`, `revise_contact(contact)`, `cancel_contact(id)` | Say that a contact falls short, and rebook what it can't carry. |
 | `status(id)` | Returns `:booked(route)`, `:released(route)` or `:flagged`. |
@@ -141,6 +142,20 @@ contacts and 50 stations. Each time that a message gives up its room, the equals
 failed are tried again, so a call in which very many do is slow: canceling a contact takes 3 s if it
 flags 1,000 split messages that had other pieces booked, and 40 s if it flags 2,500.
 
+## Changing a message's priority
+`outbox.set_priority(id, 9)` makes all of a held message one of priority 9, and returns true. It
+keeps its id, body, age, expiry and confirmed pieces, and what's released stays released, with its
+route. The priority that it already has changes nothing. Nor does an id that isn't held, for which
+the call returns false.
+- **Raising** acts at once. A flagged message is tried, with no second notice if that fails. A
+  booked one moves up, piece by piece, and then whoever it displaced is rebooked. Flagged messages
+  may take the room that it leaves, but booked ones don't move up for it.
+- **Lowering** leaves a message's booking as it is, until a higher priority displaces it. A flagged
+  message that now outranks it may do so in the same call.
+
+In bench/main.stet, a call takes 2 to 4 ms, as the flagged backlog may be tried again. Raising a
+message of 1,000 pieces over the satellite passes takes about 0.1 s.
+
 ## What's proved
 These hold after any series of calls that return. It isn't proved that a call never panics, or that
 it ends. The proofs use Int as the body's type. The claims are in contacts.stet and core/, and
@@ -181,6 +196,10 @@ said of a message's room, route and release goes for each piece too.
 - **Keeping.** A message and its body stay until you confirm or cancel it, or `advance` hands it
   back, which it does as soon as the message has expired, and no sooner. Confirming a piece hands
   back the body when no other is left, and no sooner.
+- **Changing priority.** `set_priority` says whether a message is held, and gives it and each of its
+  unconfirmed pieces the priority. It keeps its id, which is its age, and its body, expiry and
+  confirmed pieces. Raising leaves all of it that had room with room, and arriving no later. The
+  rules above hold of this call too, by the new priority.
 
 The first release of a program that uses the package proves much of this again, which takes under
 a minute.
@@ -213,10 +232,14 @@ with rates that need rounding. It also checks these:
 - Where nobody is displaced, pieces get the routes that they would if they were queued by hand. A
   split message isn't flagged while its only piece without room has a route, or direct contacts have
   room for all such pieces.
+- A raised message's pieces each move to their earliest arrival, in order, before anybody is
+  rebooked, with no notice for one that stays. No other booked message moves unless it has lost its
+  room. Lowering changes no booking unless a flagged message is booked first.
 
 Examples check who gets room first, that nobody is displaced when free room does as well, that fewer
-hops win a tie at a station, that `retry` rebooks, and which turns a late `advance` can move a
-message up to. The scripts in test/ check that a backlog is no slower for having different expiries,
-that a hundred cancellations don't cost a hundred rounds of moving up, and that a program has to
-choose its `grace`. After changing a proof, run slow/release_an_app.sh, which checks that a program
-that imports the package can be released.
+hops win a tie at a station, that `retry` rebooks, which turns a late `advance` can move a message
+up to, and that a sent piece looks for room at its message's new priority. The scripts in test/
+check that a backlog is no slower for having different expiries, that a hundred cancellations don't
+cost a hundred rounds of moving up, and that a program has to choose its `grace`. After changing a
+proof, run slow/release_an_app.sh, which checks that a program that imports the package can be
+released.
