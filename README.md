@@ -158,48 +158,60 @@ message of 1,000 pieces over the satellite passes takes about 0.1 s.
 
 ## What's proved
 These hold after any series of calls that return. It isn't proved that a call never panics, or that
-it ends. The proofs use Int as the body's type. The claims are in contacts.stet and core/, and
-core/rules.stet and core/room.stet define most of their terms. Unless one says otherwise, what's
-said of a message's room, route and release goes for each piece too.
-- **Capacity.** A contact's slots lie inside its window and never overlap, and their bytes are at
-  most its rate times its length. Each hop of a booked message has a slot for the whole message, on
-  the contact's current terms, at the hop's times to the microsecond. That a message still has its
-  slots after it's released is only tested.
+it ends, and the proofs use Int as the body's type. Unless a rule says otherwise, what it says of a
+message's room, route and release goes for each piece too. The claims are in contacts.stet and
+core/, and core/rules.stet and core/room.stet define most of their terms.
+
+**Less is proved once a message is released.** Its route and `arrival` stay as they were, even if a
+change of plan makes them impossible. That it keeps its room is only tested, and the top of this
+page says when it doesn't.
+
+- **Capacity.** The turns that are booked on a contact lie inside its window and never overlap. Each
+  hop of a waiting message has a turn that's long enough for all of it, at the contact's current
+  rate. This leaves out turns that are over. So if you lower an open contact's rate, or put the
+  clock back, more may be released on it in all than it can carry (see REVIEWS.md).
 - **Order.** Each hop of a route departs no sooner than the previous one arrives, and the last
   arrives by the message's expiry.
-- **The earliest chain.** At the time that a message is booked or rebooked, no chain would arrive
-  sooner than the search says, in room that's free or that a waiting message of lower priority has.
-  That the booking meets the search's time is checked on every call.
+- **The earliest chain.** When a message is booked or rebooked, the outbox works out an arrival that
+  no chain could beat, in room that's free or that a waiting message of lower priority has. That the
+  booking meets this time is checked on every call. That a booked message moves up later, when an
+  earlier chain comes free, is only tested.
 - **Displacing.** A message displaces only waiting messages of lower priority, even after it has
-  been sent. Every call leaves a released message as it was, and a booked one arriving no later,
-  unless a notice names one of higher priority that displaced it. That leaves out the message that
-  you confirm, retry or cancel, one that has expired or missed its turn, and one whose contact fails
-  it, by being canceled, getting a lower rate or other ends, or no longer covering its turn. A
-  longer delay is covered next. A revision that's no worse in any way fails nobody. In both rules,
-  a booked piece may also lose its room with a notice that its message is flagged.
+  been sent.
+- **Keeping a booking.** Every call leaves a released message as it was. It leaves a booked one
+  arriving no later, unless a notice names a message of higher priority that displaced it, or it's a
+  piece and a notice says that its message is flagged. A revision that's no worse in any way is like
+  any other call. The rule leaves out a message:
+  - that you confirm, retry or cancel;
+  - that has expired or missed its turn, or whose contact closes before it's confirmed;
+  - whose contact is canceled, gets a lower rate or other ends, or no longer covers its turn;
+  - whose contact gets a longer delay, which is covered next.
 - **Longer delays.** If a message still makes its connection and its expiry, a longer delay alone
-  leaves it released, or if it was waiting, arriving later by no more than was added, unless it's
-  displaced. A released one that no longer makes them from its first hop doesn't stay released.
-  These go by the times in its route. The fraction of a microsecond at which a released message's
-  turn starts, a connection that has been put off since, and a higher rate that saves a waiting one
-  are only tested.
-- **Flagging.** A message that isn't split is flagged only while no chain has such room to bring it
-  in on time. That a split one is booked when its pieces fit in order is only tested.
+  keeps its booking as above, but a waiting one may arrive later. That it's later by no more than
+  was added is checked on every call. If a longer delay on its first hop has a released message miss
+  its connection or its expiry, it doesn't stay released. Three cases are only tested: a margin of
+  less than a microsecond, a connection that has been put off since the release, and a higher rate
+  that makes up for a waiting message's delay.
+- **Flagging.** A message that isn't split is flagged only while no chain can bring it in on time,
+  in room that it may take. That a split one is booked if its pieces fit in order when it's tried is
+  only tested. It isn't tried after every change, so it can stay flagged though they've come to fit.
 - **All or none.** A split message's waiting pieces all have room, or none has. It gives up its room
-  only while one of them has none. A try that fails changes no other message's booking.
+  only while one of them has none. A try that fails displaces nobody.
 - **Cutting.** Cutting a body puts every byte in exactly one piece, and each is booked for its bytes
   plus the header. A confirmed piece is never booked or released again. That a release carries its
   piece's offset and length is only tested.
 - **Releasing.** A message is released only while its first contact, which leaves from this station,
   is open. `advance` reports each release, in order of departure, and holds back none that's due.
-  A message stays released only while that contact, as it's now planned, has the time for its turn.
-- **Keeping.** A message and its body stay until you confirm or cancel it, or `advance` hands it
-  back, which it does as soon as the message has expired, and no sooner. Confirming a piece hands
-  back the body when no other is left, and no sooner.
-- **Changing priority.** `set_priority` says whether a message is held, and gives it and each of its
-  unconfirmed pieces the priority. It keeps its id, which is its age, and its body, expiry and
-  confirmed pieces. Raising leaves all of it that had room with room, and arriving no later. The
-  rules above hold of this call too, by the new priority.
+  A message stays released only while that contact, as it's now planned, could send it from the
+  start of its turn if it had nothing else to send.
+- **Keeping a message.** A message and its body stay until you confirm or cancel it, or `advance`
+  hands it back, which it does as soon as the message has expired, and no sooner. Confirming a piece
+  hands back the body when no other is left, and no sooner.
+- **Changing priority.** `set_priority` says whether a message is held, and gives the priority to it
+  and to each of its unconfirmed pieces. The message keeps its id, age, body, expiry and confirmed
+  pieces. Raising it costs none of it a booking, and makes none of it arrive later. The rules above
+  hold of this call too, by the new priority. That raising moves a booked message up, or has a
+  flagged split one tried, is only tested.
 
 The first release of a program that uses the package proves much of this again, which takes under
 a minute.
