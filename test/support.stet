@@ -1,0 +1,38 @@
+// What the scripts that time large inputs share.
+import contacts { Contact, Message, Options, Outbox, Split }
+
+// No call should keep a station from its passes for longer than this.
+const a_few_seconds = 5s
+
+pub fn at(seconds: Int) -> Moment { Moment.from_seconds(seconds) }
+
+pub fn camp_with(plan: [Contact]) -> Outbox<Int> {
+  var outbox = Outbox<Int>.new("camp", at(0), Options { grace: 0s })
+  outbox.add_contacts(plan)
+  outbox
+}
+
+pub fn direct(id: Str, start: Int, end: Int, rate: Int) -> Contact {
+  Contact { id, from: "camp", to: "city", start: at(start), end: at(end), rate }
+}
+
+pub fn mail(size: Int, priority: Int = 0) -> Message {
+  Message { destination: "city", size, priority, expires: at(1_440_000) }
+}
+
+pub fn file(size: Int, priority: Int = 0) -> Message {
+  Message { ..mail(size, priority), split: Split { piece_size: 16_000, header: 40 } }
+}
+
+pub fn time<E>(work: fn() fails E) -> Duration fails E {
+  started = Clock.monotonic()
+  work()
+  Clock.monotonic() - started
+}
+
+// Panics if some work takes more than a few seconds.
+pub fn promptly<E>(name: Str, work: fn() fails E) fails E {
+  taken = time(work)
+  Console.print("{name}: {taken}")
+  if taken > a_few_seconds { panic("that took more than a few seconds") }
+}
