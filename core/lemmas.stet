@@ -236,7 +236,7 @@ pub proof fn Schedule.good_news_breaks_nobody(self, revised: Contact) {
   }
 
   if @plan.timelines.get(revised.id) is some(was) and timeline.is_no_worse(revised, was.contact) {
-    prove every slot in was.slots { timeline.outlasts(slot, was.contact, revised) } by {
+    prove every slot in was.slots.items() { timeline.outlasts(slot, was.contact, revised) } by {
       timeline.outlasts_good_news(slot, was.contact, revised)
     }
 

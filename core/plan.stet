@@ -33,7 +33,7 @@ pub fn Plan.add(edit self, contacts: [Contact]) {
     invariant is_added(old @timelines, @timelines, contacts[..at])
     invariant every id, timeline in old @timelines { @timelines.get(id) == timeline }
     invariant every id, timeline in @timelines {
-      (old @timelines).has(id) or timeline.slots.is_empty()
+      (old @timelines).has(id) or timeline.slots.items().is_empty()
     }
 
     @timelines[contact.id] = Timeline(contact)
@@ -366,7 +366,7 @@ pub fn Plan.set_priority(edit self, id: Int, priority: Int) {
   for _, edit timeline in @timelines { timeline.set_priority(id, priority) }
   prove every contact, was in old @timelines {
     @timelines.get(contact) is some(each)
-      and every slot in was.slots { each.slots.has(timeline.reranked(slot, id, priority)) }
+      and every slot in was.slots.items() { each.slots.has(timeline.reranked(slot, id, priority)) }
   }
 }
 

@@ -8,6 +8,8 @@
 import ./contact { Contact }
 import ./tag { Tag }
 
+part slots
+
 const ticks_per_byte = 1_000_000
 
 type Tick = i128 where -(1 << 123) <= it <= 1 << 123
@@ -20,6 +22,12 @@ pub data Request {
   deadline: Moment,
   may_displace: Bool = true,
 } where size > 0
+
+fn Request.length(self) -> i128 { i128(@size) * ticks_per_byte }
+
+fn Request.can_displace(self, slot: Slot) -> Bool {
+  @may_displace and not slot.is_firm and slot.priority < @priority
+}
 
 pub data Slot {
   message: Tag,
@@ -37,27 +45,27 @@ pub data Hop { contact: Text, from: Text, to: Text, departs: Moment, arrives: Mo
 // A waiting message's loss of its slot to one that has left, and had lost its own.
 pub data Displacement { loser: Tag, winner: Tag }
 
-pub type Timeline { pub readonly contact: Contact, pub readonly slots: List<Slot> }
+pub type Timeline { pub readonly contact: Contact, pub readonly slots: Slots }
   where contact.rate > 0 and contact.start < contact.end and contact.delay >= 0s
-  claim every slot in @slots { is_in_window(@contact, slot.start, slot.end) }
-  claim is_in_sequence(@slots)
+  claim every slot in @slots.items() { is_in_window(@contact, slot.start, slot.end) }
 
 pub fn Timeline.new(take contact: Contact) -> Timeline {
   require contact.flaw() is none
 
-  Timeline { contact, slots: [] }
+  Timeline { contact, slots: Slots() }
 }
 
 pub fn Timeline.booked_bytes(self) -> i128 {
-  claim result == @slots.sum(slot => slot.size)
+  claim result == @slots.items().sum(slot => slot.size)
 
   // No contact is booked beyond its rate times its length.
   claim result * 1_000_000 <= @contact.rate * (@contact.end.micros() - @contact.start.micros())
 
+  slots = @slots.list()
   var total: i128 = 0
-  for at, slot in @slots {
+  for at, slot in slots {
     invariant total * ticks_per_byte + tick_at(@contact, @contact.start)
-      <= if at == 0 { tick_at(@contact, @contact.start) } else { @slots[at - 1].end }
+      <= if at == 0 { tick_at(@contact, @contact.start) } else { slots[at - 1].end }
 
     total += slot.size
   }
@@ -80,18 +88,13 @@ pub fn Timeline.earliest_arrival(self, request: Request, ready: Moment) -> Momen
 
 // How many messages like one could be sent in time, in the room that it may take.
 pub fn Timeline.places_for(self, request: Request, ready: Moment) -> i128 {
-  length = i128(request.size) * ticks_per_byte
-  last_micros = min(@contact.end.micros(), request.deadline.micros() - @contact.delay.micros())
-  end = i128(last_micros) * @contact.rate
-  var start = tick_at(@contact, max(ready, @contact.start)), places: i128 = 0
-  for slot in @slots {
-    if slot.start >= end { break }
-    if not slot.is_firm and slot.priority < request.priority { continue }
-    if slot.start - start >= length { places += (slot.start - start) / length }
-    start = max(start, slot.end)
-  }
+  @slots.places_for(request, tick_at(@contact, max(ready, @contact.start)), @last_tick(request))
+}
 
-  places + max(end - start, 0) / length
+// The tick by which a message has to have been sent, to be inside the window and on time.
+fn Timeline.last_tick(self, request: Request) -> i128 {
+  last_micros = min(@contact.end.micros(), request.deadline.micros() - @contact.delay.micros())
+  i128(last_micros) * @contact.rate
 }
 
 // Books the earliest slot that brings a message in by its deadline, if there is one. The messages
@@ -110,68 +113,56 @@ pub fn Timeline.book(
   }
 
   // It leaves every slot alone, unless that has a lower priority and its message is still waiting.
-  claim every other in old @slots { @slots.has(other) or gives_way(other, request) }
-  claim every slot in @slots { (old @slots).has(slot) or is_made_for(slot, request) }
+  claim every other in (old @slots).items() { @slots.has(other) or gives_way(other, request) }
+  claim every slot in @slots.items() { (old @slots).has(slot) or is_made_for(slot, request) }
 
   // Nobody loses a slot without being told, and only those that have to give way are told.
-  claim every other in old @slots { @slots.has(other) or displaced.has(other.message) }
+  claim every other in (old @slots).items() { @slots.has(other) or displaced.has(other.message) }
   claim every id in old displaced { displaced.has(id) }
   claim every id in displaced {
     (old displaced).has(id)
-      or any other in old @slots { other.message == id and gives_way(other, request) }
+      or any other in (old @slots).items() { other.message == id and gives_way(other, request) }
   }
 
   // The hop's times cover a slot that's booked for the whole message.
   claim if result is some(hop) {
-    any slot in @slots { is_made_for(slot, request) and covers(@contact, hop, slot) }
+    any slot in @slots.items() { is_made_for(slot, request) and covers(@contact, hop, slot) }
   }
 
   slot = try @earliest_slot(request, ready)
-  (first, after) = @overlapped_by(slot)
-  for at in first..after { displaced.push(@slots[at].message) }
-
-  @slots.replace_range(first, after, [slot])
-
+  displaced.append(@slots.put(slot).map(loser => loser.message))
   hop_in(@contact, slot)
-}
-
-// The range of the slots that are in the way of another.
-fn Timeline.overlapped_by(self, slot: Slot) -> (Int, Int) {
-  first = @slots.partition_point(other => other.end <= slot.start)
-  (first, @slots.partition_point(other => other.start < slot.end))
 }
 
 // Keeps a message's slot from being displaced.
 pub fn Timeline.make_firm(edit self, message: Tag) {
   claim @contact == old @contact
-  claim every slot in old @slots { @slots.has(firmed(slot, message)) }
-  claim every slot in @slots {
-    any was in old @slots { slot == firmed(was, message) }
+  claim every slot in (old @slots).items() { @slots.has(firmed(slot, message)) }
+  claim every slot in @slots.items() {
+    any was in (old @slots).items() { slot == firmed(was, message) }
   }
 
-  for edit slot in @slots {
-    if slot.message == message { slot.is_firm = true }
-  }
+  @slots.make_firm(message)
 }
 
 // Sets the priority of the slots of all of a message's pieces.
 pub fn Timeline.set_priority(edit self, id: Int, priority: Int) {
   claim @contact == old @contact
-  claim every slot in old @slots { @slots.has(reranked(slot, id, priority)) }
-  claim every slot in @slots {
-    any was in old @slots { slot == reranked(was, id, priority) }
+  claim every slot in (old @slots).items() { @slots.has(reranked(slot, id, priority)) }
+  claim every slot in @slots.items() {
+    any was in (old @slots).items() { slot == reranked(was, id, priority) }
   }
 
-  for edit slot in @slots {
-    if slot.message.id == id { slot.priority = priority }
-  }
+  @slots.set_priority(id, priority)
 }
 
 // Gives up a message's slot, if it has one here.
 pub fn Timeline.free(edit self, message: Tag) {
-  claim @slots == (old @slots).filter(slot => slot.message != message)
+  claim every slot: Slot {
+    @slots.has(slot) == ((old @slots).has(slot) and slot.message != message)
+  }
 
-  @slots.retain(slot => slot.message != message)
+  @slots.free(message)
 }
 
 // Takes on new terms, which are known to make some messages late. Returns the messages whose slots
@@ -194,9 +185,9 @@ pub fn Timeline.revise(
   }
 
   // A slot keeps its turn if the rate is no lower and the new window has room for it there.
-  claim every slot in old @slots {
+  claim every slot in (old @slots).items() {
     if outlasts(slot, old @contact, @contact) and not late.has(slot.message) {
-      (any kept in @slots { is_carried_over(kept, slot, old @contact, @contact) })
+      (any kept in @slots.items() { is_carried_over(kept, slot, old @contact, @contact) })
         or any each in displaced { each.loser == slot.message }
     } else {
       result.has(slot.message)
@@ -204,46 +195,47 @@ pub fn Timeline.revise(
   }
 
   claim every id in result {
-    any slot in old @slots {
+    any slot in (old @slots).items() {
       slot.message == id and (late.has(id) or not outlasts(slot, old @contact, @contact))
     }
   }
 
-  claim every slot in @slots {
-    any earlier in old @slots { stands_for(slot, earlier) }
+  claim every slot in @slots.items() {
+    any earlier in (old @slots).items() { stands_for(slot, earlier) }
   }
 
   was = replace(edit self, Timeline(contact))
+  slots = was.slots.list()
   var lost = List<Slot>()
-  for at, slot in was.slots {
+  for at, slot in slots {
     invariant every each in lost {
-      was.slots.has(each) and (late.has(each.message) or not outlasts(each, was.contact, @contact))
+      slots.has(each) and (late.has(each.message) or not outlasts(each, was.contact, @contact))
     }
 
-    invariant every each in was.slots[..at] {
+    invariant every each in slots[..at] {
       if outlasts(each, was.contact, @contact) and not late.has(each.message) {
-        any kept in @slots { is_carried_over(kept, each, was.contact, @contact) }
+        any kept in @slots.items() { is_carried_over(kept, each, was.contact, @contact) }
       } else {
         lost.has(each)
       }
     }
 
-    invariant every kept in @slots {
+    invariant every kept in @slots.items() {
       any i in 0..at {
-        outlasts(was.slots[i], was.contact, @contact)
-          and is_carried_over(kept, was.slots[i], was.contact, @contact)
+        outlasts(slots[i], was.contact, @contact)
+          and is_carried_over(kept, slots[i], was.contact, @contact)
       }
     }
 
     if not late.has(slot.message) and carry_over(slot, was.contact, @contact) is some(kept) {
       prove every i in 0..at {
-        revised_start(was.slots[i], was.contact, @contact) + was.slots[i].size * ticks_per_byte
+        revised_start(slots[i], was.contact, @contact) + slots[i].size * ticks_per_byte
           <= kept.start
       } by {
-        stays_in_order(was.slots[i], slot, was.contact, @contact)
+        stays_in_order(slots[i], slot, was.contact, @contact)
       }
 
-      @slots.push(kept)
+      _ = @slots.put(kept)
     } else {
       lost.push(slot)
     }
@@ -251,14 +243,14 @@ pub fn Timeline.revise(
 
   // A message that has left will still come this way, so it keeps some room if it can.
   if @contact.from == was.contact.from and @contact.to == was.contact.to {
-    spec kept = @slots
+    spec kept = @slots.items()
     for slot in lost {
       invariant every each in kept {
         @slots.has(each) or any one in displaced { one.loser == each.message }
       }
 
-      invariant every each in @slots {
-        any earlier in was.slots { stands_for(each, earlier) }
+      invariant every each in @slots.items() {
+        any earlier in slots { stands_for(each, earlier) }
       }
 
       invariant every each in displaced {
@@ -308,7 +300,7 @@ pub fn Timeline.retime(self, hop: Hop, message: Tag, deadline: Moment) -> Hop {
 // that keeps the slot doesn't change this.
 pub fn Timeline.offset(self, hop: Hop, message: Tag) -> Int {
   claim 0 <= result < @contact.rate
-  claim any slot in @slots {
+  claim any slot in @slots.items() {
     slot.message == message and brings_in(@contact, hop, result, slot.size, hop.arrives)
   }
 
@@ -331,24 +323,23 @@ fn Timeline.slot_for(self, hop: Hop, message: Tag) -> Slot? {
     @slots.has(slot) and slot.message == message and slot.start >= tick_at(@contact, hop.departs)
   }
 
-  first = @slots.partition_point(slot => slot.start < tick_at(@contact, hop.departs))
-  @slots[first..].first_where(slot => slot.message == message)
+  @slots.find(message, tick_at(@contact, hop.departs))
 }
 
 // Gives a message that has left the earliest room there is. Returns those whose slots it takes.
 fn Timeline.book_again(edit self, slot: Slot, ready: Moment, may_displace: Bool) -> List<Tag> {
   claim @contact == old @contact
-  claim every each in old @slots {
+  claim every each in (old @slots).items() {
     @slots.has(each) or (not each.is_firm and result.has(each.message))
   }
 
   claim every id in result {
-    @has_firm_slot(slot.message) and any each in old @slots {
+    @has_firm_slot(slot.message) and any each in (old @slots).items() {
       each.message == id and not each.is_firm and each.priority < slot.priority
     }
   }
 
-  claim every each in @slots {
+  claim every each in @slots.items() {
     (old @slots).has(each) or stands_for(each, firmed(slot, slot.message))
   }
 
@@ -356,20 +347,16 @@ fn Timeline.book_again(edit self, slot: Slot, ready: Moment, may_displace: Bool)
   deadline = @contact.end + @contact.delay
   request = Request { message, size, priority, deadline, may_displace }
   found = @earliest_slot(request, ready) else return []
-  (first, after) = @overlapped_by(found)
-  losers = @slots[first..after].map(other => other.message)
-  @slots.replace_range(first, after, [Slot { ..found, is_firm: true }])
-  losers
+  @slots.put(Slot { ..found, is_firm: true }).map(loser => loser.message)
 }
 
 // Drops the slots that are over, so that a contact that never closes doesn't keep them all.
 pub fn Timeline.forget_past(edit self, now: Moment) {
   claim @contact == old @contact
-  claim every slot in @slots { (old @slots).has(slot) and not is_over(@contact, slot, now) }
-  claim every slot in old @slots { @slots.has(slot) or is_over(@contact, slot, now) }
+  claim every slot in @slots.items() { (old @slots).has(slot) and not is_over(@contact, slot, now) }
+  claim every slot in (old @slots).items() { @slots.has(slot) or is_over(@contact, slot, now) }
 
-  tick = tick_at(@contact, now)
-  @slots.remove_range(0, @slots.partition_point(slot => slot.end <= tick))
+  @slots.forget_past(tick_at(@contact, now))
 }
 
 fn Timeline.earliest_slot(self, request: Request, ready: Moment) -> Slot? {
@@ -381,26 +368,9 @@ fn Timeline.earliest_slot(self, request: Request, ready: Moment) -> Slot? {
     if @has_room(request, ready, tick) { result is some(slot) and slot.start <= tick }
   }
 
-  length = i128(request.size) * ticks_per_byte
-  last_micros = min(@contact.end.micros(), request.deadline.micros() - @contact.delay.micros())
-  latest_start = i128(last_micros) * @contact.rate - length
-  var start = tick_at(@contact, max(ready, @contact.start))
-  if start > latest_start { return none }
-
-  for at in @slots.partition_point(slot => slot.end <= start)..@slots.size {
-    invariant tick_at(@contact, max(ready, @contact.start)) <= start <= latest_start
-    invariant every i in 0..at { @slots[i].end <= start or gives_way(@slots[i], request) }
-    invariant every tick: Tick {
-      if @has_room(request, ready, tick) { start <= tick }
-    }
-
-    slot = @slots[at]
-    if slot.start >= start + length { break }
-    if request.may_displace and not slot.is_firm and slot.priority < request.priority { continue }
-    start = max(start, slot.end)
-    if start > latest_start { return none }
-  }
-
+  length = request.length()
+  earliest = tick_at(@contact, max(ready, @contact.start))
+  start = try @slots.first_room(request, earliest, @last_tick(request) - length)
   Request { message, size, priority, .. } = request
   Slot { message, size, priority, is_firm: false, start, end: start + length }
 }
@@ -459,9 +429,7 @@ spec fn Timeline.has_room(self, request: Request, ready: Moment, start: Int) -> 
   ready.micros() * @contact.rate <= start
     and is_in_window(@contact, start, end)
     and end <= (request.deadline.micros() - @contact.delay.micros()) * @contact.rate
-    and every slot in @slots {
-      slot.end <= start or end <= slot.start or gives_way(slot, request)
-    }
+    and @slots.is_clear(request, start)
 }
 
 // Whether there's room to send a message between a hop's times, whatever the request's deadline.
@@ -489,7 +457,7 @@ pub proof fn leaves_room(
   require after.contact == before.contact
     and hop.from == after.contact.from
     and hop.to == after.contact.to
-  require every slot in after.slots { before.slots.has(slot) and slot != freed }
+  require every slot in after.slots.items() { before.slots.has(slot) and slot != freed }
   claim after.could_carry(hop, request)
 
   // The room is where the slot was.
@@ -498,9 +466,9 @@ pub proof fn leaves_room(
 
 // Whether all the room that's firm, or is held with at least some priority, still is.
 pub spec fn blocks_as_much(before: Timeline, after: Timeline, priority: Int) -> Bool {
-  after.contact == before.contact and every was in before.slots {
+  after.contact == before.contact and every was in before.slots.items() {
     if was.is_firm or was.priority >= priority {
-      any slot in after.slots {
+      any slot in after.slots.items() {
         (slot.start, slot.end) == (was.start, was.end)
           and (slot.is_firm or slot.priority >= priority)
       }
@@ -543,25 +511,27 @@ pub spec fn is_allowed(
   revised: Contact,
   late: Set<Tag>,
 ) -> Bool {
-  any loser in before.slots {
-    loser.message == displacement.loser and not loser.is_firm and any winner in before.slots {
-      winner.message == displacement.winner
-        and winner.is_firm
-        and loser.priority < winner.priority
-        and (late.has(winner.message) or not outlasts(winner, before.contact, revised))
-    }
+  any loser in before.slots.items() {
+    loser.message == displacement.loser
+      and not loser.is_firm
+      and any winner in before.slots.items() {
+        winner.message == displacement.winner
+          and winner.is_firm
+          and loser.priority < winner.priority
+          and (late.has(winner.message) or not outlasts(winner, before.contact, revised))
+      }
   }
 }
 
 // Whether a message has a slot that starts in a later microsecond than its hop says.
 pub spec fn Timeline.has_put_off(self, hop: Hop, message: Tag) -> Bool {
-  any slot in @slots {
+  any slot in @slots.items() {
     slot.message == message and slot.start >= (hop.departs.micros() + 1) * @contact.rate
   }
 }
 
 spec fn Timeline.has_firm_slot(self, message: Tag) -> Bool {
-  any slot in @slots { slot.message == message and slot.is_firm }
+  any slot in @slots.items() { slot.message == message and slot.is_firm }
 }
 
 pub spec fn is_made_for(slot: Slot, request: Request) -> Bool {
@@ -585,7 +555,7 @@ pub spec fn Timeline.is_retimed(self, hop: Hop, was: Hop, message: Tag) -> Bool 
   hop == Hop { ..was, arrives: hop.arrives }
     and hop.departs < hop.arrives
     and (hop.from, hop.to) == (@contact.from, @contact.to)
-    and any slot in @slots { slot.message == message and covers(@contact, hop, slot) }
+    and any slot in @slots.items() { slot.message == message and covers(@contact, hop, slot) }
 }
 
 // Whether two slots differ at most in their times.

@@ -1,0 +1,337 @@
+// Keeps a timeline's slots in runs, so that a crowded contact needn't be read or moved as a whole
+// to find, add or remove one.
+part of timeline
+
+// Longer runs are slower to change, and shorter ones are slower to pass over.
+const longest_run = 256
+
+// Some slots that follow one another, and enough about them to tell when a search can pass them by.
+type Run {
+  // A trial copies each timeline that it books on, and the copy shares these.
+  slots: Frozen<List<Slot>>,
+  start: Tick,
+  end: Tick,
+  widest_gap: i128,
+  // Of the slots that aren't firm.
+  lowest_priority: Int,
+  lowest_id: Int,
+  highest_id: Int,
+}
+  claim @slots.size > 0 and is_in_sequence(@slots.value)
+  claim @slots.size > 0 and @start == @slots[0].start and @end == @slots[@slots.size - 1].end
+  claim every i in 1..@slots.size { @slots[i].start - @slots[i - 1].end <= @widest_gap }
+  claim every slot in @slots.value {
+    @start <= slot.start
+      and slot.end <= @end
+      and @lowest_id <= slot.message.id <= @highest_id
+      and (slot.is_firm or slot.priority >= @lowest_priority)
+  }
+
+fn Run.new(take slots: List<Slot>) -> Run {
+  proved require slots.size > 0 and is_in_sequence(slots)
+  claim result.slots.value == old slots
+
+  Slot { start, message, .. } = slots[0]
+  var end = start, widest_gap: i128 = 0, lowest_priority = Int.max_value()
+  var lowest_id = message.id, highest_id = message.id
+  for at, slot in slots {
+    invariant end == if at == 0 { start } else { slots[at - 1].end }
+    invariant every i in 1..at { slots[i].start - slots[i - 1].end <= widest_gap }
+    invariant every each in slots[..at] {
+      lowest_id <= each.message.id <= highest_id
+        and (each.is_firm or each.priority >= lowest_priority)
+    }
+
+    widest_gap = max(widest_gap, i128(slot.start) - end)
+    end = slot.end
+    if not slot.is_firm { lowest_priority = min(lowest_priority, slot.priority) }
+    lowest_id = min(lowest_id, slot.message.id)
+    highest_id = max(highest_id, slot.message.id)
+  }
+
+  Run { slots: Frozen.of(slots), start, end, widest_gap, lowest_priority, lowest_id, highest_id }
+}
+
+fn Run.may_have(self, id: Int) -> Bool { @lowest_id <= id <= @highest_id }
+
+// Whether it's as good as one long slot to a request, which can neither displace any of it nor fit
+// between.
+fn Run.is_solid(self, request: Request) -> Bool {
+  @widest_gap < request.length()
+    and (not request.may_displace or @lowest_priority >= request.priority)
+}
+
+// No two overlap.
+pub type Slots { runs: List<Run> = [] }
+  claim is_in_order(@runs)
+
+fn Slots.new() -> Slots {
+  claim every slot: Slot { not result.has(slot) }
+
+  Slots {}
+}
+
+// All of them, in order.
+pub fn Slots.list(self) -> List<Slot> {
+  claim is_in_sequence(result) and result == @items()
+
+  var slots = List<Slot>()
+  for at, run in @runs {
+    invariant is_in_sequence(slots)
+    invariant every slot in slots { at > 0 and slot.end <= @runs[at - 1].end }
+    invariant slots == slots_in(@runs[..at])
+
+    slots.extend(run.slots.value)
+  }
+
+  slots
+}
+
+// The first slot that a message has from some tick on.
+fn Slots.find(self, message: Tag, from: Tick) -> Slot? {
+  claim if result is some(slot) {
+    @has(slot) and slot.message == message and slot.start >= from
+  }
+
+  for run in @runs[@first_to_end_after(from)..] {
+    if not run.may_have(message.id) { continue }
+    later = run.slots[run.slots.partition_point(slot => slot.start < from)..]
+    if later.first_where(slot => slot.message == message) is some(slot) { return slot }
+  }
+
+  none
+}
+
+// The first tick between two others at which a request could start, in room that it may take.
+fn Slots.first_room(self, request: Request, earliest: Tick, latest: i128) -> Tick? {
+  claim if result is some(start) { earliest <= start <= latest and @is_clear(request, start) }
+  claim every tick: Tick {
+    if earliest <= tick <= latest and @is_clear(request, tick) {
+      result is some(start) and start <= tick
+    }
+  }
+
+  if earliest > latest { return none }
+  length = request.length()
+  var start = earliest
+  for at in @first_to_end_after(earliest)..@runs.size {
+    invariant earliest <= start <= latest
+    invariant every i in 0..at { is_behind(@runs[i].slots.value, request, start) }
+    invariant every tick: Tick {
+      if earliest <= tick and @is_clear(request, tick) { start <= tick }
+    }
+
+    run = @runs[at]
+    if run.start >= start + length { break }
+    start = run.first_room(request, start)
+    if start > latest { return none }
+    if start + length <= run.end { break }
+  }
+
+  start
+}
+
+// The same, as if there were no other runs.
+fn Run.first_room(self, request: Request, earliest: Tick) -> Tick {
+  proved require @start < earliest + request.length()
+  claim earliest <= result and is_clear_of(@slots.value, request, result)
+  claim result + request.length() <= @end or is_behind(@slots.value, request, result)
+  claim every tick: Tick {
+    if earliest <= tick and is_clear_of(@slots.value, request, tick) { result <= tick }
+  }
+
+  if @is_solid(request) {
+    prove every tick: Tick {
+      if earliest <= tick < @end { not is_clear_of(@slots.value, request, tick) }
+    } by {
+      @leaves_no_room(request, tick)
+    }
+
+    return max(earliest, @end)
+  }
+
+  length = request.length()
+  var start = earliest
+  for at in @slots.partition_point(slot => slot.end <= earliest)..@slots.size {
+    invariant earliest <= start and is_behind(@slots[..at], request, start)
+    invariant every tick: Tick {
+      if earliest <= tick and is_clear_of(@slots.value, request, tick) { start <= tick }
+    }
+
+    slot = @slots[at]
+    if slot.start >= start + length { break }
+    if not request.can_displace(slot) { start = max(start, slot.end) }
+  }
+
+  start
+}
+
+// How many requests like one would fit between two ticks, in the room that it may take.
+fn Slots.places_for(self, request: Request, earliest: Tick, end: i128) -> i128 {
+  length = request.length()
+  var start = earliest, places: i128 = 0
+  for run in @runs[@first_to_end_after(earliest)..] {
+    if run.start >= end { break }
+    if run.is_solid(request) {
+      if run.start - start >= length { places += (run.start - start) / length }
+      start = run.end
+      continue
+    }
+
+    for slot in run.slots.value {
+      if slot.start >= end { break }
+      if request.can_displace(slot) { continue }
+      if slot.start - start >= length { places += (slot.start - start) / length }
+      start = max(start, slot.end)
+    }
+  }
+
+  places + max(end - start, 0) / length
+}
+
+// Adds a slot, and returns those that were in its way, in order.
+fn Slots.put(edit self, slot: Slot) -> List<Slot> {
+  claim every each: Slot {
+    result.has(each) == ((old self).has(each) and overlap(each, slot))
+  }
+
+  claim every each: Slot {
+    @has(each) == (each == slot or ((old self).has(each) and not overlap(each, slot)))
+  }
+
+  // These are the runs that it overlaps. If there are none, it joins the one before it, or the
+  // first.
+  after = max(@runs.partition_point(run => run.start < slot.end), min(@runs.size, 1))
+  first = min(@first_to_end_after(slot.start), max(after - 1, 0))
+  var slots = Slots { runs: copy @runs[first..after] }.list()
+  low = slots.partition_point(each => each.end <= slot.start)
+  high = slots.partition_point(each => each.start < slot.end)
+  losers = copy slots[low..high]
+  slots.replace_range(low, high, [slot])
+  @replace_runs(first, after, slots)
+  losers
+}
+
+// Removes any slot that a message has.
+fn Slots.free(edit self, message: Tag) {
+  claim every slot: Slot {
+    @has(slot) == ((old self).has(slot) and slot.message != message)
+  }
+
+  for at in reverse 0..@runs.size {
+    if not @runs[at].may_have(message.id) { continue }
+    if not @runs[at].slots.any(slot => slot.message == message) { continue }
+    @replace_runs(at, at + 1, @runs[at].slots.filter(slot => slot.message != message))
+  }
+}
+
+// Removes the slots that have ended by some tick.
+fn Slots.forget_past(edit self, tick: Tick) {
+  claim every slot: Slot { @has(slot) == ((old self).has(slot) and slot.end > tick) }
+
+  after = @runs.partition_point(run => run.start < tick)
+  if after == 0 { return }
+  @replace_runs(0, after, @runs[after - 1].slots.filter(slot => slot.end > tick))
+}
+
+// Keeps a message's slot from being displaced.
+fn Slots.make_firm(edit self, message: Tag) {
+  claim every slot in (old self).items() { @has(firmed(slot, message)) }
+  claim every slot in @items() {
+    any was in (old self).items() { slot == firmed(was, message) }
+  }
+
+  for at in 0..@runs.size {
+    if not @runs[at].may_have(message.id) { continue }
+    if not @runs[at].slots.any(slot => slot.message == message) { continue }
+    @runs[at] = Run(@runs[at].slots.map(slot => Slot {
+      ..slot,
+      is_firm: slot.is_firm or slot.message == message,
+    }))
+  }
+}
+
+// Sets the priority of the slots of all of a message's pieces.
+fn Slots.set_priority(edit self, id: Int, priority: Int) {
+  claim every slot in (old self).items() { @has(reranked(slot, id, priority)) }
+  claim every slot in @items() {
+    any was in (old self).items() { slot == reranked(was, id, priority) }
+  }
+
+  for at in 0..@runs.size {
+    if not @runs[at].may_have(id) { continue }
+    if not @runs[at].slots.any(slot => slot.message.id == id) { continue }
+    @runs[at] = Run(@runs[at].slots.map(slot => if slot.message.id == id {
+      Slot { ..slot, priority }
+    } else {
+      slot
+    }))
+  }
+}
+
+fn Slots.first_to_end_after(self, tick: Tick) -> Int {
+  @runs.partition_point(run => run.end <= tick)
+}
+
+// Puts some slots in the place of a range of the runs.
+fn Slots.replace_runs(edit self, first: Int, after: Int, take slots: List<Slot>) {
+  var runs = List<Run>()
+  if slots.size > longest_run {
+    later = slots.split_off(slots.size / 2)
+    runs = [Run(slots), Run(later)]
+  } else if not slots.is_empty() {
+    runs = [Run(slots)]
+  }
+
+  @runs.replace_range(first, after, runs)
+}
+
+pub spec fn Slots.items(self) -> [Slot] { slots_in(@runs) }
+
+pub spec fn Slots.has(self, slot: Slot) -> Bool { @items().has(slot) }
+
+spec fn slots_in(runs: [Run]) -> [Slot] {
+  opaque
+
+  claim every slot: Slot {
+    result.has(slot) == any run in runs { run.slots.value.has(slot) }
+  }
+
+  last = runs.last() else return []
+  slots_in(runs[..runs.size - 1]) + last.slots.value
+}
+
+spec fn is_in_order(runs: [Run]) -> Bool {
+  every j in 0..runs.size {
+    every i in 0..j { runs[i].end <= runs[j].start }
+  }
+}
+
+spec fn overlap(a: Slot, b: Slot) -> Bool { a.start < b.end and b.start < a.end }
+
+spec fn Slots.is_clear(self, request: Request, start: Int) -> Bool {
+  is_clear_of(@items(), request, start)
+}
+
+// Whether a request that started at some tick would be in the way of none that it may not displace.
+spec fn is_clear_of(slots: [Slot], request: Request, start: Int) -> Bool {
+  every slot in slots {
+    slot.end <= start
+      or start + request.size * ticks_per_byte <= slot.start
+      or gives_way(slot, request)
+  }
+}
+
+spec fn is_behind(slots: [Slot], request: Request, start: Int) -> Bool {
+  every slot in slots { slot.end <= start or gives_way(slot, request) }
+}
+
+proof fn Run.leaves_no_room(self, request: Request, tick: Int) {
+  require @is_solid(request) and @start < tick + request.size * ticks_per_byte and tick < @end
+  claim not is_clear_of(@slots.value, request, tick)
+
+  // The first slot that ends after the tick is in the way.
+  if @slots.value.find_where(slot => slot.end > tick) is some(at) {
+    prove @slots[at].start < tick + request.size * ticks_per_byte
+  }
+}
