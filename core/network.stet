@@ -123,8 +123,32 @@ pub fn Network.earliest_chain(
   }
 
   if best[destination] is some(goal) { return chain_to(goal, best, timelines) }
-  if request.may_displace { @remember_dead_end(timelines, request, origin) }
+  if not request.may_displace { return none }
+  if @smaller_size_to_try(origin, destination, request) is some(size) {
+    @remember_dead_end(timelines, Request { ..request, size }, origin)
+    if @dead_ends[0].rules_out(origin, destination, request) { return none }
+  }
+
+  @remember_dead_end(timelines, request, origin)
   none
+}
+
+// If a request has failed as a larger one did, then smaller ones may follow, and its own dead end
+// would rule out none of them. This is halfway down to the largest size that's known to get
+// through, so a few failures find the least that doesn't.
+fn Network.smaller_size_to_try(self, origin: Visit, destination: Int, failed: Request) -> Int? {
+  var gets_through = 0, has_larger_failed = false
+  for each in @dead_ends {
+    if each.request.size > failed.size {
+      as_large = Request { ..failed, size: each.request.size }
+      if each.rules_out(origin, destination, as_large) { has_larger_failed = true }
+    } else if each.origin == origin and each.request.priority == failed.priority {
+      gets_through = max(gets_through, each.request.size)
+    }
+  }
+
+  size = gets_through + (failed.size - gets_through) / 2
+  if has_larger_failed and size > gets_through { size } else { none }
 }
 
 // Searches again with no deadline. In a backlog, each message tends to expire later than the one

@@ -43,3 +43,22 @@ test "one failed search answers for all of a size, whatever their expiries and d
 
   expect network.dead_ends.size <= 1
 }
+
+test "a few failed searches answer for all sizes, even if each is smaller than the last" (
+  seed: Int,
+) {
+  var rng = random.new(seed)
+  timelines = random_timelines(edit rng)
+  var network = Network(timelines)
+  to = station(rng.between(1, stations.size - 1))
+  deadline = at(rng.below(70))
+  for size in reverse 1..1024 {
+    request = Request { message: whole(size), size, priority: 0, deadline }
+    var fresh = Network(timelines)
+    expect network.earliest_chain(timelines, "a", to, request, at(0))
+      == fresh.earliest_chain(timelines, "a", to, request, at(0))
+  }
+
+  // Each of ten halvings leaves at most two.
+  expect network.dead_ends.size <= 21
+}
