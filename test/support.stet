@@ -36,3 +36,14 @@ pub fn promptly<E>(name: Str, work: fn() fails E) fails E {
   Console.print("{name}: {taken}")
   if taken > a_few_seconds { panic("that took more than a few seconds") }
 }
+
+// One of a fortnight's hourly passes. It has room for 29 pieces of a file.
+pub fn pass(number: Int, from: Str, to: Str) -> Contact {
+  start = 3600 * (number + 2)
+  Contact { ..direct("p{number}", start, start + 400, rate: 1200), from, to }
+}
+
+// A link that's always open, and has room for everything.
+pub fn cable(from: Str, to: Str) -> Contact {
+  Contact { ..direct("{from}-{to}", 60, 1_440_000, rate: 1_000_000), from, to }
+}
