@@ -2,9 +2,9 @@
 // on a contact, so Dijkstra's search over the stations is exact.
 import ./room { Timelines, could_carry, offers }
 import ./route { Route, last_hop_arrives_last }
-import ./timeline { Hop, Request }
+import ./timeline { Hop, Places, Request }
 
-part network_proof
+part bottlenecks, network_proof
 
 // An index of which contacts leave each station. It refers to timelines by their positions, so it
 // has to be built again whenever a contact is added, removed or revised.
@@ -12,6 +12,8 @@ pub type Network {
   stations: Map<Text, Size>,
   links_from: List<List<Link>>,
   dead_ends: Deque<DeadEnd> = Deque(),
+  // Where the last trial between two stations ran out of room.
+  bottlenecks: Map<(Int, Int), Cutoffs> = Map(),
 }
 
 type Link { timeline: Int, to: Int, opens: Moment }

@@ -216,8 +216,9 @@ fn Plan.book_chain(
   route_of(hops)
 }
 
-// Whether `book` would find a route for each of some requests in turn, if each message that one
-// displaced gave up the rest of its route. It finds out by doing so, and then puts everything back.
+// Whether `book` would find a route for each of a message's pieces in turn, if each message that
+// one displaced gave up the rest of its route. It finds out by doing so, and then puts everything
+// back.
 pub fn Plan.could_book_all(
   edit self,
   from: Str,
@@ -234,19 +235,16 @@ pub fn Plan.could_book_all(
   first = requests.first() else return true
   if @network.earliest_chain(@timelines, from, to, first, now) is none { return false }
 
-  // In a backlog, the contacts at one end or the other are usually too full, and counting what they
-  // could take is much quicker than a search for each request.
-  needed = requests.count(each => Request { ..each, message: first.message } == first)
-  if not @has_places(needed, first, now, contact => contact.from == from) { return false }
-  if not @has_places(needed, first, now, contact => contact.to == to) { return false }
+  if not @network.may_have_room(@timelines, from, to, requests, now) { return false }
 
-  network = copy @network
+  var network = copy @network
   var saved = Timelines(), has_room = true
   for urgent in requests {
     // Each timeline is saved before it's first changed.
     invariant is_saved(old @timelines, @timelines, saved)
 
     (chain, request) = @choose_chain(from, to, urgent, now) else {
+      network.remember_bottleneck(@timelines, from, to, urgent, now)
       has_room = false
       break
     }
@@ -272,23 +270,6 @@ pub fn Plan.could_book_all(
   @network = network
   proof @network.keeps_dead_ends(old @timelines, @timelines)
   has_room
-}
-
-// Whether some of the contacts, between them, have room for a number of messages like one.
-fn Plan.has_places(
-  self,
-  needed: Int,
-  request: Request,
-  now: Moment,
-  counts: fn(Contact) -> Bool,
-) -> Bool {
-  var places: i128 = 0
-  for _, timeline in @timelines {
-    if counts(timeline.contact) { places += timeline.places_for(request, now) }
-    if places >= needed { return true }
-  }
-
-  false
 }
 
 // Keeps a copy of some contacts' timelines, unless there's one already.

@@ -1,3 +1,4 @@
+import random { Rng }
 import ./helpers { at, link }
 import ./tag { whole }
 
@@ -114,4 +115,32 @@ test "in a trial, a displaced message gives up the rest of its route" {
   // If ab2 seemed to be taken, the second would go around it by ac, which the third needs.
   expect plan.could_book_all("a", "d", pieces([1000; 3], priority: 1), at(0), _ => route)
   expect plan.timelines == before
+}
+
+fn random_plan(edit rng: Rng) -> Plan {
+  plan_of(List.filled_by(14, number => {
+    ends = ["ab", "bc", "cd", "ab", "bc", "cd", "ac", "bd", "cb", "ad"][rng.below(10)]
+    start = rng.below(40)
+    link("{ends}{number}", start, start + rng.between(1, 30), delay: 1s * rng.below(3))
+  }))
+}
+
+test "whatever earlier trials found, pieces are turned away only if they don't fit" (seed: Int) {
+  var rng = random.new(seed), plan = random_plan(edit rng), booked = Map<Int, Route>()
+  for message in 10..60 {
+    size = rng.between(1, 5) * 50
+    sizes = List.filled(rng.between(1, 12), size) + [rng.between(1, size)]
+    (now, deadline) = (at(rng.below(10)), at(rng.between(30, 80)))
+    requests = pieces(sizes).map(each => Request { ..each, deadline })
+    var twin = copy plan, displaced = List<Tag>(), fits = true
+    for each in requests {
+      if twin.book("a", "d", each, now, edit displaced) is none { fits = false }
+    }
+
+    expect plan.could_book_all("a", "d", requests, now, tag => booked[tag.id]) == fits
+    if plan.send(message, size) is some(route) { booked[message] = route }
+    if rng.chance(0.8) and rng.choice(booked.keys()) is some(id) {
+      plan.free(whole(id), booked.swap_remove(id) else panic("it was booked"))
+    }
+  }
 }

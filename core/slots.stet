@@ -167,13 +167,13 @@ fn Run.first_room(self, request: Request, earliest: Tick) -> Tick {
 }
 
 // How many requests like one would fit between two ticks, in the room that it may take.
-fn Slots.places_for(self, request: Request, earliest: Tick, end: i128) -> i128 {
-  length = request.length()
-  var start = earliest, places: i128 = 0
+fn Slots.places_for(self, request: Request, earliest: Tick, end: i128) -> Places {
+  var start = earliest, places = Places {}
   for run in @runs[@first_to_end_after(earliest)..] {
     if run.start >= end { break }
     if run.is_solid(request) {
-      if run.start - start >= length { places += (run.start - start) / length }
+      places.add_gap(run.start - start, request)
+      places.add_gap(run.widest_gap, request)
       start = run.end
       continue
     }
@@ -181,12 +181,19 @@ fn Slots.places_for(self, request: Request, earliest: Tick, end: i128) -> i128 {
     for slot in run.slots.value {
       if slot.start >= end { break }
       if request.can_displace(slot) { continue }
-      if slot.start - start >= length { places += (slot.start - start) / length }
+      places.add_gap(slot.start - start, request)
       start = max(start, slot.end)
     }
   }
 
-  places + max(end - start, 0) / length
+  places.add_gap(end - start, request)
+  places
+}
+
+fn Places.add_gap(edit self, ticks: i128, request: Request) {
+  if ticks < ticks_per_byte { return }
+  bytes = ticks / ticks_per_byte
+  @add(Places { count: bytes / request.size, most_left: bytes % request.size })
 }
 
 // Adds a slot, and returns those that were in its way, in order.

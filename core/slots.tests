@@ -74,7 +74,7 @@ test "slots in runs behave as one list" {
     gaps = gaps_in(plain, request, earliest, end)
     start = slots.first_room(request, earliest, end - request.length())
     expect start == gaps.first().map(gap => gap.0)
-    expect slots.places_for(request, earliest, end)
+    expect slots.places_for(request, earliest, end).count
       == gaps.sum(gap => (gap.1 - gap.0) / request.length())
 
     if start is some(tick) { put_in_both(edit slots, edit plain, request, tick) }

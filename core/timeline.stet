@@ -42,6 +42,15 @@ pub data Slot {
 // One contact's part in a message's journey. It arrives when its last byte does.
 pub data Hop { contact: Text, from: Text, to: Text, departs: Moment, arrives: Moment }
 
+// How many messages of one size some room would hold, and a limit on the bytes that would still fit
+// in any one gap.
+pub data Places { count: i128 = 0, most_left: i128 = 0 }
+
+pub fn Places.add(edit self, more: Places) {
+  @count += more.count
+  @most_left = max(@most_left, more.most_left)
+}
+
 // A waiting message's loss of its slot to one that has left, and had lost its own.
 pub data Displacement { loser: Tag, winner: Tag }
 
@@ -86,8 +95,20 @@ pub fn Timeline.earliest_arrival(self, request: Request, ready: Moment) -> Momen
   arrival(@contact, slot)
 }
 
+// The last time, from `ready` on, at which a message could get here and still be sent in time.
+pub fn Timeline.last_chance(self, request: Request, ready: Moment) -> Moment? {
+  _ = try @earliest_slot(request, ready)
+  var in_time = max(ready, @contact.start), too_late = min(@contact.end, request.deadline)
+  while too_late - in_time > 1us {
+    middle = in_time + (too_late - in_time) / 2
+    if @earliest_slot(request, middle) is none { too_late = middle } else { in_time = middle }
+  }
+
+  in_time
+}
+
 // How many messages like one could be sent in time, in the room that it may take.
-pub fn Timeline.places_for(self, request: Request, ready: Moment) -> i128 {
+pub fn Timeline.places_for(self, request: Request, ready: Moment) -> Places {
   @slots.places_for(request, tick_at(@contact, max(ready, @contact.start)), @last_tick(request))
 }
 

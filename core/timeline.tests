@@ -61,7 +61,15 @@ test "a contact has as many places as could be booked on it" {
   places = timeline.places_for(wanted, ready)
   var booked = 0, displaced = List<Tag>()
   while timeline.book(wanted, ready, edit displaced) is not none { booked += 1 }
-  expect places == booked
+  expect places.count == booked
+}
+
+test "a message's last chance is the start of the last room that it could use" {
+  var timeline = window(100)
+  _ = timeline.book_freely(request(1, 200), at(17))
+  expect [100, 101, 700, 701].map(size => timeline.last_chance(request(2, size), at(0)))
+    == [at(19), at(16) - 10ms, at(10), none]
+  expect timeline.last_chance(request(2, 100), at(19) + 1us) is none
 }
 
 test "a message may arrive at its deadline, and no later" {
