@@ -60,3 +60,22 @@ test "a message that's spared has the time that it now needs" {
   for size in [101, 100] { _ = outbox.queue(Message { ..local, size }, "") }
   expect standings(outbox, [1, 2, 3]) == "released on R 100-110 | flagged | R 200-300"
 }
+
+test "a sent message has its time before one that's only released" {
+  var outbox = camp_with([direct("P", 100, 130), direct("Q", 200, 220)])
+  for _ in 0..2 { _ = outbox.queue(mail(), "") }
+  _ = outbox.advance(at(100))
+  outbox.confirm(2)
+  expect outbox.revise_contact(Contact { ..direct("P", 100, 130), rate: 5 })
+  expect standing(outbox, 1) == "Q 200-210" and outbox.advance(at(100)).released.is_empty()
+}
+
+test "a contact is full while a sent message doesn't fit" {
+  var outbox = camp_with([direct("P", 100, 200)])
+  for size in [1000, 900] { _ = outbox.queue(mail(size), "") }
+  _ = outbox.advance(at(100))
+  outbox.confirm(1)
+  expect outbox.cut_short("P", at(199))
+  _ = outbox.queue(mail(1), "")
+  expect outbox.flagged() == [2, 3] and outbox.advance(at(100)).released.is_empty()
+}
