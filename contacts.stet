@@ -513,5 +513,5 @@ pub fn Outbox.contact(self, id: Str) -> read Contact? { (try @schedule.plan.time
 
 // The total size of the messages that are booked on a contact, in slots that aren't over yet.
 pub fn Outbox.booked_bytes(self, contact_id: Str) -> i128? {
-  @schedule.plan.timeline(contact_id)?.booked_bytes()
+  @schedule.plan.timeline(contact_id)?.booked_bytes(@schedule.now)
 }

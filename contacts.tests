@@ -20,6 +20,9 @@ data Reservation {
   contact: Text,
   start: Int,
   end: Int,
+  // When it was to start, if it has left by this contact and a revision has put it off.
+  turn: Int? = none,
+  is_spared: Bool = false,
 }
 
 type World {
@@ -39,10 +42,11 @@ type World {
   statuses: Map<Tag, Status> = Map(),
   // The room of the messages that were booked then.
   booked: List<Reservation> = [],
-  // The room of the messages that were released, which stays booked once they've been sent.
+  // The room of the messages that were released, which stays booked once they've been sent. On
+  // a first hop, it stays even when it's over.
   firm: List<Reservation> = [],
-  // Each message's turn on its first hop when it was last released, even if that's now over.
-  first_turns: Map<Tag, Reservation> = Map(),
+  // The sent messages that no longer fit on their first contacts.
+  overflow: List<Reservation> = [],
   last_notices: Map<Tag, Change> = Map(),
   // The split messages that the notices say are flagged.
   known_flagged: Set<Int> = Set(),
@@ -81,7 +85,7 @@ fn World.spans_of(self, tag: Tag, route: Route) -> List<Reservation> {
 fn World.reservations_of(self, tag: Tag, route: Route, is_firm: Bool) -> List<Reservation> {
   route.hops.filter_map(hop => {
     span = @span_of(tag, hop)
-    if is_firm and span.end <= grains(@now) { return none }
+    if is_firm and hop.from != "a" and span.end <= grains(@now) { return none }
     room = @outbox.schedule.plan.timeline(hop.contact) else panic("a booked contact is planned")
     slot = room.slots.list().first_where(one => one.message == tag) else panic("a hop has a slot")
     link = @plan[hop.contact]
@@ -92,27 +96,20 @@ fn World.reservations_of(self, tag: Tag, route: Route, is_firm: Bool) -> List<Re
   })
 }
 
-// A turn can be over by the time that it's released, and then its slot is gone.
-fn World.turn_of(self, tag: Tag, hop: Hop) -> Reservation {
-  if @firm.first_where(one => one.tag == tag and one.contact == hop.contact) is some(turn) {
-    return turn
-  }
-
-  (span, link) = (@span_of(tag, hop), @plan[hop.contact])
-  start = span.start + @outbox.schedule.entries[tag].offset * grains_per_microsecond / link.rate
-  end = start + sending_time(span.size, link)
-  expect hop.departs == departure_time(start) and hop.arrives == arrival_time(end, link)
-  Reservation { ..span, start, end }
-}
-
 fn World.reservations(self) -> List<Reservation> { @firm + @booked }
 
+fn World.is_full(self, contact: Str) -> Bool { @overflow.any(one => one.contact == contact) }
+
 fn first_free_time(link: Contact, size: Int, ready: Moment, taken: [Reservation]) -> Int? {
+  first_free_grain(link, size, grains(ready), taken)
+}
+
+fn first_free_grain(link: Contact, size: Int, ready: Int, taken: [Reservation]) -> Int? {
   others = taken.filter(other => other.contact == link.id)
   length = sending_time(size, link)
-  candidates = others.map(other => other.end) + [grains(ready), grains(link.start)]
+  candidates = others.map(other => other.end) + [ready, grains(link.start)]
   candidates.sorted().first_where(start => {
-    start >= grains(ready)
+    start >= ready
       and start >= grains(link.start)
       and start + length <= grains(link.end)
       and others.all(other => other.end <= start or start + length <= other.start)
@@ -133,7 +130,7 @@ fn World.best_from(
 
   var arrivals = List<Moment>()
   for _, contact in @plan {
-    if contact.from != here or path.has(contact.to) { continue }
+    if contact.from != here or path.has(contact.to) or @is_full(contact.id) { continue }
     start = first_free_time(contact, message.size, ready, taken) else continue
     next = arrival_time(start + sending_time(message.size, contact), contact)
     arrivals.push(@best_from(path + [contact.to], next, message, taken) else continue)
@@ -235,7 +232,7 @@ fn World.surely_fits(self, tags: [Tag], reservations: [Reservation]) -> Bool {
   slack = if message.priority > 0 { grains_per_microsecond } else { 0 }
   var places = 0
   for id, link in @plan {
-    if (link.from, link.to) != ("a", message.destination) { continue }
+    if (link.from, link.to) != ("a", message.destination) or @is_full(id) { continue }
     while first_free_time(link, message.size, @now, taken) is some(start) {
       end = start + sending_time(message.size, link)
       if arrival_time(end, link) > message.expires { break }
@@ -386,7 +383,9 @@ fn World.observe(edit self, notices: [Notice]) -> List<Tag> {
   }
 
   for id, _ in @plan {
-    expect @outbox.booked_bytes(id) == all.filter(one => one.contact == id).sum(one => one.size)
+    ahead = all.filter(one => one.contact == id and one.end > grains(@now))
+    expect @outbox.booked_bytes(id) == ahead.sum(one => one.size)
+    if @is_full(id) { expect @booked.all(one => one.contact != id) }
   }
 
   for tag, status in @statuses {
@@ -610,10 +609,13 @@ fn World.advance(edit self, now: Moment) {
     :released(route) = @status_of(tag) else panic("it was released")
     expect route.hops[0] == release.hop
     @firm.append(@reservations_of(tag, route, is_firm: true))
-    @first_turns[tag] = @turn_of(tag, release.hop)
   }
 
-  @firm.retain(other => other.end > grains(now))
+  @firm.retain(other => {
+    contact = @plan[other.contact]
+    if contact.from == "a" { contact.end > now } else { other.end > grains(now) }
+  })
+
   @last_closing =
     @plan.values().map(contact => contact.end).filter(end => end <= now).max() else at(-9999)
   @plan.retain((_, contact) => contact.end > now)
@@ -747,12 +749,108 @@ fn check_staying(before: Map<Tag, Status>, notices: [Notice]) {
   }
 }
 
-// It starts in the same microsecond, behind as much of other messages as it did.
+// It starts in the same microsecond, behind as much of other messages as it did, unless the rate is
+// lower.
+fn carried_time(time: Int, was: Contact, revised: Contact) -> Int {
+  departs = grains(departure_time(time))
+  if revised.rate < was.rate {
+    departs
+  } else {
+    departs + (time - departs) * was.rate / revised.rate
+  }
+}
+
 fn carried_over(one: Reservation, was: Contact, revised: Contact) -> Reservation {
   if one.contact != was.id { return one }
-  departs = grains(departure_time(one.start))
-  start = departs + (one.start - departs) * was.rate / revised.rate
-  Reservation { ..one, start, end: start + sending_time(one.size, revised) }
+  turn = one.turn.map(time => carried_time(time, was, revised))
+  Reservation { ..one.starting(carried_time(one.start, was, revised), revised), turn }
+}
+
+fn Reservation.starting(self, start: Int, link: Contact) -> Reservation {
+  Reservation { ..self, start, end: start + sending_time(@size, link), turn: @turn_time() }
+}
+
+fn Reservation.turn_time(self) -> Int { @turn else @start }
+
+fn Reservation.is_inside(self, link: Contact) -> Bool {
+  grains(link.start) <= @start and @end <= grains(link.end)
+}
+
+fn World.is_sent(self, one: Reservation) -> Bool { not @messages.has(one.tag) }
+
+// Gives a sent message the time that it needs from its turn, after those that came before it.
+fn World.keep_sent(edit self, one: Reservation, link: Contact, edit kept: List<Reservation>) {
+  ready = max(one.turn_time(), kept.map(other => other.end).max() else grains(link.start))
+  placed = one.starting(ready, link)
+  if placed.is_inside(link) and not @is_full(link.id) {
+    kept.push(placed)
+  } else {
+    @overflow.push(one)
+  }
+}
+
+// Returns the room that's kept on a contact from this station, after a revision that leaves its
+// stations as they were.
+fn World.share_own(edit self, was: Contact, revised: Contact) -> List<Reservation> {
+  is_slower = revised.rate < was.rate
+  on_it = @reservations().filter(one => one.contact == was.id).sorted_by(one => one.start)
+  over = on_it.filter(one => one.is_firm and (one.is_spared or one.end <= grains(@now)))
+  unfit = @overflow.filter(one => one.contact == was.id)
+  @overflow.retain(one => one.contact != was.id)
+  in_turn =
+    (on_it + unfit).sorted_by(one => one.turn_time()).map(one => carried_over(one, was, revised))
+  sent = in_turn.filter(one => @is_sent(one))
+  var line = if is_slower {
+    copy in_turn
+  } else {
+    on_it.map(one => carried_over(one, was, revised))
+  }
+
+  // Unless they're short of time, the sent messages push nobody aside.
+  is_narrower = revised.start > was.start or revised.end < was.end
+  are_first = is_slower
+    or (is_narrower and (not unfit.is_empty() or sent.any(one => not one.is_inside(revised))))
+  var kept = List<Reservation>()
+  if are_first {
+    for one in sent { @keep_sent(one, revised, edit kept) }
+    line.retain(one => not @is_sent(one))
+  }
+
+  for one in line {
+    start = first_free_grain(revised, one.size, one.turn_time(), kept) else continue
+    if not (if is_slower { over.any(each => each.tag == one.tag) } else { start <= one.start }) {
+      continue
+    }
+
+    placed = Reservation { ..one.starting(start, revised), is_spared: one.is_spared or is_slower }
+    if @is_sent(one) or @may_keep(placed, was, revised, kept) { kept.push(placed) }
+  }
+
+  if not are_first {
+    for one in unfit {
+      @keep_sent(carried_over(one, was, revised), revised, edit kept)
+    }
+  }
+
+  kept
+}
+
+// Whether a message that hasn't been sent may have some time on a revised contact from here.
+fn World.may_keep(
+  self,
+  one: Reservation,
+  was: Contact,
+  revised: Contact,
+  kept: [Reservation],
+) -> Bool {
+  (:booked(route) | :released(route)) = @statuses[one.tag] else panic("it has room")
+  is_worse = revised.rate < was.rate or revised.delay > was.delay
+  if is_worse and @is_late(one, route, revised) { return false }
+  if one.turn_time() < grains(revised.start) { return false }
+  unfit = @overflow.filter(each => each.contact == was.id)
+  load = (unfit + kept + [one]).sum(each => sending_time(each.size, revised))
+  load <= grains(revised.end) - grains(revised.start)
+    and unfit.all(each => one.is_firm and one.end <= each.turn_time())
 }
 
 fn World.random_revision(edit self, was: Contact) -> Contact {
@@ -803,14 +901,14 @@ fn World.observe_retiming(edit self, turns: [Reservation], revised: Contact) {
   }
 }
 
-// Gives a message that has left the earliest room from its old departure on. On a later hop, that
+// Gives a message that has left the earliest room on a later hop, from its old departure on. That
 // may be a waiting message's of lower priority. Returns the notices that those should get.
 fn find_room_again(
   lost: Reservation,
   link: Contact,
   edit taken: List<Reservation>,
 ) -> List<Notice> {
-  in_the_way = taken.filter(one => link.from == "a" or one.is_firm or one.priority >= lost.priority)
+  in_the_way = taken.filter(one => one.is_firm or one.priority >= lost.priority)
   start = first_free_time(link, lost.size, departure_time(lost.start), in_the_way) else return []
   end = start + sending_time(lost.size, link)
   losers = taken.filter(one => one.contact == link.id and one.start < end and start < one.end)
@@ -828,30 +926,26 @@ fn World.change_contact(edit self) {
   has_same_ends = revised.from == was.from and revised.to == was.to
   keeps_turns = has_same_ends and revised.rate >= was.rate
   all = @reservations().map(one => if keeps_turns { carried_over(one, was, revised) } else { one })
-  for _, edit turn in @first_turns { turn = carried_over(turn, was, revised) }
-
-  late = @statuses.keys().filter(tag => {
-    turn = if @statuses[tag] is :released(_) {
-      some(@first_turns[tag])
-    } else {
-      all.first_where(one => one.tag == tag and one.contact == was.id)
-    }
-
-    revised.delay > was.delay
-      and turn is some(one)
-      and one.contact == was.id
-      and @statuses[tag] is :booked(route) | :released(route)
-      and @is_late(one, route, revised)
-  })
+  is_own = has_same_ends and was.from == "a" and revised.start < revised.end
+  own = if is_own { @share_own(was, revised) } else { [] }
+  if not is_own { @overflow.retain(one => one.contact != was.id) }
 
   lost = all.filter(one => {
-    is_outside = one.start < grains(revised.start) or one.end > grains(revised.end)
-    one.contact == was.id and (is_outside or not keeps_turns or late.has(one.tag))
+    if one.contact != was.id { return false }
+    if is_own { return not own.any(each => each.tag == one.tag) }
+    is_late = revised.delay > was.delay
+      and @statuses.get(one.tag) is some(:booked(route))
+      and @is_late(one, route, revised)
+    not one.is_inside(revised) or not keeps_turns or is_late
   })
 
   var kept = all.filter(one => not lost.has(one)), displaced = List<Notice>()
-  for one in lost.filter(one => one.is_firm and has_same_ends).sorted_by(one => one.start) {
-    displaced.append(find_room_again(one, revised, edit kept))
+  if is_own {
+    kept = kept.filter(one => one.contact != was.id) + own
+  } else if has_same_ends {
+    for one in lost.filter(one => one.is_firm).sorted_by(one => one.start) {
+      displaced.append(find_room_again(one, revised, edit kept))
+    }
   }
 
   retimed = kept.filter(one => {
@@ -862,9 +956,9 @@ fn World.change_contact(edit self) {
   })
 
   broken = @statuses.keys().sorted().filter(tag => {
-    is_lost = lost.any(one => one.tag == tag) or late.has(tag)
+    is_lost = lost.any(one => one.tag == tag)
     :released(route) = @statuses[tag] else return is_lost
-    route.hops[0].contact == was.id and (is_lost or not @could_send(tag, route.hops[0], revised))
+    route.hops[0].contact == was.id and is_lost
   })
 
   @firm = kept.filter(one => one.is_firm and not broken.has(one.tag))

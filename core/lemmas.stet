@@ -279,7 +279,9 @@ proof fn hops_are_in_window(schedule: Schedule, tag: Tag) {
 proof fn keeps_its_future(before: Schedule, after: Schedule, tag: Tag) {
   require before.has_its_room(tag) and before.is_ahead(tag) and after.station == before.station
   require after.entries.get(tag) == before.entries.get(tag)
-  require room.has_forgotten(before.plan.timelines, after.plan.timelines, before.now)
+  require room.has_forgotten(
+    before.plan.timelines, after.plan.timelines, before.station, before.now,
+  )
   require not before.is_stranded(tag)
   claim after.has_its_room(tag)
 
@@ -290,6 +292,7 @@ proof fn keeps_its_future(before: Schedule, after: Schedule, tag: Tag) {
       room.is_not_forgotten(
         before.plan.timelines,
         after.plan.timelines,
+        before.station,
         before.now,
         hop,
         entry.request(tag),
@@ -420,7 +423,9 @@ proof fn still_flags_rightly(before: Schedule, after: Schedule) {
 proof fn forgetting_makes_no_route(before: Schedule, after: Schedule, tag: Tag) {
   require after.station == before.station and after.now == before.now
   require after.entries.get(tag) == before.entries.get(tag)
-  require room.has_forgotten(before.plan.timelines, after.plan.timelines, before.now)
+  require room.has_forgotten(
+    before.plan.timelines, after.plan.timelines, before.station, before.now,
+  )
   claim if before.has_no_route(tag) { after.has_no_route(tag) }
 
   if after.entries.get(tag) is some(entry) {
@@ -435,6 +440,7 @@ proof fn forgetting_makes_no_route(before: Schedule, after: Schedule, tag: Tag) 
         room.forgetting_makes_no_room(
           before.plan.timelines,
           after.plan.timelines,
+          before.station,
           before.now,
           hop,
           entry.request(tag),

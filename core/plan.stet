@@ -7,8 +7,8 @@ import ./room {
 import ./route { Route, is_a_journey, is_timely, route_of }
 import ./tag { Tag }
 import ./timeline {
-  Displacement, Hop, Request, Slot, Timeline, firmed, gives_way, is_in_window, is_made_for, is_over,
-  links_match, stands_for,
+  Deadlines, Displacement, Hop, Request, Slot, Timeline, firmed, gives_way, is_in_window,
+  is_made_for, is_over, links_match, stands_for,
 }
 
 pub type Plan { pub readonly timelines: Timelines, network: Network }
@@ -48,7 +48,6 @@ pub fn Plan.revise(
   edit self,
   contact: Contact,
   late: Set<Tag>,
-  may_displace: Bool,
   edit displaced: List<Displacement>,
 ) -> List<Tag> {
   proved require displaced.is_empty()
@@ -81,7 +80,20 @@ pub fn Plan.revise(
     }
   }
 
-  lost = @timelines[contact.id].revise(contact, late, may_displace, edit displaced)
+  lost = @timelines[contact.id].revise(contact, late, edit displaced)
+  @network = Network(@timelines)
+  lost
+}
+
+// The same for a contact from this station whose stations stay as they were. See own_contact.stet.
+pub fn Plan.revise_own(
+  edit self,
+  contact: Contact,
+  now: Moment,
+  failed: Set<Tag>,
+  released: Deadlines,
+) -> List<Tag> {
+  lost = @timelines[contact.id].revise_own(contact, now, failed, released)
   @network = Network(@timelines)
   lost
 }
@@ -351,13 +363,17 @@ pub fn Plan.set_priority(edit self, id: Int, priority: Int) {
   }
 }
 
-pub fn Plan.forget_past(edit self, now: Moment) {
-  claim has_forgotten(old @timelines, @timelines, now)
+// A contact from this station keeps the slots that are over, since a revision may need their time.
+pub fn Plan.forget_past(edit self, station: Str, now: Moment) {
+  claim has_forgotten(old @timelines, @timelines, station, now)
 
   size_before = @timelines.size
   @timelines.retain((_, timeline) => timeline.contact.end > now)
   if @timelines.size < size_before { @network = Network(@timelines) }
-  for _, edit timeline in @timelines { timeline.forget_past(now) }
+  for _, edit timeline in @timelines {
+    if timeline.contact.from != station { timeline.forget_past(now) }
+  }
+
   @network.forget_dead_ends()
 }
 

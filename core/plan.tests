@@ -56,7 +56,7 @@ test "a full contact sends the next message another way, until its room is freed
   first = try plan.send(1, 1000)
   expect plan.send(2, 1000)?.path() == "ad"
   expect plan.send(3, 1000) is none
-  expect plan.timeline("ab")?.booked_bytes() == 1000
+  expect plan.timeline("ab")?.booked_bytes(at(0)) == 1000
   plan.free(whole(1), first)
   expect plan.send(3, 1000) == first
 }

@@ -143,12 +143,15 @@ pub proof fn has_time_to_carry(timelines: Timelines, hop: Hop, request: Request)
     and timeline.has_time_for(contact, hop, request.size)
 }
 
-// Whether the only change is that the contacts and slots that are over are gone.
-pub spec fn has_forgotten(before: Timelines, after: Timelines, now: Moment) -> Bool {
+// Whether the only change is that the contacts that are over are gone, and so are the slots that
+// are, unless they're on a contact from some station.
+pub spec fn has_forgotten(before: Timelines, after: Timelines, station: Str, now: Moment) -> Bool {
   every id: Text {
     if terms(before, id) is some(contact) and contact.end > now {
       terms(after, id) == contact and every slot: Slot {
-        holds(after, id, slot) == (holds(before, id, slot) and not is_over(contact, slot, now))
+        holds(after, id, slot)
+          == (holds(before, id, slot)
+            and (contact.from == station or not is_over(contact, slot, now)))
       }
     } else {
       terms(after, id) is none
@@ -167,11 +170,14 @@ pub spec fn keeps_open_contacts(before: Timelines, after: Timelines, now: Moment
 pub proof fn is_not_forgotten(
   before: Timelines,
   after: Timelines,
+  station: Str,
   now: Moment,
   hop: Hop,
   request: Request,
 ) {
-  require has_forgotten(before, after, now) and carries(before, hop, request) and now <= hop.departs
+  require has_forgotten(before, after, station, now)
+    and carries(before, hop, request)
+    and now <= hop.departs
   claim carries(after, hop, request)
 }
 
@@ -248,11 +254,12 @@ pub proof fn can_take_again(before: Timelines, after: Timelines, hop: Hop, reque
 pub proof fn forgetting_makes_no_room(
   before: Timelines,
   after: Timelines,
+  station: Str,
   now: Moment,
   hop: Hop,
   request: Request,
 ) {
-  require has_forgotten(before, after, now)
+  require has_forgotten(before, after, station, now)
     and could_carry(after, hop, request)
     and now <= hop.departs
   claim could_carry(before, hop, request)

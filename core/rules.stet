@@ -238,9 +238,9 @@ spec fn Schedule.is_made_late_by(self, tag: Tag, revised: Contact) -> Bool {
       route.hops[at].contact == revised.id
         and time_to_spare(route, at, expires) < @added_delay(revised).micros()
     }
-    :released(route) => not brings_in(revised, route.hops[0], entry.offset, size, expires)
+    :released(route) => not brings_in(revised, route.hops[0], 0, size, expires)
       or (route.hops.size > 1
-        and not brings_in(revised, route.hops[0], entry.offset, size, route.hops[1].departs))
+        and not brings_in(revised, route.hops[0], 0, size, route.hops[1].departs))
     :flagged => false
   }
 }
@@ -253,9 +253,9 @@ pub spec fn Schedule.is_called_back_by(self, tag: Tag, revised: Contact) -> Bool
   Parcel { size, expires, .. } = entry.parcel
   route.hops[0].contact == revised.id
     and @added_delay(revised) > 0s
-    and (not brings_in(revised, route.hops[0], entry.offset, size, expires)
+    and (not brings_in(revised, route.hops[0], 0, size, expires)
       or (route.hops.size > 1
-        and not brings_in(revised, route.hops[0], entry.offset, size, route.hops[1].departs)
+        and not brings_in(revised, route.hops[0], 0, size, route.hops[1].departs)
         and not (@plan.timelines.get(route.hops[1].contact) is some(next)
           and next.has_put_off(route.hops[1], tag))))
 }

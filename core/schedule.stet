@@ -10,7 +10,7 @@ import ./route { Route, first_hop_departs_first }
 import ./split { Piece }
 import ./tag { Tag, whole }
 import ./timeline {
-  Displacement, Hop, Request, Slot, brings_in, can_send, has_time_for, is_in_time,
+  Deadlines, Displacement, Hop, Request, Slot, brings_in, can_send, has_time_for, is_in_time,
 }
 
 part pieces, priority, rules, lemmas
@@ -56,12 +56,7 @@ pub data Expiry { id: Int, message: Message, confirmed: List<Int> }
 pub data Progress { released: List<Release>, expired: List<Expiry>, notices: List<Notice> }
 
 // How a parcel stands. A piece that's flagged is one without room.
-pub type Entry {
-  parcel: Parcel,
-  status: Status,
-  // Once it's released, the offset of its first slot, which the plan forgets when that's over.
-  pub readonly offset: Int = 0,
-} where parcel.size > 0
+pub type Entry { parcel: Parcel, status: Status } where parcel.size > 0
   claim if @status is :booked(route) | :released(route) {
     route.hops[route.hops.size - 1].to == @parcel.destination and route.arrives() <= @parcel.expires
   }
@@ -161,13 +156,16 @@ fn Schedule.take_new_terms(edit self, contact: Contact, added_delay: Duration) -
 
   dependents = @dependents(contact.id)
   late = if added_delay > 0s { @made_late(dependents, contact) } else { Set<Tag>() }
-  prove every tag: Tag {
-    if @is_called_back_by(tag, contact) { late.has(tag) }
-  }
-
-  // A message that has left may displace others on a later hop, which is never from this station.
+  failed = late.union(Set.of(dependents.filter(tag => @entries[tag].is_let_down_by(contact))))
+  was = @plan.timelines[contact.id].contact
   var displaced = List<Displacement>()
-  lost = Set.of(@plan.revise(contact, late, contact.from != @station, edit displaced))
+  lost = Set.of(
+    if was.from == @station and (contact.from, contact.to) == (was.from, was.to) {
+      @plan.revise_own(contact, @now, failed, @deadlines(dependents))
+    } else {
+      @plan.revise(contact, late, edit displaced)
+    }
+  )
   prove every tag: Tag { @has_its_other_room(tag, contact.id) } by {
     keeps_its_other_room(old self, self, tag, contact.id)
   }
@@ -188,9 +186,7 @@ fn Schedule.take_new_terms(edit self, contact: Contact, added_delay: Duration) -
     has_to_give_way(old self, each, contact, late)
   }
 
-  broken = dependents.filter(
-    tag => lost.has(tag) or late.has(tag) or @entries[tag].is_let_down_by(contact)
-  )
+  broken = dependents.filter(tag => lost.has(tag) or failed.has(tag))
   prove every tag in broken { (old self).is_broken_by(tag, contact) }
   losers = displaced.map(each => each.loser)
   unbooked = Set.of(broken + losers)
@@ -210,53 +206,57 @@ fn Schedule.take_new_terms(edit self, contact: Contact, added_delay: Duration) -
   broken + losers
 }
 
-// Those of a contact's dependents that its longer delay would make late.
+// Those of a contact's dependents that are waiting, and that its longer delay would make late.
 fn Schedule.made_late(self, tags: [Tag], revised: Contact) -> Set<Tag> {
   require revised.flaw() is none
   proved require @is_sound() and @added_delay(revised) > 0s
   proved require every tag in tags { @depends_on(tag, revised.id) }
   claim every tag in result { @is_broken_by(tag, revised) }
-  claim every tag in tags { result.has(tag) or not @is_called_back_by(tag, revised) }
 
   var late = Set<Tag>()
-  for at, tag in tags {
-    invariant every each in tags[..at] { late.has(each) or not @is_called_back_by(each, revised) }
-
+  for tag in tags {
     if @would_be_late(tag, revised) { late.add(tag) }
   }
 
   late
 }
 
-// Whether a message that kept its turn on a revised contact would miss its next hop or its expiry.
+// Whether a waiting message that kept its turn on a revised contact would miss its next hop or its
+// expiry.
 fn Schedule.would_be_late(self, tag: Tag, revised: Contact) -> Bool {
   proved require @is_sound() and @depends_on(tag, revised.id)
   proved require revised.rate > 0 and @added_delay(revised) > 0s
-  claim if result { @is_broken_by(tag, revised) } else { not @is_called_back_by(tag, revised) }
+  claim if result { @is_broken_by(tag, revised) }
 
   entry = @entries[tag]
   Parcel { size, expires, .. } = entry.parcel
-  match entry.status {
-    :booked(route) => {
-      at = route.hops.find_where(hop => hop.contact == revised.id) else return false
-      offset = @plan.timelines[revised.id].offset(route.hops[at], tag)
-      proof timeline.has_time_to_spare(
-        @plan.timelines[revised.id].contact,
-        revised,
-        route.hops[at],
-        offset,
-        size,
-        route.deadline_of(at, expires),
-      )
-      not is_in_time(revised, route.hops[at], offset, size, route.deadline_of(at, expires))
-    }
-    :released(route) => {
-      // Its route is as it was released, but its room on the next hop may have been put off since.
-      connection = @next_departure(tag, route) else route.deadline_of(0, expires)
-      not is_in_time(revised, route.first_hop(), entry.offset, size, min(connection, expires))
-    }
-    :flagged => false
+  :booked(route) = entry.status else return false
+  at = route.hops.find_where(hop => hop.contact == revised.id) else return false
+  offset = @plan.timelines[revised.id].offset(route.hops[at], tag)
+  proof timeline.has_time_to_spare(
+    @plan.timelines[revised.id].contact,
+    revised,
+    route.hops[at],
+    offset,
+    size,
+    route.deadline_of(at, expires),
+  )
+  not is_in_time(revised, route.hops[at], offset, size, route.deadline_of(at, expires))
+}
+
+// By when each of some parcels that's released has to be at the far end of its first hop.
+fn Schedule.deadlines(self, tags: [Tag]) -> Deadlines {
+  var deadlines = Deadlines()
+  for tag in tags {
+    :released(route) = @entries[tag].status else continue
+    expires = @entries[tag].parcel.expires
+
+    // Its route is as it was released, but its room on the next hop may have been put off since.
+    connection = @next_departure(tag, route) else route.deadline_of(0, expires)
+    deadlines[tag] = min(connection, expires)
   }
+
+  deadlines
 }
 
 // When a released message is to leave the first relay, if it has room to.
@@ -265,8 +265,7 @@ fn Schedule.next_departure(self, tag: Tag, route: Route) -> Moment? {
   (try @plan.timeline(next.contact)).departure_of(next, tag)
 }
 
-// Whether a message has been released for a turn that its contact turns out not to have. This goes
-// by the hop, since the slot is forgotten once that turn is over.
+// Whether a message has been released for a turn that its contact turns out not to have.
 fn Entry.is_let_down_by(self, first_contact: Contact) -> Bool {
   @status is :released(route) and not can_send(first_contact, route.first_hop(), @parcel.size)
 }
@@ -805,10 +804,10 @@ fn Schedule.forget_past(edit self) {
   proved require @is_sound() and @flags_rightly() and @holds_nothing_back()
   proved require every tag: Tag { not @is_stranded(tag) }
   claim @is_settled()
-  claim room.has_forgotten(old @plan.timelines, @plan.timelines, @now)
+  claim room.has_forgotten(old @plan.timelines, @plan.timelines, @station, @now)
 
   prove every tag: Tag { @is_ahead(tag) } by { hops_are_in_window(self, tag) }
-  @plan.forget_past(@now)
+  @plan.forget_past(@station, @now)
   prove every tag: Tag { @has_its_room(tag) } by { keeps_its_future(old self, self, tag) }
   prove every tag: Tag {
     if (old self).has_no_route(tag) { @has_no_route(tag) }
@@ -953,7 +952,6 @@ fn Schedule.release(edit self, tag: Tag) -> Release {
   :booked(route) = @entries[tag].status else panic("only booked messages were chosen")
   hop = copy route.first_hop()
   proof room.has_time_to_carry(@plan.timelines, hop, @entries[tag].request(tag))
-  @entries[tag].offset = @plan.timelines[hop.contact].offset(hop, tag)
   @plan.make_firm(tag, route)
   @entries[tag].status = :released(route)
   proof still_flags_rightly(old self, self)

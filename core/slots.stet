@@ -71,6 +71,14 @@ fn Slots.new() -> Slots {
   Slots {}
 }
 
+// Those that end after some tick, in order.
+fn Slots.list_after(self, tick: Tick) -> List<Slot> {
+  claim is_in_sequence(result)
+    and every slot: Slot { result.has(slot) == (@has(slot) and slot.end > tick) }
+
+  Slots { runs: copy @runs[@first_to_end_after(tick)..] }.list().filter(slot => slot.end > tick)
+}
+
 // All of them, in order.
 pub fn Slots.list(self) -> List<Slot> {
   claim is_in_sequence(result) and result == @items()
@@ -85,6 +93,13 @@ pub fn Slots.list(self) -> List<Slot> {
   }
 
   slots
+}
+
+// When the last of them ends.
+fn Slots.end(self) -> Tick? {
+  claim every slot in @items() { result is some(end) and slot.end <= end }
+
+  @runs.last()?.end
 }
 
 // The first slot that a message has from some tick on.

@@ -8,7 +8,7 @@
 import ./contact { Contact }
 import ./tag { Tag }
 
-part slots
+part own_contact, slots
 
 const ticks_per_byte = 1_000_000
 
@@ -37,7 +37,11 @@ pub data Slot {
   is_firm: Bool,
   start: Tick,
   end: Tick,
-} where size > 0 and end - start == size * ticks_per_byte
+  // How long after its turn it starts. A revision can put off one that has left by this contact.
+  lag: i128 = 0,
+  // Its turn was over when the rate was lowered, though the time that it now needs may not be.
+  is_spared: Bool = false,
+} where size > 0 and end - start == size * ticks_per_byte and lag >= 0
 
 // One contact's part in a message's journey. It arrives when its last byte does.
 pub data Hop { contact: Text, from: Text, to: Text, departs: Moment, arrives: Moment }
@@ -54,9 +58,16 @@ pub fn Places.add(edit self, more: Places) {
 // A waiting message's loss of its slot to one that has left, and had lost its own.
 pub data Displacement { loser: Tag, winner: Tag }
 
-pub type Timeline { pub readonly contact: Contact, pub readonly slots: Slots }
-  where contact.rate > 0 and contact.start < contact.end and contact.delay >= 0s
+pub type Timeline {
+  pub readonly contact: Contact,
+  pub readonly slots: Slots,
+  // The messages that were sent on it and no longer fit, each at its turn.
+  pub readonly overflow: List<Slot> = [],
+} where contact.rate > 0 and contact.start < contact.end and contact.delay >= 0s
   claim every slot in @slots.items() { is_in_window(@contact, slot.start, slot.end) }
+  // Nothing waits on a contact that's full, or waits for longer than its turn.
+  claim every slot in @slots.items() { slot.is_firm or (@overflow.is_empty() and slot.lag == 0) }
+  claim every slot in @overflow { slot.is_firm }
 
 pub fn Timeline.new(take contact: Contact) -> Timeline {
   require contact.flaw() is none
@@ -64,13 +75,18 @@ pub fn Timeline.new(take contact: Contact) -> Timeline {
   Timeline { contact, slots: Slots() }
 }
 
-pub fn Timeline.booked_bytes(self) -> i128 {
-  claim result == @slots.items().sum(slot => slot.size)
+// Whether nothing more may be booked on it.
+pub fn Timeline.is_full(self) -> Bool { not @overflow.is_empty() }
+
+// The total size of the slots that aren't over.
+pub fn Timeline.booked_bytes(self, now: Moment) -> i128 {
+  claim result
+    == @slots.items().filter(slot => not is_over(@contact, slot, now)).sum(slot => slot.size)
 
   // No contact is booked beyond its rate times its length.
   claim result * 1_000_000 <= @contact.rate * (@contact.end.micros() - @contact.start.micros())
 
-  slots = @slots.list()
+  slots = @slots.list_after(tick_at(@contact, now))
   var total: i128 = 0
   for at, slot in slots {
     invariant total * ticks_per_byte + tick_at(@contact, @contact.start)
@@ -109,6 +125,7 @@ pub fn Timeline.last_chance(self, request: Request, ready: Moment) -> Moment? {
 
 // How many messages like one could be sent in time, in the room that it may take.
 pub fn Timeline.places_for(self, request: Request, ready: Moment) -> Places {
+  if @is_full() { return Places {} }
   @slots.places_for(request, tick_at(@contact, max(ready, @contact.start)), @last_tick(request))
 }
 
@@ -187,13 +204,12 @@ pub fn Timeline.free(edit self, message: Tag) {
 }
 
 // Takes on new terms, which are known to make some messages late. Returns the messages whose slots
-// don't hold under them. Those that have left look for room again, and if they may displace others,
-// each slot that they take is added to `displaced`.
+// don't hold under them. Those that have left look for room again, and each slot that they take is
+// added to `displaced`. That suits only a later hop, or a contact whose stations change.
 pub fn Timeline.revise(
   edit self,
   take contact: Contact,
   late: Set<Tag>,
-  may_displace: Bool,
   edit displaced: List<Displacement>,
 ) -> List<Tag> {
   require contact.flaw() is none
@@ -279,7 +295,7 @@ pub fn Timeline.revise(
       }
 
       if not slot.is_firm { continue }
-      losers = @book_again(slot, departure(was.contact, slot), may_displace)
+      losers = @book_again(slot, departure(was.contact, slot))
       spec told = displaced
       displaced.append(losers.map(loser => Displacement { loser, winner: slot.message }))
       prove every each in told { displaced.has(each) }
@@ -298,11 +314,18 @@ fn carry_over(slot: Slot, was: Contact, revised: Contact) -> Slot? {
   claim if result is some(kept) { is_carried_over(kept, slot, was, revised) }
 
   if not revised.keeps_pace_with(was) { return none }
-
-  // It starts in the same microsecond, and as many ticks into it, so it can't overlap a neighbor.
-  shift = slot.start.floor_div(was.rate) * (revised.rate - was.rate)
-  moved = Slot { ..slot, start: slot.start + shift, end: slot.end + shift }
+  start = revised_tick(slot.start, was, revised)
+  moved = Slot { ..slot, start, end: start + (slot.end - slot.start) }
   if fits(revised, moved) { moved } else { none }
+}
+
+// A tick of a revised contact in the same microsecond. Unless the rate is lower, it's as many ticks
+// into it, so slots that didn't overlap still don't.
+fn revised_tick(tick: Tick, was: Contact, revised: Contact) -> Tick {
+  require was.rate > 0
+
+  ticks_into_it = if revised.rate < was.rate { 0 } else { tick.floor_mod(was.rate) }
+  tick.floor_div(was.rate) * revised.rate + ticks_into_it
 }
 
 // Brings a hop up to date, after a revision that has kept its message's slot.
@@ -348,7 +371,7 @@ fn Timeline.slot_for(self, hop: Hop, message: Tag) -> Slot? {
 }
 
 // Gives a message that has left the earliest room there is. Returns those whose slots it takes.
-fn Timeline.book_again(edit self, slot: Slot, ready: Moment, may_displace: Bool) -> List<Tag> {
+fn Timeline.book_again(edit self, slot: Slot, ready: Moment) -> List<Tag> {
   claim @contact == old @contact
   claim every each in (old @slots).items() {
     @slots.has(each) or (not each.is_firm and result.has(each.message))
@@ -366,7 +389,7 @@ fn Timeline.book_again(edit self, slot: Slot, ready: Moment, may_displace: Bool)
 
   Slot { message, size, priority, .. } = slot
   deadline = @contact.end + @contact.delay
-  request = Request { message, size, priority, deadline, may_displace }
+  request = Request { message, size, priority, deadline }
   found = @earliest_slot(request, ready) else return []
   @slots.put(Slot { ..found, is_firm: true }).map(loser => loser.message)
 }
@@ -389,6 +412,7 @@ fn Timeline.earliest_slot(self, request: Request, ready: Moment) -> Slot? {
     if @has_room(request, ready, tick) { result is some(slot) and slot.start <= tick }
   }
 
+  if @is_full() { return none }
   length = request.length()
   earliest = tick_at(@contact, max(ready, @contact.start))
   start = try @slots.first_room(request, earliest, @last_tick(request) - length)
@@ -447,7 +471,8 @@ fn moment(micros: i128) -> Moment {
 spec fn Timeline.has_room(self, request: Request, ready: Moment, start: Int) -> Bool {
   end = start + request.size * ticks_per_byte
 
-  ready.micros() * @contact.rate <= start
+  not @is_full()
+    and ready.micros() * @contact.rate <= start
     and is_in_window(@contact, start, end)
     and end <= (request.deadline.micros() - @contact.delay.micros()) * @contact.rate
     and @slots.is_clear(request, start)

@@ -30,7 +30,7 @@ test "a contact can be filled to the byte, though no message takes a whole numbe
     expect timeline.book_freely(request(message, 1000), at(0)) is not none
   }
 
-  expect timeline.booked_bytes() == 12_000
+  expect timeline.booked_bytes(at(0)) == 12_000
   expect timeline.book_freely(request(12, 1), at(0)) is none
 }
 
@@ -91,5 +91,5 @@ test "the largest sizes, rates and times don't overflow" {
     expect hop.arrives == first + 1s * message
   }
 
-  expect timeline.booked_bytes() == 2 * i128(most)
+  expect timeline.booked_bytes(first) == 2 * i128(most)
 }

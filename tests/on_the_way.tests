@@ -68,9 +68,10 @@ test "it gets the room of an equal that the same revision makes late" {
   expect outbox.booked_bytes("F") == 100
 }
 
-test "a message that loses its turn on its first hop displaces nobody to keep it" {
+test "on its first hop, a released message loses its turn, but a sent one takes the next's" {
   var outbox = one_on_its_way()
   is_sent = outbox.status(1) is none
   expect outbox.revise_contact(radio("R", 15, 100))
-  expect summary(outbox.advance(at(10)).notices) == if is_sent { "" } else { "1 cut, 1 booked" }
+  expect summary(outbox.advance(at(10)).notices)
+    == if is_sent { "2 cut, 2 booked" } else { "1 cut, 1 booked" }
 }

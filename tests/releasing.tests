@@ -95,7 +95,7 @@ test "if the clock is put back, there's room again" {
   expect outbox.advance(at(5)).released.is_empty() and booking(outbox, id) == "ab@10"
 }
 
-test "a contact that never closes doesn't keep the slots that are over" {
+test "a contact that never closes doesn't count the slots that are over" {
   var outbox = outbox_with([link("ab", 0, 1_000_000)])
   for second in 0..100 {
     id = outbox.queue(to("b", 100), "")
