@@ -52,6 +52,18 @@ fn Run.new(take slots: List<Slot>) -> Run {
   Run { slots: Frozen.of(slots), start, end, widest_gap, lowest_priority, lowest_id, highest_id }
 }
 
+fn Run.push(edit self, slot: Slot) {
+  proved require @end <= slot.start
+  claim @slots.value == (old @slots).value + [slot] and @start == old @start and @end == slot.end
+
+  @widest_gap = max(@widest_gap, i128(slot.start) - @end)
+  @end = slot.end
+  if not slot.is_firm { @lowest_priority = min(@lowest_priority, slot.priority) }
+  @lowest_id = min(@lowest_id, slot.message.id)
+  @highest_id = max(@highest_id, slot.message.id)
+  @slots.edit_value(slots => slots.push(slot))
+}
+
 fn Run.may_have(self, id: Int) -> Bool { @lowest_id <= id <= @highest_id }
 
 // Whether it's as good as one long slot to a request, which can neither displace any of it nor fit
@@ -221,10 +233,15 @@ fn Slots.put(edit self, slot: Slot) -> List<Slot> {
     @has(each) == (each == slot or ((old self).has(each) and not overlap(each, slot)))
   }
 
+  if (@end() else slot.start) <= slot.start {
+    @push(slot)
+    return []
+  }
+
   // These are the runs that it overlaps. If there are none, it joins the one before it, or the
   // first.
-  after = max(@runs.partition_point(run => run.start < slot.end), min(@runs.size, 1))
-  first = min(@first_to_end_after(slot.start), max(after - 1, 0))
+  after = max(@runs.partition_point(run => run.start < slot.end), 1)
+  first = min(@first_to_end_after(slot.start), after - 1)
   var slots = Slots { runs: copy @runs[first..after] }.list()
   low = slots.partition_point(each => each.end <= slot.start)
   high = slots.partition_point(each => each.start < slot.end)
@@ -232,6 +249,18 @@ fn Slots.put(edit self, slot: Slot) -> List<Slot> {
   slots.replace_range(low, high, [slot])
   @replace_runs(first, after, slots)
   losers
+}
+
+// Adds a slot after all the others, which is where most go.
+fn Slots.push(edit self, slot: Slot) {
+  proved require every run in @runs { run.end <= slot.start }
+  claim every each: Slot { @has(each) == (each == slot or (old self).has(each)) }
+
+  if not @runs.is_empty() and @runs[@runs.size - 1].slots.size < longest_run {
+    @runs[@runs.size - 1].push(slot)
+  } else {
+    @runs.push(Run([slot]))
+  }
 }
 
 // Removes any slot that a message has.
