@@ -192,9 +192,7 @@ pub fn Outbox.revise_contact(edit self, revised: Contact) -> Bool fails BadConta
 
   // A message doesn't stay released on a contact that's now too late for it.
   claim every tag: Tag {
-    if succeeds and (old @schedule).is_called_back_by(tag, revised) {
-      @schedule.status(tag) is not some(:released(_))
-    }
+    fails or @schedule.is_in_time_after(revised, tag, old @schedule)
   }
 
   // Good news takes nobody's booking away, and calls nobody back.

@@ -2,72 +2,158 @@
 // later hop: it has taken the contact's time already, or is taking it now.
 part of timeline
 
-// By when each released message has to reach the far end. Any other that's firm has been sent.
-pub type Deadlines = Map<Tag, Moment>
+// What a contact is revised from, when, and what's known of the messages on it.
+pub data Revision {
+  was: Contact,
+  now: Moment,
+  // These lose their turns whatever room there is.
+  failed: Set<Tag>,
+  // By when each released message has to reach the far end. Any other that's firm has been sent.
+  released: Map<Tag, Moment>,
+} where was.rate > 0
 
-fn is_sent(slot: Slot, released: Deadlines) -> Bool {
-  slot.is_firm and not released.has(slot.message)
+pub fn Revision.has_sent(self, slot: Slot) -> Bool {
+  slot.is_firm and not @released.has(slot.message)
 }
 
-// Takes on new terms between the same stations, which are known to fail some messages. Returns
-// those that lose their turns. Sent messages never do.
-pub fn Timeline.revise_own(
-  edit self,
-  take contact: Contact,
-  now: Moment,
-  failed: Set<Tag>,
-  released: Deadlines,
-) -> List<Tag> {
+// Takes on new terms between the same stations. Returns the messages that lose their turns.
+pub fn Timeline.revise_own(edit self, take contact: Contact, change: Revision) -> List<Tag> {
   require contact.flaw() is none
+  proved require @is_revised_by(contact, change)
+  claim @contact == old contact and @is_revision_of(old self, change, result)
 
   was = replace(edit self, Timeline(contact))
-  change = Revision { was: was.contact, now, failed, released }
-  if was.squeezes_sent(@contact, released) {
-    return @put_sent_first(was.slots.list() + was.overflow, change)
+  slots = was.slots.list()
+  if was.squeezes_sent(@contact, change) { return @put_sent_first(slots + was.overflow, change) }
+
+  prove every slot in slots {
+    if change.has_sent(slot) { outlasts(slot, was.contact, @contact) }
   }
 
-  // Nobody is in a sent message's way, so all keep their order, and none starts later.
+  lost = @keep_in_order(slots, change)
+  @add_sent(was.overflow, change)
+  lost
+}
+
+// Whether new terms may leave the sent messages short of time.
+fn Timeline.squeezes_sent(self, revised: Contact, change: Revision) -> Bool {
+  proved require (revised.from, revised.to) == (@contact.from, @contact.to)
+  claim if result {
+    @is_squeezed(revised, change)
+  } else {
+    revised.rate >= @contact.rate and every slot in @slots.items() {
+      if change.has_sent(slot) { outlasts(slot, @contact, revised) }
+    }
+  }
+
+  if revised.rate < @contact.rate { return true }
+  if revised.start <= @contact.start and @contact.end <= revised.end {
+    prove every slot in @slots.items() { outlasts(slot, @contact, revised) } by {
+      outlasts_good_news(slot, @contact, revised)
+    }
+
+    return false
+  }
+
+  @is_full()
+    or @slots.list()
+      .any(slot => change.has_sent(slot) and carry_over(slot, @contact, revised) is none)
+}
+
+// Fills an empty timeline where nobody is in a sent message's way, so none has to start later than
+// it did. Returns those that have no place.
+fn Timeline.keep_in_order(edit self, slots: [Slot], change: Revision) -> List<Tag> {
+  proved require @is_empty() and sends_as_fast(@contact, change.was) and is_in_sequence(slots)
+  proved require every slot in slots { slot.is_firm or slot.lag == 0 }
+  claim @has_terms_of(old self) and @is_made_from(slots, change)
+  claim every slot in slots { result.has(slot.message) or @has_refitted(slot, change) }
+  claim every slot in slots {
+    is_failed(slot, @contact, change) or @has_refitted(slot, change)
+  }
+
+  claim every message in result {
+    any slot in slots {
+      slot.message == message and is_failed(slot, @contact, change)
+    }
+  }
+
   var lost = List<Tag>()
-  for slot in was.slots.list() {
+  for at, slot in slots {
+    invariant @has_terms_of(old self) and @is_made_from(slots, change)
+    invariant every each in slots[..at] {
+      @has_refitted(each, change) or (lost.has(each.message) and is_failed(each, @contact, change))
+    }
+
+    invariant every message in lost {
+      any each in slots {
+        each.message == message and is_failed(each, @contact, change)
+      }
+    }
+
+    invariant every kept in @slots.items() {
+      any i in 0..at {
+        kept.end <= revised_start(slots[i], change.was, @contact) + slots[i].size * ticks_per_byte
+      }
+    }
+
+    prove every i in 0..at {
+      revised_start(slots[i], change.was, @contact) + slots[i].size * ticks_per_byte
+        <= revised_start(slot, change.was, @contact)
+    } by {
+      stays_in_order(slots[i], slot, change.was, @contact)
+    }
+
     if @place_for(slot, change) is some(place) {
-      _ = @slots.put(place)
+      spec before = self
+      @add_place(place)
+      proof keeps_places(before, self, change)
+      prove @has_refitted(slot, change)
     } else {
       lost.push(slot.message)
     }
   }
 
-  for slot in was.overflow { @add_sent(slot, was.contact) }
   lost
-}
-
-type Revision { was: read Contact, now: Moment, failed: read Set<Tag>, released: read Deadlines }
-
-// Whether new terms may leave the sent messages short of time.
-fn Timeline.squeezes_sent(self, revised: Contact, released: Deadlines) -> Bool {
-  if revised.rate < @contact.rate { return true }
-  if revised.start <= @contact.start and @contact.end <= revised.end { return false }
-  @is_full()
-    or @slots.list()
-      .any(slot => is_sent(slot, released) and carry_over(slot, @contact, revised) is none)
 }
 
 // Fills an empty timeline with the sent messages, and then with what others it can. Returns the
 // rest.
 fn Timeline.put_sent_first(edit self, slots: [Slot], change: Revision) -> List<Tag> {
-  sent = slots.filter(slot => is_sent(slot, change.released)).sorted_by(slot => slot.turn())
-  var others = slots.filter(slot => not is_sent(slot, change.released)), lost = List<Tag>()
-  if @contact.rate < change.was.rate { others.sort_by(slot => slot.turn()) }
-
-  var spare: i128 = tick_at(@contact, @contact.end) - tick_at(@contact, @contact.start)
-  for slot in sent {
-    @add_sent(slot, change.was)
-    spare -= slot.end - slot.start
+  proved require @is_empty() and every slot in slots { slot.is_firm or slot.lag == 0 }
+  claim @contact == old @contact and @is_made_from(slots, change)
+  claim every slot in slots {
+    if change.has_sent(slot) {
+      @has_kept(slot, change)
+    } else {
+      result.has(slot.message) or @has_refitted(slot, change)
+    }
   }
 
-  for slot in others {
+  claim every message in result {
+    any slot in slots { slot.message == message and not change.has_sent(slot) }
+  }
+
+  sent = slots.filter(slot => change.has_sent(slot)).sorted_by(slot => slot.turn())
+  @add_sent(sent, change)
+
+  var others = slots.filter(slot => not change.has_sent(slot)), lost = List<Tag>()
+  if @contact.rate < change.was.rate { others.sort_by(slot => slot.turn()) }
+  var spare: i128 = tick_at(@contact, @contact.end) - tick_at(@contact, @contact.start)
+  for slot in sent { spare -= slot.length() }
+  for at, slot in others {
+    invariant @contact == old @contact and @is_made_from(slots, change)
+    invariant every each in sent { @has_kept(each, change) }
+    invariant every each in others[..at] { lost.has(each.message) or @has_refitted(each, change) }
+    invariant every message in lost {
+      any each in others { each.message == message }
+    }
+
     if @place_for(slot, change) is some(place) and @can_spare(place, spare) {
-      _ = @slots.put(place)
-      spare -= slot.end - slot.start
+      spec before = self
+      @add_place(place)
+      proof keeps_places(before, self, change)
+      prove @has_refitted(slot, change)
+      spare -= slot.length()
     } else {
       lost.push(slot.message)
     }
@@ -76,28 +162,64 @@ fn Timeline.put_sent_first(edit self, slots: [Slot], change: Revision) -> List<T
   lost
 }
 
-// Gives a sent message its time from its turn, or after all the others. If the window is too short
-// for that, the contact is full.
-fn Timeline.add_sent(edit self, slot: Slot, was: Contact) {
-  turn = revised_tick(slot.turn(), was, @contact)
-  opens = tick_at(@contact, @contact.start)
-  place = slot.moved(turn, max(turn, @slots.end() else opens))
-  if not @is_full() and fits(@contact, place) {
-    _ = @slots.put(place)
-  } else {
-    @overflow.push(slot.moved(turn, turn))
+// Gives each sent message its time from its turn, or after all the others. Once the window is too
+// short for that, the contact is full.
+fn Timeline.add_sent(edit self, sent: [Slot], change: Revision) {
+  proved require every slot in sent { change.has_sent(slot) }
+  proved require sent.is_empty() or every slot in @slots.items() { slot.is_firm }
+  claim @contact == old @contact and every slot in sent { @has_kept(slot, change) }
+  claim @adds_only(old self, sent)
+
+  for at, slot in sent {
+    invariant @contact == old @contact and every each in sent[..at] { @has_kept(each, change) }
+    invariant @adds_only(old self, sent)
+
+    turn = revised_tick(slot.turn(), change.was, @contact)
+    place = slot.moved(turn, max(turn, @slots.end() else tick_at(@contact, @contact.start)))
+    if not @is_full() and fits(@contact, place) {
+      @add_place(place)
+    } else {
+      @overflow.push(slot.moved(turn, turn))
+    }
   }
+}
+
+fn Timeline.add_place(edit self, place: Slot) {
+  proved require is_in_window(@contact, place.start, place.end)
+  proved require place.is_firm or (not @is_full() and place.lag == 0)
+  proved require every slot in @slots.items() { not overlap(slot, place) }
+  claim @has_terms_of(old self)
+  claim every slot: Slot {
+    @slots.has(slot) == (slot == place or (old @slots).has(slot))
+  }
+
+  claim @slots.has(place) and every slot in (old @slots).items() { @slots.has(slot) }
+
+  _ = @slots.put(place)
 }
 
 // A full contact keeps only a released message that's ahead of the sent ones that don't fit, and
 // only if it has the ticks for all of them.
 fn Timeline.can_spare(self, place: Slot, spare: i128) -> Bool {
   first_over = @overflow.first() else return true
-  place.is_firm and place.end <= first_over.start and place.end - place.start <= spare
+  place.is_firm and place.end <= first_over.start and place.length() <= spare
 }
 
 // The time that a message has on the revised contact, among those that have theirs already.
 fn Timeline.place_for(self, slot: Slot, change: Revision) -> Slot? {
+  proved require slot.is_firm or slot.lag == 0
+  claim if result is some(place) {
+    is_refitted(place, slot, @contact, change)
+      and is_in_window(@contact, place.start, place.end)
+      and (place.is_firm or place.lag == 0)
+      and (@contact.rate < change.was.rate
+        or place.start <= revised_start(slot, change.was, @contact))
+      and every other in @slots.items() { not overlap(other, place) }
+  } else {
+    is_failed(slot, @contact, change)
+      or any other in @slots.items() { other.end > revised_start(slot, change.was, @contact) }
+  }
+
   if change.failed.has(slot.message) { return none }
   was = change.was
   is_slower = @contact.rate < was.rate
@@ -117,12 +239,144 @@ fn Timeline.place_for(self, slot: Slot, change: Revision) -> Slot? {
   }
 
   turn = revised_tick(slot.turn(), was, @contact)
+  prove if not is_slower { turn <= revised_start(slot, was, @contact) }
+  spec carried = revised_start(slot, was, @contact)
+  prove if every other in @slots.items() { other.end <= carried } {
+    @slots.is_clear(request, carried)
+  }
+
   start = try @slots.first_room(request, max(turn, tick_at(@contact, @contact.start)), latest)
   Slot { ..slot.moved(turn, start), is_spared: slot.is_spared or is_slower }
 }
 
+fn Slot.length(self) -> i128 { i128(@size) * ticks_per_byte }
+
 fn Slot.turn(self) -> Tick { @start - @lag }
 
 fn Slot.moved(self, turn: Tick, start: Tick) -> Slot {
-  Slot { ..self, start, end: start + (@end - @start), lag: start - turn }
+  Slot { ..self, start, end: start + @length(), lag: start - turn }
+}
+
+// Whether a revision is of this contact as it stands, and knows which messages have been sent.
+pub spec fn Timeline.is_revised_by(self, revised: Contact, change: Revision) -> Bool {
+  change.was == @contact
+    and (revised.from, revised.to) == (@contact.from, @contact.to)
+    and (every slot in @overflow { change.has_sent(slot) })
+    and every slot in @slots.items() {
+      not (change.has_sent(slot) and change.failed.has(slot.message))
+    }
+}
+
+// Whether every sent message is still here, and every other has a place or is among those lost,
+// for a reason.
+pub spec fn Timeline.is_revision_of(self, before: Timeline, change: Revision, lost: [Tag]) -> Bool {
+  @is_made_from(before.slots.items() + before.overflow, change)
+    and (every slot in before.overflow { @has_kept(slot, change) })
+    and (every slot in before.slots.items() {
+      if change.has_sent(slot) {
+        @has_kept(slot, change)
+      } else {
+        lost.has(slot.message) or @has_refitted(slot, change)
+      }
+    })
+    and every message in lost {
+      any slot in before.slots.items() {
+        slot.message == message
+          and (is_failed(slot, @contact, change) or before.is_squeezed(@contact, change))
+      }
+    }
+}
+
+// Whether the rate is lower, or the window is narrower and the sent messages don't keep their time.
+pub spec fn Timeline.is_squeezed(self, revised: Contact, change: Revision) -> Bool {
+  revised.rate < @contact.rate
+    or (@is_full() and (revised.start > @contact.start or revised.end < @contact.end))
+    or any slot in @slots.items() {
+      change.has_sent(slot) and not outlasts(slot, @contact, revised)
+    }
+}
+
+// Whether a message couldn't keep the time that it had, even with nobody in its way.
+pub spec fn is_failed(slot: Slot, revised: Contact, change: Revision) -> Bool {
+  change.failed.has(slot.message)
+    or not outlasts(slot, change.was, revised)
+    or (revised.delay > change.was.delay
+      and change.released.get(slot.message) is some(deadline)
+      and not would_be_in_time(slot, change.was, revised, deadline))
+}
+
+// Whether a revised contact would bring a message in by a deadline, if it started when it did.
+pub spec fn would_be_in_time(slot: Slot, was: Contact, revised: Contact, deadline: Moment) -> Bool {
+  revised_start(slot, was, revised) + slot.size * ticks_per_byte
+    <= (deadline.micros() - revised.delay.micros()) * revised.rate
+}
+
+pub spec fn ends_in_time(slot: Slot, contact: Contact, deadline: Moment) -> Bool {
+  slot.end <= (deadline.micros() - contact.delay.micros()) * contact.rate
+}
+
+pub spec fn takes_longer(revised: Contact, was: Contact) -> Bool {
+  revised.rate < was.rate or revised.delay > was.delay
+}
+
+// Whether a place is for the same message and turn as a slot, and is in time if that's released.
+pub spec fn is_refitted(place: Slot, slot: Slot, revised: Contact, change: Revision) -> Bool {
+  stands_for(place, slot)
+    and place.start - place.lag == revised_at(slot.start - slot.lag, change.was, revised)
+    and if takes_longer(revised, change.was)
+        and change.released.get(slot.message) is some(deadline) {
+          ends_in_time(place, revised, deadline)
+        } else {
+          true
+        }
+}
+
+pub spec fn Timeline.has_refitted(self, slot: Slot, change: Revision) -> Bool {
+  opaque
+  any place in @slots.items() { is_refitted(place, slot, @contact, change) }
+}
+
+spec fn Timeline.has_kept(self, sent: Slot, change: Revision) -> Bool {
+  @has_refitted(sent, change) or any each in @overflow { stands_for(each, sent) }
+}
+
+// Whether it has no messages but some, and only sent ones don't fit.
+spec fn Timeline.is_made_from(self, slots: [Slot], change: Revision) -> Bool {
+  (every place in @slots.items() {
+    any slot in slots { stands_for(place, slot) }
+  })
+    and every each in @overflow {
+      any slot in slots { stands_for(each, slot) and change.has_sent(slot) }
+    }
+}
+
+spec fn Timeline.adds_only(self, before: Timeline, sent: [Slot]) -> Bool {
+  (every slot in before.slots.items() { @slots.has(slot) })
+    and (every place in @slots.items() {
+      before.slots.has(place) or any slot in sent { stands_for(place, slot) }
+    })
+    and every each in @overflow {
+      before.overflow.has(each) or any slot in sent { stands_for(each, slot) }
+    }
+}
+
+pub spec fn Timeline.is_empty(self) -> Bool {
+  @overflow.is_empty() and every slot: Slot { not @slots.has(slot) }
+}
+
+proof fn keeps_places(before: Timeline, after: Timeline, change: Revision) {
+  require after.has_terms_of(before)
+    and every slot in before.slots.items() { after.slots.has(slot) }
+  claim every slot: Slot {
+    if before.has_refitted(slot, change) { after.has_refitted(slot, change) }
+  }
+
+  claim every slot: Slot {
+    if before.has_kept(slot, change) { after.has_kept(slot, change) }
+  }
+}
+
+pub proof fn keeps_its_turn(tick: Int, time: Moment, was: Contact, revised: Contact) {
+  require was.rate > 0 and revised.rate > 0 and time.micros() * was.rate <= tick
+  claim time.micros() * revised.rate <= revised_at(tick, was, revised)
 }

@@ -2,12 +2,13 @@
 import ./contact { Contact }
 import ./network { Chain, Network }
 import ./room {
-  Timelines, carries, has_forgotten, has_same_terms, holds, is_added, is_replanned, offers, terms,
+  Timelines, carries, has_forgotten, has_same_terms, holds, is_added, is_replanned, offers,
+  overflow, terms,
 }
 import ./route { Route, is_a_journey, is_timely, route_of }
 import ./tag { Tag }
 import ./timeline {
-  Deadlines, Displacement, Hop, Request, Slot, Timeline, firmed, gives_way, is_in_window,
+  Displacement, Hop, Request, Revision, Slot, Timeline, firmed, gives_way, is_in_window,
   is_made_for, is_over, links_match, stands_for,
 }
 
@@ -23,6 +24,7 @@ pub fn Plan.timeline(self, contact: Str) -> read Timeline? { @timelines.get(cont
 pub fn Plan.add(edit self, contacts: [Contact]) {
   proved require every contact in contacts { terms(@timelines, contact.id) is none }
   claim is_added(old @timelines, @timelines, contacts)
+  claim every id: Text { overflow(@timelines, id) == overflow(old @timelines, id) }
   claim every id: Text {
     every slot: Slot {
       holds(@timelines, id, slot) == holds(old @timelines, id, slot)
@@ -32,9 +34,7 @@ pub fn Plan.add(edit self, contacts: [Contact]) {
   for at, contact in contacts {
     invariant is_added(old @timelines, @timelines, contacts[..at])
     invariant every id, timeline in old @timelines { @timelines.get(id) == timeline }
-    invariant every id, timeline in @timelines {
-      (old @timelines).has(id) or timeline.slots.items().is_empty()
-    }
+    invariant every id, timeline in @timelines { (old @timelines).has(id) or timeline.is_empty() }
 
     @timelines[contact.id] = Timeline(contact)
   }
@@ -56,6 +56,10 @@ pub fn Plan.revise(
   }
 
   claim is_replanned(old @timelines, @timelines, contact.id, contact)
+  claim every id: Text {
+    overflow(@timelines, id) == if id == contact.id { [] } else { overflow(old @timelines, id) }
+  }
+
   claim every id: Text {
     every slot: Slot {
       if holds(old @timelines, id, slot) { id == contact.id or holds(@timelines, id, slot) }
@@ -86,14 +90,16 @@ pub fn Plan.revise(
 }
 
 // The same for a contact from this station whose stations stay as they were. See own_contact.stet.
-pub fn Plan.revise_own(
-  edit self,
-  contact: Contact,
-  now: Moment,
-  failed: Set<Tag>,
-  released: Deadlines,
-) -> List<Tag> {
-  lost = @timelines[contact.id].revise_own(contact, now, failed, released)
+pub fn Plan.revise_own(edit self, contact: Contact, change: Revision) -> List<Tag> {
+  proved require @timelines.get(contact.id) is some(was) and was.is_revised_by(contact, change)
+  claim is_replanned(old @timelines, @timelines, contact.id, contact)
+  claim every id: Text {
+    id == contact.id or @timelines.get(id) == (old @timelines).get(id)
+  }
+
+  claim @timelines[contact.id].is_revision_of(old @timelines[contact.id], change, result)
+
+  lost = @timelines[contact.id].revise_own(contact, change)
   @network = Network(@timelines)
   lost
 }
@@ -121,6 +127,10 @@ pub fn Plan.retime(self, message: Tag, route: Route, contact: Str, deadline: Mom
 
 pub fn Plan.remove(edit self, contact: Str) {
   claim is_replanned(old @timelines, @timelines, contact, none)
+  claim every id: Text {
+    id == contact or overflow(@timelines, id) == overflow(old @timelines, id)
+  }
+
   claim every id: Text {
     every slot: Slot {
       holds(@timelines, id, slot) == (holds(old @timelines, id, slot) and id != contact)
@@ -357,23 +367,24 @@ pub fn Plan.set_priority(edit self, id: Int, priority: Int) {
 
   @network.forget_dead_ends()
   for _, edit timeline in @timelines { timeline.set_priority(id, priority) }
-  prove every contact, was in old @timelines {
-    @timelines.get(contact) is some(each)
-      and every slot in was.slots.items() { each.slots.has(timeline.reranked(slot, id, priority)) }
+  prove every contact, each in @timelines {
+    (old @timelines).get(contact) is some(was) and each.is_reranked(was, id, priority)
   }
+
+  prove every contact, was in old @timelines {
+    @timelines.get(contact) is some(each) and each.is_reranked(was, id, priority)
+  }
+
+  proof room.reranks_each(old @timelines, @timelines, id, priority)
 }
 
-// A contact from this station keeps the slots that are over, since a revision may need their time.
 pub fn Plan.forget_past(edit self, station: Str, now: Moment) {
   claim has_forgotten(old @timelines, @timelines, station, now)
 
   size_before = @timelines.size
   @timelines.retain((_, timeline) => timeline.contact.end > now)
   if @timelines.size < size_before { @network = Network(@timelines) }
-  for _, edit timeline in @timelines {
-    if timeline.contact.from != station { timeline.forget_past(now) }
-  }
-
+  for _, edit timeline in @timelines { timeline.forget_past(station, now) }
   @network.forget_dead_ends()
 }
 

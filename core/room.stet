@@ -12,6 +12,11 @@ pub type Timelines = Map<Text, Timeline>
 // A contact as it's now planned.
 pub spec fn terms(timelines: Timelines, id: Str) -> Contact? { timelines.get(id)?.contact }
 
+// The messages that were sent on a contact, and no longer fit. It's full while there are any.
+pub spec fn overflow(timelines: Timelines, id: Str) -> [Slot] {
+  if timelines.get(id) is some(timeline) { timeline.overflow } else { [] }
+}
+
 // Whether a slot is booked on a contact.
 pub spec fn holds(timelines: Timelines, id: Str, slot: Slot) -> Bool {
   timelines.get(id) is some(timeline) and timeline.slots.has(slot)
@@ -27,6 +32,19 @@ pub spec fn carries(timelines: Timelines, hop: Hop, request: Request) -> Bool {
         and is_made_for(slot, request)
         and covers(contact, hop, slot)
     }
+}
+
+// Whether a message that has left by a hop has a slot there, from its turn on.
+pub spec fn keeps_time_for(timelines: Timelines, hop: Hop, message: Tag) -> Bool {
+  any slot: Slot { is_time_for(timelines, hop, message, slot) }
+}
+
+pub spec fn is_time_for(timelines: Timelines, hop: Hop, message: Tag, slot: Slot) -> Bool {
+  holds(timelines, hop.contact, slot)
+    and slot.message == message
+    and slot.is_firm
+    and terms(timelines, hop.contact) is some(contact)
+    and hop.departs.micros() * contact.rate <= slot.start - slot.lag
 }
 
 pub spec fn could_carry(timelines: Timelines, hop: Hop, request: Request) -> Bool {
@@ -61,7 +79,18 @@ pub spec fn has_no_new_room(before: Timelines, after: Timelines, priority: Int) 
 }
 
 pub spec fn has_same_terms(before: Timelines, after: Timelines) -> Bool {
-  every id: Text { terms(after, id) == terms(before, id) }
+  every id: Text {
+    terms(after, id) == terms(before, id) and overflow(after, id) == overflow(before, id)
+  }
+}
+
+// Whether every slot that's firm is still there.
+pub spec fn keeps_firm(before: Timelines, after: Timelines) -> Bool {
+  every id: Text {
+    every slot: Slot {
+      if holds(before, id, slot) and slot.is_firm { holds(after, id, slot) }
+    }
+  }
 }
 
 // Whether the plan has gained some contacts, and no others have changed.
@@ -110,6 +139,31 @@ pub spec fn is_reranked(before: Timelines, after: Timelines, message: Int, prior
     }
 }
 
+pub proof fn reranks_each(before: Timelines, after: Timelines, message: Int, priority: Int) {
+  require every id, each in after {
+    before.get(id) is some(was) and each.is_reranked(was, message, priority)
+  }
+
+  require every id, _ in before { after.has(id) }
+  claim is_reranked(before, after, message, priority)
+
+  prove every id: Text {
+    every slot: Slot {
+      if holds(after, id, slot) {
+        any was: Slot {
+          holds(before, id, was) and slot == reranked(was, message, priority)
+        }
+      }
+    }
+  } by {
+    prove after[id].is_reranked(before[id], message, priority)
+    if before[id].slots.items().first_where(was => slot == reranked(was, message, priority))
+        is some(was) {
+      prove holds(before, id, was)
+    }
+  }
+}
+
 // Whether every slot is still there, apart from those of some messages.
 pub spec fn keeps_others(before: Timelines, after: Timelines, messages: [Tag]) -> Bool {
   every id: Text {
@@ -148,11 +202,13 @@ pub proof fn has_time_to_carry(timelines: Timelines, hop: Hop, request: Request)
 pub spec fn has_forgotten(before: Timelines, after: Timelines, station: Str, now: Moment) -> Bool {
   every id: Text {
     if terms(before, id) is some(contact) and contact.end > now {
-      terms(after, id) == contact and every slot: Slot {
-        holds(after, id, slot)
-          == (holds(before, id, slot)
-            and (contact.from == station or not is_over(contact, slot, now)))
-      }
+      terms(after, id) == contact
+        and overflow(after, id) == overflow(before, id)
+        and every slot: Slot {
+          holds(after, id, slot)
+            == (holds(before, id, slot)
+              and (contact.from == station or not is_over(contact, slot, now)))
+        }
     } else {
       terms(after, id) is none
     }

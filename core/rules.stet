@@ -14,13 +14,15 @@ pub spec fn Schedule.is_sound(self) -> Bool {
 }
 
 // A booked message starts from here, and has a slot for each hop on that contact's current terms. A
-// released one has a first contact that can send it at its turn.
+// released one has a slot on its first contact, which could send it at its turn.
 pub spec fn Schedule.has_its_room(self, tag: Tag) -> Bool {
   entry = @entries.get(tag) else return true
   match entry.status {
     :booked(route) => route.hops[0].from == @station
       and every hop in route.hops { carries(@plan.timelines, hop, entry.request(tag)) }
-    :released(route) => terms(@plan.timelines, route.hops[0].contact) is some(contact)
+    :released(route) => route.hops[0].from == @station
+      and keeps_time_for(@plan.timelines, route.hops[0], tag)
+      and terms(@plan.timelines, route.hops[0].contact) is some(contact)
       and has_time_for(contact, route.hops[0], entry.parcel.size)
     :flagged => true
   }
@@ -69,11 +71,19 @@ pub spec fn Schedule.is_reranked(self, before: Schedule, id: Int, priority: Int)
 }
 
 spec fn Schedule.accounts_for_slots(self) -> Bool {
-  @accounts_for_parcels() and every contact: Text {
+  @accounts_for_parcels() and @overflows_only_when_sent() and every contact: Text {
     every slot: Slot {
       if holds(@plan.timelines, contact, slot) {
         slot.message.id < @next_id and is_owned(slot, contact, @entries.get(slot.message))
       }
+    }
+  }
+}
+
+spec fn Schedule.overflows_only_when_sent(self) -> Bool {
+  every contact: Text {
+    every slot in overflow(@plan.timelines, contact) {
+      slot.message.id < @next_id and not @entries.has(slot.message)
     }
   }
 }
@@ -217,47 +227,83 @@ pub spec fn Schedule.depends_on(self, tag: Tag, contact: Str) -> Bool {
 }
 
 // Whether a message depends on a slot or a turn that a contact's revised terms have no place for,
-// or on a connection or an expiry that their longer delay would have it miss.
+// or on a connection or an expiry that their longer delay would have it miss, or on a contact whose
+// sent messages they leave short of time.
 pub spec fn Schedule.is_broken_by(self, tag: Tag, revised: Contact) -> Bool {
   entry = @entries.get(tag) else return false
   loses_its_turn =
     entry.status is :released(route) and not has_time_for(revised, route.hops[0], entry.parcel.size)
   @depends_on(tag, revised.id)
-    and (loses_its_turn or @is_made_late_by(tag, revised) or any slot: Slot {
-      holds(@plan.timelines, revised.id, slot)
-        and slot.message == tag
-        and not plan.outlasts(@plan.timelines, slot, revised)
-    })
+    and (loses_its_turn
+      or @is_made_late_by(tag, revised)
+      or @squeezes_sent(revised)
+      or any slot: Slot {
+        holds(@plan.timelines, revised.id, slot)
+          and slot.message == tag
+          and not plan.outlasts(@plan.timelines, slot, revised)
+      })
+}
+
+// Whether a contact from here gets a narrower window when it's full, or new terms that have no
+// place for a sent message's slot.
+spec fn Schedule.squeezes_sent(self, revised: Contact) -> Bool {
+  was = terms(@plan.timelines, revised.id) else return false
+  was.from == @station
+    and ((not overflow(@plan.timelines, revised.id).is_empty()
+        and (revised.start > was.start or revised.end < was.end))
+      or any slot: Slot {
+        holds(@plan.timelines, revised.id, slot)
+          and not @entries.has(slot.message)
+          and not plan.outlasts(@plan.timelines, slot, revised)
+      })
 }
 
 spec fn Schedule.is_made_late_by(self, tag: Tag, revised: Contact) -> Bool {
   entry = @entries.get(tag) else return false
-  Parcel { size, expires, .. } = entry.parcel
+  expires = entry.parcel.expires
   @added_delay(revised) > 0s and match entry.status {
     :booked(route) => any at in 0..route.hops.size {
       route.hops[at].contact == revised.id
         and time_to_spare(route, at, expires) < @added_delay(revised).micros()
     }
-    :released(route) => not brings_in(revised, route.hops[0], 0, size, expires)
-      or (route.hops.size > 1
-        and not brings_in(revised, route.hops[0], 0, size, route.hops[1].departs))
+    :released(route) => terms(@plan.timelines, revised.id) is some(was) and any slot: Slot {
+      holds(@plan.timelines, revised.id, slot)
+        and slot.message == tag
+        and not would_be_in_time(slot, was, revised, first_deadline(route, expires))
+    }
     :flagged => false
   }
 }
 
-// Whether a longer delay on a released message's first hop has it arrive after its expiry, or after
-// its next hop's departure, unless its room there has been put off.
-pub spec fn Schedule.is_called_back_by(self, tag: Tag, revised: Contact) -> Bool {
+// Whether a message, if it's still released on a contact whose rate has been lowered or whose delay
+// has been made longer, has a slot there that brings it in for its connection and its expiry.
+pub spec fn Schedule.is_in_time_after(self, revised: Contact, tag: Tag, before: Schedule) -> Bool {
+  entry = @entries.get(tag) else return true
+  :released(route) = entry.status else return true
+  was = terms(before.plan.timelines, revised.id) else return true
+  if route.hops[0].contact != revised.id or not takes_longer(revised, was) { return true }
+  any slot: Slot {
+    is_time_for(@plan.timelines, route.hops[0], tag, slot) and any deadline: Moment {
+      before.is_deadline(deadline, tag) and ends_in_time(slot, revised, deadline)
+    }
+  }
+}
+
+// Whether a released message that crosses its first hop by some time makes its expiry, and its next
+// hop's departure. That's the one on its route, or that of room that has been put off since.
+spec fn Schedule.is_deadline(self, time: Moment, tag: Tag) -> Bool {
   entry = @entries.get(tag) else return false
   :released(route) = entry.status else return false
-  Parcel { size, expires, .. } = entry.parcel
-  route.hops[0].contact == revised.id
-    and @added_delay(revised) > 0s
-    and (not brings_in(revised, route.hops[0], 0, size, expires)
+  time <= entry.parcel.expires
+    and (time <= first_deadline(route, entry.parcel.expires)
       or (route.hops.size > 1
-        and not brings_in(revised, route.hops[0], 0, size, route.hops[1].departs)
-        and not (@plan.timelines.get(route.hops[1].contact) is some(next)
-          and next.has_put_off(route.hops[1], tag))))
+        and @plan.timelines.get(route.hops[1].contact) is some(next)
+        and next.has_room_from(time, tag)))
+}
+
+// By when a message was booked to have crossed its first hop.
+spec fn first_deadline(route: Route, expires: Moment) -> Moment {
+  min(route.hops.get(1)?.departs else expires, expires)
 }
 
 // The microseconds from a hop's arrival to the next one's departure, or from the last to an expiry.

@@ -4,13 +4,14 @@ import ./message { Message, Parcel, has_part, is_part_of, parcel_of, piece_count
 import ./plan { Plan }
 import ./room {
   carries, has_same_terms, holds, is_added, is_freed, is_replanned, keeps_obstacles, keeps_slots,
-  offers, terms,
+  offers, terms, overflow, is_time_for, keeps_time_for, keeps_firm,
 }
 import ./route { Route, first_hop_departs_first }
 import ./split { Piece }
 import ./tag { Tag, whole }
 import ./timeline {
-  Deadlines, Displacement, Hop, Request, Slot, brings_in, can_send, has_time_for, is_in_time,
+  Displacement, Hop, Request, Revision, Slot, can_send, ends_in_time, takes_longer,
+  would_be_in_time, has_time_for, is_in_time,
 }
 
 part pieces, priority, rules, lemmas
@@ -120,10 +121,7 @@ pub fn Schedule.revise_contact(edit self, contact: Contact) -> Bool {
     (old self).is_broken_by(tag, contact) or @is_fair_after(contact, tag, old self)
   }
 
-  claim every tag: Tag {
-    if (old self).is_called_back_by(tag, contact) { @status(tag) is not some(:released(_)) }
-  }
-
+  claim every tag: Tag { @is_in_time_after(contact, tag, old self) }
   claim result == (terms(old @plan.timelines, contact.id) is not none)
   claim is_replanned(
     old @plan.timelines,
@@ -138,6 +136,10 @@ pub fn Schedule.revise_contact(edit self, contact: Contact) -> Bool {
   spec revised = self
   if only_shrinks { @rebook(unbooked) } else { @share_room(unbooked) }
   proof stays_fair_after(contact, old self, revised, self)
+  prove every tag: Tag { @is_in_time_after(contact, tag, old self) } by {
+    stays_in_time(contact, tag, old self, revised, self)
+  }
+
   true
 }
 
@@ -150,24 +152,83 @@ fn Schedule.take_new_terms(edit self, contact: Contact, added_delay: Duration) -
     (old self).is_broken_by(tag, contact) or @is_fair_after(contact, tag, old self)
   }
 
-  claim every tag: Tag {
-    if (old self).is_called_back_by(tag, contact) { @status(tag) is some(:flagged) }
-  }
+  claim every tag: Tag { @is_in_time_after(contact, tag, old self) }
 
   dependents = @dependents(contact.id)
   late = if added_delay > 0s { @made_late(dependents, contact) } else { Set<Tag>() }
-  failed = late.union(Set.of(dependents.filter(tag => @entries[tag].is_let_down_by(contact))))
-  was = @plan.timelines[contact.id].contact
   var displaced = List<Displacement>()
-  lost = Set.of(
-    if was.from == @station and (contact.from, contact.to) == (was.from, was.to) {
-      @plan.revise_own(contact, @now, failed, @deadlines(dependents))
-    } else {
-      @plan.revise(contact, late, edit displaced)
+  broken = @replan(contact, dependents, late, edit displaced)
+  spec replanned = self
+  losers = displaced.map(each => each.loser)
+  unbooked = Set.of(broken + losers)
+  kept =
+    Set.of(dependents.filter(tag => not unbooked.has(tag) and @entries[tag].status is :booked(_)))
+  prove every tag: Tag { unbooked.has(tag) or kept.has(tag) or @has_its_room(tag) }
+
+  @retime_all(kept, contact.id, added_delay)
+  spec retimed = self
+  @unbook_displaced(displaced)
+  spec gave_way = self
+  @unbook(broken, :plan_changed)
+  prove every at, each in displaced { @gave_way(each.loser, contact, old self) } by {
+    prove @notices[retimed.notices.size + at]
+      == notice_of(each.loser, :unbooked(:displaced(each.winner.id)))
+  }
+
+  prove every tag: Tag { @is_in_time_after(contact, tag, old self) } by {
+    if @status(tag) is some(:released(_)) {
+      prove not broken.has(tag) and not losers.has(tag) and @status(tag) == replanned.status(tag)
+      stays_in_time(contact, tag, old self, replanned, retimed)
+      stays_in_time(contact, tag, old self, retimed, gave_way)
+      stays_in_time(contact, tag, old self, gave_way, self)
     }
+  }
+
+  broken + losers
+}
+
+// Gives the plan a contact's new terms, and leaves every status as it was. Returns those of its
+// dependents that it fails, and adds any slots that are taken from others to `displaced`.
+fn Schedule.replan(
+  edit self,
+  contact: Contact,
+  dependents: [Tag],
+  late: Set<Tag>,
+  edit displaced: List<Displacement>,
+) -> List<Tag> {
+  proved require @is_sound() and displaced.is_empty()
+  proved require every tag: Tag { dependents.has(tag) == @depends_on(tag, contact.id) }
+  proved require every tag in late { @is_broken_by(tag, contact) and @added_delay(contact) > 0s }
+  claim identical(self, Schedule { ..old self, plan: @plan }) and @accounts_for_slots()
+  claim is_replanned(old @plan.timelines, @plan.timelines, contact.id, contact)
+  claim every tag in result { (old self).is_broken_by(tag, contact) }
+  claim every each in displaced {
+    @status(each.loser) is some(:booked(route))
+      and route.takes(contact.id)
+      and (old self).must_give_way(each.loser, each.winner.id, contact)
+  }
+
+  claim every tag: Tag { @has_its_other_room(tag, contact.id) }
+  claim every tag: Tag {
+    result.has(tag)
+      or (dependents.has(tag) and @status(tag) is some(:booked(_)))
+      or (@has_its_room(tag) and @is_in_time_after(contact, tag, old self))
+  }
+
+  failed = late.union(Set.of(dependents.filter(tag => @entries[tag].is_let_down_by(contact))))
+  prove every tag in failed { @is_broken_by(tag, contact) }
+  was = @plan.timelines[contact.id].contact
+  is_own = was.from == @station and (contact.from, contact.to) == (was.from, was.to)
+  lost = Set.of(
+    if is_own { @replan_own(contact, failed) } else { @plan.revise(contact, late, edit displaced) }
   )
+
   prove every tag: Tag { @has_its_other_room(tag, contact.id) } by {
     keeps_its_other_room(old self, self, tag, contact.id)
+  }
+
+  prove every tag: Tag { dependents.has(tag) or @has_its_room(tag) } by {
+    if not dependents.has(tag) { keeps_its_room(old self, self, tag) }
   }
 
   prove every each in displaced {
@@ -186,24 +247,42 @@ fn Schedule.take_new_terms(edit self, contact: Contact, added_delay: Duration) -
     has_to_give_way(old self, each, contact, late)
   }
 
-  broken = dependents.filter(tag => lost.has(tag) or failed.has(tag))
-  prove every tag in broken { (old self).is_broken_by(tag, contact) }
-  losers = displaced.map(each => each.loser)
-  unbooked = Set.of(broken + losers)
-  kept =
-    Set.of(dependents.filter(tag => not unbooked.has(tag) and @entries[tag].status is :booked(_)))
-  prove every tag: Tag { unbooked.has(tag) or kept.has(tag) or @has_its_room(tag) }
+  dependents.filter(tag => lost.has(tag) or failed.has(tag))
+}
 
-  @retime_all(kept, contact.id, added_delay)
-  spec retimed = self
-  @unbook_displaced(displaced)
-  @unbook(broken, :plan_changed)
-  prove every at, each in displaced { @gave_way(each.loser, contact, old self) } by {
-    prove @notices[retimed.notices.size + at]
-      == notice_of(each.loser, :unbooked(:displaced(each.winner.id)))
+// The same for a contact from this station, whose stations stay as they were.
+fn Schedule.replan_own(edit self, contact: Contact, failed: Set<Tag>) -> List<Tag> {
+  proved require @is_sound() and every tag in failed { @is_broken_by(tag, contact) }
+  proved require terms(@plan.timelines, contact.id) is some(was)
+    and was.from == @station
+    and (contact.from, contact.to) == (was.from, was.to)
+  claim identical(self, Schedule { ..old self, plan: @plan }) and @accounts_for_slots()
+  claim is_replanned(old @plan.timelines, @plan.timelines, contact.id, contact)
+  claim every id: Text {
+    id == contact.id or @plan.timelines.get(id) == (old @plan.timelines).get(id)
   }
 
-  broken + losers
+  claim every tag in result {
+    not @depends_on(tag, contact.id) or (old self).is_broken_by(tag, contact)
+  }
+
+  claim every tag: Tag { result.has(tag) or @keeps_its_time(tag, contact, old self) }
+
+  was = @plan.timelines[contact.id].contact
+  change = Revision { was, now: @now, failed, released: @deadlines(contact.id) }
+  lost = @plan.revise_own(contact, change)
+  proof accounts_for_revision(old self, self, contact, change, lost)
+  prove every tag in lost {
+    not @depends_on(tag, contact.id) or (old self).is_broken_by(tag, contact)
+  } by {
+    loses_for_a_reason(old self, self, contact, change, lost, tag)
+  }
+
+  prove every tag: Tag { lost.has(tag) or @keeps_its_time(tag, contact, old self) } by {
+    is_kept_in_time(old self, self, contact, change, lost, tag)
+  }
+
+  lost
 }
 
 // Those of a contact's dependents that are waiting, and that its longer delay would make late.
@@ -244,15 +323,26 @@ fn Schedule.would_be_late(self, tag: Tag, revised: Contact) -> Bool {
   not is_in_time(revised, route.hops[at], offset, size, route.deadline_of(at, expires))
 }
 
-// By when each of some parcels that's released has to be at the far end of its first hop.
-fn Schedule.deadlines(self, tags: [Tag]) -> Deadlines {
-  var deadlines = Deadlines()
-  for tag in tags {
-    :released(route) = @entries[tag].status else continue
-    expires = @entries[tag].parcel.expires
+// By when each parcel that's released, and takes a contact, has to have crossed its first hop.
+fn Schedule.deadlines(self, contact: Str) -> Map<Tag, Moment> {
+  claim every tag: Tag { result.has(tag) == @is_released_over(tag, contact) }
+  claim every tag, deadline in result { @is_its_deadline(deadline, tag) }
+
+  var deadlines = Map<Tag, Moment>()
+  for tag, entry in @entries {
+    invariant every each: Tag {
+      deadlines.has(each) == (not _rest.has(each) and @is_released_over(each, contact))
+    }
+
+    invariant every each, deadline in deadlines { @is_its_deadline(deadline, each) }
+
+    :released(route) = entry.status else continue
+    if not route.hops.any(hop => hop.contact == contact) { continue }
+    expires = entry.parcel.expires
 
     // Its route is as it was released, but its room on the next hop may have been put off since.
     connection = @next_departure(tag, route) else route.deadline_of(0, expires)
+    prove @is_its_deadline(min(connection, expires), tag)
     deadlines[tag] = min(connection, expires)
   }
 
@@ -949,6 +1039,8 @@ fn Schedule.release(edit self, tag: Tag) -> Release {
     other == tag or @entries.get(other) == (old @entries).get(other)
   }
 
+  claim keeps_firm(old @plan.timelines, @plan.timelines)
+
   :booked(route) = @entries[tag].status else panic("only booked messages were chosen")
   hop = copy route.first_hop()
   proof room.has_time_to_carry(@plan.timelines, hop, @entries[tag].request(tag))
@@ -1080,6 +1172,7 @@ fn Schedule.unbook_displaced(edit self, displaced: [Displacement]) {
     }
   }
 
+  claim room.keeps_others(old @plan.timelines, @plan.timelines, displaced.map(each => each.loser))
   claim @notices
     == old @notices
       + displaced.map(each => notice_of(each.loser, :unbooked(:displaced(each.winner.id))))

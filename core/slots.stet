@@ -85,10 +85,12 @@ fn Slots.new() -> Slots {
 
 // Those that end after some tick, in order.
 fn Slots.list_after(self, tick: Tick) -> List<Slot> {
-  claim is_in_sequence(result)
-    and every slot: Slot { result.has(slot) == (@has(slot) and slot.end > tick) }
+  claim is_in_sequence(result) and result == @items().filter(slot => slot.end > tick)
 
-  Slots { runs: copy @runs[@first_to_end_after(tick)..] }.list().filter(slot => slot.end > tick)
+  first = @first_to_end_after(tick)
+  proof splits_at(@runs, first)
+  prove slots_in(@runs[..first]).filter(slot => slot.end > tick).is_empty()
+  Slots { runs: copy @runs[first..] }.list().filter(slot => slot.end > tick)
 }
 
 // All of them, in order.
@@ -109,6 +111,7 @@ pub fn Slots.list(self) -> List<Slot> {
 
 // When the last of them ends.
 fn Slots.end(self) -> Tick? {
+  claim every run in @runs { result is some(end) and run.end <= end }
   claim every slot in @items() { result is some(end) and slot.end <= end }
 
   @runs.last()?.end
@@ -270,6 +273,12 @@ fn Slots.free(edit self, message: Tag) {
   }
 
   for at in reverse 0..@runs.size {
+    invariant (old @runs)[..at].is_prefix_of(@runs)
+    invariant every slot: Slot {
+      @has(slot)
+        == ((old self).has(slot) and (slot.message != message or is_among(slot, (old @runs)[..at])))
+    }
+
     if not @runs[at].may_have(message.id) { continue }
     if not @runs[at].slots.any(slot => slot.message == message) { continue }
     @replace_runs(at, at + 1, @runs[at].slots.filter(slot => slot.message != message))
@@ -285,38 +294,36 @@ fn Slots.forget_past(edit self, tick: Tick) {
   @replace_runs(0, after, @runs[after - 1].slots.filter(slot => slot.end > tick))
 }
 
-// Keeps a message's slot from being displaced.
-fn Slots.make_firm(edit self, message: Tag) {
-  claim every slot in (old self).items() { @has(firmed(slot, message)) }
+// Changes some of the slots of the message with an id, but not their times.
+fn Slots.change(edit self, id: Int, changed: pure fn(Slot) -> Slot) {
+  proved require every slot: Slot {
+    (changed(slot).start, changed(slot).end) == (slot.start, slot.end)
+      and (slot.message.id == id or changed(slot) == slot)
+  }
+
+  claim every slot in (old self).items() { @has(changed(slot)) }
   claim every slot in @items() {
-    any was in (old self).items() { slot == firmed(was, message) }
+    any was in (old self).items() { slot == changed(was) }
   }
 
   for at in 0..@runs.size {
-    if not @runs[at].may_have(message.id) { continue }
-    if not @runs[at].slots.any(slot => slot.message == message) { continue }
-    @runs[at] = Run(@runs[at].slots.map(slot => Slot {
-      ..slot,
-      is_firm: slot.is_firm or slot.message == message,
-    }))
-  }
-}
+    invariant @runs.size == (old @runs).size
+    invariant every i in 0..@runs.size {
+      (@runs[i].start, @runs[i].end) == ((old @runs)[i].start, (old @runs)[i].end)
+        and @runs[i].slots.value
+          == if i < at { (old @runs)[i].slots.map(changed) } else { (old @runs)[i].slots.value }
+    }
 
-// Sets the priority of the slots of all of a message's pieces.
-fn Slots.set_priority(edit self, id: Int, priority: Int) {
-  claim every slot in (old self).items() { @has(reranked(slot, id, priority)) }
-  claim every slot in @items() {
-    any was in (old self).items() { slot == reranked(was, id, priority) }
+    if @runs[at].may_have(id) and @runs[at].slots.any(slot => changed(slot) != slot) {
+      @runs[at] = Run(@runs[at].slots.map(changed))
+    }
   }
 
-  for at in 0..@runs.size {
-    if not @runs[at].may_have(id) { continue }
-    if not @runs[at].slots.any(slot => slot.message.id == id) { continue }
-    @runs[at] = Run(@runs[at].slots.map(slot => if slot.message.id == id {
-      Slot { ..slot, priority }
-    } else {
-      slot
-    }))
+  prove every i in 0..@runs.size {
+    every j in 0..@runs[i].slots.size {
+      (old self).has((old @runs)[i].slots[j])
+        and @runs[i].slots[j] == changed((old @runs)[i].slots[j])
+    }
   }
 }
 
@@ -326,6 +333,19 @@ fn Slots.first_to_end_after(self, tick: Tick) -> Int {
 
 // Puts some slots in the place of a range of the runs.
 fn Slots.replace_runs(edit self, first: Int, after: Int, take slots: List<Slot>) {
+  proved require 0 <= first <= after <= @runs.size and is_in_sequence(slots)
+  proved require every slot in slots {
+    (first == 0 or @runs[first - 1].end <= slot.start)
+      and (after == @runs.size or slot.end <= @runs[after].start)
+  }
+
+  claim (old @runs)[..first].is_prefix_of(@runs)
+  claim every slot: Slot {
+    @has(slot)
+      == ((old slots).has(slot)
+        or ((old self).has(slot) and not is_among(slot, (old @runs)[first..after])))
+  }
+
   var runs = List<Run>()
   if slots.size > longest_run {
     later = slots.split_off(slots.size / 2)
@@ -344,12 +364,14 @@ pub spec fn Slots.has(self, slot: Slot) -> Bool { @items().has(slot) }
 spec fn slots_in(runs: [Run]) -> [Slot] {
   opaque
 
-  claim every slot: Slot {
-    result.has(slot) == any run in runs { run.slots.value.has(slot) }
-  }
+  claim every slot: Slot { result.has(slot) == is_among(slot, runs) }
 
   last = runs.last() else return []
   slots_in(runs[..runs.size - 1]) + last.slots.value
+}
+
+spec fn is_among(slot: Slot, runs: [Run]) -> Bool {
+  any run in runs { run.slots.value.has(slot) }
 }
 
 spec fn is_in_order(runs: [Run]) -> Bool {
@@ -384,5 +406,16 @@ proof fn Run.leaves_no_room(self, request: Request, tick: Int) {
   // The first slot that ends after the tick is in the way.
   if @slots.value.find_where(slot => slot.end > tick) is some(at) {
     prove @slots[at].start < tick + request.size * ticks_per_byte
+  }
+}
+
+proof fn splits_at(runs: [Run], at: Int) {
+  require 0 <= at <= runs.size
+  claim slots_in(runs) == slots_in(runs[..at]) + slots_in(runs[at..])
+
+  if at < runs.size {
+    splits_at(runs[..runs.size - 1], at)
+    prove runs[at..][..runs.size - at - 1] == runs[..runs.size - 1][at..]
+    prove runs[..runs.size - 1][..at] == runs[..at]
   }
 }

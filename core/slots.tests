@@ -47,13 +47,23 @@ fn change_both(edit slots: Slots, edit plain: List<Slot>, edit rng: Rng) {
     }
     1..=9 => {
       priority = rng.below(3)
-      slots.set_priority(message.id, priority)
+      slots.change(message.id, slot => if slot.message.id == message.id {
+        Slot { ..slot, priority }
+      } else {
+        slot
+      })
+
       for edit slot in plain {
         if slot.message.id == message.id { slot.priority = priority }
       }
     }
     10..=49 => {
-      slots.make_firm(message)
+      slots.change(message.id, slot => if slot.message == message {
+        Slot { ..slot, is_firm: true }
+      } else {
+        slot
+      })
+
       for edit slot in plain {
         if slot.message == message { slot.is_firm = true }
       }

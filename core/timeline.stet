@@ -143,7 +143,7 @@ pub fn Timeline.book(
   ready: Moment,
   edit displaced: List<Tag>,
 ) -> Hop? {
-  claim @contact == old @contact
+  claim @has_terms_of(old self)
   claim if result is none { @slots == old @slots and displaced == old displaced }
   claim if result is some(hop) { ready <= hop.departs < hop.arrives <= request.deadline }
   claim if result is some(hop) {
@@ -174,28 +174,28 @@ pub fn Timeline.book(
 
 // Keeps a message's slot from being displaced.
 pub fn Timeline.make_firm(edit self, message: Tag) {
-  claim @contact == old @contact
+  claim @has_terms_of(old self)
   claim every slot in (old @slots).items() { @slots.has(firmed(slot, message)) }
   claim every slot in @slots.items() {
     any was in (old @slots).items() { slot == firmed(was, message) }
   }
 
-  @slots.make_firm(message)
+  @slots.change(message.id, slot => Slot {
+    ..slot,
+    is_firm: slot.is_firm or slot.message == message,
+  })
 }
 
 // Sets the priority of the slots of all of a message's pieces.
 pub fn Timeline.set_priority(edit self, id: Int, priority: Int) {
-  claim @contact == old @contact
-  claim every slot in (old @slots).items() { @slots.has(reranked(slot, id, priority)) }
-  claim every slot in @slots.items() {
-    any was in (old @slots).items() { slot == reranked(was, id, priority) }
-  }
+  claim @has_terms_of(old self) and @is_reranked(old self, id, priority)
 
-  @slots.set_priority(id, priority)
+  @slots.change(id, slot => if slot.message.id == id { Slot { ..slot, priority } } else { slot })
 }
 
 // Gives up a message's slot, if it has one here.
 pub fn Timeline.free(edit self, message: Tag) {
+  claim @has_terms_of(old self)
   claim every slot: Slot {
     @slots.has(slot) == ((old @slots).has(slot) and slot.message != message)
   }
@@ -214,7 +214,7 @@ pub fn Timeline.revise(
 ) -> List<Tag> {
   require contact.flaw() is none
   proved require displaced.is_empty()
-  claim @contact == old contact
+  claim @contact == old contact and not @is_full()
 
   // A message displaces only waiting ones of lower priority, and only if it gets room.
   claim every each in displaced {
@@ -295,11 +295,19 @@ pub fn Timeline.revise(
       }
 
       if not slot.is_firm { continue }
+      spec before = @slots
       losers = @book_again(slot, departure(was.contact, slot))
       spec told = displaced
       displaced.append(losers.map(loser => Displacement { loser, winner: slot.message }))
       prove every each in told { displaced.has(each) }
       prove every at, loser in losers { displaced[told.size + at].loser == loser }
+      prove every loser in losers {
+        any one in displaced { one.loser == loser }
+      }
+
+      prove every each in kept {
+        before.has(each) or any one in displaced { one.loser == each.message }
+      }
     }
   }
 
@@ -323,6 +331,7 @@ fn carry_over(slot: Slot, was: Contact, revised: Contact) -> Slot? {
 // into it, so slots that didn't overlap still don't.
 fn revised_tick(tick: Tick, was: Contact, revised: Contact) -> Tick {
   require was.rate > 0
+  claim result == revised_at(tick, was, revised)
 
   ticks_into_it = if revised.rate < was.rate { 0 } else { tick.floor_mod(was.rate) }
   tick.floor_div(was.rate) * revised.rate + ticks_into_it
@@ -356,7 +365,8 @@ pub fn Timeline.offset(self, hop: Hop, message: Tag) -> Int {
 // When a message is now to depart on a hop, if it still has room here. A revision may put that off.
 pub fn Timeline.departure_of(self, hop: Hop, message: Tag) -> Moment? {
   claim if result is some(departs) {
-    departs == hop.departs or (departs > hop.departs and @has_put_off(hop, message))
+    departs >= hop.departs
+      and every time: Moment { time > departs or @has_room_from(time, message) }
   }
 
   departure(@contact, try @slot_for(hop, message))
@@ -372,7 +382,7 @@ fn Timeline.slot_for(self, hop: Hop, message: Tag) -> Slot? {
 
 // Gives a message that has left the earliest room there is. Returns those whose slots it takes.
 fn Timeline.book_again(edit self, slot: Slot, ready: Moment) -> List<Tag> {
-  claim @contact == old @contact
+  claim @has_terms_of(old self)
   claim every each in (old @slots).items() {
     @slots.has(each) or (not each.is_firm and result.has(each.message))
   }
@@ -394,12 +404,16 @@ fn Timeline.book_again(edit self, slot: Slot, ready: Moment) -> List<Tag> {
   @slots.put(Slot { ..found, is_firm: true }).map(loser => loser.message)
 }
 
-// Drops the slots that are over, so that a contact that never closes doesn't keep them all.
-pub fn Timeline.forget_past(edit self, now: Moment) {
-  claim @contact == old @contact
-  claim every slot in @slots.items() { (old @slots).has(slot) and not is_over(@contact, slot, now) }
-  claim every slot in (old @slots).items() { @slots.has(slot) or is_over(@contact, slot, now) }
+// Drops the slots that are over, so that a contact that never closes doesn't keep them all. But one
+// from this station has to, since a revision may need their time.
+pub fn Timeline.forget_past(edit self, station: Str, now: Moment) {
+  claim @has_terms_of(old self)
+  claim every slot: Slot {
+    @slots.has(slot)
+      == ((old @slots).has(slot) and (@contact.from == station or not is_over(@contact, slot, now)))
+  }
 
+  if @contact.from == station { return }
   @slots.forget_past(tick_at(@contact, now))
 }
 
@@ -466,6 +480,11 @@ fn moment(micros: i128) -> Moment {
   Moment.checked_from_micros(Int(micros)) else panic("a slot is in its window, and is on time")
 }
 
+// Whether it's the same contact, and is as full of sent messages.
+pub spec fn Timeline.has_terms_of(self, other: Timeline) -> Bool {
+  @contact == other.contact and @overflow == other.overflow
+}
+
 // Whether a message could be sent from `start` on: after it's ready, inside the window, in time for
 // its deadline, and in the way of nobody that it may not displace.
 spec fn Timeline.has_room(self, request: Request, ready: Moment, start: Int) -> Bool {
@@ -500,7 +519,7 @@ pub proof fn leaves_room(
   require before.slots.has(freed)
     and is_made_for(freed, request)
     and covers(before.contact, hop, freed)
-  require after.contact == before.contact
+  require after.has_terms_of(before)
     and hop.from == after.contact.from
     and hop.to == after.contact.to
   require every slot in after.slots.items() { before.slots.has(slot) and slot != freed }
@@ -512,7 +531,7 @@ pub proof fn leaves_room(
 
 // Whether all the room that's firm, or is held with at least some priority, still is.
 pub spec fn blocks_as_much(before: Timeline, after: Timeline, priority: Int) -> Bool {
-  after.contact == before.contact and every was in before.slots.items() {
+  after.has_terms_of(before) and every was in before.slots.items() {
     if was.is_firm or was.priority >= priority {
       any slot in after.slots.items() {
         (slot.start, slot.end) == (was.start, was.end)
@@ -569,10 +588,10 @@ pub spec fn is_allowed(
   }
 }
 
-// Whether a message has a slot that starts in a later microsecond than its hop says.
-pub spec fn Timeline.has_put_off(self, hop: Hop, message: Tag) -> Bool {
+// Whether a message has a slot that starts no sooner than some time.
+pub spec fn Timeline.has_room_from(self, time: Moment, message: Tag) -> Bool {
   any slot in @slots.items() {
-    slot.message == message and slot.start >= (hop.departs.micros() + 1) * @contact.rate
+    slot.message == message and slot.start >= time.micros() * @contact.rate
   }
 }
 
@@ -594,6 +613,16 @@ pub spec fn firmed(slot: Slot, message: Tag) -> Slot {
 // A slot as it is once the message with some id has a new priority.
 pub spec fn reranked(slot: Slot, id: Int, priority: Int) -> Slot {
   if slot.message.id == id { Slot { ..slot, priority } } else { slot }
+}
+
+// Whether the only change is that a message's slots have a new priority.
+pub spec fn Timeline.is_reranked(self, before: Timeline, id: Int, priority: Int) -> Bool {
+  opaque
+  @has_terms_of(before)
+    and (every slot in before.slots.items() { @slots.has(reranked(slot, id, priority)) })
+    and every slot in @slots.items() {
+      any was in before.slots.items() { slot == reranked(was, id, priority) }
+    }
 }
 
 // Whether a hop is true to a message's slot here, and differs from what it was only in its arrival.
@@ -623,12 +652,18 @@ pub spec fn is_carried_over(kept: Slot, slot: Slot, was: Contact, revised: Conta
 }
 
 spec fn revised_start(slot: Slot, was: Contact, revised: Contact) -> Int {
-  if was.rate <= 0 { return slot.start }
-  slot.start.floor_div(was.rate) * revised.rate + slot.start.floor_mod(was.rate)
+  revised_at(slot.start, was, revised)
+}
+
+spec fn revised_at(tick: Int, was: Contact, revised: Contact) -> Int {
+  if was.rate <= 0 { return tick }
+  tick.floor_div(was.rate) * revised.rate
+    + if revised.rate < was.rate { 0 } else { tick.floor_mod(was.rate) }
 }
 
 pub proof fn outlasts_good_news(slot: Slot, was: Contact, revised: Contact) {
-  require was.rate > 0 and is_in_window(was, slot.start, slot.end) and is_no_worse(revised, was)
+  require was.rate > 0 and is_in_window(was, slot.start, slot.end)
+  require sends_as_fast(revised, was) and revised.start <= was.start and was.end <= revised.end
   claim outlasts(slot, was, revised)
 }
 
