@@ -8,6 +8,7 @@ pub module
 
 import ./core/contact
 import ./core/message { uncut }
+import ./core/room
 import ./core/route
 import ./core/schedule { Schedule, tag_of }
 import ./core/split
@@ -114,6 +115,8 @@ pub type Outbox<Body: Owned> { schedule: Schedule, bodies: Map<Int, Body> }
   ] {
     every tag: Tag { @schedule.is_fair_to(tag, old @schedule) }
   }
+  // What has been sent on a contact from here counts against its room for as long as it's planned.
+  claim every pub method { @schedule.remembers_sent(old @schedule) }
   // The station and the time that these rules go by are the caller's.
   claim every pub method { @schedule.station == old @schedule.station }
   claim every pub method except [advance] { @schedule.now == old @schedule.now }
@@ -388,6 +391,7 @@ pub fn Outbox.next_due(self) -> Moment? { @schedule.next_due() }
 // Says that a message has been sent. Until then it's kept, and if its contact closes first, it's
 // rebooked. Returns its body. Returns none, and does nothing, if it isn't held or is split.
 pub fn Outbox.confirm(edit self, id: Int) -> ignorable Body? {
+  claim room.keeps_firm(old @schedule.plan.timelines, @schedule.plan.timelines)
   claim every other: Tag { other.id == id or @schedule.is_fair_to(other, old @schedule) }
   claim if (old self).message(id) is some(held) and held.split is none {
     identical(result, (old self).body(id)) and @body(id) is none
@@ -407,6 +411,7 @@ pub fn Outbox.confirm(edit self, id: Int) -> ignorable Body? {
 pub fn Outbox.confirm_piece(edit self, id: Int, piece: Int) -> ignorable Confirmation<Body> {
   spec sent = Tag { id, piece }
 
+  claim room.keeps_firm(old @schedule.plan.timelines, @schedule.plan.timelines)
   claim every other: Tag { other == sent or @schedule.is_fair_to(other, old @schedule) }
   claim every other: Tag {
     other == sent or @schedule.parcel(other) == (old @schedule).parcel(other)

@@ -435,6 +435,31 @@ proof fn accounts_for_revision(
   prove after.overflows_only_when_sent()
 }
 
+proof fn revision_remembers_sent(
+  before: Schedule,
+  after: Schedule,
+  revised: Contact,
+  change: Revision,
+  lost: [Tag],
+) {
+  require after.is_own_revision(before, revised, change, lost)
+  claim after.remembers_sent(before)
+
+  kept = after.plan.timelines[revised.id]
+  prove every slot: Slot {
+    if before.has_sent(revised.id, slot) {
+      room.counts(after.plan.timelines, revised.id, slot.message, slot.size)
+    }
+  } by {
+    prove change.has_sent(slot) and kept.has_kept(slot, change)
+    if (kept.slots.items() + kept.overflow).first_where(each => timeline.stands_for(each, slot))
+        is some(each) {
+      prove holds(after.plan.timelines, revised.id, each)
+        or overflow(after.plan.timelines, revised.id).has(each)
+    }
+  }
+}
+
 proof fn loses_for_a_reason(
   before: Schedule,
   after: Schedule,
@@ -498,6 +523,25 @@ proof fn is_kept_in_time(
       }
     }
   }
+}
+
+// Whether the slots of the messages that had been sent are all as they were.
+spec fn Schedule.leaves_sent(self, before: Schedule) -> Bool {
+  has_same_terms(before.plan.timelines, @plan.timelines) and every id: Text {
+    every slot: Slot {
+      if holds(before.plan.timelines, id, slot) and not before.entries.has(slot.message) {
+        holds(@plan.timelines, id, slot)
+      }
+    }
+  }
+}
+
+proof fn still_remembers_sent(first: Schedule, second: Schedule, third: Schedule) {
+  require second.remembers_sent(first)
+    and third.leaves_sent(second)
+    and third.station == second.station
+  require every tag: Tag { first.entries.has(tag) or not second.entries.has(tag) }
+  claim third.remembers_sent(first)
 }
 
 proof fn can_keep_its_route(before: Schedule, after: Schedule, tag: Tag) {

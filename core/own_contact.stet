@@ -336,7 +336,7 @@ pub spec fn Timeline.has_refitted(self, slot: Slot, change: Revision) -> Bool {
   any place in @slots.items() { is_refitted(place, slot, @contact, change) }
 }
 
-spec fn Timeline.has_kept(self, sent: Slot, change: Revision) -> Bool {
+pub spec fn Timeline.has_kept(self, sent: Slot, change: Revision) -> Bool {
   @has_refitted(sent, change) or any each in @overflow { stands_for(each, sent) }
 }
 

@@ -4,6 +4,7 @@ part of schedule
 // Returns false if the message isn't held.
 pub fn Schedule.set_priority(edit self, id: Int, priority: Int) -> Bool {
   proved require @is_settled()
+  claim @remembers_sent(old self)
   claim @is_settled() and @is_reranked(old self, id, priority)
   claim has_same_terms(old @plan.timelines, @plan.timelines)
   claim result == (old @messages).has(id)
@@ -26,6 +27,7 @@ pub fn Schedule.set_priority(edit self, id: Int, priority: Int) -> Bool {
 
   @record_priority(id, priority)
   spec recorded = self
+  prove @remembers_sent(old self)
   proof is_no_news(old self, recorded, self, id, priority, [], [])
   if priority < was {
     // Its room is news to the flagged messages that now outrank it.
@@ -43,6 +45,7 @@ pub fn Schedule.set_priority(edit self, id: Int, priority: Int) -> Bool {
     proof stays_fair(recorded, moved, self)
   }
 
+  proof still_remembers_sent(old self, recorded, self)
   true
 }
 

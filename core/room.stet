@@ -47,6 +47,14 @@ pub spec fn is_time_for(timelines: Timelines, hop: Hop, message: Tag, slot: Slot
     and hop.departs.micros() * contact.rate <= slot.start - slot.lag
 }
 
+// Whether a contact counts a message's bytes against its room: in a slot, or by being full.
+pub spec fn counts(timelines: Timelines, id: Str, message: Tag, size: Int) -> Bool {
+  any slot: Slot {
+    (holds(timelines, id, slot) or overflow(timelines, id).has(slot))
+      and (slot.message, slot.size) == (message, size)
+  }
+}
+
 pub spec fn could_carry(timelines: Timelines, hop: Hop, request: Request) -> Bool {
   timelines.get(hop.contact) is some(timeline) and timeline.could_carry(hop, request)
 }

@@ -99,6 +99,27 @@ spec fn is_owned(slot: Slot, contact: Str, owner: Entry?) -> Bool {
   }
 }
 
+// Whether each contact from here still counts all that had been sent on it, unless it's gone or has
+// other stations.
+pub spec fn Schedule.remembers_sent(self, before: Schedule) -> Bool {
+  every id: Text {
+    every slot: Slot {
+      if before.has_sent(id, slot)
+          and terms(before.plan.timelines, id) is some(was)
+          and terms(@plan.timelines, id) is some(contact)
+          and (was.from, contact.from, contact.to) == (@station, @station, was.to) {
+        room.counts(@plan.timelines, id, slot.message, slot.size)
+      }
+    }
+  }
+}
+
+// A slot outlives its parcel only if that was confirmed once it was released.
+spec fn Schedule.has_sent(self, contact: Str, slot: Slot) -> Bool {
+  (holds(@plan.timelines, contact, slot) or overflow(@plan.timelines, contact).has(slot))
+    and not @entries.has(slot.message)
+}
+
 pub spec fn Schedule.is_up_to_date(self) -> Bool {
   every tag: Tag { @is_ahead(tag) }
 }

@@ -104,6 +104,7 @@ pub fn Schedule.status(self, tag: Tag) -> read Status? { (try @entries.get(tag))
 pub fn Schedule.add_contacts(edit self, contacts: [Contact]) {
   proved require every contact in contacts { terms(@plan.timelines, contact.id) is none }
   proved require @is_settled()
+  claim @remembers_sent(old self)
   claim @is_settled()
   claim @follows_fairly(old self)
   claim is_added(old @plan.timelines, @plan.timelines, contacts)
@@ -115,6 +116,7 @@ pub fn Schedule.add_contacts(edit self, contacts: [Contact]) {
 // Returns false if the plan has no contact with that id.
 pub fn Schedule.revise_contact(edit self, contact: Contact) -> Bool {
   proved require @is_settled()
+  claim @remembers_sent(old self)
   claim @is_settled()
   claim has_same_parcels(old @entries, @entries)
   claim every tag: Tag {
@@ -136,6 +138,7 @@ pub fn Schedule.revise_contact(edit self, contact: Contact) -> Bool {
   spec revised = self
   if only_shrinks { @rebook(unbooked) } else { @share_room(unbooked) }
   proof stays_fair_after(contact, old self, revised, self)
+  proof still_remembers_sent(old self, revised, self)
   prove every tag: Tag { @is_in_time_after(contact, tag, old self) } by {
     stays_in_time(contact, tag, old self, revised, self)
   }
@@ -146,6 +149,7 @@ pub fn Schedule.revise_contact(edit self, contact: Contact) -> Bool {
 // Revises a contact in the plan, and returns the parcels that lose their bookings by it.
 fn Schedule.take_new_terms(edit self, contact: Contact, added_delay: Duration) -> List<Tag> {
   proved require @is_sound() and @is_up_to_date() and added_delay == @added_delay(contact)
+  claim @remembers_sent(old self)
   claim @is_sound() and @is_up_to_date() and @follows(old self)
   claim is_replanned(old @plan.timelines, @plan.timelines, contact.id, contact)
   claim every tag: Tag {
@@ -184,6 +188,7 @@ fn Schedule.take_new_terms(edit self, contact: Contact, added_delay: Duration) -
     }
   }
 
+  proof still_remembers_sent(old self, replanned, self)
   broken + losers
 }
 
@@ -199,6 +204,7 @@ fn Schedule.replan(
   proved require @is_sound() and displaced.is_empty()
   proved require every tag: Tag { dependents.has(tag) == @depends_on(tag, contact.id) }
   proved require every tag in late { @is_broken_by(tag, contact) and @added_delay(contact) > 0s }
+  claim @remembers_sent(old self)
   claim identical(self, Schedule { ..old self, plan: @plan }) and @accounts_for_slots()
   claim is_replanned(old @plan.timelines, @plan.timelines, contact.id, contact)
   claim every tag in result { (old self).is_broken_by(tag, contact) }
@@ -256,6 +262,7 @@ fn Schedule.replan_own(edit self, contact: Contact, failed: Set<Tag>) -> List<Ta
   proved require terms(@plan.timelines, contact.id) is some(was)
     and was.from == @station
     and (contact.from, contact.to) == (was.from, was.to)
+  claim @remembers_sent(old self)
   claim identical(self, Schedule { ..old self, plan: @plan }) and @accounts_for_slots()
   claim is_replanned(old @plan.timelines, @plan.timelines, contact.id, contact)
   claim every id: Text {
@@ -272,6 +279,7 @@ fn Schedule.replan_own(edit self, contact: Contact, failed: Set<Tag>) -> List<Ta
   change = Revision { was, now: @now, failed, released: @deadlines(contact.id) }
   lost = @plan.revise_own(contact, change)
   proof accounts_for_revision(old self, self, contact, change, lost)
+  proof revision_remembers_sent(old self, self, contact, change, lost)
   prove every tag in lost {
     not @depends_on(tag, contact.id) or (old self).is_broken_by(tag, contact)
   } by {
@@ -411,6 +419,7 @@ fn Schedule.retime(edit self, tag: Tag, contact: Str, added_delay: Duration) {
 // Returns false if the plan has no contact with that id.
 pub fn Schedule.cancel_contact(edit self, contact: Str) -> Bool {
   proved require @is_settled()
+  claim @remembers_sent(old self)
   claim @is_settled()
   claim has_same_parcels(old @entries, @entries)
   claim every tag: Tag {
@@ -644,6 +653,7 @@ fn Schedule.move_up(edit self, tag: Tag) -> Move {
 // Returns the message's id.
 pub fn Schedule.add(edit self, take message: Message) -> Int {
   proved require @is_settled()
+  claim @leaves_sent(old self)
   claim has_same_terms(old @plan.timelines, @plan.timelines)
   claim every id: Int {
     @message(id) == if id == result { some(old message) } else { (old self).message(id) }
@@ -744,6 +754,7 @@ fn Schedule.place(edit self, id: Int) -> Bool {
 // Forgets a message, and frees the room of all of it that hasn't been sent.
 pub fn Schedule.cancel(edit self, id: Int) {
   proved require @is_settled()
+  claim @leaves_sent(old self)
   claim @is_settled()
   claim every other: Tag { other.id == id or @is_fair_to(other, old self) }
   claim has_same_terms(old @plan.timelines, @plan.timelines)
@@ -773,6 +784,7 @@ fn Schedule.offer_canceled_room(edit self) {
 // there's no such parcel.
 pub fn Schedule.confirm(edit self, tag: Tag) -> Bool {
   proved require @is_settled()
+  claim keeps_firm(old @plan.timelines, @plan.timelines)
   claim @is_settled()
   claim every other: Tag { other == tag or @is_fair_to(other, old self) }
   claim has_same_terms(old @plan.timelines, @plan.timelines)
@@ -819,6 +831,7 @@ pub fn Schedule.confirm(edit self, tag: Tag) -> Bool {
 // Books a released parcel again. Returns false if it isn't one.
 pub fn Schedule.retry(edit self, tag: Tag) -> Bool {
   proved require @is_settled()
+  claim @leaves_sent(old self)
   claim @is_settled()
   claim has_same_parcels(old @entries, @entries)
   claim every other: Tag { other == tag or @is_fair_to(other, old self) }
@@ -832,6 +845,7 @@ pub fn Schedule.retry(edit self, tag: Tag) -> Bool {
 
 pub fn Schedule.advance(edit self, now: Moment) -> Progress {
   proved require @is_settled()
+  claim @remembers_sent(old self)
   claim @is_settled()
   claim is_expiry(old @messages, @messages, now, result.expired)
   claim every tag: Tag {
@@ -886,6 +900,7 @@ pub fn Schedule.advance(edit self, now: Moment) -> Progress {
   proof stays_fair(old self, unbooked, rebooked)
   released = @release_due()
   proof stays_fair(old self, rebooked, self)
+  prove @leaves_sent(old self)
   @forget_past()
   Progress { released, expired, notices: @notices.take() }
 }
@@ -908,6 +923,7 @@ fn Schedule.forget_past(edit self) {
 
 fn Schedule.remove_expired(edit self) -> List<Expiry> {
   proved require @is_sound()
+  claim @leaves_sent(old self)
   claim @is_sound()
   claim is_expiry(old @messages, @messages, @now, result)
   claim every tag: Tag {
@@ -1189,6 +1205,7 @@ fn Schedule.unbook_displaced(edit self, displaced: [Displacement]) {
 // Returns whether that freed any room.
 fn Schedule.remove_message(edit self, id: Int) -> Bool {
   proved require @is_sound()
+  claim @leaves_sent(old self)
   claim @is_sound() and has_same_terms(old @plan.timelines, @plan.timelines)
   claim every other: Int {
     @message(other) == if other == id { none } else { (old self).message(other) }
