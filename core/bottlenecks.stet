@@ -9,9 +9,9 @@ part of network
 type Cutoffs = List<Moment?>
 
 // Some pieces that are alike, and the size of any last one that differs.
-type Load { piece: Request, count: Int, last_size: Int? }
+pub type Load { pub readonly piece: Request, count: Int, last_size: Int? }
 
-fn Load.new(pieces: [Request]) -> Load {
+pub fn Load.new(pieces: [Request]) -> Load {
   (piece, last) = (pieces[0], pieces[pieces.size - 1])
   count = pieces.count(each => each.size == piece.size)
   Load { piece, count, last_size: if last.size != piece.size { last.size } else { none } }
@@ -24,16 +24,15 @@ fn Load.could_fit(self, places: Places) -> Bool {
 }
 
 // Returns false if the pieces of a message surely can't all be booked.
-pub fn Network.may_have_room(
+pub fn Network.has_places_for(
   self,
   timelines: Timelines,
   from: Str,
   to: Str,
-  pieces: [Request],
+  load: Load,
   now: Moment,
 ) -> Bool {
   (origin, destination) = (@stations[from], @stations[to])
-  load = Load(pieces)
 
   // In a backlog, the contacts at one end or the other are usually too full.
   if not @has_places(timelines, load, now, at => if at != origin { end_of_time } else { none }) {

@@ -54,6 +54,12 @@ fn Schedule.tags_of(self, id: Int) -> List<Tag> {
   tags.filter(tag => @entries.has(tag))
 }
 
+// What a flagged message needs room for, if it's split.
+fn Schedule.load_of(self, id: Int) -> Load? {
+  tags = @tags_of(id).filter(tag => not tag.is_whole() and @entries[tag].status is :flagged)
+  if tags.is_empty() { none } else { Load(tags.map(tag => @entries[tag].request(tag))) }
+}
+
 // The numbers of a message's pieces that have been confirmed.
 fn Schedule.confirmed(self, id: Int) -> List<Int> {
   numbers = List.filled_by(piece_count(@messages[id]), at => at + 1)

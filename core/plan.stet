@@ -1,6 +1,6 @@
 // The contacts that a station knows of, and the room that's booked on them.
 import ./contact { Contact }
-import ./network { Chain, Network }
+import ./network { Chain, Load, Network }
 import ./room {
   Timelines, carries, has_forgotten, has_same_terms, holds, is_added, is_replanned, offers,
   overflow, terms,
@@ -253,11 +253,8 @@ pub fn Plan.could_book_all(
   claim differ_only_in(old @timelines, @timelines, [])
   claim result or not requests.is_empty()
 
-  // A dead end that's found before anything has changed is worth keeping.
-  first = requests.first() else return true
-  if @network.earliest_chain(@timelines, from, to, first, now) is none { return false }
-
-  if not @network.may_have_room(@timelines, from, to, requests, now) { return false }
+  if requests.is_empty() { return true }
+  if not @may_have_room(from, to, Load(requests), now) { return false }
 
   var network = copy @network
   var saved = Timelines(), has_room = true
@@ -292,6 +289,15 @@ pub fn Plan.could_book_all(
   @network = network
   proof @network.keeps_dead_ends(old @timelines, @timelines)
   has_room
+}
+
+// Returns false if it's clear without a trial that a message's pieces can't all be booked. A dead
+// end that this finds is kept, as one that a trial finds can't be.
+pub fn Plan.may_have_room(edit self, from: Str, to: Str, load: Load, now: Moment) -> Bool {
+  claim identical(@timelines, old @timelines)
+
+  @network.earliest_chain(@timelines, from, to, load.piece, now) is not none
+    and @network.has_places_for(@timelines, from, to, load, now)
 }
 
 // Keeps a copy of some contacts' timelines, unless there's one already.

@@ -1,6 +1,7 @@
 // Decides when each message goes, and decides again as things change. It never sees their bodies.
 import ./contact { Contact }
 import ./message { Message, Parcel, has_part, is_part_of, parcel_of, piece_count, piece_of, uncut }
+import ./network { Load }
 import ./plan { Plan }
 import ./room {
   carries, has_same_terms, holds, is_added, is_freed, is_replanned, keeps_obstacles, keeps_slots,
@@ -73,6 +74,10 @@ fn Entry.request(self, tag: Tag) -> Request {
 
 // A message's place in the line for room.
 type Turn { priority: Int, was_flagged: Bool, id: Int }
+
+// A message that has just lost its booking, and is tried after each move. If it's split, its load
+// saves going through its pieces every time.
+type Loser { id: Int, load: Load? }
 
 // What came of booking a parcel afresh.
 type Move { has_new_route: Bool, displaced: List<Tag> }
@@ -563,7 +568,8 @@ fn Schedule.share_among(edit self, equals: [Turn], priority: Int) {
   claim every turn in equals { @has_had_its_turn(turn.id) }
 
   @book_flagged(equals, priority)
-  losers = equals.filter(turn => not turn.was_flagged and @is_flagged(turn.id))
+  lost = equals.filter(turn => not turn.was_flagged and @is_flagged(turn.id))
+  var losers = lost.map(turn => Loser { id: turn.id, load: @load_of(turn.id) })
   tags = equals.sorted_by(turn => turn.id).flat_map(turn => @tags_of(turn.id))
 
   // Without this step, a program that imports the package can't prove the last invariant.
@@ -572,6 +578,7 @@ fn Schedule.share_among(edit self, equals: [Turn], priority: Int) {
     invariant has_same_terms(old @plan.timelines, @plan.timelines)
     invariant @is_sound() and @only_rebooks(old self) and @follows_fairly(old self)
     invariant @flags_as_rightly(old self, priority + 1)
+    invariant every loser in losers { @message(loser.id)?.priority == priority }
 
     // One whose turn has begun is about to be released, and couldn't take that turn again.
     if not (@entries[tag].status is :booked(route) and route.departs() >= @now) { continue }
@@ -582,7 +589,7 @@ fn Schedule.share_among(edit self, equals: [Turn], priority: Int) {
     proof stays_fair(old self, unmoved, moved)
 
     // Trying every flagged message after every move would be too slow in a backlog.
-    if has_moved { @book_flagged(losers, priority) }
+    if has_moved { @book_losers(edit losers, priority) }
     proof stays_fair(old self, moved, self)
   }
 
@@ -590,7 +597,7 @@ fn Schedule.share_among(edit self, equals: [Turn], priority: Int) {
   @book_flagged(equals, priority)
   proof stays_fair(old self, settled, self)
   spec booked = self
-  for turn in losers {
+  for turn in lost {
     invariant (booked.notices).is_prefix_of(@notices)
 
     if @is_flagged(turn.id) { @flag(turn.id) }
@@ -621,6 +628,40 @@ fn Schedule.book_flagged(edit self, equals: [Turn], priority: Int) {
     at = if @book_message(equals[at].id) is :gave_up { 0 } else { at + 1 }
     proof stays_fair(old self, before, self)
   }
+}
+
+// The same for some that have no room to give up. Those that it books leave the list.
+fn Schedule.book_losers(edit self, edit losers: List<Loser>, priority: Int) {
+  proved require @is_sound() and every loser in losers { @message(loser.id)?.priority == priority }
+  claim @is_sound() and @only_rebooks(old self) and @follows_fairly(old self)
+  claim has_same_terms(old @plan.timelines, @plan.timelines)
+  claim @flags_as_rightly(old self, priority + 1)
+  claim every loser in losers { @message(loser.id)?.priority == priority }
+
+  var at = 0
+  while at < losers.size {
+    invariant has_same_terms(old @plan.timelines, @plan.timelines)
+    invariant @is_sound() and @only_rebooks(old self) and @follows_fairly(old self)
+    invariant @flags_as_rightly(old self, priority + 1)
+    invariant every loser in losers { @message(loser.id)?.priority == priority }
+
+    spec before = self
+    if @may_fit(losers[at]) and @book_message(losers[at].id) is :booked(_) {
+      _ = losers.remove(at)
+    } else {
+      at += 1
+    }
+
+    proof stays_fair(old self, before, self)
+  }
+}
+
+fn Schedule.may_fit(edit self, loser: Loser) -> Bool {
+  claim identical(self, Schedule { ..old self, plan: @plan })
+    and identical(@plan.timelines, old @plan.timelines)
+
+  load = loser.load else return true
+  @plan.may_have_room(@station, @messages[loser.id].destination, load, @now)
 }
 
 // Books a parcel afresh. It can't end up later, as the room that it gives up is still there for it

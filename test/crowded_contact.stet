@@ -16,6 +16,12 @@ fn costs(files: Int, plan: [Contact], priorities: Int) -> Map<Text, Duration> {
     }
   })
 
+  // The files that no longer fit are tried again after each of the others' pieces moves up.
+  var halved = copy outbox
+  taken["leaving room for half"] = time(() => {
+    _ = halved.revise_contact(Contact { ..plan[0], start: at(3599), end: at(3599 + files * 8) })
+  })
+
   taken["queueing small messages"] = time(() => {
     for number in 0..files * 200 {
       _ = outbox.queue(if number % 2 == 0 { mail(500) } else { file(20_000) }, number)
