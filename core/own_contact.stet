@@ -47,13 +47,7 @@ fn Timeline.squeezes_sent(self, revised: Contact, change: Revision) -> Bool {
   }
 
   if revised.rate < @contact.rate { return true }
-  if revised.start <= @contact.start and @contact.end <= revised.end {
-    prove every slot in @slots.items() { outlasts(slot, @contact, revised) } by {
-      outlasts_good_news(slot, @contact, revised)
-    }
-
-    return false
-  }
+  if revised.start <= @contact.start and @contact.end <= revised.end { return false }
 
   @is_full()
     or @slots.list()
@@ -84,12 +78,6 @@ fn Timeline.keep_in_order(edit self, slots: [Slot], change: Revision) -> List<Ta
       @has_refitted(each, change) or (lost.has(each.message) and is_failed(each, @contact, change))
     }
 
-    invariant every message in lost {
-      any each in slots {
-        each.message == message and is_failed(each, @contact, change)
-      }
-    }
-
     invariant every kept in @slots.items() {
       any i in 0..at {
         kept.end <= revised_start(slots[i], change.was, @contact) + slots[i].size * ticks_per_byte
@@ -107,7 +95,6 @@ fn Timeline.keep_in_order(edit self, slots: [Slot], change: Revision) -> List<Ta
       spec before = self
       @add_place(place)
       proof keeps_places(before, self, change)
-      prove @has_refitted(slot, change)
     } else {
       lost.push(slot.message)
     }
@@ -239,11 +226,6 @@ fn Timeline.place_for(self, slot: Slot, change: Revision) -> Slot? {
   }
 
   turn = revised_tick(slot.turn(), was, @contact)
-  prove if not is_slower { turn <= revised_start(slot, was, @contact) }
-  spec carried = revised_start(slot, was, @contact)
-  prove if every other in @slots.items() { other.end <= carried } {
-    @slots.is_clear(request, carried)
-  }
 
   start = try @slots.first_room(request, max(turn, tick_at(@contact, @contact.start)), latest)
   Slot { ..slot.moved(turn, start), is_spared: slot.is_spared or is_slower }

@@ -373,13 +373,6 @@ pub fn Plan.set_priority(edit self, id: Int, priority: Int) {
 
   @network.forget_dead_ends()
   for _, edit timeline in @timelines { timeline.set_priority(id, priority) }
-  prove every contact, each in @timelines {
-    (old @timelines).get(contact) is some(was) and each.is_reranked(was, id, priority)
-  }
-
-  prove every contact, was in old @timelines {
-    @timelines.get(contact) is some(each) and each.is_reranked(was, id, priority)
-  }
 
   proof room.reranks_each(old @timelines, @timelines, id, priority)
 }

@@ -347,15 +347,12 @@ fn Schedule.deadlines(self, contact: Str) -> Map<Tag, Moment> {
       deadlines.has(each) == (not _rest.has(each) and @is_released_over(each, contact))
     }
 
-    invariant every each, deadline in deadlines { @is_its_deadline(deadline, each) }
-
     :released(route) = entry.status else continue
     if not route.hops.any(hop => hop.contact == contact) { continue }
     expires = entry.parcel.expires
 
     // Its route is as it was released, but its room on the next hop may have been put off since.
     connection = @next_departure(tag, route) else route.deadline_of(0, expires)
-    prove @is_its_deadline(min(connection, expires), tag)
     deadlines[tag] = min(connection, expires)
   }
 

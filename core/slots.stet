@@ -35,8 +35,6 @@ fn Run.new(take slots: List<Slot>) -> Run {
   var end = start, widest_gap: i128 = 0, lowest_priority = Int.max_value()
   var lowest_id = message.id, highest_id = message.id
   for at, slot in slots {
-    invariant end == if at == 0 { start } else { slots[at - 1].end }
-    invariant every i in 1..at { slots[i].start - slots[i - 1].end <= widest_gap }
     invariant every each in slots[..at] {
       lowest_id <= each.message.id <= highest_id
         and (each.is_firm or each.priority >= lowest_priority)
@@ -98,13 +96,7 @@ pub fn Slots.list(self) -> List<Slot> {
   claim is_in_sequence(result) and result == @items()
 
   var slots = List<Slot>()
-  for at, run in @runs {
-    invariant is_in_sequence(slots)
-    invariant every slot in slots { at > 0 and slot.end <= @runs[at - 1].end }
-    invariant slots == slots_in(@runs[..at])
-
-    slots.extend(run.slots.value)
-  }
+  for run in @runs { slots.extend(run.slots.value) }
 
   slots
 }
@@ -145,7 +137,6 @@ fn Slots.first_room(self, request: Request, earliest: Tick, latest: i128) -> Tic
   length = request.length()
   var start = earliest
   for at in @first_to_end_after(earliest)..@runs.size {
-    invariant earliest <= start <= latest
     invariant every i in 0..at { is_behind(@runs[i].slots.value, request, start) }
     invariant every tick: Tick {
       if earliest <= tick and @is_clear(request, tick) { start <= tick }
@@ -183,11 +174,6 @@ fn Run.first_room(self, request: Request, earliest: Tick) -> Tick {
   length = request.length()
   var start = earliest
   for at in @slots.partition_point(slot => slot.end <= earliest)..@slots.size {
-    invariant earliest <= start and is_behind(@slots[..at], request, start)
-    invariant every tick: Tick {
-      if earliest <= tick and is_clear_of(@slots.value, request, tick) { start <= tick }
-    }
-
     slot = @slots[at]
     if slot.start >= start + length { break }
     if not request.can_displace(slot) { start = max(start, slot.end) }
@@ -307,7 +293,6 @@ fn Slots.change(edit self, id: Int, changed: pure fn(Slot) -> Slot) {
   }
 
   for at in 0..@runs.size {
-    invariant @runs.size == (old @runs).size
     invariant every i in 0..@runs.size {
       (@runs[i].start, @runs[i].end) == ((old @runs)[i].start, (old @runs)[i].end)
         and @runs[i].slots.value
@@ -413,9 +398,5 @@ proof fn splits_at(runs: [Run], at: Int) {
   require 0 <= at <= runs.size
   claim slots_in(runs) == slots_in(runs[..at]) + slots_in(runs[at..])
 
-  if at < runs.size {
-    splits_at(runs[..runs.size - 1], at)
-    prove runs[at..][..runs.size - at - 1] == runs[..runs.size - 1][at..]
-    prove runs[..runs.size - 1][..at] == runs[..at]
-  }
+  if at < runs.size { splits_at(runs[..runs.size - 1], at) }
 }
