@@ -1,12 +1,21 @@
 # Notes
 
 ## Open questions
-- Should a flagged message take the room of one that's lowered beneath it? Lowering "doesn't by
-  itself cost a message its booking", but the flagged one now has a route, and rule 6 says that it
-  can't stay flagged. So it's booked in that call, and displaces the lowered one.
+These are about revising a contact from this station. Each says what the outbox does for now.
+- Does a full contact keep a released message that's ahead of the sent ones that don't fit? It's in
+  nobody's way, but rule 13 counts it. So such messages stay, in the order of their turns, while the
+  contact has the bytes for them and for all that's sent. The rest come back.
+- Is a message's turn still the one that it was released for, once a revision has put it off? It is,
+  so undoing a revision gives the time back. But a sent message takes an earlier time from another
+  only if the rate is lowered, or the window no longer has room for every sent one where it is.
+  Otherwise good news, or a longer delay alone, could call a released message back.
+- Does a lower rate spare a released message if the contact now also opens after its turn? It
+  doesn't, since the later opening alone would call it back.
+- Do sent messages count once the contact has other stations? They don't, even if it's changed back.
 
 ## Rules that must always hold
-Rules 1 to 4, 7 and 8 hold for each piece of a split message, though rule 9 may cost one its room.
+Rules 1 to 4, 7, 8, 13 and 14 hold for each piece of a split message, though rule 9 may cost one its
+room.
 1. No contact is booked beyond what it can carry, and each booked route has its room.
 2. Each hop starts after the previous one arrives, and the last arrives by the message's expiry.
 3. A message is booked on the chain of contacts that arrives earliest.
@@ -24,6 +33,10 @@ Rules 1 to 4, 7 and 8 hold for each piece of a split message, though rule 9 may 
 11. A message keeps its id, body, age, expiry and confirmed pieces through any change of priority.
     What's released stays released, with its route.
 12. Raising a message's priority never costs it a booking, or makes it arrive later.
+13. Nothing is booked or released on a contact from this station unless, as it's now planned, it can
+    carry that as well as all that's sent or still released on it.
+14. A revision of its first contact never leaves a message released if that makes it miss its
+    connection or its expiry.
 
 ## Other rules
 - A message without a piece size isn't split. If it's larger than any gap, it's flagged, even if the
@@ -54,12 +67,15 @@ Rules 1 to 4, 7 and 8 hold for each piece of a split message, though rule 9 may 
   raised message may take the room. It keeps it from its equals, and a higher priority displaces it.
 - That `advance` may move a message to a turn that began up to `grace` ago, but not to one from
   before the last `advance`, or before the end of any contact that has closed since.
-- A revision holds for the contact's whole window, even the part that's past. If it lowers the rate
-  or changes a station, it fails every message on the contact. Otherwise each keeps its turn, unless
-  that's now outside the window, or a longer delay has it arrive after its next hop's departure or
-  its expiry. A waiting one that keeps its turn gets a notice of its new arrival, and may move up.
-- A released message whose turn is over isn't failed by a lower rate alone, if the contact still had
-  the time to send it from that turn.
+- A revision that changes a station fails every message on the contact. So does one that lowers the
+  rate, but for those that README.md says it spares. Otherwise each keeps its turn, unless that's
+  now outside the window or in a sent message's way, or a longer delay has it arrive after its next
+  hop's departure or its expiry. A waiting one that keeps its turn gets a notice of its new arrival,
+  and may move up.
+- Spared messages get their time in the order of their turns, each in the first gap that holds it.
+  One that comes back takes none. A later revision goes by that time, and only a lower rate puts it
+  off again.
+- A released message that's retried or canceled, or that expires, no longer counts on its contact.
 - If a revision has put off a released message's room on its second hop, that's the departure that
   it has to make, though its route still shows the old one.
 - A released message comes back only if its first hop fails, its contact closes before it's
@@ -75,7 +91,8 @@ Rules 1 to 4, 7 and 8 hold for each piece of a split message, though rule 9 may 
 - A message is refused if it's empty, has already expired or is addressed to this station. One for
   an unknown station is flagged.
 - `advance` forgets the contacts that have closed, and their ids can then be used again.
-- If the clock is put back, the outbox follows it, but what has expired or closed stays gone.
+- If the clock is put back, the outbox follows it, but what has expired or closed stays gone, and
+  the turns of sent and released messages stay taken.
 - What's said above of a message's turns and room holds for each piece. Pieces take their message's
   place in each of those orders, lowest number first.
 - Room that a split message gives up is offered at once to the flagged messages of its priority and
@@ -95,4 +112,5 @@ Rules 1 to 4, 7 and 8 hold for each piece of a split message, though rule 9 may 
   turns in the usual order. A flagged one isn't tried if it outranks both the old priority and all
   who were displaced, since it could already have taken their room.
 - Lowering a booked message has the flagged messages of its old priority and lower tried at once.
-  Booked messages that now outrank it don't move up just for that.
+  One that now outranks it takes its room in that call. Booked messages that now outrank it don't
+  move up just for that.

@@ -7,7 +7,7 @@ kept and flagged until it expires. A large one can go in pieces.
 
 It sends nothing and reads no clock: you tell it the time, and send what it releases. It keeps
 everything in memory, so to outlive a restart, save the messages and queue them again. The room
-that sent messages had on later hops is then forgotten, and so is which pieces were sent.
+that sent messages had is then forgotten, and so is which pieces were sent.
 
 A message that has left can't be called back. If a revision takes away its turn on a later hop, it
 gets other room on that contact, and displaces waiting messages of lower priority to do so. But it
@@ -76,13 +76,34 @@ neither may be negative:
 - `lead` releases each message only that long before its turn, and not all as the contact opens. A
   released message can't be displaced, so set it if urgent traffic comes up during long contacts.
 
-With 5,000 contacts and 10,000 messages, a quarter of them flagged, queueing takes about 1 ms a
-message, and adding contacts about 0.4 s a call (bench/main.stet). The `advance` after any number of
+With 5,000 contacts and 10,000 messages, a quarter of them flagged, queueing takes under 1 ms a
+message, and adding contacts about 0.3 s a call (bench/main.stet). The `advance` after any number of
 cancellations costs as much as adding contacts that move as many messages, so cancel in batches: 100
-and their `advance` take about 1.3 s. The larger the flagged backlog, the slower it gets, since
-that's tried again whenever room is freed. Use only a few priorities, as one message can displace
-another at each: queueing is 4 times slower with 10 of them than with 3, and over 20 times slower if
+and their `advance` take about 1 s. The larger the flagged backlog, the slower it gets, since that's
+tried again whenever room is freed. A revision that flags 6,600 messages and moves 3,400 up takes
+about 1 s, and that grows with their product. Use only a few priorities, as one message can displace
+another at each: queueing is several times slower with 10 of them than with 3, and far slower if
 each message has its own.
+
+## Revising a contact that's open
+**A revision holds for the whole window,** even the part that's past. Halve a contact's rate halfway
+through, and it carries half as much in all. To slow one only from now on, cut it short and add
+another. The new one starts empty, so it doesn't count what you had confirmed for later turns.
+
+When a contact from this station is revised or cut short, and its stations stay the same:
+- Sent messages and pieces come first, in the order of their turns, even turns that are over. Each
+  has the time that it needs at the revised rate, from its turn, or as soon after as the window and
+  the earlier ones allow. While one doesn't fit, the contact is full, and nothing more is booked or
+  released on it.
+- A lower rate spares a released message whose turn is over, if it then gets its time in the same
+  way, and still makes its connection and its expiry. It stays released, with its route and no
+  notice. Otherwise it comes back.
+- Any other message in their way loses its turn, and is rebooked. On a full contact, so does each
+  that's waiting, and any released one that it hasn't the bytes for.
+
+So a contact from this station remembers all that it has sent until it closes, at about 100 bytes
+each. After 200,000, another takes about 10 µs to queue and send, and a revision 0.1 s. Plan a link
+that's always open as a series of contacts, such as one a day.
 
 ## Sending a large message in pieces
 Give a message a `split`, with a piece size and any header. It keeps one id and one body, but each
@@ -136,11 +157,14 @@ fn main() {
 for those after it. So a message can be flagged though its pieces would fit in another order, or on
 other chains.
 
-Queueing 200 messages of 100 pieces, half of them flagged, takes about 0.6 s over 348 satellite
-passes, or 1.7 s with three priorities (bench/pieces.stet). It takes about 3.5 s among 5,000
-contacts and 50 stations. Each time that a message gives up its room, the equals that have just
-failed are tried again, so a call in which very many do is slow: canceling a contact takes 3 s if it
-flags 1,000 split messages that had other pieces booked, and 40 s if it flags 2,500.
+Queueing 200 messages of 100 pieces, half of them flagged, takes about 0.2 s over 348 satellite
+passes (bench/pieces.stet), and about 3.5 s among 5,000 contacts and 50 stations. A revision that
+flags one of them takes under 1 s, whichever hop the passes are. With 100 messages of 1,000 pieces
+on one contact, queueing them all, adding a contact and releasing them each take under 1 s, and a
+revision that flags half of them and moves the rest takes 6 s. Each time that a message gives up its
+room, the equals that have just failed are tried again, so a call in which very many do is slow:
+canceling a contact takes 1 s if it flags 1,000 split messages that had other pieces booked, and 7 s
+if it flags 2,500.
 
 ## Changing a message's priority
 `outbox.set_priority(id, 9)` makes all of a held message one of priority 9, and returns true. It
@@ -154,7 +178,7 @@ the call returns false.
   message that now outranks it may do so in the same call.
 
 In bench/main.stet, a call takes 2 to 4 ms, as the flagged backlog may be tried again. Raising a
-message of 1,000 pieces over the satellite passes takes about 0.1 s.
+message of 1,000 pieces over the satellite passes takes under 0.1 s.
 
 ## What's proved
 These hold after any series of calls that return. It isn't proved that a call never panics, or that
@@ -163,13 +187,16 @@ message's room, route and release goes for each piece too. The claims are in con
 core/, and core/rules.stet and core/room.stet define most of their terms.
 
 **Less is proved once a message is released.** Its route and `arrival` stay as they were, even if a
-change of plan makes them impossible. That it keeps its room is only tested, and the top of this
-page says when it doesn't.
+change of plan makes them impossible. That it keeps its room on later hops is only tested, and the
+top of this page says when it doesn't.
 
 - **Capacity.** The turns that are booked on a contact lie inside its window and never overlap. Each
   hop of a waiting message has a turn that's long enough for all of it, at the contact's current
-  rate. This leaves out turns that are over. So if you lower an open contact's rate, or put the
-  clock back, more may be released on it in all than it can carry (see REVIEWS.md).
+  rate. So has the first hop of a released one, even once its turn is over.
+- **What's been sent.** A contact from this station never forgets a message that was sent on it,
+  while it has the same stations. Either that has such a turn too, or the contact is full, and no
+  message waits on it. Just when those turns are, and that a full contact has the bytes for what's
+  still released on it, are only tested.
 - **Order.** Each hop of a route departs no sooner than the previous one arrives, and the last
   arrives by the message's expiry.
 - **The earliest chain.** When a message is booked or rebooked, the outbox works out an arrival that
@@ -185,13 +212,17 @@ page says when it doesn't.
   - that you confirm, retry or cancel;
   - that has expired or missed its turn, or whose contact closes before it's confirmed;
   - whose contact is canceled, gets a lower rate or other ends, or no longer covers its turn;
+  - whose contact is from this station, and gets a window that no longer covers a sent message's
+    time, or a narrower one while it's full;
   - whose contact gets a longer delay, which is covered next.
 - **Longer delays.** If a message still makes its connection and its expiry, a longer delay alone
   keeps its booking as above, but a waiting one may arrive later. That it's later by no more than
-  was added is checked on every call. If a longer delay on its first hop has a released message miss
-  its connection or its expiry, it doesn't stay released. Three cases are only tested: a margin of
-  less than a microsecond, a connection that has been put off since the release, and a higher rate
-  that makes up for a waiting message's delay.
+  was added is checked on every call. Three cases are only tested: a margin of less than a
+  microsecond, a connection that has been put off since the release, and a higher rate that makes up
+  for a waiting message's delay.
+- **Calling back.** If a message is still released after its first contact gets a lower rate or a
+  longer delay, its time on that contact brings it in for its connection and its expiry. That a
+  lower rate spares those that it should is only tested.
 - **Flagging.** A message that isn't split is flagged only while no chain can bring it in on time,
   in room that it may take. That a split one is booked if its pieces fit in order when it's tried is
   only tested. It isn't tried after every change, so it can stay flagged though they've come to fit.
@@ -213,15 +244,15 @@ page says when it doesn't.
   hold of this call too, by the new priority. That raising moves a booked message up, or has a
   flagged split one tried, is only tested.
 
-The first release of a program that uses the package proves much of this again, which takes under
-a minute.
+The first release of a program that uses the package proves much of this again, which takes a
+minute or two.
 
 ## What's checked as it runs
 The proofs rest on these checks, so a bug that broke one of them would panic.
 - The chain that the search gives joins up, from this station to the destination.
 - It has room on each contact, and arrives by the time that the search said.
 - Pieces that all found room in a trial find it again when they're booked.
-- A hop that's released, or whose delay gets longer, has the times of its slot.
+- A waiting message's hop whose delay gets longer has the times of its slot.
 - A waiting message's hop that a revision keeps departs when it did, and arrives in time for the
   next hop or the expiry. The message arrives later by no more than the delay that was added.
 
@@ -233,9 +264,11 @@ with rates that need rounding. It also checks these:
   the order that NOTES.md gives.
 - A revision fails just the messages that NOTES.md says. Each other keeps its turn, and if it's
   waiting, gets a notice of any new arrival.
+- On a revised contact from this station, sent and spared messages have the times that this page
+  says.
 - A message that misses its turn is rebooked, as is a released one whose contact closes or fails it.
-- A released or sent message keeps its room, or gets the earliest that it may on a revised contact,
-  and displaces just those in its way.
+- A released or sent message keeps its room, or gets the earliest that it may on a revised later
+  hop, and displaces just those in its way.
 - Each message's last notice matches its status, releases that depart together are in the order
   that NOTES.md gives, and `next_due` is when `advance` next has something to report, or is at once
   after a cancellation.
@@ -248,10 +281,16 @@ with rates that need rounding. It also checks these:
   rebooked, with no notice for one that stays. No other booked message moves unless it has lost its
   room. Lowering changes no booking unless a flagged message is booked first.
 
+Other random histories (tests/carrying.tests) keep an operator's own books, and check that no
+contact from this station is overloaded, and that what's released can make its connection. Two more
+compare the shortcuts that turn away a message or its pieces with a full search.
+
 Examples check who gets room first, that nobody is displaced when free room does as well, that fewer
 hops win a tie at a station, that `retry` rebooks, which turns a late `advance` can move a message
 up to, and that a sent piece looks for room at its message's new priority. The scripts in test/
-check that a backlog is no slower for having different expiries, that a hundred cancellations don't
-cost a hundred rounds of moving up, and that a program has to choose its `grace`. After changing a
+time large inputs. They check that a backlog is no slower for its expiries or the order of its
+sizes, that a crowded contact or a full hop anywhere in the plan doesn't slow a call, that a hundred
+cancellations don't cost a hundred rounds of moving up, and that a program has to choose its
+`grace`. After changing a
 proof, run slow/release_an_app.sh, which checks that a program that imports the package can be
 released.

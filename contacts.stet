@@ -181,7 +181,8 @@ pub fn Outbox.add_contacts(edit self, contacts: [Contact]) fails BadContact {
 
 // Replaces the contact that has the same id, as when it opens late or runs slowly, and rebooks the
 // messages that it can no longer send at their turns, as quickly, and in time for their connections
-// and expiries. Returns false if the plan has no such contact, which is also so once it has closed.
+// and expiries. It holds for the whole window, even the part that's past, and what has been sent
+// comes first. Returns false if the plan has no such contact, which is also so once it has closed.
 pub fn Outbox.revise_contact(edit self, revised: Contact) -> Bool fails BadContact {
   claim succeeds == (revised.flaw() is none)
   claim if succeeds and (old self).contact(revised.id) is not none {

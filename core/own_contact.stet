@@ -48,7 +48,6 @@ fn Timeline.squeezes_sent(self, revised: Contact, change: Revision) -> Bool {
 
   if revised.rate < @contact.rate { return true }
   if revised.start <= @contact.start and @contact.end <= revised.end { return false }
-
   @is_full()
     or @slots.list()
       .any(slot => change.has_sent(slot) and carry_over(slot, @contact, revised) is none)
@@ -226,7 +225,6 @@ fn Timeline.place_for(self, slot: Slot, change: Revision) -> Slot? {
   }
 
   turn = revised_tick(slot.turn(), was, @contact)
-
   start = try @slots.first_room(request, max(turn, tick_at(@contact, @contact.start)), latest)
   Slot { ..slot.moved(turn, start), is_spared: slot.is_spared or is_slower }
 }
