@@ -1,7 +1,7 @@
 // A file that doesn't fit is tried again whenever others move up. That should be as cheap wherever
 // the plan is short of room as it is when that's the only hop.
 import contacts { Contact, Message }
-import ./support { at, cable, camp_with, file, pass, time }
+import ./support { at, cable, camp_with, file, pass, time, verdict }
 
 const pass_count = 60
 
@@ -52,7 +52,7 @@ fn cost(plan: [Contact], files: [Message]) -> Duration {
   taken
 }
 
-fn main() -> u8 {
+fn none_is_too_slow() -> Bool {
   // There's room for 1,682 whole pieces in the end, and beside them for none of 15,000 bytes.
   one_too_many: List<Message> = [file(16_000 * 683), file(16_000_000)]
   short_last_piece: List<Message> = [file(16_000 * 682 + 15_000), file(16_000_000)]
@@ -67,5 +67,7 @@ fn main() -> u8 {
     }
   }
 
-  if too_slow == 0 { 0 } else { 1 }
+  too_slow == 0
 }
+
+fn main() -> u8 { verdict(() => none_is_too_slow()) }

@@ -2,7 +2,7 @@
 // try it again, with the same messages smallest first, largest first and shuffled.
 import contacts { Contact, Message }
 import random
-import ./support { at, camp_with, direct, file, mail, time }
+import ./support { at, camp_with, direct, file, mail, time, verdict }
 
 const count = 3000
 const stations: List<Text> = ["city", "port", "mill"]
@@ -38,7 +38,7 @@ fn costs(sizes: [Int], is_split: Bool) -> Map<Text, Duration> {
   taken
 }
 
-fn main() -> u8 {
+fn none_is_too_slow() -> Bool {
   rising = List.filled_by(count, number => 2001 + 3 * number)
   var shuffled = copy rising, rng = random.new(1), too_slow = 0
   rng.shuffle(edit shuffled)
@@ -53,5 +53,7 @@ fn main() -> u8 {
     }
   }
 
-  if too_slow == 0 { 0 } else { 1 }
+  too_slow == 0
 }
+
+fn main() -> u8 { verdict(() => none_is_too_slow()) }

@@ -1,7 +1,7 @@
 // A call should cost about as much for each piece, however many share its contact. So this makes
 // each kind of call on a small load and a large one, for contacts on the first hop and the second.
 import contacts { Contact, Outbox }
-import ./support { at, camp_with, direct, file, mail, time }
+import ./support { at, camp_with, direct, file, mail, time, verdict }
 
 const few_files = 3
 const growth = 8
@@ -55,7 +55,7 @@ fn cancel_and_move_up(edit outbox: Outbox<Int>, id: Int) {
   _ = outbox.advance(at(0))
 }
 
-fn main() -> u8 {
+fn none_is_too_slow() -> Bool {
   link = direct("P", 3600, 7200, rate: 1_000_000)
   relayed: List<Contact> = [
     Contact { ..link, to: "hill" },
@@ -74,5 +74,7 @@ fn main() -> u8 {
     }
   }
 
-  if too_slow == 0 { 0 } else { 1 }
+  too_slow == 0
 }
+
+fn main() -> u8 { verdict(() => none_is_too_slow()) }

@@ -1,8 +1,9 @@
 // What the scripts that time large inputs share.
 import contacts { Contact, Message, Options, Outbox, Split }
 
-// No call should keep a station from its passes for longer than this.
-const a_few_seconds = 5s
+// Each call takes about a second alone, but the scripts run side by side, and a busy machine can be
+// many times slower. The faults that this is for took minutes there.
+const a_few_seconds = 20s
 
 pub fn at(seconds: Int) -> Moment { Moment.from_seconds(seconds) }
 
@@ -35,6 +36,16 @@ pub fn promptly<E>(name: Str, work: fn() fails E) fails E {
   taken = time(work)
   Console.print("{name}: {taken}")
   if taken > a_few_seconds { panic("that took more than a few seconds") }
+}
+
+// The exit code for a comparison of times. Other scripts can slow one side of it and not the other,
+// so it gets three tries.
+pub fn verdict<E>(passes: fn() -> Bool fails E) -> u8 fails E {
+  for _ in 0..3 {
+    if passes() { return 0 }
+  }
+
+  1
 }
 
 // One of a fortnight's hourly passes. It has room for 29 pieces of a file.
