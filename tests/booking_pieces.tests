@@ -1,7 +1,6 @@
 import contacts { BadSplit, Contact, Message }
 import ../core/helpers { at }
-import ./camp { camp_with, direct, ferry, file, mail, pieces, radio, standing }
-import ./support { summary }
+import ./camp { camp_with, direct, ferry, file, mail, pieces, radio, standing, summary }
 
 test "pieces are booked in order, each with its header" {
   var outbox = camp_with([direct("P", 100, 112), direct("Q", 200, 220)])

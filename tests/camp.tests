@@ -1,5 +1,6 @@
-// A camp whose messages go to the city, directly or by way of an island, at 10 bytes a second.
-import contacts { Contact, Message, Options, Outbox, Route, Split }
+// The world of every example test: a camp whose messages go to the city, directly or by way of an
+// island, at 10 bytes a second.
+import contacts { Contact, Message, Notice, Options, Outbox, Route, Split }
 import ../core/helpers { at }
 
 pub fn camp_with(plan: [Contact], options: Options = Options { grace: 0s }) -> Outbox<Text> {
@@ -24,6 +25,10 @@ pub fn mail(size: Int = 100, priority: Int = 0, expires: Int = 86_400) -> Messag
   Message { destination: "city", size, priority, expires: at(expires) }
 }
 
+pub fn island_mail(size: Int = 100, priority: Int = 0, expires: Int = 86_400) -> Message {
+  Message { ..mail(size, priority, expires), destination: "island" }
+}
+
 pub fn file(size: Int, priority: Int = 0, piece_size: Int = 100, header: Int = 0) -> Message {
   Message { ..mail(size, priority), split: Split { piece_size, header } }
 }
@@ -41,6 +46,10 @@ pub fn standing(outbox: Outbox<Text>, id: Int) -> Text {
   }
 }
 
+pub fn standings(outbox: Outbox<Text>, ids: [Int]) -> Text {
+  ids.map(id => standing(outbox, id)).join(" | ")
+}
+
 // How each piece stands, as in "sent | released on P 110-120 | no room".
 pub fn pieces(outbox: Outbox<Text>, id: Int) -> Text {
   statuses = outbox.pieces(id) else return "gone"
@@ -55,3 +64,20 @@ pub fn pieces(outbox: Outbox<Text>, id: Int) -> Text {
 }
 
 fn seconds(time: Moment) -> F64 { (time - at(0)).float_seconds() }
+
+// Each notice in a few words, as in "2 missed, 2 booked", where "3.1" is message 3's first piece.
+pub fn summary(notices: [Notice]) -> Text {
+  words = notices.map(notice => match notice.change {
+    :booked(_) => "{subject(notice)} booked"
+    :unbooked(:displaced(by)) => "{subject(notice)} displaced by {by}"
+    :unbooked(:plan_changed) => "{subject(notice)} plan changed"
+    :unbooked(:missed_window) => "{subject(notice)} missed"
+    :flagged => "{subject(notice)} flagged"
+  })
+
+  words.join(", ")
+}
+
+fn subject(notice: Notice) -> Text {
+  if notice.piece is some(number) { "{notice.id}.{number}" } else { "{notice.id}" }
+}

@@ -1,7 +1,6 @@
 import contacts { Contact, Options, Outbox }
 import ../core/helpers { at }
-import ./camp { camp_with, direct, ferry, mail, radio, standing }
-import ./support { summary }
+import ./camp { camp_with, direct, ferry, mail, radio, standing, summary }
 
 // Each contact has room for one message, and messages 1 and 2 have them.
 fn two_passes(priority: Int = 9, options: Options = Options { grace: 0s }) -> Outbox<Text> {

@@ -1,7 +1,6 @@
 import contacts { Contact, Message, Outbox }
 import ../core/helpers { at }
-import ./camp { camp_with, direct, ferry, mail, radio, standing, times }
-import ./support { summary }
+import ./camp { camp_with, direct, ferry, mail, radio, standing, summary, times }
 
 // Message 1 is booked on R at 10 s, and has a second to spare for F.
 fn tight_connection() -> Outbox<Text> {
@@ -31,7 +30,7 @@ test "a waiting message keeps its booking for as long as it makes its connection
   expect notices[0].change is :booked(route) and times(route) == "R 10-22, F 22-32"
 
   expect outbox.revise_contact(radio("R", 10, 100, delay: 2001ms))
-  expect summary(outbox.advance(at(0)).notices) == "1 cut, 1 booked"
+  expect summary(outbox.advance(at(0)).notices) == "1 plan changed, 1 booked"
   expect standing(outbox, 1) == "R 10-22.001, G 200-210"
 }
 
@@ -46,7 +45,7 @@ test "a released message stays released for as long as it makes its connection" 
   expect outbox.revise_contact(radio("R", 10, 100, delay: 2001ms))
   expect standing(outbox, 1) == "R 15-27.001, G 200-210"
   report = outbox.advance(at(15))
-  expect summary(report.notices) == "1 cut, 1 booked"
+  expect summary(report.notices) == "1 plan changed, 1 booked"
   expect report.released.map(release => release.id) == [1]
 }
 
@@ -99,7 +98,7 @@ test "a higher rate can make up for a longer delay" {
   var outbox = tight_connection()
   if each(true, false) { _ = outbox.advance(at(10)) }
   expect outbox.revise_contact(Contact { ..radio("R", 10, 100, delay: 7s), rate: 20 })
-  expect not summary(outbox.advance(at(10)).notices).contains("cut")
+  expect not summary(outbox.advance(at(10)).notices).contains("plan changed")
   expect outbox.booked_bytes("F") == 100
 }
 

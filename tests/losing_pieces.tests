@@ -1,7 +1,6 @@
 import contacts { Contact, Expired, Message, Options }
 import ../core/helpers { at }
-import ./camp { camp_with, direct, ferry, file, mail, pieces, radio, standing }
-import ./support { summary }
+import ./camp { camp_with, direct, ferry, file, mail, pieces, radio, standing, summary }
 
 test "a displaced piece is rebooked, and the others stay where they were" {
   var outbox = camp_with([direct("P", 100, 120), direct("Q", 200, 220)])
@@ -35,7 +34,7 @@ test "released pieces come back from a contact that's cut short, and a confirmed
   _ = outbox.advance(at(115))
   expect outbox.cut_short("P", at(115))
   expect pieces(outbox, id) == "sent | no room | no room" and outbox.booked_bytes("Q") == 0
-  expect summary(outbox.advance(at(115)).notices) == "1.2 cut, 1.3 cut, 1 flagged"
+  expect summary(outbox.advance(at(115)).notices) == "1.2 plan changed, 1.3 plan changed, 1 flagged"
   if each(true, false) {
     outbox.add_contacts([direct("S", 300, 310)])
     expect pieces(outbox, id) == "sent | Q 200-210 | S 300-310"
@@ -64,7 +63,7 @@ test "room that's given up goes to an older equal that has already had its turn"
 
   expect standing(outbox, 1) == "Q 200-210" and outbox.flagged() == [2, 3]
   expect summary(outbox.advance(at(0)).notices.filter(one => one.id == 2))
-    == "2.1 cut, 2.2 cut, 2 flagged"
+    == "2.1 plan changed, 2.2 plan changed, 2 flagged"
 }
 
 test "a message doesn't stay flagged if its pieces fit when they're booked afresh" {

@@ -1,7 +1,6 @@
 import contacts { Options, Outbox }
 import ../core/helpers { at }
-import ./camp { camp_with, direct, ferry, mail, radio, standing }
-import ./support { summary }
+import ./camp { camp_with, direct, ferry, mail, radio, standing, summary }
 
 // Message 1 has priority 9 and has left, to take F at 200 s. Message 2 is waiting to follow it.
 fn one_on_its_way(waiting_priority: Int = 0) -> Outbox<Text> {
@@ -64,7 +63,7 @@ test "it gets the room of an equal that the same revision makes late" {
   _ = outbox.advance(at(10))
   outbox.confirm(1)
   expect outbox.revise_contact(ferry("F", 210, 220, delay: 1s))
-  expect summary(outbox.advance(at(10)).notices) == "2 cut, 2 flagged"
+  expect summary(outbox.advance(at(10)).notices) == "2 plan changed, 2 flagged"
   expect outbox.booked_bytes("F") == 100
 }
 
@@ -73,5 +72,5 @@ test "on its first hop, a released message loses its turn, but a sent one takes 
   is_sent = outbox.status(1) is none
   expect outbox.revise_contact(radio("R", 15, 100))
   expect summary(outbox.advance(at(10)).notices)
-    == if is_sent { "2 cut, 2 booked" } else { "1 cut, 1 booked" }
+    == if is_sent { "2 plan changed, 2 booked" } else { "1 plan changed, 1 booked" }
 }

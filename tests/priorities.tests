@@ -1,7 +1,8 @@
 import contacts { Contact, Expired, Message, Options, Outbox }
 import ../core/helpers { at }
-import ./camp { camp_with, direct, ferry, file, mail, pieces, radio, standing }
-import ./support { summary }
+import ./camp {
+  camp_with, direct, ferry, file, island_mail, mail, pieces, radio, standing, summary,
+}
 
 const p = direct("P", 100, 110)
 const q = direct("Q", 200, 210)
@@ -157,7 +158,7 @@ test "raising doesn't give another try to a flagged file that could already take
   var outbox = camp_with(plan + [Contact { ..direct("T", 500, 510), to: "farm" }])
 
   // Message 2 keeps the long piece off R, so the file would now fit, at the cost of 3 and 4.
-  to_island = Message { ..mail(50, priority: 9), destination: "island" }
+  to_island = island_mail(50, priority: 9)
   to_farm = Message { ..mail(), destination: "farm" }
   queue_all(edit outbox, [file(150, priority: 9), to_island, mail(), mail(50), to_farm])
   expect outbox.flagged() == [1] and standing(outbox, 5) == "T 500-510"

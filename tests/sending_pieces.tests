@@ -1,7 +1,6 @@
 import contacts { Expired, Message, Options, Piece }
 import ../core/helpers { at }
-import ./camp { camp_with, direct, ferry, file, mail, pieces, radio, standing }
-import ./support { summary }
+import ./camp { camp_with, direct, ferry, file, mail, pieces, radio, standing, summary }
 
 test "each piece is released on its own, and confirming the last hands back the body" {
   var outbox = camp_with([direct("P", 100, 112), direct("Q", 200, 220)])

@@ -1,11 +1,8 @@
 // What becomes of the messages that have left by a contact, when it turns out to carry less.
-import contacts { Contact, Message, Options, Outbox }
+import contacts { Contact, Options, Outbox }
 import ../core/helpers { at }
-import ./camp { camp_with, direct, ferry, file, mail, pieces, radio, standing }
-import ./support { summary }
-
-fn standings(outbox: Outbox<Text>, ids: [Int]) -> Text {
-  ids.map(id => standing(outbox, id)).join(" | ")
+import ./camp {
+  camp_with, direct, ferry, file, island_mail, mail, pieces, radio, standing, standings, summary,
 }
 
 // Ten messages were released on P at 100 s, and it's now halfway through.
@@ -47,17 +44,16 @@ test "it comes back if the lower rate has it miss its connection" {
   _ = outbox.advance(at(110))
   expect outbox.revise_contact(Contact { ..radio("R", 100, 300), rate: 1 })
   expect standing(outbox, id) == "S 400-410"
-  expect summary(outbox.advance(at(110)).notices) == "1 cut, 1 booked"
+  expect summary(outbox.advance(at(110)).notices) == "1 plan changed, 1 booked"
 }
 
 test "a message that's spared has the time that it now needs" {
   var outbox = camp_with([radio("R", 100, 300)])
-  local = Message { ..mail(), destination: "island" }
-  _ = outbox.queue(local, "")
+  _ = outbox.queue(island_mail(), "")
   _ = outbox.advance(at(100))
   _ = outbox.advance(at(110))
   expect outbox.revise_contact(Contact { ..radio("R", 100, 300), rate: 1 })
-  for size in [101, 100] { _ = outbox.queue(Message { ..local, size }, "") }
+  for size in [101, 100] { _ = outbox.queue(island_mail(size), "") }
   expect standings(outbox, [1, 2, 3]) == "released on R 100-110 | flagged | R 200-300"
 }
 
@@ -131,7 +127,7 @@ test "a longer delay goes by the time that a spared message now needs" {
 test "it's held to the microsecond, however far the rate has dropped" {
   fast = Contact { ..radio("R", 10, 1000), rate: 10_000_000 }
   var outbox = camp_with([fast, ferry("F", 500, 600)])
-  first = outbox.queue(Message { ..mail(109), destination: "island" }, "")
+  first = outbox.queue(island_mail(109), "")
   second = outbox.queue(mail(), "")
   _ = outbox.advance(at(10))
   outbox.confirm(first)
@@ -169,7 +165,7 @@ test "a waiting message that's in a sent one's way is rebooked, whatever its pri
   _ = outbox.advance(at(100))
   expect outbox.revise_contact(direct("P", 105, 200))
   expect standings(outbox, ids) == "P 130-140 | P 120-130"
-  expect summary(outbox.advance(at(100)).notices) == "2 cut, 2 booked"
+  expect summary(outbox.advance(at(100)).notices) == "2 plan changed, 2 booked"
 }
 
 test "sent and released pieces have their time as whole messages do" {
