@@ -80,3 +80,12 @@ test "nothing is due after the last message is canceled" {
   outbox.cancel(1)
   expect outbox.next_due() is none
 }
+
+test "confirming a message that has come back cancels it, and frees its room on every hop" {
+  var outbox = camp_with([radio("R", 10, 20), radio("S", 30, 50), ferry("F", 200, 210)])
+  for body in ["first", "second"] { _ = outbox.queue(mail(), body) }
+  _ = outbox.advance(at(10))
+  _ = outbox.advance(at(20))
+  expect standing(outbox, 1) == "S 30-40, F 200-210" and outbox.flagged() == [2]
+  expect outbox.confirm(1) == "first" and standing(outbox, 2) == "S 30-40, F 200-210"
+}

@@ -1,4 +1,5 @@
 import contacts { BadContact, Contact, Flaw, Message }
+import ../core/helpers { at }
 import ./camp { camp_with, direct, ferry, island_mail, mail, radio, standing }
 
 test "messages are booked one after another" {
@@ -57,4 +58,14 @@ test "one bad contact keeps the whole batch out" {
 
   expect outbox.add_contacts([direct("P", 30, 40), bad]) fails BadContact(e) and e.flaw == flaw
   expect outbox.contact("P") is none
+}
+
+test "a contact's id can be used again from the moment that it closes" {
+  var outbox = camp_with([direct("P", 100, 110)])
+  expect outbox.queue(mail(200), "") == 1 and outbox.flagged() == [1]
+  _ = outbox.advance(at(109))
+  expect outbox.add_contacts([direct("P", 200, 220)]) fails BadContact { id: "P", flaw: :id_in_use }
+  _ = outbox.advance(at(110))
+  outbox.add_contacts([direct("P", 200, 220)])
+  expect standing(outbox, 1) == "P 200-220"
 }

@@ -91,3 +91,12 @@ test "an expired message is handed back once, with the pieces that were confirme
     == [Expired<Text> { id, message, body: "body", confirmed: [2, 4] }]
   expect outbox.next_due() is none and outbox.confirm_piece(id, 1) == :unchanged
 }
+
+test "a message's arrival goes by its booked and released pieces alone" {
+  var outbox = camp_with([direct("P", 100, 110, delay: 5000s), direct("Q", 200, 210)])
+  id = outbox.queue(file(200), "")
+  expect outbox.arrival(id) == at(5110)
+  expect outbox.advance(at(100)).released.filter_map(one => one.piece?.number) == [2]
+  outbox.confirm_piece(id, 2)
+  expect outbox.arrival(id) == at(210)
+}

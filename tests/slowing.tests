@@ -186,3 +186,33 @@ test "putting the clock back doesn't give a turn away twice" {
   _ = outbox.advance(at(110))
   expect outbox.advance(at(100)).released.is_empty() and outbox.flagged() == [3]
 }
+
+test "a contact is slowed from now on by cutting it short and adding another" {
+  var outbox = halfway([1, 2, 3, 4, 5])
+  expect outbox.cut_short("P", at(150))
+  outbox.add_contacts([Contact { ..direct("P2", 150, 200), rate: 5 }])
+  expect outbox.advance(at(150)).released.map(release => release.id) == [6, 7]
+  expect standings(outbox, [6, 7]) == "released on P2 150-170 | released on P2 170-190"
+  expect standings(outbox, [8, 9, 10]) == "Q 300-310 | Q 310-320 | Q 320-330"
+}
+
+test "a sent message stops counting once its contact has other stations, even if that's undone" {
+  var outbox = camp_with([direct("P", 100, 110)])
+  for _ in 0..2 { _ = outbox.queue(mail(), "") }
+  _ = outbox.advance(at(100))
+  outbox.confirm(1)
+  expect outbox.revise_contact(radio("P", 100, 110)) and outbox.flagged() == [2]
+  expect outbox.revise_contact(direct("P", 100, 110)) and standing(outbox, 2) == "P 100-110"
+}
+
+test "canceling a spared message frees all the time that it had come to need" {
+  var outbox = camp_with([direct("P", 100, 300)])
+  _ = outbox.queue(mail(), "")
+  _ = outbox.advance(at(100))
+  _ = outbox.advance(at(110))
+  expect outbox.revise_contact(Contact { ..direct("P", 100, 300), rate: 1 })
+  _ = outbox.queue(mail(190), "")
+  expect standings(outbox, [1, 2]) == "released on P 100-110 | flagged"
+  outbox.cancel(1)
+  expect standing(outbox, 2) == "P 110-300"
+}
