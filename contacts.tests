@@ -87,7 +87,7 @@ fn World.reservations_of(self, tag: Tag, route: Route, is_firm: Bool) -> List<Re
     span = @span_of(tag, hop)
     if is_firm and hop.from != "a" and span.end <= grains(@now) { return none }
     room = @outbox.schedule.plan.timeline(hop.contact) else panic("a booked contact is planned")
-    slot = room.slots.list().first_where(one => one.message == tag) else panic("a hop has a slot")
+    slot = room.slots.list().first_where(one => one.tag == tag) else panic("a hop has a slot")
     link = @plan[hop.contact]
     start = Int(slot.start * grains_per_microsecond / link.rate)
     end = start + sending_time(span.size, link)

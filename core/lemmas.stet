@@ -360,7 +360,7 @@ proof fn stays_in_time(
   require has_same_terms(second.plan.timelines, third.plan.timelines)
   require if third.status(tag) is some(:released(_)) {
     third.status(tag) == second.status(tag) and every slot: Slot {
-      if holds(second.plan.timelines, revised.id, slot) and slot.message == tag and slot.is_firm {
+      if holds(second.plan.timelines, revised.id, slot) and slot.tag == tag and slot.is_firm {
         holds(third.plan.timelines, revised.id, slot)
       }
     }
@@ -425,8 +425,7 @@ proof fn accounts_for_revision(
 
   was = before.plan.timelines[revised.id]
   prove every slot in was.slots.items() + was.overflow {
-    slot.message.id < before.next_id
-      and is_owned(slot, revised.id, before.entries.get(slot.message))
+    slot.tag.id < before.next_id and is_owned(slot, revised.id, before.entries.get(slot.tag))
   } by {
     prove was.overflow == overflow(before.plan.timelines, revised.id)
     prove was.overflow.has(slot) or holds(before.plan.timelines, revised.id, slot)
@@ -448,7 +447,7 @@ proof fn revision_remembers_sent(
   kept = after.plan.timelines[revised.id]
   prove every slot: Slot {
     if before.has_sent(revised.id, slot) {
-      room.counts(after.plan.timelines, revised.id, slot.message, slot.size)
+      room.counts(after.plan.timelines, revised.id, slot.tag, slot.size)
     }
   } by {
     prove change.has_sent(slot) and kept.has_kept(slot, change)
@@ -477,7 +476,7 @@ proof fn loses_for_a_reason(
   was = before.plan.timelines[revised.id]
   prove every slot in was.slots.items() { holds(before.plan.timelines, revised.id, slot) }
   prove every slot in was.slots.items() {
-    if slot.message == tag and timeline.is_failed(slot, revised, change) {
+    if slot.tag == tag and timeline.is_failed(slot, revised, change) {
       not before.depends_on(tag, revised.id)
         or change.failed.has(tag)
         or before.is_broken_by(tag, revised)
@@ -529,7 +528,7 @@ proof fn is_kept_in_time(
 spec fn Schedule.leaves_sent(self, before: Schedule) -> Bool {
   has_same_terms(before.plan.timelines, @plan.timelines) and every id: Text {
     every slot: Slot {
-      if holds(before.plan.timelines, id, slot) and not before.entries.has(slot.message) {
+      if holds(before.plan.timelines, id, slot) and not before.entries.has(slot.tag) {
         holds(@plan.timelines, id, slot)
       }
     }
@@ -683,7 +682,7 @@ proof fn is_no_news(
         if holds(before.plan.timelines, contact, slot)
             and (slot.is_firm or slot.priority >= priority_of(before.entries, tag)) {
           holds(after.plan.timelines, contact, timeline.reranked(slot, id, priority))
-            and (slot.is_firm or slot.message.id != id)
+            and (slot.is_firm or slot.tag.id != id)
         }
       }
     }

@@ -28,12 +28,7 @@ test "one failed search answers for all of a size, whatever their expiries and d
   var network = Network(timelines)
   size = rng.between(1, 600)
   for message in 0..30 {
-    request = Request {
-      message: whole(message),
-      size,
-      priority: -message,
-      deadline: at(rng.below(70)),
-    }
+    request = Request { tag: whole(message), size, priority: -message, deadline: at(rng.below(70)) }
 
     to = station(rng.between(1, stations.size - 1))
     var fresh = Network(timelines)
@@ -53,7 +48,7 @@ test "a few failed searches answer for all sizes, even if each is smaller than t
   to = station(rng.between(1, stations.size - 1))
   deadline = at(rng.below(70))
   for size in reverse 1..1024 {
-    request = Request { message: whole(size), size, priority: 0, deadline }
+    request = Request { tag: whole(size), size, priority: 0, deadline }
     var fresh = Network(timelines)
     expect network.earliest_chain(timelines, "a", to, request, at(0))
       == fresh.earliest_chain(timelines, "a", to, request, at(0))

@@ -2,21 +2,19 @@
 // later hop: it has taken the contact's time already, or is taking it now.
 part of timeline
 
-// What a contact is revised from, when, and what's known of the messages on it.
+// What a contact is revised from, when, and what's known of the parcels on it.
 pub data Revision {
   was: Contact,
   now: Moment,
   // These lose their turns whatever room there is.
   failed: Set<Tag>,
-  // By when each released message has to reach the far end. Any other that's firm has been sent.
+  // By when each released parcel has to reach the far end. Any other that's firm has been sent.
   released: Map<Tag, Moment>,
 } where was.rate > 0
 
-pub fn Revision.has_sent(self, slot: Slot) -> Bool {
-  slot.is_firm and not @released.has(slot.message)
-}
+pub fn Revision.has_sent(self, slot: Slot) -> Bool { slot.is_firm and not @released.has(slot.tag) }
 
-// Takes on new terms between the same stations. Returns the messages that lose their turns.
+// Takes on new terms between the same stations. Returns the parcels that lose their turns.
 pub fn Timeline.revise_own(edit self, take contact: Contact, change: Revision) -> List<Tag> {
   require contact.flaw() is none
   proved require @is_revised_by(contact, change)
@@ -35,7 +33,7 @@ pub fn Timeline.revise_own(edit self, take contact: Contact, change: Revision) -
   lost
 }
 
-// Whether new terms may leave the sent messages short of time.
+// Whether new terms may leave the sent parcels short of time.
 fn Timeline.squeezes_sent(self, revised: Contact, change: Revision) -> Bool {
   proved require (revised.from, revised.to) == (@contact.from, @contact.to)
   claim if result {
@@ -53,28 +51,26 @@ fn Timeline.squeezes_sent(self, revised: Contact, change: Revision) -> Bool {
       .any(slot => change.has_sent(slot) and carry_over(slot, @contact, revised) is none)
 }
 
-// Fills an empty timeline where nobody is in a sent message's way, so none has to start later than
+// Fills an empty timeline where nobody is in a sent parcel's way, so none has to start later than
 // it did. Returns those that have no place.
 fn Timeline.keep_in_order(edit self, slots: [Slot], change: Revision) -> List<Tag> {
   proved require @is_empty() and sends_as_fast(@contact, change.was) and is_in_sequence(slots)
   proved require every slot in slots { slot.is_firm or slot.lag == 0 }
   claim @has_terms_of(old self) and @is_made_from(slots, change)
-  claim every slot in slots { result.has(slot.message) or @has_refitted(slot, change) }
+  claim every slot in slots { result.has(slot.tag) or @has_refitted(slot, change) }
   claim every slot in slots {
     is_failed(slot, @contact, change) or @has_refitted(slot, change)
   }
 
-  claim every message in result {
-    any slot in slots {
-      slot.message == message and is_failed(slot, @contact, change)
-    }
+  claim every tag in result {
+    any slot in slots { slot.tag == tag and is_failed(slot, @contact, change) }
   }
 
   var lost = List<Tag>()
   for at, slot in slots {
     invariant @has_terms_of(old self) and @is_made_from(slots, change)
     invariant every each in slots[..at] {
-      @has_refitted(each, change) or (lost.has(each.message) and is_failed(each, @contact, change))
+      @has_refitted(each, change) or (lost.has(each.tag) and is_failed(each, @contact, change))
     }
 
     invariant every kept in @slots.items() {
@@ -95,14 +91,14 @@ fn Timeline.keep_in_order(edit self, slots: [Slot], change: Revision) -> List<Ta
       @add_place(place)
       proof keeps_places(before, self, change)
     } else {
-      lost.push(slot.message)
+      lost.push(slot.tag)
     }
   }
 
   lost
 }
 
-// Fills an empty timeline with the sent messages, and then with what others it can. Returns the
+// Fills an empty timeline with the sent parcels, and then with what others it can. Returns the
 // rest.
 fn Timeline.put_sent_first(edit self, slots: [Slot], change: Revision) -> List<Tag> {
   proved require @is_empty() and every slot in slots { slot.is_firm or slot.lag == 0 }
@@ -111,12 +107,12 @@ fn Timeline.put_sent_first(edit self, slots: [Slot], change: Revision) -> List<T
     if change.has_sent(slot) {
       @has_kept(slot, change)
     } else {
-      result.has(slot.message) or @has_refitted(slot, change)
+      result.has(slot.tag) or @has_refitted(slot, change)
     }
   }
 
-  claim every message in result {
-    any slot in slots { slot.message == message and not change.has_sent(slot) }
+  claim every tag in result {
+    any slot in slots { slot.tag == tag and not change.has_sent(slot) }
   }
 
   sent = slots.filter(slot => change.has_sent(slot)).sorted_by(slot => slot.turn())
@@ -129,9 +125,9 @@ fn Timeline.put_sent_first(edit self, slots: [Slot], change: Revision) -> List<T
   for at, slot in others {
     invariant @contact == old @contact and @is_made_from(slots, change)
     invariant every each in sent { @has_kept(each, change) }
-    invariant every each in others[..at] { lost.has(each.message) or @has_refitted(each, change) }
-    invariant every message in lost {
-      any each in others { each.message == message }
+    invariant every each in others[..at] { lost.has(each.tag) or @has_refitted(each, change) }
+    invariant every tag in lost {
+      any each in others { each.tag == tag }
     }
 
     if @place_for(slot, change) is some(place) and @can_spare(place, spare) {
@@ -141,14 +137,14 @@ fn Timeline.put_sent_first(edit self, slots: [Slot], change: Revision) -> List<T
       prove @has_refitted(slot, change)
       spare -= slot.length()
     } else {
-      lost.push(slot.message)
+      lost.push(slot.tag)
     }
   }
 
   lost
 }
 
-// Gives each sent message its time from its turn, or after all the others. Once the window is too
+// Gives each sent parcel its time from its turn, or after all the others. Once the window is too
 // short for that, the contact is full.
 fn Timeline.add_sent(edit self, sent: [Slot], change: Revision) {
   proved require every slot in sent { change.has_sent(slot) }
@@ -184,14 +180,14 @@ fn Timeline.add_place(edit self, place: Slot) {
   _ = @slots.put(place)
 }
 
-// A full contact keeps only a released message that's ahead of the sent ones that don't fit, and
+// A full contact keeps only a released parcel that's ahead of the sent ones that don't fit, and
 // only if it has the ticks for all of them.
 fn Timeline.can_spare(self, place: Slot, spare: i128) -> Bool {
   first_over = @overflow.first() else return true
   place.is_firm and place.end <= first_over.start and place.length() <= spare
 }
 
-// The time that a message has on the revised contact, among those that have theirs already.
+// The time that a parcel has on the revised contact, among those that have theirs already.
 fn Timeline.place_for(self, slot: Slot, change: Revision) -> Slot? {
   proved require slot.is_firm or slot.lag == 0
   claim if result is some(place) {
@@ -206,21 +202,21 @@ fn Timeline.place_for(self, slot: Slot, change: Revision) -> Slot? {
       or any other in @slots.items() { other.end > revised_start(slot, change.was, @contact) }
   }
 
-  if change.failed.has(slot.message) { return none }
+  if change.failed.has(slot.tag) { return none }
   was = change.was
   is_slower = @contact.rate < was.rate
   is_over = slot.is_spared or slot.end <= tick_at(was, change.now)
   if is_slower and not (slot.is_firm and is_over) { return none }
 
-  // Only a lower rate puts a message off.
-  Slot { message, size, priority, .. } = slot
-  request = Request { message, size, priority, deadline: @contact.end, may_displace: false }
+  // Only a lower rate puts a parcel off.
+  Slot { tag, size, priority, .. } = slot
+  request = Request { tag, size, priority, deadline: @contact.end, may_displace: false }
   var latest = tick_at(@contact, @contact.end) - request.length()
   if not is_slower {
     latest = min(latest, revised_tick(slot.start, was, @contact))
   }
 
-  if (is_slower or @contact.delay > was.delay) and change.released.get(message) is some(deadline) {
+  if (is_slower or @contact.delay > was.delay) and change.released.get(tag) is some(deadline) {
     latest = min(latest, @last_tick(Request { ..request, deadline }) - request.length())
   }
 
@@ -237,17 +233,15 @@ fn Slot.moved(self, turn: Tick, start: Tick) -> Slot {
   Slot { ..self, start, end: start + @length(), lag: start - turn }
 }
 
-// Whether a revision is of this contact as it stands, and knows which messages have been sent.
+// Whether a revision is of this contact as it stands, and knows which parcels have been sent.
 pub spec fn Timeline.is_revised_by(self, revised: Contact, change: Revision) -> Bool {
   change.was == @contact
     and (revised.from, revised.to) == (@contact.from, @contact.to)
     and (every slot in @overflow { change.has_sent(slot) })
-    and every slot in @slots.items() {
-      not (change.has_sent(slot) and change.failed.has(slot.message))
-    }
+    and every slot in @slots.items() { not (change.has_sent(slot) and change.failed.has(slot.tag)) }
 }
 
-// Whether every sent message is still here, and every other has a place or is among those lost,
+// Whether every sent parcel is still here, and every other has a place or is among those lost,
 // for a reason.
 pub spec fn Timeline.is_revision_of(self, before: Timeline, change: Revision, lost: [Tag]) -> Bool {
   @is_made_from(before.slots.items() + before.overflow, change)
@@ -256,18 +250,18 @@ pub spec fn Timeline.is_revision_of(self, before: Timeline, change: Revision, lo
       if change.has_sent(slot) {
         @has_kept(slot, change)
       } else {
-        lost.has(slot.message) or @has_refitted(slot, change)
+        lost.has(slot.tag) or @has_refitted(slot, change)
       }
     })
-    and every message in lost {
+    and every tag in lost {
       any slot in before.slots.items() {
-        slot.message == message
+        slot.tag == tag
           and (is_failed(slot, @contact, change) or before.is_squeezed(@contact, change))
       }
     }
 }
 
-// Whether the rate is lower, or the window is narrower and the sent messages don't keep their time.
+// Whether the rate is lower, or the window is narrower and the sent parcels don't keep their time.
 pub spec fn Timeline.is_squeezed(self, revised: Contact, change: Revision) -> Bool {
   revised.rate < @contact.rate
     or (@is_full() and (revised.start > @contact.start or revised.end < @contact.end))
@@ -276,16 +270,16 @@ pub spec fn Timeline.is_squeezed(self, revised: Contact, change: Revision) -> Bo
     }
 }
 
-// Whether a message couldn't keep the time that it had, even with nobody in its way.
+// Whether a parcel couldn't keep the time that it had, even with nobody in its way.
 pub spec fn is_failed(slot: Slot, revised: Contact, change: Revision) -> Bool {
-  change.failed.has(slot.message)
+  change.failed.has(slot.tag)
     or not outlasts(slot, change.was, revised)
     or (revised.delay > change.was.delay
-      and change.released.get(slot.message) is some(deadline)
+      and change.released.get(slot.tag) is some(deadline)
       and not would_be_in_time(slot, change.was, revised, deadline))
 }
 
-// Whether a revised contact would bring a message in by a deadline, if it started when it did.
+// Whether a revised contact would bring a parcel in by a deadline, if it started when it did.
 pub spec fn would_be_in_time(slot: Slot, was: Contact, revised: Contact, deadline: Moment) -> Bool {
   revised_start(slot, was, revised) + slot.size * ticks_per_byte
     <= (deadline.micros() - revised.delay.micros()) * revised.rate
@@ -299,16 +293,15 @@ pub spec fn takes_longer(revised: Contact, was: Contact) -> Bool {
   revised.rate < was.rate or revised.delay > was.delay
 }
 
-// Whether a place is for the same message and turn as a slot, and is in time if that's released.
+// Whether a place is for the same parcel and turn as a slot, and is in time if that's released.
 pub spec fn is_refitted(place: Slot, slot: Slot, revised: Contact, change: Revision) -> Bool {
   stands_for(place, slot)
     and place.start - place.lag == revised_at(slot.start - slot.lag, change.was, revised)
-    and if takes_longer(revised, change.was)
-        and change.released.get(slot.message) is some(deadline) {
-          ends_in_time(place, revised, deadline)
-        } else {
-          true
-        }
+    and if takes_longer(revised, change.was) and change.released.get(slot.tag) is some(deadline) {
+      ends_in_time(place, revised, deadline)
+    } else {
+      true
+    }
 }
 
 pub spec fn Timeline.has_refitted(self, slot: Slot, change: Revision) -> Bool {
@@ -320,7 +313,7 @@ pub spec fn Timeline.has_kept(self, sent: Slot, change: Revision) -> Bool {
   @has_refitted(sent, change) or any each in @overflow { stands_for(each, sent) }
 }
 
-// Whether it has no messages but some, and only sent ones don't fit.
+// Whether it has no parcels but some, and only sent ones don't fit.
 spec fn Timeline.is_made_from(self, slots: [Slot], change: Revision) -> Bool {
   (every place in @slots.items() {
     any slot in slots { stands_for(place, slot) }

@@ -42,7 +42,7 @@ pub fn Plan.add(edit self, contacts: [Contact]) {
   @network = Network(@timelines)
 }
 
-// Returns the messages that lose their slots on the contact, as any that it makes `late` do. The
+// Returns the parcels that lose their slots on the contact, as any that it makes `late` do. The
 // slots that those then take from others are added to `displaced`.
 pub fn Plan.revise(
   edit self,
@@ -66,11 +66,11 @@ pub fn Plan.revise(
     }
   }
 
-  claim every message in result {
+  claim every tag in result {
     any slot: Slot {
       holds(old @timelines, contact.id, slot)
-        and slot.message == message
-        and (late.has(message) or not outlasts(old @timelines, slot, contact))
+        and slot.tag == tag
+        and (late.has(tag) or not outlasts(old @timelines, slot, contact))
     }
   }
 
@@ -104,22 +104,22 @@ pub fn Plan.revise_own(edit self, contact: Contact, change: Revision) -> List<Ta
   lost
 }
 
-// Brings a route up to date, after a revision of a contact that has kept its message's slot, and
+// Brings a route up to date, after a revision of a contact that has kept its parcel's slot, and
 // leaves it time to arrive by a deadline.
-pub fn Plan.retime(self, message: Tag, route: Route, contact: Str, deadline: Moment) -> Route {
+pub fn Plan.retime(self, tag: Tag, route: Route, contact: Str, deadline: Moment) -> Route {
   proved require route.arrives() <= deadline
   claim result.hops.size == route.hops.size and result.arrives() <= deadline
   claim every at in 0..route.hops.size {
     if route.hops[at].contact == contact {
       @timelines.get(contact) is some(timeline)
-        and timeline.is_retimed(result.hops[at], route.hops[at], message)
+        and timeline.is_retimed(result.hops[at], route.hops[at], tag)
     } else {
       result.hops[at] == route.hops[at]
     }
   }
 
   route_of(List.filled_by(route.hops.size, at => if route.hops[at].contact == contact {
-    @timelines[contact].retime(route.hops[at], message, route.deadline_of(at, deadline))
+    @timelines[contact].retime(route.hops[at], tag, route.deadline_of(at, deadline))
   } else {
     route.hops[at]
   }))
@@ -142,7 +142,7 @@ pub fn Plan.remove(edit self, contact: Str) {
 }
 
 // Books the chain that arrives earliest, or returns none if none arrives by the deadline. The
-// messages that lose a slot to it are added to `displaced`, once for each slot.
+// parcels that lose a slot to it are added to `displaced`, once for each slot.
 pub fn Plan.book(
   edit self,
   from: Str,
@@ -325,14 +325,14 @@ fn Plan.save(self, contacts: [Text], edit saved: Timelines) {
   }
 }
 
-// Gives up whatever room a message still has on its route.
-pub fn Plan.free(edit self, message: Tag, route: Route) {
+// Gives up whatever room a parcel still has on its route.
+pub fn Plan.free(edit self, tag: Tag, route: Route) {
   claim has_same_terms(old @timelines, @timelines)
   claim differ_only_in(old @timelines, @timelines, route.hops.map(hop => hop.contact))
   claim every id: Text {
     every slot: Slot {
       holds(@timelines, id, slot)
-        == (holds(old @timelines, id, slot) and not (slot.message == message and route.takes(id)))
+        == (holds(old @timelines, id, slot) and not (slot.tag == tag and route.takes(id)))
     }
   }
 
@@ -344,23 +344,23 @@ pub fn Plan.free(edit self, message: Tag, route: Route) {
       every slot: Slot {
         holds(@timelines, id, slot)
           == (holds(old @timelines, id, slot)
-            and not (slot.message == message and any i in 0..at { route.hops[i].contact == id }))
+            and not (slot.tag == tag and any i in 0..at { route.hops[i].contact == id }))
       }
     }
 
-    if edit @timelines.get(hop.contact) is some(timeline) { timeline.free(message) }
+    if edit @timelines.get(hop.contact) is some(timeline) { timeline.free(tag) }
   }
 }
 
-pub fn Plan.make_firm(edit self, message: Tag, route: Route) {
+pub fn Plan.make_firm(edit self, tag: Tag, route: Route) {
   claim has_same_terms(old @timelines, @timelines)
-  claim is_made_firm(old @timelines, @timelines, message, route.hops)
+  claim is_made_firm(old @timelines, @timelines, tag, route.hops)
 
   for at, hop in route.hops {
     invariant has_same_terms(old @timelines, @timelines) and @network.indexes(@timelines)
-    invariant is_made_firm(old @timelines, @timelines, message, route.hops[..at])
+    invariant is_made_firm(old @timelines, @timelines, tag, route.hops[..at])
 
-    @timelines[hop.contact].make_firm(message)
+    @timelines[hop.contact].make_firm(tag)
   }
 
   proof @network.keeps_dead_ends(old @timelines, @timelines)
@@ -408,14 +408,14 @@ pub spec fn is_booking(
     and (every id: Text {
       every slot: Slot {
         if holds(before, id, slot) and not holds(after, id, slot) {
-          gives_way(slot, request) and displaced.has(slot.message)
+          gives_way(slot, request) and displaced.has(slot.tag)
         }
       }
     })
-    and every message in displaced {
+    and every tag in displaced {
       any id: Text {
         any slot: Slot {
-          holds(before, id, slot) and slot.message == message and gives_way(slot, request)
+          holds(before, id, slot) and slot.tag == tag and gives_way(slot, request)
         }
       }
     }
@@ -426,11 +426,11 @@ pub spec fn outlasts(timelines: Timelines, slot: Slot, revised: Contact) -> Bool
   terms(timelines, revised.id) is some(was) and timeline.outlasts(slot, was, revised)
 }
 
-pub spec fn is_made_firm(before: Timelines, after: Timelines, message: Tag, hops: [Hop]) -> Bool {
+pub spec fn is_made_firm(before: Timelines, after: Timelines, tag: Tag, hops: [Hop]) -> Bool {
   every id: Text {
     every slot: Slot {
       holds(after, id, slot)
-        == if slot.message == message and any hop in hops { hop.contact == id } {
+        == if slot.tag == tag and any hop in hops { hop.contact == id } {
           slot.is_firm
             and (holds(before, id, slot) or holds(before, id, Slot { ..slot, is_firm: false }))
         } else {

@@ -9,8 +9,8 @@ fn plan_of(contacts: [Contact]) -> Plan {
 }
 
 // Books a message from "a" to "d".
-fn Plan.send(edit self, message: Int, size: Int, deadline: Int = 1000) -> Route? {
-  request = Request { message: whole(message), size, priority: 0, deadline: at(deadline) }
+fn Plan.send(edit self, id: Int, size: Int, deadline: Int = 1000) -> Route? {
+  request = Request { tag: whole(id), size, priority: 0, deadline: at(deadline) }
   var displaced = List<Tag>()
   @book("a", "d", request, at(0), edit displaced)
 }
@@ -79,7 +79,7 @@ test "a slot whose priority is lowered can be taken by one that it had turned aw
 fn pieces(sizes: [Int], priority: Int = 0) -> List<Request> {
   List.filled_by(sizes.size, index => {
     Request {
-      message: Tag { id: 9, piece: index + 1 },
+      tag: Tag { id: 9, piece: index + 1 },
       size: sizes[index],
       priority,
       deadline: at(1000),
@@ -127,7 +127,7 @@ fn random_plan(edit rng: Rng) -> Plan {
 
 test "whatever earlier trials found, pieces are turned away only if they don't fit" (seed: Int) {
   var rng = random.new(seed), plan = random_plan(edit rng), booked = Map<Int, Route>()
-  for message in 10..60 {
+  for number in 10..60 {
     size = rng.between(1, 5) * 50
     sizes = List.filled(rng.between(1, 12), size) + [rng.between(1, size)]
     (now, deadline) = (at(rng.below(10)), at(rng.between(30, 80)))
@@ -138,7 +138,7 @@ test "whatever earlier trials found, pieces are turned away only if they don't f
     }
 
     expect plan.could_book_all("a", "d", requests, now, tag => booked[tag.id]) == fits
-    if plan.send(message, size) is some(route) { booked[message] = route }
+    if plan.send(number, size) is some(route) { booked[number] = route }
     if rng.chance(0.8) and rng.choice(booked.keys()) is some(id) {
       plan.free(whole(id), booked.swap_remove(id) else panic("it was booked"))
     }

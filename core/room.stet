@@ -12,7 +12,7 @@ pub type Timelines = Map<Text, Timeline>
 // A contact as it's now planned.
 pub spec fn terms(timelines: Timelines, id: Str) -> Contact? { timelines.get(id)?.contact }
 
-// The messages that were sent on a contact, and no longer fit. It's full while there are any.
+// The parcels that were sent on a contact, and no longer fit. It's full while there are any.
 pub spec fn overflow(timelines: Timelines, id: Str) -> [Slot] {
   if timelines.get(id) is some(timeline) { timeline.overflow } else { [] }
 }
@@ -22,7 +22,7 @@ pub spec fn holds(timelines: Timelines, id: Str, slot: Slot) -> Bool {
   timelines.get(id) is some(timeline) and timeline.slots.has(slot)
 }
 
-// Whether a hop is true to its contact's current terms, and has a slot there for a whole message.
+// Whether a hop is true to its contact's current terms, and has a slot there for a whole parcel.
 pub spec fn carries(timelines: Timelines, hop: Hop, request: Request) -> Bool {
   terms(timelines, hop.contact) is some(contact)
     and hop.from == contact.from
@@ -34,24 +34,24 @@ pub spec fn carries(timelines: Timelines, hop: Hop, request: Request) -> Bool {
     }
 }
 
-// Whether a message that has left by a hop has a slot there, from its turn on.
-pub spec fn keeps_time_for(timelines: Timelines, hop: Hop, message: Tag) -> Bool {
-  any slot: Slot { is_time_for(timelines, hop, message, slot) }
+// Whether a parcel that has left by a hop has a slot there, from its turn on.
+pub spec fn keeps_time_for(timelines: Timelines, hop: Hop, tag: Tag) -> Bool {
+  any slot: Slot { is_time_for(timelines, hop, tag, slot) }
 }
 
-pub spec fn is_time_for(timelines: Timelines, hop: Hop, message: Tag, slot: Slot) -> Bool {
+pub spec fn is_time_for(timelines: Timelines, hop: Hop, tag: Tag, slot: Slot) -> Bool {
   holds(timelines, hop.contact, slot)
-    and slot.message == message
+    and slot.tag == tag
     and slot.is_firm
     and terms(timelines, hop.contact) is some(contact)
     and hop.departs.micros() * contact.rate <= slot.start - slot.lag
 }
 
-// Whether a contact counts a message's bytes against its room: in a slot, or by being full.
-pub spec fn counts(timelines: Timelines, id: Str, message: Tag, size: Int) -> Bool {
+// Whether a contact counts a parcel's bytes against its room: in a slot, or by being full.
+pub spec fn counts(timelines: Timelines, id: Str, tag: Tag, size: Int) -> Bool {
   any slot: Slot {
     (holds(timelines, id, slot) or overflow(timelines, id).has(slot))
-      and (slot.message, slot.size) == (message, size)
+      and (slot.tag, slot.size) == (tag, size)
   }
 }
 
@@ -59,7 +59,7 @@ pub spec fn could_carry(timelines: Timelines, hop: Hop, request: Request) -> Boo
   timelines.get(hop.contact) is some(timeline) and timeline.could_carry(hop, request)
 }
 
-// Whether a route is timely, and each of its hops has room that's free or that the message may
+// Whether a route is timely, and each of its hops has room that's free or that the parcel may
 // take.
 pub spec fn offers(
   timelines: Timelines,
@@ -73,7 +73,7 @@ pub spec fn offers(
     and every hop in route.hops { could_carry(timelines, hop, request) }
 }
 
-// Whether no message has gained room, if it may displace others and has at least some priority.
+// Whether no parcel has gained room, if it may displace others and has at least some priority.
 pub spec fn has_no_new_room(before: Timelines, after: Timelines, priority: Int) -> Bool {
   every request: Request {
     every hop: Hop {
@@ -119,72 +119,77 @@ pub spec fn is_replanned(before: Timelines, after: Timelines, id: Str, contact: 
   }
 }
 
-// Whether the only change is that a message's slots are gone.
-pub spec fn is_freed(before: Timelines, after: Timelines, message: Tag) -> Bool {
+// Whether the only change is that a parcel's slots are gone.
+pub spec fn is_freed(before: Timelines, after: Timelines, tag: Tag) -> Bool {
   has_same_terms(before, after) and every id: Text {
     every slot: Slot {
-      holds(after, id, slot) == (holds(before, id, slot) and slot.message != message)
+      holds(after, id, slot) == (holds(before, id, slot) and slot.tag != tag)
     }
   }
 }
 
 // Whether the only change is that a message's slots have a new priority.
-pub spec fn is_reranked(before: Timelines, after: Timelines, message: Int, priority: Int) -> Bool {
+pub spec fn is_reranked(
+  before: Timelines,
+  after: Timelines,
+  message_id: Int,
+  priority: Int,
+) -> Bool {
   has_same_terms(before, after)
     and (every id: Text {
       every slot: Slot {
-        if holds(before, id, slot) { holds(after, id, reranked(slot, message, priority)) }
+        if holds(before, id, slot) { holds(after, id, reranked(slot, message_id, priority)) }
       }
     })
     and every id: Text {
       every slot: Slot {
         if holds(after, id, slot) {
           any was: Slot {
-            holds(before, id, was) and slot == reranked(was, message, priority)
+            holds(before, id, was) and slot == reranked(was, message_id, priority)
           }
         }
       }
     }
 }
 
-pub proof fn reranks_each(before: Timelines, after: Timelines, message: Int, priority: Int) {
+pub proof fn reranks_each(before: Timelines, after: Timelines, message_id: Int, priority: Int) {
   require every id, each in after {
-    before.get(id) is some(was) and each.is_reranked(was, message, priority)
+    before.get(id) is some(was) and each.is_reranked(was, message_id, priority)
   }
 
   require every id, _ in before { after.has(id) }
-  claim is_reranked(before, after, message, priority)
+  claim is_reranked(before, after, message_id, priority)
 
   prove every id: Text {
     every slot: Slot {
       if holds(after, id, slot) {
         any was: Slot {
-          holds(before, id, was) and slot == reranked(was, message, priority)
+          holds(before, id, was) and slot == reranked(was, message_id, priority)
         }
       }
     }
   } by {
-    prove after[id].is_reranked(before[id], message, priority)
-    if before[id].slots.items().first_where(was => slot == reranked(was, message, priority))
+    prove after[id].is_reranked(before[id], message_id, priority)
+    if before[id].slots.items().first_where(was => slot == reranked(was, message_id, priority))
         is some(was) {
       prove holds(before, id, was)
     }
   }
 }
 
-// Whether every slot is still there, apart from those of some messages.
-pub spec fn keeps_others(before: Timelines, after: Timelines, messages: [Tag]) -> Bool {
+// Whether every slot is still there, apart from those of some parcels.
+pub spec fn keeps_others(before: Timelines, after: Timelines, tags: [Tag]) -> Bool {
   every id: Text {
     every slot: Slot {
-      if holds(before, id, slot) { holds(after, id, slot) or messages.has(slot.message) }
+      if holds(before, id, slot) { holds(after, id, slot) or tags.has(slot.tag) }
     }
   }
 }
 
-// Whether a contact is still the same link, and still has all of a message's slots.
-pub spec fn keeps_slots(before: Timelines, after: Timelines, id: Str, message: Tag) -> Bool {
+// Whether a contact is still the same link, and still has all of a parcel's slots.
+pub spec fn keeps_slots(before: Timelines, after: Timelines, id: Str, tag: Tag) -> Bool {
   every slot: Slot {
-    if holds(before, id, slot) and slot.message == message {
+    if holds(before, id, slot) and slot.tag == tag {
       holds(after, id, slot)
         and terms(before, id) is some(was)
         and terms(after, id) is some(contact)
@@ -272,7 +277,7 @@ pub spec fn blocks_as_much(before: Timelines, after: Timelines, priority: Int) -
 pub proof fn stays_blocked(
   before: Timelines,
   after: Timelines,
-  message: Int,
+  message_id: Int,
   given: Int,
   priority: Int,
 ) {
@@ -280,8 +285,8 @@ pub proof fn stays_blocked(
   require every id: Text {
     every slot: Slot {
       if holds(before, id, slot) and (slot.is_firm or slot.priority >= priority) {
-        holds(after, id, reranked(slot, message, given))
-          and (slot.is_firm or slot.message.id != message)
+        holds(after, id, reranked(slot, message_id, given))
+          and (slot.is_firm or slot.tag.id != message_id)
       }
     }
   }
@@ -301,7 +306,7 @@ pub proof fn had_the_room(before: Timelines, after: Timelines, request: Request)
 }
 
 pub proof fn can_take_again(before: Timelines, after: Timelines, hop: Hop, request: Request) {
-  require carries(before, hop, request) and is_freed(before, after, request.message)
+  require carries(before, hop, request) and is_freed(before, after, request.tag)
   claim could_carry(after, hop, request)
 
   prove every slot: Slot {

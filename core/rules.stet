@@ -74,7 +74,7 @@ spec fn Schedule.accounts_for_slots(self) -> Bool {
   @accounts_for_parcels() and @overflows_only_when_sent() and every contact: Text {
     every slot: Slot {
       if holds(@plan.timelines, contact, slot) {
-        slot.message.id < @next_id and is_owned(slot, contact, @entries.get(slot.message))
+        slot.tag.id < @next_id and is_owned(slot, contact, @entries.get(slot.tag))
       }
     }
   }
@@ -83,7 +83,7 @@ spec fn Schedule.accounts_for_slots(self) -> Bool {
 spec fn Schedule.overflows_only_when_sent(self) -> Bool {
   every contact: Text {
     every slot in overflow(@plan.timelines, contact) {
-      slot.message.id < @next_id and not @entries.has(slot.message)
+      slot.tag.id < @next_id and not @entries.has(slot.tag)
     }
   }
 }
@@ -108,7 +108,7 @@ pub spec fn Schedule.remembers_sent(self, before: Schedule) -> Bool {
           and terms(before.plan.timelines, id) is some(was)
           and terms(@plan.timelines, id) is some(contact)
           and (was.from, contact.from, contact.to) == (@station, @station, was.to) {
-        room.counts(@plan.timelines, id, slot.message, slot.size)
+        room.counts(@plan.timelines, id, slot.tag, slot.size)
       }
     }
   }
@@ -117,7 +117,7 @@ pub spec fn Schedule.remembers_sent(self, before: Schedule) -> Bool {
 // A slot outlives its parcel only if that was confirmed once it was released.
 spec fn Schedule.has_sent(self, contact: Str, slot: Slot) -> Bool {
   (holds(@plan.timelines, contact, slot) or overflow(@plan.timelines, contact).has(slot))
-    and not @entries.has(slot.message)
+    and not @entries.has(slot.tag)
 }
 
 pub spec fn Schedule.is_up_to_date(self) -> Bool {
@@ -157,7 +157,7 @@ spec fn Schedule.has_no_route(self, tag: Tag) -> Bool {
 pub spec fn Schedule.offers(self, route: Route, tag: Tag, parcel: Parcel) -> Bool {
   Parcel { destination, size, priority, expires } = parcel
   if size <= 0 { return false }
-  request = Request { message: tag, size, priority, deadline: expires }
+  request = Request { tag, size, priority, deadline: expires }
   offers(@plan.timelines, route, @station, destination, request, @now)
 }
 
@@ -192,7 +192,7 @@ spec fn Schedule.gave_way(self, tag: Tag, revised: Contact, before: Schedule) ->
 spec fn Schedule.must_give_way(self, tag: Tag, winner: Int, revised: Contact) -> Bool {
   any slot: Slot {
     holds(@plan.timelines, revised.id, slot)
-      and slot.message.id == winner
+      and slot.tag.id == winner
       and slot.is_firm
       and slot.priority > priority_of(@entries, tag)
       and (@added_delay(revised) > 0s or not plan.outlasts(@plan.timelines, slot, revised))
@@ -260,7 +260,7 @@ pub spec fn Schedule.is_broken_by(self, tag: Tag, revised: Contact) -> Bool {
       or @squeezes_sent(revised)
       or any slot: Slot {
         holds(@plan.timelines, revised.id, slot)
-          and slot.message == tag
+          and slot.tag == tag
           and not plan.outlasts(@plan.timelines, slot, revised)
       })
 }
@@ -274,7 +274,7 @@ spec fn Schedule.squeezes_sent(self, revised: Contact) -> Bool {
         and (revised.start > was.start or revised.end < was.end))
       or any slot: Slot {
         holds(@plan.timelines, revised.id, slot)
-          and not @entries.has(slot.message)
+          and not @entries.has(slot.tag)
           and not plan.outlasts(@plan.timelines, slot, revised)
       })
 }
@@ -289,7 +289,7 @@ spec fn Schedule.is_made_late_by(self, tag: Tag, revised: Contact) -> Bool {
     }
     :released(route) => terms(@plan.timelines, revised.id) is some(was) and any slot: Slot {
       holds(@plan.timelines, revised.id, slot)
-        and slot.message == tag
+        and slot.tag == tag
         and not would_be_in_time(slot, was, revised, first_deadline(route, expires))
     }
     :flagged => false

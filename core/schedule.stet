@@ -64,12 +64,7 @@ pub type Entry { parcel: Parcel, status: Status } where parcel.size > 0
   }
 
 fn Entry.request(self, tag: Tag) -> Request {
-  Request {
-    message: tag,
-    size: @parcel.size,
-    priority: @parcel.priority,
-    deadline: @parcel.expires,
-  }
+  Request { tag, size: @parcel.size, priority: @parcel.priority, deadline: @parcel.expires }
 }
 
 // A message's place in the line for room.
@@ -244,9 +239,7 @@ fn Schedule.replan(
 
   prove every each in displaced {
     any slot: Slot {
-      holds(old @plan.timelines, contact.id, slot)
-        and slot.message == each.loser
-        and not slot.is_firm
+      holds(old @plan.timelines, contact.id, slot) and slot.tag == each.loser and not slot.is_firm
     }
   }
 

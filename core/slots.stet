@@ -23,7 +23,7 @@ type Run {
   claim every slot in @slots.value {
     @start <= slot.start
       and slot.end <= @end
-      and @lowest_id <= slot.message.id <= @highest_id
+      and @lowest_id <= slot.tag.id <= @highest_id
       and (slot.is_firm or slot.priority >= @lowest_priority)
   }
 
@@ -31,20 +31,19 @@ fn Run.new(take slots: List<Slot>) -> Run {
   proved require slots.size > 0 and is_in_sequence(slots)
   claim result.slots.value == old slots
 
-  Slot { start, message, .. } = slots[0]
+  Slot { start, tag, .. } = slots[0]
   var end = start, widest_gap: i128 = 0, lowest_priority = Int.max_value()
-  var lowest_id = message.id, highest_id = message.id
+  var lowest_id = tag.id, highest_id = tag.id
   for at, slot in slots {
     invariant every each in slots[..at] {
-      lowest_id <= each.message.id <= highest_id
-        and (each.is_firm or each.priority >= lowest_priority)
+      lowest_id <= each.tag.id <= highest_id and (each.is_firm or each.priority >= lowest_priority)
     }
 
     widest_gap = max(widest_gap, i128(slot.start) - end)
     end = slot.end
     if not slot.is_firm { lowest_priority = min(lowest_priority, slot.priority) }
-    lowest_id = min(lowest_id, slot.message.id)
-    highest_id = max(highest_id, slot.message.id)
+    lowest_id = min(lowest_id, slot.tag.id)
+    highest_id = max(highest_id, slot.tag.id)
   }
 
   Run { slots: Frozen.of(slots), start, end, widest_gap, lowest_priority, lowest_id, highest_id }
@@ -57,8 +56,8 @@ fn Run.push(edit self, slot: Slot) {
   @widest_gap = max(@widest_gap, i128(slot.start) - @end)
   @end = slot.end
   if not slot.is_firm { @lowest_priority = min(@lowest_priority, slot.priority) }
-  @lowest_id = min(@lowest_id, slot.message.id)
-  @highest_id = max(@highest_id, slot.message.id)
+  @lowest_id = min(@lowest_id, slot.tag.id)
+  @highest_id = max(@highest_id, slot.tag.id)
   @slots.edit_value(slots => slots.push(slot))
 }
 
@@ -109,16 +108,14 @@ fn Slots.end(self) -> Tick? {
   @runs.last()?.end
 }
 
-// The first slot that a message has from some tick on.
-fn Slots.find(self, message: Tag, from: Tick) -> Slot? {
-  claim if result is some(slot) {
-    @has(slot) and slot.message == message and slot.start >= from
-  }
+// The first slot that a parcel has from some tick on.
+fn Slots.find(self, tag: Tag, from: Tick) -> Slot? {
+  claim if result is some(slot) { @has(slot) and slot.tag == tag and slot.start >= from }
 
   for run in @runs[@first_to_end_after(from)..] {
-    if not run.may_have(message.id) { continue }
+    if not run.may_have(tag.id) { continue }
     later = run.slots[run.slots.partition_point(slot => slot.start < from)..]
-    if later.first_where(slot => slot.message == message) is some(slot) { return slot }
+    if later.first_where(slot => slot.tag == tag) is some(slot) { return slot }
   }
 
   none
@@ -252,22 +249,20 @@ fn Slots.push(edit self, slot: Slot) {
   }
 }
 
-// Removes any slot that a message has.
-fn Slots.free(edit self, message: Tag) {
-  claim every slot: Slot {
-    @has(slot) == ((old self).has(slot) and slot.message != message)
-  }
+// Removes any slot that a parcel has.
+fn Slots.free(edit self, tag: Tag) {
+  claim every slot: Slot { @has(slot) == ((old self).has(slot) and slot.tag != tag) }
 
   for at in reverse 0..@runs.size {
     invariant (old @runs)[..at].is_prefix_of(@runs)
     invariant every slot: Slot {
       @has(slot)
-        == ((old self).has(slot) and (slot.message != message or is_among(slot, (old @runs)[..at])))
+        == ((old self).has(slot) and (slot.tag != tag or is_among(slot, (old @runs)[..at])))
     }
 
-    if not @runs[at].may_have(message.id) { continue }
-    if not @runs[at].slots.any(slot => slot.message == message) { continue }
-    @replace_runs(at, at + 1, @runs[at].slots.filter(slot => slot.message != message))
+    if not @runs[at].may_have(tag.id) { continue }
+    if not @runs[at].slots.any(slot => slot.tag == tag) { continue }
+    @replace_runs(at, at + 1, @runs[at].slots.filter(slot => slot.tag != tag))
   }
 }
 
@@ -284,7 +279,7 @@ fn Slots.forget_past(edit self, tick: Tick) {
 fn Slots.change(edit self, id: Int, changed: pure fn(Slot) -> Slot) {
   proved require every slot: Slot {
     (changed(slot).start, changed(slot).end) == (slot.start, slot.end)
-      and (slot.message.id == id or changed(slot) == slot)
+      and (slot.tag.id == id or changed(slot) == slot)
   }
 
   claim every slot in (old self).items() { @has(changed(slot)) }

@@ -5,7 +5,7 @@ fn random_tick(edit rng: Rng) -> Tick { rng.below(3000) * ticks_per_byte }
 
 fn random_request(edit rng: Rng, number: Int) -> Request {
   Request {
-    message: Tag { id: number / 50, piece: number % 50 },
+    tag: Tag { id: number / 50, piece: number % 50 },
     size: if rng.chance(0.002) { rng.between(1, 900) } else { rng.between(1, 3) },
     priority: if rng.chance(0.98) { 1 } else { rng.below(3) },
     deadline: Moment.epoch(),
@@ -27,8 +27,8 @@ fn gaps_in(plain: [Slot], request: Request, earliest: Tick, end: Tick) -> List<(
 }
 
 fn put_in_both(edit slots: Slots, edit plain: List<Slot>, request: Request, start: Tick) {
-  Request { message, size, priority, .. } = request
-  slot = Slot { message, size, priority, is_firm: false, start, end: start + request.length() }
+  Request { tag, size, priority, .. } = request
+  slot = Slot { tag, size, priority, is_firm: false, start, end: start + request.length() }
   losers = plain.filter(each => each.start < slot.end and slot.start < each.end)
   expect slots.put(slot) == losers
   plain.retain(each => not losers.has(each))
@@ -38,8 +38,8 @@ fn put_in_both(edit slots: Slots, edit plain: List<Slot>, request: Request, star
 // Changes one slot, or those of its message, or those before it.
 fn change_both(edit slots: Slots, edit plain: List<Slot>, edit rng: Rng) {
   chosen = rng.choice(plain) else return
-  message = chosen.message
-  expect slots.find(message, chosen.start) == chosen and slots.find(message, chosen.end) is none
+  tag = chosen.tag
+  expect slots.find(tag, chosen.start) == chosen and slots.find(tag, chosen.end) is none
   match rng.below(100) {
     0 => {
       slots.forget_past(chosen.start + rng.below(2))
@@ -47,30 +47,30 @@ fn change_both(edit slots: Slots, edit plain: List<Slot>, edit rng: Rng) {
     }
     1..=9 => {
       priority = rng.below(3)
-      slots.change(message.id, slot => if slot.message.id == message.id {
+      slots.change(tag.id, slot => if slot.tag.id == tag.id {
         Slot { ..slot, priority }
       } else {
         slot
       })
 
       for edit slot in plain {
-        if slot.message.id == message.id { slot.priority = priority }
+        if slot.tag.id == tag.id { slot.priority = priority }
       }
     }
     10..=49 => {
-      slots.change(message.id, slot => if slot.message == message {
+      slots.change(tag.id, slot => if slot.tag == tag {
         Slot { ..slot, is_firm: true }
       } else {
         slot
       })
 
       for edit slot in plain {
-        if slot.message == message { slot.is_firm = true }
+        if slot.tag == tag { slot.is_firm = true }
       }
     }
     else => {
-      slots.free(message)
-      plain.retain(slot => slot.message != message)
+      slots.free(tag)
+      plain.retain(slot => slot.tag != tag)
     }
   }
 }

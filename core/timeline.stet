@@ -1,10 +1,10 @@
-// The room on one contact. A contact sends one message at a time, so each booking is a slot of its
-// window. A mere total of bytes would let a message use room that's gone before it gets there.
+// The room on one contact. A contact sends one parcel at a time, so each booking is a slot of its
+// window. A mere total of bytes would let a parcel use room that's gone before it gets there.
 //
 // Slots are measured in ticks. A tick is the time that the contact takes to send a millionth of a
 // byte, so a byte and a microsecond are both whole numbers of ticks, and rounding wastes no room.
 //
-// Here, and in the plan and the search, a piece of a message is a message like any other.
+// What's booked is a parcel: a whole message, or one piece of one. A Tag names it.
 import ./contact { Contact }
 import ./tag { Tag }
 
@@ -14,14 +14,9 @@ const ticks_per_byte = 1_000_000
 
 type Tick = i128 where -(1 << 123) <= it <= 1 << 123
 
-// What a message asks of each contact on its way.
-pub data Request {
-  message: Tag,
-  size: Int,
-  priority: Int,
-  deadline: Moment,
-  may_displace: Bool = true,
-} where size > 0
+// What a parcel asks of each contact on its way.
+pub data Request { tag: Tag, size: Int, priority: Int, deadline: Moment, may_displace: Bool = true }
+  where size > 0
 
 fn Request.length(self) -> i128 { i128(@size) * ticks_per_byte }
 
@@ -30,10 +25,10 @@ fn Request.can_displace(self, slot: Slot) -> Bool {
 }
 
 pub data Slot {
-  message: Tag,
+  tag: Tag,
   size: Int,
   priority: Int,
-  // Its message has been released, so it can't be called back to make room.
+  // Its parcel has been released, so it can't be called back to make room.
   is_firm: Bool,
   start: Tick,
   end: Tick,
@@ -46,7 +41,7 @@ pub data Slot {
 // One contact's part in a message's journey. It arrives when its last byte does.
 pub data Hop { contact: Text, from: Text, to: Text, departs: Moment, arrives: Moment }
 
-// How many messages of one size some room would hold, and a limit on the bytes that would still fit
+// How many parcels of one size some room would hold, and a limit on the bytes that would still fit
 // in any one gap.
 pub data Places { count: i128 = 0, most_left: i128 = 0 }
 
@@ -55,13 +50,13 @@ pub fn Places.add(edit self, more: Places) {
   @most_left = max(@most_left, more.most_left)
 }
 
-// A waiting message's loss of its slot to one that has left, and had lost its own.
+// A waiting parcel's loss of its slot to one that has left, and had lost its own.
 pub data Displacement { loser: Tag, winner: Tag }
 
 pub type Timeline {
   pub readonly contact: Contact,
   pub readonly slots: Slots,
-  // The messages that were sent on it and no longer fit, each at its turn.
+  // The parcels that were sent on it and no longer fit, each at its turn.
   pub readonly overflow: List<Slot> = [],
 } where contact.rate > 0 and contact.start < contact.end and contact.delay >= 0s
   claim every slot in @slots.items() { is_in_window(@contact, slot.start, slot.end) }
@@ -98,7 +93,7 @@ pub fn Timeline.booked_bytes(self, now: Moment) -> i128 {
   total
 }
 
-// Returns when a message that's ready at this end would reach the other, if it can in time.
+// Returns when a parcel that's ready at this end would reach the other, if it can in time.
 pub fn Timeline.earliest_arrival(self, request: Request, ready: Moment) -> Moment? {
   claim if result is some(arrives) { ready < arrives <= request.deadline }
   claim every hop: Hop {
@@ -111,7 +106,7 @@ pub fn Timeline.earliest_arrival(self, request: Request, ready: Moment) -> Momen
   arrival(@contact, slot)
 }
 
-// The last time, from `ready` on, at which a message could get here and still be sent in time.
+// The last time, from `ready` on, at which a parcel could get here and still be sent in time.
 pub fn Timeline.last_chance(self, request: Request, ready: Moment) -> Moment? {
   _ = try @earliest_slot(request, ready)
   var in_time = max(ready, @contact.start), too_late = min(@contact.end, request.deadline)
@@ -123,19 +118,19 @@ pub fn Timeline.last_chance(self, request: Request, ready: Moment) -> Moment? {
   in_time
 }
 
-// How many messages like one could be sent in time, in the room that it may take.
+// How many parcels like one could be sent in time, in the room that it may take.
 pub fn Timeline.places_for(self, request: Request, ready: Moment) -> Places {
   if @is_full() { return Places {} }
   @slots.places_for(request, tick_at(@contact, max(ready, @contact.start)), @last_tick(request))
 }
 
-// The tick by which a message has to have been sent, to be inside the window and on time.
+// The tick by which a parcel has to have been sent, to be inside the window and on time.
 fn Timeline.last_tick(self, request: Request) -> i128 {
   last_micros = min(@contact.end.micros(), request.deadline.micros() - @contact.delay.micros())
   i128(last_micros) * @contact.rate
 }
 
-// Books the earliest slot that brings a message in by its deadline, if there is one. The messages
+// Books the earliest slot that brings a parcel in by its deadline, if there is one. The parcels
 // whose slots it takes are added to `displaced`.
 pub fn Timeline.book(
   edit self,
@@ -150,60 +145,57 @@ pub fn Timeline.book(
     (hop.contact, hop.from, hop.to) == (@contact.id, @contact.from, @contact.to)
   }
 
-  // It leaves every slot alone, unless that has a lower priority and its message is still waiting.
+  // It leaves every slot alone, unless that has a lower priority and its parcel is still waiting.
   claim every other in (old @slots).items() { @slots.has(other) or gives_way(other, request) }
   claim every slot in @slots.items() { (old @slots).has(slot) or is_made_for(slot, request) }
 
   // Nobody loses a slot without being told, and only those that have to give way are told.
-  claim every other in (old @slots).items() { @slots.has(other) or displaced.has(other.message) }
-  claim every id in old displaced { displaced.has(id) }
-  claim every id in displaced {
-    (old displaced).has(id)
-      or any other in (old @slots).items() { other.message == id and gives_way(other, request) }
+  claim every other in (old @slots).items() { @slots.has(other) or displaced.has(other.tag) }
+  claim every tag in old displaced { displaced.has(tag) }
+  claim every tag in displaced {
+    (old displaced).has(tag)
+      or any other in (old @slots).items() { other.tag == tag and gives_way(other, request) }
   }
 
-  // The hop's times cover a slot that's booked for the whole message.
+  // The hop's times cover a slot that's booked for the whole parcel.
   claim if result is some(hop) {
     any slot in @slots.items() { is_made_for(slot, request) and covers(@contact, hop, slot) }
   }
 
   slot = try @earliest_slot(request, ready)
-  displaced.append(@slots.put(slot).map(loser => loser.message))
+  displaced.append(@slots.put(slot).map(loser => loser.tag))
   hop_in(@contact, slot)
 }
 
-// Keeps a message's slot from being displaced.
-pub fn Timeline.make_firm(edit self, message: Tag) {
+// Keeps a parcel's slot from being displaced.
+pub fn Timeline.make_firm(edit self, tag: Tag) {
   claim @has_terms_of(old self)
-  claim every slot in (old @slots).items() { @slots.has(firmed(slot, message)) }
+  claim every slot in (old @slots).items() { @slots.has(firmed(slot, tag)) }
   claim every slot in @slots.items() {
-    any was in (old @slots).items() { slot == firmed(was, message) }
+    any was in (old @slots).items() { slot == firmed(was, tag) }
   }
 
-  @slots.change(message.id, slot => Slot {
-    ..slot,
-    is_firm: slot.is_firm or slot.message == message,
-  })
+  @slots.change(tag.id, slot => Slot { ..slot, is_firm: slot.is_firm or slot.tag == tag })
 }
 
 // Sets the priority of the slots of all of a message's pieces.
 pub fn Timeline.set_priority(edit self, id: Int, priority: Int) {
   claim @has_terms_of(old self) and @is_reranked(old self, id, priority)
 
-  @slots.change(id, slot => if slot.message.id == id { Slot { ..slot, priority } } else { slot })
+  @slots.change(id, slot => if slot.tag.id == id { Slot { ..slot, priority } } else { slot })
 }
 
-// Gives up a message's slot, if it has one here.
-pub fn Timeline.free(edit self, message: Tag) {
+// Gives up a parcel's slot, if it has one here.
+pub fn Timeline.free(edit self, tag: Tag) {
   claim @has_terms_of(old self)
   claim every slot: Slot {
-    @slots.has(slot) == ((old @slots).has(slot) and slot.message != message)
+    @slots.has(slot) == ((old @slots).has(slot) and slot.tag != tag)
   }
 
-  @slots.free(message)
+  @slots.free(tag)
 }
 
-// Takes on new terms, which are known to make some messages late. Returns the messages whose slots
+// Takes on new terms, which are known to make some parcels late. Returns the parcels whose slots
 // don't hold under them. Those that have left look for room again, and each slot that they take is
 // added to `displaced`. That suits only a later hop, or a contact whose stations change.
 pub fn Timeline.revise(
@@ -216,24 +208,24 @@ pub fn Timeline.revise(
   proved require displaced.is_empty()
   claim @contact == old contact and not @is_full()
 
-  // A message displaces only waiting ones of lower priority, and only if it gets room.
+  // A parcel displaces only waiting ones of lower priority, and only if it gets room.
   claim every each in displaced {
     is_allowed(each, old self, @contact, late) and @has_firm_slot(each.winner)
   }
 
   // A slot keeps its turn if the rate is no lower and the new window has room for it there.
   claim every slot in (old @slots).items() {
-    if outlasts(slot, old @contact, @contact) and not late.has(slot.message) {
+    if outlasts(slot, old @contact, @contact) and not late.has(slot.tag) {
       (any kept in @slots.items() { is_carried_over(kept, slot, old @contact, @contact) })
-        or any each in displaced { each.loser == slot.message }
+        or any each in displaced { each.loser == slot.tag }
     } else {
-      result.has(slot.message)
+      result.has(slot.tag)
     }
   }
 
-  claim every id in result {
+  claim every tag in result {
     any slot in (old @slots).items() {
-      slot.message == id and (late.has(id) or not outlasts(slot, old @contact, @contact))
+      slot.tag == tag and (late.has(tag) or not outlasts(slot, old @contact, @contact))
     }
   }
 
@@ -246,11 +238,11 @@ pub fn Timeline.revise(
   var lost = List<Slot>()
   for at, slot in slots {
     invariant every each in lost {
-      slots.has(each) and (late.has(each.message) or not outlasts(each, was.contact, @contact))
+      slots.has(each) and (late.has(each.tag) or not outlasts(each, was.contact, @contact))
     }
 
     invariant every each in slots[..at] {
-      if outlasts(each, was.contact, @contact) and not late.has(each.message) {
+      if outlasts(each, was.contact, @contact) and not late.has(each.tag) {
         any kept in @slots.items() { is_carried_over(kept, each, was.contact, @contact) }
       } else {
         lost.has(each)
@@ -264,7 +256,7 @@ pub fn Timeline.revise(
       }
     }
 
-    if not late.has(slot.message) and carry_over(slot, was.contact, @contact) is some(kept) {
+    if not late.has(slot.tag) and carry_over(slot, was.contact, @contact) is some(kept) {
       prove every i in 0..at {
         revised_start(slots[i], was.contact, @contact) + slots[i].size * ticks_per_byte
           <= kept.start
@@ -278,12 +270,12 @@ pub fn Timeline.revise(
     }
   }
 
-  // A message that has left will still come this way, so it keeps some room if it can.
+  // A parcel that has left will still come this way, so it keeps some room if it can.
   if @contact.from == was.contact.from and @contact.to == was.contact.to {
     spec kept = @slots.items()
     for slot in lost {
       invariant every each in kept {
-        @slots.has(each) or any one in displaced { one.loser == each.message }
+        @slots.has(each) or any one in displaced { one.loser == each.tag }
       }
 
       invariant every each in @slots.items() {
@@ -298,7 +290,7 @@ pub fn Timeline.revise(
       spec before = @slots
       losers = @book_again(slot, departure(was.contact, slot))
       spec told = displaced
-      displaced.append(losers.map(loser => Displacement { loser, winner: slot.message }))
+      displaced.append(losers.map(loser => Displacement { loser, winner: slot.tag }))
       prove every each in told { displaced.has(each) }
       prove every at, loser in losers { displaced[told.size + at].loser == loser }
       prove every loser in losers {
@@ -306,12 +298,12 @@ pub fn Timeline.revise(
       }
 
       prove every each in kept {
-        before.has(each) or any one in displaced { one.loser == each.message }
+        before.has(each) or any one in displaced { one.loser == each.tag }
       }
     }
   }
 
-  lost.map(slot => slot.message)
+  lost.map(slot => slot.tag)
 }
 
 // The slot in the ticks of a revised contact, if that can still send it at its turn, and as
@@ -337,11 +329,11 @@ fn revised_tick(tick: Tick, was: Contact, revised: Contact) -> Tick {
   tick.floor_div(was.rate) * revised.rate + ticks_into_it
 }
 
-// Brings a hop up to date, after a revision that has kept its message's slot.
-pub fn Timeline.retime(self, hop: Hop, message: Tag, deadline: Moment) -> Hop {
-  claim @is_retimed(result, hop, message) and result.arrives <= deadline
+// Brings a hop up to date, after a revision that has kept its parcel's slot.
+pub fn Timeline.retime(self, hop: Hop, tag: Tag, deadline: Moment) -> Hop {
+  claim @is_retimed(result, hop, tag) and result.arrives <= deadline
 
-  retimed = hop_in(@contact, @slot_for(hop, message) else panic("its slot was kept"))
+  retimed = hop_in(@contact, @slot_for(hop, tag) else panic("its slot was kept"))
   if retimed != Hop { ..hop, arrives: min(retimed.arrives, deadline) } {
     panic("a slot that's kept departs when it did, and arrives in time")
   }
@@ -351,57 +343,56 @@ pub fn Timeline.retime(self, hop: Hop, message: Tag, deadline: Moment) -> Hop {
 
 // How many ticks after a booked hop's departure, which is rounded down, its slot starts. A revision
 // that keeps the slot doesn't change this.
-pub fn Timeline.offset(self, hop: Hop, message: Tag) -> Int {
+pub fn Timeline.offset(self, hop: Hop, tag: Tag) -> Int {
   claim 0 <= result < @contact.rate
   claim any slot in @slots.items() {
-    slot.message == message and brings_in(@contact, hop, result, slot.size, hop.arrives)
+    slot.tag == tag and brings_in(@contact, hop, result, slot.size, hop.arrives)
   }
 
-  slot = @slot_for(hop, message) else panic("a booked hop has a slot")
+  slot = @slot_for(hop, tag) else panic("a booked hop has a slot")
   if hop_in(@contact, slot) != hop { panic("a booked hop has its slot's times") }
   Int(slot.start.floor_mod(@contact.rate))
 }
 
-// When a message is now to depart on a hop, if it still has room here. A revision may put that off.
-pub fn Timeline.departure_of(self, hop: Hop, message: Tag) -> Moment? {
+// When a parcel is now to depart on a hop, if it still has room here. A revision may put that off.
+pub fn Timeline.departure_of(self, hop: Hop, tag: Tag) -> Moment? {
   claim if result is some(departs) {
-    departs >= hop.departs
-      and every time: Moment { time > departs or @has_room_from(time, message) }
+    departs >= hop.departs and every time: Moment { time > departs or @has_room_from(time, tag) }
   }
 
-  departure(@contact, try @slot_for(hop, message))
+  departure(@contact, try @slot_for(hop, tag))
 }
 
-fn Timeline.slot_for(self, hop: Hop, message: Tag) -> Slot? {
+fn Timeline.slot_for(self, hop: Hop, tag: Tag) -> Slot? {
   claim if result is some(slot) {
-    @slots.has(slot) and slot.message == message and slot.start >= tick_at(@contact, hop.departs)
+    @slots.has(slot) and slot.tag == tag and slot.start >= tick_at(@contact, hop.departs)
   }
 
-  @slots.find(message, tick_at(@contact, hop.departs))
+  @slots.find(tag, tick_at(@contact, hop.departs))
 }
 
-// Gives a message that has left the earliest room there is. Returns those whose slots it takes.
+// Gives a parcel that has left the earliest room there is. Returns those whose slots it takes.
 fn Timeline.book_again(edit self, slot: Slot, ready: Moment) -> List<Tag> {
   claim @has_terms_of(old self)
   claim every each in (old @slots).items() {
-    @slots.has(each) or (not each.is_firm and result.has(each.message))
+    @slots.has(each) or (not each.is_firm and result.has(each.tag))
   }
 
-  claim every id in result {
-    @has_firm_slot(slot.message) and any each in (old @slots).items() {
-      each.message == id and not each.is_firm and each.priority < slot.priority
+  claim every loser in result {
+    @has_firm_slot(slot.tag) and any each in (old @slots).items() {
+      each.tag == loser and not each.is_firm and each.priority < slot.priority
     }
   }
 
   claim every each in @slots.items() {
-    (old @slots).has(each) or stands_for(each, firmed(slot, slot.message))
+    (old @slots).has(each) or stands_for(each, firmed(slot, slot.tag))
   }
 
-  Slot { message, size, priority, .. } = slot
+  Slot { tag, size, priority, .. } = slot
   deadline = @contact.end + @contact.delay
-  request = Request { message, size, priority, deadline }
+  request = Request { tag, size, priority, deadline }
   found = @earliest_slot(request, ready) else return []
-  @slots.put(Slot { ..found, is_firm: true }).map(loser => loser.message)
+  @slots.put(Slot { ..found, is_firm: true }).map(loser => loser.tag)
 }
 
 // Drops the slots that are over, so that a contact that never closes doesn't keep them all. But one
@@ -430,11 +421,11 @@ fn Timeline.earliest_slot(self, request: Request, ready: Moment) -> Slot? {
   length = request.length()
   earliest = tick_at(@contact, max(ready, @contact.start))
   start = try @slots.first_room(request, earliest, @last_tick(request) - length)
-  Request { message, size, priority, .. } = request
-  Slot { message, size, priority, is_firm: false, start, end: start + length }
+  Request { tag, size, priority, .. } = request
+  Slot { tag, size, priority, is_firm: false, start, end: start + length }
 }
 
-// Whether a contact joins a hop's stations, and has the time to send a message from its departure.
+// Whether a contact joins a hop's stations, and has the time to send a parcel from its departure.
 pub fn can_send(contact: Contact, hop: Hop, size: Int) -> Bool {
   claim result == has_time_for(contact, hop, size)
 
@@ -444,7 +435,7 @@ pub fn can_send(contact: Contact, hop: Hop, size: Int) -> Bool {
     and tick_at(contact, hop.departs) + i128(size) * ticks_per_byte <= tick_at(contact, contact.end)
 }
 
-// Whether a contact brings a message in by a deadline, if it starts `offset` ticks after a hop's
+// Whether a contact brings a parcel in by a deadline, if it starts `offset` ticks after a hop's
 // departure.
 pub fn is_in_time(contact: Contact, hop: Hop, offset: Int, size: Int, deadline: Moment) -> Bool {
   claim result == brings_in(contact, hop, offset, size, deadline)
@@ -480,12 +471,12 @@ fn moment(micros: i128) -> Moment {
   Moment.checked_from_micros(Int(micros)) else panic("a slot is in its window, and is on time")
 }
 
-// Whether it's the same contact, and is as full of sent messages.
+// Whether it's the same contact, and is as full of sent parcels.
 pub spec fn Timeline.has_terms_of(self, other: Timeline) -> Bool {
   @contact == other.contact and @overflow == other.overflow
 }
 
-// Whether a message could be sent from `start` on: after it's ready, inside the window, in time for
+// Whether a parcel could be sent from `start` on: after it's ready, inside the window, in time for
 // its deadline, and in the way of nobody that it may not displace.
 spec fn Timeline.has_room(self, request: Request, ready: Moment, start: Int) -> Bool {
   end = start + request.size * ticks_per_byte
@@ -497,7 +488,7 @@ spec fn Timeline.has_room(self, request: Request, ready: Moment, start: Int) -> 
     and @slots.is_clear(request, start)
 }
 
-// Whether there's room to send a message between a hop's times, whatever the request's deadline.
+// Whether there's room to send a parcel between a hop's times, whatever the request's deadline.
 pub spec fn Timeline.could_carry(self, hop: Hop, request: Request) -> Bool {
   hop.from == @contact.from and hop.to == @contact.to and any start: Tick {
     @has_room(Request { ..request, deadline: hop.arrives }, hop.departs, start)
@@ -577,42 +568,40 @@ pub spec fn is_allowed(
   late: Set<Tag>,
 ) -> Bool {
   any loser in before.slots.items() {
-    loser.message == displacement.loser
-      and not loser.is_firm
-      and any winner in before.slots.items() {
-        winner.message == displacement.winner
-          and winner.is_firm
-          and loser.priority < winner.priority
-          and (late.has(winner.message) or not outlasts(winner, before.contact, revised))
-      }
+    loser.tag == displacement.loser and not loser.is_firm and any winner in before.slots.items() {
+      winner.tag == displacement.winner
+        and winner.is_firm
+        and loser.priority < winner.priority
+        and (late.has(winner.tag) or not outlasts(winner, before.contact, revised))
+    }
   }
 }
 
-// Whether a message has a slot that starts no sooner than some time.
-pub spec fn Timeline.has_room_from(self, time: Moment, message: Tag) -> Bool {
+// Whether a parcel has a slot that starts no sooner than some time.
+pub spec fn Timeline.has_room_from(self, time: Moment, tag: Tag) -> Bool {
   any slot in @slots.items() {
-    slot.message == message and slot.start >= time.micros() * @contact.rate
+    slot.tag == tag and slot.start >= time.micros() * @contact.rate
   }
 }
 
-spec fn Timeline.has_firm_slot(self, message: Tag) -> Bool {
-  any slot in @slots.items() { slot.message == message and slot.is_firm }
+spec fn Timeline.has_firm_slot(self, tag: Tag) -> Bool {
+  any slot in @slots.items() { slot.tag == tag and slot.is_firm }
 }
 
 pub spec fn is_made_for(slot: Slot, request: Request) -> Bool {
-  slot.message == request.message
+  slot.tag == request.tag
     and slot.size == request.size
     and slot.priority == request.priority
     and not slot.is_firm
 }
 
-pub spec fn firmed(slot: Slot, message: Tag) -> Slot {
-  Slot { ..slot, is_firm: slot.is_firm or slot.message == message }
+pub spec fn firmed(slot: Slot, tag: Tag) -> Slot {
+  Slot { ..slot, is_firm: slot.is_firm or slot.tag == tag }
 }
 
 // A slot as it is once the message with some id has a new priority.
 pub spec fn reranked(slot: Slot, id: Int, priority: Int) -> Slot {
-  if slot.message.id == id { Slot { ..slot, priority } } else { slot }
+  if slot.tag.id == id { Slot { ..slot, priority } } else { slot }
 }
 
 // Whether the only change is that a message's slots have a new priority.
@@ -625,17 +614,17 @@ pub spec fn Timeline.is_reranked(self, before: Timeline, id: Int, priority: Int)
     }
 }
 
-// Whether a hop is true to a message's slot here, and differs from what it was only in its arrival.
-pub spec fn Timeline.is_retimed(self, hop: Hop, was: Hop, message: Tag) -> Bool {
+// Whether a hop is true to a parcel's slot here, and differs from what it was only in its arrival.
+pub spec fn Timeline.is_retimed(self, hop: Hop, was: Hop, tag: Tag) -> Bool {
   hop == Hop { ..was, arrives: hop.arrives }
     and hop.departs < hop.arrives
     and (hop.from, hop.to) == (@contact.from, @contact.to)
-    and any slot in @slots.items() { slot.message == message and covers(@contact, hop, slot) }
+    and any slot in @slots.items() { slot.tag == tag and covers(@contact, hop, slot) }
 }
 
 // Whether two slots differ at most in their times.
 pub spec fn stands_for(slot: Slot, earlier: Slot) -> Bool {
-  slot.message == earlier.message
+  slot.tag == earlier.tag
     and slot.size == earlier.size
     and slot.priority == earlier.priority
     and slot.is_firm == earlier.is_firm

@@ -6,8 +6,8 @@ fn window(rate: Int, delay: Duration = 0s) -> Timeline {
   Timeline(Contact { id: "pass", from: "a", to: "b", start: at(10), end: at(20), rate, delay })
 }
 
-fn request(message: Int, size: Int) -> Request {
-  Request { message: whole(message), size, priority: 0, deadline: at(100) }
+fn request(id: Int, size: Int) -> Request {
+  Request { tag: whole(id), size, priority: 0, deadline: at(100) }
 }
 
 // Books a message that shouldn't displace another.
@@ -26,8 +26,8 @@ test "a message waits for the window, and arrives when its last byte does" {
 
 test "a contact can be filled to the byte, though no message takes a whole number of microseconds" {
   var timeline = window(1200)
-  for message in 0..12 {
-    expect timeline.book_freely(request(message, 1000), at(0)) is not none
+  for id in 0..12 {
+    expect timeline.book_freely(request(id, 1000), at(0)) is not none
   }
 
   expect timeline.booked_bytes(at(0)) == 12_000
@@ -83,12 +83,12 @@ test "the largest sizes, rates and times don't overflow" {
   most = Int.max_value()
   var timeline =
     Timeline(Contact { id: "c", from: "a", to: "b", start: first, end: last, rate: most })
-  for message in 1..=2 {
+  for id in 1..=2 {
     hop = try timeline.book_freely(
-      Request { message: whole(message), size: most, priority: 0, deadline: last },
+      Request { tag: whole(id), size: most, priority: 0, deadline: last },
       first,
     )
-    expect hop.arrives == first + 1s * message
+    expect hop.arrives == first + 1s * id
   }
 
   expect timeline.booked_bytes(first) == 2 * i128(most)
