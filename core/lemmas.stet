@@ -10,7 +10,7 @@ pub spec fn Schedule.is_settled(self) -> Bool {
 // equals all who are. Those can only free room that it could have taken anyway.
 spec fn Schedule.overlooks_nobody(self, turns: [Turn]) -> Bool {
   every tag: Tag {
-    if @status(tag) is some(:flagged) and not any turn in turns { turn.id == tag.id } {
+    if @is_without_room(tag) and not any turn in turns { turn.id == tag.id } {
       @is_rightly_flagged(tag)
         and every turn in turns { turn.priority <= priority_of(@entries, tag) }
     }
@@ -118,7 +118,7 @@ spec fn Schedule.displaces_only(self, before: Schedule, id: Int, losers: [Tag]) 
       @message(id) is some(winner)
         and priority_of(@entries, other) < winner.priority
         and before.status(other) is some(:booked(_))
-        and @status(other) is some(:flagged)
+        and @is_without_room(other)
     } else {
       other.id == id or @entries.get(other) == before.entries.get(other)
     }
@@ -140,7 +140,7 @@ spec fn Schedule.has_moved_up(
       if tags.has(tag) {
         @is_put_off(tag, before, 0s)
       } else if losers.has(tag) {
-        before.status(tag) is some(:booked(_)) and @status(tag) is some(:flagged)
+        before.status(tag) is some(:booked(_)) and @is_without_room(tag)
       } else {
         @entries.get(tag) == before.entries.get(tag)
       }
@@ -611,7 +611,7 @@ proof fn still_flags_rightly(before: Schedule, after: Schedule) {
   claim after.flags_rightly()
 
   prove every tag: Tag {
-    if tag.is_whole() and after.status(tag) is some(:flagged) { after.has_no_route(tag) }
+    if tag.is_whole() and after.is_without_room(tag) { after.has_no_route(tag) }
   } by {
     gains_no_route(before, after, tag)
   }

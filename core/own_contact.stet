@@ -86,10 +86,10 @@ fn Timeline.keep_in_order(edit self, slots: [Slot], change: Revision) -> List<Ta
       stays_in_order(slots[i], slot, change.was, @contact)
     }
 
-    if @place_for(slot, change) is some(place) {
+    if @refit(slot, change) is some(refitted) {
       spec before = self
-      @add_place(place)
-      proof keeps_places(before, self, change)
+      @add_slot(refitted)
+      proof keeps_refitted(before, self, change)
     } else {
       lost.push(slot.tag)
     }
@@ -120,8 +120,8 @@ fn Timeline.put_sent_first(edit self, slots: [Slot], change: Revision) -> List<T
 
   var others = slots.filter(slot => not change.has_sent(slot)), lost = List<Tag>()
   if @contact.rate < change.was.rate { others.sort_by(slot => slot.turn()) }
-  var spare: i128 = tick_at(@contact, @contact.end) - tick_at(@contact, @contact.start)
-  for slot in sent { spare -= slot.length() }
+  var ticks_left: i128 = tick_at(@contact, @contact.end) - tick_at(@contact, @contact.start)
+  for slot in sent { ticks_left -= slot.length() }
   for at, slot in others {
     invariant @contact == old @contact and @is_made_from(slots, change)
     invariant every each in sent { @has_kept(each, change) }
@@ -130,12 +130,12 @@ fn Timeline.put_sent_first(edit self, slots: [Slot], change: Revision) -> List<T
       any each in others { each.tag == tag }
     }
 
-    if @place_for(slot, change) is some(place) and @can_spare(place, spare) {
+    if @refit(slot, change) is some(refitted) and @can_still_carry(refitted, ticks_left) {
       spec before = self
-      @add_place(place)
-      proof keeps_places(before, self, change)
+      @add_slot(refitted)
+      proof keeps_refitted(before, self, change)
       prove @has_refitted(slot, change)
-      spare -= slot.length()
+      ticks_left -= slot.length()
     } else {
       lost.push(slot.tag)
     }
@@ -157,46 +157,46 @@ fn Timeline.add_sent(edit self, sent: [Slot], change: Revision) {
     invariant @adds_only(old self, sent)
 
     turn = revised_tick(slot.turn(), change.was, @contact)
-    place = slot.moved(turn, max(turn, @slots.end() else tick_at(@contact, @contact.start)))
-    if not @is_full() and fits(@contact, place) {
-      @add_place(place)
+    refitted = slot.moved(turn, max(turn, @slots.end() else tick_at(@contact, @contact.start)))
+    if not @is_full() and fits(@contact, refitted) {
+      @add_slot(refitted)
     } else {
       @overflow.push(slot.moved(turn, turn))
     }
   }
 }
 
-fn Timeline.add_place(edit self, place: Slot) {
-  proved require is_in_window(@contact, place.start, place.end)
-  proved require place.is_firm or (not @is_full() and place.lag == 0)
-  proved require every slot in @slots.items() { not overlap(slot, place) }
+fn Timeline.add_slot(edit self, refitted: Slot) {
+  proved require is_in_window(@contact, refitted.start, refitted.end)
+  proved require refitted.is_firm or (not @is_full() and refitted.lag == 0)
+  proved require every slot in @slots.items() { not overlap(slot, refitted) }
   claim @has_terms_of(old self)
   claim every slot: Slot {
-    @slots.has(slot) == (slot == place or (old @slots).has(slot))
+    @slots.has(slot) == (slot == refitted or (old @slots).has(slot))
   }
 
-  claim @slots.has(place) and every slot in (old @slots).items() { @slots.has(slot) }
+  claim @slots.has(refitted) and every slot in (old @slots).items() { @slots.has(slot) }
 
-  _ = @slots.put(place)
+  _ = @slots.put(refitted)
 }
 
 // A full contact keeps only a released parcel that's ahead of the sent ones that don't fit, and
 // only if it has the ticks for all of them.
-fn Timeline.can_spare(self, place: Slot, spare: i128) -> Bool {
+fn Timeline.can_still_carry(self, refitted: Slot, ticks_left: i128) -> Bool {
   first_over = @overflow.first() else return true
-  place.is_firm and place.end <= first_over.start and place.length() <= spare
+  refitted.is_firm and refitted.end <= first_over.start and refitted.length() <= ticks_left
 }
 
 // The time that a parcel has on the revised contact, among those that have theirs already.
-fn Timeline.place_for(self, slot: Slot, change: Revision) -> Slot? {
+fn Timeline.refit(self, slot: Slot, change: Revision) -> Slot? {
   proved require slot.is_firm or slot.lag == 0
-  claim if result is some(place) {
-    is_refitted(place, slot, @contact, change)
-      and is_in_window(@contact, place.start, place.end)
-      and (place.is_firm or place.lag == 0)
+  claim if result is some(refitted) {
+    is_refitted(refitted, slot, @contact, change)
+      and is_in_window(@contact, refitted.start, refitted.end)
+      and (refitted.is_firm or refitted.lag == 0)
       and (@contact.rate < change.was.rate
-        or place.start <= revised_start(slot, change.was, @contact))
-      and every other in @slots.items() { not overlap(other, place) }
+        or refitted.start <= revised_start(slot, change.was, @contact))
+      and every other in @slots.items() { not overlap(other, refitted) }
   } else {
     is_failed(slot, @contact, change)
       or any other in @slots.items() { other.end > revised_start(slot, change.was, @contact) }
@@ -293,12 +293,12 @@ pub spec fn takes_longer(revised: Contact, was: Contact) -> Bool {
   revised.rate < was.rate or revised.delay > was.delay
 }
 
-// Whether a place is for the same parcel and turn as a slot, and is in time if that's released.
-pub spec fn is_refitted(place: Slot, slot: Slot, revised: Contact, change: Revision) -> Bool {
-  stands_for(place, slot)
-    and place.start - place.lag == revised_at(slot.start - slot.lag, change.was, revised)
+// Whether a slot is for the same parcel and turn as another, and is in time if that's released.
+pub spec fn is_refitted(refitted: Slot, slot: Slot, revised: Contact, change: Revision) -> Bool {
+  stands_for(refitted, slot)
+    and refitted.start - refitted.lag == revised_at(slot.start - slot.lag, change.was, revised)
     and if takes_longer(revised, change.was) and change.released.get(slot.tag) is some(deadline) {
-      ends_in_time(place, revised, deadline)
+      ends_in_time(refitted, revised, deadline)
     } else {
       true
     }
@@ -306,7 +306,7 @@ pub spec fn is_refitted(place: Slot, slot: Slot, revised: Contact, change: Revis
 
 pub spec fn Timeline.has_refitted(self, slot: Slot, change: Revision) -> Bool {
   opaque
-  any place in @slots.items() { is_refitted(place, slot, @contact, change) }
+  any refitted in @slots.items() { is_refitted(refitted, slot, @contact, change) }
 }
 
 pub spec fn Timeline.has_kept(self, sent: Slot, change: Revision) -> Bool {
@@ -315,8 +315,8 @@ pub spec fn Timeline.has_kept(self, sent: Slot, change: Revision) -> Bool {
 
 // Whether it has no parcels but some, and only sent ones don't fit.
 spec fn Timeline.is_made_from(self, slots: [Slot], change: Revision) -> Bool {
-  (every place in @slots.items() {
-    any slot in slots { stands_for(place, slot) }
+  (every refitted in @slots.items() {
+    any slot in slots { stands_for(refitted, slot) }
   })
     and every each in @overflow {
       any slot in slots { stands_for(each, slot) and change.has_sent(slot) }
@@ -325,8 +325,8 @@ spec fn Timeline.is_made_from(self, slots: [Slot], change: Revision) -> Bool {
 
 spec fn Timeline.adds_only(self, before: Timeline, sent: [Slot]) -> Bool {
   (every slot in before.slots.items() { @slots.has(slot) })
-    and (every place in @slots.items() {
-      before.slots.has(place) or any slot in sent { stands_for(place, slot) }
+    and (every refitted in @slots.items() {
+      before.slots.has(refitted) or any slot in sent { stands_for(refitted, slot) }
     })
     and every each in @overflow {
       before.overflow.has(each) or any slot in sent { stands_for(each, slot) }
@@ -337,7 +337,7 @@ pub spec fn Timeline.is_empty(self) -> Bool {
   @overflow.is_empty() and every slot: Slot { not @slots.has(slot) }
 }
 
-proof fn keeps_places(before: Timeline, after: Timeline, change: Revision) {
+proof fn keeps_refitted(before: Timeline, after: Timeline, change: Revision) {
   require after.has_terms_of(before)
     and every slot in before.slots.items() { after.slots.has(slot) }
   claim every slot: Slot {

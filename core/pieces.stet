@@ -36,7 +36,8 @@ pub fn Schedule.message_status(self, id: Int) -> read Status? {
   @status(last)
 }
 
-fn Schedule.is_flagged(self, id: Int) -> Bool { @message_status(id) is some(:flagged) }
+// Whether any parcel of a message is without room.
+fn Schedule.needs_room(self, id: Int) -> Bool { @message_status(id) is some(:flagged) }
 
 // The parcels of a message that have yet to be confirmed, in order.
 fn Schedule.tags_of(self, id: Int) -> List<Tag> {
@@ -54,9 +55,9 @@ fn Schedule.tags_of(self, id: Int) -> List<Tag> {
   tags.filter(tag => @entries.has(tag))
 }
 
-// What a flagged message needs room for, if it's split.
+// What a message needs room for, if it's split.
 fn Schedule.load_of(self, id: Int) -> Load? {
-  tags = @tags_of(id).filter(tag => not tag.is_whole() and @entries[tag].status is :flagged)
+  tags = @tags_of(id).filter(tag => not tag.is_whole() and @entries[tag].is_without_room())
   if tags.is_empty() { none } else { Load(tags.map(tag => @entries[tag].request(tag))) }
 }
 
@@ -74,7 +75,7 @@ fn Schedule.book_message(edit self, id: Int) -> Outcome {
   claim @has_had_its_turn(id)
   claim every route: Route {
     if (old @entries).get(whole(id)) is some(entry)
-        and entry.status is :flagged
+        and entry.is_without_room()
         and (old self).offers(route, whole(id), entry.parcel) {
       @arrives_by(whole(id), route.arrives())
     }
@@ -126,7 +127,7 @@ fn Schedule.book_pieces(edit self, id: Int) -> List<Tag>? {
     if result is none { gains_no_route(old self, self, other) }
   }
 
-  tags = @tags_of(id).filter(tag => @entries[tag].status is :flagged)
+  tags = @tags_of(id).filter(tag => @entries[tag].is_without_room())
   requests = tags.map(tag => @entries[tag].request(tag))
   destination = @messages[id].destination
   if not @plan.could_book_all(@station, destination, requests, @now, tag => @entries[tag].route()) {
@@ -138,9 +139,9 @@ fn Schedule.book_pieces(edit self, id: Int) -> List<Tag>? {
     invariant @is_sound() and @only_rebooks(old self) and @follows_fairly(old self)
     invariant has_same_terms(old @plan.timelines, @plan.timelines)
     invariant @displaces_only(old self, id, displaced)
-    invariant every each in tags[at..] { @status(each) is some(:flagged) }
+    invariant every each in tags[at..] { @is_without_room(each) }
     invariant every each: Tag {
-      if each.id == id and @status(each) is some(:flagged) { tags[at..].has(each) }
+      if each.id == id and @is_without_room(each) { tags[at..].has(each) }
     }
 
     invariant every other: Tag {
@@ -184,7 +185,7 @@ fn Schedule.give_up(edit self, id: Int) -> Outcome {
     invariant has_same_terms(old @plan.timelines, @plan.timelines)
     invariant every each: Tag {
       if booked[..at].has(each) {
-        @status(each) is some(:flagged)
+        @is_without_room(each)
       } else {
         @entries.get(each) == (old @entries).get(each)
       }

@@ -32,8 +32,8 @@ pub fn Schedule.set_priority(edit self, id: Int, priority: Int) -> Bool {
   if priority < was {
     // Its room is news to the flagged messages that now outrank it.
     if not booked.is_empty() { @rebook([], up_to: was) }
-  } else if @is_flagged(id) {
-    _ = @place(id)
+  } else if @needs_room(id) {
+    _ = @book_at_once(id)
   } else if not booked.is_empty() {
     displaced = @move_all_up(booked)
     spec moved = self
@@ -75,7 +75,7 @@ fn Schedule.record_priority(edit self, id: Int, priority: Int) {
 }
 
 // Moves some parcels of one priority up, one by one. Returns those that they displace, which are
-// left flagged.
+// left without room.
 fn Schedule.move_all_up(edit self, tags: [Tag]) -> List<Tag> {
   spec priority = if tags.first() is some(first) { priority_of(old @entries, first) } else { 0 }
 

@@ -136,12 +136,14 @@ pub spec fn Schedule.flags_rightly(self) -> Bool {
 }
 
 spec fn Schedule.is_rightly_flagged(self, tag: Tag) -> Bool {
-  @status(tag) is not some(:flagged)
+  not @is_without_room(tag)
     or if tag.is_whole() { @has_no_route(tag) } else { @has_none_booked(tag.id) }
 }
 
+spec fn Schedule.is_without_room(self, tag: Tag) -> Bool { @status(tag) is some(:flagged) }
+
 pub spec fn Schedule.lacks_room(self, id: Int) -> Bool {
-  any tag: Tag { tag.id == id and @status(tag) is some(:flagged) }
+  any tag: Tag { tag.id == id and @is_without_room(tag) }
 }
 
 pub spec fn Schedule.has_none_booked(self, id: Int) -> Bool {
@@ -285,7 +287,7 @@ spec fn Schedule.is_made_late_by(self, tag: Tag, revised: Contact) -> Bool {
   @added_delay(revised) > 0s and match entry.status {
     :booked(route) => any at in 0..route.hops.size {
       route.hops[at].contact == revised.id
-        and time_to_spare(route, at, expires) < @added_delay(revised).micros()
+        and slack(route, at, expires) < @added_delay(revised).micros()
     }
     :released(route) => terms(@plan.timelines, revised.id) is some(was) and any slot: Slot {
       holds(@plan.timelines, revised.id, slot)
@@ -328,7 +330,7 @@ spec fn first_deadline(route: Route, expires: Moment) -> Moment {
 }
 
 // The microseconds from a hop's arrival to the next one's departure, or from the last to an expiry.
-spec fn time_to_spare(route: Route, at: Int, expires: Moment) -> Int {
+spec fn slack(route: Route, at: Int, expires: Moment) -> Int {
   hop = route.hops.get(at) else return 0
   (route.hops.get(at + 1)?.departs else expires).micros() - hop.arrives.micros()
 }

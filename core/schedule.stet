@@ -57,11 +57,18 @@ pub data Expiry { id: Int, message: Message, confirmed: List<Int> }
 
 pub data Progress { released: List<Release>, expired: List<Expiry>, notices: List<Notice> }
 
-// How a parcel stands. A piece that's flagged is one without room.
+// How a parcel stands. It holds the caller's Status, so that its route can be lent without a copy.
 pub type Entry { parcel: Parcel, status: Status } where parcel.size > 0
   claim if @status is :booked(route) | :released(route) {
     route.hops[route.hops.size - 1].to == @parcel.destination and route.arrives() <= @parcel.expires
   }
+
+// The status of a parcel that has no room. Within a call, that's also so of one that's new, or is
+// waiting to be rebooked. Its message is flagged only once it has been tried, and `flag` has given
+// notice. By the time that the caller can look, the two are the same.
+const without_room = Status.flagged
+
+fn Entry.is_without_room(self) -> Bool { @status is :flagged }
 
 fn Entry.request(self, tag: Tag) -> Request {
   Request { tag, size: @parcel.size, priority: @parcel.priority, deadline: @parcel.expires }
@@ -318,7 +325,7 @@ fn Schedule.would_be_late(self, tag: Tag, revised: Contact) -> Bool {
   :booked(route) = entry.status else return false
   at = route.hops.find_where(hop => hop.contact == revised.id) else return false
   offset = @plan.timelines[revised.id].offset(route.hops[at], tag)
-  proof timeline.has_time_to_spare(
+  proof timeline.has_the_slack(
     @plan.timelines[revised.id].contact,
     revised,
     route.hops[at],
@@ -481,7 +488,7 @@ fn Schedule.share_room(edit self, unbooked: [Tag]) {
     }
 
     prove every tag: Tag {
-      if priority_of(@entries, tag) < priority and @status(tag) is some(:flagged) {
+      if priority_of(@entries, tag) < priority and @is_without_room(tag) {
         priorities[..at].has(priority_of(@entries, tag))
       }
     }
@@ -509,7 +516,7 @@ fn Schedule.all_turns(self, just_unbooked: Set<Int>) -> List<Turn> {
     }
 
     if entry.status is :released(_) { continue }
-    was_flagged = entry.status is :flagged and not just_unbooked.has(tag.id)
+    was_flagged = entry.is_without_room() and not just_unbooked.has(tag.id)
     line.push(entry.turn(tag, was_flagged))
   }
 
@@ -558,7 +565,7 @@ fn Schedule.share_among(edit self, equals: [Turn], priority: Int) {
   claim every turn in equals { @has_had_its_turn(turn.id) }
 
   @book_flagged(equals, priority)
-  lost = equals.filter(turn => not turn.was_flagged and @is_flagged(turn.id))
+  lost = equals.filter(turn => not turn.was_flagged and @needs_room(turn.id))
   var losers = lost.map(turn => Loser { id: turn.id, load: @load_of(turn.id) })
   tags = equals.sorted_by(turn => turn.id).flat_map(turn => @tags_of(turn.id))
 
@@ -590,7 +597,7 @@ fn Schedule.share_among(edit self, equals: [Turn], priority: Int) {
   for turn in lost {
     invariant (booked.notices).is_prefix_of(@notices)
 
-    if @is_flagged(turn.id) { @flag(turn.id) }
+    if @needs_room(turn.id) { @flag(turn.id) }
   }
 
   proof stays_fair(old self, booked, self)
@@ -718,12 +725,14 @@ pub fn Schedule.add(edit self, take message: Message) -> Int {
 
   id = @next_id
   @next_id += 1
-  count = piece_count(message)
-  for piece in min(1, count)..count + 1 {
+
+  // A message that isn't split is one parcel, whose number is 0.
+  (first, last) = if message.split is none { (0, 0) } else { (1, piece_count(message)) }
+  for piece in first..last + 1 {
     invariant every tag: Tag {
-      if tag.id == id and min(1, count) <= tag.piece < piece {
+      if tag.id == id and first <= tag.piece < piece {
         @entries.get(tag) is some(entry)
-          and entry.status is :flagged
+          and entry.is_without_room()
           and is_part_of(entry.parcel, message, tag.piece)
           and (entry.parcel.priority, entry.parcel.expires) == (message.priority, message.expires)
       } else {
@@ -731,7 +740,7 @@ pub fn Schedule.add(edit self, take message: Message) -> Int {
       }
     }
 
-    @entries[Tag { id, piece }] = Entry { parcel: parcel_of(message, piece), status: :flagged }
+    @entries[Tag { id, piece }] = Entry { parcel: parcel_of(message, piece), status: without_room }
   }
 
   @messages[id] = message
@@ -741,9 +750,9 @@ pub fn Schedule.add(edit self, take message: Message) -> Int {
     gains_no_route(old self, self, other)
   }
 
-  prove if count == 0 { @parcel(whole(id)) == uncut(old message) }
-  if not @place(id) { @flag(id) }
-  prove @parcel(Tag { id, piece: count }) is not none
+  prove if last == 0 { @parcel(whole(id)) == uncut(old message) }
+  if not @book_at_once(id) { @flag(id) }
+  prove @parcel(Tag { id, piece: last }) is not none
   prove every other: Int {
     if other == id or (old self).has_unsent(other) { @has_unsent(other) }
   }
@@ -751,9 +760,9 @@ pub fn Schedule.add(edit self, take message: Message) -> Int {
   id
 }
 
-// Books a flagged message, and rebooks those that it displaces. Returns false, and changes nothing,
-// if it has no timely route.
-fn Schedule.place(edit self, id: Int) -> Bool {
+// Books a message that has no room, and rebooks those that it displaces. Returns false, and changes
+// nothing, if it has no timely route.
+fn Schedule.book_at_once(edit self, id: Int) -> Bool {
   proved require @is_sound() and @is_up_to_date() and @messages.has(id) and @has_none_booked(id)
   proved require every tag: Tag { tag.id == id or @is_rightly_flagged(tag) }
   claim @is_settled() and @follows_fairly(old self)
@@ -767,7 +776,7 @@ fn Schedule.place(edit self, id: Int) -> Bool {
 
   claim every route: Route {
     if (old @entries).get(whole(id)) is some(entry)
-        and entry.status is :flagged
+        and entry.is_without_room()
         and (old self).offers(route, whole(id), entry.parcel) {
       @arrives_by(whole(id), route.arrives())
     }
@@ -849,8 +858,8 @@ pub fn Schedule.confirm(edit self, tag: Tag) -> Bool {
     :booked(_) => @offer_canceled_room()
     :released(_) => {}
     // What's left of its message may fit without it.
-    :flagged => if @is_flagged(tag.id) {
-      _ = @place(tag.id)
+    :flagged => if @needs_room(tag.id) {
+      _ = @book_at_once(tag.id)
     } else {
       @known_flagged.swap_remove(tag.id)
     }
@@ -899,7 +908,7 @@ pub fn Schedule.advance(edit self, now: Moment) -> Progress {
 
   // A message can have room beyond its expiry, where a revised contact has put it.
   may_gain_room = now < @now
-    or @entries.any((_, entry) => entry.status is not :flagged and entry.parcel.expires <= now)
+    or @entries.any((_, entry) => not entry.is_without_room() and entry.parcel.expires <= now)
   last_advance = replace(edit @now, now)
   expired = @remove_expired()
 
@@ -962,9 +971,8 @@ fn Schedule.remove_expired(edit self) -> List<Expiry> {
   }
 
   claim has_same_terms(old @plan.timelines, @plan.timelines)
-  claim identical(@plan, old @plan) or any _, entry in old @entries {
-    entry.status is not :flagged and entry.parcel.expires <= @now
-  }
+  claim identical(@plan, old @plan)
+    or any _, entry in old @entries { not entry.is_without_room() and entry.parcel.expires <= @now }
 
   var expired = List<Expiry>()
   for id, message in @messages {
@@ -989,7 +997,7 @@ fn Schedule.remove_expired(edit self) -> List<Expiry> {
   for at, gone in expired {
     invariant every each in expired[..at] { not @messages.has(each.id) }
     invariant identical(@plan, old @plan) or any _, entry in old @entries {
-      entry.status is not :flagged and entry.parcel.expires <= @now
+      not entry.is_without_room() and entry.parcel.expires <= @now
     }
 
     invariant @is_sound()
@@ -1097,16 +1105,16 @@ fn Schedule.release(edit self, tag: Tag) -> Release {
   Release { id: tag.id, hop, piece: piece_of(@messages[tag.id], tag.piece) }
 }
 
-// Books a flagged parcel, and gives notice if that changes what the caller last knew. Returns the
-// parcels that it displaced, or none if it has no timely route.
-fn Schedule.book(edit self, tag: Tag, last_known: Status = :flagged) -> List<Tag>? {
-  proved require @is_sound() and @status(tag) is some(:flagged)
+// Books a parcel that has no room, and gives notice if that changes what the caller last knew.
+// Returns the parcels that it displaced, or none if it has no timely route.
+fn Schedule.book(edit self, tag: Tag, last_known: Status = without_room) -> List<Tag>? {
+  proved require @is_sound() and @is_without_room(tag)
   claim @is_sound() and @is_ahead(tag) and @follows_fairly(old self)
   claim has_same_terms(old @plan.timelines, @plan.timelines)
   claim if result is some(losers) {
     @status(tag) is some(:booked(_)) and is_increasing(losers)
   } else {
-    @status(tag) is some(:flagged) and @has_no_route(tag)
+    @is_without_room(tag) and @has_no_route(tag)
   }
 
   // It takes the earliest route that there is.
@@ -1119,7 +1127,7 @@ fn Schedule.book(edit self, tag: Tag, last_known: Status = :flagged) -> List<Tag
     if result is some(losers) and losers.has(other) {
       priority_of(@entries, other) < priority_of(@entries, tag)
         and (old self).status(other) is some(:booked(_))
-        and @status(other) is some(:flagged)
+        and @is_without_room(other)
     } else {
       other == tag or @entries.get(other) == (old @entries).get(other)
     }
@@ -1176,7 +1184,7 @@ fn Schedule.book(edit self, tag: Tag, last_known: Status = :flagged) -> List<Tag
   displaced
 }
 
-// Frees all of some parcels' room. They're left flagged until they're passed to `rebook`.
+// Frees all of some parcels' room. They have none until they're passed to `rebook`.
 fn Schedule.unbook(edit self, tags: [Tag], cause: Cause) {
   proved require @accounts_for_slots()
   proved require every tag: Tag { tags.has(tag) or @has_its_room(tag) }
@@ -1184,11 +1192,7 @@ fn Schedule.unbook(edit self, tags: [Tag], cause: Cause) {
   claim has_same_parcels(old @entries, @entries)
   claim has_same_terms(old @plan.timelines, @plan.timelines)
   claim every tag: Tag {
-    if tags.has(tag) {
-      @status(tag) is some(:flagged)
-    } else {
-      @entries.get(tag) == (old @entries).get(tag)
-    }
+    if tags.has(tag) { @is_without_room(tag) } else { @entries.get(tag) == (old @entries).get(tag) }
   }
 
   claim room.keeps_others(old @plan.timelines, @plan.timelines, tags)
@@ -1198,7 +1202,7 @@ fn Schedule.unbook(edit self, tags: [Tag], cause: Cause) {
   for at, tag in tags {
     invariant @accounts_for_slots() and has_same_parcels(old @entries, @entries)
     invariant every each: Tag { tags.has(each) or @has_its_room(each) }
-    invariant every each in tags[..at] { @status(each) is some(:flagged) }
+    invariant every each in tags[..at] { @is_without_room(each) }
 
     _ = @free_room(tag)
     @notify(tag, :unbooked(cause))
@@ -1212,7 +1216,7 @@ fn Schedule.unbook_displaced(edit self, displaced: [Displacement]) {
   claim has_same_terms(old @plan.timelines, @plan.timelines)
   claim every tag: Tag {
     if any each in displaced { each.loser == tag } {
-      @status(tag) is some(:flagged)
+      @is_without_room(tag)
     } else {
       @entries.get(tag) == (old @entries).get(tag)
         and (@has_its_room(tag) or not (old self).has_its_room(tag))
@@ -1226,7 +1230,7 @@ fn Schedule.unbook_displaced(edit self, displaced: [Displacement]) {
 
   for at, each in displaced {
     invariant every tag: Tag { @has_its_room(tag) or not (old self).has_its_room(tag) }
-    invariant every done in displaced[..at] { @status(done.loser) is some(:flagged) }
+    invariant every done in displaced[..at] { @is_without_room(done.loser) }
 
     _ = @free_room(each.loser)
     @notify(each.loser, :unbooked(:displaced(each.winner.id)))
@@ -1247,7 +1251,7 @@ fn Schedule.remove_message(edit self, id: Int) -> Bool {
   }
 
   claim if result {
-    any tag, entry in old @entries { tag.id == id and entry.status is not :flagged }
+    any tag, entry in old @entries { tag.id == id and not entry.is_without_room() }
   } else {
     identical(@plan, old @plan)
   }
@@ -1261,12 +1265,12 @@ fn Schedule.remove_message(edit self, id: Int) -> Bool {
     }
 
     invariant if had_room {
-      any each, entry in old @entries { each.id == id and entry.status is not :flagged }
+      any each, entry in old @entries { each.id == id and not entry.is_without_room() }
     } else {
       identical(@plan, old @plan)
     }
 
-    if @remove(tag).status is not :flagged { had_room = true }
+    if not @remove(tag).is_without_room() { had_room = true }
   }
 
   @messages.swap_remove(id)
@@ -1283,19 +1287,19 @@ fn Schedule.remove(edit self, tag: Tag) -> Entry {
     other == tag or @entries.get(other) == (old @entries).get(other)
   }
 
-  claim if result.status is :flagged { identical(@plan, old @plan) }
+  claim if result.is_without_room() { identical(@plan, old @plan) }
 
   entry = @entries.swap_remove(tag) else panic("the message is held")
   if entry.status is :booked(route) | :released(route) { @plan.free(tag, route) }
   entry
 }
 
-// Leaves a parcel flagged, with no room, and returns the status that it had.
+// Leaves a parcel without room, and returns the status that it had.
 fn Schedule.free_room(edit self, tag: Tag) -> Status {
   proved require @accounts_for_slots()
   claim is_freed(old @plan.timelines, @plan.timelines, tag)
   claim has_same_parcels(old @entries, @entries)
-  claim (old self).status(tag) == result and @status(tag) is some(:flagged)
+  claim (old self).status(tag) == result and @is_without_room(tag)
   claim every other: Tag {
     other == tag or @entries.get(other) == (old @entries).get(other)
   }
@@ -1303,7 +1307,7 @@ fn Schedule.free_room(edit self, tag: Tag) -> Status {
   claim @accounts_for_slots()
   claim every other: Tag { @has_its_room(other) or not (old self).has_its_room(other) }
 
-  status = replace(edit @entries[tag].status, :flagged)
+  status = replace(edit @entries[tag].status, without_room)
   if status is :booked(route) | :released(route) { @plan.free(tag, route) }
   status
 }
@@ -1350,7 +1354,7 @@ fn Schedule.line_up(self, just_unbooked: Set<Int>, up_to: Int) -> Heap<Turn> {
   proved require @accounts_for_parcels()
   claim @is_line(result.items(), up_to)
   claim every tag, entry in @entries {
-    if entry.status is :flagged and entry.parcel.priority <= up_to {
+    if entry.is_without_room() and entry.parcel.priority <= up_to {
       any turn in result.items() { turn.id == tag.id }
     }
   }
@@ -1364,7 +1368,7 @@ fn Schedule.line_up(self, just_unbooked: Set<Int>, up_to: Int) -> Heap<Turn> {
       }
     }
 
-    if entry.status is :flagged and entry.parcel.priority <= up_to {
+    if entry.is_without_room() and entry.parcel.priority <= up_to {
       join(edit line, entry.turn(tag, was_flagged: not just_unbooked.has(tag.id)))
     }
   }

@@ -661,7 +661,7 @@ pub proof fn good_news_leaves_time(was: Contact, revised: Contact, hop: Hop, siz
   claim has_time_for(revised, hop, size)
 }
 
-pub proof fn has_time_to_spare(
+pub proof fn has_the_slack(
   was: Contact,
   revised: Contact,
   hop: Hop,
