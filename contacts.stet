@@ -8,9 +8,11 @@ pub module
 
 import ./core/contact
 import ./core/message { uncut }
+import ./core/options
+import ./core/report { tag_of }
 import ./core/room
 import ./core/route
-import ./core/schedule { Schedule, tag_of }
+import ./core/schedule { Schedule }
 import ./core/split
 import ./core/tag { Tag, whole }
 import ./core/timeline
@@ -21,15 +23,15 @@ pub type Message = message.Message
 pub type Split = split.Split
 pub type Piece = split.Piece
 pub type BadSplit = split.BadSplit
-pub type Options = schedule.Options
-pub type Status = schedule.Status
-pub type PieceStatus = schedule.PieceStatus
+pub type Options = options.Options
+pub type Status = report.Status
+pub type PieceStatus = report.PieceStatus
 pub type Route = route.Route
 pub type Hop = timeline.Hop
-pub type Release = schedule.Release
-pub type Notice = schedule.Notice
-pub type Change = schedule.Change
-pub type Cause = schedule.Cause
+pub type Release = report.Release
+pub type Notice = report.Notice
+pub type Change = report.Change
+pub type Cause = report.Cause
 
 pub data Expired<Body: Owned> {
   id: Int,
@@ -359,7 +361,7 @@ pub fn Outbox.advance(edit self, now: Moment) -> Report<Body> {
     }
   }
 
-  schedule.Progress { released, expired, notices } = @schedule.advance(now)
+  report.Progress { released, expired, notices } = @schedule.advance(now)
   var handed_back = List<Expired<Body>>()
   spec gone = expired
   for at, expiry in take expired {
@@ -378,7 +380,7 @@ pub fn Outbox.advance(edit self, now: Moment) -> Report<Body> {
         or any each in handed_back { each.id == other }
     }
 
-    schedule.Expiry { id, message, confirmed } = take expiry
+    report.Expiry { id, message, confirmed } = take expiry
     body = @bodies.swap_remove(id) else panic("each scheduled message has a body")
     handed_back.push(Expired { id, message, body, confirmed })
   }

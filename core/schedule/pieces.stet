@@ -1,8 +1,6 @@
 // Ties a message's pieces together. The rest of the schedule treats each as a message of its own.
 part of schedule
 
-pub type PieceStatus = booked(Route) | released(Route) | sent | without_room
-
 // What came of trying to book a message.
 type Outcome =
   // These parcels were displaced.
