@@ -10,7 +10,6 @@ import ./core/contact
 import ./core/message { uncut }
 import ./core/options
 import ./core/report { tag_of }
-import ./core/room
 import ./core/route
 import ./core/schedule { Schedule }
 import ./core/split
@@ -394,7 +393,7 @@ pub fn Outbox.next_due(self) -> Moment? { @schedule.next_due() }
 // Says that a message has been sent. Until then it's kept, and if its contact closes first, it's
 // rebooked. Returns its body. Returns none, and does nothing, if it isn't held or is split.
 pub fn Outbox.confirm(edit self, id: Int) -> ignorable Body? {
-  claim room.keeps_firm(old @schedule.plan.timelines, @schedule.plan.timelines)
+  claim @schedule.keeps_firm(old @schedule)
   claim every other: Tag { other.id == id or @schedule.is_fair_to(other, old @schedule) }
   claim if (old self).message(id) is some(held) and held.split is none {
     identical(result, (old self).body(id)) and @body(id) is none
@@ -414,7 +413,7 @@ pub fn Outbox.confirm(edit self, id: Int) -> ignorable Body? {
 pub fn Outbox.confirm_piece(edit self, id: Int, piece: Int) -> ignorable Confirmation<Body> {
   spec sent = Tag { id, piece }
 
-  claim room.keeps_firm(old @schedule.plan.timelines, @schedule.plan.timelines)
+  claim @schedule.keeps_firm(old @schedule)
   claim every other: Tag { other == sent or @schedule.is_fair_to(other, old @schedule) }
   claim every other: Tag {
     other == sent or @schedule.parcel(other) == (old @schedule).parcel(other)

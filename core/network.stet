@@ -1,10 +1,10 @@
 // Finds the chain of contacts that arrives earliest. Being ready sooner never makes a message later
 // on a contact, so Dijkstra's search over the stations is exact.
-import ./room { Timelines, could_carry, offers }
+import ./rules/room { Timelines, could_carry, offers }
 import ./route { Route, last_hop_arrives_last }
 import ./timeline { Hop, Places, Request }
 
-part bottlenecks, network_proof
+part bottlenecks, rules/search
 
 // An index of which contacts leave each station. It refers to timelines by their positions, so it
 // has to be built again whenever a contact is added, removed or revised.

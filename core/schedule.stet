@@ -8,9 +8,9 @@ import ./plan { Plan }
 import ./report {
   Cause, Change, Expiry, Notice, PieceStatus, Progress, Release, Status, notice_of, tag_of,
 }
-import ./room {
+import ./rules/room {
   carries, has_same_terms, holds, is_added, is_freed, is_replanned, keeps_obstacles, keeps_slots,
-  offers, terms, overflow, is_time_for, keeps_time_for, keeps_firm,
+  offers, terms, overflow, is_time_for, keeps_time_for,
 }
 import ./route { Route, first_hop_departs_first }
 import ./tag { Tag, whole }
@@ -21,7 +21,11 @@ import ./timeline {
 
 part schedule/queueing, schedule/priority, schedule/revising, schedule/advancing
 part schedule/releasing, schedule/sharing, schedule/pieces, schedule/booking
-part rules, lemmas
+
+// The terms that the claims use, by subject. Where one takes a tag, what it says of a message goes
+// for one piece too.
+part rules/soundness, rules/parcels, rules/flagging, rules/fairness, rules/sent, rules/sharing
+part rules/priority, rules/revising, rules/revising_proof, rules/advancing
 
 // How a parcel stands. It holds the caller's Status, so that its route can be lent without a copy.
 pub type Entry { parcel: Parcel, status: Status } where parcel.size > 0

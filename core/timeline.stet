@@ -8,7 +8,8 @@
 import ./contact { Contact }
 import ./tag { Tag }
 
-part own_contact, slots
+part timeline/slots, timeline/own_contact
+part rules/one_contact, rules/runs, rules/new_terms, rules/own_contact
 
 const ticks_per_byte = 1_000_000
 
@@ -469,243 +470,4 @@ fn arrival(contact: Contact, slot: Slot) -> Moment {
 
 fn moment(micros: i128) -> Moment {
   Moment.checked_from_micros(Int(micros)) else panic("a slot is in its window, and is on time")
-}
-
-// Whether it's the same contact, and is as full of sent parcels.
-pub spec fn Timeline.has_terms_of(self, other: Timeline) -> Bool {
-  @contact == other.contact and @overflow == other.overflow
-}
-
-// Whether a parcel could be sent from `start` on: after it's ready, inside the window, in time for
-// its deadline, and in the way of nobody that it may not displace.
-spec fn Timeline.has_room(self, request: Request, ready: Moment, start: Int) -> Bool {
-  end = start + request.size * ticks_per_byte
-
-  not @is_full()
-    and ready.micros() * @contact.rate <= start
-    and is_in_window(@contact, start, end)
-    and end <= (request.deadline.micros() - @contact.delay.micros()) * @contact.rate
-    and @slots.is_clear(request, start)
-}
-
-// Whether there's room to send a parcel between a hop's times, whatever the request's deadline.
-pub spec fn Timeline.could_carry(self, hop: Hop, request: Request) -> Bool {
-  hop.from == @contact.from and hop.to == @contact.to and any start: Tick {
-    @has_room(Request { ..request, deadline: hop.arrives }, hop.departs, start)
-  }
-}
-
-pub proof fn Timeline.sending_takes_time(self, hop: Hop, request: Request) {
-  require @could_carry(hop, request)
-  claim @contact.start < hop.arrives and hop.departs < hop.arrives
-}
-
-pub proof fn leaves_room(
-  before: Timeline,
-  after: Timeline,
-  freed: Slot,
-  hop: Hop,
-  request: Request,
-) {
-  require before.slots.has(freed)
-    and is_made_for(freed, request)
-    and covers(before.contact, hop, freed)
-  require after.has_terms_of(before)
-    and hop.from == after.contact.from
-    and hop.to == after.contact.to
-  require every slot in after.slots.items() { before.slots.has(slot) and slot != freed }
-  claim after.could_carry(hop, request)
-
-  // The room is where the slot was.
-  prove after.has_room(Request { ..request, deadline: hop.arrives }, hop.departs, freed.start)
-}
-
-// Whether all the room that's firm, or is held with at least some priority, still is.
-pub spec fn blocks_as_much(before: Timeline, after: Timeline, priority: Int) -> Bool {
-  after.has_terms_of(before) and every was in before.slots.items() {
-    if was.is_firm or was.priority >= priority {
-      any slot in after.slots.items() {
-        (slot.start, slot.end) == (was.start, was.end)
-          and (slot.is_firm or slot.priority >= priority)
-      }
-    }
-  }
-}
-
-pub proof fn had_the_room(before: Timeline, after: Timeline, hop: Hop, request: Request) {
-  require blocks_as_much(before, after, request.priority)
-  require request.may_displace and after.could_carry(hop, request)
-  claim before.could_carry(hop, request)
-}
-
-// Whether a hop's times are its slot's, rounded outward to whole microseconds.
-pub spec fn covers(contact: Contact, hop: Hop, slot: Slot) -> Bool {
-  first = hop.departs.micros() * contact.rate
-  last = (hop.arrives.micros() - contact.delay.micros()) * contact.rate
-  first <= slot.start < first + contact.rate and last - contact.rate < slot.end <= last
-}
-
-pub spec fn has_time_for(contact: Contact, hop: Hop, size: Int) -> Bool {
-  (contact.from, contact.to) == (hop.from, hop.to)
-    and contact.start <= hop.departs
-    and size * 1_000_000 <= (contact.end.micros() - hop.departs.micros()) * contact.rate
-}
-
-pub spec fn brings_in(contact: Contact, hop: Hop, offset: Int, size: Int, by: Moment) -> Bool {
-  offset + size * 1_000_000
-    <= (by.micros() - contact.delay.micros() - hop.departs.micros()) * contact.rate
-}
-
-pub spec fn gives_way(slot: Slot, request: Request) -> Bool {
-  request.may_displace and slot.priority < request.priority and not slot.is_firm
-}
-
-// Whether the loser was waiting, and the winner had left, has a higher priority and lost its slot.
-pub spec fn is_allowed(
-  displacement: Displacement,
-  before: Timeline,
-  revised: Contact,
-  late: Set<Tag>,
-) -> Bool {
-  any loser in before.slots.items() {
-    loser.tag == displacement.loser and not loser.is_firm and any winner in before.slots.items() {
-      winner.tag == displacement.winner
-        and winner.is_firm
-        and loser.priority < winner.priority
-        and (late.has(winner.tag) or not outlasts(winner, before.contact, revised))
-    }
-  }
-}
-
-// Whether a parcel has a slot that starts no sooner than some time.
-pub spec fn Timeline.has_room_from(self, time: Moment, tag: Tag) -> Bool {
-  any slot in @slots.items() {
-    slot.tag == tag and slot.start >= time.micros() * @contact.rate
-  }
-}
-
-spec fn Timeline.has_firm_slot(self, tag: Tag) -> Bool {
-  any slot in @slots.items() { slot.tag == tag and slot.is_firm }
-}
-
-pub spec fn is_made_for(slot: Slot, request: Request) -> Bool {
-  slot.tag == request.tag
-    and slot.size == request.size
-    and slot.priority == request.priority
-    and not slot.is_firm
-}
-
-pub spec fn firmed(slot: Slot, tag: Tag) -> Slot {
-  Slot { ..slot, is_firm: slot.is_firm or slot.tag == tag }
-}
-
-// A slot as it is once the message with some id has a new priority.
-pub spec fn reranked(slot: Slot, id: Int, priority: Int) -> Slot {
-  if slot.tag.id == id { Slot { ..slot, priority } } else { slot }
-}
-
-// Whether the only change is that a message's slots have a new priority.
-pub spec fn Timeline.is_reranked(self, before: Timeline, id: Int, priority: Int) -> Bool {
-  opaque
-  @has_terms_of(before)
-    and (every slot in before.slots.items() { @slots.has(reranked(slot, id, priority)) })
-    and every slot in @slots.items() {
-      any was in before.slots.items() { slot == reranked(was, id, priority) }
-    }
-}
-
-// Whether a hop is true to a parcel's slot here, and differs from what it was only in its arrival.
-pub spec fn Timeline.is_retimed(self, hop: Hop, was: Hop, tag: Tag) -> Bool {
-  hop == Hop { ..was, arrives: hop.arrives }
-    and hop.departs < hop.arrives
-    and (hop.from, hop.to) == (@contact.from, @contact.to)
-    and any slot in @slots.items() { slot.tag == tag and covers(@contact, hop, slot) }
-}
-
-// Whether two slots differ at most in their times.
-pub spec fn stands_for(slot: Slot, earlier: Slot) -> Bool {
-  slot.tag == earlier.tag
-    and slot.size == earlier.size
-    and slot.priority == earlier.priority
-    and slot.is_firm == earlier.is_firm
-}
-
-// Whether a slot still holds under a contact's revised terms.
-pub spec fn outlasts(slot: Slot, was: Contact, revised: Contact) -> Bool {
-  start = revised_start(slot, was, revised)
-  sends_as_fast(revised, was) and is_in_window(revised, start, start + slot.size * ticks_per_byte)
-}
-
-pub spec fn is_carried_over(kept: Slot, slot: Slot, was: Contact, revised: Contact) -> Bool {
-  stands_for(kept, slot) and kept.start == revised_start(slot, was, revised)
-}
-
-spec fn revised_start(slot: Slot, was: Contact, revised: Contact) -> Int {
-  revised_at(slot.start, was, revised)
-}
-
-spec fn revised_at(tick: Int, was: Contact, revised: Contact) -> Int {
-  if was.rate <= 0 { return tick }
-  tick.floor_div(was.rate) * revised.rate
-    + if revised.rate < was.rate { 0 } else { tick.floor_mod(was.rate) }
-}
-
-pub proof fn outlasts_good_news(slot: Slot, was: Contact, revised: Contact) {
-  require was.rate > 0 and is_in_window(was, slot.start, slot.end)
-  require sends_as_fast(revised, was) and revised.start <= was.start and was.end <= revised.end
-  claim outlasts(slot, was, revised)
-}
-
-pub proof fn good_news_leaves_time(was: Contact, revised: Contact, hop: Hop, size: Int) {
-  require was.rate > 0 and size > 0 and has_time_for(was, hop, size) and is_no_worse(revised, was)
-  claim has_time_for(revised, hop, size)
-}
-
-pub proof fn has_the_slack(
-  was: Contact,
-  revised: Contact,
-  hop: Hop,
-  offset: Int,
-  size: Int,
-  by: Moment,
-) {
-  claim if 0 < was.rate <= revised.rate
-      and offset >= 0
-      and size > 0
-      and brings_in(was, hop, offset, size, hop.arrives)
-      and revised.delay.micros() - was.delay.micros() <= by.micros() - hop.arrives.micros() {
-    brings_in(revised, hop, offset, size, by)
-  }
-}
-
-proof fn stays_in_order(first: Slot, second: Slot, was: Contact, revised: Contact) {
-  require 0 < was.rate <= revised.rate and first.end <= second.start
-  claim revised_start(first, was, revised) + first.size * ticks_per_byte
-    <= revised_start(second, was, revised)
-}
-
-pub spec fn links_match(a: Contact, b: Contact) -> Bool {
-  a.from == b.from and a.to == b.to and a.rate == b.rate and a.delay == b.delay
-}
-
-pub spec fn sends_as_fast(a: Contact, b: Contact) -> Bool {
-  a.from == b.from and a.to == b.to and a.rate >= b.rate
-}
-
-pub spec fn is_no_worse(a: Contact, b: Contact) -> Bool {
-  sends_as_fast(a, b) and a.delay <= b.delay and a.start <= b.start and a.end >= b.end
-}
-
-pub spec fn is_over(contact: Contact, slot: Slot, now: Moment) -> Bool {
-  slot.end <= now.micros() * contact.rate
-}
-
-pub spec fn is_in_window(contact: Contact, start: Int, end: Int) -> Bool {
-  contact.start.micros() * contact.rate <= start and end <= contact.end.micros() * contact.rate
-}
-
-spec fn is_in_sequence(slots: [Slot]) -> Bool {
-  every j in 0..slots.size {
-    every i in 0..j { slots[i].end <= slots[j].start }
-  }
 }

@@ -95,7 +95,7 @@ pub fn Schedule.cancel(edit self, id: Int) {
 // there's no such parcel.
 pub fn Schedule.confirm(edit self, tag: Tag) -> Bool {
   proved require @is_settled()
-  claim keeps_firm(old @plan.timelines, @plan.timelines)
+  claim @keeps_firm(old self)
   claim @is_settled()
   claim every other: Tag { other == tag or @is_fair_to(other, old self) }
   claim has_same_terms(old @plan.timelines, @plan.timelines)

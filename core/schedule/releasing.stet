@@ -48,7 +48,7 @@ fn Schedule.release(edit self, tag: Tag) -> Release {
     other == tag or @entries.get(other) == (old @entries).get(other)
   }
 
-  claim keeps_firm(old @plan.timelines, @plan.timelines)
+  claim @keeps_firm(old self)
 
   :booked(route) = @entries[tag].status else panic("only booked messages were chosen")
   hop = copy route.first_hop()

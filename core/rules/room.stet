@@ -1,8 +1,8 @@
 // The words in which claims describe the room on a whole plan. Nothing here runs.
-import ./contact { Contact }
-import ./route { Route, is_timely }
-import ./tag { Tag }
-import ./timeline {
+import ../contact { Contact }
+import ../route { Route, is_timely }
+import ../tag { Tag }
+import ../timeline {
   Hop, Request, Slot, Timeline, covers, is_made_for, is_over, links_match, reranked,
 }
 
@@ -89,15 +89,6 @@ pub spec fn has_no_new_room(before: Timelines, after: Timelines, priority: Int) 
 pub spec fn has_same_terms(before: Timelines, after: Timelines) -> Bool {
   every id: Text {
     terms(after, id) == terms(before, id) and overflow(after, id) == overflow(before, id)
-  }
-}
-
-// Whether every slot that's firm is still there.
-pub spec fn keeps_firm(before: Timelines, after: Timelines) -> Bool {
-  every id: Text {
-    every slot: Slot {
-      if holds(before, id, slot) and slot.is_firm { holds(after, id, slot) }
-    }
   }
 }
 

@@ -1,0 +1,101 @@
+// What each step of booking and sharing out room may change.
+part of schedule
+
+spec fn Schedule.only_rebooks(self, before: Schedule) -> Bool {
+  every tag: Tag { @is_same_or_rebooked(before, tag) }
+}
+
+spec fn Schedule.is_same_or_rebooked(self, before: Schedule, tag: Tag) -> Bool {
+  @status(tag) == before.status(tag) or (@status(tag) is not some(:released(_)) and @is_ahead(tag))
+}
+
+spec fn Schedule.is_unchanged(self, before: Schedule) -> Bool {
+  identical(@entries, before.entries)
+    and plan.differ_only_in(before.plan.timelines, @plan.timelines, [])
+    and @notices == before.notices
+}
+
+// Whether a message's booking has changed nobody else, but for waiting parcels of lower priority.
+spec fn Schedule.displaces_only(self, before: Schedule, id: Int, losers: [Tag]) -> Bool {
+  every other: Tag {
+    if losers.has(other) {
+      @message(id) is some(winner)
+        and priority_of(@entries, other) < winner.priority
+        and before.status(other) is some(:booked(_))
+        and @is_without_room(other)
+    } else {
+      other.id == id or @entries.get(other) == before.entries.get(other)
+    }
+  }
+}
+
+// Whether some parcels are booked no later, and nobody else has changed or lost a slot, but for
+// some losers below a priority.
+spec fn Schedule.has_moved_up(
+  self,
+  before: Schedule,
+  tags: [Tag],
+  losers: [Tag],
+  priority: Int,
+) -> Bool {
+  room.keeps_others(before.plan.timelines, @plan.timelines, tags + losers)
+    and (every loser in losers { priority_of(@entries, loser) < priority })
+    and every tag: Tag {
+      if tags.has(tag) {
+        @is_put_off(tag, before, 0s)
+      } else if losers.has(tag) {
+        before.status(tag) is some(:booked(_)) and @is_without_room(tag)
+      } else {
+        @entries.get(tag) == before.entries.get(tag)
+      }
+    }
+}
+
+// Whether a message is still booked, and arrives at most some time later than it did.
+spec fn Schedule.is_put_off(self, tag: Tag, before: Schedule, by: Duration) -> Bool {
+  before.status(tag) is some(:booked(was))
+    and @status(tag) is some(:booked(route))
+    and route.arrives() <= was.arrives() + by
+}
+
+// Whether no message of at least some priority has come to be flagged while it has a route.
+spec fn Schedule.flags_as_rightly(self, before: Schedule, priority: Int) -> Bool {
+  every tag: Tag {
+    if priority_of(@entries, tag) >= priority and before.is_rightly_flagged(tag) {
+      @is_rightly_flagged(tag)
+    }
+  }
+}
+
+spec fn Schedule.has_had_its_turn(self, id: Int) -> Bool {
+  every tag: Tag { tag.id != id or @is_rightly_flagged(tag) }
+}
+
+// Whether each flagged message is still to have its turn, or is rightly flagged and outranks or
+// equals all who are. Those can only free room that it could have taken anyway.
+spec fn Schedule.overlooks_nobody(self, turns: [Turn]) -> Bool {
+  every tag: Tag {
+    if @is_without_room(tag) and not any turn in turns { turn.id == tag.id } {
+      @is_rightly_flagged(tag)
+        and every turn in turns { turn.priority <= priority_of(@entries, tag) }
+    }
+  }
+}
+
+// Whether a line has only messages that are held, up to some priority.
+spec fn Schedule.is_line(self, turns: [Turn], up_to: Int) -> Bool {
+  is_orderly(turns) and every turn in turns { @is_waiting(turn) and turn.priority <= up_to }
+}
+
+spec fn Schedule.is_waiting(self, turn: Turn) -> Bool {
+  @message(turn.id)?.priority == turn.priority
+}
+
+spec fn Schedule.all_have(self, turns: [Turn], priority: Int) -> Bool {
+  every turn in turns { @message(turn.id)?.priority == priority }
+}
+
+spec fn is_orderly(turns: [Turn]) -> Bool {
+  opaque
+  is_heap(turns, goes_first)
+}
