@@ -34,7 +34,7 @@ pub fn Schedule.advance(edit self, now: Moment) -> Progress {
 
   // Without this step, the proof that the others are untouched needs a long search.
   prove every tag in missed { (old self).is_overdue(tag, now) }
-  @unbook(missed, :missed_window)
+  @unbook(missed, _ => :missed_window)
   spec unbooked = self
   prove every tag: Tag { not @is_stranded(tag) }
   prove every tag: Tag {

@@ -64,7 +64,7 @@ fn Schedule.book(edit self, tag: Tag, last_known: Status = without_room) -> List
   displaced.dedup()
   prove every other: Tag { displaced.has(other) == losers.has(other) }
   spec told = @notices.size
-  @unbook(displaced, :displaced(tag.id))
+  @unbook(displaced, _ => :displaced(tag.id))
 
   // Without this step, a program that imports the package can't prove the last claim above.
   prove every other: Tag {
@@ -110,8 +110,11 @@ fn Schedule.move_up(edit self, tag: Tag) -> Move {
   Move { has_new_route: @entries[tag].status != status_before, displaced }
 }
 
-// Frees all of some parcels' room. They have none until they're passed to `rebook`.
-fn Schedule.unbook(edit self, tags: [Tag], cause: Cause) {
+// Frees all of some parcels' room, and tells each the cause for its position among them. They have
+// none until they're passed to `rebook` or `share_room`.
+fn Schedule.unbook(edit self, tags: [Tag], cause_at: pure fn(Int) -> Cause) {
+  spec told = old @notices.size
+
   proved require @accounts_for_slots()
   proved require every tag: Tag { tags.has(tag) or @has_its_room(tag) }
   claim @is_sound()
@@ -123,43 +126,22 @@ fn Schedule.unbook(edit self, tags: [Tag], cause: Cause) {
 
   claim room.keeps_others(old @plan.timelines, @plan.timelines, tags)
 
-  claim @notices == old @notices + tags.map(tag => notice_of(tag, :unbooked(cause)))
+  claim (old @notices).is_prefix_of(@notices) and @notices.size == told + tags.size
+  claim every at, tag in tags {
+    @notices[told + at] == notice_of(tag, :unbooked(cause_at(at)))
+  }
 
   for at, tag in tags {
     invariant @accounts_for_slots() and has_same_parcels(old @entries, @entries)
     invariant every each: Tag { tags.has(each) or @has_its_room(each) }
     invariant every each in tags[..at] { @is_without_room(each) }
+    invariant (old @notices).is_prefix_of(@notices) and @notices.size == told + at
+    invariant every i in 0..at {
+      @notices[told + i] == notice_of(tags[i], :unbooked(cause_at(i)))
+    }
 
     _ = @free_room(tag)
-    @notify(tag, :unbooked(cause))
-  }
-}
-
-// The same for parcels that have each lost a slot to one that's on its way.
-fn Schedule.unbook_displaced(edit self, displaced: [Displacement]) {
-  proved require @accounts_for_slots()
-  claim @accounts_for_slots() and has_same_parcels(old @entries, @entries)
-  claim has_same_terms(old @plan.timelines, @plan.timelines)
-  claim every tag: Tag {
-    if any each in displaced { each.loser == tag } {
-      @is_without_room(tag)
-    } else {
-      @entries.get(tag) == (old @entries).get(tag)
-        and (@has_its_room(tag) or not (old self).has_its_room(tag))
-    }
-  }
-
-  claim room.keeps_others(old @plan.timelines, @plan.timelines, displaced.map(each => each.loser))
-  claim @notices
-    == old @notices
-      + displaced.map(each => notice_of(each.loser, :unbooked(:displaced(each.winner.id))))
-
-  for at, each in displaced {
-    invariant every tag: Tag { @has_its_room(tag) or not (old self).has_its_room(tag) }
-    invariant every done in displaced[..at] { @is_without_room(done.loser) }
-
-    _ = @free_room(each.loser)
-    @notify(each.loser, :unbooked(:displaced(each.winner.id)))
+    @notify(tag, :unbooked(cause_at(at)))
   }
 }
 

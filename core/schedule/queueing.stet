@@ -149,7 +149,7 @@ pub fn Schedule.retry(edit self, tag: Tag) -> Bool {
   claim has_same_terms(old @plan.timelines, @plan.timelines)
 
   if @status(tag) is not some(:released(_)) { return false }
-  @unbook([tag], :missed_window)
+  @unbook([tag], _ => :missed_window)
   @rebook([tag])
   true
 }

@@ -28,7 +28,7 @@ pub fn Schedule.cancel_contact(edit self, contact: Str) -> Bool {
   if @plan.timeline(contact) is none { return false }
   @plan.remove(contact)
   broken = @dependents(contact)
-  @unbook(broken, :plan_changed)
+  @unbook(broken, _ => :plan_changed)
   @rebook(broken)
   true
 }
@@ -91,9 +91,10 @@ fn Schedule.take_new_terms(edit self, contact: Contact, added_delay: Duration) -
 
   @retime_all(kept, contact.id, added_delay)
   spec retimed = self
-  @unbook_displaced(displaced)
-  spec gave_way = self
-  @unbook(broken, :plan_changed)
+  @unbook(losers + broken, at => {
+    if displaced.get(at) is some(each) { :displaced(each.winner.id) } else { :plan_changed }
+  })
+
   prove every at, each in displaced { @gave_way(each.loser, contact, old self) } by {
     prove @notices[retimed.notices.size + at]
       == notice_of(each.loser, :unbooked(:displaced(each.winner.id)))
@@ -103,8 +104,7 @@ fn Schedule.take_new_terms(edit self, contact: Contact, added_delay: Duration) -
     if @status(tag) is some(:released(_)) {
       prove not broken.has(tag) and not losers.has(tag) and @status(tag) == replanned.status(tag)
       stays_in_time(contact, tag, old self, replanned, retimed)
-      stays_in_time(contact, tag, old self, retimed, gave_way)
-      stays_in_time(contact, tag, old self, gave_way, self)
+      stays_in_time(contact, tag, old self, retimed, self)
     }
   }
 
