@@ -1,6 +1,7 @@
 // Decides when each message goes, and decides again as things change. It never sees their bodies.
 // This file has its state. Each of its jobs has a part in schedule/.
 import ./contact { Contact }
+import ./line { Candidate, Line }
 import ./message { Message, Parcel, has_part, is_part_of, parcel_of, piece_count, piece_of, uncut }
 import ./network { Load }
 import ./options { Options }

@@ -7,6 +7,10 @@ spec fn priority_of(entries: Map<Tag, Entry>, tag: Tag) -> Int {
   entries.get(tag)?.parcel.priority else 0
 }
 
+spec fn Schedule.has_priority(self, id: Int, priority: Int) -> Bool {
+  @message(id)?.priority == priority
+}
+
 spec fn outranks(entries: Map<Tag, Entry>, tag: Tag, others: [Tag]) -> Bool {
   every other in others { priority_of(entries, other) < priority_of(entries, tag) }
 }

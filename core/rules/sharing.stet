@@ -29,6 +29,21 @@ spec fn Schedule.displaces_only(self, before: Schedule, id: Int, losers: [Tag]) 
   }
 }
 
+// Whether nobody has changed, but for some equals and some losers below their priority.
+spec fn Schedule.changes_only(
+  self,
+  before: Schedule,
+  equals: [Candidate],
+  losers: [Tag],
+  priority: Int,
+) -> Bool {
+  (every loser in losers { priority_of(@entries, loser) < priority }) and every tag: Tag {
+    @entries.get(tag) == before.entries.get(tag)
+      or losers.has(tag)
+      or any each in equals { each.id == tag.id }
+  }
+}
+
 // Whether some parcels are booked no later, and nobody else has changed or lost a slot, but for
 // some losers below a priority.
 spec fn Schedule.has_moved_up(
@@ -67,35 +82,18 @@ spec fn Schedule.flags_as_rightly(self, before: Schedule, priority: Int) -> Bool
   }
 }
 
-spec fn Schedule.has_had_its_turn(self, id: Int) -> Bool {
+spec fn Schedule.has_been_tried(self, id: Int) -> Bool {
   every tag: Tag { tag.id != id or @is_rightly_flagged(tag) }
 }
 
-// Whether each flagged message is still to have its turn, or is rightly flagged and outranks or
-// equals all who are. Those can only free room that it could have taken anyway.
-spec fn Schedule.overlooks_nobody(self, turns: [Turn]) -> Bool {
-  every tag: Tag {
-    if @is_without_room(tag) and not any turn in turns { turn.id == tag.id } {
-      @is_rightly_flagged(tag)
-        and every turn in turns { turn.priority <= priority_of(@entries, tag) }
-    }
-  }
+// Whether a parcel's message is still to be tried, or else is rightly flagged and outranks all who
+// are. Those can only free room that it could have taken anyway.
+spec fn Schedule.is_seen_to(self, tag: Tag, line: Line) -> Bool {
+  is_in_line(tag, line)
+    or (@is_rightly_flagged(tag)
+      and every each in line.items() { each.priority < priority_of(@entries, tag) })
 }
 
-// Whether a line has only messages that are held, up to some priority.
-spec fn Schedule.is_line(self, turns: [Turn], up_to: Int) -> Bool {
-  is_orderly(turns) and every turn in turns { @is_waiting(turn) and turn.priority <= up_to }
-}
-
-spec fn Schedule.is_waiting(self, turn: Turn) -> Bool {
-  @message(turn.id)?.priority == turn.priority
-}
-
-spec fn Schedule.all_have(self, turns: [Turn], priority: Int) -> Bool {
-  every turn in turns { @message(turn.id)?.priority == priority }
-}
-
-spec fn is_orderly(turns: [Turn]) -> Bool {
-  opaque
-  is_heap(turns, goes_first)
+spec fn is_in_line(tag: Tag, line: Line) -> Bool {
+  any each in line.items() { each.id == tag.id }
 }

@@ -70,7 +70,7 @@ fn Schedule.book_message(edit self, id: Int) -> Outcome {
   proved require @is_sound() and @messages.has(id)
   claim @is_sound() and @only_rebooks(old self) and @follows_fairly(old self)
   claim has_same_terms(old @plan.timelines, @plan.timelines)
-  claim @has_had_its_turn(id)
+  claim @has_been_tried(id)
   claim every route: Route {
     if (old @entries).get(whole(id)) is some(entry)
         and entry.is_without_room()

@@ -1,12 +1,12 @@
-// Decides who is offered room, and in what order.
+// Decides who is offered room, and in what order. There are three kinds of offer.
+// - `book_at_once` is for one message, which is new or has changed.
+// - `rebook` is for every message that has no room, once some has been lost or freed.
+// - `share_room` also moves the booked messages up. That takes a search for each of them, so it's
+//   kept for a plan that may have gained room, and for the advance after a cancellation.
+//
+// The last two go down a Line a priority at a time. A message displaces only lower priorities, so
+// whoever it displaces is still to come.
 part of schedule
-
-// A message's place in the line for room.
-type Turn { priority: Int, was_flagged: Bool, id: Int }
-
-// A message that has just lost its booking, and is tried after each move. If it's split, its load
-// saves going through its pieces every time.
-type Loser { id: Int, load: Load? }
 
 // Books a message that has no room, and rebooks those that it displaces. Returns false, and changes
 // nothing, if it has no timely route.
@@ -56,223 +56,176 @@ fn Schedule.rebook(edit self, unbooked: [Tag], up_to: Int = Int.max_value()) {
 
   claim @follows_fairly(old self)
 
-  var just_unbooked = Set.of(unbooked.map(tag => tag.id))
-  var line = @line_up(just_unbooked, up_to)
+  var line = @line_up(unbooked, entry => entry.is_without_room() and entry.parcel.priority <= up_to)
+  while line.next_equals() is some((priority, equals)) {
+    invariant every tag: Tag { not @is_without_room(tag) or @is_seen_to(tag, line) }
+    invariant every each in line.items() {
+      @has_priority(each.id, each.priority) and each.priority <= up_to
+    }
 
-  // Those that a message displaces come after it in the line, so none has a second turn unless
-  // an equal gives up its room.
-  while next_turn(edit line) is some(turn) {
-    invariant @overlooks_nobody(line.items())
-    invariant @is_sound() and has_same_terms(old @plan.timelines, @plan.timelines)
-    invariant @follows_fairly(old self) and @is_line(line.items(), up_to)
-    invariant every tag: Tag { @is_same_or_rebooked(old self, tag) }
+    invariant @is_sound() and @only_rebooks(old self) and @follows_fairly(old self)
+    invariant has_same_terms(old @plan.timelines, @plan.timelines)
     invariant every tag, entry in old @entries {
       if entry.parcel.priority > up_to { @entries.get(tag) == entry }
     }
 
     spec before = self
-    @take_turn(turn, edit line, edit just_unbooked)
+    round = @try_in_order(equals, priority, gives_notice: true)
     proof stays_fair(old self, before, self)
+    @add_to_line(round.displaced, edit line)
   }
 }
 
-// A line of the flagged messages, up to some priority.
-fn Schedule.line_up(self, just_unbooked: Set<Int>, up_to: Int) -> Heap<Turn> {
-  proved require @accounts_for_parcels()
-  claim @is_line(result.items(), up_to)
-  claim every tag, entry in @entries {
-    if entry.is_without_room() and entry.parcel.priority <= up_to {
-      any turn in result.items() { turn.id == tag.id }
-    }
-  }
-
-  var line = Heap<Turn>()
-  for tag, entry in @entries {
-    invariant @is_line(line.items(), up_to)
-    invariant every each, held in @entries {
-      if not _rest.has(each) and held.status is :flagged and held.parcel.priority <= up_to {
-        any turn in line.items() { turn.id == each.id }
-      }
-    }
-
-    if entry.is_without_room() and entry.parcel.priority <= up_to {
-      join(edit line, entry.turn(tag, was_flagged: not just_unbooked.has(tag.id)))
-    }
-  }
-
-  line
-}
-
-// Books a message from the line, and puts those that it displaces in the line.
-fn Schedule.take_turn(edit self, turn: Turn, edit line: Heap<Turn>, edit just_unbooked: Set<Int>) {
-  proved require @is_sound() and @is_waiting(turn) and @is_line(line.items(), turn.priority)
-  proved require @overlooks_nobody(line.items() + [turn])
-  claim @overlooks_nobody(line.items())
-  claim @is_sound() and has_same_terms(old @plan.timelines, @plan.timelines)
-  claim @follows_fairly(old self) and @is_line(line.items(), turn.priority)
-  claim every tag: Tag { @is_same_or_rebooked(old self, tag) }
-  claim every tag, entry in old @entries {
-    if entry.parcel.priority > turn.priority { @entries.get(tag) == entry }
-  }
-
-  displaced = match @book_message(turn.id) {
-    :booked(losers) => losers
-    :no_route => {
-      if not turn.was_flagged { @flag(turn.id) }
-      return
-    }
-    :gave_up => {
-      // Its room is news to the equals that have had their turns, and to the message itself.
-      line = @line_up(just_unbooked, turn.priority)
-      return
-    }
-  }
-
-  for at, tag in displaced {
-    invariant every each in (old line).items() { line.items().has(each) }
-    invariant every loser in displaced[..at] {
-      any each in line.items() { each.id == loser.id }
-    }
-
-    invariant @is_line(line.items(), turn.priority)
-
-    just_unbooked.add(tag.id)
-    join(edit line, @entries[tag].turn(tag, was_flagged: false))
-  }
-}
-
-fn join(edit line: Heap<Turn>, turn: Turn) {
-  proved require is_orderly(line.items())
-  claim is_orderly(line.items())
-  claim every each: Turn {
-    line.items().has(each) == ((old line).items().has(each) or each == turn)
-  }
-
-  line.push(turn, goes_first)
-}
-
-fn next_turn(edit line: Heap<Turn>) -> Turn? {
-  proved require is_orderly(line.items())
-  claim is_orderly(line.items())
-  claim every each: Turn {
-    (old line).items().has(each) == (line.items().has(each) or result == each)
-  }
-
-  claim every each in line.items() { result is some(first) and each.priority <= first.priority }
-
-  first = try line.pop(goes_first)
-
-  // A message joins the line once for each of its pieces, but has one turn for them all.
-  while line.peek() == first { _ = line.pop(goes_first) }
-
-  first
-}
-
-fn Entry.turn(self, tag: Tag, was_flagged: Bool) -> Turn {
-  Turn { priority: @parcel.priority, was_flagged, id: tag.id }
-}
-
-// The most urgent goes first, then one that had a booking until now, and then the oldest.
-fn goes_first(a: Turn, b: Turn) -> Bool {
-  (b.priority, a.was_flagged, a.id) < (a.priority, b.was_flagged, b.id)
-}
-
-// Offers a plan that may have gained room to every waiting message, one priority at a time, from
-// the highest down.
+// Offers a plan that may have gained room to every waiting message.
 fn Schedule.share_room(edit self, unbooked: [Tag]) {
   proved require @is_sound()
   claim @is_sound() and @flags_rightly() and @only_rebooks(old self) and @follows_fairly(old self)
   claim has_same_terms(old @plan.timelines, @plan.timelines)
 
-  line = @all_turns(Set.of(unbooked.map(tag => tag.id)))
-  by_priority = line.group_by(turn => turn.priority)
-  priorities = by_priority.keys().sorted()
-  prove every _, entry in @entries {
-    entry.status is :released(_) or priorities.has(entry.parcel.priority)
-  }
-
-  prove every turn in line { @message(turn.id)?.priority == turn.priority }
-
-  for at, priority in reverse priorities {
-    invariant has_same_terms(old @plan.timelines, @plan.timelines)
-    invariant @is_sound() and @only_rebooks(old self) and @follows_fairly(old self)
-    invariant every tag: Tag {
-      priorities[..at].has(priority_of(@entries, tag)) or @is_rightly_flagged(tag)
+  // The booked messages are in this line from the start, so they needn't join if they're displaced.
+  var line = @line_up(unbooked, entry => entry.status is not :released(_))
+  while line.next_equals() is some((priority, equals)) {
+    invariant every tag, entry in @entries {
+      entry.status is :released(_) or @is_seen_to(tag, line)
     }
+
+    invariant every each in line.items() { @has_priority(each.id, each.priority) }
+    invariant @is_sound() and @only_rebooks(old self) and @follows_fairly(old self)
+    invariant has_same_terms(old @plan.timelines, @plan.timelines)
 
     spec before = self
-    equals = by_priority[priority]
-    prove every turn in equals { line.has(turn) and turn.priority == priority }
-    prove every tag, entry in @entries {
-      entry.status is :released(_)
-        or entry.parcel.priority != priority
-        or any turn in equals { turn.id == tag.id }
-    }
-
     @share_among(equals, priority)
-    prove every tag: Tag {
-      if priority_of(@entries, tag) == priority { @is_rightly_flagged(tag) }
-    }
-
-    prove every tag: Tag {
-      if priority_of(@entries, tag) < priority and @is_without_room(tag) {
-        priorities[..at].has(priority_of(@entries, tag))
-      }
-    }
-
     proof stays_fair(old self, before, self)
   }
 
   @has_canceled_room = false
 }
 
-// A turn for each message that's waiting, or has a piece that is, in order.
-fn Schedule.all_turns(self, just_unbooked: Set<Int>) -> List<Turn> {
+// A line of the messages that have a parcel of some kind.
+fn Schedule.line_up(self, unbooked: [Tag], joins: pure fn(Entry) -> Bool) -> Line {
   proved require @accounts_for_parcels()
-  claim every turn in result { @is_waiting(turn) }
-  claim every tag, entry in @entries {
-    entry.status is :released(_)
-      or any turn in result { turn.id == tag.id and turn.priority == entry.parcel.priority }
+  claim every each in result.items() {
+    @has_priority(each.id, each.priority)
+      and any tag, entry in @entries { tag.id == each.id and joins(entry) }
   }
 
-  var line = List<Turn>()
+  claim every tag, entry in @entries { not joins(entry) or is_in_line(tag, result) }
+
+  just_unbooked = Set.of(unbooked.map(tag => tag.id))
+  var line = Line()
   for tag, entry in @entries {
-    invariant every turn in line { @is_waiting(turn) }
-    invariant every each, held in @entries {
-      _rest.has(each) or held.status is :released(_) or any turn in line { turn.id == each.id }
+    invariant every each in line.items() {
+      @has_priority(each.id, each.priority)
+        and any other, held in @entries { other.id == each.id and joins(held) }
     }
 
-    if entry.status is :released(_) { continue }
+    invariant every other, held in @entries {
+      _rest.has(other) or not joins(held) or is_in_line(other, line)
+    }
+
+    if not joins(entry) { continue }
     was_flagged = entry.is_without_room() and not just_unbooked.has(tag.id)
-    line.push(entry.turn(tag, was_flagged))
+    line.join(Candidate { priority: entry.parcel.priority, was_flagged, id: tag.id })
   }
 
-  line.sort_with(goes_first)
-  line.dedup()
   line
 }
 
-// Gives their turns to all the messages of one priority. Being on time matters more than being
-// early, so the flagged ones are booked before the others move up.
-fn Schedule.share_among(edit self, equals: [Turn], priority: Int) {
-  proved require @is_sound() and @all_have(equals, priority)
+fn Schedule.add_to_line(self, displaced: [Tag], edit line: Line) {
+  claim every each in (old line).items() { line.items().has(each) }
+  claim every tag in displaced { is_in_line(tag, line) }
+  claim every each in line.items() {
+    (old line).items().has(each) or any tag in displaced {
+      tag.id == each.id and @parcel(tag)?.priority == each.priority
+    }
+  }
+
+  for at, tag in displaced {
+    invariant every each in (old line).items() { line.items().has(each) }
+    invariant every done in displaced[..at] { is_in_line(done, line) }
+
+    line.join(Candidate { priority: @entries[tag].parcel.priority, was_flagged: false, id: tag.id })
+  }
+}
+
+// What came of trying some equals.
+type Round { failed: List<Candidate>, displaced: List<Tag> }
+
+// Books each of some equals that needs room and has a route. With `gives_notice`, one that has none
+// is flagged there and then.
+fn Schedule.try_in_order(
+  edit self,
+  take equals: List<Candidate>,
+  priority: Int,
+  gives_notice: Bool,
+) -> Round {
+  proved require @is_sound() and every each in equals { @has_priority(each.id, priority) }
   claim @is_sound() and @only_rebooks(old self) and @follows_fairly(old self)
   claim has_same_terms(old @plan.timelines, @plan.timelines)
   claim @flags_as_rightly(old self, priority + 1)
-  claim every turn in equals { @has_had_its_turn(turn.id) }
+  claim @changes_only(old self, old equals, result.displaced, priority)
+  claim every each in old equals { @has_been_tried(each.id) }
+  claim every each in result.failed { @has_priority(each.id, priority) }
 
-  @book_flagged(equals, priority)
-  lost = equals.filter(turn => not turn.was_flagged and @needs_room(turn.id))
-  var losers = lost.map(turn => Loser { id: turn.id, load: @load_of(turn.id) })
-  tags = equals.sorted_by(turn => turn.id).flat_map(turn => @tags_of(turn.id))
+  var failed = List<Candidate>(), displaced = List<Tag>(), at = 0
+  while at < equals.size {
+    invariant @is_sound() and @only_rebooks(old self) and @follows_fairly(old self)
+    invariant has_same_terms(old @plan.timelines, @plan.timelines)
+    invariant @flags_as_rightly(old self, priority + 1)
+    invariant @changes_only(old self, old equals, displaced, priority)
+    invariant every each in equals { (old equals).has(each) }
+    invariant every each in failed { (old equals).has(each) and @has_been_tried(each.id) }
+    invariant every each in old equals {
+      not @lacks_room(each.id) or failed.has(each) or equals[at..].has(each)
+    }
+
+    spec before = self
+    candidate = equals[at]
+    match @book_message(candidate.id) {
+      :booked(losers) => {
+        displaced.append(losers)
+        at += 1
+      }
+      :no_route => {
+        if gives_notice and not candidate.was_flagged { @flag(candidate.id) }
+        failed.push(candidate)
+        at += 1
+      }
+      :gave_up => {
+        // Its room is news to those that have failed, and to the message itself.
+        equals = failed.take() + equals[at..]
+        at = 0
+      }
+    }
+
+    proof stays_fair(old self, before, self)
+  }
+
+  Round { failed, displaced }
+}
+
+// Offers room to all the messages of one priority. Being on time matters more than being early, so
+// those that have none are tried before the others move up. A move may leave room for them, so
+// they're tried afterward too, and only then are any flagged.
+fn Schedule.share_among(edit self, equals: [Candidate], priority: Int) {
+  proved require @is_sound() and every each in equals { @has_priority(each.id, priority) }
+  claim @is_sound() and @only_rebooks(old self) and @follows_fairly(old self)
+  claim has_same_terms(old @plan.timelines, @plan.timelines)
+  claim @flags_as_rightly(old self, priority + 1)
+  claim every each in equals { @has_been_tried(each.id) }
+
+  first_round = @try_in_order(equals, priority, gives_notice: false)
+  lost = first_round.failed.filter(each => not each.was_flagged)
+  var losers = lost.map(each => Loser { id: each.id, load: @load_of(each.id) })
+  tags = equals.sorted_by(each => each.id).flat_map(each => @tags_of(each.id))
 
   // Without this step, a program that imports the package can't prove the last invariant.
-  prove every tag in tags { @message(tag.id)?.priority == priority }
+  prove every tag in tags { @has_priority(tag.id, priority) }
   for tag in tags {
     invariant has_same_terms(old @plan.timelines, @plan.timelines)
     invariant @is_sound() and @only_rebooks(old self) and @follows_fairly(old self)
     invariant @flags_as_rightly(old self, priority + 1)
-    invariant every loser in losers { @message(loser.id)?.priority == priority }
+    invariant every loser in losers { @has_priority(loser.id, priority) }
 
     // One whose turn has begun is about to be released, and couldn't take that turn again.
     if not (@entries[tag].status is :booked(route) and route.departs() >= @now) { continue }
@@ -283,61 +236,43 @@ fn Schedule.share_among(edit self, equals: [Turn], priority: Int) {
     proof stays_fair(old self, unmoved, moved)
 
     // Trying every flagged message after every move would be too slow in a backlog.
-    if has_moved { @book_losers(edit losers, priority) }
+    if has_moved { @try_losers(edit losers, priority) }
     proof stays_fair(old self, moved, self)
   }
 
   spec settled = self
-  @book_flagged(equals, priority)
+  last_round = @try_in_order(equals, priority, gives_notice: false)
   proof stays_fair(old self, settled, self)
   spec booked = self
-  for turn in lost {
+  for each in last_round.failed {
     invariant (booked.notices).is_prefix_of(@notices)
 
-    if @needs_room(turn.id) { @flag(turn.id) }
+    if not each.was_flagged { @flag(each.id) }
   }
 
   proof stays_fair(old self, booked, self)
 }
 
-// Books those of some equals that are flagged and have a route. Any that they displace are left
-// flagged until their own priority's turn.
-fn Schedule.book_flagged(edit self, equals: [Turn], priority: Int) {
-  proved require @is_sound() and @all_have(equals, priority)
+// A message that has just lost its booking, and is tried after each move. If it's split, its load
+// saves going through its pieces every time.
+type Loser { id: Int, load: Load? }
+
+// Does what `try_in_order` would, but cheaply enough to follow every move: those that it books
+// leave the list, and a split one is first tested by its load. They've all failed once, so none has
+// room to give up.
+fn Schedule.try_losers(edit self, edit losers: List<Loser>, priority: Int) {
+  proved require @is_sound() and every loser in losers { @has_priority(loser.id, priority) }
   claim @is_sound() and @only_rebooks(old self) and @follows_fairly(old self)
   claim has_same_terms(old @plan.timelines, @plan.timelines)
   claim @flags_as_rightly(old self, priority + 1)
-  claim every turn in equals { @has_had_its_turn(turn.id) }
-
-  var at = 0
-  while at < equals.size {
-    invariant has_same_terms(old @plan.timelines, @plan.timelines)
-    invariant @is_sound() and @only_rebooks(old self) and @follows_fairly(old self)
-    invariant @flags_as_rightly(old self, priority + 1)
-    invariant every done in equals[..at] { @has_had_its_turn(done.id) }
-
-    spec before = self
-
-    // Room that one gives up is news to those that came before it.
-    at = if @book_message(equals[at].id) is :gave_up { 0 } else { at + 1 }
-    proof stays_fair(old self, before, self)
-  }
-}
-
-// The same for some that have no room to give up. Those that it books leave the list.
-fn Schedule.book_losers(edit self, edit losers: List<Loser>, priority: Int) {
-  proved require @is_sound() and every loser in losers { @message(loser.id)?.priority == priority }
-  claim @is_sound() and @only_rebooks(old self) and @follows_fairly(old self)
-  claim has_same_terms(old @plan.timelines, @plan.timelines)
-  claim @flags_as_rightly(old self, priority + 1)
-  claim every loser in losers { @message(loser.id)?.priority == priority }
+  claim every loser in losers { @has_priority(loser.id, priority) }
 
   var at = 0
   while at < losers.size {
     invariant has_same_terms(old @plan.timelines, @plan.timelines)
     invariant @is_sound() and @only_rebooks(old self) and @follows_fairly(old self)
     invariant @flags_as_rightly(old self, priority + 1)
-    invariant every loser in losers { @message(loser.id)?.priority == priority }
+    invariant every loser in losers { @has_priority(loser.id, priority) }
 
     spec before = self
     if @may_fit(losers[at]) and @book_message(losers[at].id) is :booked(_) {
@@ -358,8 +293,8 @@ fn Schedule.may_fit(edit self, loser: Loser) -> Bool {
   @plan.may_have_room(@station, @messages[loser.id].destination, load, @now)
 }
 
-// The flagged messages are offered it at once. Moving the others up takes a search for each, so
-// that's done once, in the next advance.
+// The flagged messages are offered it at once. The others move up in the next advance, so that
+// many cancellations cost only one round of that.
 fn Schedule.offer_canceled_room(edit self) {
   proved require @is_sound() and @is_up_to_date()
   claim @is_settled() and @follows_fairly(old self)
