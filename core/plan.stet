@@ -8,8 +8,8 @@ import ./rules/room {
 import ./route { Route, is_a_journey, is_timely, route_of }
 import ./tag { Tag }
 import ./timeline {
-  Displacement, Hop, Request, Revision, Slot, Timeline, firmed, gives_way, is_in_window,
-  is_made_for, is_over, links_match, stands_for,
+  Hop, Losses, Request, Revision, Slot, Timeline, firmed, gives_way, is_in_window, is_made_for,
+  is_over, links_match, stands_for,
 }
 
 part rules/plan_changes
@@ -44,66 +44,21 @@ pub fn Plan.add(edit self, contacts: [Contact]) {
   @network = Network(@timelines)
 }
 
-// Returns the parcels that lose their slots on the contact, as any that it makes `late` do. The
-// slots that those then take from others are added to `displaced`.
-pub fn Plan.revise(
-  edit self,
-  contact: Contact,
-  late: Set<Tag>,
-  edit displaced: List<Displacement>,
-) -> List<Tag> {
-  proved require displaced.is_empty()
-  claim every each in displaced {
-    (old @timelines).get(contact.id) is some(was) and timeline.is_allowed(each, was, contact, late)
-  }
+// Gives one contact new terms, and leaves the others as they were.
+pub fn Plan.revise(edit self, revision: Revision) -> Losses {
+  spec revised = revision.revised
 
-  claim is_replanned(old @timelines, @timelines, contact.id, contact)
+  proved require @timelines.get(revised.id) is some(was) and was.is_revised_by(revision)
+  claim is_replanned(old @timelines, @timelines, revised.id, revised)
   claim every id: Text {
-    overflow(@timelines, id) == if id == contact.id { [] } else { overflow(old @timelines, id) }
+    id == revised.id or @timelines.get(id) == (old @timelines).get(id)
   }
 
-  claim every id: Text {
-    every slot: Slot {
-      if holds(old @timelines, id, slot) { id == contact.id or holds(@timelines, id, slot) }
-    }
-  }
+  claim @timelines[revised.id].is_revision_of(old @timelines[revised.id], revision, result)
 
-  claim every tag in result {
-    any slot: Slot {
-      holds(old @timelines, contact.id, slot)
-        and slot.tag == tag
-        and (late.has(tag) or not outlasts(old @timelines, slot, contact))
-    }
-  }
-
-  claim every id: Text {
-    every slot: Slot {
-      if holds(@timelines, id, slot) {
-        any earlier: Slot {
-          holds(old @timelines, id, earlier) and stands_for(slot, earlier)
-        }
-      }
-    }
-  }
-
-  lost = @timelines[contact.id].revise(contact, late, edit displaced)
+  losses = @timelines[revision.revised.id].revise(revision)
   @network = Network(@timelines)
-  lost
-}
-
-// The same for a contact from this station whose stations stay as they were. See own_contact.stet.
-pub fn Plan.revise_own(edit self, contact: Contact, change: Revision) -> List<Tag> {
-  proved require @timelines.get(contact.id) is some(was) and was.is_revised_by(contact, change)
-  claim is_replanned(old @timelines, @timelines, contact.id, contact)
-  claim every id: Text {
-    id == contact.id or @timelines.get(id) == (old @timelines).get(id)
-  }
-
-  claim @timelines[contact.id].is_revision_of(old @timelines[contact.id], change, result)
-
-  lost = @timelines[contact.id].revise_own(contact, change)
-  @network = Network(@timelines)
-  lost
+  losses
 }
 
 // Brings a route up to date, after a revision of a contact that has kept its parcel's slot, and

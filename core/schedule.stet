@@ -16,8 +16,8 @@ import ./rules/room {
 import ./route { Route, first_hop_departs_first }
 import ./tag { Tag, whole }
 import ./timeline {
-  Displacement, Hop, Request, Revision, Slot, can_send, ends_in_time, takes_longer,
-  would_be_in_time, has_time_for, is_in_time,
+  Crossing, Displacement, Hop, Losses, Request, Revision, Slot, ends_in_time, takes_longer,
+  would_be_in_time, has_time_for,
 }
 
 part schedule/queueing, schedule/priority, schedule/revising, schedule/advancing

@@ -8,8 +8,8 @@
 import ./contact { Contact }
 import ./tag { Tag }
 
-part timeline/slots, timeline/own_contact
-part rules/one_contact, rules/runs, rules/new_terms, rules/own_contact
+part timeline/slots, timeline/revision, timeline/own_contact, timeline/later_hop
+part rules/one_contact, rules/runs, rules/new_terms, rules/revised_slots
 
 const ticks_per_byte = 1_000_000
 
@@ -50,9 +50,6 @@ pub fn Places.add(edit self, more: Places) {
   @count += more.count
   @most_left = max(@most_left, more.most_left)
 }
-
-// A waiting parcel's loss of its slot to one that has left, and had lost its own.
-pub data Displacement { loser: Tag, winner: Tag }
 
 pub type Timeline {
   pub readonly contact: Contact,
@@ -122,13 +119,11 @@ pub fn Timeline.last_chance(self, request: Request, ready: Moment) -> Moment? {
 // How many parcels like one could be sent in time, in the room that it may take.
 pub fn Timeline.places_for(self, request: Request, ready: Moment) -> Places {
   if @is_full() { return Places {} }
-  @slots.places_for(request, tick_at(@contact, max(ready, @contact.start)), @last_tick(request))
-}
-
-// The tick by which a parcel has to have been sent, to be inside the window and on time.
-fn Timeline.last_tick(self, request: Request) -> i128 {
-  last_micros = min(@contact.end.micros(), request.deadline.micros() - @contact.delay.micros())
-  i128(last_micros) * @contact.rate
+  @slots.places_for(
+    request,
+    tick_at(@contact, max(ready, @contact.start)),
+    last_tick(@contact, request.deadline),
+  )
 }
 
 // Books the earliest slot that brings a parcel in by its deadline, if there is one. The parcels
@@ -196,206 +191,6 @@ pub fn Timeline.free(edit self, tag: Tag) {
   @slots.free(tag)
 }
 
-// Takes on new terms, which are known to make some parcels late. Returns the parcels whose slots
-// don't hold under them. Those that have left look for room again, and each slot that they take is
-// added to `displaced`. That suits only a later hop, or a contact whose stations change.
-pub fn Timeline.revise(
-  edit self,
-  take contact: Contact,
-  late: Set<Tag>,
-  edit displaced: List<Displacement>,
-) -> List<Tag> {
-  require contact.flaw() is none
-  proved require displaced.is_empty()
-  claim @contact == old contact and not @is_full()
-
-  // A parcel displaces only waiting ones of lower priority, and only if it gets room.
-  claim every each in displaced {
-    is_allowed(each, old self, @contact, late) and @has_firm_slot(each.winner)
-  }
-
-  // A slot keeps its turn if the rate is no lower and the new window has room for it there.
-  claim every slot in (old @slots).items() {
-    if outlasts(slot, old @contact, @contact) and not late.has(slot.tag) {
-      (any kept in @slots.items() { is_carried_over(kept, slot, old @contact, @contact) })
-        or any each in displaced { each.loser == slot.tag }
-    } else {
-      result.has(slot.tag)
-    }
-  }
-
-  claim every tag in result {
-    any slot in (old @slots).items() {
-      slot.tag == tag and (late.has(tag) or not outlasts(slot, old @contact, @contact))
-    }
-  }
-
-  claim every slot in @slots.items() {
-    any earlier in (old @slots).items() { stands_for(slot, earlier) }
-  }
-
-  was = replace(edit self, Timeline(contact))
-  slots = was.slots.list()
-  var lost = List<Slot>()
-  for at, slot in slots {
-    invariant every each in lost {
-      slots.has(each) and (late.has(each.tag) or not outlasts(each, was.contact, @contact))
-    }
-
-    invariant every each in slots[..at] {
-      if outlasts(each, was.contact, @contact) and not late.has(each.tag) {
-        any kept in @slots.items() { is_carried_over(kept, each, was.contact, @contact) }
-      } else {
-        lost.has(each)
-      }
-    }
-
-    invariant every kept in @slots.items() {
-      any i in 0..at {
-        outlasts(slots[i], was.contact, @contact)
-          and is_carried_over(kept, slots[i], was.contact, @contact)
-      }
-    }
-
-    if not late.has(slot.tag) and carry_over(slot, was.contact, @contact) is some(kept) {
-      prove every i in 0..at {
-        revised_start(slots[i], was.contact, @contact) + slots[i].size * ticks_per_byte
-          <= kept.start
-      } by {
-        stays_in_order(slots[i], slot, was.contact, @contact)
-      }
-
-      _ = @slots.put(kept)
-    } else {
-      lost.push(slot)
-    }
-  }
-
-  // A parcel that has left will still come this way, so it keeps some room if it can.
-  if @contact.from == was.contact.from and @contact.to == was.contact.to {
-    spec kept = @slots.items()
-    for slot in lost {
-      invariant every each in kept {
-        @slots.has(each) or any one in displaced { one.loser == each.tag }
-      }
-
-      invariant every each in @slots.items() {
-        any earlier in slots { stands_for(each, earlier) }
-      }
-
-      invariant every each in displaced {
-        is_allowed(each, was, @contact, late) and @has_firm_slot(each.winner)
-      }
-
-      if not slot.is_firm { continue }
-      spec before = @slots
-      losers = @book_again(slot, departure(was.contact, slot))
-      spec told = displaced
-      displaced.append(losers.map(loser => Displacement { loser, winner: slot.tag }))
-      prove every each in told { displaced.has(each) }
-      prove every at, loser in losers { displaced[told.size + at].loser == loser }
-      prove every loser in losers {
-        any one in displaced { one.loser == loser }
-      }
-
-      prove every each in kept {
-        before.has(each) or any one in displaced { one.loser == each.tag }
-      }
-    }
-  }
-
-  lost.map(slot => slot.tag)
-}
-
-// The slot in the ticks of a revised contact, if that can still send it at its turn, and as
-// quickly.
-fn carry_over(slot: Slot, was: Contact, revised: Contact) -> Slot? {
-  require was.rate > 0
-  claim (result is not none) == outlasts(slot, was, revised)
-  claim if result is some(kept) { is_carried_over(kept, slot, was, revised) }
-
-  if not revised.keeps_pace_with(was) { return none }
-  start = revised_tick(slot.start, was, revised)
-  moved = Slot { ..slot, start, end: start + (slot.end - slot.start) }
-  if fits(revised, moved) { moved } else { none }
-}
-
-// A tick of a revised contact in the same microsecond. Unless the rate is lower, it's as many ticks
-// into it, so slots that didn't overlap still don't.
-fn revised_tick(tick: Tick, was: Contact, revised: Contact) -> Tick {
-  require was.rate > 0
-  claim result == revised_at(tick, was, revised)
-
-  ticks_into_it = if revised.rate < was.rate { 0 } else { tick.floor_mod(was.rate) }
-  tick.floor_div(was.rate) * revised.rate + ticks_into_it
-}
-
-// Brings a hop up to date, after a revision that has kept its parcel's slot.
-pub fn Timeline.retime(self, hop: Hop, tag: Tag, deadline: Moment) -> Hop {
-  claim @is_retimed(result, hop, tag) and result.arrives <= deadline
-
-  retimed = hop_in(@contact, @slot_for(hop, tag) else panic("its slot was kept"))
-  if retimed != Hop { ..hop, arrives: min(retimed.arrives, deadline) } {
-    panic("a slot that's kept departs when it did, and arrives in time")
-  }
-
-  retimed
-}
-
-// How many ticks after a booked hop's departure, which is rounded down, its slot starts. A revision
-// that keeps the slot doesn't change this.
-pub fn Timeline.offset(self, hop: Hop, tag: Tag) -> Int {
-  claim 0 <= result < @contact.rate
-  claim any slot in @slots.items() {
-    slot.tag == tag and brings_in(@contact, hop, result, slot.size, hop.arrives)
-  }
-
-  slot = @slot_for(hop, tag) else panic("a booked hop has a slot")
-  if hop_in(@contact, slot) != hop { panic("a booked hop has its slot's times") }
-  Int(slot.start.floor_mod(@contact.rate))
-}
-
-// When a parcel is now to depart on a hop, if it still has room here. A revision may put that off.
-pub fn Timeline.departure_of(self, hop: Hop, tag: Tag) -> Moment? {
-  claim if result is some(departs) {
-    departs >= hop.departs and every time: Moment { time > departs or @has_room_from(time, tag) }
-  }
-
-  departure(@contact, try @slot_for(hop, tag))
-}
-
-fn Timeline.slot_for(self, hop: Hop, tag: Tag) -> Slot? {
-  claim if result is some(slot) {
-    @slots.has(slot) and slot.tag == tag and slot.start >= tick_at(@contact, hop.departs)
-  }
-
-  @slots.find(tag, tick_at(@contact, hop.departs))
-}
-
-// Gives a parcel that has left the earliest room there is. Returns those whose slots it takes.
-fn Timeline.book_again(edit self, slot: Slot, ready: Moment) -> List<Tag> {
-  claim @has_terms_of(old self)
-  claim every each in (old @slots).items() {
-    @slots.has(each) or (not each.is_firm and result.has(each.tag))
-  }
-
-  claim every loser in result {
-    @has_firm_slot(slot.tag) and any each in (old @slots).items() {
-      each.tag == loser and not each.is_firm and each.priority < slot.priority
-    }
-  }
-
-  claim every each in @slots.items() {
-    (old @slots).has(each) or stands_for(each, firmed(slot, slot.tag))
-  }
-
-  Slot { tag, size, priority, .. } = slot
-  deadline = @contact.end + @contact.delay
-  request = Request { tag, size, priority, deadline }
-  found = @earliest_slot(request, ready) else return []
-  @slots.put(Slot { ..found, is_firm: true }).map(loser => loser.tag)
-}
-
 // Drops the slots that are over, so that a contact that never closes doesn't keep them all. But one
 // from this station has to, since a revision may need their time.
 pub fn Timeline.forget_past(edit self, station: Str, now: Moment) {
@@ -421,28 +216,9 @@ fn Timeline.earliest_slot(self, request: Request, ready: Moment) -> Slot? {
   if @is_full() { return none }
   length = request.length()
   earliest = tick_at(@contact, max(ready, @contact.start))
-  start = try @slots.first_room(request, earliest, @last_tick(request) - length)
+  start = try @slots.first_room(request, earliest, last_tick(@contact, request.deadline) - length)
   Request { tag, size, priority, .. } = request
   Slot { tag, size, priority, is_firm: false, start, end: start + length }
-}
-
-// Whether a contact joins a hop's stations, and has the time to send a parcel from its departure.
-pub fn can_send(contact: Contact, hop: Hop, size: Int) -> Bool {
-  claim result == has_time_for(contact, hop, size)
-
-  contact.from == hop.from
-    and contact.to == hop.to
-    and contact.start <= hop.departs
-    and tick_at(contact, hop.departs) + i128(size) * ticks_per_byte <= tick_at(contact, contact.end)
-}
-
-// Whether a contact brings a parcel in by a deadline, if it starts `offset` ticks after a hop's
-// departure.
-pub fn is_in_time(contact: Contact, hop: Hop, offset: Int, size: Int, deadline: Moment) -> Bool {
-  claim result == brings_in(contact, hop, offset, size, deadline)
-
-  last_micros = i128(deadline.micros()) - contact.delay.micros()
-  tick_at(contact, hop.departs) + offset + i128(size) * ticks_per_byte <= last_micros * contact.rate
 }
 
 fn fits(contact: Contact, slot: Slot) -> Bool {
@@ -450,6 +226,12 @@ fn fits(contact: Contact, slot: Slot) -> Bool {
 }
 
 fn tick_at(contact: Contact, time: Moment) -> Tick { i128(time.micros()) * contact.rate }
+
+// The tick by which a parcel has to have been sent, to be inside the window and on time.
+fn last_tick(contact: Contact, deadline: Moment) -> i128 {
+  last_micros = min(contact.end.micros(), deadline.micros() - contact.delay.micros())
+  i128(last_micros) * contact.rate
+}
 
 fn hop_in(contact: Contact, slot: Slot) -> Hop {
   Hop {

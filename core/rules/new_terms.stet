@@ -55,28 +55,6 @@ pub spec fn ends_in_time(slot: Slot, contact: Contact, deadline: Moment) -> Bool
   slot.end <= (deadline.micros() - contact.delay.micros()) * contact.rate
 }
 
-pub spec fn brings_in(contact: Contact, hop: Hop, offset: Int, size: Int, by: Moment) -> Bool {
-  offset + size * 1_000_000
-    <= (by.micros() - contact.delay.micros() - hop.departs.micros()) * contact.rate
-}
-
-// Whether the loser was waiting, and the winner had left, has a higher priority and lost its slot.
-pub spec fn is_allowed(
-  displacement: Displacement,
-  before: Timeline,
-  revised: Contact,
-  late: Set<Tag>,
-) -> Bool {
-  any loser in before.slots.items() {
-    loser.tag == displacement.loser and not loser.is_firm and any winner in before.slots.items() {
-      winner.tag == displacement.winner
-        and winner.is_firm
-        and loser.priority < winner.priority
-        and (late.has(winner.tag) or not outlasts(winner, before.contact, revised))
-    }
-  }
-}
-
 // Whether a hop is true to a parcel's slot here, and differs from what it was only in its arrival.
 pub spec fn Timeline.is_retimed(self, hop: Hop, was: Hop, tag: Tag) -> Bool {
   hop == Hop { ..was, arrives: hop.arrives }
@@ -96,20 +74,12 @@ pub proof fn good_news_leaves_time(was: Contact, revised: Contact, hop: Hop, siz
   claim has_time_for(revised, hop, size)
 }
 
-pub proof fn has_the_slack(
-  was: Contact,
-  revised: Contact,
-  hop: Hop,
-  offset: Int,
-  size: Int,
-  by: Moment,
-) {
+// A parcel isn't made late by a delay that's longer by no more than its slack.
+proof fn has_the_slack(slot: Slot, was: Contact, revised: Contact, arrives: Moment, by: Moment) {
   claim if 0 < was.rate <= revised.rate
-      and offset >= 0
-      and size > 0
-      and brings_in(was, hop, offset, size, hop.arrives)
-      and revised.delay.micros() - was.delay.micros() <= by.micros() - hop.arrives.micros() {
-    brings_in(revised, hop, offset, size, by)
+      and ends_in_time(slot, was, arrives)
+      and revised.delay.micros() - was.delay.micros() <= by.micros() - arrives.micros() {
+    would_be_in_time(slot, was, revised, by)
   }
 }
 

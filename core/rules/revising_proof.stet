@@ -20,40 +20,67 @@ spec fn Schedule.is_its_deadline(self, time: Moment, tag: Tag) -> Bool {
     and time >= first_deadline(route, entry.parcel.expires)
 }
 
-spec fn Schedule.is_released_over(self, tag: Tag, contact: Str) -> Bool {
-  @status(tag) is some(:released(route)) and route.takes(contact)
+// Whether a parcel is waiting for a contact, or is released and takes it from this station.
+spec fn Schedule.crosses(self, tag: Tag, contact: Contact) -> Bool {
+  match @status(tag) {
+    some(:booked(route)) => route.takes(contact.id)
+    some(:released(route)) => contact.from == @station and route.takes(contact.id)
+    else => false
+  }
+}
+
+spec fn Schedule.is_its_crossing(self, crossing: Crossing, tag: Tag, contact: Str) -> Bool {
+  entry = @entries.get(tag) else return false
+  match entry.status {
+    :booked(route) => any at in 0..route.hops.size {
+      route.hops[at].contact == contact
+        and slack(route, at, entry.parcel.expires)
+          == crossing.deadline.micros() - crossing.arrives.micros()
+    }
+    :released(route) =>
+      crossing.departs == route.departs() and @is_its_deadline(crossing.deadline, tag)
+    :flagged => false
+  }
+}
+
+// Whether a revision tells the truth about its contact, and the parcels on it.
+spec fn Schedule.is_described_by(self, revision: Revision) -> Bool {
+  Revision { was, revised, .. } = revision
+  terms(@plan.timelines, revised.id) == was
+    and was.id == revised.id
+    and revision.is_own
+      == (was.from == @station and (revised.from, revised.to) == (was.from, was.to))
+    and (every tag: Tag { revision.crossings.has(tag) == @crosses(tag, was) })
+    and every tag, crossing in revision.crossings { @is_its_crossing(crossing, tag, was.id) }
 }
 
 // Whether a message, if it's released on a revised contact, has its time there, and that's in time.
 spec fn Schedule.keeps_its_time(self, tag: Tag, revised: Contact, before: Schedule) -> Bool {
   if @status(tag) is some(:released(route)) and route.hops[0].contact == revised.id {
-    keeps_time_for(@plan.timelines, route.hops[0], tag) and @is_in_time_after(revised, tag, before)
+    @has_its_room(tag) and @is_in_time_after(revised, tag, before)
   } else {
     true
   }
 }
 
-// Whether the only change is a revision of a contact from this station, which was told the truth.
-spec fn Schedule.is_own_revision(
+// Whether the only change is a revision of the plan, which was told the truth.
+spec fn Schedule.is_revision_of(
   self,
   before: Schedule,
-  revised: Contact,
-  change: Revision,
-  lost: [Tag],
+  revision: Revision,
+  losses: Losses,
 ) -> Bool {
+  revised = revision.revised
   before.is_sound()
+    and before.is_described_by(revision)
     and identical(self, Schedule { ..before, plan: @plan })
     and (every id: Text {
       id == revised.id or @plan.timelines.get(id) == before.plan.timelines.get(id)
     })
-    and (every tag: Tag {
-      change.released.has(tag) == before.is_released_over(tag, revised.id)
-    })
-    and (every tag, deadline in change.released { before.is_its_deadline(deadline, tag) })
     and before.plan.timelines.get(revised.id) is some(was)
     and @plan.timelines.get(revised.id) is some(after)
-    and (was.contact, after.contact, was.contact.from) == (change.was, revised, @station)
-    and after.is_revision_of(was, change, lost)
+    and after.contact == revised
+    and after.is_revision_of(was, revision, losses)
 }
 
 pub proof fn Schedule.good_news_breaks_nobody(self, revised: Contact) {
@@ -96,11 +123,19 @@ proof fn keeps_its_other_room(before: Schedule, after: Schedule, tag: Tag, conta
   }
 }
 
-proof fn has_to_give_way(before: Schedule, loss: Displacement, revised: Contact, late: Set<Tag>) {
-  require before.accounts_for_slots() and every _ in late { before.added_delay(revised) > 0s }
+proof fn has_to_give_way(before: Schedule, loss: Displacement, revision: Revision) {
+  spec revised = revision.revised
+
+  require before.accounts_for_slots() and before.is_described_by(revision)
   require before.plan.timelines.get(revised.id) is some(was)
-    and timeline.is_allowed(loss, was, revised, late)
+    and timeline.is_allowed(loss, was, revision)
+
+  claim before.status(loss.loser) is some(:booked(route)) and route.takes(revised.id)
   claim before.must_give_way(loss.loser, loss.winner.id, revised)
+
+  prove any slot: Slot {
+    holds(before.plan.timelines, revised.id, slot) and slot.tag == loss.loser and not slot.is_firm
+  }
 }
 
 proof fn stays_fair_after(revised: Contact, first: Schedule, second: Schedule, third: Schedule) {
@@ -133,11 +168,13 @@ proof fn stays_in_time(
 proof fn accounts_for_revision(
   before: Schedule,
   after: Schedule,
-  revised: Contact,
-  change: Revision,
-  lost: [Tag],
+  revision: Revision,
+  losses: Losses,
 ) {
-  require after.is_own_revision(before, revised, change, lost)
+  spec revised = revision.revised
+
+  require after.is_revision_of(before, revision, losses)
+
   claim after.accounts_for_slots()
 
   was = before.plan.timelines[revised.id]
@@ -154,11 +191,13 @@ proof fn accounts_for_revision(
 proof fn revision_remembers_sent(
   before: Schedule,
   after: Schedule,
-  revised: Contact,
-  change: Revision,
-  lost: [Tag],
+  revision: Revision,
+  losses: Losses,
 ) {
-  require after.is_own_revision(before, revised, change, lost)
+  spec revised = revision.revised
+
+  require after.is_revision_of(before, revision, losses)
+
   claim after.remembers_sent(before)
 
   kept = after.plan.timelines[revised.id]
@@ -167,7 +206,7 @@ proof fn revision_remembers_sent(
       room.counts(after.plan.timelines, revised.id, slot.tag, slot.size)
     }
   } by {
-    prove change.has_sent(slot) and kept.has_kept(slot, change)
+    prove revision.has_sent(slot) and kept.has_kept(slot, revision)
     if (kept.slots.items() + kept.overflow).first_where(each => timeline.stands_for(each, slot))
         is some(each) {
       prove holds(after.plan.timelines, revised.id, each)
@@ -176,31 +215,29 @@ proof fn revision_remembers_sent(
   }
 }
 
-proof fn loses_for_a_reason(
+proof fn fails_for_a_reason(
   before: Schedule,
   after: Schedule,
-  revised: Contact,
-  change: Revision,
-  lost: [Tag],
+  revision: Revision,
+  losses: Losses,
   tag: Tag,
 ) {
-  require after.is_own_revision(before, revised, change, lost)
-  require lost.has(tag)
-  claim not before.depends_on(tag, revised.id)
-    or change.failed.has(tag)
-    or before.is_broken_by(tag, revised)
+  spec revised = revision.revised
+
+  require after.is_revision_of(before, revision, losses)
+  require losses.failed.has(tag)
+
+  claim not before.depends_on(tag, revised.id) or before.is_broken_by(tag, revised)
 
   was = before.plan.timelines[revised.id]
   prove every slot in was.slots.items() { holds(before.plan.timelines, revised.id, slot) }
   prove every slot in was.slots.items() {
-    if slot.tag == tag and timeline.is_failed(slot, revised, change) {
-      not before.depends_on(tag, revised.id)
-        or change.failed.has(tag)
-        or before.is_broken_by(tag, revised)
+    if slot.tag == tag and revision.rules_out(slot) {
+      not before.depends_on(tag, revised.id) or before.is_broken_by(tag, revised)
     }
   }
 
-  prove if was.is_squeezed(revised, change) and revised.rate >= was.contact.rate {
+  prove if revision.is_own and was.is_squeezed(revision) and revised.rate >= was.contact.rate {
     before.squeezes_sent(revised)
   }
 }
@@ -208,15 +245,17 @@ proof fn loses_for_a_reason(
 proof fn is_kept_in_time(
   before: Schedule,
   after: Schedule,
-  revised: Contact,
-  change: Revision,
-  lost: [Tag],
+  revision: Revision,
+  losses: Losses,
   tag: Tag,
 ) {
-  require after.is_own_revision(before, revised, change, lost)
-  claim lost.has(tag) or after.keeps_its_time(tag, revised, before)
+  spec revised = revision.revised
 
-  if not lost.has(tag)
+  require after.is_revision_of(before, revision, losses)
+
+  claim losses.failed.has(tag) or after.keeps_its_time(tag, revised, before)
+
+  if not losses.failed.has(tag)
       and after.status(tag) is some(:released(route))
       and route.hops[0].contact == revised.id {
     hop = route.hops[0]
@@ -224,18 +263,20 @@ proof fn is_kept_in_time(
     prove every slot: Slot {
       if is_time_for(before.plan.timelines, hop, tag, slot) {
         keeps_time_for(after.plan.timelines, hop, tag)
+          and has_time_for(revised, hop, slot.size)
           and after.is_in_time_after(revised, tag, before)
       }
     } by {
-      timeline.keeps_its_turn(slot.start - slot.lag, hop.departs, change.was, revised)
-      prove after.plan.timelines[revised.id].has_refitted(slot, change)
-      prove every place in after.plan.timelines[revised.id].slots.items() {
-        if timeline.is_refitted(place, slot, revised, change) {
-          is_time_for(after.plan.timelines, hop, tag, place)
+      timeline.keeps_its_turn(slot.start - slot.lag, hop.departs, revision.was, revised)
+      prove after.plan.timelines[revised.id].has_refitted(slot, revision)
+      prove every refitted in after.plan.timelines[revised.id].slots.items() {
+        if timeline.is_refitted(refitted, slot, revision) {
+          is_time_for(after.plan.timelines, hop, tag, refitted)
+            and has_time_for(revised, hop, slot.size)
             and after.is_in_time_after(revised, tag, before)
         }
       } by {
-        prove before.is_deadline(change.released[tag], tag)
+        prove before.is_deadline(revision.crossings[tag].deadline, tag)
       }
     }
   }

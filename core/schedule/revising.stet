@@ -27,10 +27,27 @@ pub fn Schedule.cancel_contact(edit self, contact: Str) -> Bool {
 
   if @plan.timeline(contact) is none { return false }
   @plan.remove(contact)
-  broken = @dependents(contact)
-  @unbook(broken, _ => :plan_changed)
-  @rebook(broken)
+  failed = @dependents(contact)
+  @unbook(failed, _ => :plan_changed)
+  @rebook(failed)
   true
+}
+
+fn Schedule.dependents(self, contact: Str) -> List<Tag> {
+  claim every tag: Tag { result.has(tag) == @depends_on(tag, contact) }
+
+  @tags_where(entry => entry.needs(contact))
+}
+
+// Whether a parcel has to be rebooked if a contact fails it. A released one may be leaving at this
+// moment, so it only comes back if its first hop fails. Trouble further on is for the next station
+// to mend.
+fn Entry.needs(self, contact: Str) -> Bool {
+  match @status {
+    :booked(route) => route.hops.any(hop => hop.contact == contact)
+    :released(route) => route.first_hop().contact == contact
+    :flagged => false
+  }
 }
 
 // Returns false if the plan has no contact with that id.
@@ -78,20 +95,16 @@ fn Schedule.take_new_terms(edit self, contact: Contact, added_delay: Duration) -
 
   claim every tag: Tag { @is_in_time_after(contact, tag, old self) }
 
-  dependents = @dependents(contact.id)
-  late = if added_delay > 0s { @made_late(dependents, contact) } else { Set<Tag>() }
-  var displaced = List<Displacement>()
-  broken = @replan(contact, dependents, late, edit displaced)
+  revision = @revision_to(contact)
+  Losses { failed, displaced } = @replan(revision)
   spec replanned = self
-  losers = displaced.map(each => each.loser)
-  unbooked = Set.of(broken + losers)
-  kept =
-    Set.of(dependents.filter(tag => not unbooked.has(tag) and @entries[tag].status is :booked(_)))
+  unbooked = displaced.map(each => each.loser) + failed
+  kept = @still_booked(revision.crossings.keys(), unbooked)
   prove every tag: Tag { unbooked.has(tag) or kept.has(tag) or @has_its_room(tag) }
 
   @retime_all(kept, contact.id, added_delay)
   spec retimed = self
-  @unbook(losers + broken, at => {
+  @unbook(unbooked, at => {
     if displaced.get(at) is some(each) { :displaced(each.winner.id) } else { :plan_changed }
   })
 
@@ -102,174 +115,58 @@ fn Schedule.take_new_terms(edit self, contact: Contact, added_delay: Duration) -
 
   prove every tag: Tag { @is_in_time_after(contact, tag, old self) } by {
     if @status(tag) is some(:released(_)) {
-      prove not broken.has(tag) and not losers.has(tag) and @status(tag) == replanned.status(tag)
+      prove not unbooked.has(tag) and @status(tag) == replanned.status(tag)
       stays_in_time(contact, tag, old self, replanned, retimed)
       stays_in_time(contact, tag, old self, retimed, self)
     }
   }
 
   proof still_remembers_sent(old self, replanned, self)
-  broken + losers
+  unbooked
 }
 
-// Gives the plan a contact's new terms, and leaves every status as it was. Returns those of its
-// dependents that it fails, and adds any slots that are taken from others to `displaced`.
-fn Schedule.replan(
-  edit self,
-  contact: Contact,
-  dependents: [Tag],
-  late: Set<Tag>,
-  edit displaced: List<Displacement>,
-) -> List<Tag> {
-  proved require @is_sound() and displaced.is_empty()
-  proved require every tag: Tag { dependents.has(tag) == @depends_on(tag, contact.id) }
-  proved require every tag in late { @is_broken_by(tag, contact) and @added_delay(contact) > 0s }
-  claim @remembers_sent(old self)
-  claim identical(self, Schedule { ..old self, plan: @plan }) and @accounts_for_slots()
-  claim is_replanned(old @plan.timelines, @plan.timelines, contact.id, contact)
-  claim every tag in result { (old self).is_broken_by(tag, contact) }
-  claim every each in displaced {
-    @status(each.loser) is some(:booked(route))
-      and route.takes(contact.id)
-      and (old self).must_give_way(each.loser, each.winner.id, contact)
-  }
+// Tells a contact's timeline what it needs to know of the parcels on it.
+fn Schedule.revision_to(self, revised: Contact) -> Revision {
+  claim result.revised == revised and @is_described_by(result)
 
-  claim every tag: Tag { @has_its_other_room(tag, contact.id) }
-  claim every tag: Tag {
-    result.has(tag)
-      or (dependents.has(tag) and @status(tag) is some(:booked(_)))
-      or (@has_its_room(tag) and @is_in_time_after(contact, tag, old self))
-  }
-
-  failed = late.union(Set.of(dependents.filter(tag => @entries[tag].is_let_down_by(contact))))
-  prove every tag in failed { @is_broken_by(tag, contact) }
-  was = @plan.timelines[contact.id].contact
-  is_own = was.from == @station and (contact.from, contact.to) == (was.from, was.to)
-  lost = Set.of(
-    if is_own { @replan_own(contact, failed) } else { @plan.revise(contact, late, edit displaced) }
-  )
-
-  prove every tag: Tag { @has_its_other_room(tag, contact.id) } by {
-    keeps_its_other_room(old self, self, tag, contact.id)
-  }
-
-  prove every tag: Tag { dependents.has(tag) or @has_its_room(tag) } by {
-    if not dependents.has(tag) { keeps_its_room(old self, self, tag) }
-  }
-
-  prove every each in displaced {
-    any slot: Slot {
-      holds(old @plan.timelines, contact.id, slot) and slot.tag == each.loser and not slot.is_firm
-    }
-  }
-
-  prove every each in displaced {
-    @status(each.loser) is some(:booked(route))
-      and route.takes(contact.id)
-      and (old self).must_give_way(each.loser, each.winner.id, contact)
-  } by {
-    has_to_give_way(old self, each, contact, late)
-  }
-
-  dependents.filter(tag => lost.has(tag) or failed.has(tag))
-}
-
-// The same for a contact from this station, whose stations stay as they were.
-fn Schedule.replan_own(edit self, contact: Contact, failed: Set<Tag>) -> List<Tag> {
-  proved require @is_sound() and every tag in failed { @is_broken_by(tag, contact) }
-  proved require terms(@plan.timelines, contact.id) is some(was)
-    and was.from == @station
-    and (contact.from, contact.to) == (was.from, was.to)
-  claim @remembers_sent(old self)
-  claim identical(self, Schedule { ..old self, plan: @plan }) and @accounts_for_slots()
-  claim is_replanned(old @plan.timelines, @plan.timelines, contact.id, contact)
-  claim every id: Text {
-    id == contact.id or @plan.timelines.get(id) == (old @plan.timelines).get(id)
-  }
-
-  claim every tag in result {
-    not @depends_on(tag, contact.id) or (old self).is_broken_by(tag, contact)
-  }
-
-  claim every tag: Tag { result.has(tag) or @keeps_its_time(tag, contact, old self) }
-
-  was = @plan.timelines[contact.id].contact
-  change = Revision { was, now: @now, failed, released: @deadlines(contact.id) }
-  lost = @plan.revise_own(contact, change)
-  proof accounts_for_revision(old self, self, contact, change, lost)
-  proof revision_remembers_sent(old self, self, contact, change, lost)
-  prove every tag in lost {
-    not @depends_on(tag, contact.id) or (old self).is_broken_by(tag, contact)
-  } by {
-    loses_for_a_reason(old self, self, contact, change, lost, tag)
-  }
-
-  prove every tag: Tag { lost.has(tag) or @keeps_its_time(tag, contact, old self) } by {
-    is_kept_in_time(old self, self, contact, change, lost, tag)
-  }
-
-  lost
-}
-
-// Those of a contact's dependents that are waiting, and that its longer delay would make late.
-fn Schedule.made_late(self, tags: [Tag], revised: Contact) -> Set<Tag> {
-  require revised.flaw() is none
-  proved require @is_sound() and @added_delay(revised) > 0s
-  proved require every tag in tags { @depends_on(tag, revised.id) }
-  claim every tag in result { @is_broken_by(tag, revised) }
-
-  var late = Set<Tag>()
-  for tag in tags {
-    if @would_be_late(tag, revised) { late.add(tag) }
-  }
-
-  late
-}
-
-// Whether a waiting message that kept its turn on a revised contact would miss its next hop or its
-// expiry.
-fn Schedule.would_be_late(self, tag: Tag, revised: Contact) -> Bool {
-  proved require @is_sound() and @depends_on(tag, revised.id)
-  proved require revised.rate > 0 and @added_delay(revised) > 0s
-  claim if result { @is_broken_by(tag, revised) }
-
-  entry = @entries[tag]
-  Parcel { size, expires, .. } = entry.parcel
-  :booked(route) = entry.status else return false
-  at = route.hops.find_where(hop => hop.contact == revised.id) else return false
-  offset = @plan.timelines[revised.id].offset(route.hops[at], tag)
-  proof timeline.has_the_slack(
-    @plan.timelines[revised.id].contact,
-    revised,
-    route.hops[at],
-    offset,
-    size,
-    route.deadline_of(at, expires),
-  )
-  not is_in_time(revised, route.hops[at], offset, size, route.deadline_of(at, expires))
-}
-
-// By when each parcel that's released, and takes a contact, has to have crossed its first hop.
-fn Schedule.deadlines(self, contact: Str) -> Map<Tag, Moment> {
-  claim every tag: Tag { result.has(tag) == @is_released_over(tag, contact) }
-  claim every tag, deadline in result { @is_its_deadline(deadline, tag) }
-
-  var deadlines = Map<Tag, Moment>()
+  was = @plan.timelines[revised.id].contact
+  var crossings = Map<Tag, Crossing>()
   for tag, entry in @entries {
     invariant every each: Tag {
-      deadlines.has(each) == (not _rest.has(each) and @is_released_over(each, contact))
+      crossings.has(each) == (not _rest.has(each) and @crosses(each, was))
     }
 
-    :released(route) = entry.status else continue
-    if not route.hops.any(hop => hop.contact == contact) { continue }
-    expires = entry.parcel.expires
+    invariant every each, crossing in crossings { @is_its_crossing(crossing, each, was.id) }
 
-    // Its route is as it was released, but its room on the next hop may have been put off since.
-    connection = @next_departure(tag, route) else route.deadline_of(0, expires)
-    deadlines[tag] = min(connection, expires)
+    crossings[tag] = @crossing(tag, entry, was) else continue
   }
 
-  deadlines
+  is_own = was.from == @station and (revised.from, revised.to) == (was.from, was.to)
+  Revision { was, revised, now: @now, is_own, crossings }
+}
+
+fn Schedule.crossing(self, tag: Tag, entry: Entry, contact: Contact) -> Crossing? {
+  proved require @entries.get(tag) == entry
+  claim (result is not none) == @crosses(tag, contact)
+  claim if result is some(crossing) { @is_its_crossing(crossing, tag, contact.id) }
+
+  expires = entry.parcel.expires
+  match entry.status {
+    :booked(route) => {
+      at = try route.hops.find_where(hop => hop.contact == contact.id)
+      Hop { departs, arrives, .. } = route.hops[at]
+      Crossing { departs, arrives, deadline: route.deadline_of(at, expires) }
+    }
+    :released(route) if contact.from == @station => {
+      if not route.hops.any(hop => hop.contact == contact.id) { return none }
+
+      // Its route is as it was released, but its room on the next hop may have been put off since.
+      connection = @next_departure(tag, route) else route.deadline_of(0, expires)
+      Hop { departs, arrives, .. } = route.first_hop()
+      Crossing { departs, arrives, deadline: min(connection, expires) }
+    }
+    else => none
+  }
 }
 
 // When a released message is to leave the first relay, if it has room to.
@@ -278,9 +175,76 @@ fn Schedule.next_departure(self, tag: Tag, route: Route) -> Moment? {
   (try @plan.timeline(next.contact)).departure_of(next, tag)
 }
 
-// Whether a message has been released for a turn that its contact turns out not to have.
-fn Entry.is_let_down_by(self, first_contact: Contact) -> Bool {
-  @status is :released(route) and not can_send(first_contact, route.first_hop(), @parcel.size)
+// Revises the plan, and leaves every status as it was. Of the parcels that lose their turns, it
+// returns as failed just those that depend on the contact, in order.
+fn Schedule.replan(edit self, revision: Revision) -> Losses {
+  spec contact = revision.revised
+
+  proved require @is_sound() and @is_described_by(revision)
+  claim @remembers_sent(old self)
+  claim identical(self, Schedule { ..old self, plan: @plan }) and @accounts_for_slots()
+  claim is_replanned(old @plan.timelines, @plan.timelines, contact.id, contact)
+  claim every tag in result.failed { (old self).is_broken_by(tag, contact) }
+  claim every each in result.displaced {
+    @status(each.loser) is some(:booked(route))
+      and route.takes(contact.id)
+      and (old self).must_give_way(each.loser, each.winner.id, contact)
+  }
+
+  claim every tag: Tag { @has_its_other_room(tag, contact.id) }
+  claim every tag: Tag {
+    result.failed.has(tag)
+      or (revision.crossings.has(tag) and @status(tag) is some(:booked(_)))
+      or (@has_its_room(tag) and @is_in_time_after(contact, tag, old self))
+  }
+
+  losses = @plan.revise(revision)
+  proof accounts_for_revision(old self, self, revision, losses)
+  proof revision_remembers_sent(old self, self, revision, losses)
+  prove every tag in losses.failed {
+    not @depends_on(tag, contact.id) or (old self).is_broken_by(tag, contact)
+  } by {
+    fails_for_a_reason(old self, self, revision, losses, tag)
+  }
+
+  prove every each in losses.displaced {
+    @status(each.loser) is some(:booked(route))
+      and route.takes(contact.id)
+      and (old self).must_give_way(each.loser, each.winner.id, contact)
+  } by {
+    has_to_give_way(old self, each, revision)
+  }
+
+  prove every tag: Tag {
+    losses.failed.has(tag) or @keeps_its_time(tag, contact, old self)
+  } by {
+    is_kept_in_time(old self, self, revision, losses, tag)
+  }
+
+  prove every tag: Tag { @has_its_other_room(tag, contact.id) } by {
+    keeps_its_other_room(old self, self, tag, contact.id)
+  }
+
+  prove every tag: Tag { @depends_on(tag, contact.id) or @has_its_room(tag) } by {
+    if not @depends_on(tag, contact.id) { keeps_its_room(old self, self, tag) }
+  }
+
+  failed = losses.failed.filter(tag => {
+    @entries.get(tag) is some(entry) and entry.needs(revision.revised.id)
+  })
+
+  Losses { failed: failed.sorted(), displaced: losses.displaced }
+}
+
+// Those of some parcels that are waiting and aren't to be unbooked, in order.
+fn Schedule.still_booked(self, tags: [Tag], unbooked: [Tag]) -> Set<Tag> {
+  claim every tag: Tag {
+    result.has(tag)
+      == (tags.has(tag) and not unbooked.has(tag) and @status(tag) is some(:booked(_)))
+  }
+
+  left_out = Set.of(unbooked)
+  Set.of(tags.filter(tag => not left_out.has(tag) and @status(tag) is some(:booked(_))).sorted())
 }
 
 // Updates the routes of waiting messages that have kept their slots on a revised contact, since it
@@ -329,16 +293,4 @@ fn Schedule.retime(edit self, tag: Tag, contact: Str, added_delay: Duration) {
 
   if route != was { @notify(tag, :booked(route)) }
   @entries[tag].status = :booked(route)
-}
-
-// The parcels to rebook if a contact fails them. A released one may be leaving at this moment, so
-// it only comes back if its first hop fails. Trouble further on is for the next station to mend.
-fn Schedule.dependents(self, contact: Str) -> List<Tag> {
-  claim every tag: Tag { result.has(tag) == @depends_on(tag, contact) }
-
-  @tags_where(entry => match entry.status {
-    :booked(route) => route.hops.any(hop => hop.contact == contact)
-    :released(route) => route.first_hop().contact == contact
-    :flagged => false
-  })
 }
