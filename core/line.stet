@@ -29,12 +29,7 @@ pub fn Line.join(edit self, candidate: Candidate) {
 // order. A message comes out once, though it may have joined for each of its pieces.
 pub fn Line.next_equals(edit self) -> (Int, List<Candidate>)? {
   claim if result is some((priority, equals)) {
-    not equals.is_empty()
-      and (every each in equals { each.priority == priority })
-      and (every each in @items() { each.priority < priority })
-      and every each: Candidate {
-        (old self).items().has(each) == (@items().has(each) or equals.has(each))
-      }
+    @is_rest_of(old self, equals, priority)
   } else {
     (old self).items().is_empty() and @items().is_empty()
   }
@@ -56,6 +51,16 @@ pub fn Line.next_equals(edit self) -> (Int, List<Candidate>)? {
 }
 
 pub spec fn Line.items(self) -> [Candidate] { @heap.items() }
+
+// Whether it's what is left of a line, once all who have its highest priority are taken out.
+pub spec fn Line.is_rest_of(self, before: Line, equals: [Candidate], priority: Int) -> Bool {
+  (any each in before.items() { each.priority == priority })
+    and (every each in equals { before.items().has(each) and each.priority == priority })
+    and (every each in @items() { before.items().has(each) and each.priority < priority })
+    and every each in before.items() {
+      if each.priority == priority { equals.has(each) } else { @items().has(each) }
+    }
+}
 
 spec fn is_orderly(candidates: [Candidate]) -> Bool {
   opaque

@@ -202,7 +202,7 @@ proof fn revision_remembers_sent(
 
   kept = after.plan.timelines[revised.id]
   prove every slot: Slot {
-    if before.has_sent(revised.id, slot) {
+    if revision.is_own and before.has_sent(revised.id, slot) {
       room.counts(after.plan.timelines, revised.id, slot.tag, slot.size)
     }
   } by {
@@ -232,13 +232,36 @@ proof fn fails_for_a_reason(
   was = before.plan.timelines[revised.id]
   prove every slot in was.slots.items() { holds(before.plan.timelines, revised.id, slot) }
   prove every slot in was.slots.items() {
-    if slot.tag == tag and revision.rules_out(slot) {
-      not before.depends_on(tag, revised.id) or before.is_broken_by(tag, revised)
+    if slot.tag == tag and revision.rules_out(slot) and before.depends_on(tag, revised.id) {
+      before.is_broken_by(tag, revised)
     }
+  } by {
+    is_ruled_out_for_a_reason(before, revision, slot)
+  }
+
+  prove every slot in was.slots.items() {
+    if revision.has_sent(slot) { not before.entries.has(slot.tag) }
   }
 
   prove if revision.is_own and was.is_squeezed(revision) and revised.rate >= was.contact.rate {
     before.squeezes_sent(revised)
+  }
+}
+
+proof fn is_ruled_out_for_a_reason(schedule: Schedule, revision: Revision, slot: Slot) {
+  spec revised = revision.revised
+
+  require schedule.is_described_by(revision) and schedule.depends_on(slot.tag, revised.id)
+  require holds(schedule.plan.timelines, revised.id, slot) and revision.rules_out(slot)
+  require is_owned(slot, revised.id, schedule.entries.get(slot.tag))
+
+  claim schedule.is_broken_by(slot.tag, revised)
+
+  prove if revision.makes_late(slot) { schedule.is_made_late_by(slot.tag, revised) } by {
+    prove schedule.added_delay(revised).micros()
+      == revised.delay.micros() - revision.was.delay.micros()
+    prove schedule.is_its_crossing(revision.crossings[slot.tag], slot.tag, revised.id)
+    cases slot.is_firm
   }
 }
 

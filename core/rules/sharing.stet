@@ -86,14 +86,43 @@ spec fn Schedule.has_been_tried(self, id: Int) -> Bool {
   every tag: Tag { tag.id != id or @is_rightly_flagged(tag) }
 }
 
-// Whether a parcel's message is still to be tried, or else is rightly flagged and outranks all who
-// are. Those can only free room that it could have taken anyway.
-spec fn Schedule.is_seen_to(self, tag: Tag, line: Line) -> Bool {
-  is_in_line(tag, line)
-    or (@is_rightly_flagged(tag)
-      and every each in line.items() { each.priority < priority_of(@entries, tag) })
+// Whether a parcel's message is still to be tried, if it has at most some priority, and otherwise
+// is rightly flagged. Those in the line can only free room that it could have taken anyway.
+spec fn Schedule.is_seen_to(self, tag: Tag, line: Line, up_to: Int) -> Bool {
+  if priority_of(@entries, tag) <= up_to { is_in_line(tag, line) } else { @is_rightly_flagged(tag) }
+}
+
+// Whether a line has only messages that are held, up to some priority.
+spec fn Schedule.is_line(self, line: Line, up_to: Int) -> Bool {
+  every each in line.items() {
+    @has_priority(each.id, each.priority) and each.priority <= up_to
+  }
 }
 
 spec fn is_in_line(tag: Tag, line: Line) -> Bool {
   any each in line.items() { each.id == tag.id }
+}
+
+// A parcel that was in a line is among the next equals, or is still in it, as its priority says.
+proof fn splits_by_priority(
+  schedule: Schedule,
+  whole_line: Line,
+  rest: Line,
+  equals: [Candidate],
+  priority: Int,
+  up_to: Int,
+) {
+  require schedule.accounts_for_parcels() and schedule.is_line(whole_line, up_to)
+  require rest.is_rest_of(whole_line, equals, priority)
+  claim priority <= up_to and schedule.is_line(rest, priority - 1)
+  claim every each in equals { schedule.has_priority(each.id, priority) }
+  claim every tag, entry in schedule.entries {
+    if is_in_line(tag, whole_line) {
+      if entry.parcel.priority == priority {
+        any each in equals { each.id == tag.id }
+      } else {
+        entry.parcel.priority < priority and is_in_line(tag, rest)
+      }
+    }
+  }
 }

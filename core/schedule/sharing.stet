@@ -57,22 +57,29 @@ fn Schedule.rebook(edit self, unbooked: [Tag], up_to: Int = Int.max_value()) {
   claim @follows_fairly(old self)
 
   var line = @line_up(unbooked, entry => entry.is_without_room() and entry.parcel.priority <= up_to)
+  spec var highest = up_to, whole_line = line
   while line.next_equals() is some((priority, equals)) {
-    invariant every tag: Tag { not @is_without_room(tag) or @is_seen_to(tag, line) }
-    invariant every each in line.items() {
-      @has_priority(each.id, each.priority) and each.priority <= up_to
-    }
-
+    invariant every tag: Tag { not @is_without_room(tag) or @is_seen_to(tag, line, highest) }
+    invariant identical(whole_line, line) and @is_line(line, highest) and highest <= up_to
     invariant @is_sound() and @only_rebooks(old self) and @follows_fairly(old self)
     invariant has_same_terms(old @plan.timelines, @plan.timelines)
     invariant every tag, entry in old @entries {
       if entry.parcel.priority > up_to { @entries.get(tag) == entry }
     }
 
+    proof splits_by_priority(self, whole_line, line, equals, priority, highest)
     spec before = self
     round = @try_in_order(equals, priority, gives_notice: true)
     proof stays_fair(old self, before, self)
+    prove every tag: Tag {
+      not @is_without_room(tag) or round.displaced.has(tag) or @is_seen_to(tag, line, priority - 1)
+    } by {
+      cases priority_of(@entries, tag) == priority
+    }
+
     @add_to_line(round.displaced, edit line)
+    spec highest = priority - 1
+    spec whole_line = line
   }
 }
 
@@ -84,18 +91,29 @@ fn Schedule.share_room(edit self, unbooked: [Tag]) {
 
   // The booked messages are in this line from the start, so they needn't join if they're displaced.
   var line = @line_up(unbooked, entry => entry.status is not :released(_))
+  spec var highest = Int.max_value(), whole_line = line
   while line.next_equals() is some((priority, equals)) {
     invariant every tag, entry in @entries {
-      entry.status is :released(_) or @is_seen_to(tag, line)
+      entry.status is :released(_) or @is_seen_to(tag, line, highest)
     }
 
-    invariant every each in line.items() { @has_priority(each.id, each.priority) }
+    invariant identical(whole_line, line) and @is_line(line, highest)
     invariant @is_sound() and @only_rebooks(old self) and @follows_fairly(old self)
     invariant has_same_terms(old @plan.timelines, @plan.timelines)
 
+    proof splits_by_priority(self, whole_line, line, equals, priority, highest)
     spec before = self
     @share_among(equals, priority)
+    prove every tag, entry in @entries {
+      entry.status is :released(_) or @is_seen_to(tag, line, priority - 1)
+    } by {
+      prove entry.status is :released(_) or before.is_seen_to(tag, whole_line, highest)
+      cases entry.parcel.priority == priority
+    }
+
     proof stays_fair(old self, before, self)
+    spec highest = priority - 1
+    spec whole_line = line
   }
 
   @has_canceled_room = false
