@@ -237,21 +237,25 @@ fn Schedule.replan(edit self, revision: Revision) -> Losses {
 }
 
 // Those of some parcels that are waiting and aren't to be unbooked, in order.
-fn Schedule.still_booked(self, tags: [Tag], unbooked: [Tag]) -> Set<Tag> {
+fn Schedule.still_booked(self, tags: [Tag], unbooked: [Tag]) -> List<Tag> {
+  claim is_increasing(result)
   claim every tag: Tag {
     result.has(tag)
       == (tags.has(tag) and not unbooked.has(tag) and @status(tag) is some(:booked(_)))
   }
 
   left_out = Set.of(unbooked)
-  Set.of(tags.filter(tag => not left_out.has(tag) and @status(tag) is some(:booked(_))).sorted())
+  var booked = tags.filter(tag => not left_out.has(tag) and @status(tag) is some(:booked(_)))
+  booked.sort()
+  booked.dedup()
+  booked
 }
 
 // Updates the routes of waiting messages that have kept their slots on a revised contact, since it
 // may now bring them to its far end at another time.
-fn Schedule.retime_all(edit self, tags: Set<Tag>, contact: Str, added_delay: Duration) {
+fn Schedule.retime_all(edit self, tags: [Tag], contact: Str, added_delay: Duration) {
   proved require @accounts_for_slots() and @is_up_to_date() and added_delay >= 0s
-  proved require every tag in tags { @has_its_other_room(tag, contact) }
+  proved require is_increasing(tags) and every tag in tags { @has_its_other_room(tag, contact) }
   claim @accounts_for_slots() and @is_up_to_date() and @follows(old self)
   claim every tag: Tag {
     if tags.has(tag) {
@@ -261,9 +265,9 @@ fn Schedule.retime_all(edit self, tags: Set<Tag>, contact: Str, added_delay: Dur
     }
   }
 
-  for tag in tags {
+  for at, tag in tags {
     invariant every each: Tag {
-      if tags.has(each) and not _rest.has(each) {
+      if tags[..at].has(each) {
         @has_its_room(each) and @is_put_off(each, old self, added_delay)
       } else {
         @entries.get(each) == (old @entries).get(each)

@@ -57,8 +57,9 @@ fn Schedule.rebook(edit self, unbooked: [Tag], up_to: Int = Int.max_value()) {
   claim @follows_fairly(old self)
 
   var line = @line_up(unbooked, entry => entry.is_without_room() and entry.parcel.priority <= up_to)
+  var equals = List<Candidate>()
   spec var highest = up_to, whole_line = line
-  while line.next_equals() is some((priority, equals)) {
+  while line.next_equals(edit equals) is some(priority) {
     invariant every tag: Tag { not @is_without_room(tag) or @is_seen_to(tag, line, highest) }
     invariant identical(whole_line, line) and @is_line(line, highest) and highest <= up_to
     invariant @is_sound() and @only_rebooks(old self) and @follows_fairly(old self)
@@ -69,15 +70,15 @@ fn Schedule.rebook(edit self, unbooked: [Tag], up_to: Int = Int.max_value()) {
 
     proof splits_by_priority(self, whole_line, line, equals, priority, highest)
     spec before = self
-    round = @try_in_order(equals, priority, gives_notice: true)
+    displaced = @try_in_order(edit equals, priority, gives_notice: true)
     proof stays_fair(old self, before, self)
     prove every tag: Tag {
-      not @is_without_room(tag) or round.displaced.has(tag) or @is_seen_to(tag, line, priority - 1)
+      not @is_without_room(tag) or displaced.has(tag) or @is_seen_to(tag, line, priority - 1)
     } by {
       cases priority_of(@entries, tag) == priority
     }
 
-    @add_to_line(round.displaced, edit line)
+    @add_to_line(displaced, edit line)
     spec highest = priority - 1
     spec whole_line = line
   }
@@ -91,8 +92,9 @@ fn Schedule.share_room(edit self, unbooked: [Tag]) {
 
   // The booked messages are in this line from the start, so they needn't join if they're displaced.
   var line = @line_up(unbooked, entry => entry.status is not :released(_))
+  var equals = List<Candidate>()
   spec var highest = Int.max_value(), whole_line = line
-  while line.next_equals() is some((priority, equals)) {
+  while line.next_equals(edit equals) is some(priority) {
     invariant every tag, entry in @entries {
       entry.status is :released(_) or @is_seen_to(tag, line, highest)
     }
@@ -130,23 +132,11 @@ fn Schedule.line_up(self, unbooked: [Tag], joins: pure fn(Entry) -> Bool) -> Lin
   claim every tag, entry in @entries { not joins(entry) or is_in_line(tag, result) }
 
   just_unbooked = Set.of(unbooked.map(tag => tag.id))
-  var line = Line()
-  for tag, entry in @entries {
-    invariant every each in line.items() {
-      @has_priority(each.id, each.priority)
-        and any other, held in @entries { other.id == each.id and joins(held) }
-    }
-
-    invariant every other, held in @entries {
-      _rest.has(other) or not joins(held) or is_in_line(other, line)
-    }
-
-    if not joins(entry) { continue }
+  Line(@entries.filter_map((tag, entry) => {
+    if not joins(entry) { return none }
     was_flagged = entry.is_without_room() and not just_unbooked.has(tag.id)
-    line.join(Candidate { priority: entry.parcel.priority, was_flagged, id: tag.id })
-  }
-
-  line
+    Candidate { priority: entry.parcel.priority, was_flagged, id: tag.id }
+  }))
 }
 
 fn Schedule.add_to_line(self, displaced: [Tag], edit line: Line) {
@@ -166,35 +156,34 @@ fn Schedule.add_to_line(self, displaced: [Tag], edit line: Line) {
   }
 }
 
-// What came of trying some equals.
-type Round { failed: List<Candidate>, displaced: List<Tag> }
-
-// Books each of some equals that needs room and has a route. With `gives_notice`, one that has none
-// is flagged there and then.
+// Books each of some equals that needs room, and leaves in the list just those that have no route.
+// With `gives_notice`, those are flagged as they fail. Returns the parcels that it displaces.
 fn Schedule.try_in_order(
   edit self,
-  take equals: List<Candidate>,
+  edit equals: List<Candidate>,
   priority: Int,
   gives_notice: Bool,
-) -> Round {
+) -> List<Tag> {
   proved require @is_sound() and every each in equals { @has_priority(each.id, priority) }
   claim @is_sound() and @only_rebooks(old self) and @follows_fairly(old self)
   claim has_same_terms(old @plan.timelines, @plan.timelines)
   claim @flags_as_rightly(old self, priority + 1)
-  claim @changes_only(old self, old equals, result.displaced, priority)
+  claim @changes_only(old self, old equals, result, priority)
   claim every each in old equals { @has_been_tried(each.id) }
-  claim every each in result.failed { @has_priority(each.id, priority) }
+  claim every each in equals { @has_priority(each.id, priority) }
 
-  var failed = List<Candidate>(), displaced = List<Tag>(), at = 0
+  // Those that have failed are gathered at the front.
+  var failures = 0, at = 0, displaced = List<Tag>()
   while at < equals.size {
     invariant @is_sound() and @only_rebooks(old self) and @follows_fairly(old self)
     invariant has_same_terms(old @plan.timelines, @plan.timelines)
     invariant @flags_as_rightly(old self, priority + 1)
     invariant @changes_only(old self, old equals, displaced, priority)
     invariant every each in equals { (old equals).has(each) }
-    invariant every each in failed { (old equals).has(each) and @has_been_tried(each.id) }
+    invariant failures <= at <= equals.size
+      and every each in equals[..failures] { @has_been_tried(each.id) }
     invariant every each in old equals {
-      not @lacks_room(each.id) or failed.has(each) or equals[at..].has(each)
+      not @lacks_room(each.id) or equals[..failures].has(each) or equals[at..].has(each)
     }
 
     spec before = self
@@ -206,20 +195,22 @@ fn Schedule.try_in_order(
       }
       :no_route => {
         if gives_notice and not candidate.was_flagged { @flag(candidate.id) }
-        failed.push(candidate)
+        equals[failures] = candidate
+        failures += 1
         at += 1
       }
       :gave_up => {
         // Its room is news to those that have failed, and to the message itself.
-        equals = failed.take() + equals[at..]
-        at = 0
+        equals.remove_range(failures, at)
+        (failures, at) = (0, 0)
       }
     }
 
     proof stays_fair(old self, before, self)
   }
 
-  Round { failed, displaced }
+  equals.truncate(failures)
+  displaced
 }
 
 // Offers room to all the messages of one priority. Being on time matters more than being early, so
@@ -232,8 +223,9 @@ fn Schedule.share_among(edit self, equals: [Candidate], priority: Int) {
   claim @flags_as_rightly(old self, priority + 1)
   claim every each in equals { @has_been_tried(each.id) }
 
-  first_round = @try_in_order(equals, priority, gives_notice: false)
-  lost = first_round.failed.filter(each => not each.was_flagged)
+  var left_over = copy equals
+  _ = @try_in_order(edit left_over, priority, gives_notice: false)
+  lost = left_over.filter(each => not each.was_flagged)
   var losers = lost.map(each => Loser { id: each.id, load: @load_of(each.id) })
   tags = equals.sorted_by(each => each.id).flat_map(each => @tags_of(each.id))
 
@@ -259,10 +251,11 @@ fn Schedule.share_among(edit self, equals: [Candidate], priority: Int) {
   }
 
   spec settled = self
-  last_round = @try_in_order(equals, priority, gives_notice: false)
+  left_over = copy equals
+  _ = @try_in_order(edit left_over, priority, gives_notice: false)
   proof stays_fair(old self, settled, self)
   spec booked = self
-  for each in last_round.failed {
+  for each in left_over {
     invariant (booked.notices).is_prefix_of(@notices)
 
     if not each.was_flagged { @flag(each.id) }
