@@ -14,7 +14,7 @@ pub type Line {
   latecomers: Heap<Candidate> = Heap(),
 }
   claim every j in 0..@backlog.size {
-    every i in 0..j { @backlog[i].priority <= @backlog[j].priority }
+    every i in 0..j { not goes_first(@backlog[i], @backlog[j]) }
   }
   claim is_orderly(@latecomers.items())
 

@@ -1,7 +1,7 @@
 // Finds the chain of contacts that arrives earliest. Being ready sooner never makes a message later
 // on a contact, so Dijkstra's search over the stations is exact.
-import ./rules/room { Timelines, could_carry, offers }
 import ./route { Route, last_hop_arrives_last }
+import ./rules/room { Timelines, could_carry, offers }
 import ./timeline { Hop, Places, Request }
 
 part bottlenecks, rules/search

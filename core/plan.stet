@@ -1,11 +1,11 @@
 // The contacts that a station knows of, and the room that's booked on them.
 import ./contact { Contact }
 import ./network { Chain, Load, Network }
+import ./route { Route, is_a_journey, is_timely, route_of }
 import ./rules/room {
   Timelines, carries, has_forgotten, has_same_terms, holds, is_added, is_replanned, offers,
   overflow, terms,
 }
-import ./route { Route, is_a_journey, is_timely, route_of }
 import ./tag { Tag }
 import ./timeline {
   Hop, Losses, Request, Revision, Slot, Timeline, firmed, gives_way, is_in_window, is_made_for,

@@ -9,11 +9,11 @@ import ./plan { Plan }
 import ./report {
   Cause, Change, Expiry, Notice, PieceStatus, Progress, Release, Status, notice_of, tag_of,
 }
+import ./route { Route, first_hop_departs_first }
 import ./rules/room {
   carries, has_same_terms, holds, is_added, is_freed, is_replanned, keeps_obstacles, keeps_slots,
   offers, terms, overflow, is_time_for, keeps_time_for,
 }
-import ./route { Route, first_hop_departs_first }
 import ./tag { Tag, whole }
 import ./timeline {
   Crossing, Displacement, Hop, Losses, Request, Revision, Slot, ends_in_time, takes_longer,

@@ -1,4 +1,8 @@
 // Adds, cancels and revises contacts, and unbooks the parcels that lose by it.
+//
+// Every revision goes the same way. It's described in a Revision, which the plan carries out. Each
+// parcel that depends on the contact has then failed, been displaced, or kept its turn. The first
+// two kinds are unbooked, and waiting ones of the third are retimed. Last, room is offered again.
 part of schedule
 
 pub fn Schedule.add_contacts(edit self, contacts: [Contact]) {

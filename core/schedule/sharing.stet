@@ -225,8 +225,9 @@ fn Schedule.share_among(edit self, equals: [Candidate], priority: Int) {
 
   var left_over = copy equals
   _ = @try_in_order(edit left_over, priority, gives_notice: false)
-  lost = left_over.filter(each => not each.was_flagged)
-  var losers = lost.map(each => Loser { id: each.id, load: @load_of(each.id) })
+  var losers = left_over
+    .filter(each => not each.was_flagged)
+    .map(each => Loser { id: each.id, load: @load_of(each.id) })
   tags = equals.sorted_by(each => each.id).flat_map(each => @tags_of(each.id))
 
   // Without this step, a program that imports the package can't prove the last invariant.

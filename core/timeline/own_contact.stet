@@ -160,20 +160,6 @@ fn Timeline.add_sent(edit self, sent: [Slot], revision: Revision) {
   }
 }
 
-fn Timeline.add_slot(edit self, refitted: Slot) {
-  proved require is_in_window(@contact, refitted.start, refitted.end)
-  proved require refitted.is_firm or (not @is_full() and refitted.lag == 0)
-  proved require every slot in @slots.items() { not overlap(slot, refitted) }
-  claim @has_terms_of(old self)
-  claim every slot: Slot {
-    @slots.has(slot) == (slot == refitted or (old @slots).has(slot))
-  }
-
-  claim @slots.has(refitted) and every slot in (old @slots).items() { @slots.has(slot) }
-
-  _ = @slots.put(refitted)
-}
-
 // A full contact keeps only a released parcel that's ahead of the sent ones that don't fit, and
 // only if it has the ticks for all of them.
 fn Timeline.can_still_carry(self, refitted: Slot, ticks_left: i128) -> Bool {

@@ -15,7 +15,7 @@ pub data Revision {
 // When a parcel was booked to cross a contact, and by when it has to reach the far end.
 pub data Crossing { departs: Moment, arrives: Moment, deadline: Moment }
 
-// The parcels that a revision takes a turn from, and those that they then take one from.
+// The parcels that a revision takes a turn from, and those whose room they then take.
 pub data Losses { failed: List<Tag>, displaced: List<Displacement> = [] }
 
 // A waiting parcel's loss of its slot to one that has left, and had lost its own.
@@ -32,6 +32,21 @@ pub fn Timeline.revise(edit self, revision: Revision) -> Losses {
   } else {
     @lay_out_later_hop(before, revision)
   }
+}
+
+// Adds a slot that's in nobody's way.
+fn Timeline.add_slot(edit self, added: Slot) {
+  proved require is_in_window(@contact, added.start, added.end)
+  proved require added.is_firm or (not @is_full() and added.lag == 0)
+  proved require every slot in @slots.items() { not overlap(slot, added) }
+  claim @has_terms_of(old self)
+  claim every slot: Slot {
+    @slots.has(slot) == (slot == added or (old @slots).has(slot))
+  }
+
+  claim @slots.has(added) and every slot in (old @slots).items() { @slots.has(slot) }
+
+  _ = @slots.put(added)
 }
 
 fn Revision.is_slower(self) -> Bool { @revised.rate < @was.rate }
