@@ -70,6 +70,8 @@ and release goes for each piece of a split message, though rule 9 may cost a pie
   rate is lowered, or the window no longer has room for every sent one where it is.
 - A full contact keeps the released messages that are ahead of the sent ones that don't fit, in the
   order of their turns, while it has the bytes for them and for all that's sent. The rest come back.
+- A contact from this station forgets nothing that it has sent, even if it never closes. The memory
+  and time that this costs are accepted.
 - A released or sent message that loses its turn on a later hop gets the earliest room that it may
   there, and displaces nobody unless it gets some. If several lose their turns, they look in the
   order of those turns. A longer delay there leaves it its turn, even if that makes it late.

@@ -1,22 +1,35 @@
 # contacts
-A Stet package that holds messages for links that exist only at scheduled times, such as a
-satellite's passes or a ferry's crossings. Give an `Outbox` a plan of contacts, and queue messages
-in it. It books each on the chain of contacts that arrives earliest, releases it when its local
-contact opens, and rebooks it if it's displaced or its window is missed. One with no timely route is
-kept and flagged until it expires. A large one can go in pieces.
+This Stet package holds messages for links that exist only at scheduled times, such as a satellite's
+passes or a ferry's crossings. You give an `Outbox` a timetable of those links, and queue messages
+in it. It finds each message the way that arrives earliest, tells you when to send it, and finds
+another way if urgent traffic gets ahead of it or a link falls short.
 
-It sends nothing and reads no clock: you tell it the time, and send what it releases. It keeps
-everything in memory, so to outlive a restart, save the messages and queue them again. The room
-that sent messages had is then forgotten, and so is which pieces were sent.
+The outbox sends nothing and reads no clock. You tell it the time, and you do the sending.
 
-A message that has left can't be called back. If a revision takes away its turn on a later hop, it
-gets other room on that contact, and displaces waiting messages of lower priority to do so. But it
-gets none if there's no such room from its old departure on, if its turn was already over, or if the
-contact is canceled or has other ends. No notice says so, and a later revision doesn't give it any.
-The relay may then be sent more than that contact can carry, and has to cope by rebooking.
+## The words that it uses
+- A **contact** is a window of time in which one station can send to another. It has a rate, in
+  bytes a second, and may have a delay for the crossing. The contacts together are the **plan**.
+- A message's **route** is a chain of contacts from this station to its destination. Each step is a
+  **hop**, and a station on the way is a **relay**, which forwards a message once it has all of it.
+- A contact carries one message at a time. A message's **turn** is the stretch of the window in
+  which it's to be sent.
+- **Room** is time on a contact. A message has room when it has a turn on every hop. Each turn is
+  unbroken, so a message that isn't split can't use several small gaps.
+- A message with a higher priority is more urgent, and may **displace** one with a lower priority by
+  taking its room. A message **moves up** when it's given a route that arrives sooner.
+
+A message is in one of four states. In the first two, it's said to be **waiting**.
+- It's **booked** when it has room on a route that arrives by its expiry. It can still be displaced.
+- It's **flagged** when it has no such route. It's kept, and tried again, until it expires.
+- It's **released** once its first contact has opened and the outbox has told you to send it. It can
+  no longer be displaced, but it **comes back** to be booked again if that contact fails it.
+- It's **sent** once you confirm that it has gone. The outbox then hands back its body, but its room
+  stays taken.
 
 ## Using it
-Add it to your project with `stet add PATH_TO_THIS_FOLDER local/contacts`.
+Add the package to your project with `stet add PATH_TO_THIS_FOLDER local/contacts`. This program
+sends a message from a camp to a city, by way of an island. Save it as src/main.stet, and run it
+with `stet run src/main.stet`.
 
 ```stet
 import local/contacts { Contact, Message, Options, Outbox }
@@ -29,7 +42,10 @@ fn main() {
     Contact { id: "ferry", from: "island", to: "city", start: now + 1h, end: now + 2h, rate: 9600 },
   ])
 
-  _ = outbox.queue(Message { destination: "city", size: 800, expires: now + 24h }, "tide readings")
+  id = outbox.queue(Message { destination: "city", size: 800, expires: now + 24h }, "tide readings")
+  if outbox.status(id) is some(:booked(route)) {
+    Console.print("booked on {route.hops.map(hop => hop.contact).join(" and ")}")
+  }
 
   while outbox.next_due() is some(due) {
     _ = Timer.sleep(due - Clock.now())
@@ -45,9 +61,15 @@ fn main() {
 }
 ```
 
-A rate is in bytes a second, a contact may have a `delay` for the crossing, and a higher `priority`
-is more urgent. The body can be of any type. Run an outbox at each station, and have a relay queue
-what it receives. demo/main.stet plays a day with an alarm and a canceled ferry.
+It prints the first line at once, and the second when the radio opens, two seconds later.
+
+```text
+booked on radio and ferry
+to island: tide readings
+```
+
+The body can be of any type. Run an outbox at each station, and have a relay queue what it receives.
+For a longer example, `stet run demo/main.stet` plays a day with an alarm and a canceled ferry.
 
 | Call | What it does |
 |-|-|
@@ -76,16 +98,9 @@ neither may be negative:
 - `lead` releases each message only that long before its turn, and not all as the contact opens. A
   released message can't be displaced, so set it if urgent traffic comes up during long contacts.
 
-With 5,000 contacts and 10,000 messages, a quarter of them flagged, queueing takes under 1 ms a
-message, and adding contacts about 0.3 s a call (bench/main.stet). The `advance` after any number of
-cancellations costs as much as adding contacts that move as many messages, so cancel in batches: 100
-and their `advance` take about 1 s. The larger the flagged backlog, the slower it gets, since that's
-tried again whenever room is freed. A revision that flags 6,600 messages and moves 3,400 up takes
-about 1 s, and that grows with their product. Use only a few priorities, as one message can displace
-another at each: queueing is several times slower with 10 of them than with 3, and far slower if
-each message has its own.
-
 ## Revising a contact that's open
+You revise a contact by giving it new terms with `revise_contact`.
+
 **A revision holds for the whole window,** even the part that's past. Halve a contact's rate halfway
 through, and it carries half as much in all. To slow one only from now on, cut it short and add
 another. The new one starts empty, so it doesn't count what you had confirmed for later turns.
@@ -93,17 +108,13 @@ another. The new one starts empty, so it doesn't count what you had confirmed fo
 When a contact from this station is revised or cut short, and its stations stay the same:
 - Sent messages and pieces come first, in the order of their turns, even turns that are over. Each
   has the time that it needs at the revised rate, from its turn, or as soon after as the window and
-  the earlier ones allow. While one doesn't fit, the contact is full, and nothing more is booked or
-  released on it.
-- A lower rate spares a released message whose turn is over, if it then gets its time in the same
-  way, and still makes its connection and its expiry. It stays released, with its route and no
+  the earlier ones allow. While one doesn't fit, the contact is **full**, and nothing more is booked
+  or released on it.
+- A lower rate **spares** a released message whose turn is over, if it then gets its time in the
+  same way, and still makes its connection and its expiry. It stays released, with its route and no
   notice. Otherwise it comes back.
 - Any other message in their way loses its turn, and is rebooked. On a full contact, so does each
   that's waiting, and any released one that it hasn't the bytes for.
-
-So a contact from this station remembers all that it has sent until it closes, at about 100 bytes
-each. After 200,000, another takes about 10 µs to queue and send, and a revision 0.1 s. Plan a link
-that's always open as a series of contacts, such as one a day.
 
 ## Sending a large message in pieces
 Give a message a `split`, with a piece size and any header. It keeps one id and one body, but each
@@ -135,6 +146,14 @@ fn main() {
 }
 ```
 
+It prints:
+
+```text
+first: tides:1.2,1.9,
+second: 2.4,1.7
+done
+```
+
 - Pieces are numbered from 1, and the last holds what's left. `queue` fails with `:bad_split(why)`
   for a piece size under 1, a negative header, more than 1,000 pieces, or a piece that with its
   header is too large for an Int.
@@ -153,19 +172,6 @@ fn main() {
 - Canceling or expiry withdraws the whole message, though sent pieces keep their room. An expired
   one's `confirmed` lists the pieces that were.
 
-**Booking in order may miss a cleverer fit.** Each piece takes its earliest chain with no thought
-for those after it. So a message can be flagged though its pieces would fit in another order, or on
-other chains.
-
-Queueing 200 messages of 100 pieces, half of them flagged, takes about 0.2 s over 348 satellite
-passes (bench/pieces.stet), and about 3.5 s among 5,000 contacts and 50 stations. A revision that
-flags one of them takes under 1 s, whichever hop the passes are. With 100 messages of 1,000 pieces
-on one contact, queueing them all, adding a contact and releasing them each take under 1 s, and a
-revision that flags half of them and moves the rest takes 6 s. Each time that a message gives up its
-room, the equals that have just failed are tried again, so a call in which very many do is slow:
-canceling a contact takes 1 s if it flags 1,000 split messages that had other pieces booked, and 7 s
-if it flags 2,500.
-
 ## Changing a message's priority
 `outbox.set_priority(id, 9)` makes all of a held message one of priority 9, and returns true. It
 keeps its id, body, age, expiry and confirmed pieces, and what's released stays released, with its
@@ -176,19 +182,69 @@ the call returns false.
   may take the room that it leaves, but booked ones don't move up for it.
 - **Lowering** leaves a message's booking as it is, until a higher priority displaces it. A flagged
   message that now outranks it may do so in the same call.
+- Released and sent pieces get the new priority too, and use it if they have to look for room on a
+  later hop.
 
-In bench/main.stet, a call takes 2 to 4 ms, as the flagged backlog may be tried again. Raising a
-message of 1,000 pieces over the satellite passes takes under 0.1 s.
+## Limits
+- **Everything is in memory.** To outlive a restart, save the messages and queue them again. The
+  room that sent messages had is then forgotten, and so is which pieces were sent.
+- **An outbox counts only its own station's traffic.** If other stations use a contact too, give
+  each its share of the window or the rate.
+- **A message may go twice** if you send it and don't confirm it before its contact closes.
+- **A message that has left can't be called back for trouble on a later hop.** Its route stays as it
+  was released. If a revision takes away its turn there, it gets other room on that contact, and
+  displaces waiting messages of lower priority to do so. But it gets none if there's no such room
+  from its old departure on, if its turn was already over, or if the contact is canceled or has
+  other ends. No notice says so, and a later revision doesn't give it any. The relay may then be
+  sent more than that contact can carry, and has to cope by rebooking.
+- **Booking pieces in order may miss a cleverer fit.** Each piece takes its earliest chain with no
+  thought for those after it. So a message can be flagged though its pieces would fit in another
+  order, or on other chains.
+- **A contact from this station remembers all that it has sent until it closes,** at about 100 bytes
+  a message. To keep that small, plan a link that's always open as a series of contacts, such as one
+  a day.
+
+## Timings
+These times are rough. The programs in bench/ and test/ measure most of them.
+
+| Load | Work | Time |
+|-|-|-|
+| 5,000 contacts and 10,000 messages, a quarter of them flagged (bench/main.stet) | Queueing a message | under 1 ms |
+| | Changing a priority | 2 to 4 ms |
+| | Adding contacts | 0.3 s a call |
+| | 100 cancellations and their `advance` | 1 s |
+| 10,000 messages on one contact | A revision that flags 6,600 and moves 3,400 up | 1 s |
+| 200 messages of 100 pieces, half of them flagged, over 348 satellite passes (bench/pieces.stet) | Queueing them all | 0.2 s |
+| | A revision that flags one, whichever hop the passes are | under 1 s |
+| The same messages among 5,000 contacts and 50 stations | Queueing them all | 3.5 s |
+| A message of 1,000 pieces over the satellite passes | Raising it | under 0.1 s |
+| 100 messages of 1,000 pieces on one contact | Queueing them all, adding a contact, or releasing them | under 1 s |
+| | A revision that flags half and moves the rest | 6 s |
+| Split messages that each have pieces on two contacts | Canceling one contact, which flags 1,000 of them | 1 s |
+| | The same, if it flags 2,500 | 7 s |
+| A contact that has sent 200,000 messages | Queueing and sending another | 10 µs |
+| | A revision | 0.1 s |
+
+- The flagged messages are tried again whenever room is freed, so a large backlog slows most calls.
+- A revision's time grows with the number that it flags times the number that it moves up.
+- The `advance` after any number of cancellations costs as much as adding contacts that move as many
+  messages, so cancel in batches.
+- Use only a few priorities, as one message can displace another at each. Queueing is several times
+  slower with 10 of them than with 3, and far slower if each message has its own.
+- Each time that a split message gives up its room, the equals that have just failed are tried
+  again, so a call in which very many do is slow.
+- The first release of a program that uses the package proves much of it again, which takes a minute
+  or two.
 
 ## What's proved
 These hold after any series of calls that return. It isn't proved that a call never panics, or that
 it ends, and the proofs use Int as the body's type. Unless a rule says otherwise, what it says of a
 message's room, route and release goes for each piece too. The claims are in contacts.stet and
-core/, and core/rules.stet and core/room.stet define most of their terms.
+core/, and core/rules/ defines their terms.
 
 **Less is proved once a message is released.** Its route and `arrival` stay as they were, even if a
-change of plan makes them impossible. That it keeps its room on later hops is only tested, and the
-top of this page says when it doesn't.
+change of plan makes them impossible. That it keeps its room on later hops is only tested, and
+[Limits](#limits) says when it doesn't.
 
 - **Capacity.** The turns that are booked on a contact lie inside its window and never overlap. Each
   hop of a waiting message has a turn that's long enough for all of it, at the contact's current
@@ -244,9 +300,6 @@ top of this page says when it doesn't.
   hold of this call too, by the new priority. That raising moves a booked message up, or has a
   flagged split one tried, is only tested.
 
-The first release of a program that uses the package proves much of this again, which takes a
-minute or two.
-
 ## What's checked as it runs
 The proofs rest on these checks, so a bug that broke one of them would panic.
 - The chain that the search gives joins up, from this station to the destination.
@@ -257,8 +310,9 @@ The proofs rest on these checks, so a bug that broke one of them would panic.
   next hop or the expiry. The message arrives later by no more than the delay that was added.
 
 ## What's only tested
-A brute-force model (contacts.tests) checks the rules above after each step of random histories,
-with rates that need rounding. It also checks these:
+A brute-force model, in model/, checks the rules above after each step of random histories, with
+rates that need rounding. It reads each booking from the outbox, and then judges it. It also checks
+these:
 - A new or revised contact, or the `advance` after a cancellation, moves each booked message up, at
   least as far as the room that no equal or better held during that call allows. Equals get room in
   the order that NOTES.md gives.
@@ -291,6 +345,5 @@ up to, and that a sent piece looks for room at its message's new priority. The s
 time large inputs. They check that a backlog is no slower for its expiries or the order of its
 sizes, that a crowded contact or a full hop anywhere in the plan doesn't slow a call, that a hundred
 cancellations don't cost a hundred rounds of moving up, and that a program has to choose its
-`grace`. After changing a
-proof, run slow/release_an_app.sh, which checks that a program that imports the package can be
-released.
+`grace`. slow/release_an_app.sh checks that a program that imports the package can be released,
+and that this page's examples print what it says.

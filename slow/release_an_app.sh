@@ -10,17 +10,18 @@ stet new "$folder/app" tool empty
 cd "$folder/app"
 stet add "$package" local/contacts
 
-release_example() {
-  awk -v wanted="$1" '/^```/ { inside = /stet/ && ++seen == wanted; next } inside' \
-    "$package/README.md" > src/main.stet
-  stet release
-  test "$(stet run src/main.stet)" = "$2"
+# Prints one of README.md's code blocks, given its language and its number among those.
+block() {
+  awk -v fence="\`\`\`$1" -v wanted="$2" \
+    '/^```/ { inside = $0 == fence && ++seen == wanted; next } inside' "$package/README.md"
 }
 
-release_example 1 "to island: tide readings"
-release_example 2 "first: tides:1.2,1.9,
-second: 2.4,1.7
-done"
+for example in 1 2; do
+  block stet $example > src/main.stet
+  stet release
+  stet run src/main.stet > "$folder/printed"
+  block text $example | diff - "$folder/printed"
+done
 
 sed 's|^import contacts|import local/contacts|' "$package/demo/main.stet" > src/main.stet
 stet release
