@@ -200,6 +200,7 @@ fn Network.search(
       prove every hop: Hop {
         if could_carry(timelines, hop, request) { hop.departs < hop.arrives }
       } by {
+        // Its slot has at least a byte in it.
         timelines[hop.contact].sending_takes_time(hop, request)
       }
 

@@ -167,7 +167,6 @@ fn Plan.book_chain(
 
   var hops = List<Hop>()
   for contact in chain.contacts {
-    invariant differ_only_in(old @timelines, @timelines, chain.contacts)
     invariant @network.indexes(@timelines)
     invariant is_booking(old @timelines, @timelines, request, hops, displaced)
     invariant every id, timeline in @timelines { timeline.contact.id == id }

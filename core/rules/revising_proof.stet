@@ -258,10 +258,7 @@ proof fn is_ruled_out_for_a_reason(schedule: Schedule, revision: Revision, slot:
   claim schedule.is_broken_by(slot.tag, revised)
 
   prove if revision.makes_late(slot) { schedule.is_made_late_by(slot.tag, revised) } by {
-    prove schedule.added_delay(revised).micros()
-      == revised.delay.micros() - revision.was.delay.micros()
     prove schedule.is_its_crossing(revision.crossings[slot.tag], slot.tag, revised.id)
-    cases slot.is_firm
   }
 }
 

@@ -148,10 +148,7 @@ fn Schedule.add_to_line(self, displaced: [Tag], edit line: Line) {
     }
   }
 
-  for at, tag in displaced {
-    invariant every each in (old line).items() { line.items().has(each) }
-    invariant every done in displaced[..at] { is_in_line(done, line) }
-
+  for tag in displaced {
     line.join(Candidate { priority: @entries[tag].parcel.priority, was_flagged: false, id: tag.id })
   }
 }

@@ -86,7 +86,6 @@ fn Timeline.book_all_again(edit self, failed: [Slot], was: Contact) -> List<Disp
     losers = @book_again(slot, departure(was, slot))
     spec told = displaced
     displaced.append(losers.map(loser => Displacement { loser, winner: slot.tag }))
-    prove every each in told { displaced.has(each) }
     prove every at, loser in losers { displaced[told.size + at].loser == loser }
     prove every loser in losers {
       any one in displaced { one.loser == loser }

@@ -34,11 +34,7 @@ fn Run.new(take slots: List<Slot>) -> Run {
   Slot { start, tag, .. } = slots[0]
   var end = start, widest_gap: i128 = 0, lowest_priority = Int.max_value()
   var lowest_id = tag.id, highest_id = tag.id
-  for at, slot in slots {
-    invariant every each in slots[..at] {
-      lowest_id <= each.tag.id <= highest_id and (each.is_firm or each.priority >= lowest_priority)
-    }
-
+  for slot in slots {
     widest_gap = max(widest_gap, i128(slot.start) - end)
     end = slot.end
     if not slot.is_firm { lowest_priority = min(lowest_priority, slot.priority) }
