@@ -240,7 +240,7 @@ These times are rough. The programs in bench/ and test/ measure most of them.
 These hold after any series of calls that return. It isn't proved that a call never panics, or that
 it ends, and the proofs use Int as the body's type. Unless a rule says otherwise, what it says of a
 message's room, route and release goes for each piece too. The claims are in contacts.stet and
-core/, and core/rules/ defines their terms.
+core/, and core/rules/ defines most of their terms.
 
 **Less is proved once a message is released.** Its route and `arrival` stay as they were, even if a
 change of plan makes them impossible. That it keeps its room on later hops is only tested, and
