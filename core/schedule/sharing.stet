@@ -56,7 +56,7 @@ fn Schedule.rebook(edit self, unbooked: [Tag], up_to: Int = Int.max_value()) {
 
   claim @follows_fairly(old self)
 
-  var line = @line_up(unbooked, entry => entry.is_without_room() and entry.parcel.priority <= up_to)
+  var line = @line_up(unbooked, up_to, with_booked: false)
   var equals = List<Candidate>()
   spec var highest = up_to, whole_line = line
   while line.next_equals(edit equals) is some(priority) {
@@ -91,7 +91,7 @@ fn Schedule.share_room(edit self, unbooked: [Tag]) {
   claim has_same_terms(old @plan.timelines, @plan.timelines)
 
   // The booked messages are in this line from the start, so they needn't join if they're displaced.
-  var line = @line_up(unbooked, entry => entry.status is not :released(_))
+  var line = @line_up(unbooked, up_to: Int.max_value(), with_booked: true)
   var equals = List<Candidate>()
   spec var highest = Int.max_value(), whole_line = line
   while line.next_equals(edit equals) is some(priority) {
@@ -121,22 +121,39 @@ fn Schedule.share_room(edit self, unbooked: [Tag]) {
   @has_canceled_room = false
 }
 
-// A line of the messages that have a parcel of some kind.
-fn Schedule.line_up(self, unbooked: [Tag], joins: pure fn(Entry) -> Bool) -> Line {
+// A line of the messages up to some priority that need room, or also of those that are booked.
+fn Schedule.line_up(self, unbooked: [Tag], up_to: Int, with_booked: Bool) -> Line {
   proved require @accounts_for_parcels()
-  claim every each in result.items() {
-    @has_priority(each.id, each.priority)
-      and any tag, entry in @entries { tag.id == each.id and joins(entry) }
+  claim @is_line(result, up_to)
+  claim every tag, entry in @entries {
+    not entry.joins(up_to, with_booked) or is_in_line(tag, result)
   }
 
-  claim every tag, entry in @entries { not joins(entry) or is_in_line(tag, result) }
-
   just_unbooked = Set.of(unbooked.map(tag => tag.id))
-  Line(@entries.filter_map((tag, entry) => {
-    if not joins(entry) { return none }
+  var candidates = List<Candidate>()
+  for tag, entry in @entries {
+    // Without these steps, a program that imports the package may not prove the claims.
+    invariant every each in candidates {
+      @has_priority(each.id, each.priority) and each.priority <= up_to
+    }
+
+    // Nobody so far has been left out.
+    invariant every other, held in @entries {
+      _rest.has(other)
+        or not held.joins(up_to, with_booked)
+        or any each in candidates { each.id == other.id }
+    }
+
+    if not entry.joins(up_to, with_booked) { continue }
     was_flagged = entry.is_without_room() and not just_unbooked.has(tag.id)
-    Candidate { priority: entry.parcel.priority, was_flagged, id: tag.id }
-  }))
+    candidates.push(Candidate { priority: entry.parcel.priority, was_flagged, id: tag.id })
+  }
+
+  Line(candidates)
+}
+
+fn Entry.joins(self, up_to: Int, with_booked: Bool) -> Bool {
+  (@is_without_room() or (with_booked and @status is :booked(_))) and @parcel.priority <= up_to
 }
 
 fn Schedule.add_to_line(self, displaced: [Tag], edit line: Line) {

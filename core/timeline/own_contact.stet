@@ -40,7 +40,15 @@ fn Timeline.squeezes_sent(self, revision: Revision) -> Bool {
 
   Revision { was, revised, .. } = revision
   if revision.is_slower() { return true }
-  if revised.start <= was.start and was.end <= revised.end { return false }
+  if revised.start <= was.start and was.end <= revised.end {
+    // Without this step, a program that imports the package can't prove the claim.
+    prove every slot in @slots.items() { outlasts(slot, was, revised) } by {
+      outlasts_good_news(slot, was, revised)
+    }
+
+    return false
+  }
+
   @is_full()
     or @slots.list().any(slot => revision.has_sent(slot) and carry_over(slot, was, revised) is none)
 }
