@@ -3,7 +3,7 @@ part of schedule
 
 // Books a parcel that has no room, and gives notice if that changes what the caller last knew.
 // Returns the parcels that it displaced, or none if it has no timely route.
-fn Schedule.book(edit self, tag: Tag, last_known: Status = without_room) -> List<Tag>? {
+fn Schedule.book(edit self, tag: Tag, last_known: Status = :flagged) -> List<Tag>? {
   proved require @is_sound() and @is_without_room(tag)
   claim @is_sound() and @is_ahead(tag) and @follows_fairly(old self)
   claim has_same_terms(old @plan.timelines, @plan.timelines)
